@@ -1,0 +1,43 @@
+# Notes
+
+## Open questions
+- **Can two astronomers share a night?** The brief says "their own nights", so a night has one astronomer.
+- **May a technician depart from the plan?** The brief limits the plan, and not the crew. A scratched filter has to come out even if tonight needs it, so they may, and they have to say why.
+- **Who frees the nights of an astronomer who has left?** A manager may cancel anyone's coming night, but can't edit it.
+
+## Rules that must always hold
+Everyone is invited by a manager, and has one role.
+
+| | Astronomer | Technician | Manager |
+|-|-|-|-|
+| See the wheel, the plan, the nights, the cabinet and the log | yes | yes | yes |
+| Book a night | yes | | yes |
+| Edit a night | their own | their own | their own |
+| Cancel a night | their own | their own | any |
+| Record a swap, and look after the cabinet | | yes | yes |
+| Change the settings, invite people, give roles and see email addresses | | | yes |
+
+Someone who isn't signed in sees nothing.
+
+**The plan**
+- It never removes a filter that's needed that night.
+- It never takes a filter out when an empty slot would do.
+- When a filter has to come out, it's the one that won't be needed for longest.
+- It loads every filter that the night needs and lacks, unless that's out of service, and loads no other.
+
+**Swaps**
+- A swap is refused if the slot no longer holds the filter that the technician saw.
+- The wheel only changes by a swap that's in the log, under the name of whoever recorded it.
+- Nothing in the log is ever changed or removed.
+- A filter that's needed tonight only comes out with a reason.
+- No filter is in two slots, and none that's out of service is in the wheel.
+
+**Nights**
+- Astronomers edit only their own nights, and nobody books one in someone else's name.
+- No night is booked twice.
+- A night that's over can't be booked, edited or canceled.
+- No coming night needs more filters than the wheel has slots.
+- Every filter that a night lists is one of the cabinet's.
+
+## Other rules
+- A night is named by the date of its evening. "Tonight" moves on to the next date each morning, at an hour and in a time zone that a manager sets. Until they do, that's 8:00 UTC, and the wheel has five slots.
