@@ -14,3 +14,4 @@ fieldset[name=code] { display: contents }
 .me { flex-wrap: nowrap; justify-content: space-between }
 .me > a { display: flex; align-items: center; gap: 0.6rem; min-width: 0; color: inherit; line-height: 1.25; text-decoration: none }
 .me small { display: block; color: var(--muted-foreground); text-transform: capitalize }
+.settings { max-width: 32rem }

@@ -13,6 +13,7 @@ test "each route is kept to its role" with scenarios {
     :shared("/_calls/account/join"),
     :shared("/_calls/reset/*"),
     :shared("/_calls/cabinet/*"),
+    :shared("/_calls/observatory/site"),
   ])
 }
 
@@ -43,7 +44,7 @@ fn set_up_users(name: Str) -> Customer {
   Customer {
     people: [copy astronomer, technician],
     staff: [copy manager],
-    staff_only: ["/_calls/people/*"],
+    staff_only: ["/_calls/people/*", "/_calls/observatory/* except /_calls/observatory/site"],
     refused: [(signed_out, "/_calls/account/me"), (astronomer, not_for_astronomers)],
     leavers: [(leaver, manager.new_call(Server.people.set_disabled(leaver_id, true)))],
   }

@@ -2,6 +2,8 @@
 // the reply is sent. rules.stet has the rules that every change has to follow.
 part rules
 
+import time
+import tzdata
 import server/members
 import server/saved_state
 import server/store
@@ -10,6 +12,29 @@ import ./roles { Role }
 // A form shows the message that follows each `where`.
 pub type UserName = Text
   where not it.is_blank() and it.char_count() <= 100, "Enter a name of up to 100 characters."
+
+// ## The observatory
+
+pub type SiteName = Text
+  where not it.is_blank() and it.char_count() <= 60, "Enter a name of up to 60 characters."
+
+pub type SlotCount = Int where 1 <= it <= 12, "A wheel has from 1 to 12 slots."
+pub type MorningHour = Int where 5 <= it <= 12, "Choose an hour from 5 to 12."
+
+pub data Observatory {
+  name: SiteName = "The observatory",
+  slots: SlotCount = 5,
+  time_zone: Text = "UTC",
+  night_ends: MorningHour = 8,
+}
+
+// A night is named by the date of its evening, so in the small hours this is yesterday's date.
+pub fn Observatory.tonight(self, now: Moment) -> time.Date {
+  zone = tzdata.load(@time_zone) else panic("the rules only let a known time zone be saved")
+  local = zone.to_local(now)
+  if local.time.hour >= @night_ends { return local.date }
+  local.date.plus_days(-1) else panic("the clock is past the year 0")
+}
 
 // ## Filters
 
@@ -38,12 +63,16 @@ pub FilterIndexes is store.Indexes<FilterId, Filter> {
 // ## The whole State
 
 pub type State {
+  pub observatory: Observatory = Observatory {},
+
   // By user id. Show these to others, and not email addresses.
   pub names: store.Table<Text, UserName> = store.Table(),
   pub filters: store.Table<FilterId, Filter, store.InMemory, FilterIndexes> = store.Table(),
 }
 
 pub State is store.Tables
+
+pub fn State.tonight(self, now: Moment) -> time.Date { @observatory.tonight(now) }
 
 pub const database = saved_state.Database<State>.new()
 

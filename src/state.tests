@@ -32,3 +32,14 @@ test "only the day crew can change the cabinet" {
   expect broken_by("ann", :astronomer, db => db.filters.put(each("b", "x"), filter_named("X")))
     == "only the day crew can change the cabinet"
 }
+
+test "only a manager can change the settings" {
+  expect broken_by("meg", :manager, db => db.observatory.slots = 6) is none
+  expect broken_by("tom", :technician, db => db.observatory.slots = 6)
+    == "only a manager can change the settings"
+}
+
+test "the time zone is a known one" {
+  expect broken_by("meg", :manager, db => db.observatory.time_zone = "Mars/Olympus")
+    == "the time zone is a known one"
+}

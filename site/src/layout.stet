@@ -2,6 +2,7 @@
 import avatar { Avatar }
 import icons { Icon }
 import router
+import widgets/toasts
 import ../../src/account
 import ./sign_in { SignInAgain }
 
@@ -30,11 +31,10 @@ pub view Shell(children: view()) in Layout {
     <header>
       <a class="brand" href="/"><Icon name={icons.aperture}/>"Filter Wheel"</a>
       <nav>
-        <a href="/" aria-current={current_if("")}><Icon name={icons.archive}/>"Cabinet"</a>
+        <NavLink section="" icon={icons.archive} label="Cabinet"/>
         if @me.duties.has(:run_observatory) {
-          <a href="/people" aria-current={current_if("people")}>
-            <Icon name={icons.users}/>"People"
-          </a>
+          <NavLink section="people" icon={icons.users} label="People"/>
+          <NavLink section="settings" icon={icons.settings} label="Settings"/>
         }
       </nav>
       <div class="row me">
@@ -49,10 +49,15 @@ pub view Shell(children: view()) in Layout {
     </header>
     <main class="flow">children()</main>
   </div>
+  <toasts.ToastList/>
 }
 
-fn current_if(section: Str) -> Literal? {
-  if (router.segments().first() else "") == section { "page" } else { none }
+view NavLink(section: Str, icon: icons.Drawing, label: Str) {
+  live is_current = (router.segments().first() else "") == section
+
+  <a href="/{section}" aria-current={if @is_current { "page" }}>
+    <Icon name={icon}/>{label}
+  </a>
 }
 
 // An input and its label. If what's typed is refused, Stet puts the reason after the label, inside

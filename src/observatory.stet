@@ -1,0 +1,33 @@
+// The settings, which say how big the wheel is and when one night gives way to the next.
+import calls { Edit }
+import time
+import tzdata
+import server/backend { Now, Staff, User }
+import ./state { MorningHour, Observatory, SiteName, SlotCount, State }
+
+// `time_zone` is only optional because the page's picker can be left blank.
+pub data Settings { name: SiteName, slots: SlotCount, time_zone: Text?, night_ends: MorningHour }
+
+pub data Site { settings: Settings, tonight: time.Date }
+
+export query site(_: User, db: State, now: Now) -> Site {
+  Site { settings: settings_of(db.observatory), tonight: db.tonight(now) }
+}
+
+export query time_zones(_: Staff) -> List<Text> { tzdata.names() }
+
+export mutation update(_: Staff, edit db: State, change: Edit<Settings>) -> Settings {
+  Settings { name, slots, time_zone, night_ends } = change.over(settings_of(db.observatory))
+  zone = time_zone else ""
+  if not tzdata.names().has(zone) {
+    fail calls.invalid("Choose a time zone from the list.", field: "time_zone")
+  }
+
+  db.observatory = Observatory { name, slots, time_zone: zone, night_ends }
+  settings_of(db.observatory)
+}
+
+fn settings_of(observatory: Observatory) -> Settings {
+  Observatory { name, slots, time_zone, night_ends } = observatory
+  Settings { name, slots, time_zone, night_ends }
+}
