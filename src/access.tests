@@ -2,8 +2,12 @@ import server/access_test { Customer }
 import server/scenarios { anonymous }
 import server/two_worlds
 import ./account { joined, signed_in }
+import ./cabinet { broadband }
 import ./main { play }
+import ./nights { Request }
 import ./people { invited }
+import ./state { FilterName, Program }
+import ./team { march }
 
 // This fails if someone can use what their role shouldn't. It finds each export by itself. What's
 // listed as shared is the one observatory that everybody works at.
@@ -13,6 +17,7 @@ test "each route is kept to its role" with scenarios {
     :shared("/_calls/account/join"),
     :shared("/_calls/reset/*"),
     :shared("/_calls/cabinet/*"),
+    :shared("/_calls/nights/one"),
     :shared("/_calls/observatory/site"),
   ])
 }
@@ -41,11 +46,19 @@ fn set_up_users(name: Str) -> Customer {
   expect signed_out.post("/_calls/sign_out", "").status() == 204
   ((technician, _), (leaver, leaver_id)) =
     (invited("crew-{name}", :technician), invited("left-{name}", :technician))
+  day = if name == access_test.names[0] { 10 } else { 20 }
+  filter_id = technician.send(Server.cabinet.add(broadband(FilterName.of(name) else "V", 551.0)))
+  request = Request { program: Program.of(name) else "Cepheids", filters: [filter_id] }
+  astronomer.send(Server.nights.book(march(day), 2, request))
   Customer {
-    people: [copy astronomer, technician],
+    people: [copy astronomer, copy technician],
     staff: [copy manager],
     staff_only: ["/_calls/people/*", "/_calls/observatory/* except /_calls/observatory/site"],
-    refused: [(signed_out, "/_calls/account/me"), (astronomer, not_for_astronomers)],
+    refused: [
+      (signed_out, "/_calls/account/me"),
+      (astronomer, not_for_astronomers),
+      (technician, "/_calls/nights/book"),
+    ],
     leavers: [(leaver, manager.new_call(Server.people.set_disabled(leaver_id, true)))],
   }
 }

@@ -2,8 +2,9 @@
 import calls { Edit }
 import time
 import tzdata
-import server/backend { Now, Staff, User }
-import ./state { MorningHour, Observatory, SiteName, SlotCount, State }
+import server/backend { Now, Staff, Tx, User }
+import ../share/booking { month_and_day }
+import ./state { MorningHour, Observatory, SiteName, SlotCount, State, ZoneName }
 
 // `time_zone` is only optional because the page's picker can be left blank.
 pub data Settings { name: SiteName, slots: SlotCount, time_zone: Text?, night_ends: MorningHour }
@@ -16,14 +17,19 @@ export query site(_: User, db: State, now: Now) -> Site {
 
 export query time_zones(_: Staff) -> List<Text> { tzdata.names() }
 
-export mutation update(_: Staff, edit db: State, change: Edit<Settings>) -> Settings {
+export mutation update(_: Staff, edit db: State, edit tx: Tx, change: Edit<Settings>) -> Settings {
   Settings { name, slots, time_zone, night_ends } = change.over(settings_of(db.observatory))
-  zone = time_zone else ""
-  if not tzdata.names().has(zone) {
-    fail calls.invalid("Choose a time zone from the list.", field: "time_zone")
-  }
+  zone = ZoneName.of(time_zone else "")
+    else fail calls.invalid("Choose a time zone from the list.", field: "time_zone")
 
   db.observatory = Observatory { name, slots, time_zone: zone, night_ends }
+  if db.overfull_night(tx.now) is some(date) {
+    fail calls.invalid(
+      "The night of {month_and_day(date)} needs more slots than that.",
+      field: "slots",
+    )
+  }
+
   settings_of(db.observatory)
 }
 

@@ -4,7 +4,7 @@ import ./account { signed_in }
 import ./main { play }
 import ./people { invited }
 
-fn tonight_in(time_zone: Text, now: Str) -> Text {
+fn tonight_in(time_zone: state.ZoneName, now: Str) -> Text {
   "{Observatory { time_zone }.tonight(time.parse(now) else panic("that's a time"))}"
 }
 

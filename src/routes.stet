@@ -4,6 +4,7 @@ import server/http
 import ./account
 import ./account_mail
 import ./cabinet
+import ./nights
 import ./observatory
 import ./people
 import ./reset
@@ -20,6 +21,7 @@ pub fn config() -> http.Config {
 pub fn add(edit router: backend.Router) {
   account.add_routes(edit router)
   cabinet.add_routes(edit router)
+  nights.add_routes(edit router)
   observatory.add_routes(edit router)
   people.add_routes(edit router)
   reset.add_routes(edit router)

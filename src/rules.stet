@@ -10,7 +10,7 @@ pub State is saved_state.Stored {
 
   fn rules(before: State, after: State, edit tx: saved_state.Tx) {
     // A new table won't compile until it's listed here.
-    State { observatory, names, filters } = after
+    State { observatory, names, filters, nights } = after
     is_manager = tx.role >= Role.manager.rank()
     is_crew = tx.role >= Role.technician.rank()
 
@@ -24,11 +24,48 @@ pub State is saved_state.Stored {
     crew_keeps_cabinet = filters.all_changes(before.filters, (_, _, _) => is_crew)
     kept_cabinet = tx.keeps_rule("only the day crew can change the cabinet", crew_keeps_cabinet)
     proved require kept_cabinet
+
+    // ## Nights
+
+    only_own_nights = nights.all_changes(before.nights, (_, was, night) => {
+      if night is none { return is_manager or was?.astronomer_id == tx.user_id }
+      night?.astronomer_id == tx.user_id and (was is none or was?.astronomer_id == tx.user_id)
+    })
+
+    kept_own_nights = tx.keeps_rule("astronomers edit only their own nights", only_own_nights)
+    proved require kept_own_nights
+
+    astronomers_book = nights.all_changes(before.nights, (_, was, _) => {
+      was is not none or is_manager or not is_crew
+    })
+
+    kept_booking = tx.keeps_rule("a technician can't book a night", astronomers_book)
+    proved require kept_booking
+
+    past_is_fixed =
+      nights.all_changes(before.nights, (date, _, _) => date >= before.tonight(tx.now))
+    kept_past = tx.keeps_rule("a night that's over never changes", past_is_fixed)
+    proved require kept_past
+
+    // This can be broken by saving a night, or by saving the settings.
+    nights_fit = nights.all_new_values(
+      before.nights,
+      night => night.filters.size,
+      size => size <= observatory.slots,
+    ) and (observatory == before.observatory or after.overfull_night(tx.now) is none)
+    kept_fit = tx.keeps_rule("every coming night fits the wheel", nights_fit)
+    proved require kept_fit
   }
 
   // These are true of all the rows, so a new release also tests them on the ones that it finds.
-  fn invariants(_before: State, after: State, edit checks: saved_state.Checks) {
-    has_zone = tzdata.load(after.observatory.time_zone) is not none
-    checks.guard_rule("the time zone is a known one", has_zone)
+  fn invariants(before: State, after: State, edit checks: saved_state.Checks) {
+    State { filters, nights, .. } = after
+
+    lists_real_filters = nights.all_new_values(
+      before.nights,
+      night => night.filters,
+      ids => ids.all(id => filters.has(id)),
+    )
+    checks.guard_rule("a night's filters are the cabinet's", lists_real_filters)
   }
 }

@@ -19,18 +19,19 @@ pub type SiteName = Text
   where not it.is_blank() and it.char_count() <= 60, "Enter a name of up to 60 characters."
 
 pub type SlotCount = Int where 1 <= it <= 12, "A wheel has from 1 to 12 slots."
+pub type ZoneName = Text where tzdata.load(it) is not none
 pub type MorningHour = Int where 5 <= it <= 12, "Choose an hour from 5 to 12."
 
 pub data Observatory {
   name: SiteName = "The observatory",
   slots: SlotCount = 5,
-  time_zone: Text = "UTC",
+  time_zone: ZoneName = "UTC",
   night_ends: MorningHour = 8,
 }
 
 // A night is named by the date of its evening, so in the small hours this is yesterday's date.
 pub fn Observatory.tonight(self, now: Moment) -> time.Date {
-  zone = tzdata.load(@time_zone) else panic("the rules only let a known time zone be saved")
+  zone = tzdata.load(@time_zone) else panic("a ZoneName is a known zone")
   local = zone.to_local(now)
   if local.time.hour >= @night_ends { return local.date }
   local.date.plus_days(-1) else panic("the clock is past the year 0")
@@ -60,6 +61,18 @@ pub FilterIndexes is store.Indexes<FilterId, Filter> {
   fn add_keys(edit self, _id: FilterId, filter: Filter) { @name.add_unique(filter.label.name) }
 }
 
+// ## Nights
+
+pub type Program = Text
+  where not it.is_blank() and it.char_count() <= 80,
+    "Say what you'll observe, in up to 80 characters."
+
+pub type FilterList = List<FilterId>
+  where not it.is_empty(), "Choose at least one filter.",
+    Set.of(it).size == it.size, "Choose each filter only once."
+
+pub data Night { astronomer_id: Text, program: Program, filters: FilterList }
+
 // ## The whole State
 
 pub type State {
@@ -68,11 +81,22 @@ pub type State {
   // By user id. Show these to others, and not email addresses.
   pub names: store.Table<Text, UserName> = store.Table(),
   pub filters: store.Table<FilterId, Filter, store.InMemory, FilterIndexes> = store.Table(),
+  pub nights: store.Table<time.Date, Night> = store.Table(),  // by the date of the evening
 }
 
 pub State is store.Tables
 
 pub fn State.tonight(self, now: Moment) -> time.Date { @observatory.tonight(now) }
+
+// Tonight and every later night that's booked, in order.
+pub fn State.coming_nights(self, now: Moment) -> List<(time.Date, Night)> {
+  @nights.all().from(@tonight(now)).to_list()
+}
+
+// The first coming night that needs more filters than the wheel has slots.
+pub fn State.overfull_night(self, now: Moment) -> time.Date? {
+  @coming_nights(now).first_where(((_, night)) => night.filters.size > @observatory.slots)?.0
+}
 
 pub const database = saved_state.Database<State>.new()
 

@@ -1,0 +1,108 @@
+// Booking a night, and changing or canceling it.
+import calls { Edit, Seen }
+import time
+import server/backend { Tx, User }
+import server/store
+import ../share/booking { is_bookable, month_and_day }
+import ./access
+import ./account
+import ./state { FilterList, Night, Program, State }
+
+// What an astronomer asks of a night.
+pub data Request { program: Program, filters: FilterList }
+
+pub data Booking { key date: time.Date, astronomer_id: Text, request: Request }
+
+pub type RunLength = Int where 1 <= it <= 31, "Book from 1 to 31 nights at once."
+
+pub fn booking_of(date: time.Date, night: Night) -> Booking {
+  request = Request { program: night.program, filters: night.filters }
+  Booking { date, astronomer_id: night.astronomer_id, request }
+}
+
+export query one(_: User, db: State, date: time.Date) -> Booking? {
+  db.nights.get(date).map(night => booking_of(date, night))
+}
+
+// Books `length` nights in a row, or none of them if any is refused.
+export mutation book(
+  user: User,
+  edit db: State,
+  edit tx: Tx,
+  first: time.Date,
+  length: RunLength,
+  request: Request,
+) {
+  access.permit(user, :book_nights)
+  night = checked_night(db, user, request)
+  last = first.plus_days(length - 1) else fail too_far_ahead()
+  dates = first.through(last)
+  check_free(db, dates, db.tonight(tx.now))
+  put_each(edit db.nights, dates, night)
+}
+
+fn put_each(edit nights: store.Table<time.Date, Night>, dates: [time.Date], night: Night) {
+  claim every date: time.Date {
+    nights.row(date) == if dates.has(date) { some(night) } else { (old nights).row(date) }
+  }
+
+  for date in dates { nights.put(date, night) }
+}
+
+export mutation update(
+  user: User,
+  edit db: State,
+  edit tx: Tx,
+  date: time.Date,
+  change: Edit<Request>,
+) -> Request {
+  saved = access.night(db, user, tx.now, date, :change)
+  request = change.over(booking_of(date, saved).request)
+  db.nights.put(date, checked_night(db, user, request))
+  request
+}
+
+export mutation cancel(user: User, edit db: State, edit tx: Tx, seen: Seen<Booking>) {
+  date = seen.value.date
+  saved = access.night(db, user, tx.now, date, :cancel)
+  seen.check_unchanged(booking_of(date, saved))
+  db.nights.remove(date)
+}
+
+fn check_free(db: State, dates: [time.Date], tonight: time.Date) {
+  claim if succeeds {
+    every date in dates { date >= tonight and db.nights.row(date) is none }
+  }
+
+  for date in dates {
+    if date < tonight {
+      fail calls.invalid("The night of {month_and_day(date)} is over.")
+    }
+
+    if not is_bookable(date, tonight) { fail too_far_ahead() }
+    if db.nights.get(date) is some(taken) {
+      name = account.name_of(db, taken.astronomer_id)
+      fail calls.invalid("{name} already has the night of {month_and_day(date)}.")
+    }
+  }
+}
+
+fn too_far_ahead() -> calls.CallError {
+  calls.invalid("Nights can only be booked two years ahead.")
+}
+
+fn checked_night(db: State, user: User, request: Request) -> Night {
+  slots = db.observatory.slots
+  if request.filters.size > slots {
+    fail calls.invalid(
+      "The wheel only holds {slots.with_noun("filter", "filters")}.",
+      field: "filters",
+    )
+  }
+
+  if not request.filters.all(id => db.filters.has(id)) {
+    fail calls.invalid("One of those filters has been removed from the cabinet.", field: "filters")
+  }
+
+  Night { astronomer_id: user.id, program: request.program, filters: request.filters }
+}

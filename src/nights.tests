@@ -1,0 +1,100 @@
+import server/scenarios { anonymous, wait }
+import ./main { play }
+import ./team { Team, march, team }
+
+fn booked(crew: Team, day: Int) -> Booking? { crew.tom.send(Server.nights.one(march(day))) }
+
+fn seen(crew: Team, day: Int) -> Seen<Booking> {
+  Seen.of(booked(crew, day) else panic("that night is free"))
+}
+
+test "a run books each of its nights, or none if one is taken" with scenarios {
+  play(() => {
+    crew = team()
+    crew.ann.send(Server.nights.book(march(4), 2, crew.request("BV")))
+    expect crew.bo.send(Server.nights.book(march(2), 3, crew.request("R"))) fails e
+      and e.message == "ann already has the night of Mar 4."
+    expect [2, 3, 4, 5, 6].filter(day => booked(crew, day) is not none) == [4, 5]
+    expect booked(crew, 5)?.request == crew.request("BV")
+  })
+}
+
+test "only its astronomer edits a night, and a manager can also cancel it" with scenarios {
+  play(() => {
+    crew = team()
+    crew.ann.send(Server.nights.book(march(2), 2, crew.request("BV")))
+    change = Server.nights.update(march(2), Edit.of(crew.request("BV"), crew.request("R")))
+    for other in [copy crew.bo, copy crew.tom, copy crew.manager] {
+      expect other.send(change) fails e and e.message == "That isn't your night."
+    }
+
+    for other in [copy crew.bo, copy crew.tom] {
+      expect other.send(Server.nights.cancel(seen(crew, 2))) fails e
+        and e.message == "That isn't your night."
+    }
+
+    expect anonymous().send(change) fails e and e.kind is :signed_out
+    _ = crew.ann.send(change)
+    expect booked(crew, 2)?.request == crew.request("R")
+    crew.ann.send(Server.nights.cancel(seen(crew, 2)))
+    crew.manager.send(Server.nights.cancel(seen(crew, 3)))
+    expect booked(crew, 2) is none and booked(crew, 3) is none
+  })
+}
+
+test "a manager's Cancel misses a night that has gone to someone else" with scenarios {
+  play(() => {
+    crew = team()
+    crew.book(crew.ann, 2, "B")
+    anns = seen(crew, 2)
+    crew.ann.send(Server.nights.cancel(anns))
+    crew.book(crew.bo, 2, "B")
+    expect crew.manager.send(Server.nights.cancel(anns)) fails e
+      and e.message.contains("changed since you saw it")
+  })
+}
+
+test "a night can be changed past midnight, but not once it's over" with scenarios {
+  play(() => {
+    crew = team()
+    crew.book(crew.ann, 1, "B")
+    wait(22h)
+    _ = crew.ann.send(Server.nights.update(march(1), Edit.of(crew.request("B"), crew.request("V"))))
+    wait(1h)
+    too_late = Server.nights.update(march(1), Edit.of(crew.request("V"), crew.request("R")))
+    expect crew.ann.send(too_late) fails e
+      and e.message == "That night is over, so it can't be changed."
+    expect crew.manager.send(Server.nights.cancel(seen(crew, 1))) fails e and e.kind is :forbidden
+    expect crew.book(crew.bo, 1, "B") fails e and e.message == "The night of Mar 1 is over."
+  })
+}
+
+test "a booking is refused in plain words" with scenarios {
+  play(() => {
+    crew = team()
+    expect crew.book(crew.tom, 2, "B") fails e
+      and e.message == "Only an astronomer can book a night."
+    expect crew.book(crew.ann, 2, "UBVR") fails e and e.message == "The wheel only holds 3 filters."
+
+    made_up = Request { program: "Cepheids", filters: ["made-up"] }
+    expect crew.ann.send(Server.nights.book(march(2), 1, made_up)) fails e
+      and e.message == "One of those filters has been removed from the cabinet."
+
+    for text in ["2029-02-28", "9999-12-31"] {
+      date = time.Date.parse(text) else panic("that's a date")
+      expect crew.ann.send(Server.nights.book(date, 2, crew.request("B"))) fails e
+        and e.message == "Nights can only be booked two years ahead."
+    }
+  })
+}
+
+test "the wheel can't be made too small for a coming night" with scenarios {
+  play(() => {
+    crew = team()
+    crew.book(crew.ann, 1, "BVR")
+    expect crew.resize_wheel(2) fails e
+      and e.message == "The night of Mar 1 needs more slots than that."
+    wait(24h)
+    crew.resize_wheel(2)
+  })
+}

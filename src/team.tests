@@ -1,0 +1,64 @@
+// The people and filters that most scenes begin with. A scene starts on Monday 2027-03-01, just
+// after 09:00 UTC.
+import calls { Edit }
+import time
+import server/scenarios { TestClient }
+import ./account { signed_in }
+import ./cabinet { broadband }
+import ./nights { Request }
+import ./observatory { Settings }
+import ./people { invited }
+import ./state { FilterId, FilterList, SlotCount }
+
+// Ann and Bo are astronomers, and Tom is a technician. Each filter's name is one letter, so a list
+// of them is written as a word such as "BVR".
+pub data Team {
+  manager: TestClient,
+  ann: TestClient,
+  bo: TestClient,
+  tom: TestClient,
+  ids: Map<Text, FilterId> = Map(),
+}
+
+// The wheel has three slots, all empty, and the cabinet has U, B, V, R and I.
+pub fn team() -> Team {
+  var team = Team {
+    manager: signed_in("admin"),
+    ann: invited("ann").0,
+    bo: invited("bo").0,
+    tom: invited("tom", :technician).0,
+  }
+
+  team.resize_wheel(3)
+  bands = [
+    broadband("U", 365.0),
+    broadband("B", 445.0),
+    broadband("V", 551.0),
+    broadband("R", 658.0),
+    broadband("I", 806.0),
+  ]
+
+  for band in bands {
+    team.ids[band.name] = team.tom.send(Server.cabinet.add(band))
+  }
+
+  team
+}
+
+pub fn march(day: Int) -> time.Date { time.Date.of(2027, 3, day) else panic("March has 31 days") }
+
+pub fn Team.id(self, name: Str) -> FilterId { @ids.get(name) else panic("there's no {name}") }
+
+pub fn Team.request(self, filters: Str) -> Request {
+  ids = List.filled_by(filters.size, i => @id(filters[i..i + 1]))
+  Request { program: "Cepheids", filters: FilterList.of(ids) else panic("that's no list") }
+}
+
+pub fn Team.book(self, astronomer: TestClient, day: Int, filters: Str) {
+  astronomer.send(Server.nights.book(march(day), 1, @request(filters)))
+}
+
+pub fn Team.resize_wheel(self, slots: SlotCount) {
+  saved = @manager.send(Server.observatory.site()).settings
+  _ = @manager.send(Server.observatory.update(Edit.of(saved, Settings { ..saved, slots })))
+}
