@@ -19,6 +19,7 @@ test "each route is kept to its role" with scenarios {
     :shared("/_calls/cabinet/*"),
     :shared("/_calls/nights/one"),
     :shared("/_calls/observatory/site"),
+    :shared("/_calls/swaps/*"),
   ])
 }
 
@@ -38,7 +39,10 @@ test "only a manager can tell what someone's email address is" with scenarios {
 }
 
 // What a role may use comes after `except`, so that a route that's added later is refused too.
-const not_for_astronomers = "/_calls/cabinet/* except /_calls/cabinet/list"
+const not_for_astronomers = """
+  /_calls/cabinet/* /_calls/swaps/*
+  except /_calls/cabinet/list /_calls/swaps/wheel /_calls/swaps/planned
+  """
 
 // This is called for each of two users, on one server.
 fn set_up_users(name: Str) -> Customer {

@@ -22,6 +22,10 @@ export mutation update(_: Staff, edit db: State, edit tx: Tx, change: Edit<Setti
   zone = ZoneName.of(time_zone else "")
     else fail calls.invalid("Choose a time zone from the list.", field: "time_zone")
 
+  if db.wheel.all().keys().last() is some(last_full) and last_full > slots {
+    fail calls.invalid("Slot {last_full} has to be emptied first.", field: "slots")
+  }
+
   db.observatory = Observatory { name, slots, time_zone: zone, night_ends }
   if db.overfull_night(tx.now) is some(date) {
     fail calls.invalid(

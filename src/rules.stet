@@ -10,7 +10,7 @@ pub State is saved_state.Stored {
 
   fn rules(before: State, after: State, edit tx: saved_state.Tx) {
     // A new table won't compile until it's listed here.
-    State { observatory, names, filters, nights } = after
+    State { observatory, names, filters, nights, wheel, swaps } = after
     is_manager = tx.role >= Role.manager.rank()
     is_crew = tx.role >= Role.technician.rank()
 
@@ -55,11 +55,58 @@ pub State is saved_state.Stored {
     ) and (observatory == before.observatory or after.overfull_night(tx.now) is none)
     kept_fit = tx.keeps_rule("every coming night fits the wheel", nights_fit)
     proved require kept_fit
+
+    // ## Swaps
+
+    log_is_fixed = swaps.all_old_rows(before.swaps, _ => false)
+    kept_log = tx.keeps_rule("nothing in the log is changed or removed", log_is_fixed)
+    proved require kept_log
+
+    is_signed = swaps.all_new_values(
+      before.swaps,
+      swap => swap.technician_id,
+      id => { is_crew and id == tx.user_id },
+    )
+
+    kept_signed =
+      tx.keeps_rule("only the day crew records swaps, each in their own name", is_signed)
+    proved require kept_signed
+
+    saw_the_slot = swaps.all_new_values(
+      before.swaps,
+      swap => swap,
+      swap => {
+        before.wheel.get(swap.slot) == swap.removed and wheel.get(swap.slot) == swap.loaded
+      },
+    )
+
+    kept_saw = tx.keeps_rule("a swap takes out the filter that the technician saw", saw_the_slot)
+    proved require kept_saw
+
+    next_number = before.swaps.size() + 1
+    is_logged = wheel.all_changes(before.wheel, (slot, _, _) => {
+      not before.swaps.has(next_number) and swaps.get(next_number)?.slot == slot
+    })
+
+    kept_logged = tx.keeps_rule("the wheel only changes by a swap that's in the log", is_logged)
+    proved require kept_logged
+
+    is_explained = swaps.all_new_values(
+      before.swaps,
+      swap => swap,
+      swap => {
+        removed = swap.removed else return true
+        swap.reason is not none or not before.is_needed_tonight(removed, tx.now)
+      },
+    )
+
+    kept_explained = tx.keeps_rule("tonight's filter only comes out with a reason", is_explained)
+    proved require kept_explained
   }
 
   // These are true of all the rows, so a new release also tests them on the ones that it finds.
   fn invariants(before: State, after: State, edit checks: saved_state.Checks) {
-    State { filters, nights, .. } = after
+    State { observatory, filters, nights, wheel, .. } = after
 
     lists_real_filters = nights.all_new_values(
       before.nights,
@@ -67,5 +114,15 @@ pub State is saved_state.Stored {
       ids => ids.all(id => filters.has(id)),
     )
     checks.guard_rule("a night's filters are the cabinet's", lists_real_filters)
+
+    // The wheel has a dozen rows at most, so this reads them all.
+    is_wheel_sound = wheel.all().to_list().all(((slot, id)) => {
+      1 <= slot <= observatory.slots and filters.get(id) is some(filter) and filter.fault is none
+    })
+
+    checks.guard_rule(
+      "the wheel holds only filters in service, in slots that it has",
+      is_wheel_sound,
+    )
   }
 }

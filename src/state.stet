@@ -52,7 +52,11 @@ pub type Nanometers = Decimal(1) where 0.1 <= it <= 30_000.0, "Enter from 0.1 to
 // `center` and `width` describe the band of light that the filter lets through.
 pub data Label { name: FilterName, center: Nanometers, width: Nanometers, shelf: Shelf = "" }
 
-pub data Filter { label: Label }
+pub type Reason = Text
+  where not it.is_blank() and it.char_count() <= 200, "Say why, in up to 200 characters."
+
+// A filter that has a `fault` is out of service.
+pub data Filter { label: Label, fault: Reason? = none }
 
 pub data FilterIndexes { name: store.Index<Text> }
 
@@ -73,6 +77,26 @@ pub type FilterList = List<FilterId>
 
 pub data Night { astronomer_id: Text, program: Program, filters: FilterList }
 
+// ## The wheel
+
+pub data WheelIndexes { filter: store.Index<FilterId> }
+
+pub WheelIndexes is store.Indexes<Int, FilterId> {
+  // So no filter is ever in two slots.
+  fn add_keys(edit self, _slot: Int, id: FilterId) { @filter.add_unique(id) }
+}
+
+// `removed` is what the technician saw in the slot. Only a swap that's off the plan has a `reason`.
+pub data Swap {
+  slot: Int,
+  removed: FilterId?,
+  loaded: FilterId?,
+  reason: Reason?,
+  technician_id: Text,
+  at: Moment,
+  night: time.Date,
+}
+
 // ## The whole State
 
 pub type State {
@@ -82,6 +106,10 @@ pub type State {
   pub names: store.Table<Text, UserName> = store.Table(),
   pub filters: store.Table<FilterId, Filter, store.InMemory, FilterIndexes> = store.Table(),
   pub nights: store.Table<time.Date, Night> = store.Table(),  // by the date of the evening
+
+  // By slot, counting from 1. An empty slot has no row.
+  pub wheel: store.Table<Int, FilterId, store.InMemory, WheelIndexes> = store.Table(),
+  pub swaps: store.Table<Int, Swap> = store.Table(),  // numbered from 1, in order
 }
 
 pub State is store.Tables
@@ -96,6 +124,22 @@ pub fn State.coming_nights(self, now: Moment) -> List<(time.Date, Night)> {
 // The first coming night that needs more filters than the wheel has slots.
 pub fn State.overfull_night(self, now: Moment) -> time.Date? {
   @coming_nights(now).first_where(((_, night)) => night.filters.size > @observatory.slots)?.0
+}
+
+pub fn State.is_needed_tonight(self, id: FilterId, now: Moment) -> Bool {
+  @nights.get(@tonight(now)) is some(night) and night.filters.has(id)
+}
+
+// A filter that the wheel, a night or a swap refers to.
+pub fn State.filter(self, id: FilterId) -> Filter {
+  @filters.get(id) else panic("a filter that's been used is never removed")
+}
+
+pub fn State.slot_of(self, id: FilterId) -> Int? { @wheel.find(it => it.filter, id)?.0 }
+
+// What's in each slot, starting with slot 1.
+pub fn State.slots(self) -> List<FilterId?> {
+  List.filled_by(@observatory.slots, index => @wheel.get(index + 1))
 }
 
 pub const database = saved_state.Database<State>.new()

@@ -10,7 +10,17 @@ fn night_of(astronomer_id: Text, filters: FilterList = ["b"]) -> Night {
   Night { astronomer_id, program: "Cepheids", filters }
 }
 
-// Tonight is March 2. Ann has that night and had the one before, and the wheel has two slots.
+fn swap_of(slot: Int, removed: FilterId?, loaded: FilterId?, reason: Reason? = "A test") -> Swap {
+  Swap { slot, removed, loaded, reason, technician_id: "tom", at: Moment.epoch(), night: march(2) }
+}
+
+fn make_swap(edit db: State, swap: Swap) {
+  db.swaps.insert(db.swaps.size() + 1, swap)
+  if swap.loaded is some(id) { db.wheel.put(swap.slot, id) } else { db.wheel.remove(swap.slot) }
+}
+
+// Tonight is March 2. Ann has that night and had the one before, and the wheel has B in
+// the first of its two slots.
 fn sample() -> State {
   var sample = State { observatory: Observatory { slots: 2 } }
   sample.filters.insert("b", filter_named("B"))
@@ -18,6 +28,7 @@ fn sample() -> State {
   sample.filters.insert("r", filter_named("R"))
   sample.nights.insert(march(1), night_of("ann"))
   sample.nights.insert(march(2), night_of("ann", ["b", "v"]))
+  make_swap(edit sample, swap_of(1, none, "b"))
   sample
 }
 
@@ -86,4 +97,51 @@ test "every coming night fits the wheel" {
 test "a night's filters are the cabinet's" {
   expect broken_by("ann", :astronomer, db => db.nights.put(march(3), night_of("ann", ["x"])))
     == "a night's filters are the cabinet's"
+}
+
+fn broken_by_swap(swap: Swap) -> Text? {
+  broken_by("tom", :technician, db => make_swap(edit db, swap))
+}
+
+test "nothing in the log is changed or removed" {
+  rule = "nothing in the log is changed or removed"
+  expect broken_by("tom", :manager, db => db.swaps.remove(1)) == rule
+  expect broken_by("tom", :manager, db => db.swaps.put(1, swap_of(1, "b", "b"))) == rule
+}
+
+test "only the day crew records swaps, each in their own name" {
+  rule = "only the day crew records swaps, each in their own name"
+  swap = swap_of(2, none, "v")
+  expect broken_by_swap(swap) is none
+  expect broken_by("tom", :astronomer, db => make_swap(edit db, swap)) == rule
+  expect broken_by("tia", :technician, db => make_swap(edit db, swap)) == rule
+}
+
+test "a swap takes out the filter that the technician saw" {
+  rule = "a swap takes out the filter that the technician saw"
+  expect broken_by_swap(swap_of(1, "b", "r")) is none
+  expect broken_by_swap(swap_of(1, "v", "r")) == rule
+  expect broken_by_swap(swap_of(1, none, "r")) == rule
+  expect broken_by("tom", :technician, db => db.swaps.put(2, swap_of(1, "b", "r"))) == rule
+}
+
+test "the wheel only changes by a swap that's in the log" {
+  rule = "the wheel only changes by a swap that's in the log"
+  expect broken_by("tom", :technician, db => db.wheel.put(each(1, 2), "r")) == rule
+  expect broken_by("tom", :technician, db => db.wheel.remove(1)) == rule
+}
+
+test "tonight's filter only comes out with a reason" {
+  expect broken_by_swap(swap_of(1, "b", none)) is none
+  expect broken_by_swap(swap_of(1, "b", "r", reason: none))
+    == "tonight's filter only comes out with a reason"
+}
+
+test "the wheel holds only filters in service, in slots that it has" {
+  rule = "the wheel holds only filters in service, in slots that it has"
+  expect broken_by_swap(swap_of(each(0, 3), none, "v")) == rule
+  expect broken_by_swap(swap_of(2, none, "x")) == rule
+
+  scratched = Filter { ..filter_named("B"), fault: "Scratched" }
+  expect broken_by("tom", :technician, db => db.filters.put("b", scratched)) == rule
 }

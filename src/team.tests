@@ -5,10 +5,12 @@ import time
 import server/scenarios { TestClient }
 import ./account { signed_in }
 import ./cabinet { broadband }
+import ./forecast { Move }
 import ./nights { Request }
 import ./observatory { Settings }
 import ./people { invited }
 import ./state { FilterId, FilterList, SlotCount }
+import ./swaps
 
 // Ann and Bo are astronomers, and Tom is a technician. Each filter's name is one letter, so a list
 // of them is written as a word such as "BVR".
@@ -61,4 +63,31 @@ pub fn Team.book(self, astronomer: TestClient, day: Int, filters: Str) {
 pub fn Team.resize_wheel(self, slots: SlotCount) {
   saved = @manager.send(Server.observatory.site()).settings
   _ = @manager.send(Server.observatory.update(Edit.of(saved, Settings { ..saved, slots })))
+}
+
+fn Team.letter(self, id: FilterId?) -> Text {
+  @ids.keys().first_where(name => @ids.get(name) == id) else "-"
+}
+
+// As in "BV-", where a dash is an empty slot.
+pub fn Team.wheel(self) -> Text {
+  @tom.send(Server.swaps.wheel()).map(id => @letter(id)).join("")
+}
+
+pub fn Team.moves(self) -> List<Move> { @tom.send(Server.swaps.planned()) }
+
+// As in "2:V>R", for V out of slot 2 and R in.
+pub fn Team.plan(self) -> Text {
+  @moves().map(move => "{move.slot}:{@letter(move.remove)}>{@letter(move.load)}").join(" ")
+}
+
+pub fn Team.follow_plan(self) {
+  for move in @moves() { @tom.send(Server.swaps.record_planned(move)) }
+}
+
+// Loads an empty wheel, starting with slot 1.
+pub fn Team.load(self, filters: Str) {
+  for i, id in @request(filters).filters {
+    @tom.send(Server.swaps.record_other(i + 1, none, id, "Setting up"))
+  }
 }

@@ -1,0 +1,89 @@
+// Recording what the day crew has done to the wheel.
+import calls
+import server/backend { Now, Tx, User }
+import ./access
+import ./forecast
+import ./forecast { Move }
+import ./state { FilterId, Reason, State, Swap }
+
+export query wheel(_: User, db: State) -> List<FilterId?> { db.slots() }
+
+export query planned(_: User, db: State, now: Now) -> List<Move> { forecast.todays_moves(db, now) }
+
+// Records a move from today's list. Its `remove` is what the technician saw in the slot.
+export mutation record_planned(user: User, edit db: State, edit tx: Tx, move: Move) {
+  access.permit(user, :handle_filters)
+  check_holds(db, move.slot, move.remove)
+  if move.remove is some(id) and db.is_needed_tonight(id, tx.now) {
+    fail calls.invalid("Tonight needs {name_of(db, id)} now, so it should stay in. {if_done}")
+  }
+
+  if not forecast.todays_moves(db, tx.now).has(move) {
+    fail calls.invalid("The plan has changed since you saw it. {if_done}")
+  }
+
+  save(edit db, tx, move.slot, move.remove, move.load, none)
+}
+
+const if_done = "If you've already made that swap, record it as off the plan."
+
+// Records any other swap, such as taking out a scratched filter. With no `load`, the slot is left
+// empty.
+export mutation record_other(
+  user: User,
+  edit db: State,
+  edit tx: Tx,
+  slot: Int,
+  seen: FilterId?,
+  load: FilterId?,
+  reason: Reason,
+) {
+  access.permit(user, :handle_filters)
+  check_holds(db, slot, seen)
+  match load {
+    some(id) => check_can_load(db, id)
+    none => if seen is none {
+      fail calls.invalid("Choose a filter to load.", field: "load")
+    }
+  }
+
+  save(edit db, tx, slot, seen, load, reason)
+}
+
+fn check_holds(db: State, slot: Int, seen: FilterId?) {
+  claim succeeds == (1 <= slot <= db.observatory.slots and db.wheel.row(slot) == seen)
+
+  if not (1 <= slot <= db.observatory.slots) { fail calls.invalid("The wheel has no slot {slot}.") }
+  held = db.wheel.get(slot)
+  if held != seen {
+    contents = if held is some(id) { "holds {name_of(db, id)}" } else { "is empty" }
+    fail calls.invalid(
+      "Slot {slot} has changed since you saw it, and now {contents}. Your swap wasn't recorded."
+    )
+  }
+}
+
+fn check_can_load(db: State, id: FilterId) {
+  filter = db.filters.get(id)
+    else fail calls.invalid("That filter has been removed from the cabinet.", field: "load")
+
+  if filter.fault is not none {
+    fail calls.invalid("{filter.label.name} is out of service.", field: "load")
+  }
+
+  if db.slot_of(id) is some(slot) {
+    fail calls.invalid("{filter.label.name} is already in slot {slot}.", field: "load")
+  }
+}
+
+fn save(edit db: State, tx: Tx, slot: Int, removed: FilterId?, loaded: FilterId?, reason: Reason?) {
+  night = db.tonight(tx.now)
+  swap = Swap { slot, removed, loaded, reason, technician_id: tx.user_id, at: tx.now, night }
+  db.swaps.insert(db.swaps.size() + 1, swap)
+  match loaded {
+    some(id) => db.wheel.put(slot, id)
+    none => db.wheel.remove(slot)
+  }
+}
+
+fn name_of(db: State, id: FilterId) -> Text { db.filter(id).label.name }
