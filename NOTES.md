@@ -41,3 +41,10 @@ Someone who isn't signed in sees nothing.
 
 ## Other rules
 - A night is named by the date of its evening. "Tonight" moves on to the next date each morning, at an hour and in a time zone that a manager sets. Until they do, that's 8:00 UTC, and the wheel has five slots.
+- A run of up to 31 nights is booked at once, or not at all. Afterward each of its nights is edited by itself. Nights can be booked 730 days ahead.
+- The plan only lists swaps on the afternoon of a booked night. If two filters are next needed on the same night, or never, the one in the lower slot comes out.
+- A swap from the list is refused if it's no longer on the list. It can still be recorded as off the plan.
+- A filter is only taken out of service while it's out of the wheel. A night may still list it, in case it's back by then.
+- A filter can only be deleted if no night or swap names it.
+- Capitals count in a filter's name, since r and R are different filters.
+- The wheel has 1 to 12 slots, and can't lose one that has a filter in it.

@@ -6,7 +6,7 @@ import time
 import server/backend { User }
 import ./roles
 import ./roles { Role }
-import ./state { Night, State }
+import ./state { Filter, FilterId, Night, State }
 
 pub type Duty = book_nights | handle_filters | run_observatory
 
@@ -24,6 +24,12 @@ pub fn may(user: User, duty: Duty) -> Bool { refusal(roles.with_rank(user.role),
 
 pub fn permit(user: User, duty: Duty) {
   if refusal(roles.with_rank(user.role), duty) is some(reason) { fail calls.forbidden(reason) }
+}
+
+// Returns the filter if `user` may change it.
+pub fn filter(db: State, user: User, id: FilterId) -> Filter {
+  permit(user, :handle_filters)
+  db.filters.get(id) else fail calls.not_found("That filter has been removed from the cabinet.")
 }
 
 // ## Nights

@@ -15,6 +15,10 @@ pub fn demands(db: State, now: Moment) -> List<Demand> {
   db.coming_nights(now).map(((date, night)) => Demand { date, filters: night.filters })
 }
 
+pub fn next_need(nights: [Demand], id: FilterId) -> time.Date? {
+  nights.first_where(night => night.filters.has(id))?.date
+}
+
 // Gives an afternoon for each of `nights`, supposing that the crew follows the plan.
 pub fn afternoons(db: State, nights: [Demand]) -> List<Afternoon> {
   out_of_service = db.filters.all().keys().filter(id => db.filter(id).fault is not none)

@@ -115,6 +115,12 @@ pub State is saved_state.Stored {
     )
     checks.guard_rule("a night's filters are the cabinet's", lists_real_filters)
 
+    used_filters_stay = filters.all_changes(before.filters, (id, _, filter) => {
+      filter is not none or not after.has_been_used(id)
+    })
+
+    checks.guard_rule("a filter that's been used is never removed", used_filters_stay)
+
     // The wheel has a dozen rows at most, so this reads them all.
     is_wheel_sound = wheel.all().to_list().all(((slot, id)) => {
       1 <= slot <= observatory.slots and filters.get(id) is some(filter) and filter.fault is none

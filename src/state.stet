@@ -97,6 +97,15 @@ pub data Swap {
   night: time.Date,
 }
 
+pub data SwapIndexes { filter: store.Index<FilterId> }
+
+pub SwapIndexes is store.Indexes<Int, Swap> {
+  fn add_keys(edit self, _number: Int, swap: Swap) {
+    if swap.removed is some(id) { @filter.add(id) }
+    if swap.loaded is some(id) { @filter.add(id) }
+  }
+}
+
 // ## The whole State
 
 pub type State {
@@ -109,7 +118,9 @@ pub type State {
 
   // By slot, counting from 1. An empty slot has no row.
   pub wheel: store.Table<Int, FilterId, store.InMemory, WheelIndexes> = store.Table(),
-  pub swaps: store.Table<Int, Swap> = store.Table(),  // numbered from 1, in order
+
+  // The log, numbered from 1.
+  pub swaps: store.Table<Int, Swap, store.InMemory, SwapIndexes> = store.Table(),
 }
 
 pub State is store.Tables
@@ -133,6 +144,13 @@ pub fn State.is_needed_tonight(self, id: FilterId, now: Moment) -> Bool {
 // A filter that the wheel, a night or a swap refers to.
 pub fn State.filter(self, id: FilterId) -> Filter {
   @filters.get(id) else panic("a filter that's been used is never removed")
+}
+
+// How many times a filter has gone into the wheel or come out.
+pub fn State.times_handled(self, id: FilterId) -> Int { @swaps.count_by(it => it.filter, id) }
+
+pub fn State.has_been_used(self, id: FilterId) -> Bool {
+  @times_handled(id) > 0 or @nights.all().values().any(night => night.filters.has(id))
 }
 
 pub fn State.slot_of(self, id: FilterId) -> Int? { @wheel.find(it => it.filter, id)?.0 }

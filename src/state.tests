@@ -145,3 +145,9 @@ test "the wheel holds only filters in service, in slots that it has" {
   scratched = Filter { ..filter_named("B"), fault: "Scratched" }
   expect broken_by("tom", :technician, db => db.filters.put("b", scratched)) == rule
 }
+
+test "a filter that's been used is never removed" {
+  expect broken_by("tom", :technician, db => db.filters.remove("r")) is none
+  expect broken_by("tom", :technician, db => db.filters.remove(each("b", "v")))
+    == "a filter that's been used is never removed"
+}

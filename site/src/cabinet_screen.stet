@@ -8,6 +8,6 @@ view CabinetScreen() at "/" in Shell {
   <title>"Cabinet"</title>
   <h1>"Cabinet"</h1>
   <ul class="list">
-    for filter in @filters { <li>{filter.details.name}</li> }
+    for filter in @filters key filter.glass.id { <li>{filter.glass.details.name}</li> }
   </ul>
 }
