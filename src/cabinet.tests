@@ -1,4 +1,3 @@
-import test_tabs { css }
 import server/scenarios
 import ./main { play }
 import ./people { invited }
@@ -7,16 +6,6 @@ import ./team { Team, team }
 
 pub fn broadband(name: FilterName, center: Nanometers) -> Details {
   Details { name, center, width: 100.0 }
-}
-
-test "the cabinet lists filters from the bluest to the reddest" with scenarios, test_tabs {
-  play(() => {
-    (tom, _) = invited("tom", :technician)
-    _ = tom.send(Server.cabinet.add(broadband("R", 658.0)))
-    _ = tom.send(Server.cabinet.add(broadband("B", 445.0)))
-    _ = tom.send(Server.cabinet.add(broadband("r", 623.0)))
-    expect tom.open_tab("/").texts(css("main li")) == ["B", "r", "R"]
-  })
 }
 
 test "two filters can't have the same name" with scenarios {

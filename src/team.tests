@@ -1,6 +1,7 @@
 // The people and filters that most scenes begin with. A scene starts on Monday 2027-03-01, just
 // after 09:00 UTC.
 import calls { Edit }
+import test_tabs { BrowserTab, css }
 import time
 import server/scenarios { TestClient }
 import ./account { signed_in }
@@ -90,4 +91,10 @@ pub fn Team.load(self, filters: Str) {
   for i, id in @request(filters).filters {
     @tom.send(Server.swaps.record_other(i + 1, none, id, "Setting up"))
   }
+}
+
+// Gives each row of the table that's on the screen, as in "B | 445 nm".
+pub fn rows(tab: BrowserTab) -> List<Text> {
+  cells = tab.texts(css("tbody tr:has(td + td) > :is(td, th)"))
+  cells.chunks(tab.count(css("thead th"))).map(row => row.join(" | "))
 }
