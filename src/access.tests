@@ -17,8 +17,8 @@ test "each route is kept to its role" with scenarios {
     :shared("/_calls/account/join"),
     :shared("/_calls/reset/*"),
     :shared("/_calls/cabinet/*"),
-    :shared("/_calls/nights/one"),
     :shared("/_calls/observatory/site"),
+    :shared("/_calls/schedule/*"),
     :shared("/_calls/swaps/*"),
   ])
 }
@@ -39,10 +39,7 @@ test "only a manager can tell what someone's email address is" with scenarios {
 }
 
 // What a role may use comes after `except`, so that a route that's added later is refused too.
-const not_for_astronomers = """
-  /_calls/cabinet/* /_calls/swaps/*
-  except /_calls/cabinet/list /_calls/swaps/wheel /_calls/swaps/planned
-  """
+const not_for_astronomers = "/_calls/cabinet/* /_calls/swaps/* except /_calls/cabinet/list"
 
 // This is called for each of two users, on one server.
 fn set_up_users(name: Str) -> Customer {

@@ -20,10 +20,6 @@ pub fn booking_of(date: time.Date, night: Night) -> Booking {
   Booking { date, astronomer_id: night.astronomer_id, request }
 }
 
-export query one(_: User, db: State, date: time.Date) -> Booking? {
-  db.nights.get(date).map(night => booking_of(date, night))
-}
-
 // Books `length` nights in a row, or none of them if any is refused.
 export mutation book(
   user: User,

@@ -1,8 +1,11 @@
 import server/scenarios { anonymous, wait }
 import ./main { play }
+import ./schedule
 import ./team { Team, march, team }
 
-fn booked(crew: Team, day: Int) -> Booking? { crew.tom.send(Server.nights.one(march(day))) }
+fn booked(crew: Team, day: Int) -> Booking? {
+  crew.tom.send(Server.schedule.night(march(day)))?.booking
+}
 
 fn seen(crew: Team, day: Int) -> Seen<Booking> {
   Seen.of(booked(crew, day) else panic("that night is free"))

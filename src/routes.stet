@@ -8,6 +8,7 @@ import ./nights
 import ./observatory
 import ./people
 import ./reset
+import ./schedule
 import ./state { database }
 import ./swaps
 
@@ -26,6 +27,7 @@ pub fn add(edit router: backend.Router) {
   observatory.add_routes(edit router)
   people.add_routes(edit router)
   reset.add_routes(edit router)
+  schedule.add_routes(edit router)
   swaps.add_routes(edit router)
   backend.add_sign_out(edit router, database)
   router.background(() => account_mail.send_codes(database))

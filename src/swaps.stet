@@ -1,14 +1,10 @@
 // Recording what the day crew has done to the wheel.
 import calls
-import server/backend { Now, Tx, User }
+import server/backend { Tx, User }
 import ./access
 import ./forecast
 import ./forecast { Move }
 import ./state { FilterId, Reason, State, Swap }
-
-export query wheel(_: User, db: State) -> List<FilterId?> { db.slots() }
-
-export query planned(_: User, db: State, now: Now) -> List<Move> { forecast.todays_moves(db, now) }
 
 // Records a move from today's list. Its `remove` is what the technician saw in the slot.
 export mutation record_planned(user: User, edit db: State, edit tx: Tx, move: Move) {

@@ -10,6 +10,7 @@ import ./forecast { Move }
 import ./nights { Request }
 import ./observatory { Settings }
 import ./people { invited }
+import ./schedule
 import ./state { FilterId, FilterList, SlotCount }
 import ./swaps
 
@@ -72,10 +73,13 @@ fn Team.letter(self, id: FilterId?) -> Text {
 
 // As in "BV-", where a dash is an empty slot.
 pub fn Team.wheel(self) -> Text {
-  @tom.send(Server.swaps.wheel()).map(id => @letter(id)).join("")
+  @tom.send(Server.schedule.board()).slots.map(slot => @letter(slot.glass?.id)).join("")
 }
 
-pub fn Team.moves(self) -> List<Move> { @tom.send(Server.swaps.planned()) }
+pub fn Team.moves(self) -> List<Move> {
+  tonight = @tom.send(Server.schedule.board()).tonight else return []
+  tonight.chores.map(chore => copy chore.move)
+}
 
 // As in "2:V>R", for V out of slot 2 and R in.
 pub fn Team.plan(self) -> Text {

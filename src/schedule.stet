@@ -1,0 +1,143 @@
+// How each booked night stands: which of its filters are in place, and what the crew has yet to do.
+import time
+import server/backend { Now, User }
+import ./access
+import ./account
+import ./cabinet { Glass, glass }
+import ./forecast
+import ./forecast { Afternoon, Demand, Move }
+import ./nights { Booking, booking_of }
+import ./state { FilterId, Night, State }
+
+// Where a filter stands for one night. The dates are of the afternoon that it's to be loaded.
+pub type Standing =
+  | in_slot(Int)  // It's in the wheel, and the plan leaves it there until that night.
+  | due(time.Date)
+  | out_and_back(time.Date)  // It's in the wheel, but has to make way for an earlier night.
+  | out_of_service
+  | night_is_over
+
+pub data Need { glass: Glass, standing: Standing }
+
+// A move, with what the crew needs to know to make it.
+pub data Chore { move: Move, remove: Glass?, load: Glass, removed_until: time.Date? }
+
+// `wheel` is as the plan will leave it. A night that's over has no wheel and no chores.
+pub data Report {
+  booking: Booking,
+  astronomer: Text,
+  needs: List<Need>,
+  chores: List<Chore> = [],
+  wheel: List<Glass?> = [],
+  is_mine: Bool,
+  may_edit: Bool,
+  may_cancel: Bool,
+}
+
+pub data Slot { key number: Int, glass: Glass?, next_needed: time.Date? }
+
+pub data Board {
+  site_name: Text,
+  date: time.Date,
+  slots: List<Slot>,
+  tonight: Report?,
+  upcoming: List<Report>,
+}
+
+const upcoming_count = 4
+
+// `upcoming` has the next few nights, and the user's own next one even if that's further off.
+export query board(user: User, db: State, now: Now) -> Board {
+  outlook = outlook_for(user, db, now)
+  later = db.coming_nights(now).filter(((date, _)) => date > outlook.tonight)
+  my_next = later.find_where(((_, night)) => night.astronomer_id == user.id)
+  var upcoming = List<Report>()
+  for i, (date, night) in later {
+    if i < upcoming_count or i == my_next { upcoming.push(outlook.report(date, night)) }
+  }
+
+  Board {
+    site_name: db.observatory.name,
+    date: outlook.tonight,
+    slots: outlook.slots(),
+    tonight: outlook.report_if_booked(outlook.tonight),
+    upcoming,
+  }
+}
+
+// It's none if nobody has booked that night.
+export query night(user: User, db: State, now: Now, date: time.Date) -> Report? {
+  outlook_for(user, db, now).report_if_booked(date)
+}
+
+// The plan for every coming night, worked out once for a query. `demands` and `afternoons` have the
+// same nights in the same order.
+type Outlook {
+  user: read User,
+  db: read State,
+  tonight: time.Date,
+  demands: List<Demand>,
+  afternoons: List<Afternoon>,
+}
+
+fn outlook_for(user: User, db: State, now: Moment) -> Outlook {
+  demands = forecast.demands(db, now)
+  afternoons = forecast.afternoons(db, demands)
+  Outlook { user, db, tonight: db.tonight(now), demands, afternoons }
+}
+
+fn Outlook.slots(self) -> List<Slot> {
+  held = @db.slots()
+  List.filled_by(held.size, index => Slot {
+    number: index + 1,
+    glass: @glass_in(held[index]),
+    next_needed: if held[index] is some(id) { forecast.next_need(@demands, id) } else { none },
+  })
+}
+
+fn Outlook.report_if_booked(self, date: time.Date) -> Report? {
+  @report(date, try @db.nights.get(date))
+}
+
+fn Outlook.report(self, date: time.Date, night: Night) -> Report {
+  is_over = date < @tonight
+  var report = Report {
+    booking: booking_of(date, night),
+    astronomer: account.name_of(@db, night.astronomer_id),
+    needs: night.filters.map(id => Need { glass: glass(@db, id), standing: @standing(id, date) }),
+    is_mine: night.astronomer_id == @user.id,
+    may_edit: access.night_refusal(@user, night, is_over, :change) is none,
+    may_cancel: access.night_refusal(@user, night, is_over, :cancel) is none,
+  }
+
+  if @afternoons.find_where(afternoon => afternoon.date == date) is some(i) {
+    report.chores = @afternoons[i].moves.map(move => @chore(move, @demands[i + 1..]))
+    report.wheel = @afternoons[i].wheel.map(id => @glass_in(id))
+  }
+
+  report
+}
+
+fn Outlook.standing(self, id: FilterId, date: time.Date) -> Standing {
+  if date < @tonight { return :night_is_over }
+  if @db.filter(id).fault is not none { return :out_of_service }
+  last_load =
+    @afternoons.last_where(it => it.date <= date and it.moves.any(move => move.load == id))
+  match (@db.slot_of(id), last_load?.date) {
+    (some(slot), none) => :in_slot(slot)
+    (some(_), some(loaded)) => :out_and_back(loaded)
+    (none, some(loaded)) => :due(loaded)
+    (none, none) => panic("the plan loads every filter that a night lacks")
+  }
+}
+
+fn Outlook.chore(self, move: Move, later: [Demand]) -> Chore {
+  Chore {
+    move,
+    remove: @glass_in(move.remove),
+    load: glass(@db, move.load),
+    removed_until: if move.remove is some(id) { forecast.next_need(later, id) } else { none },
+  }
+}
+
+fn Outlook.glass_in(self, slot: FilterId?) -> Glass? { slot.map(id => glass(@db, id)) }
