@@ -28,3 +28,41 @@ fieldset[name=code] { display: contents }
 .band { display: inline-flex; align-items: center; justify-content: space-between; gap: 0.75rem; width: 15rem; max-width: 100%; white-space: nowrap }
 .passband { position: relative; flex: 0 1 9.5rem; height: 0.6rem; border-radius: 0.3rem; background: var(--secondary) }
 .passband > span { position: absolute; inset-block: 0; min-width: 3px; border-radius: 0.3rem; background: oklch(0.62 0.18 var(--hue)) }
+
+.with-aside { display: grid; gap: 2rem; align-items: start }
+.with-aside > * { min-width: 0 }
+.with-aside > div { --gap: 2rem; container-type: inline-size }
+.with-aside > div > * { --gap: 1rem }
+.with-aside section { display: grid; gap: 0.75rem; margin: 0; padding: 0; border: 0 }
+@media (width >= 68rem) { .with-aside { grid-template-columns: 1fr 21rem } }
+
+.tonight > header { align-items: start; justify-content: space-between }
+.tonight h2 a { color: inherit; overflow-wrap: anywhere; text-decoration: none }
+.legend { color: var(--muted-foreground); font-size: 0.85em; text-align: center }
+.chips { display: inline-flex; flex-wrap: wrap; gap: 0.25rem }
+.nights > li { flex-wrap: wrap }
+.nights > li > div { flex: 1 1 11rem; overflow-wrap: anywhere }
+.nights a { color: inherit; font-weight: 600; text-decoration: none }
+.nights a:hover, .tonight h2 a:hover { text-decoration: underline }
+
+.needs, .slots, .chores { margin: 0; padding: 0; list-style: none }
+.needs { display: flex; flex-wrap: wrap; gap: 0.75rem 1.75rem }
+.needs > li { display: flex; align-items: center; gap: 0.6rem }
+
+.slots > li { display: flex; align-items: center; gap: 0.75rem; min-height: 2.6rem; border-top: 1px solid var(--border) }
+.slots b { width: 1.25rem; color: var(--muted-foreground); text-align: center }
+.slots small { flex: 1; color: var(--muted-foreground) }
+
+.chores { display: grid; gap: 0.6rem }
+.chores > li { display: grid; grid-template-columns: auto 1fr auto 1fr auto; align-items: center; gap: 1rem; padding: 0.8rem 1rem }
+.chores p { font-size: 1.1em; font-weight: 500 }
+.chores small, .chores svg { color: var(--muted-foreground) }
+.slot-tag { display: grid; width: 3rem; padding-block: 0.3rem; border-radius: var(--radius); background: var(--secondary); font-size: 1.3em; font-weight: 700; line-height: 1.15; text-align: center }
+.slot-tag small { font-size: 0.6em; font-weight: 500 }
+@container (width < 32rem) {
+  .chores > li { grid-template-columns: auto 1fr 1fr; gap: 0.75rem; align-items: start }
+  .chores svg { display: none }
+  .chores button { grid-column: 1 / -1 }
+}
+
+@media print { main button { display: none } }

@@ -23,7 +23,7 @@ test "the cabinet says where each filter is, from the bluest to the reddest"
     crew.book(crew.ann, 5, "BI")
     crew.book(crew.bo, 3, "I")
 
-    tab = crew.ann.open_tab("/")
+    tab = crew.ann.open_tab("/cabinet")
     expect tab.is_visible("6 filters: 2 in the wheel, 1 out of service")
     expect rows(tab) == [
       "U | 365 nm | Out of service: Scratched | Not booked | 0",
@@ -43,7 +43,7 @@ test "the cabinet says where each filter is, from the bluest to the reddest"
 
 test "a technician stocks an empty cabinet, and looks after it" with scenarios, test_tabs {
   play(() => {
-    tab = invited("tom", :technician).0.open_tab("/")
+    tab = invited("tom", :technician).0.open_tab("/cabinet")
     expect tab.is_visible("The day crew hasn't added any filters yet.")
     tab.click("Add a standard set")
     tab.click("Johnson UBVRI")

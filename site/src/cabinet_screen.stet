@@ -22,7 +22,7 @@ Row is fields.Fields
 
 type OpenDialog = add | change(id: Text) | report_fault(id: Text)
 
-view CabinetScreen() at "/" in Shell {
+view CabinetScreen() at "/cabinet" in Shell {
   live me = await Server.account.me()
   live filters = await Server.cabinet.list()
   live is_crew = @me.duties.has(:handle_filters)

@@ -32,7 +32,8 @@ pub view Shell(children: view()) in Layout {
     <header>
       <a class="brand" href="/"><Icon name={icons.aperture}/>"Filter Wheel"</a>
       <nav>
-        <NavLink section="" icon={icons.archive} label="Cabinet"/>
+        <NavLink section="" icon={icons.moon_star} label="Tonight"/>
+        <NavLink section="cabinet" icon={icons.archive} label="Cabinet"/>
         if @me.duties.has(:run_observatory) {
           <NavLink section="people" icon={icons.users} label="People"/>
           <NavLink section="settings" icon={icons.settings} label="Settings"/>

@@ -1,0 +1,68 @@
+// One afternoon's list of what to remove and what to load.
+import icons { Icon }
+import widgets/dialog
+import widgets/toasts
+import ../../src/cabinet { Glass }
+import ../../src/schedule { Chore }
+import ../../src/swaps
+import ./dates
+import ./glass { Chip }
+
+pub view ChoreList(chores: [Chore], may_record: Bool) {
+  <ol class="chores">
+    for chore in chores key chore.load.id {
+      <li class="card">
+        <span class="slot-tag"><small>"Slot "</small>"{chore.move.slot}"</span>
+        if chore.remove is some(removed) {
+          <div>
+            <p>"Remove " <Chip glass={removed}/></p>
+            <small>{why_removed(chore)}</small>
+          </div>
+        } else {
+          <div><p>"Empty"</p><small>"Nothing comes out"</small></div>
+        }
+        <Icon name={icons.arrow_right}/>
+        <div><p>"Load " <Chip glass={chore.load}/></p><small>{where_from(chore.load)}</small></div>
+        if may_record {
+          <button
+            class="primary"
+            aria-label="Record slot {chore.move.slot}"
+            on.click={record(chore)}
+          >
+            "Record"
+          </button>
+        }
+      </li>
+    }
+  </ol>
+}
+
+fn why_removed(chore: Chore) -> Text {
+  date = chore.removed_until else return "No booked night needs it"
+  "Not needed until {dates.short(date)}"
+}
+
+fn where_from(glass: Glass) -> Text {
+  if glass.details.shelf.is_blank() {
+    "From the cabinet"
+  } else {
+    "From shelf {glass.details.shelf}"
+  }
+}
+
+// The list can change under the pointer, and the log can't be corrected, so this asks first. It
+// sends the move that the question named, even if the list has changed meanwhile.
+action record(take chore: Chore) {
+  skip if running
+
+  (slot, loaded) = (chore.move.slot, chore.load.details.name)
+  question = match chore.remove {
+    some(removed) => "Did you take {removed.details.name} out of slot {slot}, and load {loaded}?"
+    none => "Did you find slot {slot} empty, and load {loaded}?"
+  }
+
+  if await dialog.confirm(question, accept: "Yes, record it", decline: "Not yet") {
+    await Server.swaps.record_planned(chore.move)
+    toasts.show("{loaded} is in slot {slot}.", kind: :success)
+  }
+}

@@ -1,0 +1,120 @@
+// The first screen: tonight's filters, the day crew's list, and the wheel as it is now.
+import icons { Icon }
+import locale
+import time
+import ../../src/account
+import ../../src/schedule { Board, Report, Slot }
+import ./chores { ChoreList }
+import ./dates
+import ./glass { Chip }
+import ./layout { Shell }
+import ./readiness { NeedList, NightList, ReadinessBadge }
+import ./wheel { Wheel }
+
+view TonightScreen() at "/" in Shell {
+  live me = await Server.account.me()
+  live board = await Server.schedule.board()
+  live is_crew = @me.duties.has(:handle_filters)
+
+  <title>"Tonight"</title>
+  <header>
+    <hgroup>
+      <h1>"Tonight"</h1><p>"{locale.date(@board.date, :full)} · {@board.site_name}"</p>
+    </hgroup>
+    <button class="ghost wide-only" on.click={Window.print()}>
+      <Icon name={icons.printer}/>"Print"
+    </button>
+  </header>
+  <div class="with-aside">
+    <div class="stack">
+      if @board.tonight is some(report) {
+        <TonightCard report={report}/>
+        <Afternoon report={report} is_crew={@is_crew}/>
+      } else {
+        <FreeNight date={@board.date} may_book={@me.duties.has(:book_nights)}/>
+      }
+      <section>
+        <h2>"Coming up"</h2>
+        if @board.upcoming.is_empty() {
+          <p class="muted">"No later night has been booked."</p>
+        }
+        <NightList reports={@board.upcoming}/>
+      </section>
+    </div>
+    <WheelNow board={@board}/>
+  </div>
+}
+
+view TonightCard(report: Report) {
+  <article class="card stack tonight">
+    <header class="row">
+      <hgroup>
+        <h2><a href="/nights/{report.booking.date}">{report.booking.request.program}</a></h2>
+        <p>
+          if report.is_mine { "Your night" } else { {report.astronomer} }
+        </p>
+      </hgroup>
+      <ReadinessBadge needs={report.needs}/>
+    </header>
+    <NeedList needs={report.needs} tonight={report.booking.date}/>
+  </article>
+}
+
+view Afternoon(report: Report, is_crew: Bool) {
+  <section>
+    <h2>"This afternoon's swaps"</h2>
+    if not report.chores.is_empty() {
+      <ChoreList chores={report.chores} may_record={is_crew}/>
+    } else if report.needs.all(need => need.standing is :in_slot(_)) {
+      <p class="alert success">"There's nothing to swap. The wheel is ready for tonight."</p>
+    } else {
+      <p class="alert danger">
+        "There's nothing to swap, but tonight needs a filter that's out of service."
+      </p>
+    }
+  </section>
+}
+
+view FreeNight(date: time.Date, may_book: Bool) {
+  <div class="empty">
+    <Icon name={icons.moon_star}/>
+    <p>"Nobody has booked tonight, so there's nothing to swap."</p>
+    if may_book { <a class="button" href="/nights/{date}">"Book tonight"</a> }
+  </div>
+}
+
+view WheelNow(board: Board) {
+  <aside class="card stack" aria-label="The wheel now">
+    <h2>"The wheel now"</h2>
+    <Wheel
+      slots={board.slots.map(slot => copy slot.glass)}
+      needed={board.tonight?.booking.request.filters else []}
+      changing={(board.tonight?.chores else []).map(chore => chore.move.slot)}
+    />
+    <p class="legend">"Lit filters are tonight's. A dashed ring marks a swap to make."</p>
+    <ul class="slots">
+      for slot in board.slots { <SlotRow slot={slot} tonight={board.date}/> }
+    </ul>
+  </aside>
+}
+
+view SlotRow(slot: Slot, tonight: time.Date) {
+  <li>
+    <b>"{slot.number}"</b>
+    if slot.glass is some(held) {
+      <Chip glass={held}/>
+      <small>
+        match slot.next_needed {
+          some(date) => if date == tonight {
+            "Needed tonight"
+          } else {
+            "Needed {dates.short(date)}"
+          }
+          none => "Not booked"
+        }
+      </small>
+    } else {
+      <small>"Empty"</small>
+    }
+  </li>
+}

@@ -1,0 +1,110 @@
+import test_tabs { css }
+import server/scenarios { wait }
+import ./cabinet { seen_filter }
+import ./main { play }
+import ./swaps
+import ./team { Team, team }
+
+// The wheel has B and V, and one empty slot. Tonight needs R and I, and B is needed before V.
+fn busy_week() -> Team {
+  crew = team()
+  crew.load("BV")
+  crew.book(crew.ann, 1, "RI")
+  crew.book(crew.bo, 2, "B")
+  crew.book(crew.ann, 5, "VB")
+  crew
+}
+
+test "the crew's list says what to remove and why, and the wheel is drawn to match"
+    with scenarios, test_tabs {
+  play(() => {
+    tab = busy_week().tom.open_tab("/")
+    expect tab.is_visible("Monday, March 1, 2027 · The observatory")
+    expect tab.texts(css(".slot-tag")) == ["Slot 3", "Slot 2"]
+    expect tab.texts(css(".chores p")) == ["Empty", "Load R", "Remove V", "Load I"]
+    expect tab.is_visible("Not needed until Fri, Mar 5")
+    expect tab.texts(css(".slots small")) == ["Needed Tue, Mar 2", "Needed Fri, Mar 5", "Empty"]
+    expect tab.name_of(css(".wheel")) == "The wheel, with slot 1: B, slot 2: V, slot 3: empty"
+    expect tab.texts(css(".aperture:has(.changing)")) == ["V", ""]
+
+    // Slot 2 is a third of the way round, clockwise from the top.
+    expect tab.attribute(css(".aperture", text: "V"), "transform") == "translate(90.1 52)"
+    expect tab.texts(css(".nights small")) == ["bo · Cepheids", "ann · Cepheids"]
+    expect tab.texts(css(".nights .badge")) == ["Filters in place", "1 of 2 in place"]
+  })
+}
+
+test "an astronomer sees her filters go in as a technician records them" with scenarios, test_tabs {
+  play(() => {
+    crew = busy_week()
+    (anns, toms) = (crew.ann.open_tab("/"), crew.tom.open_tab("/"))
+    expect anns.texts(css(".tonight .badge")) == ["0 of 2 in place"]
+    expect not anns.is_visible("Record slot 2")
+
+    toms.click("Record slot 2")
+    expect toms.is_visible("Did you take V out of slot 2, and load I?")
+    toms.click("Not yet")
+    expect crew.wheel() == "BV-"
+    toms.click("Record slot 2")
+    toms.click("Yes, record it")
+    wait(3s)
+    expect anns.texts(css(".needs .status")) == ["Goes in today", "In slot 2"]
+
+    toms.click("Record slot 3")
+    toms.click("Yes, record it")
+    wait(3s)
+    expect anns.texts(css(".tonight .badge")) == ["Filters in place"]
+    expect anns.texts(css(".aperture.needed")) == ["I", "R"]
+    expect anns.is_visible("There's nothing to swap. The wheel is ready for tonight.")
+  })
+}
+
+test "a technician is told if another changed the slot while he was being asked"
+    with scenarios, test_tabs {
+  play(() => {
+    crew = busy_week()
+    tab = crew.tom.open_tab("/")
+    tab.click("Record slot 2")
+    crew.manager.send(Server.swaps.record_other(2, crew.id("V"), crew.id("U"), "A test"))
+    wait(3s)
+    tab.click("Yes, record it")
+    expect tab.has_text(css("body"), "Slot 2 has changed since you saw it, and now holds U.")
+    expect crew.wheel() == "BU-"
+  })
+}
+
+test "a swap whose reply is lost is recorded once" with scenarios, test_tabs {
+  play(() => {
+    crew = busy_week()
+    tab = crew.tom.open_tab("/")
+    tab.click("Record slot 3")
+    tab.set_network(:lost_reply(1), only: "/_calls/swaps")
+    tab.click("Yes, record it")
+    expect test_tabs.becomes_true(30s, () => tab.is_visible("R is in slot 3."))
+    expect scenarios.stored_rows("swaps").size == 3
+  })
+}
+
+test "an empty list isn't called ready if a filter is out of service" with scenarios, test_tabs {
+  play(() => {
+    crew = team()
+    crew.book(crew.ann, 1, "U")
+    crew.tom.send(Server.cabinet.take_out_of_service(seen_filter(crew, "U"), "Cracked"))
+    tab = crew.ann.open_tab("/")
+    expect tab.texts(css(".badge")) == ["Filter out of service"]
+    expect tab.texts(css(".needs .status")) == ["Out of service: Cracked"]
+    expect not tab.has_text(css("main"), "ready")
+  })
+}
+
+test "a screen that's left open moves on to the next night" with scenarios, test_tabs {
+  play(() => {
+    crew = team()
+    crew.book(crew.ann, 2, "B")
+    wait(22h + 50m)
+    tab = crew.tom.open_tab("/")
+    expect tab.is_visible("Nobody has booked tonight, so there's nothing to swap.")
+    wait(12m)
+    expect tab.texts(css(".chores p")) == ["Empty", "Load B"]
+  })
+}
