@@ -1,7 +1,7 @@
 @import "stet/look";
 
-/* The build works out the page's colors from this one. `stet doc PAGE-PARTS.look` has the other settings, and the classes. */
-@palette { color: #5b5bd6; gray: cool }
+/* The build works out the page's colors, for light and dark, from this one. */
+@palette { color: #5b5bd6 }
 
 .sign-in { width: 100%; max-width: 24rem; margin-inline: auto }
 .signed-out { visibility: hidden }
@@ -15,6 +15,8 @@ fieldset[name=code] { display: contents }
 .me > a { display: flex; align-items: center; gap: 0.6rem; min-width: 0; color: inherit; line-height: 1.25; text-decoration: none }
 .me small { display: block; color: var(--muted-foreground); text-transform: capitalize }
 .settings { max-width: 32rem }
+.status { white-space: normal }
+.status::before { flex: none }
 .pairs { display: grid; grid-template-columns: 1fr 1fr; gap: 1rem }
 
 /* A filter takes its color from --hue, which follows its wavelength. */
@@ -25,8 +27,8 @@ fieldset[name=code] { display: contents }
 }
 .glass.faulty { background: none; box-shadow: inset 0 0 0 1px var(--input); color: var(--muted-foreground); text-decoration: line-through }
 
-.band { display: inline-flex; align-items: center; justify-content: space-between; gap: 0.75rem; width: 15rem; max-width: 100%; white-space: nowrap }
-.passband { position: relative; flex: 0 1 9.5rem; height: 0.6rem; border-radius: 0.3rem; background: var(--secondary) }
+.band { display: inline-grid; grid-template-columns: minmax(6rem, 13rem) 5rem; align-items: center; gap: 0.5rem; text-align: end; white-space: nowrap }
+.passband { position: relative; height: 0.6rem; border-radius: 0.3rem; background: var(--secondary) }
 .passband > span { position: absolute; inset-block: 0; min-width: 3px; border-radius: 0.3rem; background: oklch(0.62 0.18 var(--hue)) }
 
 .with-aside { display: grid; gap: 2rem; align-items: start }
@@ -36,17 +38,17 @@ fieldset[name=code] { display: contents }
 .with-aside section { display: grid; gap: 0.75rem; margin: 0; padding: 0; border: 0 }
 @media (width >= 68rem) { .with-aside { grid-template-columns: 1fr 21rem } }
 
-.tonight > header { align-items: start; justify-content: space-between }
+.tonight > header { margin: 0; align-items: start; justify-content: space-between }
 .tonight h2 a { color: inherit; overflow-wrap: anywhere; text-decoration: none }
 .legend { color: var(--muted-foreground); font-size: 0.85em; text-align: center }
 .chips { display: inline-flex; flex-wrap: wrap; gap: 0.25rem }
-.nights > li { flex-wrap: wrap }
-.nights > li > div { flex: 1 1 11rem; overflow-wrap: anywhere }
+.nights > li { display: grid; grid-template-columns: 1fr auto auto; align-items: center }
+.nights > li > div { overflow-wrap: anywhere }
 .nights a { color: inherit; font-weight: 600; text-decoration: none }
 .nights a:hover, .tonight h2 a:hover { text-decoration: underline }
 
 .needs, .slots, .chores { margin: 0; padding: 0; list-style: none }
-.needs { display: flex; flex-wrap: wrap; gap: 0.75rem 1.75rem }
+.needs { display: grid; grid-template-columns: repeat(auto-fill, minmax(12rem, 1fr)); gap: 0.75rem 1.5rem }
 .needs > li { display: flex; align-items: center; gap: 0.6rem }
 
 .slots > li { display: flex; align-items: center; gap: 0.75rem; min-height: 2.6rem; border-top: 1px solid var(--border) }
@@ -55,14 +57,19 @@ fieldset[name=code] { display: contents }
 
 .chores { display: grid; gap: 0.6rem }
 .chores > li { display: grid; grid-template-columns: auto 1fr auto 1fr auto; align-items: center; gap: 1rem; padding: 0.8rem 1rem }
-.chores p { font-size: 1.1em; font-weight: 500 }
+.chores p { margin: 0 0 0.15rem; line-height: 1.9; font-size: 1.1em; font-weight: 500 }
 .chores small, .chores svg { color: var(--muted-foreground) }
 .slot-tag { display: grid; width: 3rem; padding-block: 0.3rem; border-radius: var(--radius); background: var(--secondary); font-size: 1.3em; font-weight: 700; line-height: 1.15; text-align: center }
 .slot-tag small { font-size: 0.6em; font-weight: 500 }
 @container (width < 32rem) {
   .chores > li { grid-template-columns: auto 1fr 1fr; gap: 0.75rem; align-items: start }
+  .nights > li { grid-template-columns: 1fr auto; align-items: start }
+  .nights .chips { order: 1; grid-column: 1 / -1 }
   .chores svg { display: none }
   .chores button { grid-column: 1 / -1 }
 }
 
 @media print { main button { display: none } }
+
+/* The bar is the night sky, in light and dark. */
+.shell > header { --sidebar: #14162b; --background: #14162b; --accent: #2b2f55; --secondary: #222545; background: #14162b }

@@ -29,7 +29,7 @@ pub view Shell(children: view()) in Layout {
   task live { await Server.follow_changes() }
 
   <div class="shell side">
-    <header>
+    <header class="dark">
       <a class="brand" href="/"><Icon name={icons.aperture}/>"Filter Wheel"</a>
       <nav>
         <NavLink section="" icon={icons.moon_star} label="Tonight"/>
