@@ -108,3 +108,38 @@ test "a screen that's left open moves on to the next night" with scenarios, test
     expect tab.texts(css(".chores p")) == ["Empty", "Load B"]
   })
 }
+
+// ## Off the plan
+
+test "a technician takes out tonight's filter, after a warning, and the plan asks for it back"
+    with scenarios, test_tabs {
+  play(() => {
+    crew = busy_week()
+    crew.follow_plan()
+    expect not crew.ann.open_tab("/").is_visible("Swap slot 3 off the plan")
+    tab = crew.tom.open_tab("/")
+    tab.click("Swap slot 3 off the plan")
+    expect tab.has_text(css("dialog .alert"), "Tonight needs R.")
+    expect tab.texts(css("option")) == ["Nothing", "U", "V"]
+    tab.type("Why?", "There's dust on it")
+    tab.click("Record the swap")
+    expect crew.wheel() == "BI-"
+    expect tab.texts(css(".chores p")) == ["Empty", "Load R"]
+  })
+}
+
+test "an open dialog doesn't swap out a filter that went in after it opened"
+    with scenarios, test_tabs {
+  play(() => {
+    crew = busy_week()
+    tab = crew.tom.open_tab("/")
+    tab.click("Swap slot 3 off the plan")
+    crew.follow_plan()
+    wait(3s)
+    tab.type("What went in?", "U")
+    tab.type("Why?", "Flat fields")
+    tab.click("Record the swap")
+    expect tab.has_text(css("dialog"), "Slot 3 has changed since you saw it, and now holds R.")
+    expect crew.wheel() == "BIR"
+  })
+}

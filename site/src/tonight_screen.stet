@@ -3,13 +3,11 @@ import icons { Icon }
 import locale
 import time
 import ../../src/account
-import ../../src/schedule { Board, Report, Slot }
+import ../../src/schedule { Report }
 import ./chores { ChoreList }
-import ./dates
-import ./glass { Chip }
 import ./layout { Shell }
 import ./readiness { NeedList, NightList, ReadinessBadge }
-import ./wheel { Wheel }
+import ./wheel_now { WheelNow }
 
 view TonightScreen() at "/" in Shell {
   live me = await Server.account.me()
@@ -41,7 +39,7 @@ view TonightScreen() at "/" in Shell {
         <NightList reports={@board.upcoming}/>
       </section>
     </div>
-    <WheelNow board={@board}/>
+    <WheelNow board={@board} is_crew={@is_crew}/>
   </div>
 }
 
@@ -81,40 +79,4 @@ view FreeNight(date: time.Date, may_book: Bool) {
     <p>"Nobody has booked tonight, so there's nothing to swap."</p>
     if may_book { <a class="button" href="/nights/{date}">"Book tonight"</a> }
   </div>
-}
-
-view WheelNow(board: Board) {
-  <aside class="card stack" aria-label="The wheel now">
-    <h2>"The wheel now"</h2>
-    <Wheel
-      slots={board.slots.map(slot => copy slot.glass)}
-      needed={board.tonight?.booking.request.filters else []}
-      changing={(board.tonight?.chores else []).map(chore => chore.move.slot)}
-    />
-    <p class="legend">"Lit filters are tonight's. A dashed ring marks a swap to make."</p>
-    <ul class="slots">
-      for slot in board.slots { <SlotRow slot={slot} tonight={board.date}/> }
-    </ul>
-  </aside>
-}
-
-view SlotRow(slot: Slot, tonight: time.Date) {
-  <li>
-    <b>"{slot.number}"</b>
-    if slot.glass is some(held) {
-      <Chip glass={held}/>
-      <small>
-        match slot.next_needed {
-          some(date) => if date == tonight {
-            "Needed tonight"
-          } else {
-            "Needed {dates.short(date)}"
-          }
-          none => "Not booked"
-        }
-      </small>
-    } else {
-      <small>"Empty"</small>
-    }
-  </li>
 }
