@@ -14,9 +14,12 @@ fieldset[name=code] { display: contents }
 .me { flex-wrap: nowrap; justify-content: space-between }
 .me > a { display: flex; align-items: center; gap: 0.6rem; min-width: 0; color: inherit; line-height: 1.25; text-decoration: none }
 .me small { display: block; color: var(--muted-foreground); text-transform: capitalize }
-.settings { max-width: 32rem }
+.settings, .booking { max-width: 34rem }
+.choice { display: flex; flex: 1; align-items: center; gap: 0.6rem }
+.choice > .badge { margin-inline-start: auto }
 .status { white-space: normal }
 .status::before { flex: none }
+label[for] { margin-bottom: 0.35rem }
 .pairs { display: grid; grid-template-columns: 1fr 1fr; gap: 1rem }
 
 /* A filter takes its color from --hue, which follows its wavelength. */
@@ -38,14 +41,14 @@ fieldset[name=code] { display: contents }
 .with-aside section { display: grid; gap: 0.75rem; margin: 0; padding: 0; border: 0 }
 @media (width >= 68rem) { .with-aside { grid-template-columns: 1fr 21rem } }
 
-.tonight > header { margin: 0; align-items: start; justify-content: space-between }
-.tonight h2 a { color: inherit; overflow-wrap: anywhere; text-decoration: none }
+.night > header { margin: 0; align-items: start; justify-content: space-between }
+.night h2 a { color: inherit; overflow-wrap: anywhere; text-decoration: none }
 .legend { color: var(--muted-foreground); font-size: 0.85em; text-align: center }
 .chips { display: inline-flex; flex-wrap: wrap; gap: 0.25rem }
 .nights > li { display: grid; grid-template-columns: 1fr auto auto; align-items: center }
 .nights > li > div { overflow-wrap: anywhere }
 .nights a { color: inherit; font-weight: 600; text-decoration: none }
-.nights a:hover, .tonight h2 a:hover { text-decoration: underline }
+.nights a:hover, .night h2 a:hover { text-decoration: underline }
 
 .needs, .slots, .chores { margin: 0; padding: 0; list-style: none }
 .needs { display: grid; grid-template-columns: repeat(auto-fill, minmax(12rem, 1fr)); gap: 0.75rem 1.5rem }

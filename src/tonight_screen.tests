@@ -38,7 +38,7 @@ test "an astronomer sees her filters go in as a technician records them" with sc
   play(() => {
     crew = busy_week()
     (anns, toms) = (crew.ann.open_tab("/"), crew.tom.open_tab("/"))
-    expect anns.texts(css(".tonight .badge")) == ["0 of 2 in place"]
+    expect anns.texts(css(".night .badge")) == ["0 of 2 in place"]
     expect not anns.is_visible("Record slot 2")
 
     toms.click("Record slot 2")
@@ -53,7 +53,7 @@ test "an astronomer sees her filters go in as a technician records them" with sc
     toms.click("Record slot 3")
     toms.click("Yes, record it")
     wait(3s)
-    expect anns.texts(css(".tonight .badge")) == ["Filters in place"]
+    expect anns.texts(css(".night .badge")) == ["Filters in place"]
     expect anns.texts(css(".aperture.needed")) == ["I", "R"]
     expect anns.is_visible("There's nothing to swap. The wheel is ready for tonight.")
   })

@@ -38,7 +38,7 @@ pub view ChoreList(chores: [Chore], may_record: Bool) {
 }
 
 fn why_removed(chore: Chore) -> Text {
-  date = chore.removed_until else return "No booked night needs it"
+  date = chore.removed_until else return "No later night needs it"
   "Not needed until {dates.short(date)}"
 }
 

@@ -6,3 +6,13 @@ import time
 pub fn short(date: time.Date) -> Text {
   "{locale.date(date, :short_weekday)}, {locale.date(date, :month_and_day)}"
 }
+
+pub fn relative(date: time.Date, tonight: time.Date) -> Text {
+  match time.days_between(tonight, date) {
+    -1 => "Last night"
+    0 => "Tonight"
+    1 => "Tomorrow night"
+    days if days < 0 => "{-days} nights ago"
+    days => "In {days} nights"
+  }
+}

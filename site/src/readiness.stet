@@ -4,6 +4,21 @@ import ../../src/schedule { Need, Report, Standing }
 import ./dates
 import ./glass { Chip }
 
+pub view NightCard(report: Report, tonight: time.Date) {
+  <article class="card stack night">
+    <header class="row">
+      <hgroup>
+        <h2><a href="/nights/{report.booking.date}">{report.booking.request.program}</a></h2>
+        <p>
+          if report.is_mine { "Your night" } else { {report.astronomer} }
+        </p>
+      </hgroup>
+      <ReadinessBadge needs={report.needs}/>
+    </header>
+    <NeedList needs={report.needs} tonight={tonight}/>
+  </article>
+}
+
 pub view ReadinessBadge(needs: [Need]) {
   in_place = needs.count(need => need.standing is :in_slot(_))
 
@@ -18,7 +33,7 @@ pub view ReadinessBadge(needs: [Need]) {
   }
 }
 
-pub view NeedList(needs: [Need], tonight: time.Date) {
+view NeedList(needs: [Need], tonight: time.Date) {
   <ul class="needs">
     for need in needs key need.glass.id {
       <li>
@@ -39,7 +54,7 @@ fn words(need: Need, tonight: time.Date) -> Text {
   match need.standing {
     :in_slot(slot) => "In slot {slot}"
     :due(date) => if date == tonight { "Goes in today" } else { "Goes in {dates.short(date)}" }
-    :out_and_back(date) => "Comes out first, and goes back in {dates.short(date)}"
+    :out_and_back(date) => "Out, then back {dates.short(date)}"
     :out_of_service => "Out of service: {need.glass.fault else ""}"
     :night_is_over => glass.wavelength(need.glass.details)
   }

@@ -6,7 +6,7 @@ import ../../src/account
 import ../../src/schedule { Report }
 import ./chores { ChoreList }
 import ./layout { Shell }
-import ./readiness { NeedList, NightList, ReadinessBadge }
+import ./readiness { NightCard, NightList }
 import ./wheel_now { WheelNow }
 
 view TonightScreen() at "/" in Shell {
@@ -26,7 +26,7 @@ view TonightScreen() at "/" in Shell {
   <div class="with-aside">
     <div class="stack">
       if @board.tonight is some(report) {
-        <TonightCard report={report}/>
+        <NightCard report={report} tonight={@board.date}/>
         <Afternoon report={report} is_crew={@is_crew}/>
       } else {
         <FreeNight date={@board.date} may_book={@me.duties.has(:book_nights)}/>
@@ -41,21 +41,6 @@ view TonightScreen() at "/" in Shell {
     </div>
     <WheelNow board={@board} is_crew={@is_crew}/>
   </div>
-}
-
-view TonightCard(report: Report) {
-  <article class="card stack tonight">
-    <header class="row">
-      <hgroup>
-        <h2><a href="/nights/{report.booking.date}">{report.booking.request.program}</a></h2>
-        <p>
-          if report.is_mine { "Your night" } else { {report.astronomer} }
-        </p>
-      </hgroup>
-      <ReadinessBadge needs={report.needs}/>
-    </header>
-    <NeedList needs={report.needs} tonight={report.booking.date}/>
-  </article>
 }
 
 view Afternoon(report: Report, is_crew: Bool) {

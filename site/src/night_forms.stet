@@ -1,0 +1,112 @@
+// The forms in which an astronomer books a run of nights, or edits one.
+import editing { Draft }
+import text_search
+import time
+import widgets/combobox
+import widgets/dialog
+import widgets/toasts
+import ../../src/cabinet { ListedFilter }
+import ../../src/nights { Booking, Request }
+import ./glass { Chip }
+import ./layout { Buttons, Field }
+
+pub view BookingForm(date: time.Date, filters: List<ListedFilter>, slots: Int) {
+  var draft = Draft<Request>.blank()
+
+  <form
+    class="card booking"
+    edits={edit @draft}
+    key={date}
+    on.submit={
+      await Server.nights.book(date, form)
+      toasts.show("You're booked.", kind: :success)
+    }
+  >
+    <RequestFields request={edit @draft} filters={filters} slots={slots}/>
+    <label>
+      "Nights in a row"
+      <input
+        aria-label="Nights in a row"
+        name="length"
+        type="number"
+        min="1"
+        max="31"
+        value="1"
+        required
+      />
+      <small>"Each gets these filters, and can be edited by itself afterward."</small>
+    </label>
+    <footer><button class="primary">"Book"</button></footer>
+  </form>
+}
+
+pub view EditNightDialog(booking: Booking, filters: List<ListedFilter>, slots: Int, on.close) {
+  var draft = Draft.of(booking.request)
+
+  <dialog.Dialog aria-label="Edit your night" on.close={on.close()}>
+    <h2>"Edit your night"</h2>
+    <form
+      edits={edit @draft}
+      key={booking.date}
+      on.submit={
+        await Server.nights.update(booking.date, form)
+        on.close()
+      }
+    >
+      <RequestFields request={edit @draft} filters={filters} slots={slots}/>
+      <Buttons label="Save" on.cancel={on.close()}/>
+    </form>
+  </dialog.Dialog>
+}
+
+view RequestFields(edit request: Draft<Request>, filters: List<ListedFilter>, slots: Int) {
+  var search = ""
+  live chosen = @request.filters.map(id => copy id.text())
+  live matches = filters.filter(it => text_search.contains(it.glass.details.name, @search))
+
+  <Field label="What will you observe?" value={edit @request.program} required autocomplete="off"/>
+  <div>
+    <label for="filters">"Filters"</label>
+    <combobox.MultiSelect
+      id="filters"
+      form-part={edit @request.filters}
+      chosen={@chosen.map(id => option_for(filters, id))}
+      options={@matches.map(it => option_for(filters, it.glass.id))}
+      on.search={@search = value}
+      on.change={
+        @request.filters.clear()
+        for option in value { @request.filters.push(Draft.of(option.value)) }
+      }
+    >
+      view row(option) {
+        if find(filters, option.value) is some(listed) { <FilterChoice listed={listed}/> }
+      }
+    </combobox.MultiSelect>
+    <small class={if @chosen.size > slots { "danger" } else { "muted" }}>
+      "You've chosen {@chosen.size}, and the wheel holds {slots}."
+    </small>
+  </div>
+  for id in @chosen {
+    if find(filters, id) is some(listed) and listed.glass.fault is some(fault) {
+      <p class="alert warning">"{listed.glass.details.name} is out of service: {fault}"</p>
+    }
+  }
+}
+
+view FilterChoice(listed: ListedFilter) {
+  <span class="choice">
+    <Chip glass={listed.glass}/>
+    <span class="muted">{glass.wavelength(listed.glass.details)}</span>
+    if listed.slot is not none { <span class="badge success">"In the wheel"</span> }
+    if listed.glass.fault is not none { <span class="badge danger">"Out of service"</span> }
+  </span>
+}
+
+fn find(filters: [ListedFilter], id: Str) -> read ListedFilter? {
+  filters.first_where(listed => listed.glass.id == id)
+}
+
+// A filter that no night lists yet can be deleted while it's chosen here.
+fn option_for(filters: [ListedFilter], id: Text) -> combobox.Option {
+  combobox.Option { value: id, label: find(filters, id)?.glass.details.name else "Deleted" }
+}

@@ -1,0 +1,104 @@
+// One night: how its filters stand, or a form to book it if it's free.
+import calls
+import icons { Icon }
+import locale
+import time
+import widgets/dialog
+import ../../share/booking { is_bookable }
+import ../../src/account
+import ../../src/cabinet
+import ../../src/nights
+import ../../src/observatory
+import ../../src/schedule { Report }
+import ./chores { ChoreList }
+import ./dates
+import ./layout { Shell }
+import ./night_forms { BookingForm, EditNightDialog }
+import ./readiness { NightCard }
+import ./wheel { Wheel }
+
+view NightScreen(date: time.Date) at "/nights/{date}" in Shell {
+  live me = await Server.account.me()
+  live site = await Server.observatory.site()
+  live filters = await Server.cabinet.list()
+  live night = await Server.schedule.night(date)
+  live slots = @site.settings.slots
+  var is_editing = false
+
+  <title>{dates.short(date)}</title>
+  <header>
+    <hgroup><h1>{locale.date(date, :full)}</h1><p>{dates.relative(date, @site.tonight)}</p></hgroup>
+    if @night is some(report) {
+      <NightButtons report={report} on.change={@is_editing = true}/>
+    }
+  </header>
+  if @night is some(report) {
+    <BookedNight report={report} tonight={@site.tonight}/>
+    if @is_editing and report.may_edit {
+      <EditNightDialog
+        booking={report.booking}
+        filters={@filters}
+        slots={@slots}
+        on.close={@is_editing = false}
+      />
+    }
+  } else if date < @site.tonight {
+    <p class="empty">"Nobody booked this night."</p>
+  } else if not is_bookable(date, @site.tonight) or not @me.duties.has(:book_nights) {
+    <p class="empty">"Nobody has booked this night yet."</p>
+  } else if @filters.is_empty() {
+    <p class="empty">"This night is free, but the day crew has to stock the cabinet first."</p>
+  } else {
+    <BookingForm date={date} filters={@filters} slots={@slots}/>
+  }
+}
+
+view NightButtons(report: Report, on.change) {
+  live decision = calls.deciding_on(report.booking)
+  live whose = if report.is_mine { "your" } else { "{report.astronomer}'s" }
+
+  if report.may_cancel {
+    <button
+      on.click={
+        if await dialog.confirm(
+          "Cancel {@whose} night of {dates.short(report.booking.date)}?",
+          detail: "Any astronomer can then book it.",
+          accept: "Cancel the night",
+          decline: "Keep it",
+          is_destructive: true,
+        ) {
+          await Server.nights.cancel(@decision.seen)
+        }
+      }
+    >
+      "Cancel night"
+    </button>
+  }
+  if report.may_edit {
+    <button class="primary" on.click={on.change()}><Icon name={icons.pencil}/>"Edit"</button>
+  }
+}
+
+view BookedNight(report: Report, tonight: time.Date) {
+  live is_coming = report.booking.date >= tonight
+
+  <div class="with-aside">
+    <div class="stack">
+      <NightCard report={report} tonight={tonight}/>
+      if @is_coming {
+        <section>
+          <h2>"Swaps planned for that afternoon"</h2>
+          if report.chores.is_empty() { <p class="muted">"There are none."</p> }
+          <ChoreList chores={report.chores} may_record={false}/>
+        </section>
+      }
+    </div>
+    if @is_coming {
+      <aside class="card stack" aria-label="The wheel that night">
+        <h2>"The wheel that night"</h2>
+        <Wheel slots={report.wheel} needed={report.booking.request.filters}/>
+        <p class="legend">"This is as planned, and can change as nights are booked."</p>
+      </aside>
+    }
+  </div>
+}

@@ -1,0 +1,119 @@
+import calls { Edit }
+import test_tabs { BrowserTab, css }
+import server/scenarios { wait }
+import ./cabinet { seen_filter }
+import ./main { play }
+import ./nights
+import ./schedule
+import ./team { march, team }
+
+fn choose(tab: BrowserTab, filter: Str) {
+  tab.type("Filters", filter)
+  tab.click(css("[role=option] .glass", text: filter))
+}
+
+test "an astronomer books a run, and sees what will be swapped for it" with scenarios, test_tabs {
+  play(() => {
+    crew = team()
+    crew.load("BVR")
+    crew.book(crew.bo, 2, "BU")
+    crew.book(crew.bo, 9, "B")
+    tab = crew.ann.open_tab("/nights/2027-03-04")
+    expect tab.has_text(css("main hgroup"), "In 3 nights")
+    tab.type("What will you observe?", "Quasars")
+    for filter in ["V", "R", "I"] { choose(tab, filter) }
+    tab.type("Nights in a row", "2")
+    tab.click("Book")
+
+    // U takes V's slot on the 2nd, since V and R are needed equally soon and V's is the lower.
+    expect tab.texts(css(".needs .status"))
+      == ["Out, then back Thu, Mar 4", "In slot 3", "Goes in Thu, Mar 4"]
+    expect tab.texts(css(".chores p")) == ["Remove U", "Load V", "Remove B", "Load I"]
+    expect tab.is_visible("No later night needs it")
+      and tab.is_visible("Not needed until Tue, Mar 9")
+    expect tab.name_of(css(".wheel")) == "The wheel, with slot 1: I, slot 2: V, slot 3: R"
+    tab.visit("/nights/2027-03-05")
+    expect tab.is_visible("Quasars") and tab.is_visible("There are none.")
+  })
+}
+
+test "the booking form says what's wrong, and keeps what was typed" with scenarios, test_tabs {
+  play(() => {
+    crew = team()
+    crew.book(crew.bo, 5, "B")
+    crew.tom.send(Server.cabinet.take_out_of_service(seen_filter(crew, "U"), "Cracked"))
+    tab = crew.ann.open_tab("/nights/2027-03-04")
+    tab.type("What will you observe?", "Quasars")
+    tab.click("Book")
+    expect tab.is_visible("Choose at least one filter.")
+
+    for filter in ["U", "B", "V", "R"] { choose(tab, filter) }
+    expect tab.is_visible("U is out of service: Cracked")
+    expect tab.is_visible("You've chosen 4, and the wheel holds 3.")
+    tab.click("Book")
+    expect tab.is_visible("The wheel only holds 3 filters.")
+
+    tab.click("Remove: U")
+    tab.type("Nights in a row", "2")
+    tab.click("Book")
+    expect tab.is_visible("bo already has the night of Mar 5.")
+    expect tab.value("What will you observe?") == "Quasars"
+  })
+}
+
+test "an astronomer edits her night, and then cancels it" with scenarios, test_tabs {
+  play(() => {
+    crew = team()
+    crew.book(crew.ann, 2, "BV")
+    tab = crew.ann.open_tab("/nights/2027-03-02")
+    tab.click("Edit")
+    tab.click("Remove: B")
+    choose(tab, "I")
+    tab.click("Save")
+    expect tab.texts(css(".needs .glass")) == ["V", "I"]
+    tab.click("Cancel night")
+    tab.click("Cancel the night")
+    expect tab.is_visible("Book") and crew.bo.send(Server.schedule.night(march(2))) is none
+  })
+}
+
+test "an edit doesn't silently undo one from another tab" with scenarios, test_tabs {
+  play(() => {
+    crew = team()
+    crew.book(crew.ann, 2, "B")
+    tab = crew.ann.open_tab("/nights/2027-03-02")
+    tab.click("Edit")
+    choose(tab, "I")
+    _ = crew.ann.send(Server.nights.update(march(2), Edit.of(crew.request("B"), crew.request("R"))))
+    tab.click("Save")
+    expect tab.is_visible("Edit your night")
+    expect crew.bo.send(Server.schedule.night(march(2)))?.booking.request == crew.request("R")
+  })
+}
+
+test "each person is offered only what the server would allow" with scenarios, test_tabs {
+  play(() => {
+    crew = team()
+    crew.book(crew.ann, 1, "B")
+    for (user, buttons) in [
+      (copy crew.bo, ""),
+      (copy crew.tom, ""),
+      (copy crew.manager, "Cancel night"),
+    ] {
+      expect user.open_tab("/nights/2027-03-01").texts(css("main button")).join(", ") == buttons
+    }
+
+    expect crew.tom.open_tab("/nights/2027-03-02").is_visible("Nobody has booked this night yet.")
+    expect crew.ann.open_tab("/nights/2027-02-28").is_visible("Nobody booked this night.")
+  })
+}
+
+test "a night that's over has nothing to edit" with scenarios, test_tabs {
+  play(() => {
+    crew = team()
+    crew.book(crew.ann, 1, "B")
+    wait(24h)
+    tab = crew.ann.open_tab("/nights/2027-03-01")
+    expect tab.is_visible("Over") and tab.count(css("main button")) == 0
+  })
+}
