@@ -48,3 +48,4 @@ Someone who isn't signed in sees nothing.
 - A filter can only be deleted if no night or swap names it.
 - Capitals count in a filter's name, since r and R are different filters.
 - The wheel has 1 to 12 slots, and can't lose one that has a filter in it.
+- The calendar calls a night dark, gray or bright by the Moon's average month, so that can be a day out.

@@ -76,3 +76,7 @@ label[for] { margin-bottom: 0.35rem }
 
 /* The bar is the night sky, in light and dark. */
 .shell > header { --sidebar: #14162b; --background: #14162b; --accent: #2b2f55; --secondary: #222545; background: #14162b }
+
+.moon { width: 1rem; height: 1rem; vertical-align: -0.15em }
+.moon circle { fill: #2b3049; stroke: #7b82a3; stroke-width: 1 }
+.moon path { fill: #fdf0c4 }

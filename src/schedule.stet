@@ -70,6 +70,28 @@ export query night(user: User, db: State, now: Now, date: time.Date) -> Report? 
   outlook_for(user, db, now).report_if_booked(date)
 }
 
+pub data Calendar {
+  tonight: time.Date,
+  first: time.Date,
+  reports: List<Report>,
+  mine: List<Report>,
+}
+
+// `reports` has the booked nights of the month that `day` is in, which is this one by default.
+// `mine` has the user's coming nights, in any month.
+export query calendar(user: User, db: State, now: Now, day: time.Date?) -> Calendar {
+  outlook = outlook_for(user, db, now)
+  month = (day else outlook.tonight).year_month()
+  booked = db.nights.all().from(month.first_day()).through(month.last_day()).to_list()
+  mine = db.coming_nights(now).filter(((_, night)) => night.astronomer_id == user.id)
+  Calendar {
+    tonight: outlook.tonight,
+    first: month.first_day(),
+    reports: booked.map(((date, night)) => outlook.report(date, night)),
+    mine: mine.map(((date, night)) => outlook.report(date, night)),
+  }
+}
+
 // The plan for every coming night, worked out once for a query. `demands` and `afternoons` have the
 // same nights in the same order.
 type Outlook {

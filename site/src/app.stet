@@ -5,6 +5,7 @@ import site
 import ./layout { Porch }
 import ./account_screen
 import ./cabinet_screen
+import ./calendar_screen
 import ./night_screen
 import ./people_screen
 import ./reset_screens

@@ -33,6 +33,7 @@ pub view Shell(children: view()) in Layout {
       <a class="brand" href="/"><Icon name={icons.aperture}/>"Filter Wheel"</a>
       <nav>
         <NavLink section="" icon={icons.moon_star} label="Tonight"/>
+        <NavLink section="nights" icon={icons.calendar_days} label="Nights"/>
         <NavLink section="cabinet" icon={icons.archive} label="Cabinet"/>
         if @me.duties.has(:run_observatory) {
           <NavLink section="people" icon={icons.users} label="People"/>

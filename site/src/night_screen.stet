@@ -13,6 +13,7 @@ import ../../src/schedule { Report }
 import ./chores { ChoreList }
 import ./dates
 import ./layout { Shell }
+import ./moon { Moon }
 import ./night_forms { BookingForm, EditNightDialog }
 import ./readiness { NightCard }
 import ./wheel { Wheel }
@@ -27,7 +28,14 @@ view NightScreen(date: time.Date) at "/nights/{date}" in Shell {
 
   <title>{dates.short(date)}</title>
   <header>
-    <hgroup><h1>{locale.date(date, :full)}</h1><p>{dates.relative(date, @site.tonight)}</p></hgroup>
+    <hgroup>
+      <h1>{locale.date(date, :full)}</h1>
+      <p>
+        "{dates.relative(date, @site.tonight)} · "
+        <Moon date={date}/>
+        " A {moon.sky(date).name} night"
+      </p>
+    </hgroup>
     if @night is some(report) {
       <NightButtons report={report} on.change={@is_editing = true}/>
     }
