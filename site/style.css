@@ -80,3 +80,6 @@ label[for] { margin-bottom: 0.35rem }
 .moon { width: 1rem; height: 1rem; vertical-align: -0.15em }
 .moon circle { fill: #2b3049; stroke: #7b82a3; stroke-width: 1 }
 .moon path { fill: #fdf0c4 }
+
+.plan .loaded > .glass { margin-block: 4px; outline: 2px solid var(--warning-mark); outline-offset: 2px }
+.plan .idle > .glass { background: oklch(0.6 0.12 var(--hue) / 0.14); box-shadow: none; color: var(--muted-foreground); font-weight: 400 }

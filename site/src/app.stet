@@ -8,6 +8,7 @@ import ./cabinet_screen
 import ./calendar_screen
 import ./night_screen
 import ./people_screen
+import ./plan_screen
 import ./reset_screens
 import ./settings_screen
 import ./sign_in { SignInForm }

@@ -34,6 +34,7 @@ pub view Shell(children: view()) in Layout {
       <nav>
         <NavLink section="" icon={icons.moon_star} label="Tonight"/>
         <NavLink section="nights" icon={icons.calendar_days} label="Nights"/>
+        <NavLink section="plan" icon={icons.route} label="Plan"/>
         <NavLink section="cabinet" icon={icons.archive} label="Cabinet"/>
         if @me.duties.has(:run_observatory) {
           <NavLink section="people" icon={icons.users} label="People"/>
