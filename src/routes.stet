@@ -4,6 +4,7 @@ import server/http
 import ./account
 import ./account_mail
 import ./cabinet
+import ./logbook
 import ./nights
 import ./observatory
 import ./people
@@ -23,6 +24,7 @@ pub fn config() -> http.Config {
 pub fn add(edit router: backend.Router) {
   account.add_routes(edit router)
   cabinet.add_routes(edit router)
+  logbook.add_routes(edit router)
   nights.add_routes(edit router)
   observatory.add_routes(edit router)
   people.add_routes(edit router)

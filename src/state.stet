@@ -4,6 +4,7 @@ part rules
 
 import time
 import tzdata
+import zone
 import server/members
 import server/saved_state
 import server/store
@@ -29,10 +30,13 @@ pub data Observatory {
   night_ends: MorningHour = 8,
 }
 
+pub fn Observatory.local_time(self, moment: Moment) -> zone.LocalTime {
+  (tzdata.load(@time_zone) else panic("a ZoneName is a known zone")).to_local(moment)
+}
+
 // A night is named by the date of its evening, so in the small hours this is yesterday's date.
 pub fn Observatory.tonight(self, now: Moment) -> time.Date {
-  zone = tzdata.load(@time_zone) else panic("a ZoneName is a known zone")
-  local = zone.to_local(now)
+  local = @local_time(now)
   if local.time.hour >= @night_ends { return local.date }
   local.date.plus_days(-1) else panic("the clock is past the year 0")
 }
@@ -97,10 +101,11 @@ pub data Swap {
   night: time.Date,
 }
 
-pub data SwapIndexes { filter: store.Index<FilterId> }
+pub data SwapIndexes { filter: store.Index<FilterId>, night: store.Index<time.Date> }
 
 pub SwapIndexes is store.Indexes<Int, Swap> {
   fn add_keys(edit self, _number: Int, swap: Swap) {
+    @night.add(swap.night)
     if swap.removed is some(id) { @filter.add(id) }
     if swap.loaded is some(id) { @filter.add(id) }
   }

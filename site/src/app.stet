@@ -6,6 +6,7 @@ import ./layout { Porch }
 import ./account_screen
 import ./cabinet_screen
 import ./calendar_screen
+import ./log_screen
 import ./night_screen
 import ./people_screen
 import ./plan_screen

@@ -1,4 +1,4 @@
-// How the screens write a night's date.
+// How the screens write dates and times.
 import locale
 import time
 
@@ -16,3 +16,6 @@ pub fn relative(date: time.Date, tonight: time.Date) -> Text {
     days => "In {days} nights"
   }
 }
+
+// Observatories keep a 24-hour clock.
+pub fn clock(at: time.TimeOfDay) -> Text { "{at.hour.zero_pad(2)}:{at.minute.zero_pad(2)}" }

@@ -36,6 +36,7 @@ pub view Shell(children: view()) in Layout {
         <NavLink section="nights" icon={icons.calendar_days} label="Nights"/>
         <NavLink section="plan" icon={icons.route} label="Plan"/>
         <NavLink section="cabinet" icon={icons.archive} label="Cabinet"/>
+        <NavLink section="log" icon={icons.scroll_text} label="Log"/>
         if @me.duties.has(:run_observatory) {
           <NavLink section="people" icon={icons.users} label="People"/>
           <NavLink section="settings" icon={icons.settings} label="Settings"/>

@@ -16,6 +16,7 @@ import ./layout { Shell }
 import ./moon { Moon }
 import ./night_forms { BookingForm, EditNightDialog }
 import ./readiness { NightCard }
+import ./recorded { RecordedSwaps }
 import ./wheel { Wheel }
 
 view NightScreen(date: time.Date) at "/nights/{date}" in Shell {
@@ -100,6 +101,7 @@ view BookedNight(report: Report, tonight: time.Date) {
           <ChoreList chores={report.chores} may_record={false}/>
         </section>
       }
+      <RecordedSwaps date={report.booking.date}/>
     </div>
     if @is_coming {
       <aside class="card stack" aria-label="The wheel that night">

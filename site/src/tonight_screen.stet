@@ -7,6 +7,7 @@ import ../../src/schedule { Report }
 import ./chores { ChoreList }
 import ./layout { Shell }
 import ./readiness { NightCard, NightList }
+import ./recorded { RecordedSwaps }
 import ./wheel_now { WheelNow }
 
 view TonightScreen() at "/" in Shell {
@@ -31,6 +32,7 @@ view TonightScreen() at "/" in Shell {
       } else {
         <FreeNight date={@board.date} may_book={@me.duties.has(:book_nights)}/>
       }
+      <RecordedSwaps date={@board.date}/>
       <section>
         <h2>"Coming up"</h2>
         if @board.upcoming.is_empty() {

@@ -1,0 +1,35 @@
+// Swaps that have been made.
+import time
+import ../../src/cabinet { Glass }
+import ../../src/logbook
+import ./dates
+import ./glass { Chip }
+
+pub view RecordedSwaps(date: time.Date) {
+  live recorded = Server.logbook.of_night(date)
+
+  if @recorded is some(entries) and not entries.is_empty() {
+    <section>
+      <h2>"Swaps recorded"</h2>
+      <ul class="list recorded">
+        for entry in entries {
+          <li>
+            <div>
+              <span>
+                "Slot {entry.slot}: " <Exchange removed={entry.removed} loaded={entry.loaded}/>
+              </span>
+              if entry.reason is some(reason) { <small>"Off the plan: {reason}"</small> }
+            </div>
+            <span class="muted">"{entry.technician}, {dates.clock(entry.clock)}"</span>
+          </li>
+        }
+      </ul>
+    </section>
+  }
+}
+
+pub view Exchange(removed: Glass?, loaded: Glass?) {
+  if removed is some(glass) { <Chip glass={glass}/>" out" }
+  if removed is not none and loaded is not none { ", " }
+  if loaded is some(glass) { <Chip glass={glass}/>" in" }
+}

@@ -1,0 +1,63 @@
+import calls { Edit }
+import test_tabs { css }
+import server/scenarios { wait }
+import ./main { play }
+import ./observatory { Settings }
+import ./swaps
+import ./team { Team, march, rows, team }
+
+// The observatory is in Tokyo, nine hours ahead of UTC, and the last swap is after its midnight.
+fn three_swaps() -> Team {
+  crew = team()
+  saved = crew.manager.send(Server.observatory.site()).settings
+  in_tokyo = Settings { ..saved, time_zone: "Asia/Tokyo" }
+  _ = crew.manager.send(Server.observatory.update(Edit.of(saved, in_tokyo)))
+  crew.book(crew.ann, 1, "B")
+  crew.follow_plan()
+  crew.manager.send(Server.swaps.record_other(1, crew.id("B"), crew.id("V"), "Focus run"))
+  wait(7h)
+  crew.tom.send(Server.swaps.record_other(1, crew.id("V"), none, "Frost"))
+  crew
+}
+
+test "the log has each swap, newest first, and can be narrowed" with scenarios, test_tabs {
+  play(() => {
+    crew = three_swaps()
+    tab = crew.bo.open_tab("/log")
+    expect rows(tab) == [
+      "Mar 2, 2027, 01:00 | 1 | V out | tom | Frost",
+      "Mar 1, 2027, 18:00 | 1 | B out, V in | Manager | Focus run",
+      "Mar 1, 2027, 18:00 | 1 | B in | tom | As planned",
+    ]
+
+    for (search, count) in [("tom", 2), ("focus", 1), ("tom frost", 1)] {
+      tab.visit("/log?search={search.replace(" ", "+")}")
+      expect rows(tab).size == count
+    }
+
+    of_b = Query {}.with_filter("filter", crew.id("B"), true)
+    expect crew.bo.send(Server.logbook.list(of_b)).rows.map(entry => entry.number) == [2, 1]
+  })
+}
+
+test "a swap after midnight belongs to the night that's under way" with scenarios, test_tabs {
+  play(() => {
+    crew = three_swaps()
+    expect crew.bo.open_tab(each("/", "/nights/2027-03-01")).texts(css(".recorded div > span"))
+      == ["Slot 1: B in", "Slot 1: B out, V in", "Slot 1: V out"]
+    expect crew.bo.send(Server.logbook.of_night(march(2))).is_empty()
+  })
+}
+
+test "the log's second page starts where the first one ends" with scenarios {
+  play(() => {
+    crew = team()
+    for _ in 0..14 {
+      crew.load("B")
+      crew.tom.send(Server.swaps.record_other(1, crew.id("B"), none, "A test"))
+    }
+
+    second = crew.bo.send(Server.logbook.list(Query { page: 2, page_size: 25 }))
+    expect second.total == 28 and second.rows.map(entry => entry.number) == [3, 2, 1]
+  })
+}
