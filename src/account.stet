@@ -1,5 +1,5 @@
 // Joining, signing in, and a user's own account.
-import calls
+import calls { Edit }
 import server/backend { Password, Session, User }
 import ../share/joining { anyone_may_join }
 import ./access
@@ -17,10 +17,20 @@ pub data Me { name: UserName, role: Role, duties: List<Duty> }
 
 export query me(user: User, db: State) -> Me {
   Me {
-    name: db.names.get(user.id) else panic("every account is saved with a name"),
+    name: own_name(db, user),
     role: roles.with_rank(user.role),
     duties: Duty.all.filter(duty => access.may(user, duty)),
   }
+}
+
+export mutation rename(user: User, edit db: State, change: Edit<UserName>) -> UserName {
+  name = change.over(own_name(db, user))
+  db.names.put(user.id, name)
+  name
+}
+
+fn own_name(db: State, user: User) -> UserName {
+  db.names.get(user.id) else panic("every account is saved with a name")
 }
 
 // The page calls this twice: the first call mails a code, and the second brings it. Without that, a

@@ -5,6 +5,7 @@ import ./main { play }
 import ./people
 import ./reset
 import ./roles { Role }
+import ./team { rows }
 
 // Returns someone whom the first manager has invited, and their account's id.
 pub fn invited(name: Str, role: Role = :astronomer) -> (TestClient, Text) {
@@ -23,6 +24,7 @@ test "a manager invites another, demotes them, and disables them" with scenarios
   play(() => {
     (office, since) = (signed_in("admin").open_tab("/account"), checkpoint())
     office.click("People")
+    office.click("Invite someone")
     office.type("Their name", "ann")
     office.type("Their email", "ann@example.com")
     office.type("Their role", "manager")
@@ -31,10 +33,16 @@ test "a manager invites another, demotes them, and disables them" with scenarios
 
     ann = signed_in("ann")
     expect ann.send(Server.people.list()).size == 2
-    office.click("Make ann@example.com astronomer")
+    office.click("Actions for ann@example.com")
+    office.click("Make astronomer")
     expect ann.send(Server.people.list()) fails e and e.kind is :forbidden
-    office.click("Disable ann@example.com")
+    office.click("Actions for ann@example.com")
+    office.click("Disable")
     expect ann.send(Server.people.list()) fails e and e.kind is :signed_out
+    expect rows(office) == [
+      "ann | ann@example.com | Astronomer | Disabled | ",
+      "Manager | admin@example.com | Manager | Active | ",
+    ]
   })
 }
 
