@@ -83,3 +83,9 @@ label[for] { margin-bottom: 0.35rem }
 
 .plan .loaded > .glass { margin-block: 4px; outline: 2px solid var(--warning-mark); outline-offset: 2px }
 .plan .idle > .glass { background: oklch(0.6 0.12 var(--hue) / 0.14); box-shadow: none; color: var(--muted-foreground); font-weight: 400 }
+
+.welcome { display: grid; grid-template-columns: repeat(auto-fit, minmax(min(100%, 26rem), 1fr)); min-height: 100dvh; margin: 0; padding: 0 }
+.welcome > div { display: grid; align-content: center; padding: 2rem 1.25rem }
+.welcome > .dark { background: radial-gradient(circle at 50% 40%, #2b2f55, #0d0e1d 70%); color: var(--foreground); text-align: center }
+.welcome > .dark > svg { max-width: min(22rem, 45vw) }
+.welcome h2 { font-size: 1.9rem }

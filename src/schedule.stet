@@ -39,6 +39,7 @@ pub data Slot { key number: Int, glass: Glass?, next_needed: time.Date? }
 pub data Board {
   site_name: Text,
   date: time.Date,
+  has_filters: Bool,
   slots: List<Slot>,
   tonight: Report?,
   upcoming: List<Report>,
@@ -59,6 +60,7 @@ export query board(user: User, db: State, now: Now) -> Board {
   Board {
     site_name: db.observatory.name,
     date: outlook.tonight,
+    has_filters: db.filters.size() > 0,
     slots: outlook.slots(),
     tonight: outlook.report_if_booked(outlook.tonight),
     upcoming,

@@ -1,5 +1,6 @@
 import test_tabs { css }
 import server/scenarios { wait }
+import ./account { sign_in_by_form }
 import ./cabinet { seen_filter }
 import ./main { play }
 import ./swaps
@@ -106,6 +107,16 @@ test "a screen that's left open moves on to the next night" with scenarios, test
     expect tab.is_visible("Nobody has booked tonight, so there's nothing to swap.")
     wait(12m)
     expect tab.texts(css(".chores p")) == ["Empty", "Load B"]
+  })
+}
+
+test "a new observatory's manager is shown where to begin" with scenarios, test_tabs {
+  play(() => {
+    tab = test_tabs.open_tab("/")
+    sign_in_by_form(tab, "admin", "a-password")
+    expect tab.count(css(".vacant")) == 5 and tab.is_visible("No later night has been booked.")
+    tab.click("Stock the cabinet")
+    expect tab.is_visible("Add a standard set")
   })
 }
 

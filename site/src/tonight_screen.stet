@@ -2,6 +2,7 @@
 import icons { Icon }
 import locale
 import time
+import ../../src/access { Duty }
 import ../../src/account
 import ../../src/schedule { Report }
 import ./chores { ChoreList }
@@ -29,6 +30,8 @@ view TonightScreen() at "/" in Shell {
       if @board.tonight is some(report) {
         <NightCard report={report} tonight={@board.date}/>
         <Afternoon report={report} is_crew={@is_crew}/>
+      } else if not @board.has_filters {
+        <FirstSteps duties={@me.duties}/>
       } else {
         <FreeNight date={@board.date} may_book={@me.duties.has(:book_nights)}/>
       }
@@ -58,6 +61,19 @@ view Afternoon(report: Report, is_crew: Bool) {
       </p>
     }
   </section>
+}
+
+view FirstSteps(duties: [Duty]) {
+  <div class="empty">
+    <Icon name={icons.aperture}/>
+    <p>"The cabinet is empty. Once the day crew has stocked it, astronomers can book nights."</p>
+    if duties.has(:run_observatory) {
+      <a class="button" href="/settings">"Set the wheel's size and the time zone"</a>
+    }
+    if duties.has(:handle_filters) {
+      <a class="button primary" href="/cabinet">"Stock the cabinet"</a>
+    }
+  </div>
 }
 
 view FreeNight(date: time.Date, may_book: Bool) {
