@@ -32,14 +32,14 @@ pub view Shell(children: view()) in Layout {
     <header class="dark">
       <a class="brand" href="/"><Icon name={icons.aperture}/>"Filter Wheel"</a>
       <nav>
-        <NavLink section="" icon={icons.moon_star} label="Tonight"/>
-        <NavLink section="nights" icon={icons.calendar_days} label="Nights"/>
-        <NavLink section="plan" icon={icons.route} label="Plan"/>
-        <NavLink section="cabinet" icon={icons.archive} label="Cabinet"/>
-        <NavLink section="log" icon={icons.scroll_text} label="Log"/>
+        <NavLink to="/" icon={icons.moon_star} label="Tonight"/>
+        <NavLink to="/nights" icon={icons.calendar_days} label="Nights"/>
+        <NavLink to="/plan" icon={icons.route} label="Plan"/>
+        <NavLink to="/cabinet" icon={icons.archive} label="Cabinet"/>
+        <NavLink to="/log" icon={icons.scroll_text} label="Log"/>
         if @me.duties.has(:run_observatory) {
-          <NavLink section="people" icon={icons.users} label="People"/>
-          <NavLink section="settings" icon={icons.settings} label="Settings"/>
+          <NavLink to="/people" icon={icons.users} label="People"/>
+          <NavLink to="/settings" icon={icons.settings} label="Settings"/>
         }
       </nav>
       <div class="row me">
@@ -58,12 +58,10 @@ pub view Shell(children: view()) in Layout {
   <toasts.ToastList/>
 }
 
-view NavLink(section: Str, icon: icons.Drawing, label: Str) {
-  live is_current = (router.segments().first() else "") == section
+view NavLink(to: Href, icon: icons.Drawing, label: Str) {
+  live is_current = "/{router.segments().first() else ""}" == to.text()
 
-  <a href="/{section}" aria-current={if @is_current { "page" }}>
-    <Icon name={icon}/>{label}
-  </a>
+  <a href={to} aria-current={if @is_current { "page" }}><Icon name={icon}/>{label}</a>
 }
 
 // An input and its label. If what's typed is refused, Stet puts the reason after the label, inside

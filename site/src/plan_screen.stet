@@ -17,7 +17,7 @@ view PlanScreen() at "/plan" in Shell {
   live rows = @plan.reports.map(row_for)
   live table = data_table.table(@rows, row => "{row.date}", columns(@plan.slots))
 
-  <title>"The plan"</title>
+  <title>"Plan"</title>
   <header>
     <hgroup>
       <h1>"The plan"</h1>
