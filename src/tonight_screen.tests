@@ -154,3 +154,17 @@ test "an open dialog doesn't swap out a filter that went in after it opened"
     expect crew.wheel() == "BIR"
   })
 }
+
+test "a chosen filter stays chosen if someone else loads it meanwhile" with scenarios, test_tabs {
+  play(() => {
+    crew = busy_week()
+    tab = crew.tom.open_tab("/")
+    tab.click("Swap slot 1 off the plan")
+    tab.type("What went in?", "R")
+    tab.type("Why?", "Flat fields")
+    crew.follow_plan()
+    wait(3s)
+    tab.click("Record the swap")
+    expect tab.is_visible("R is already in slot 3.") and crew.wheel() == "BIR"
+  })
+}

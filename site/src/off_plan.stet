@@ -8,11 +8,19 @@ import ../../src/swaps
 import ./glass { Chip }
 import ./layout { Buttons, Field }
 
-// `slot` has to stay as the technician saw it when they opened this. If it followed the server,
-// their swap could take out a filter that someone else has just loaded.
-pub view OffPlanDialog(slot: Slot, is_needed_tonight: Bool, on.close) {
-  live filters = Server.cabinet.list()
-  live on_shelves = (@filters else []).filter(it => it.slot is none and it.glass.fault is none)
+// The slot and the filters to choose from, as the technician saw them when they began. If these
+// followed the server, the swap could take out a filter that someone else has just loaded, or the
+// chosen filter could drop out of the list and leave "Nothing" chosen.
+pub data Sighting { slot: Slot, spares: List<Glass> }
+
+pub fn sighting_of(take slot: Slot) -> Sighting {
+  filters = await Server.cabinet.list()
+  spares = filters.filter(it => it.slot is none and it.glass.fault is none)
+  Sighting { slot, spares: spares.map(it => copy it.glass) }
+}
+
+pub view OffPlanDialog(seen: Sighting, needed_tonight: [Text], on.close) {
+  slot = seen.slot
 
   <dialog.Dialog aria-label="Swap off the plan" on.close={on.close()}>
     <h2>"Swap slot {slot.number} off the plan"</h2>
@@ -24,13 +32,13 @@ pub view OffPlanDialog(slot: Slot, is_needed_tonight: Bool, on.close) {
         on.close()
       }
     >
-      <WhatComesOut held={slot.glass} is_needed_tonight={is_needed_tonight}/>
+      <WhatComesOut held={slot.glass} needed_tonight={needed_tonight}/>
       <label>
         "What went in?"
         <select name="load" autofocus>
           <option value="">"Nothing"</option>
-          for listed in @on_shelves key listed.glass.id {
-            <option value={listed.glass.id}>{listed.glass.details.name}</option>
+          for spare in seen.spares {
+            <option value={spare.id}>{spare.details.name}</option>
           }
         </select>
       </label>
@@ -40,10 +48,10 @@ pub view OffPlanDialog(slot: Slot, is_needed_tonight: Bool, on.close) {
   </dialog.Dialog>
 }
 
-view WhatComesOut(held: Glass?, is_needed_tonight: Bool) {
+view WhatComesOut(held: Glass?, needed_tonight: [Text]) {
   if held is some(removed) {
     <p><Chip glass={removed}/>" comes out."</p>
-    if is_needed_tonight {
+    if needed_tonight.has(removed.id) {
       <p class="alert warning">
         "Tonight needs {removed.details.name}. If it's damaged, take it out of service in the cabinet next, or the plan will load it again."
       </p>

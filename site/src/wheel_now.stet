@@ -3,12 +3,12 @@ import time
 import ../../src/schedule { Board, Slot }
 import ./dates
 import ./glass { Chip }
-import ./off_plan { OffPlanDialog }
+import ./off_plan { OffPlanDialog, Sighting }
 import ./wheel { Wheel }
 
 pub view WheelNow(board: Board, is_crew: Bool) {
   live needed = board.tonight?.booking.request.filters else []
-  var swapping: Slot? = none
+  var swapping: Sighting? = none
 
   <aside class="card stack" aria-label="The wheel now">
     <h2>"The wheel now"</h2>
@@ -26,7 +26,7 @@ pub view WheelNow(board: Board, is_crew: Bool) {
             <button
               class="ghost small"
               aria-label="Swap slot {slot.number} off the plan"
-              on.click={@swapping = slot}
+              on.click={@swapping = await off_plan.sighting_of(slot)}
             >
               "Swap…"
             </button>
@@ -36,11 +36,7 @@ pub view WheelNow(board: Board, is_crew: Bool) {
     </ul>
   </aside>
   if @swapping is some(seen) {
-    <OffPlanDialog
-      slot={seen}
-      is_needed_tonight={seen.glass is some(held) and @needed.has(held.id)}
-      on.close={@swapping = none}
-    />
+    <OffPlanDialog seen={seen} needed_tonight={@needed} on.close={@swapping = none}/>
   }
 }
 
