@@ -19,6 +19,7 @@ fieldset[name=code] { display: contents }
 .choice > .badge { margin-inline-start: auto }
 .status { white-space: normal }
 .status::before { flex: none }
+form > p { margin-block: 0 }
 label[for] { margin-bottom: 0.35rem }
 .pairs { display: grid; grid-template-columns: 1fr 1fr; gap: 1rem }
 
@@ -30,7 +31,7 @@ label[for] { margin-bottom: 0.35rem }
 }
 .glass.faulty { background: none; box-shadow: inset 0 0 0 1px var(--input); color: var(--muted-foreground); text-decoration: line-through }
 
-.band { display: inline-grid; grid-template-columns: minmax(6rem, 13rem) 5rem; align-items: center; gap: 0.5rem; text-align: end; white-space: nowrap }
+.band { display: inline-grid; grid-template-columns: minmax(4rem, 10rem) 5rem; align-items: center; gap: 0.5rem; text-align: end; white-space: nowrap }
 .passband { position: relative; height: 0.6rem; border-radius: 0.3rem; background: var(--secondary) }
 .passband > span { position: absolute; inset-block: 0; min-width: 3px; border-radius: 0.3rem; background: oklch(0.62 0.18 var(--hue)) }
 
@@ -75,7 +76,9 @@ label[for] { margin-bottom: 0.35rem }
 @media print { main button { display: none } }
 
 /* The bar is the night sky, in light and dark. */
-.shell > header { --sidebar: #14162b; --background: #14162b; --accent: #2b2f55; --secondary: #222545; background: #14162b }
+@media screen {
+  .shell > header { --sidebar: #14162b; --background: #14162b; --accent: #2b2f55; --secondary: #222545; background: #14162b }
+}
 
 .moon { width: 1rem; height: 1rem; vertical-align: -0.15em }
 .moon circle { fill: #2b3049; stroke: #7b82a3; stroke-width: 1 }

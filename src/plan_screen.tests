@@ -19,11 +19,11 @@ test "the plan shows what each slot will hold on each night" with scenarios, tes
     crew.book(crew.ann, 6, "V")
     tab.reload()
     expect rows(tab) == [
-      "Mon, Mar 1 | You | B | V goes in | Empty | 1",
-      "Tue, Mar 2 | bo | B unused | I goes in | R goes in | 2",
-      "Thu, Mar 4 | bo | B | I unused | R unused | 0",
-      "Fri, Mar 5 | You | V goes in | I | R unused | 1",
-      "Sat, Mar 6 | You | V | I unused | R unused | 0",
+      "Mon, Mar 1 | B | V goes in | Empty | You | 1",
+      "Tue, Mar 2 | B unused | I goes in | R goes in | bo | 2",
+      "Thu, Mar 4 | B | I unused | R unused | bo Lacks U | 0",
+      "Fri, Mar 5 | V goes in | I | R unused | You | 1",
+      "Sat, Mar 6 | V | I unused | R unused | You | 0",
     ]
     expect tab.texts(css(".stats dd")) == ["5", "4", "2", "1"]
   })

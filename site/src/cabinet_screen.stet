@@ -87,9 +87,9 @@ view FilterTable(filters: List<ListedFilter>, is_crew: Bool, on.open: OpenDialog
 
 fn columns(is_crew: Bool) -> List<data_table.Column> {
   shown = [
-    column("name", "Filter", width: 140),
-    column("band", "Passband", searchable: false),
-    column("place", "Where it is", width: 280, cell_class: "wrap"),
+    column("name", "Filter", width: 120),
+    column("band", "Passband", width: 300, searchable: false),
+    column("place", "Where it is", width: 260, cell_class: "wrap"),
     column("listed.next_needed", "Next needed", searchable: false),
     column("listed.times_handled", "Times handled", searchable: false),
   ]

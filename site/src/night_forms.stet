@@ -69,6 +69,7 @@ view RequestFields(edit request: Draft<Request>, filters: List<ListedFilter>, sl
     <label for="filters">"Filters"</label>
     <combobox.MultiSelect
       id="filters"
+      placeholder="Type or choose"
       form-part={edit @request.filters}
       chosen={@chosen.map(id => option_for(filters, id))}
       options={@matches.map(it => option_for(filters, it.glass.id))}

@@ -35,6 +35,9 @@ view PlanScreen() at "/plan" in Shell {
     view cell(row, field) {
       if field == "date" {
         <a href="/nights/{row.date}">{dates.short(row.date)}</a>
+      } else if field == "astronomer" {
+        "{row.astronomer}"
+        for name in lacking(row.report) { " " <span class="badge danger">"Lacks {name}"</span> }
       } else if field.to_int() is some(slot) {
         <SlotCell report={row.report} slot={slot}/>
       } else {
@@ -61,20 +64,22 @@ fn row_for(report: Report) -> Row {
 
 // A slot's column has its number for a name. The rows only make sense in order, so nothing sorts.
 fn columns(slots: Int) -> List<data_table.Column> {
-  var all: List<data_table.Column> = [
-    column("date", "Night", sortable: false),
-    column("astronomer", "Astronomer", sortable: false),
-  ]
+  var all: List<data_table.Column> = [column("date", "Night", sortable: false)]
   for slot in 1..=slots { all.push(column("{slot}", "Slot {slot}", has_data: false)) }
+  all.push(column("astronomer", "Astronomer", sortable: false))
   all.push(column("swaps", "Swaps", sortable: false))
   all
+}
+
+fn lacking(report: Report) -> List<Text> {
+  needs = report.needs.filter(need => need.standing is :out_of_service)
+  needs.map(need => Text(need.glass.details.name))
 }
 
 view Totals(plan: Plan) {
   live swaps = plan.reports.sum(report => report.chores.size)
   live quiet = plan.reports.count(report => report.chores.is_empty())
-  live blocked =
-    plan.reports.count(report => report.needs.any(it => it.standing is :out_of_service))
+  live blocked = plan.reports.count(report => not lacking(report).is_empty())
 
   <dl class="stats">
     <div><dt>"Nights booked"</dt><dd>"{plan.reports.size}"</dd></div>
