@@ -18,6 +18,7 @@ test "each route is kept to its role" with scenarios {
     :shared("/_calls/reset/*"),
     :shared("/_calls/cabinet/*"),
     :shared("/_calls/logbook/*"),
+    :shared("/_calls/nights/added_swaps"),
     :shared("/_calls/observatory/site"),
     :shared("/_calls/schedule/*"),
     :shared("/_calls/swaps/*"),

@@ -34,6 +34,17 @@ pub fn afternoons(db: State, nights: [Demand]) -> List<Afternoon> {
   planned
 }
 
+// How many more swaps the coming nights take with `wanted` among them than with its date left free.
+pub fn added_swaps(db: State, now: Moment, wanted: Demand) -> Int {
+  others = demands(db, now).filter(night => night.date != wanted.date)
+  with_wanted = (others + [wanted]).sorted_by(night => night.date)
+  count_swaps(db, with_wanted) - count_swaps(db, others)
+}
+
+fn count_swaps(db: State, nights: [Demand]) -> Int {
+  afternoons(db, nights).sum(afternoon => afternoon.moves.size)
+}
+
 // The day crew's list. It's empty if nobody has booked tonight.
 pub fn todays_moves(db: State, now: Moment) -> List<Move> {
   first = afternoons(db, demands(db, now)).first() else return []

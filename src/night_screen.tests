@@ -117,3 +117,24 @@ test "a night that's over has nothing to edit" with scenarios, test_tabs {
     expect tab.is_visible("Over") and tab.count(css("main button")) == 0
   })
 }
+
+test "the form counts the swaps that a choice adds, on later nights too" with scenarios, test_tabs {
+  play(() => {
+    crew = team()
+    crew.load("BVR")
+    crew.book(crew.bo, 5, "BVR")
+    tab = crew.ann.open_tab("/nights/2027-03-03")
+    choose(tab, "B")
+    expect tab.is_visible("These filters add no swaps to the plan.")
+
+    // I has to go in, and whatever makes way for it has to go back for Bo.
+    choose(tab, "I")
+    expect tab.is_visible("These filters add 2 swaps to the plan.")
+
+    // After Bo's night nothing has to go back, and a night doesn't count against itself.
+    crew.book(crew.ann, 7, "I")
+    tab.visit("/nights/2027-03-07")
+    tab.click("Edit")
+    expect tab.is_visible("These filters add 1 swap to the plan.")
+  })
+}

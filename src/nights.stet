@@ -1,12 +1,13 @@
 // Booking a night, and changing or canceling it.
 import calls { Edit, Seen }
 import time
-import server/backend { Tx, User }
+import server/backend { Now, Tx, User }
 import server/store
 import ../share/booking { is_bookable, month_and_day }
 import ./access
 import ./account
-import ./state { FilterList, Night, Program, State }
+import ./forecast
+import ./state { FilterId, FilterList, Night, Program, State }
 
 // What an astronomer asks of a night.
 pub data Request { program: Program, filters: FilterList }
@@ -18,6 +19,19 @@ pub type RunLength = Int where 1 <= it <= 31, "Book from 1 to 31 nights at once.
 pub fn booking_of(date: time.Date, night: Night) -> Booking {
   request = Request { program: night.program, filters: night.filters }
   Booking { date, astronomer_id: night.astronomer_id, request }
+}
+
+// What it would cost the day crew to have these filters on that night. The other nights of a run
+// cost nothing more, since they find the same filters in place.
+export query added_swaps(
+  _: User,
+  db: State,
+  now: Now,
+  date: time.Date,
+  filters: List<FilterId>,
+) -> Int {
+  if filters.size > db.observatory.slots { fail too_many_filters(db) }
+  forecast.added_swaps(db, now, forecast.Demand { date, filters })
 }
 
 // Books `length` nights in a row, or none of them if any is refused.
@@ -88,17 +102,15 @@ fn too_far_ahead() -> calls.CallError {
 }
 
 fn checked_night(db: State, user: User, request: Request) -> Night {
-  slots = db.observatory.slots
-  if request.filters.size > slots {
-    fail calls.invalid(
-      "The wheel only holds {slots.with_noun("filter", "filters")}.",
-      field: "filters",
-    )
-  }
-
+  if request.filters.size > db.observatory.slots { fail too_many_filters(db) }
   if not request.filters.all(id => db.filters.has(id)) {
     fail calls.invalid("One of those filters has been removed from the cabinet.", field: "filters")
   }
 
   Night { astronomer_id: user.id, program: request.program, filters: request.filters }
+}
+
+fn too_many_filters(db: State) -> calls.CallError {
+  capacity = db.observatory.slots.with_noun("filter", "filters")
+  calls.invalid("The wheel only holds {capacity}.", field: "filters")
 }

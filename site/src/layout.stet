@@ -61,7 +61,9 @@ pub view Shell(children: view()) in Layout {
 view NavLink(to: Href, icon: icons.Drawing, label: Str) {
   live is_current = "/{router.segments().first() else ""}" == to.text()
 
-  <a href={to} aria-current={if @is_current { "page" }}><Icon name={icon}/>{label}</a>
+  <a href={to} aria-current={if @is_current { "page" }}>
+    <Icon name={icon}/>{label}
+  </a>
 }
 
 // An input and its label. If what's typed is refused, Stet puts the reason after the label, inside

@@ -22,7 +22,7 @@ pub view BookingForm(date: time.Date, filters: List<ListedFilter>, slots: Int) {
       toasts.show("You're booked.", kind: :success)
     }
   >
-    <RequestFields request={edit @draft} filters={filters} slots={slots}/>
+    <RequestFields request={edit @draft} date={date} filters={filters} slots={slots}/>
     <label>
       "Nights in a row"
       <input
@@ -53,13 +53,18 @@ pub view EditNightDialog(booking: Booking, filters: List<ListedFilter>, slots: I
         on.close()
       }
     >
-      <RequestFields request={edit @draft} filters={filters} slots={slots}/>
+      <RequestFields request={edit @draft} date={booking.date} filters={filters} slots={slots}/>
       <Buttons label="Save" on.cancel={on.close()}/>
     </form>
   </dialog.Dialog>
 }
 
-view RequestFields(edit request: Draft<Request>, filters: List<ListedFilter>, slots: Int) {
+view RequestFields(
+  edit request: Draft<Request>,
+  date: time.Date,
+  filters: List<ListedFilter>,
+  slots: Int,
+) {
   var search = ""
   live chosen = @request.filters.map(id => copy id.text())
   live matches = filters.filter(it => text_search.contains(it.glass.details.name, @search))
@@ -87,11 +92,24 @@ view RequestFields(edit request: Draft<Request>, filters: List<ListedFilter>, sl
       "You've chosen {@chosen.size}, and the wheel holds {slots}."
     </small>
   </div>
+  if 1 <= @chosen.size <= slots { <Cost date={date} ids={@chosen}/> }
   for id in @chosen {
     if find(filters, id) is some(listed) and listed.glass.fault is some(fault) {
       <p class="alert warning">"{listed.glass.details.name} is out of service: {fault}"</p>
     }
   }
+}
+
+view Cost(date: time.Date, ids: List<Text>) {
+  live added = Server.nights.added_swaps(date, ids)
+
+  <p class="alert" role="status" class.success={@added == 0}>
+    match @added {
+      none => "Working out the swaps…"
+      some(0) => "These filters add no swaps to the plan."
+      some(count) => "These filters add {count.with_noun("swap", "swaps")} to the plan."
+    }
+  </p>
 }
 
 view FilterChoice(listed: ListedFilter) {
