@@ -1,12 +1,16 @@
+import calls { Edit, Seen }
 import server/access_test { Customer }
-import server/scenarios { anonymous }
+import server/request_search
+import server/scenarios { TestClient, anonymous }
 import server/two_worlds
 import ./account { joined, signed_in }
 import ./cabinet { broadband }
 import ./main { play }
 import ./nights { Request }
 import ./people { invited }
+import ./schedule
 import ./state { FilterName, Program }
+import ./swaps
 import ./team { march }
 
 // This fails if someone can use what their role shouldn't. It finds each export by itself. What's
@@ -31,6 +35,7 @@ test "only a manager can tell what someone's email address is" with scenarios {
   set_time_limit(5m)
   two_worlds.run(play, worlds => {
     (manager, (bo, _), (tom, _)) = (signed_in("admin"), invited("bo"), invited("tom", :technician))
+    work_a_night(access_test.names[0], bo, tom)
     _ = worlds.secretly_either(
       owner: manager,
       outsiders: [bo, tom, anonymous()],
@@ -38,6 +43,11 @@ test "only a manager can tell what someone's email address is" with scenarios {
       () => manager.post_call(Server.people.invite("Ann", "amy@example.com", :astronomer)),
     )
   })
+}
+
+test "no request breaks a rule or gets a 500" (seed: request_search.Seed) with scenarios {
+  set_time_limit(10m)
+  request_search.run(play, seed, set_up_users)
 }
 
 // What a role may use comes after `except`, so that a route that's added later is refused too.
@@ -49,10 +59,7 @@ fn set_up_users(name: Str) -> Customer {
   expect signed_out.post("/_calls/sign_out", "").status() == 204
   ((technician, _), (leaver, leaver_id)) =
     (invited("crew-{name}", :technician), invited("left-{name}", :technician))
-  day = if name == access_test.names[0] { 10 } else { 20 }
-  filter_id = technician.send(Server.cabinet.add(broadband(FilterName.of(name) else "V", 551.0)))
-  request = Request { program: Program.of(name) else "Cepheids", filters: [filter_id] }
-  astronomer.send(Server.nights.book(march(day), 2, request))
+  work_a_night(name, astronomer, technician)
   Customer {
     people: [copy astronomer, copy technician],
     staff: [copy manager],
@@ -64,4 +71,26 @@ fn set_up_users(name: Str) -> Customer {
     ],
     leavers: [(leaver, manager.new_call(Server.people.set_disabled(leaver_id, true)))],
   }
+}
+
+// Sends the requests whose arguments have to agree with what's saved, which the tests can't guess.
+fn work_a_night(name: Str, astronomer: TestClient, technician: TestClient) {
+  (day, slot) = if name == access_test.names[0] { (2, 4) } else { (20, 5) }
+  ids = ["1", "2"].map(n => {
+    filter_name = FilterName.of("{name}{n}") else panic("that's short enough")
+    technician.send(Server.cabinet.add(broadband(filter_name, 551.0)))
+  })
+
+  program = Program.of(name) else panic("that's short enough")
+  request = Request { program, filters: [ids[0]] }
+  astronomer.send(Server.nights.book(march(day), 3, request))
+  change = Edit.of(request, Request { program, filters: [ids[1]] })
+  _ = astronomer.send(Server.nights.update(march(day + 1), change))
+  technician.send(Server.swaps.record_other(slot, none, ids[1], "Flat fields"))
+
+  // Tonight is given up again, so that the other user's set-up can book it too.
+  astronomer.send(Server.nights.book(march(1), 1, request))
+  tonight = technician.send(Server.schedule.board()).tonight else panic("it's just been booked")
+  technician.send(Server.swaps.record_planned(tonight.chores[0].move))
+  astronomer.send(Server.nights.cancel(Seen.of(tonight.booking)))
 }

@@ -1,0 +1,82 @@
+// Several people act at the same moment, in many different orders.
+import calls { Edit }
+import tasks
+import server/scenarios { TestClient }
+import ./cabinet { seen_filter }
+import ./main { play }
+import ./nights
+import ./schedule
+import ./swaps
+import ./team { march, team }
+
+fn is_accepted<T: Owned>(user: TestClient, call: calls.ExportCall<T>) -> Bool {
+  status = user.post_call(call).status()
+  expect status == 200 or status == 400
+  status == 200
+}
+
+test "of two people who swap the same slot at once, one is refused" with scenarios {
+  simulate(only: [], () => play(() => {
+    crew = team()
+    crew.load("BVR")
+    crew.book(crew.ann, 1, "I")
+    planned = Server.swaps.record_planned(crew.moves()[0])
+    other = Server.swaps.record_other(1, crew.id("B"), crew.id("U"), "Flat fields")
+    (toms, managers) =
+      tasks.all(() => is_accepted(crew.tom, planned), () => is_accepted(crew.manager, other))
+    expect toms != managers
+    expect crew.wheel() == if toms { "IVR" } else { "UVR" }
+  }))
+}
+
+test "two people who each make a different swap from the list are both recorded" with scenarios {
+  simulate(only: [], () => play(() => {
+    crew = team()
+    crew.load("BV")
+    crew.book(crew.ann, 1, "RI")
+    (moves, people) = (crew.moves(), [copy crew.tom, copy crew.manager])
+    expect tasks.map_index(2, i => is_accepted(people[i], Server.swaps.record_planned(moves[i])))
+      == [true, true]
+    expect crew.wheel() == "IVR"
+  }))
+}
+
+test "of two runs that overlap, one is booked whole and the other not at all" with scenarios {
+  simulate(only: [], () => play(() => {
+    crew = team()
+    (anns, bos) = tasks.all(
+      () => is_accepted(crew.ann, Server.nights.book(march(2), 2, crew.request("B"))),
+      () => is_accepted(crew.bo, Server.nights.book(march(3), 2, crew.request("V"))),
+    )
+    expect anns != bos
+    booked = crew.tom.send(Server.schedule.plan()).reports
+    expect booked.map(report => "{report.booking.date.day} {report.astronomer}").join(", ")
+      == if anns { "2 ann, 3 ann" } else { "3 bo, 4 bo" }
+  }))
+}
+
+test "a filter that's asked for as it's swapped out either stays or is put back on the list"
+    with scenarios {
+  simulate(only: [], () => play(() => {
+    crew = team()
+    crew.load("BVR")
+    crew.book(crew.ann, 1, "I")
+    swap = Server.swaps.record_planned(crew.moves()[0])
+    change = Server.nights.update(march(1), Edit.of(crew.request("I"), crew.request("IB")))
+    (was_swapped, was_changed) =
+      tasks.all(() => is_accepted(crew.tom, swap), () => is_accepted(crew.ann, change))
+    expect was_changed
+    expect crew.plan() == if was_swapped { "2:V>B" } else { "2:V>I" }
+  }))
+}
+
+test "a filter isn't both loaded and taken out of service" with scenarios {
+  simulate(only: [], () => play(() => {
+    crew = team()
+    load = Server.swaps.record_other(1, none, crew.id("B"), "Flat fields")
+    retire = Server.cabinet.take_out_of_service(seen_filter(crew, "B"), "Cracked")
+    (was_loaded, was_retired) =
+      tasks.all(() => is_accepted(crew.tom, load), () => is_accepted(crew.manager, retire))
+    expect was_loaded != was_retired
+  }))
+}
