@@ -10,7 +10,7 @@ pub State is saved_state.Stored {
 
   fn rules(before: State, after: State, edit tx: saved_state.Tx) {
     // A new table won't compile until it's listed here.
-    State { observatory, names, filters, nights, wheel, swaps } = after
+    State { observatory, names, filters, nights, wheel: _, swaps } = after
     is_manager = tx.role >= Role.manager.rank()
     is_crew = tx.role >= Role.technician.rank()
 
@@ -25,21 +25,13 @@ pub State is saved_state.Stored {
     kept_cabinet = tx.keeps_rule("only the day crew can change the cabinet", crew_keeps_cabinet)
     proved require kept_cabinet
 
-    // ## Nights
-
-    only_own_nights = nights.all_changes(before.nights, (_, was, night) => {
-      if night is none { return is_manager or was?.astronomer_id == tx.user_id }
-      night?.astronomer_id == tx.user_id and (was is none or was?.astronomer_id == tx.user_id)
-    })
-
-    kept_own_nights = tx.keeps_rule("astronomers edit only their own nights", only_own_nights)
+    is_own = only_own_nights_change(before, after, tx.user_id, is_manager)
+    kept_own_nights = tx.keeps_rule("astronomers edit only their own nights", is_own)
     proved require kept_own_nights
 
-    astronomers_book = nights.all_changes(before.nights, (_, was, _) => {
-      was is not none or is_manager or not is_crew
-    })
-
-    kept_booking = tx.keeps_rule("a technician can't book a night", astronomers_book)
+    adds_no_night = nights.all_changes(before.nights, (_, was, _) => was is not none)
+    kept_booking =
+      tx.keeps_rule("a technician can't book a night", adds_no_night or is_manager or not is_crew)
     proved require kept_booking
 
     past_is_fixed =
@@ -47,67 +39,34 @@ pub State is saved_state.Stored {
     kept_past = tx.keeps_rule("a night that's over never changes", past_is_fixed)
     proved require kept_past
 
-    // This can be broken by saving a night, or by saving the settings.
-    nights_fit = nights.all_new_values(
-      before.nights,
-      night => night.filters.size,
-      size => size <= observatory.slots,
-    ) and (observatory == before.observatory or after.overfull_night(tx.now) is none)
-    kept_fit = tx.keeps_rule("every coming night fits the wheel", nights_fit)
+    kept_fit = tx.keeps_rule("every coming night fits the wheel", nights_fit(before, after, tx.now))
     proved require kept_fit
-
-    // ## Swaps
 
     log_is_fixed = swaps.all_old_rows(before.swaps, _ => false)
     kept_log = tx.keeps_rule("nothing in the log is changed or removed", log_is_fixed)
     proved require kept_log
 
-    is_signed = swaps.all_new_values(
-      before.swaps,
-      swap => swap.technician_id,
-      id => { is_crew and id == tx.user_id },
-    )
-
+    is_signed = every_new_swap(before, after, swap => is_crew and swap.technician_id == tx.user_id)
     kept_signed =
       tx.keeps_rule("only the day crew records swaps, each in their own name", is_signed)
     proved require kept_signed
 
-    saw_the_slot = swaps.all_new_values(
-      before.swaps,
-      swap => swap,
-      swap => {
-        before.wheel.get(swap.slot) == swap.removed and wheel.get(swap.slot) == swap.loaded
-      },
-    )
-
+    saw_the_slot = every_new_swap(before, after, swap => swap.is_true_of(before, after))
     kept_saw = tx.keeps_rule("a swap takes out the filter that the technician saw", saw_the_slot)
     proved require kept_saw
 
-    next_number = before.swaps.size() + 1
-    is_logged = wheel.all_changes(before.wheel, (slot, _, _) => {
-      not before.swaps.has(next_number) and swaps.get(next_number)?.slot == slot
-    })
-
+    is_logged = wheel_changes_are_logged(before, after)
     kept_logged = tx.keeps_rule("the wheel only changes by a swap that's in the log", is_logged)
     proved require kept_logged
 
-    is_explained = swaps.all_new_values(
-      before.swaps,
-      swap => swap,
-      swap => {
-        removed = swap.removed else return true
-        swap.reason is not none or not before.is_needed_tonight(removed, tx.now)
-      },
-    )
-
+    is_explained = every_new_swap(before, after, swap => swap.is_explained(before, tx.now))
     kept_explained = tx.keeps_rule("tonight's filter only comes out with a reason", is_explained)
     proved require kept_explained
   }
 
   // These are true of all the rows, so a new release also tests them on the ones that it finds.
   fn invariants(before: State, after: State, edit checks: saved_state.Checks) {
-    State { observatory, filters, nights, wheel, .. } = after
-
+    State { filters, nights, .. } = after
     lists_real_filters = nights.all_new_values(
       before.nights,
       night => night.filters,
@@ -120,15 +79,53 @@ pub State is saved_state.Stored {
     })
 
     checks.guard_rule("a filter that's been used is never removed", used_filters_stay)
-
-    // The wheel has a dozen rows at most, so this reads them all.
-    is_wheel_sound = wheel.all().to_list().all(((slot, id)) => {
-      1 <= slot <= observatory.slots and filters.get(id) is some(filter) and filter.fault is none
-    })
-
     checks.guard_rule(
       "the wheel holds only filters in service, in slots that it has",
-      is_wheel_sound,
+      is_wheel_sound(after),
     )
   }
+}
+
+// A manager may also cancel someone else's night.
+fn only_own_nights_change(before: State, after: State, user_id: Str, is_manager: Bool) -> Bool {
+  after.nights.all_changes(before.nights, (_, was, night) => {
+    if night is none { return is_manager or was?.astronomer_id == user_id }
+    night?.astronomer_id == user_id and (was is none or was?.astronomer_id == user_id)
+  })
+}
+
+// This can be broken by saving a night, or by saving the settings.
+fn nights_fit(before: State, after: State, now: Moment) -> Bool {
+  slots = after.observatory.slots
+  after.nights.all_new_values(before.nights, night => night.filters.size, size => size <= slots)
+    and (after.observatory == before.observatory or after.overfull_night(now) is none)
+}
+
+fn every_new_swap(before: State, after: State, rule: fn(Swap) -> Bool) -> Bool {
+  after.swaps.all_new_values(before.swaps, swap => swap, swap => rule(swap))
+}
+
+fn Swap.is_true_of(self, before: State, after: State) -> Bool {
+  before.wheel.get(@slot) == @removed and after.wheel.get(@slot) == @loaded
+}
+
+fn Swap.is_explained(self, before: State, now: Moment) -> Bool {
+  removed = @removed else return true
+  @reason is not none or not before.is_needed_tonight(removed, now)
+}
+
+fn wheel_changes_are_logged(before: State, after: State) -> Bool {
+  number = before.swaps.size() + 1
+  after.wheel.all_changes(before.wheel, (slot, _, _) => {
+    not before.swaps.has(number) and after.swaps.get(number)?.slot == slot
+  })
+}
+
+// The wheel has a dozen rows at most, so this reads them all.
+fn is_wheel_sound(db: State) -> Bool {
+  db.wheel.all().to_list().all(((slot, id)) => {
+    1 <= slot <= db.observatory.slots
+      and db.filters.get(id) is some(filter)
+      and filter.fault is none
+  })
 }
