@@ -68,7 +68,7 @@ view Month(calendar: Calendar, may_book: Bool) {
   </ol>
 }
 
-view Day(date: time.Date, tonight: time.Date, report: Report?, may_book: Bool) {
+view Day(date: time.Date, tonight: time.Date, report: read Report?, may_book: Bool) {
   <li
     class.past={date < tonight}
     class.booked={report is not none}

@@ -27,6 +27,7 @@ pub view OffPlanDialog(seen: Sighting, needed_tonight: [Text], on.close) {
     <form
       key={slot.number}
       on.submit={
+        // allow(unchecked-edit): the fields start blank, and the server checks what the slot holds.
         await Server.swaps.record_other(slot.number, slot.glass?.id, form)
         toasts.show("Your swap in slot {slot.number} has been recorded.", kind: :success)
         on.close()
