@@ -12,8 +12,8 @@ Everyone is invited by a manager, and has one role.
 |-|-|-|-|
 | See the wheel, the plan, the nights, the cabinet and the log | yes | yes | yes |
 | Book a night | yes | | yes |
-| Edit a night | their own | their own | their own |
-| Cancel a night | their own | their own | any |
+| Edit a night | their own | any that they booked in another role | their own |
+| Cancel a night | their own | the same | any |
 | Record a swap, and look after the cabinet | | yes | yes |
 | Change the settings, invite people, give roles and see email addresses | | | yes |
 
@@ -41,6 +41,8 @@ Someone who isn't signed in sees nothing.
 
 ## Other rules
 - A night is named by the date of its evening. "Tonight" moves on to the next date each morning, at an hour and in a time zone that a manager sets. Until they do, that's 8:00 UTC, and the wheel has five slots.
+- Changing the time zone or the hour takes effect at once, so it can end tonight early or reopen last night.
+- A filter counts as in place for a night if it's in the wheel now, and the plan leaves it there until then.
 - A run of up to 31 nights is booked at once, or not at all. Afterward each of its nights is edited by itself. Nights can be booked 730 days ahead.
 - The plan only lists swaps on the afternoon of a booked night. If two filters are next needed on the same night, or never, the one in the lower slot comes out.
 - A swap from the list is refused if it's no longer on the list. It can still be recorded as off the plan.
