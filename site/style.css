@@ -20,6 +20,7 @@ fieldset[name=code] { display: contents }
 .status { white-space: normal }
 .status::before { flex: none }
 form > p { margin-block: 0 }
+#time-zone { width: 100% }
 label[for] { margin-bottom: 0.35rem }
 .pairs { display: grid; grid-template-columns: 1fr 1fr; gap: 1rem }
 
@@ -73,7 +74,7 @@ label[for] { margin-bottom: 0.35rem }
   .chores button { grid-column: 1 / -1 }
 }
 
-@media print { main button { display: none } }
+@media print { .shell > header, main button { display: none } }
 
 /* The bar is the night sky, in light and dark. */
 @media screen {

@@ -47,8 +47,9 @@ test "the booking form says what's wrong, and keeps what was typed" with scenari
     tab.click("Book")
     expect tab.is_visible("Choose at least one filter.")
 
-    for filter in ["U", "B", "V", "R"] { choose(tab, filter) }
-    expect tab.is_visible("U is out of service: Cracked")
+    choose(tab, "U")
+    expect tab.texts(css(".alert")) == ["U is out of service: Cracked"]
+    for filter in ["B", "V", "R"] { choose(tab, filter) }
     expect tab.is_visible("You've chosen 4, and the wheel holds 3.")
     tab.click("Book")
     expect tab.is_visible("The wheel only holds 3 filters.")

@@ -67,6 +67,7 @@ view RequestFields(
 ) {
   var search = ""
   live chosen = @request.filters.map(id => copy id.text())
+  live faulty = filters.filter(it => @chosen.has(it.glass.id) and it.glass.fault is not none)
   live matches = filters.filter(it => text_search.contains(it.glass.details.name, @search))
 
   <Field label="What will you observe?" value={edit @request.program} required autocomplete="off"/>
@@ -92,12 +93,14 @@ view RequestFields(
       "You've chosen {@chosen.size}, and the wheel holds {slots}."
     </small>
   </div>
-  if 1 <= @chosen.size <= slots { <Cost date={date} ids={@chosen}/> }
-  for id in @chosen {
-    if find(filters, id) is some(listed) and listed.glass.fault is some(fault) {
-      <p class="alert warning">"{listed.glass.details.name} is out of service: {fault}"</p>
-    }
+  for listed in @faulty key listed.glass.id {
+    <p class="alert warning">
+      "{listed.glass.details.name} is out of service: {listed.glass.fault else ""}"
+    </p>
   }
+
+  // The plan skips a filter that's out of service, which would make it look free.
+  if 1 <= @chosen.size <= slots and @faulty.is_empty() { <Cost date={date} ids={@chosen}/> }
 }
 
 view Cost(date: time.Date, ids: List<Text>) {
