@@ -139,3 +139,44 @@ test "the form counts the swaps that a choice adds, on later nights too" with sc
     expect tab.is_visible("These filters add 1 swap to the plan.")
   })
 }
+
+test "a night's screen lights its own filters, and says which shelf to go to"
+    with scenarios, test_tabs {
+  play(() => {
+    crew = team()
+    crew.load("BV")
+    crew.book(crew.ann, 2, "VR")
+    red = seen_filter(crew, "R").value
+    shelved = Edit.of(red.details, cabinet.Details { ..red.details, shelf: "C4" })
+    _ = crew.tom.send(Server.cabinet.update(red.id, shelved))
+    tab = crew.bo.open_tab("/nights/2027-03-02")
+    expect tab.texts(css(".aperture.needed")) == ["V", "R"] and tab.is_visible("From shelf C4")
+  })
+}
+
+test "a night's heading says how far off it is, and how bright" with scenarios, test_tabs {
+  play(() => {
+    tab = team().tom.open_tab("/")
+
+    // The Moon is new on March 8, and full on February 20 and March 22.
+    headings = [
+      ("02-20", "9 nights ago", "bright"),
+      ("02-28", "Last night", "gray"),
+      ("03-01", "Tonight", "gray"),
+      ("03-02", "Tomorrow night", "gray"),
+      ("03-08", "In 7 nights", "dark"),
+    ]
+
+    for (date, distance, sky) in headings {
+      tab.visit("/nights/2027-{date}")
+      expect tab.has_text(css("hgroup p"), distance)
+        and tab.name_of(css(".moon")) == "A {sky} night"
+    }
+
+    // It's lit on the right as it waxes, and on the left as it wanes.
+    for (date, side) in [("03-14", "scale(1 1)"), ("03-29", "scale(-1 1)")] {
+      tab.visit("/nights/2027-{date}")
+      expect tab.attribute(css(".moon path"), "transform") == side
+    }
+  })
+}
