@@ -24,7 +24,8 @@ It shows these for every change that the server can make (src/rules.stet), takin
 A swap's check of its slot is also proved to pass just when the slot exists and holds the filter that the technician is said to have seen.
 
 ## What's only tested
-- Which date is tonight, handing the saved wheel and nights to the planner, and turning its answer into the crew's list and each filter's status.
+- Working out which date is tonight, and looking up what tonight and the coming nights need. The proved rules and the code share those steps.
+- Handing the saved wheel and nights to the planner, and turning its answer into the crew's list and each filter's status.
 - That what the technician saw on the page is what reaches that check, and that a change which is allowed is saved as it was asked for.
 - That no other plan takes fewer loads. It's compared with every other choice, on wheels of up to four slots and six filters.
 - That visitors see nothing, and that only managers see email addresses. Everyone who's signed in sees all the rest, so no table is private.
