@@ -1,7 +1,7 @@
 // Runs the planner on the saved nights, for this afternoon and for each one after it.
 import time
 import ./planner
-import ./state { FilterId, State }
+import ./state { FilterId, FilterList, State }
 
 // `slot` counts from 1, as the numbers on the wheel do.
 pub data Move { slot: Int, remove: FilterId?, load: FilterId }
@@ -9,7 +9,7 @@ pub data Move { slot: Int, remove: FilterId?, load: FilterId }
 // `wheel` is as it will be once the moves have been made.
 pub data Afternoon { date: time.Date, moves: List<Move>, wheel: List<FilterId?> }
 
-pub data Demand { date: time.Date, filters: List<FilterId> }
+pub data Demand { date: time.Date, filters: FilterList }
 
 pub fn demands(db: State, now: Moment) -> List<Demand> {
   db.coming_nights(now).map(((date, night)) => Demand { date, filters: night.filters })

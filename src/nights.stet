@@ -28,7 +28,7 @@ export query added_swaps(
   db: State,
   now: Now,
   date: time.Date,
-  filters: List<FilterId>,
+  filters: FilterList,
 ) -> Int {
   if filters.size > db.observatory.slots { fail too_many_filters(db) }
   forecast.added_swaps(db, now, forecast.Demand { date, filters })

@@ -101,3 +101,13 @@ test "the wheel can't be made too small for a coming night" with scenarios {
     crew.resize_wheel(2)
   })
 }
+
+test "a choice that names a filter twice is refused, and not counted as two swaps" with scenarios {
+  play(() => {
+    crew = team()
+    (path, b) = ("/_calls/nights/added_swaps", crew.id("B"))
+    expect crew.ann.post(path, "\{\"date\":\"2027-03-02\",\"filters\":[\"{b}\"]}").body == "1"
+    twice = crew.ann.post(path, "\{\"date\":\"2027-03-02\",\"filters\":[\"{b}\",\"{b}\"]}")
+    expect twice.status() == 400 and twice.contains("Choose each filter only once.")
+  })
+}

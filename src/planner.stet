@@ -15,11 +15,12 @@ pub fn plan(
   later: [List<Text>],
   out_of_service: [Text],
 ) -> List<Step> {
-  // Each step names what its slot holds, and no slot is opened twice.
+  proved require needed.all_distinct(filter => filter)
+
+  // Each step names what its slot holds. No slot is opened twice, and no filter is loaded twice.
   claim every step in result { step.index < wheel.size and step.remove == wheel[step.index] }
-  claim every i in 0..result.size {
-    every j in 0..i { result[i].index != result[j].index }
-  }
+  claim result.all_distinct(step => step.index)
+  claim result.all_distinct(step => step.load)
 
   // It never removes a filter that's needed that night.
   claim every step in result {
@@ -31,6 +32,11 @@ pub fn plan(
     every index in 0..wheel.size {
       if step.remove is not none and wheel[index] is none { opens(result, index) }
     }
+  }
+
+  // So nothing comes out at all if the empty slots are enough for what the night lacks.
+  claim if needed.count(filter => not wheel.has(filter)) <= wheel.count(slot => slot is none) {
+    every step in result { step.remove is none }
   }
 
   // Whatever it leaves in the wheel is needed no later than what it takes out.
@@ -57,6 +63,13 @@ pub fn plan(
   missing = needed.filter(filter => not wheel.has(filter) and not out_of_service.has(filter))
   spare = spare_slots(wheel, needed, later)
   proof there_is_room(wheel, needed)
+  prove missing.size <= needed.count(filter => not wheel.has(filter))
+  prove every n in 0..spare.size {
+    if wheel[spare[n]] is not none { wheel.count(slot => slot is none) <= n }
+  } by {
+    empty_slots_are_among(wheel, spare[..n])
+  }
+
   List.filled_by(min(missing.size, spare.size), n => Step {
     index: spare[n],
     remove: wheel[spare[n]],
@@ -96,6 +109,18 @@ proof fn there_is_room(wheel: [Text?], needed: [Text]) {
   if has_no_filter_twice(wheel) {
     kept = wheel.filter(slot => holds_one_of(slot, needed))
     pigeonhole(kept, slot => slot else "", needed.filter(filter => wheel.has(filter)))
+  }
+}
+
+proof fn empty_slots_are_among(wheel: [Text?], indexes: [Size]) {
+  claim if every index in 0..wheel.size { wheel[index] is not none or indexes.has(index) } {
+    wheel.count(slot => slot is none) <= indexes.size
+  }
+
+  if every index in 0..wheel.size { wheel[index] is not none or indexes.has(index) } {
+    empty = range_list(0, wheel.size).filter(index => wheel[index] is none)
+    prove empty.size == wheel.count(slot => slot is none)
+    pigeonhole(empty, index => index, indexes)
   }
 }
 

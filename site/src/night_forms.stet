@@ -7,6 +7,7 @@ import widgets/dialog
 import widgets/toasts
 import ../../src/cabinet { ListedFilter }
 import ../../src/nights { Booking, Request }
+import ../../src/state { FilterList }
 import ./glass { Chip }
 import ./layout { Buttons, Field }
 
@@ -100,10 +101,12 @@ view RequestFields(
   }
 
   // The plan skips a filter that's out of service, which would make it look free.
-  if 1 <= @chosen.size <= slots and @faulty.is_empty() { <Cost date={date} ids={@chosen}/> }
+  if FilterList.of(@chosen) is some(ids) and ids.size <= slots and @faulty.is_empty() {
+    <Cost date={date} ids={ids}/>
+  }
 }
 
-view Cost(date: time.Date, ids: List<Text>) {
+view Cost(date: time.Date, ids: FilterList) {
   live added = Server.nights.added_swaps(date, ids)
 
   <p class="alert" role="status" class.success={@added == 0}>
