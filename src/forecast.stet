@@ -1,4 +1,7 @@
 // Runs the planner on the saved nights, for this afternoon and for each one after it.
+part plan_rules
+part proofs/forecast
+
 import time
 import ./planner
 import ./state { FilterId, FilterList, State }
@@ -12,6 +15,8 @@ pub data Afternoon { date: time.Date, moves: List<Move>, wheel: List<FilterId?> 
 pub data Demand { date: time.Date, filters: FilterList }
 
 pub fn demands(db: State, now: Moment) -> List<Demand> {
+  claim are_the_booked_nights(db, db.tonight(now), result)
+
   db.coming_nights(now).map(((date, night)) => Demand { date, filters: night.filters })
 }
 
@@ -21,17 +26,62 @@ pub fn next_need(nights: [Demand], id: FilterId) -> time.Date? {
 
 // Gives an afternoon for each of `nights`, supposing that the crew follows the plan.
 pub fn afternoons(db: State, nights: [Demand]) -> List<Afternoon> {
-  out_of_service = db.filters.all().keys().filter(id => db.filter(id).fault is not none)
-  needs = nights.map(night => copy night.filters)
+  claim every tonight: time.Date {
+    if are_the_booked_nights(db, tonight, nights) { is_the_plan(db, tonight, result) }
+  }
+
+  faulty = out_of_service(db)
+  wanted = nights.map(night => copy night.filters)
   var wheel = db.slots(), planned = List<Afternoon>()
   for i, night in nights {
-    steps = planner.plan(wheel, night.filters, needs[i + 1..], out_of_service)
-    for step in steps { wheel[step.index] = step.load }
-    moves = steps.map(step => Move { slot: step.index + 1, remove: step.remove, load: step.load })
+    invariant planned.size == i and identical(wheel[..], wheel_before(db, planned, i))
+    invariant every j, afternoon in planned { afternoon.date == nights[j].date }
+    invariant if are_booked_in_a_row(db, nights) {
+      every j, afternoon in planned {
+        is_right_afternoon(db, wheel_before(db, planned, j), afternoon)
+      }
+    }
+
+    moves = moves_for(db, wheel, night, wanted[i + 1..], faulty)
+    proof later_nights_keep_their_order(db, nights, i, wanted[i + 1..])
+    make_moves(edit wheel, moves)
     planned.push(Afternoon { date: night.date, moves, wheel })
   }
 
   planned
+}
+
+fn out_of_service(db: State) -> List<FilterId> {
+  claim every id: FilterId { result.has(id) == is_out_of_service(db, id) }
+
+  db.filters.all().keys().filter(id => db.filters.get(id)?.fault is not none)
+}
+
+// Only the claims read `_db`.
+fn moves_for(
+  _db: State,
+  wheel: [FilterId?],
+  night: Demand,
+  later: [List<FilterId>],
+  faulty: [FilterId],
+) -> List<Move> {
+  proved require every id: FilterId { faulty.has(id) == is_out_of_service(_db, id) }
+  claim result.all_distinct(move => move.slot)
+  claim if is_booked(_db, night) and stands_for_the_nights_after(_db, night.date, later) {
+    is_right_list(_db, night.date, wheel, result)
+  }
+
+  steps = planner.plan(wheel, night.filters, later, faulty)
+  moves = steps.map(step => Move { slot: step.index + 1, remove: step.remove, load: step.load })
+  prove every index in 0..wheel.size { opens(moves, index + 1) == planner.opens(steps, index) }
+  moves
+}
+
+fn make_moves(edit wheel: List<FilterId?>, moves: [Move]) {
+  proved require moves.all_distinct(move => move.slot)
+  claim is_left_by(old wheel, moves, wheel)
+
+  for move in moves { wheel[move.slot - 1] = move.load }
 }
 
 // How many more swaps the coming nights take with `wanted` among them than with its date left free.
@@ -47,6 +97,11 @@ fn count_swaps(db: State, nights: [Demand]) -> Int {
 
 // The day crew's list. It's empty if nobody has booked tonight.
 pub fn todays_moves(db: State, now: Moment) -> List<Move> {
-  first = afternoons(db, demands(db, now)).first() else return []
-  if first.date == db.tonight(now) { first.moves } else { [] }
+  claim is_right_list(db, db.tonight(now), saved_wheel(db), result)
+
+  (tonight, planned) = (db.tonight(now), afternoons(db, demands(db, now)))
+  prove is_the_plan(db, tonight, planned)
+  prove if db.nights.row(tonight) is not none { planned.size > 0 and planned[0].date == tonight }
+  first = planned.first() else return []
+  if first.date == tonight { first.moves } else { [] }
 }

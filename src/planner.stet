@@ -77,7 +77,7 @@ pub fn plan(
   })
 }
 
-spec fn opens(steps: [Step], index: Int) -> Bool {
+pub spec fn opens(steps: [Step], index: Int) -> Bool {
   any step in steps { step.index == index }
 }
 
@@ -85,7 +85,7 @@ spec fn holds_one_of(slot: Text?, filters: [Text]) -> Bool {
   slot is some(filter) and filters.has(filter)
 }
 
-spec fn is_needed_as_soon(filter: Text, other: Text, nights: [List<Text>]) -> Bool {
+pub spec fn is_needed_as_soon(filter: Text, other: Text, nights: [List<Text>]) -> Bool {
   every night in 0..nights.size {
     if nights[night].has(other) {
       any sooner in 0..=night { nights[sooner].has(filter) }
@@ -93,7 +93,7 @@ spec fn is_needed_as_soon(filter: Text, other: Text, nights: [List<Text>]) -> Bo
   }
 }
 
-spec fn has_no_filter_twice(wheel: [Text?]) -> Bool {
+pub spec fn has_no_filter_twice(wheel: [Text?]) -> Bool {
   every i in 0..wheel.size {
     every j in 0..i { wheel[i] is none or wheel[i] != wheel[j] }
   }

@@ -134,7 +134,52 @@ pub fn State.tonight(self, now: Moment) -> time.Date { @observatory.tonight(now)
 
 // Tonight and every later night that's booked, in order.
 pub fn State.coming_nights(self, now: Moment) -> List<(time.Date, Night)> {
-  @nights.all().from(@tonight(now)).to_list()
+  claim every (date, night) in result {
+    date >= @tonight(now) and identical(@nights.row(date), some(night))
+  }
+
+  claim every date: time.Date {
+    if date >= @tonight(now) and @nights.row(date) is not none {
+      any row in result { row.0 == date }
+    }
+  }
+
+  claim every i in 0..result.size {
+    every j in 0..i { result[j].0 < result[i].0 }
+  }
+
+  // This walks back from the last night, since a proof can't tell which dates `from` leaves out.
+  tonight = @tonight(now)
+  var found = List<(time.Date, Night)>()
+  for row in @nights.all().reversed() {
+    invariant every i in 0..found.size {
+      every j in 0..i { found[i].0 < found[j].0 }
+    }
+
+    invariant every date: time.Date {
+      if _rest.rows_left().get(date) is not none {
+        every later in found { date < later.0 }
+      }
+    }
+
+    invariant every date: time.Date {
+      @nights.row(date) is none
+        or _rest.rows_left().get(date) is not none
+        or any later in found { later.0 == date }
+    }
+
+    if row.key() < tonight { break }
+    found.push((row.key(), row.value()))
+  }
+
+  prove every date: time.Date {
+    if date >= tonight and @nights.row(date) is not none {
+      any row in found { row.0 == date }
+    }
+  }
+
+  found.reverse()
+  found
 }
 
 // The first coming night that needs more filters than the wheel has slots.
@@ -162,6 +207,9 @@ pub fn State.slot_of(self, id: FilterId) -> Int? { @wheel.find(it => it.filter, 
 
 // What's in each slot, starting with slot 1.
 pub fn State.slots(self) -> List<FilterId?> {
+  claim result.size == @observatory.slots
+  claim every index, held in result { held == @wheel.row(index + 1) }
+
   List.filled_by(@observatory.slots, index => @wheel.get(index + 1))
 }
 
