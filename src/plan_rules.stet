@@ -49,6 +49,8 @@ pub spec fn wheel_before(db: State, planned: [Afternoon], i: Int) -> [FilterId?]
 }
 
 pub spec fn saved_wheel(db: State) -> [FilterId?] {
+  claim every slot in 1..=db.observatory.slots { result[slot - 1] == db.wheel.row(slot) }
+
   range_list(0, db.observatory.slots).map(index => db.wheel.row(index + 1))
 }
 

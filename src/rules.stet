@@ -62,6 +62,15 @@ pub State is saved_state.Stored {
     is_explained = every_new_swap(before, after, swap => swap.is_explained(before, tx.now))
     kept_explained = tx.keeps_rule("tonight's filter only comes out with a reason", is_explained)
     proved require kept_explained
+
+    if not tx.skips_proof {
+      // `invariants` would refuse a change that left the rows invalid. This shows that none tries.
+      proved require if before.is_valid() { after.is_valid() }
+
+      // The rule that nights fit only reads what has changed. This shows that it's enough.
+      (was_tonight, tonight) = (before.tonight(tx.now), after.tonight(tx.now))
+      proved require if before.nights_fit_from(was_tonight) { after.nights_fit_from(tonight) }
+    }
   }
 
   // These are true of all the rows, so a new release also tests them on the ones that it finds.
@@ -78,12 +87,60 @@ pub State is saved_state.Stored {
       filter is not none or not after.has_been_used(id)
     })
 
-    checks.guard_rule("a filter that's been used is never removed", used_filters_stay)
+    kept_used = checks.keeps_rule("a filter that's been used is never removed", used_filters_stay)
+    proved require kept_used
+
     checks.guard_rule(
       "the wheel holds only filters in service, in slots that it has",
       is_wheel_sound(after),
     )
+
+    checks.guard_rule("no filter is in two slots", is_each_filter_in_one_slot(after))
+    proved require if before.is_valid() and checks.have_passed() { after.is_valid() }
   }
+}
+
+// What's always true of the saved rows. The proofs about the plan rest on it.
+pub spec fn State.is_valid(self) -> Bool {
+  @has_no_filter_in_two_slots() and @wheel_holds_usable_filters() and @nights_list_real_filters()
+}
+
+pub proof fn new_state_is_valid(observatory: Observatory) { claim State { observatory }.is_valid() }
+
+pub spec fn State.has_no_filter_in_two_slots(self) -> Bool {
+  every slot: Int {
+    every other: Int {
+      if slot != other and @wheel.row(slot) is some(id) { @wheel.row(other) != id }
+    }
+  }
+}
+
+spec fn State.wheel_holds_usable_filters(self) -> Bool {
+  every slot: Int {
+    if @wheel.row(slot) is some(id) { 1 <= slot <= @observatory.slots and @is_in_service(id) }
+  }
+}
+
+spec fn State.nights_list_real_filters(self) -> Bool {
+  every date: time.Date {
+    if @nights.row(date) is some(night) {
+      every id in night.filters { @filters.row(id) is not none }
+    }
+  }
+}
+
+// This isn't part of `is_valid`, since a clock that's set back can bring back a night that was over
+// when the wheel was made smaller.
+pub spec fn State.nights_fit_from(self, tonight: time.Date) -> Bool {
+  every date: time.Date {
+    if date >= tonight and @nights.row(date) is some(night) {
+      night.filters.size <= @observatory.slots
+    }
+  }
+}
+
+spec fn State.is_in_service(self, id: FilterId) -> Bool {
+  @filters.row(id) is some(filter) and filter.fault is none
 }
 
 // A manager may also cancel someone else's night.
@@ -121,11 +178,23 @@ fn wheel_changes_are_logged(before: State, after: State) -> Bool {
   })
 }
 
-// The wheel has a dozen rows at most, so this reads them all.
+// The wheel has a dozen rows at most, so these read them all.
 fn is_wheel_sound(db: State) -> Bool {
+  claim if result { db.wheel_holds_usable_filters() }
+
   db.wheel.all().to_list().all(((slot, id)) => {
     1 <= slot <= db.observatory.slots
       and db.filters.get(id) is some(filter)
       and filter.fault is none
   })
+}
+
+// The wheel's index refuses a repeat too, but a proof doesn't know that.
+fn is_each_filter_in_one_slot(db: State) -> Bool {
+  claim if result { db.has_no_filter_in_two_slots() }
+
+  rows = db.wheel.all().to_list()
+  rows.all(
+    ((slot, id)) => rows.all(((other_slot, other_id)) => slot == other_slot or id != other_id)
+  )
 }

@@ -200,7 +200,9 @@ pub fn State.filter(self, id: FilterId) -> Filter {
 pub fn State.times_handled(self, id: FilterId) -> Int { @swaps.count_by(it => it.filter, id) }
 
 pub fn State.has_been_used(self, id: FilterId) -> Bool {
-  @times_handled(id) > 0 or @nights.all().values().any(night => night.filters.has(id))
+  @slot_of(id) is not none
+    or @times_handled(id) > 0
+    or @nights.all().values().any(night => night.filters.has(id))
 }
 
 pub fn State.slot_of(self, id: FilterId) -> Int? { @wheel.find(it => it.filter, id)?.0 }

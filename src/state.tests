@@ -146,6 +146,10 @@ test "the wheel holds only filters in service, in slots that it has" {
   expect broken_by("tom", :technician, db => db.filters.put("b", scratched)) == rule
 }
 
+test "no filter is in two slots" {
+  expect broken_by_swap(swap_of(2, none, "b")) == "no filter is in two slots"
+}
+
 test "a filter that's been used is never removed" {
   expect broken_by("tom", :technician, db => db.filters.remove("r")) is none
   expect broken_by("tom", :technician, db => db.filters.remove(each("b", "v")))

@@ -18,6 +18,7 @@ export mutation record_planned(user: User, edit db: State, edit tx: Tx, move: Mo
     fail calls.invalid("The plan has changed since you saw it. {if_done}")
   }
 
+  prove every slot in 1..=db.observatory.slots { db.wheel.row(slot) != move.load }
   save(edit db, tx, move.slot, move.remove, move.load, none)
 }
 
