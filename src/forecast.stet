@@ -30,12 +30,15 @@ pub fn afternoons(db: State, nights: [Demand]) -> List<Afternoon> {
     if are_the_booked_nights(db, tonight, nights) { is_the_plan(db, tonight, result) }
   }
 
+  claim if nights.size > 0 { result.first()?.moves == first_moves(db, nights) }
+
   faulty = out_of_service(db)
   wanted = nights.map(night => copy night.filters)
   var wheel = db.slots(), planned = List<Afternoon>()
   for i, night in nights {
     invariant planned.size == i and identical(wheel[..], wheel_before(db, planned, i))
     invariant every j, afternoon in planned { afternoon.date == nights[j].date }
+    invariant if i > 0 { planned[0].moves == first_moves(db, nights) }
     invariant if are_booked_in_a_row(db, nights) {
       every j, afternoon in planned {
         is_right_afternoon(db, wheel_before(db, planned, j), afternoon)
@@ -99,9 +102,19 @@ fn count_swaps(db: State, nights: [Demand]) -> Int {
 pub fn todays_moves(db: State, now: Moment) -> List<Move> {
   claim is_right_list(db, db.tonight(now), saved_wheel(db), result)
 
-  (tonight, planned) = (db.tonight(now), afternoons(db, demands(db, now)))
-  prove is_the_plan(db, tonight, planned)
-  prove if db.nights.row(tonight) is not none { planned.size > 0 and planned[0].date == tonight }
-  first = planned.first() else return []
-  if first.date == tonight { first.moves } else { [] }
+  (tonight, nights) = (db.tonight(now), demands(db, now))
+  prove if db.nights.row(tonight) is not none { nights.size > 0 and nights[0].date == tonight }
+  if nights.first()?.date != tonight { return [] }
+  first_moves(db, nights)
+}
+
+fn first_moves(db: State, nights: [Demand]) -> List<Move> {
+  require nights.size > 0
+  claim if are_booked_in_a_row(db, nights) {
+    is_right_list(db, nights[0].date, saved_wheel(db), result)
+  }
+
+  wanted = nights.map(night => copy night.filters)
+  proof later_nights_keep_their_order(db, nights, 0, wanted[1..])
+  moves_for(db, db.slots(), nights[0], wanted[1..], out_of_service(db))
 }

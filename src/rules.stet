@@ -63,6 +63,14 @@ pub State is saved_state.Stored {
     kept_explained = tx.keeps_rule("tonight's filter only comes out with a reason", is_explained)
     proved require kept_explained
 
+    is_planned = every_new_swap(
+      before,
+      after,
+      swap => swap.reason is not none or swap.was_listed(before, tx.now),
+    )
+    kept_planned = tx.keeps_rule("a swap with no reason was on the list", is_planned)
+    proved require kept_planned
+
     if not tx.skips_proof {
       // `invariants` would refuse a change that left the rows invalid. This shows that none tries.
       proved require if before.is_valid() { after.is_valid() }
@@ -139,7 +147,7 @@ pub spec fn State.nights_fit_from(self, tonight: time.Date) -> Bool {
   }
 }
 
-spec fn State.is_in_service(self, id: FilterId) -> Bool {
+pub spec fn State.is_in_service(self, id: FilterId) -> Bool {
   @filters.row(id) is some(filter) and filter.fault is none
 }
 
@@ -169,6 +177,11 @@ fn Swap.is_true_of(self, before: State, after: State) -> Bool {
 fn Swap.is_explained(self, before: State, now: Moment) -> Bool {
   removed = @removed else return true
   @reason is not none or not before.is_needed_tonight(removed, now)
+}
+
+fn Swap.was_listed(self, before: State, now: Moment) -> Bool {
+  load = @loaded else return false
+  forecast.todays_moves(before, now).has(forecast.Move { slot: @slot, remove: @removed, load })
 }
 
 fn wheel_changes_are_logged(before: State, after: State) -> Bool {

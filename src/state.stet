@@ -8,6 +8,7 @@ import zone
 import server/members
 import server/saved_state
 import server/store
+import ./forecast
 import ./roles { Role }
 
 // A form shows the message that follows each `where`.
@@ -122,10 +123,10 @@ pub type State {
   pub nights: store.Table<time.Date, Night> = store.Table(),  // by the date of the evening
 
   // By slot, counting from 1. An empty slot has no row.
-  pub wheel: store.Table<Int, FilterId, store.InMemory, WheelIndexes> = store.Table(),
+  pub readonly wheel: store.Table<Int, FilterId, store.InMemory, WheelIndexes> = store.Table(),
 
   // The log, numbered from 1.
-  pub swaps: store.Table<Int, Swap, store.InMemory, SwapIndexes> = store.Table(),
+  pub readonly swaps: store.Table<Int, Swap, store.InMemory, SwapIndexes> = store.Table(),
 }
 
 pub State is store.Tables
@@ -213,6 +214,16 @@ pub fn State.slots(self) -> List<FilterId?> {
   claim every index, held in result { held == @wheel.row(index + 1) }
 
   List.filled_by(@observatory.slots, index => @wheel.get(index + 1))
+}
+
+// Other modules have no other way to change the wheel or the log. main.stet lists who may call it.
+pub fn State.record(edit self, take swap: Swap) {
+  match swap.loaded {
+    some(id) => @wheel.put(swap.slot, id)
+    none => @wheel.remove(swap.slot)
+  }
+
+  @swaps.insert(@swaps.size() + 1, swap)
 }
 
 pub const database = saved_state.Database<State>.new()

@@ -14,11 +14,6 @@ fn swap_of(slot: Int, removed: FilterId?, loaded: FilterId?, reason: Reason? = "
   Swap { slot, removed, loaded, reason, technician_id: "tom", at: Moment.epoch(), night: march(2) }
 }
 
-fn make_swap(edit db: State, swap: Swap) {
-  db.swaps.insert(db.swaps.size() + 1, swap)
-  if swap.loaded is some(id) { db.wheel.put(swap.slot, id) } else { db.wheel.remove(swap.slot) }
-}
-
 // Tonight is March 2. Ann has that night and had the one before, and the wheel has B in
 // the first of its two slots.
 fn sample() -> State {
@@ -28,7 +23,7 @@ fn sample() -> State {
   sample.filters.insert("r", filter_named("R"))
   sample.nights.insert(march(1), night_of("ann"))
   sample.nights.insert(march(2), night_of("ann", ["b", "v"]))
-  make_swap(edit sample, swap_of(1, none, "b"))
+  sample.record(swap_of(1, none, "b"))
   sample
 }
 
@@ -99,9 +94,7 @@ test "a night's filters are the cabinet's" {
     == "a night's filters are the cabinet's"
 }
 
-fn broken_by_swap(swap: Swap) -> Text? {
-  broken_by("tom", :technician, db => make_swap(edit db, swap))
-}
+fn broken_by_swap(swap: Swap) -> Text? { broken_by("tom", :technician, db => db.record(swap)) }
 
 test "nothing in the log is changed or removed" {
   rule = "nothing in the log is changed or removed"
@@ -113,8 +106,8 @@ test "only the day crew records swaps, each in their own name" {
   rule = "only the day crew records swaps, each in their own name"
   swap = swap_of(2, none, "v")
   expect broken_by_swap(swap) is none
-  expect broken_by("tom", :astronomer, db => make_swap(edit db, swap)) == rule
-  expect broken_by("tia", :technician, db => make_swap(edit db, swap)) == rule
+  expect broken_by("tom", :astronomer, db => db.record(swap)) == rule
+  expect broken_by("tia", :technician, db => db.record(swap)) == rule
 }
 
 test "a swap takes out the filter that the technician saw" {
@@ -135,6 +128,14 @@ test "tonight's filter only comes out with a reason" {
   expect broken_by_swap(swap_of(1, "b", none)) is none
   expect broken_by_swap(swap_of(1, "b", "r", reason: none))
     == "tonight's filter only comes out with a reason"
+}
+
+test "a swap with no reason was on the list" {
+  rule = "a swap with no reason was on the list"
+  expect broken_by_swap(swap_of(2, none, "v", reason: none)) is none
+  expect broken_by_swap(swap_of(2, none, "r", reason: none)) == rule
+  expect broken_by_swap(swap_of(2, none, none, reason: none)) == rule
+  expect broken_by_swap(swap_of(3, none, "v", reason: none)) == rule
 }
 
 test "the wheel holds only filters in service, in slots that it has" {

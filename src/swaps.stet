@@ -8,6 +8,16 @@ import ./state { FilterId, Reason, State, Swap }
 
 // Records a move from today's list. Its `remove` is what the technician saw in the slot.
 export mutation record_planned(user: User, edit db: State, edit tx: Tx, move: Move) {
+  // It's refused if the slot no longer holds what the technician saw.
+  claim if (old db).wheel.row(move.slot) != move.remove { fails }
+
+  // The crew can record all that's on today's list, and nothing else.
+  claim succeeds
+    == (access.may(user, :handle_filters) and forecast.todays_moves(old db, tx.now).has(move))
+  claim if succeeds {
+    is_saved(old db, db, tx, move.slot, move.remove, move.load, none)
+  }
+
   access.permit(user, :handle_filters)
   check_holds(db, move.slot, move.remove)
   if move.remove is some(id) and db.is_needed_tonight(id, tx.now) {
@@ -35,6 +45,13 @@ export mutation record_other(
   load: FilterId?,
   reason: Reason,
 ) {
+  // It's refused if the slot no longer holds what the technician saw.
+  claim if (old db).wheel.row(slot) != seen { fails }
+
+  // The crew can record any other swap that could have happened.
+  claim succeeds == (access.may(user, :handle_filters) and could_happen(old db, slot, seen, load))
+  claim if succeeds { is_saved(old db, db, tx, slot, seen, load, reason) }
+
   access.permit(user, :handle_filters)
   check_holds(db, slot, seen)
   match load {
@@ -45,6 +62,36 @@ export mutation record_other(
   }
 
   save(edit db, tx, slot, seen, load, reason)
+}
+
+spec fn could_happen(db: State, slot: Int, removed: FilterId?, loaded: FilterId?) -> Bool {
+  if not (1 <= slot <= db.observatory.slots) or db.wheel.row(slot) != removed { return false }
+  id = loaded else return removed is not none
+  db.is_in_service(id) and every other: Int { db.wheel.row(other) != id }
+}
+
+// The swap has been added to the log as it was described, and only its slot has changed.
+spec fn is_saved(
+  before: State,
+  after: State,
+  tx: Tx,
+  slot: Int,
+  removed: FilterId?,
+  loaded: FilterId?,
+  reason: Reason?,
+) -> Bool {
+  after.wheel.row(slot) == loaded
+    and after.wheel.differs_only_at(before.wheel, slot)
+    and after.swaps.size() == before.swaps.size() + 1
+    and after.swaps.row(after.swaps.size()) == Swap {
+      slot,
+      removed,
+      loaded,
+      reason,
+      technician_id: tx.user_id,
+      at: tx.now,
+      night: before.tonight(tx.now),
+    }
 }
 
 fn check_holds(db: State, slot: Int, seen: FilterId?) {
@@ -75,12 +122,7 @@ fn check_can_load(db: State, id: FilterId) {
 
 fn save(edit db: State, tx: Tx, slot: Int, removed: FilterId?, loaded: FilterId?, reason: Reason?) {
   night = db.tonight(tx.now)
-  swap = Swap { slot, removed, loaded, reason, technician_id: tx.user_id, at: tx.now, night }
-  db.swaps.insert(db.swaps.size() + 1, swap)
-  match loaded {
-    some(id) => db.wheel.put(slot, id)
-    none => db.wheel.remove(slot)
-  }
+  db.record(Swap { slot, removed, loaded, reason, technician_id: tx.user_id, at: tx.now, night })
 }
 
 fn name_of(db: State, id: FilterId) -> Text { db.filter(id).label.name }

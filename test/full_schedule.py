@@ -87,6 +87,14 @@ def check(server):
     if wheels != list(expected_wheels(nights)):
         sys.exit("the plan differs from the one worked out here")
 
+    chores, start = reply["reports"][0]["chores"], time.monotonic()
+    for chore in chores:
+        server.call("swaps/record_planned", move=chore["move"])
+    print(f"swaps/record_planned: {(time.monotonic() - start) / len(chores):.3f} s")
+    slots = server.call("schedule/board")["slots"]
+    if [slot.get("glass", {}).get("id") for slot in slots] != wheels[0]:
+        sys.exit("following today's list didn't leave the wheel as planned")
+
 
 def main():
     with tempfile.TemporaryDirectory() as folder:
