@@ -1,4 +1,7 @@
 // How each booked night stands: which of its filters are in place, and what the crew has yet to do.
+part report_rules
+part proofs/schedule
+
 import time
 import server/backend { Now, User }
 import ./access
@@ -7,6 +10,7 @@ import ./cabinet { Glass, glass }
 import ./forecast
 import ./forecast { Afternoon, Demand, Move }
 import ./nights { Booking, booking_of }
+import ./planner
 import ./state { FilterId, Night, State }
 
 // Where a filter stands for one night. The dates are of the afternoon that it's to be loaded.
@@ -15,6 +19,7 @@ pub type Standing =
   | due(time.Date)
   | out_and_back(time.Date)  // It's in the wheel, but has to make way for an earlier night.
   | out_of_service
+  | no_room  // The night needs more slots than there are, which takes a clock that's been set back.
   | night_is_over
 
 pub data Need { glass: Glass, standing: Standing }
@@ -112,6 +117,7 @@ type Outlook {
   demands: List<Demand>,
   afternoons: List<Afternoon>,
 }
+  claim forecast.is_the_plan(@db, @tonight, @afternoons)
 
 fn outlook_for(user: User, db: State, now: Moment) -> Outlook {
   demands = forecast.demands(db, now)
@@ -133,17 +139,24 @@ fn Outlook.report_if_booked(self, date: time.Date) -> Report? {
 }
 
 fn Outlook.report(self, date: time.Date, night: Night) -> Report {
+  proved require identical(@db.nights.row(date), some(night))
+  claim result.booking.date == date and is_true_report(@db, @tonight, @afternoons, result)
+
   is_over = date < @tonight
+  place = @afternoons.find_where(afternoon => afternoon.date == date)
   var report = Report {
     booking: booking_of(date, night),
     astronomer: account.name_of(@db, night.astronomer_id),
-    needs: night.filters.map(id => Need { glass: glass(@db, id), standing: @standing(id, date) }),
+    needs: night.filters.map(id => Need {
+      glass: glass(@db, id),
+      standing: if place is some(i) { @standing(id, i) } else { :night_is_over },
+    }),
     is_mine: night.astronomer_id == @user.id,
     may_edit: access.night_refusal(@user, night, is_over, :change) is none,
     may_cancel: access.night_refusal(@user, night, is_over, :cancel) is none,
   }
 
-  if @afternoons.find_where(afternoon => afternoon.date == date) is some(i) {
+  if place is some(i) {
     report.chores = @afternoons[i].moves.map(move => @chore(move, @demands[i + 1..]))
     report.wheel = @afternoons[i].wheel.map(id => @glass_in(id))
   }
@@ -151,17 +164,17 @@ fn Outlook.report(self, date: time.Date, night: Night) -> Report {
   report
 }
 
-fn Outlook.standing(self, id: FilterId, date: time.Date) -> Standing {
-  if date < @tonight { return :night_is_over }
+// Where a filter stands for the night that follows `afternoons[i]`.
+fn Outlook.standing(self, id: FilterId, i: Int) -> Standing {
+  require 0 <= i < @afternoons.size
+  claim is_true_standing(@db, @afternoons, i, id, result)
+
   if @db.filter(id).fault is not none { return :out_of_service }
-  last_load =
-    @afternoons.last_where(it => it.date <= date and it.moves.any(move => move.load == id))
-  match (@db.slot_of(id), last_load?.date) {
-    (some(slot), none) => :in_slot(slot)
-    (some(_), some(loaded)) => :out_and_back(loaded)
-    (none, some(loaded)) => :due(loaded)
-    (none, none) => panic("the plan loads every filter that a night lacks")
-  }
+  index = @afternoons[i].wheel.find(some(id)) else return :no_room
+  last_load = @afternoons[..i + 1].find_last_where(it => it.moves.any(move => move.load == id))
+  proof stays_unless_loaded(@db, @tonight, @afternoons, id, index, (last_load else -1) + 1, i + 1)
+  loaded = @afternoons[last_load else return :in_slot(index + 1)].date
+  if @db.slot_of(id) is none { :due(loaded) } else { :out_and_back(loaded) }
 }
 
 fn Outlook.chore(self, move: Move, later: [Demand]) -> Chore {

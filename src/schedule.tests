@@ -1,7 +1,8 @@
+import test_tabs { css }
 import server/scenarios { wait }
 import ./cabinet { seen_filter }
 import ./main { play }
-import ./team { Team, march, team }
+import ./team { Team, march, rows, team }
 
 fn standings(crew: Team, day: Int) -> List<Standing> {
   report = crew.bo.send(Server.schedule.night(march(day))) else panic("that night is free")
@@ -38,5 +39,25 @@ test "the board has the next four nights, and the user's own next one" with scen
       upcoming = user.send(Server.schedule.board()).upcoming
       expect upcoming.map(report => "{report.booking.date.day}").join(" ") == days
     }
+  })
+}
+
+test "a night that the clock brings back after the wheel has shrunk is shown as short of room"
+    with scenarios, test_tabs {
+  play(() => {
+    crew = team()
+    crew.book(crew.ann, 1, "BVR")
+    wait(23h)
+    crew.resize_wheel(2)
+    scenarios.move_clock(-10m)
+    expect standings(crew, 1) == [:due(march(1)), :due(march(1)), :no_room]
+    crew.follow_plan()
+
+    tab = crew.ann.open_tab("/")
+    expect tab.texts(css(".needs .status")) == ["In slot 1", "In slot 2", "No room in the wheel"]
+    expect tab.is_visible("Too many filters")
+    expect tab.is_visible("Tonight needs more filters than the wheel has slots.")
+    tab.visit("/plan")
+    expect rows(tab) == ["Mon, Mar 1 | B | V | You Lacks R | 0"]
   })
 }

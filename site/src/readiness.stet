@@ -26,6 +26,8 @@ pub view ReadinessBadge(needs: [Need]) {
     <span class="badge">"Over"</span>
   } else if needs.any(need => need.standing is :out_of_service) {
     <span class="badge danger">"Filter out of service"</span>
+  } else if needs.any(need => need.standing is :no_room) {
+    <span class="badge danger">"Too many filters"</span>
   } else if in_place == needs.size {
     <span class="badge success">"Filters in place"</span>
   } else {
@@ -46,7 +48,7 @@ view NeedList(needs: [Need], tonight: time.Date) {
 table tone(standing: Standing) -> Literal {
   :in_slot(_)                 => "status success"
   :due(_) or :out_and_back(_) => "status warning"
-  :out_of_service             => "status danger"
+  :out_of_service or :no_room => "status danger"
   :night_is_over              => "muted"
 }
 
@@ -56,6 +58,7 @@ fn words(need: Need, tonight: time.Date) -> Text {
     :due(date) => if date == tonight { "Goes in today" } else { "Goes in {dates.short(date)}" }
     :out_and_back(date) => "Out, then back {dates.short(date)}"
     :out_of_service => "Out of service: {need.glass.fault else ""}"
+    :no_room => "No room in the wheel"
     :night_is_over => glass.wavelength(need.glass.details)
   }
 }

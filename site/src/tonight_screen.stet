@@ -55,6 +55,8 @@ view Afternoon(report: Report, is_crew: Bool) {
       <ChoreList chores={report.chores} may_record={is_crew}/>
     } else if report.needs.all(need => need.standing is :in_slot(_)) {
       <p class="alert success">"There's nothing to swap. The wheel is ready for tonight."</p>
+    } else if report.needs.any(need => need.standing is :no_room) {
+      <p class="alert danger">"Tonight needs more filters than the wheel has slots."</p>
     } else {
       <p class="alert danger">
         "There's nothing to swap, but tonight needs a filter that's out of service."

@@ -1,0 +1,129 @@
+// What a report on a night has to say, given the saved rows and the plan. None of this runs.
+part of schedule
+
+// It lists just the saved night's filters. Unless the night is over, it has that afternoon's moves
+// and wheel, and says truly where each filter stands.
+spec fn is_true_report(
+  db: State,
+  tonight: time.Date,
+  planned: [Afternoon],
+  report: Report,
+) -> Bool {
+  date = report.booking.date
+  saved = db.nights.row(date) else return false
+  if report.needs.map(need => need.glass.id) != saved.filters { return false }
+  if date < tonight {
+    return report.chores.is_empty()
+      and every need in report.needs { need.standing is :night_is_over }
+  }
+
+  any i in 0..planned.size {
+    planned[i].date == date and shows(report, planned[i]) and every need in report.needs {
+      is_true_standing(db, planned, i, need.glass.id, need.standing)
+    }
+  }
+}
+
+spec fn shows(report: Report, afternoon: Afternoon) -> Bool {
+  report.chores.map(chore => chore.move) == afternoon.moves
+    and (every chore in report.chores {
+      chore.remove?.id == chore.move.remove and chore.load.id == chore.move.load
+    })
+    and report.wheel.map(held => held?.id) == afternoon.wheel
+}
+
+// Whether that's where the filter stands for the night that follows `planned[i]`.
+spec fn is_true_standing(
+  db: State,
+  planned: [Afternoon],
+  i: Int,
+  id: FilterId,
+  standing: Standing,
+) -> Bool {
+  if not (0 <= i < planned.size) { return false }
+  if forecast.is_out_of_service(db, id) { return standing is :out_of_service }
+  is_in_wheel_now = any slot: Int { db.wheel.row(slot) == id }
+  match standing {
+    :in_slot(slot) => db.wheel.row(slot) == id
+      and every afternoon in planned[..i + 1] { not forecast.opens(afternoon.moves, slot) }
+    :due(date) => not is_in_wheel_now and goes_in_to_stay(planned[..i + 1], id, date)
+    :out_and_back(date) => is_in_wheel_now and goes_in_to_stay(planned[..i + 1], id, date)
+    :no_room => not planned[i].wheel.has(id)
+    :out_of_service | :night_is_over => false
+  }
+}
+
+// It's loaded on that date, and is in the wheel after each afternoon from then on.
+spec fn goes_in_to_stay(planned: [Afternoon], id: FilterId, date: time.Date) -> Bool {
+  any first in 0..planned.size {
+    planned[first].date == date
+      and (any move in planned[first].moves { move.load == id })
+      and every later in first..planned.size { planned[later].wheel.has(id) }
+  }
+}
+
+// ## What an astronomer relies on
+
+// "Filters in place" means that they're all in the wheel now, and that the crew has nothing to do.
+pub proof fn in_place_means_ready(
+  db: State,
+  tonight: time.Date,
+  planned: [Afternoon],
+  report: Report,
+) {
+  require forecast.is_the_plan(db, tonight, planned), is_true_report(db, tonight, planned, report)
+  require db.is_valid()
+  require every need in report.needs { need.standing is :in_slot(_) }
+  claim every id: FilterId {
+    if forecast.needs(db, report.booking.date, id) {
+      any slot: Int { db.wheel.row(slot) == id }
+    }
+  }
+
+  claim report.chores.is_empty()
+
+  prove every i in 0..planned.size {
+    if planned[i].date == report.booking.date and every need in report.needs {
+      is_true_standing(db, planned, i, need.glass.id, need.standing)
+    } {
+      planned[i].moves.is_empty()
+    }
+  } by {
+    prove forecast.is_right_afternoon(db, forecast.wheel_before(db, planned, i), planned[i])
+    prove every need in report.needs {
+      forecast.wheel_before(db, planned, i).has(need.glass.id)
+    } by {
+      if need.standing is :in_slot(slot) { stays_unless_opened(db, tonight, planned, slot, i) }
+    }
+
+    prove every move in planned[i].moves { not forecast.needs(db, planned[i].date, move.load) }
+  }
+}
+
+// If the crew follows the plan, each night has all of its filters that are in service, and no
+// filter is ever in two slots. rules.stet proves that every change keeps the two conditions.
+pub proof fn no_night_is_left_short(db: State, tonight: time.Date, planned: [Afternoon]) {
+  require db.is_valid(), db.nights_fit_from(tonight), forecast.is_the_plan(db, tonight, planned)
+  claim every afternoon in planned {
+    every id: FilterId {
+      if forecast.needs(db, afternoon.date, id) and db.is_in_service(id) { afternoon.wheel.has(id) }
+    }
+  }
+
+  claim every afternoon in planned { planner.has_no_filter_twice(afternoon.wheel) }
+
+  prove every i in 0..planned.size { planner.has_no_filter_twice(planned[i].wheel) } by {
+    no_filter_twice_after(db, tonight, planned, i + 1)
+  }
+
+  prove every i in 0..planned.size {
+    every id: FilterId {
+      if forecast.needs(db, planned[i].date, id) and db.is_in_service(id) {
+        planned[i].wheel.has(id)
+      }
+    }
+  } by {
+    no_filter_twice_after(db, tonight, planned, i)
+    readies_the_night(db, forecast.wheel_before(db, planned, i), planned[i])
+  }
+}
