@@ -101,6 +101,9 @@ fn count_swaps(db: State, nights: [Demand]) -> Int {
 // The day crew's list. It's empty if nobody has booked tonight.
 pub fn todays_moves(db: State, now: Moment) -> List<Move> {
   claim is_right_list(db, db.tonight(now), saved_wheel(db), result)
+  claim if db.nights.row(db.tonight(now)) is not none {
+    demands(db, now).size > 0 and result == first_moves(db, demands(db, now))
+  }
 
   (tonight, nights) = (db.tonight(now), demands(db, now))
   prove if db.nights.row(tonight) is not none { nights.size > 0 and nights[0].date == tonight }

@@ -1,6 +1,17 @@
 // What a report on a night has to say, given the saved rows and the plan. None of this runs.
 part of schedule
 
+spec fn is_the_report_on(db: State, now: Moment, date: time.Date, found: Report?) -> Bool {
+  report = found else return db.nights.row(date) is none
+  report.booking.date == date and is_true_now(db, now, report)
+}
+
+spec fn is_true_now(db: State, now: Moment, report: Report) -> Bool {
+  planned = forecast.afternoons(db, forecast.demands(db, now))
+  forecast.is_the_plan(db, db.tonight(now), planned)
+    and is_true_report(db, db.tonight(now), planned, report)
+}
+
 // It lists just the saved night's filters. Unless the night is over, it has that afternoon's moves
 // and wheel, and says truly where each filter stands.
 spec fn is_true_report(
@@ -24,8 +35,10 @@ spec fn is_true_report(
   }
 }
 
+spec fn moves_in(report: Report) -> [Move] { report.chores.map(chore => chore.move) }
+
 spec fn shows(report: Report, afternoon: Afternoon) -> Bool {
-  report.chores.map(chore => chore.move) == afternoon.moves
+  moves_in(report) == afternoon.moves
     and (every chore in report.chores {
       chore.remove?.id == chore.move.remove and chore.load.id == chore.move.load
     })

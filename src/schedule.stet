@@ -54,6 +54,25 @@ const upcoming_count = 4
 
 // `upcoming` has the next few nights, and the user's own next one even if that's further off.
 export query board(user: User, db: State, now: Now) -> Board {
+  // What the crew sees in each slot is what it holds.
+  claim succeeds and result.slots.size == db.observatory.slots
+  claim succeeds and every index, slot in result.slots {
+    slot.number == index + 1 and slot.glass?.id == db.wheel.row(slot.number)
+  }
+
+  claim succeeds and result.date == db.tonight(now)
+  claim succeeds and is_the_report_on(db, now, result.date, result.tonight)
+  claim succeeds and every report in result.upcoming { is_true_now(db, now, report) }
+
+  // Their list keeps the plan's rules, and is the one that swaps.record_planned accepts.
+  claim if succeeds and result.tonight is some(report) {
+    forecast.is_right_list(db, result.date, forecast.saved_wheel(db), moves_in(report))
+  }
+
+  claim if forecast.todays_moves(db, now) returns moves {
+    if succeeds and result.tonight is some(report) { moves_in(report) == moves }
+  }
+
   outlook = outlook_for(user, db, now)
   later = db.coming_nights(now).filter(((date, _)) => date > outlook.tonight)
   my_next = later.find_where(((_, night)) => night.astronomer_id == user.id)
@@ -74,6 +93,8 @@ export query board(user: User, db: State, now: Now) -> Board {
 
 // It's none if nobody has booked that night.
 export query night(user: User, db: State, now: Now, date: time.Date) -> Report? {
+  claim succeeds and is_the_report_on(db, now, date, result)
+
   outlook_for(user, db, now).report_if_booked(date)
 }
 
@@ -87,6 +108,9 @@ pub data Calendar {
 // `reports` has the booked nights of the month that `day` is in, which is this one by default.
 // `mine` has the user's coming nights, in any month.
 export query calendar(user: User, db: State, now: Now, day: time.Date?) -> Calendar {
+  claim succeeds and every report in result.reports { is_true_now(db, now, report) }
+  claim succeeds and every report in result.mine { is_true_now(db, now, report) }
+
   outlook = outlook_for(user, db, now)
   month = (day else outlook.tonight).year_month()
   booked = db.nights.all().from(month.first_day()).through(month.last_day()).to_list()
@@ -103,6 +127,11 @@ pub data Plan { slots: Int, reports: List<Report> }
 
 // Every coming night that's booked.
 export query plan(user: User, db: State, now: Now) -> Plan {
+  claim succeeds
+    and result.reports.map(report => report.booking.date)
+      == forecast.demands(db, now).map(night => night.date)
+  claim succeeds and every report in result.reports { is_true_now(db, now, report) }
+
   outlook = outlook_for(user, db, now)
   reports = db.coming_nights(now).map(((date, night)) => outlook.report(date, night))
   Plan { slots: db.observatory.slots, reports }
@@ -141,6 +170,9 @@ fn Outlook.report_if_booked(self, date: time.Date) -> Report? {
 fn Outlook.report(self, date: time.Date, night: Night) -> Report {
   proved require identical(@db.nights.row(date), some(night))
   claim result.booking.date == date and is_true_report(@db, @tonight, @afternoons, result)
+  claim if date == @tonight {
+    @afternoons.size > 0 and moves_in(result) == @afternoons[0].moves
+  }
 
   is_over = date < @tonight
   place = @afternoons.find_where(afternoon => afternoon.date == date)
