@@ -1,3 +1,4 @@
+import tasks
 import test_tabs { open_tab }
 import server/scenarios { TestClient, anonymous, checkpoint }
 import ./account { mailed_code, signed_in }
@@ -9,10 +10,19 @@ import ./team { rows }
 
 // Returns someone whom the first manager has invited, and their account's id.
 pub fn invited(name: Str, role: Role = :astronomer) -> (TestClient, Text) {
-  (admin, since) = (signed_in("admin"), checkpoint())
-  admin.send(Server.people.invite(name, "{name}@example.com", role))
-  anonymous().send(Server.reset.set_password(mailed_code(name, since), "a-password"))
+  admin = signed_in("admin")
+  accept(invitation_code(admin, name, role))
   (signed_in(name), id_of(admin, name))
+}
+
+fn invitation_code(staff: TestClient, name: Str, role: Role = :astronomer) -> Text {
+  since = checkpoint()
+  staff.send(Server.people.invite(name, "{name}@example.com", role))
+  mailed_code(name, since)
+}
+
+fn accept(code: Str) {
+  anonymous().send(Server.reset.set_password(code, "a-password"))
 }
 
 fn id_of(staff: TestClient, name: Str) -> Text {
@@ -65,4 +75,86 @@ test "a manager can disable another, even the first, but not themselves" with sc
     expect first.send(Server.people.list()) fails e and e.kind is :signed_out
     expect ann.send(Server.people.set_disabled(ann_id, true)) fails e and e.kind is :forbidden
   })
+}
+
+// ## Withdrawing an invitation
+
+test "withdrawing an invitation ends its link, and leaves the other invitations"
+    with scenarios, test_tabs {
+  play(() => {
+    manager = signed_in("admin")
+    (anns, bos) = (invitation_code(manager, "ann", :manager), invitation_code(manager, "bo"))
+    office = manager.open_tab("/people")
+    office.click("Actions for ann@example.com")
+    office.click("Withdraw the invitation")
+    expect rows(office) == [
+      "bo | bo@example.com | Astronomer | Invited | ",
+      "Manager | admin@example.com | Manager | Active | ",
+    ]
+    expect scenarios.stored_rows("names").size == 2
+    expect accept(anns) fails e and e.kind is :invalid
+
+    accept(bos)
+    scenarios.wait(3s)  // The list is fetched again every two seconds.
+    office.click("Actions for bo@example.com")
+    expect office.is_visible("Disable") and not office.is_visible("Withdraw the invitation")
+  })
+}
+
+test "a withdrawn address can be invited again, and the old link and role stay gone"
+    with scenarios {
+  play(() => {
+    manager = signed_in("admin")
+    first = invitation_code(manager, "ann", :manager)
+    manager.send(Server.people.withdraw(id_of(manager, "ann")))
+    second = invitation_code(manager, "ann", :technician)
+    expect accept(first) fails e and e.kind is :invalid
+    accept(second)
+    expect signed_in("ann").send(Server.account.me()).role is :technician
+  })
+}
+
+test "someone who has accepted can't be withdrawn, and keeps their name" with scenarios {
+  play(() => {
+    (manager, (ann, ann_id)) = (signed_in("admin"), invited("ann"))
+    expect manager.post_call(Server.people.withdraw(ann_id)).status() == 409
+    expect manager.post_call(Server.people.withdraw(id_of(manager, "admin"))).status() == 403
+    expect manager.post_call(Server.people.withdraw("made-up")).status() == 404
+    expect ann.send(Server.account.me()).name == "ann"
+    expect manager.send(Server.people.list()).map(person => copy person.name).sorted()
+      == ["Manager", "ann"]
+  })
+}
+
+test "only a manager can withdraw an invitation" with scenarios {
+  play(() => {
+    manager = signed_in("admin")
+    code = invitation_code(manager, "cy")
+    withdrawing = Server.people.withdraw(id_of(manager, "cy"))
+    for (other, _) in [invited("ann"), invited("tom", :technician)] {
+      expect other.send(withdrawing) fails e and e.kind is :forbidden
+    }
+
+    expect anonymous().send(withdrawing) fails e and e.kind is :signed_out
+    accept(code)
+    expect signed_in("cy").send(Server.account.me()).name == "cy"
+  })
+}
+
+test "an invitation that's accepted as it's withdrawn is one or the other" with scenarios {
+  simulate(only: [], () => play(() => {
+    manager = signed_in("admin")
+    accepting = Server.reset.set_password(invitation_code(manager, "ann"), "a-password")
+    withdrawing = Server.people.withdraw(id_of(manager, "ann"))
+    statuses = tasks.all(
+      () => anonymous().post_call(accepting).status(),
+      () => manager.post_call(withdrawing).status(),
+    )
+    if statuses == (200, 409) {
+      expect signed_in("ann").send(Server.account.me()).name == "ann"
+    } else {
+      expect statuses == (400, 200)
+      expect manager.send(Server.people.list()).size == 1
+    }
+  }))
 }
