@@ -20,7 +20,14 @@ table refusal(role: Role, duty: Duty) -> Str? {
   _           | :run_observatory => "Only a manager can do that."
 }
 
-pub fn may(user: User, duty: Duty) -> Bool { refusal(roles.with_rank(user.role), duty) is none }
+pub fn may(user: User, duty: Duty) -> Bool {
+  // The mutations and their claims both call this, so only this would notice a mistake in it.
+  claim if user.role == Role.manager.rank() { result }
+  claim if user.role == Role.technician.rank() { result == (duty is :handle_filters) }
+  claim if user.role == Role.astronomer.rank() { result == (duty is :book_nights) }
+
+  refusal(roles.with_rank(user.role), duty) is none
+}
 
 pub fn permit(user: User, duty: Duty) {
   if refusal(roles.with_rank(user.role), duty) is some(reason) { fail calls.forbidden(reason) }

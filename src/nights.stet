@@ -43,6 +43,17 @@ export mutation book(
   length: RunLength,
   request: Request,
 ) {
+  // Just the nights of the run are booked, each as it was asked for.
+  claim if succeeds {
+    every date: time.Date {
+      if 0 <= time.days_between(first, date) < length {
+        (old db).nights.row(date) is none and is_saved_as(db, date, user, request)
+      } else {
+        db.nights.row(date) == (old db).nights.row(date)
+      }
+    }
+  }
+
   access.permit(user, :book_nights)
   night = checked_night(db, user, request)
   last = first.plus_days(length - 1) else fail too_far_ahead()
@@ -66,6 +77,10 @@ export mutation update(
   date: time.Date,
   change: Edit<Request>,
 ) -> Request {
+  claim if succeeds {
+    is_saved_as(db, date, user, result) and db.nights.differs_only_at((old db).nights, date)
+  }
+
   saved = access.night(db, user, tx.now, date, :change)
   request = change.over(booking_of(date, saved).request)
   db.nights.put(date, checked_night(db, user, request))
@@ -73,10 +88,22 @@ export mutation update(
 }
 
 export mutation cancel(user: User, edit db: State, edit tx: Tx, seen: Seen<Booking>) {
+  claim if succeeds {
+    db.nights.row(seen.value.date) is none
+      and db.nights.differs_only_at((old db).nights, seen.value.date)
+  }
+
   date = seen.value.date
   saved = access.night(db, user, tx.now, date, :cancel)
   seen.check_unchanged(booking_of(date, saved))
   db.nights.remove(date)
+}
+
+spec fn is_saved_as(db: State, date: time.Date, user: User, request: Request) -> Bool {
+  db.nights.row(date) is some(night)
+    and night.astronomer_id == user.id
+    and night.program == request.program
+    and night.filters == request.filters
 }
 
 fn check_free(db: State, dates: [time.Date], tonight: time.Date) {

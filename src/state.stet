@@ -37,6 +37,11 @@ pub fn Observatory.local_time(self, moment: Moment) -> zone.LocalTime {
 
 // A night is named by the date of its evening, so in the small hours this is yesterday's date.
 pub fn Observatory.tonight(self, now: Moment) -> time.Date {
+  // Every rule about time calls this, so only this claim and the tests would notice a mistake in
+  // it.
+  claim time.days_between(result, @local_time(now).date)
+    == if @local_time(now).time.hour < @night_ends { 1 } else { 0 }
+
   local = @local_time(now)
   if local.time.hour >= @night_ends { return local.date }
   local.date.plus_days(-1) else panic("the clock is past the year 0")
@@ -189,6 +194,8 @@ pub fn State.overfull_night(self, now: Moment) -> time.Date? {
 }
 
 pub fn State.is_needed_tonight(self, id: FilterId, now: Moment) -> Bool {
+  claim result == forecast.needs(self, @tonight(now), id)
+
   @nights.get(@tonight(now)) is some(night) and night.filters.has(id)
 }
 
