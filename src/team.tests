@@ -67,7 +67,7 @@ pub fn Team.resize_wheel(self, slots: SlotCount) {
   _ = @manager.send(Server.observatory.update(Edit.of(saved, Settings { ..saved, slots })))
 }
 
-fn Team.letter(self, id: FilterId?) -> Text {
+pub fn Team.letter(self, id: FilterId?) -> Text {
   @ids.keys().first_where(name => @ids.get(name) == id) else "-"
 }
 
