@@ -4,7 +4,7 @@ import server/request_search
 import server/scenarios { TestClient, anonymous }
 import server/two_worlds
 import ./account { joined, signed_in }
-import ./cabinet { broadband }
+import ./cabinet { Glass, broadband }
 import ./main { play }
 import ./nights { Request }
 import ./people { invited }
@@ -57,9 +57,11 @@ const not_for_astronomers = "/_calls/cabinet/* /_calls/swaps/* except /_calls/ca
 fn set_up_users(name: Str) -> Customer {
   (astronomer, signed_out, manager) = (joined(name), joined("old-{name}"), signed_in("admin"))
   expect signed_out.post("/_calls/sign_out", "").status() == 204
-  ((technician, _), (leaver, leaver_id)) =
-    (invited("crew-{name}", :technician), invited("left-{name}", :technician))
+  ((technician, technician_id), (leaver, leaver_id)) =
+    (invited("crew-{name}"), invited("left-{name}", :technician))
+  manager.send(Server.people.set_role(technician_id, :technician))
   work_a_night(name, astronomer, technician)
+  look_after_a_spare(name, technician)
   Customer {
     people: [copy astronomer, copy technician],
     staff: [copy manager],
@@ -93,4 +95,12 @@ fn work_a_night(name: Str, astronomer: TestClient, technician: TestClient) {
   tonight = technician.send(Server.schedule.board()).tonight else panic("it's just been booked")
   technician.send(Server.swaps.record_planned(tonight.chores[0].move))
   astronomer.send(Server.nights.cancel(Seen.of(tonight.booking)))
+}
+
+fn look_after_a_spare(name: Str, technician: TestClient) {
+  details = broadband(FilterName.of("{name}3") else panic("that's short enough"), 658.0)
+  spare = Glass { id: technician.send(Server.cabinet.add(details)), details, fault: none }
+  technician.send(Server.cabinet.take_out_of_service(Seen.of(spare), "Dusty"))
+  technician.send(Server.cabinet.return_to_service(Seen.of(Glass { ..spare, fault: "Dusty" })))
+  technician.send(Server.cabinet.delete(Seen.of(spare)))
 }
