@@ -104,6 +104,21 @@ pub State is saved_state.Stored {
     )
 
     checks.guard_rule("no filter is in two slots", is_each_filter_in_one_slot(after))
+
+    // These checks are enough, even for rows that a release starts with. The first three lines are
+    // steps toward the last.
+    proved require if before.is_valid() and checks.have_passed() {
+      after.has_no_filter_in_two_slots()
+    }
+
+    proved require if before.is_valid() and checks.have_passed() {
+      after.wheel_holds_usable_filters()
+    }
+
+    proved require if before.is_valid() and checks.have_passed() {
+      after.nights_list_real_filters()
+    }
+
     proved require if before.is_valid() and checks.have_passed() { after.is_valid() }
   }
 }
