@@ -208,6 +208,12 @@ pub fn State.filter(self, id: FilterId) -> Filter {
 pub fn State.times_handled(self, id: FilterId) -> Int { @swaps.count_by(it => it.filter, id) }
 
 pub fn State.has_been_used(self, id: FilterId) -> Bool {
+  // Deleting a filter and the rule about that both call this. `is_valid` covers the wheel and
+  // nights.
+  claim every number: Int {
+    if @swaps.row(number) is some(swap) and (swap.removed == id or swap.loaded == id) { result }
+  }
+
   @slot_of(id) is not none
     or @times_handled(id) > 0
     or @nights.all().values().any(night => night.filters.has(id))
