@@ -23,25 +23,26 @@ Someone who isn't signed in sees nothing.
 - It never removes a filter that's needed that night.
 - It never takes a filter out when an empty slot would do.
 - When a filter has to come out, it's the one that won't be needed for longest.
-- It loads every filter that the night needs and lacks, unless that's out of service, and loads no other.
+- It loads every filter that the night needs and lacks, unless that's out of service, and loads no other. It loads each only once.
 
 **Swaps**
 - A swap is refused if the slot no longer holds the filter that the technician saw.
 - The wheel only changes by a swap that's in the log, under the name of whoever recorded it.
 - Nothing in the log is ever changed or removed.
-- A filter that's needed tonight only comes out with a reason.
+- A swap with no reason was on that day's list, so a filter that's needed tonight only comes out with a reason.
 - No filter is in two slots, and none that's out of service is in the wheel.
 
 **Nights**
 - Astronomers edit only their own nights, and nobody books one in someone else's name.
 - No night is booked twice.
 - A night that's over can't be booked, edited or canceled.
-- No coming night needs more filters than the wheel has slots.
+- No change leaves a coming night needing more filters than the wheel has slots.
 - Every filter that a night lists is one of the cabinet's.
 
 ## Other rules
 - A night is named by the date of its evening. "Tonight" moves on to the next date each morning, at an hour and in a time zone that a manager sets. Until they do, that's 8:00 UTC, and the wheel has five slots.
 - Changing the time zone or the hour takes effect at once, so it can end tonight early or reopen last night.
+- If the server's clock is set back, a night that was over can come back with more filters than the wheel now has slots. The plan loads those that fit, and the rest are shown as having no room.
 - A filter counts as in place for a night if it's in the wheel now, and the plan leaves it there until then.
 - A run of up to 31 nights is booked at once, or not at all. Afterward each of its nights is edited by itself. Nights can be booked 730 days ahead.
 - The plan only lists swaps on the afternoon of a booked night. If two filters are next needed on the same night, or never, the one in the lower slot comes out.

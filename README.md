@@ -9,35 +9,51 @@ Open http://127.0.0.1:8081 and sign in as that manager. Set the wheel's size and
 NOTES.md says who may do what. Any manager can demote or disable any other.
 
 ## What's proved
-`stet prove` shows these for the planner (src/planner.stet), whatever wheel and nights it's given:
+`stet prove` shows all of these. It takes Stet's store and sign-in on trust, and says nothing about a call that panics.
+
+**The plan** (src/plan_rules.stet), from the saved nights and wheel to the list in the server's reply:
+- There's a list for each booked night from tonight on. The first starts from the saved wheel, and each of the others from the wheel that the one before it leaves.
+- Each move names what its slot holds. No list opens a slot twice, or loads a filter twice.
 - It never removes a filter that's needed that night, and only takes one out if it also fills every empty slot.
 - Whatever it leaves in the wheel is needed no later than what it takes out.
-- It loads only what the night lacks and isn't out of service. It loads all of that, if the night fits the wheel and no filter is in two slots.
+- It loads only what the night lacks and isn't out of service. It loads all of that, so long as the coming nights fit the wheel and no filter is in two slots.
 
-It shows these for every change that the server can make (src/rules.stet), taking Stet's store on trust:
+**What an astronomer is told** (src/report_rules.stet):
+- A filter is in place only if it's in that slot now, and no list up to that night opens the slot. If all of a night's filters are, the crew has nothing to swap that afternoon.
+- One that's due, or out and back, is loaded on the date that's given, and stays in until that night.
+
+**Recording a swap** (src/swaps.stet):
+- It's refused if the slot doesn't hold the filter that the request says the technician saw. Other modules can only change the wheel through `State.record`, and only the two mutations that prove this call it.
+- The day crew or a manager can record any move on today's list, which is the list that the board is sent. With a reason, they can record any other swap that could have happened.
+- It's logged as it was described, and changes only its own slot.
+
+**Every change that the server can make** (src/rules.stet), including any that's added later:
 - A night is only booked or edited in its astronomer's own name, and only canceled by them or a manager. So nobody's booking replaces another's.
-- A night before tonight never changes, and no change leaves a coming night with more filters than the wheel has slots.
+- A night before tonight never changes, and no change leaves a coming night with more filters than the wheel has slots. Setting the clock back can, by bringing back a night that was over. The filters that don't fit are then shown as having no room.
 - The wheel only changes by a swap that's logged, in the name of the technician or manager who recorded it. The log's entries never change.
-- The filter that a swap logs as removed is the one that its slot held. One that's needed tonight only comes out with a reason.
+- The filter that a swap logs as removed is the one that its slot held. A swap with no reason was on that day's list, so tonight's filter only comes out with one.
+- No filter is in two slots, the wheel holds only filters that are in service, a night lists only the cabinet's filters, and a filter that's been used is never deleted.
 - Only a manager changes the settings, only the day crew or a manager changes the cabinet, and a technician can't book a night.
 
-A swap's check of its slot is also proved to pass just when the slot exists and holds the filter that the technician is said to have seen.
+Booking, editing or canceling a night is also proved to change no other night, and a booking to be saved as it was asked for.
 
 ## What's only tested
-- Working out which date is tonight, and looking up what tonight and the coming nights need. The proved rules and the code share those steps.
-- Handing the saved wheel and nights to the planner, and turning its answer into the crew's list and each filter's status.
-- That what the technician saw on the page is what reaches that check, and that a change which is allowed is saved as it was asked for.
+- The observatory's local time. That tonight moves on at the set hour of that time is proved.
+- That a fair booking, edit, change to the cabinet or change of settings is accepted. src/model.tests compares the server with a plain model on generated steps.
+- Which slot is used in a tie, when a filter is next needed, and how many swaps a choice adds.
+- Which nights the calendar and the board's "Coming up" list, and the name and details that are sent with each filter's id.
 - That no other plan takes fewer loads. It's compared with every other choice, on wheels of up to four slots and six filters.
-- That visitors see nothing, and that only managers see email addresses. Everyone who's signed in sees all the rest, so no table is private.
-- Everything on the page, and what happens when people act at once, a reply is lost or the server restarts.
+- Accounts and invitations, that visitors see nothing, and that only managers see email addresses. Everyone who's signed in sees all the rest, so no table is private.
+- Everything on the page, including that it sends what the technician saw and turns each filter's status into "Filters in place".
+- What happens when people act at once, a reply is lost or the server restarts.
 
-A few rules are checked on every change, and not proved: no filter is in two slots, the wheel holds only filters that are in service, a night lists only the cabinet's filters, and a filter that's been used is never deleted.
+One rule is checked on every change, and not proved: only a manager sets someone else's name. The proofs are about this release's changes, so it checks the wheel and the nights' filters that another release saved before it starts on them.
 
     stet prove
     stet test --scripts    # The scripts also need Python 3, and some tests need Chromium.
 
 ## The code
-Start with src/state.stet for the data, src/rules.stet and src/access.stet for what may change it, and src/planner.stet. src/forecast.stet runs the planner over the coming nights, and src/schedule.stet reports on them. The screens are in site/src/, and the scenes that test them are in src/. After changing a saved type, run `stet accept`.
+Start with src/state.stet for the data, src/rules.stet and src/access.stet for what may change it, and src/planner.stet. src/forecast.stet runs the planner over the coming nights, and src/schedule.stet reports on them. What those two have to answer is in src/plan_rules.stet and src/report_rules.stet, and their lemmas are in src/proofs/. The screens are in site/src/, and the scenes that test them are in src/. After changing a saved type, run `stet accept`.
 
 The tables, dialogs, menus, toasts and pickers are Stet's own parts. The calendar and the afternoon's swaps are lists and not extra/data_table, since they have no columns to sort or search. The choice of a filter to load off the plan is a plain select and not a combobox, since it's short and needs no typing on a phone.
 
