@@ -83,44 +83,45 @@ pub State is saved_state.Stored {
 
   // These are true of all the rows, so a new release also tests them on the ones that it finds.
   fn invariants(before: State, after: State, edit checks: saved_state.Checks) {
-    State { filters, nights, .. } = after
-    lists_real_filters = nights.all_new_values(
-      before.nights,
-      night => night.filters,
-      ids => ids.all(id => filters.has(id)),
-    )
-    checks.guard_rule("a night's filters are the cabinet's", lists_real_filters)
-
-    used_filters_stay = filters.all_changes(before.filters, (id, _, filter) => {
+    used_filters_stay = after.filters.all_changes(before.filters, (id, _, filter) => {
       filter is not none or not after.has_been_used(id)
     })
 
     kept_used = checks.keeps_rule("a filter that's been used is never removed", used_filters_stay)
     proved require kept_used
 
-    checks.guard_rule(
-      "the wheel holds only filters in service, in slots that it has",
-      is_wheel_sound(after),
-    )
-
-    checks.guard_rule("no filter is in two slots", is_each_filter_in_one_slot(after))
-
-    // These checks are enough, even for rows that a release starts with. The first three lines are
-    // steps toward the last.
-    proved require if before.is_valid() and checks.have_passed() {
-      after.has_no_filter_in_two_slots()
-    }
-
-    proved require if before.is_valid() and checks.have_passed() {
-      after.wheel_holds_usable_filters()
-    }
-
-    proved require if before.is_valid() and checks.have_passed() {
-      after.nights_list_real_filters()
-    }
-
+    // These checks are enough, even for the rows that a release starts with.
+    check_rows(before, after, edit checks)
     proved require if before.is_valid() and checks.have_passed() { after.is_valid() }
   }
+}
+
+fn check_rows(before: State, after: State, edit checks: saved_state.Checks) {
+  claim if checks.have_passed() { (old checks).have_passed() }
+  claim if checks.have_passed() {
+    after.has_no_filter_in_two_slots() and after.wheel_holds_usable_filters()
+  }
+
+  claim if checks.have_passed() and before.nights.size() == 0 { after.nights_list_real_filters() }
+
+  // A release starts from an empty State, and then this reads every night.
+  lists_real_filters = if before.nights.size() == 0 {
+    are_all_nights_sound(after)
+  } else {
+    after.nights.all_new_values(
+      before.nights,
+      night => night.filters,
+      ids => ids.all(id => after.filters.has(id)),
+    )
+  }
+
+  checks.guard_rule("a night's filters are the cabinet's", lists_real_filters)
+  checks.guard_rule(
+    "the wheel holds only filters in service, in slots that it has",
+    is_wheel_sound(after),
+  )
+
+  checks.guard_rule("no filter is in two slots", is_each_filter_in_one_slot(after))
 }
 
 // What's always true of the saved rows. The proofs about the plan rest on it.
@@ -204,6 +205,12 @@ fn wheel_changes_are_logged(before: State, after: State) -> Bool {
   after.wheel.all_changes(before.wheel, (slot, _, _) => {
     not before.swaps.has(number) and after.swaps.get(number)?.slot == slot
   })
+}
+
+fn are_all_nights_sound(db: State) -> Bool {
+  claim if result { db.nights_list_real_filters() }
+
+  db.nights.all().to_list().all(((_, night)) => night.filters.all(id => db.filters.has(id)))
 }
 
 // The wheel has a dozen rows at most, so these read them all.

@@ -94,6 +94,14 @@ test "a night's filters are the cabinet's" {
     == "a night's filters are the cabinet's"
 }
 
+test "the first night's filters are the cabinet's too" {
+  before = State {}
+  var after = copy before, tx = saved_state.fake_tx("ann", march(2).start_of_day(), 0)
+  after.nights.put(march(3), night_of("ann"))
+  saved_state.run_rules(before, after, edit tx)
+  expect tx.broken_rule?.text() == "a night's filters are the cabinet's"
+}
+
 fn broken_by_swap(swap: Swap) -> Text? { broken_by("tom", :technician, db => db.record(swap)) }
 
 test "nothing in the log is changed or removed" {
