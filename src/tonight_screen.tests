@@ -1,8 +1,10 @@
 import test_tabs { css }
+import time
 import server/scenarios { wait }
 import ./account { sign_in_by_form }
 import ./cabinet { seen_filter }
 import ./main { play }
+import ./nights
 import ./swaps
 import ./team { Team, team }
 
@@ -107,6 +109,22 @@ test "a screen that's left open moves on to the next night" with scenarios, test
     expect tab.is_visible("Nobody has booked tonight, so there's nothing to swap.")
     wait(12m)
     expect tab.texts(css(".chores p")) == ["Empty", "Load B"]
+  })
+}
+
+test "a night that's a year off isn't taken for tomorrow's" with scenarios, test_tabs {
+  play(() => {
+    crew = team()
+    crew.load("BV")
+    crew.book(crew.ann, 2, "B")
+    next_year = time.Date.of(2028, 3, 2) else panic("that's a date")
+    crew.bo.send(Server.nights.book(next_year, 1, crew.request("VRI")))
+    tab = crew.tom.open_tab("/")
+    expect tab.texts(css(".nights a")) == ["Tue, Mar 2", "Thu, Mar 2, 2028"]
+    expect tab.texts(css(".slots small"))
+      == ["Needed Tue, Mar 2", "Needed Thu, Mar 2, 2028", "Empty"]
+    expect crew.resize_wheel(2) fails e
+      and e.message == "The night of Mar 2, 2028 needs more slots than that."
   })
 }
 
