@@ -43,6 +43,7 @@ Someone who isn't signed in sees nothing.
 - A night is named by the date of its evening. "Tonight" moves on to the next date each morning, at an hour and in a time zone that a manager sets. Until they do, that's 8:00 UTC, and the wheel has five slots.
 - Changing the time zone or the hour takes effect at once, so it can end tonight early or reopen last night.
 - If the server's clock is set back, a night that was over can come back with more filters than the wheel now has slots. The plan loads those that fit, and the rest are shown as having no room.
+- A night that isn't in tonight's year is always written with its year.
 - A filter counts as in place for a night if it's in the wheel now, and the plan leaves it there until then.
 - A run of up to 31 nights is booked at once, or not at all. Afterward each of its nights is edited by itself. Nights can be booked 730 days ahead.
 - The plan only lists swaps on the afternoon of a booked night. If two filters are next needed on the same night, or never, the one in the lower slot comes out.

@@ -8,7 +8,9 @@ pub fn is_bookable(date: time.Date, tonight: time.Date) -> Bool {
   0 <= time.days_between(tonight, date) <= days_bookable
 }
 
-// As in "Mar 4". A refusal is worded on the server, which doesn't know the reader's language.
-pub fn month_and_day(date: time.Date) -> Text {
-  "{time.month_names[date.month - 1].first_bytes(3)} {date.day}"
+// As in "Mar 4", or "Mar 4, 2028" if that isn't tonight's year. A refusal is worded on the server,
+// which doesn't know the reader's language.
+pub fn night_name(date: time.Date, tonight: time.Date) -> Text {
+  year = if date.year == tonight.year { "" } else { ", {date.year}" }
+  "{time.month_names[date.month - 1].first_bytes(3)} {date.day}{year}"
 }

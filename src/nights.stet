@@ -3,7 +3,7 @@ import calls { Edit, Seen }
 import time
 import server/backend { Now, Tx, User }
 import server/store
-import ../share/booking { is_bookable, month_and_day }
+import ../share/booking { is_bookable, night_name }
 import ./access
 import ./account
 import ./forecast
@@ -113,13 +113,13 @@ fn check_free(db: State, dates: [time.Date], tonight: time.Date) {
 
   for date in dates {
     if date < tonight {
-      fail calls.invalid("The night of {month_and_day(date)} is over.")
+      fail calls.invalid("The night of {night_name(date, tonight)} is over.")
     }
 
     if not is_bookable(date, tonight) { fail too_far_ahead() }
     if db.nights.get(date) is some(taken) {
       name = account.name_of(db, taken.astronomer_id)
-      fail calls.invalid("{name} already has the night of {month_and_day(date)}.")
+      fail calls.invalid("{name} already has the night of {night_name(date, tonight)}.")
     }
   }
 }

@@ -3,7 +3,7 @@ import calls { Edit }
 import time
 import tzdata
 import server/backend { Now, Staff, Tx, User }
-import ../share/booking { month_and_day }
+import ../share/booking { night_name }
 import ./state { MorningHour, Observatory, SiteName, SlotCount, State, ZoneName }
 
 // `time_zone` is only optional because the page's picker can be left blank.
@@ -29,7 +29,7 @@ export mutation update(_: Staff, edit db: State, edit tx: Tx, change: Edit<Setti
   db.observatory = Observatory { name, slots, time_zone: zone, night_ends }
   if db.overfull_night(tx.now) is some(date) {
     fail calls.invalid(
-      "The night of {month_and_day(date)} needs more slots than that.",
+      "The night of {night_name(date, db.tonight(tx.now))} needs more slots than that.",
       field: "slots",
     )
   }

@@ -123,7 +123,7 @@ export query calendar(user: User, db: State, now: Now, day: time.Date?) -> Calen
   }
 }
 
-pub data Plan { slots: Int, reports: List<Report> }
+pub data Plan { tonight: time.Date, slots: Int, reports: List<Report> }
 
 // Every coming night that's booked.
 export query plan(user: User, db: State, now: Now) -> Plan {
@@ -134,7 +134,7 @@ export query plan(user: User, db: State, now: Now) -> Plan {
 
   outlook = outlook_for(user, db, now)
   reports = db.coming_nights(now).map(((date, night)) => outlook.report(date, night))
-  Plan { slots: db.observatory.slots, reports }
+  Plan { tonight: outlook.tonight, slots: db.observatory.slots, reports }
 }
 
 // The plan for every coming night, worked out once for a query. `demands` and `afternoons` have the

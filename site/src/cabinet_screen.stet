@@ -9,6 +9,7 @@ import widgets/menus
 import widgets/toasts
 import ../../src/account
 import ../../src/cabinet { Glass, ListedFilter }
+import ../../src/observatory
 import ../../src/standard_sets { StandardSet }
 import ./dates
 import ./filter_dialogs { AddFilterDialog, EditFilterDialog, FaultDialog }
@@ -24,6 +25,7 @@ type OpenDialog = add | change(id: Text) | report_fault(id: Text)
 
 view CabinetScreen() at "/cabinet" in Shell {
   live me = await Server.account.me()
+  live site = await Server.observatory.site()
   live filters = await Server.cabinet.list()
   live is_crew = @me.duties.has(:handle_filters)
   var open: OpenDialog? = none
@@ -38,7 +40,7 @@ view CabinetScreen() at "/cabinet" in Shell {
       </button>
     }
   </header>
-  <FilterTable filters={@filters} is_crew={@is_crew} on.open={@open = value}/>
+  <FilterTable filters={@filters} tonight={@site.tonight} is_crew={@is_crew} on.open={@open = value}/>
   match @open {
     some(:add) => <AddFilterDialog on.close={@open = none}/>
     some(:change(id)) => if find(@filters, id) is some(found) {
@@ -61,7 +63,7 @@ fn summary(filters: [ListedFilter]) -> Text {
   "{filters.size.with_noun("filter", "filters")}: {in_wheel} in the wheel, {faulty} out of service"
 }
 
-view FilterTable(filters: List<ListedFilter>, is_crew: Bool, on.open: OpenDialog) {
+view FilterTable(filters: List<ListedFilter>, tonight: time.Date, is_crew: Bool, on.open: OpenDialog) {
   live scale = glass.scale_for(filters.map(filter => copy filter.glass.details))
   live rows = filters.map(row_for)
   live table =
@@ -77,7 +79,7 @@ view FilterTable(filters: List<ListedFilter>, is_crew: Bool, on.open: OpenDialog
           {glass.wavelength(listed.glass.details)}
         </span>
         "place" => <span class={place_tone(listed)}>{row.place}</span>
-        "listed.next_needed" => <NextNeeded date={listed.next_needed}/>
+        "listed.next_needed" => <NextNeeded date={listed.next_needed} tonight={tonight}/>
         "actions" => <FilterMenu listed={listed} on.open={on.open(value)}/>
         else => "{@table.cell_text(row, field)}"
       }
@@ -114,9 +116,9 @@ fn place_tone(listed: ListedFilter) -> Literal {
   if listed.glass.fault is not none { "status danger" } else { "status" }
 }
 
-view NextNeeded(date: time.Date?) {
+view NextNeeded(date: time.Date?, tonight: time.Date) {
   if date is some(night) {
-    <a href="/nights/{night}">{dates.short(night)}</a>
+    <a href="/nights/{night}">{dates.short(night, tonight)}</a>
   } else {
     <span class="muted">"Not booked"</span>
   }

@@ -42,7 +42,7 @@ view CalendarScreen(month: time.Date? = none) at "/nights" in Shell {
     <section class="mine">
       <h2>"Your coming nights"</h2>
       if @calendar.mine.is_empty() { <p class="muted">"You haven't booked any."</p> }
-      <NightList reports={@calendar.mine}/>
+      <NightList reports={@calendar.mine} tonight={@calendar.tonight}/>
     </section>
   }
 }

@@ -1,5 +1,6 @@
 // One afternoon's list of what to remove and what to load.
 import icons { Icon }
+import time
 import widgets/dialog
 import widgets/toasts
 import ../../src/cabinet { Glass }
@@ -8,7 +9,7 @@ import ../../src/swaps
 import ./dates
 import ./glass { Chip }
 
-pub view ChoreList(chores: [Chore], may_record: Bool) {
+pub view ChoreList(chores: [Chore], tonight: time.Date, may_record: Bool) {
   <ol class="chores">
     for chore in chores key chore.load.id {
       <li class="card">
@@ -16,7 +17,7 @@ pub view ChoreList(chores: [Chore], may_record: Bool) {
         if chore.remove is some(removed) {
           <div>
             <p>"Remove " <Chip glass={removed}/></p>
-            <small>{why_removed(chore)}</small>
+            <small>{why_removed(chore, tonight)}</small>
           </div>
         } else {
           <div><p>"Empty"</p><small>"Nothing comes out"</small></div>
@@ -37,9 +38,9 @@ pub view ChoreList(chores: [Chore], may_record: Bool) {
   </ol>
 }
 
-fn why_removed(chore: Chore) -> Text {
+fn why_removed(chore: Chore, tonight: time.Date) -> Text {
   date = chore.removed_until else return "No later night needs it"
-  "Not needed until {dates.short(date)}"
+  "Not needed until {dates.short(date, tonight)}"
 }
 
 fn where_from(glass: Glass) -> Text {

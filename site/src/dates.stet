@@ -2,9 +2,10 @@
 import locale
 import time
 
-// As in "Thu, Mar 4".
-pub fn short(date: time.Date) -> Text {
-  "{locale.date(date, :short_weekday)}, {locale.date(date, :month_and_day)}"
+// As in "Thu, Mar 4", or "Sat, Mar 4, 2028" if that isn't tonight's year.
+pub fn short(date: time.Date, tonight: time.Date) -> Text {
+  day = locale.date(date, if date.year == tonight.year { :month_and_day } else { :medium })
+  "{locale.date(date, :short_weekday)}, {day}"
 }
 
 pub fn relative(date: time.Date, tonight: time.Date) -> Text {

@@ -27,7 +27,7 @@ view NightScreen(date: time.Date) at "/nights/{date}" in Shell {
   live slots = @site.settings.slots
   var is_editing = false
 
-  <title>{dates.short(date)}</title>
+  <title>{dates.short(date, @site.tonight)}</title>
   <header>
     <hgroup>
       <h1>{locale.date(date, :full)}</h1>
@@ -38,7 +38,7 @@ view NightScreen(date: time.Date) at "/nights/{date}" in Shell {
       </p>
     </hgroup>
     if @night is some(report) {
-      <NightButtons report={report} on.change={@is_editing = true}/>
+      <NightButtons report={report} tonight={@site.tonight} on.change={@is_editing = true}/>
     }
   </header>
   if @night is some(report) {
@@ -62,7 +62,7 @@ view NightScreen(date: time.Date) at "/nights/{date}" in Shell {
   }
 }
 
-view NightButtons(report: Report, on.change) {
+view NightButtons(report: Report, tonight: time.Date, on.change) {
   live decision = calls.deciding_on(report.booking)
   live whose = if report.is_mine { "your" } else { "{report.astronomer}'s" }
 
@@ -70,7 +70,7 @@ view NightButtons(report: Report, on.change) {
     <button
       on.click={
         if await dialog.confirm(
-          "Cancel {@whose} night of {dates.short(report.booking.date)}?",
+          "Cancel {@whose} night of {dates.short(report.booking.date, tonight)}?",
           detail: "Any astronomer can then book it.",
           accept: "Cancel the night",
           decline: "Keep it",
@@ -98,7 +98,7 @@ view BookedNight(report: Report, tonight: time.Date) {
         <section>
           <h2>"Swaps planned for that afternoon"</h2>
           if report.chores.is_empty() { <p class="muted">"There are none."</p> }
-          <ChoreList chores={report.chores} may_record={false}/>
+          <ChoreList chores={report.chores} tonight={tonight} may_record={false}/>
         </section>
       }
       <RecordedSwaps date={report.booking.date}/>

@@ -34,7 +34,7 @@ view PlanScreen() at "/plan" in Shell {
   >
     view cell(row, field) {
       if field == "date" {
-        <a href="/nights/{row.date}">{dates.short(row.date)}</a>
+        <a href="/nights/{row.date}">{dates.short(row.date, @plan.tonight)}</a>
       } else if field == "astronomer" {
         "{row.astronomer}"
         for name in lacking(row.report) { " " <span class="badge danger">"Lacks {name}"</span> }

@@ -55,8 +55,8 @@ table tone(standing: Standing) -> Literal {
 fn words(need: Need, tonight: time.Date) -> Text {
   match need.standing {
     :in_slot(slot) => "In slot {slot}"
-    :due(date) => if date == tonight { "Goes in today" } else { "Goes in {dates.short(date)}" }
-    :out_and_back(date) => "Out, then back {dates.short(date)}"
+    :due(date) => if date == tonight { "Goes in today" } else { "Goes in {dates.short(date, tonight)}" }
+    :out_and_back(date) => "Out, then back {dates.short(date, tonight)}"
     :out_of_service => "Out of service: {need.glass.fault else ""}"
     :no_room => "No room in the wheel"
     :night_is_over => glass.wavelength(need.glass.details)
@@ -69,14 +69,14 @@ pub view Chips(needs: [Need]) {
   </span>
 }
 
-pub view NightList(reports: [Report]) {
+pub view NightList(reports: [Report], tonight: time.Date) {
   <ul class="list nights">
     for report in reports key report.booking.date {
       date = report.booking.date
 
       <li>
         <div>
-          <a href="/nights/{date}">{dates.short(date)}</a>
+          <a href="/nights/{date}">{dates.short(date, tonight)}</a>
           <small>"{astronomer(report)} · {report.booking.request.program}"</small>
         </div>
         <Chips needs={report.needs}/>

@@ -17,7 +17,7 @@ view SettingsScreen() at "/settings" in Shell {
   <header>
     <hgroup>
       <h1>"Settings"</h1>
-      <p>"By these settings, tonight is {dates.short(@site.tonight)}."</p>
+      <p>"By these settings, tonight is {dates.short(@site.tonight, @site.tonight)}."</p>
     </hgroup>
   </header>
   <form

@@ -41,7 +41,7 @@ view TonightScreen() at "/" in Shell {
         if @board.upcoming.is_empty() {
           <p class="muted">"No later night has been booked."</p>
         }
-        <NightList reports={@board.upcoming}/>
+        <NightList reports={@board.upcoming} tonight={@board.date}/>
       </section>
     </div>
     <WheelNow board={@board} is_crew={@is_crew}/>
@@ -52,7 +52,7 @@ view Afternoon(report: Report, is_crew: Bool) {
   <section>
     <h2>"This afternoon's swaps"</h2>
     if not report.chores.is_empty() {
-      <ChoreList chores={report.chores} may_record={is_crew}/>
+      <ChoreList chores={report.chores} tonight={report.booking.date} may_record={is_crew}/>
     } else if report.needs.all(need => need.standing is :in_slot(_)) {
       <p class="alert success">"There's nothing to swap. The wheel is ready for tonight."</p>
     } else if report.needs.any(need => need.standing is :no_room) {

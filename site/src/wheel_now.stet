@@ -52,5 +52,5 @@ view SlotContents(slot: Slot, tonight: time.Date) {
 
 fn when_needed(next_needed: time.Date?, tonight: time.Date) -> Text {
   date = next_needed else return "Not booked"
-  if date == tonight { "Needed tonight" } else { "Needed {dates.short(date)}" }
+  if date == tonight { "Needed tonight" } else { "Needed {dates.short(date, tonight)}" }
 }
