@@ -17,6 +17,15 @@ test "two filters can't have the same name" with scenarios {
   })
 }
 
+test "a second space doesn't make a new name, since a page shows only one" with scenarios {
+  play(() => {
+    (tom, _) = invited("tom", :technician)
+    _ = tom.send(Server.cabinet.add(broadband("O III", 500.7)))
+    expect tom.send(Server.cabinet.add(broadband("O  III", 436.3))) fails e
+      and e.message == "There's already a filter named O III."
+  })
+}
+
 test "an astronomer can't add a filter" with scenarios {
   play(() => {
     expect invited("ann").0.send(Server.cabinet.add(broadband("V", 551.0))) fails e
