@@ -1,4 +1,5 @@
-import server/scenarios
+import server/scenarios { TestClient }
+import ./account { signed_in }
 import ./main { play }
 import ./people { invited }
 import ./swaps
@@ -95,5 +96,83 @@ test "only a filter that no night or swap names can be deleted" with scenarios {
 
     crew.tom.send(Server.cabinet.delete(seen_filter(crew, "U")))
     expect crew.tom.send(Server.cabinet.list()).size == 4
+  })
+}
+
+// ## Names that look the same
+
+type Unseen = zero_width_space | soft_hyphen | joiner | left_to_right | filler | null | space
+
+table Unseen.text(self) -> Str {
+  :zero_width_space => "\u{200b}"
+  :soft_hyphen      => "\u{ad}"
+  :joiner           => "\u{2060}"
+  :left_to_right    => "\u{200e}"
+  :filler           => "\u{3164}"
+  :null             => "\u{0}"
+  :space            => " "
+}
+
+type Gap = one | two | no_break | tab | new_line
+
+table Gap.text(self) -> Str {
+  :one      => " "
+  :two      => "  "
+  :no_break => "\u{a0}"
+  :tab      => "\t"
+  :new_line => "\n"
+}
+
+// One of the ways to type two words, all of which a reader sees as the same.
+data Typing { before: Unseen?, after_first: Unseen?, gap: Gap, after: Unseen? }
+
+fn Typing.of(self, first: Str, second: Str) -> Details {
+  parts = [@before?.text(), @after_first?.text(), @after?.text()].map(part => Text(part else ""))
+  name = FilterName.of("{parts[0]}{first}{parts[1]}{@gap.text()}{second}{parts[2]}")
+  broadband(name else panic("that's short enough"), 500.0)
+}
+
+fn names_in_cabinet(tom: TestClient) -> List<Text> {
+  tom.send(Server.cabinet.list()).map(listed => Text(listed.glass.details.name)).sorted()
+}
+
+test "however a name is typed, and however a filter gets it, only one filter has it" (
+  first: Typing,
+  second: Typing,
+) with scenarios {
+  play(() => {
+    tom = signed_in("admin")
+    _ = tom.send(Server.cabinet.add(first.of("O", "III")))
+    refusal = "There's already a filter named O III."
+    expect tom.send(Server.cabinet.add(second.of("O", "III"))) fails e and e.message == refusal
+
+    other = broadband("O II", 372.7)
+    id = tom.send(Server.cabinet.add(other))
+    expect tom.send(Server.cabinet.update(id, Edit.of(other, second.of("O", "III")))) fails e
+      and e.message == refusal
+
+    // A name that a reader can tell apart is still accepted.
+    _ = tom.send(Server.cabinet.update(id, Edit.of(other, second.of("o", "III"))))
+    _ = tom.send(Server.cabinet.add_set(:narrowband))
+    expect names_in_cabinet(tom) == ["Hα", "Hβ", "O III", "S II", "o III"]
+  })
+}
+
+test "a letter that has two codes is one letter, and an invisible name is none" with scenarios {
+  play(() => {
+    tom = signed_in("admin")
+    twins: List<(FilterName, FilterName)> = [
+      ("3.6 \u{b5}m", "3.6 \u{3bc}m"),
+      ("5007 \u{212b}", "5007 \u{c5}"),
+      ("Stro\u{308}mgren", "Str\u{f6}mgren"),
+    ]
+
+    for (name, twin) in twins {
+      _ = tom.send(Server.cabinet.add(broadband(name, 500.0)))
+      expect tom.send(Server.cabinet.add(broadband(twin, 500.0))) fails e and e.kind is :invalid
+    }
+
+    expect tom.send(Server.cabinet.add(broadband("\u{ad} \u{200e}", 500.0))) fails e
+      and e.message == "Enter a name."
   })
 }
