@@ -50,6 +50,6 @@ Someone who isn't signed in sees nothing.
 - A swap from the list is refused if it's no longer on the list. It can still be recorded as off the plan.
 - A filter is only taken out of service while it's out of the wheel. A night may still list it, in case it's back by then.
 - A filter can only be deleted if no night or swap names it.
-- Capitals count in a filter's name, since r and R are different filters.
+- Capitals count in a filter's name, since r and R are different filters. Extra spaces and invisible characters are dropped, and a new name is refused if it's then another's, even with a letter coded differently, as µ can be. Letters of different alphabets count as different, even if they look alike.
 - The wheel has 1 to 12 slots, and can't lose one that has a filter in it.
 - The calendar calls a night dark, gray or bright by the Moon's average month, so that can be a day out.

@@ -52,8 +52,7 @@ export mutation add(user: User, edit db: State, edit tx: Tx, details: Details) -
 // Skips any whose name is taken, and returns how many it added.
 export mutation add_set(user: User, edit db: State, edit tx: Tx, set: StandardSet) -> Int {
   access.permit(user, :handle_filters)
-  fresh =
-    standard_sets.labels(set).filter(label => db.filters.find(it => it.name, label.name) is none)
+  fresh = standard_sets.labels(set).filter(label => filters_named(db, label.name).is_empty())
   for label in fresh { db.filters.insert(tx.new_id(), Filter { label }) }
   fresh.size
 }
@@ -102,12 +101,35 @@ fn details_of(filter: Filter) -> Details {
 }
 
 fn checked_label(db: State, id: Str, details: Details) -> state.Label {
-  name = FilterName.of(unicode.trim(details.name))
-    else fail calls.invalid("Enter a name.", field: "name")
+  // An earlier release may have saved two names that look the same, and both can still be edited.
+  is_name_kept = db.filters.get(id)?.label.name == details.name
+  name = if is_name_kept { details.name } else { checked_name(db, id, details.name) }
+  state.Label { name, center: details.center, width: details.width, shelf: details.shelf }
+}
 
-  if db.filters.find(it => it.name, name) is some((other_id, _)) and other_id != id {
+fn checked_name(db: State, id: Str, typed: Str) -> FilterName {
+  name = FilterName.of(as_shown(typed)) else fail calls.invalid("Enter a name.", field: "name")
+  if filters_named(db, name).any(other_id => other_id != id) {
     fail calls.invalid("There's already a filter named {name}.", field: "name")
   }
 
-  state.Label { name, center: details.center, width: details.width, shelf: details.shelf }
+  name
+}
+
+// The crew picks a filter by how its name looks, so this goes by that. It doesn't use
+// `unicode.name_key`, since capitals count.
+fn filters_named(db: State, name: Str) -> List<FilterId> {
+  wanted = unicode.nfkc(as_shown(name))
+  db.filters.all().keys().filter(id => unicode.nfkc(as_shown(db.filter(id).label.name)) == wanted)
+}
+
+// Drops the characters that can't be seen, and leaves one space between words.
+fn as_shown(typed: Str) -> Text {
+  var visible = ""
+  for c in typed.chars {
+    is_invisible = unicode.is_default_ignorable(c) or c.is_unsafe_to_print()
+    if c.is_space() or not is_invisible { visible.push_char(c) }
+  }
+
+  unicode.words(visible).join(" ")
 }

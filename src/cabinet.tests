@@ -176,3 +176,12 @@ test "a letter that has two codes is one letter, and an invisible name is none" 
       and e.message == "Enter a name."
   })
 }
+
+test "two names that were saved looking the same can each be kept, or changed to a free one" {
+  var db = state.sample()
+  db.filters.put("v", state.filter_named("O III"))
+  db.filters.put("b", state.filter_named("O  III"))
+  expect checked_label(db, "b", broadband("O  III", 436.0)).name == "O  III"
+  expect checked_label(db, "b", broadband("O  III 436", 436.3)).name == "O III 436"
+  expect checked_label(db, "b", broadband("O III", 436.3)) fails _
+}

@@ -2,7 +2,7 @@
 // would notice if a rule were weakened or removed.
 import ./team { march }
 
-fn filter_named(name: FilterName) -> Filter {
+pub fn filter_named(name: FilterName) -> Filter {
   Filter { label: Label { name, center: 500.0, width: 100.0 } }
 }
 
@@ -16,7 +16,7 @@ fn swap_of(slot: Int, removed: FilterId?, loaded: FilterId?, reason: Reason? = "
 
 // Tonight is March 2. Ann has that night and had the one before, and the wheel has B in
 // the first of its two slots.
-fn sample() -> State {
+pub fn sample() -> State {
   var sample = State { observatory: Observatory { slots: 2 } }
   sample.filters.insert("b", filter_named("B"))
   sample.filters.insert("v", filter_named("V"))
