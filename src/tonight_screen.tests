@@ -88,6 +88,21 @@ test "a swap whose reply is lost is recorded once" with scenarios, test_tabs {
   })
 }
 
+test "a second swap can be recorded while the first is on its way" with scenarios, test_tabs {
+  play(() => {
+    crew = busy_week()
+    tab = crew.tom.open_tab("/")
+    tab.set_network(:late_request(10s), only: "/_calls/swaps")
+    tab.click("Record slot 3")
+    tab.click("Yes, record it")
+    tab.click("Record slot 2")
+    expect tab.is_visible("Did you take V out of slot 2, and load I?")
+    tab.click("Yes, record it")
+    wait(1m)
+    expect crew.wheel() == "BIR"
+  })
+}
+
 test "an empty list isn't called ready if a filter is out of service" with scenarios, test_tabs {
   play(() => {
     crew = team()
