@@ -103,6 +103,36 @@ test "a second swap can be recorded while the first is on its way" with scenario
   })
 }
 
+type Trouble = slow | reply_lost | offline
+
+test "a whole list is logged once each, in any order, however slowly it gets through"
+    with scenarios, test_tabs {
+  set_time_limit(2m)
+  (trouble, order) =
+    (each(Trouble.slow, Trouble.reply_lost, Trouble.offline), each("123", "312", "231"))
+  play(() => {
+    crew = team()
+    crew.load("B")
+    crew.book(crew.ann, 1, "VRI")
+    tab = crew.tom.open_tab("/")
+    match trouble {
+      :slow => tab.set_network(:late_request(10s), only: "/_calls/swaps")
+      :reply_lost => tab.set_network(:lost_reply(3), only: "/_calls/swaps")
+      :offline => tab.set_network(:offline)
+    }
+
+    for slot in order.chars {
+      tab.click("Record slot {slot}")
+      tab.click("Yes, record it")
+    }
+
+    wait(5s)
+    tab.set_network(:ok)
+    wait(1m)
+    expect crew.wheel() == "IVR" and scenarios.stored_rows("swaps").size == 4
+  })
+}
+
 test "an empty list isn't called ready if a filter is out of service" with scenarios, test_tabs {
   play(() => {
     crew = team()
