@@ -28,7 +28,7 @@ pub view ChoreList(chores: [Chore], tonight: time.Date, may_record: Bool) {
           <button
             class="primary"
             aria-label="Record slot {chore.move.slot}"
-            on.click={record(chore)}
+            on.click={record(chore.move.slot, chore)}
           >
             "Record"
           </button>
@@ -53,10 +53,10 @@ fn where_from(glass: Glass) -> Text {
 
 // The list can change under the pointer, and the log can't be corrected, so this asks first. It
 // sends the move that the question named, even if the list has changed meanwhile.
-action record(take chore: Chore) {
-  skip if running
+action record(slot: Int, take chore: Chore) {
+  skip if running for slot
 
-  (slot, loaded) = (chore.move.slot, chore.load.details.name)
+  loaded = chore.load.details.name
   question = match chore.remove {
     some(removed) => "Did you take {removed.details.name} out of slot {slot}, and load {loaded}?"
     none => "Did you find slot {slot} empty, and load {loaded}?"
