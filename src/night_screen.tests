@@ -1,11 +1,11 @@
-import calls { Edit }
+import calls { Edit, Seen }
 import test_tabs { BrowserTab, css }
 import server/scenarios { wait }
 import ./cabinet { seen_filter }
 import ./main { play }
 import ./nights
 import ./schedule
-import ./team { march, team }
+import ./team { Team, march, team }
 
 fn choose(tab: BrowserTab, filter: Str) {
   tab.type("Filters", filter)
@@ -89,6 +89,27 @@ test "an edit doesn't silently undo one from another tab" with scenarios, test_t
     tab.click("Save")
     expect tab.is_visible("Edit your night")
     expect crew.bo.send(Server.schedule.night(march(2)))?.booking.request == crew.request("R")
+  })
+}
+
+fn cancel_as_manager(crew: Team, day: Int) {
+  report = crew.manager.send(Server.schedule.night(march(day))) else panic("that night is free")
+  crew.manager.send(Server.nights.cancel(Seen.of(report.booking)))
+}
+
+test "booking a night again doesn't bring back the dialog that was editing it"
+    with scenarios, test_tabs {
+  play(() => {
+    crew = team()
+    crew.book(crew.ann, 2, "B")
+    tab = crew.ann.open_tab("/nights/2027-03-02")
+    tab.click("Edit")
+    cancel_as_manager(crew, 2)
+    wait(3s)
+    tab.type("What will you observe?", "Quasars")
+    choose(tab, "R")
+    tab.click("Book")
+    expect tab.is_visible("Quasars") and not tab.is_visible("Edit your night")
   })
 }
 
