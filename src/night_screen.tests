@@ -1,11 +1,11 @@
-import calls { Edit, Seen }
+import calls { Edit }
 import test_tabs { BrowserTab, css }
 import server/scenarios { wait }
 import ./cabinet { seen_filter }
 import ./main { play }
 import ./nights
 import ./schedule
-import ./team { Team, march, team }
+import ./team { march, team }
 
 fn choose(tab: BrowserTab, filter: Str) {
   tab.type("Filters", filter)
@@ -92,11 +92,6 @@ test "an edit doesn't silently undo one from another tab" with scenarios, test_t
   })
 }
 
-fn cancel_as_manager(crew: Team, day: Int) {
-  report = crew.manager.send(Server.schedule.night(march(day))) else panic("that night is free")
-  crew.manager.send(Server.nights.cancel(Seen.of(report.booking)))
-}
-
 test "booking a night again doesn't bring back the dialog that was editing it"
     with scenarios, test_tabs {
   play(() => {
@@ -104,7 +99,7 @@ test "booking a night again doesn't bring back the dialog that was editing it"
     crew.book(crew.ann, 2, "B")
     tab = crew.ann.open_tab("/nights/2027-03-02")
     tab.click("Edit")
-    cancel_as_manager(crew, 2)
+    crew.cancel(2)
     wait(3s)
     tab.type("What will you observe?", "Quasars")
     choose(tab, "R")

@@ -1,6 +1,6 @@
 // The people and filters that most scenes begin with. A scene starts on Monday 2027-03-01, just
 // after 09:00 UTC.
-import calls { Edit }
+import calls { Edit, Seen }
 import test_tabs { BrowserTab, css }
 import time
 import server/scenarios { TestClient }
@@ -60,6 +60,12 @@ pub fn Team.request(self, filters: Str) -> Request {
 
 pub fn Team.book(self, astronomer: TestClient, day: Int, filters: Str) {
   astronomer.send(Server.nights.book(march(day), 1, @request(filters)))
+}
+
+// As the manager, who may cancel anyone's.
+pub fn Team.cancel(self, day: Int) {
+  report = @manager.send(Server.schedule.night(march(day))) else panic("that night is free")
+  @manager.send(Server.nights.cancel(Seen.of(report.booking)))
 }
 
 pub fn Team.resize_wheel(self, slots: SlotCount) {
