@@ -40,7 +40,12 @@ view CabinetScreen() at "/cabinet" in Shell {
       </button>
     }
   </header>
-  <FilterTable filters={@filters} tonight={@site.tonight} is_crew={@is_crew} on.open={@open = value}/>
+  <FilterTable
+    filters={@filters}
+    tonight={@site.tonight}
+    is_crew={@is_crew}
+    on.open={@open = value}
+  />
   match @open {
     some(:add) => <AddFilterDialog on.close={@open = none}/>
     some(:change(id)) => if find(@filters, id) is some(found) {
@@ -63,7 +68,12 @@ fn summary(filters: [ListedFilter]) -> Text {
   "{filters.size.with_noun("filter", "filters")}: {in_wheel} in the wheel, {faulty} out of service"
 }
 
-view FilterTable(filters: List<ListedFilter>, tonight: time.Date, is_crew: Bool, on.open: OpenDialog) {
+view FilterTable(
+  filters: List<ListedFilter>,
+  tonight: time.Date,
+  is_crew: Bool,
+  on.open: OpenDialog,
+) {
   live scale = glass.scale_for(filters.map(filter => copy filter.glass.details))
   live rows = filters.map(row_for)
   live table =

@@ -6,8 +6,8 @@ import time
 import widgets/dialog
 import ../../share/booking { is_bookable }
 import ../../src/account
-import ../../src/cabinet
-import ../../src/nights
+import ../../src/cabinet { ListedFilter }
+import ../../src/nights { Booking }
 import ../../src/observatory
 import ../../src/schedule { Report }
 import ./chores { ChoreList }
@@ -25,7 +25,6 @@ view NightScreen(date: time.Date) at "/nights/{date}" in Shell {
   live filters = await Server.cabinet.list()
   live night = await Server.schedule.night(date)
   live slots = @site.settings.slots
-  var is_editing = false
 
   <title>{dates.short(date, @site.tonight)}</title>
   <header>
@@ -38,19 +37,14 @@ view NightScreen(date: time.Date) at "/nights/{date}" in Shell {
       </p>
     </hgroup>
     if @night is some(report) {
-      <NightButtons report={report} tonight={@site.tonight} on.change={@is_editing = true}/>
+      if report.may_cancel { <CancelButton report={report} tonight={@site.tonight}/> }
+      if report.may_edit {
+        <EditButton booking={report.booking} filters={@filters} slots={@slots}/>
+      }
     }
   </header>
   if @night is some(report) {
     <BookedNight report={report} tonight={@site.tonight}/>
-    if @is_editing and report.may_edit {
-      <EditNightDialog
-        booking={report.booking}
-        filters={@filters}
-        slots={@slots}
-        on.close={@is_editing = false}
-      />
-    }
   } else if date < @site.tonight {
     <p class="empty">"Nobody booked this night."</p>
   } else if not is_bookable(date, @site.tonight) or not @me.duties.has(:book_nights) {
@@ -62,29 +56,39 @@ view NightScreen(date: time.Date) at "/nights/{date}" in Shell {
   }
 }
 
-view NightButtons(report: Report, tonight: time.Date, on.change) {
+view CancelButton(report: Report, tonight: time.Date) {
   live decision = calls.deciding_on(report.booking)
   live whose = if report.is_mine { "your" } else { "{report.astronomer}'s" }
 
-  if report.may_cancel {
-    <button
-      on.click={
-        if await dialog.confirm(
-          "Cancel {@whose} night of {dates.short(report.booking.date, tonight)}?",
-          detail: "Any astronomer can then book it.",
-          accept: "Cancel the night",
-          decline: "Keep it",
-          is_destructive: true,
-        ) {
-          await Server.nights.cancel(@decision.seen)
-        }
+  <button
+    on.click={
+      if await dialog.confirm(
+        "Cancel {@whose} night of {dates.short(report.booking.date, tonight)}?",
+        detail: "Any astronomer can then book it.",
+        accept: "Cancel the night",
+        decline: "Keep it",
+        is_destructive: true,
+      ) {
+        await Server.nights.cancel(@decision.seen)
       }
-    >
-      "Cancel night"
-    </button>
-  }
-  if report.may_edit {
-    <button class="primary" on.click={on.change()}><Icon name={icons.pencil}/>"Edit"</button>
+    }
+  >
+    "Cancel night"
+  </button>
+}
+
+// This has the dialog too, so that an edit is forgotten once the night can't be edited.
+view EditButton(booking: Booking, filters: List<ListedFilter>, slots: Int) {
+  var is_editing = false
+
+  <button class="primary" on.click={@is_editing = true}><Icon name={icons.pencil}/>"Edit"</button>
+  if @is_editing {
+    <EditNightDialog
+      booking={booking}
+      filters={filters}
+      slots={slots}
+      on.close={@is_editing = false}
+    />
   }
 }
 

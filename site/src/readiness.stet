@@ -55,7 +55,11 @@ table tone(standing: Standing) -> Literal {
 fn words(need: Need, tonight: time.Date) -> Text {
   match need.standing {
     :in_slot(slot) => "In slot {slot}"
-    :due(date) => if date == tonight { "Goes in today" } else { "Goes in {dates.short(date, tonight)}" }
+    :due(date) => if date == tonight {
+      "Goes in today"
+    } else {
+      "Goes in {dates.short(date, tonight)}"
+    }
     :out_and_back(date) => "Out, then back {dates.short(date, tonight)}"
     :out_of_service => "Out of service: {need.glass.fault else ""}"
     :no_room => "No room in the wheel"
