@@ -111,3 +111,11 @@ test "a choice that names a filter twice is refused, and not counted as two swap
     expect twice.status() == 400 and twice.contains("Choose each filter only once.")
   })
 }
+
+test "the swaps aren't counted for a filter that isn't the cabinet's" with scenarios {
+  play(() => {
+    crew = team()
+    expect crew.ann.send(Server.nights.added_swaps(march(2), [crew.id("B"), "made-up"])) fails e
+      and e.message == "One of those filters has been removed from the cabinet."
+  })
+}
