@@ -89,9 +89,16 @@ fn make_moves(edit wheel: List<FilterId?>, moves: [Move]) {
 
 // How many more swaps the coming nights take with `wanted` among them than with its date left free.
 pub fn added_swaps(db: State, now: Moment, wanted: Demand) -> Int {
+  // This is the only night that the planner is given without its having passed the saved rules.
+  proved require could_be_saved(db, wanted.filters)
+
   others = demands(db, now).filter(night => night.date != wanted.date)
   with_wanted = (others + [wanted]).sorted_by(night => night.date)
   count_swaps(db, with_wanted) - count_swaps(db, others)
+}
+
+pub spec fn could_be_saved(db: State, filters: [FilterId]) -> Bool {
+  filters.size <= db.observatory.slots and every id in filters { db.filters.row(id) is not none }
 }
 
 fn count_swaps(db: State, nights: [Demand]) -> Int {

@@ -30,6 +30,8 @@ export query added_swaps(
   date: time.Date,
   filters: FilterList,
 ) -> Int {
+  claim succeeds == forecast.could_be_saved(db, filters)
+
   if filters.size > db.observatory.slots { fail too_many_filters(db) }
   forecast.added_swaps(db, now, forecast.Demand { date, filters })
 }
