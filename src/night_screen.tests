@@ -156,6 +156,19 @@ test "the form counts the swaps that a choice adds, on later nights too" with sc
   })
 }
 
+test "the form stops counting swaps if a chosen filter is deleted" with scenarios, test_tabs {
+  play(() => {
+    crew = team()
+    tab = crew.ann.open_tab("/nights/2027-03-03")
+    for filter in ["B", "U"] { choose(tab, filter) }
+    crew.tom.send(Server.cabinet.delete(seen_filter(crew, "U")))
+    wait(3s)
+    expect tab.count(css(".alert")) == 0 and not tab.is_visible("Dismiss")
+    tab.click("Remove: Deleted")
+    expect tab.is_visible("These filters add 1 swap to the plan.")
+  })
+}
+
 test "a night's screen lights its own filters, and says which shelf to go to"
     with scenarios, test_tabs {
   play(() => {

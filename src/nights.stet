@@ -32,7 +32,7 @@ export query added_swaps(
 ) -> Int {
   claim succeeds == forecast.could_be_saved(db, filters)
 
-  if filters.size > db.observatory.slots { fail too_many_filters(db) }
+  check_filters(db, filters)
   forecast.added_swaps(db, now, forecast.Demand { date, filters })
 }
 
@@ -131,15 +131,17 @@ fn too_far_ahead() -> calls.CallError {
 }
 
 fn checked_night(db: State, user: User, request: Request) -> Night {
-  if request.filters.size > db.observatory.slots { fail too_many_filters(db) }
-  if not request.filters.all(id => db.filters.has(id)) {
-    fail calls.invalid("One of those filters has been removed from the cabinet.", field: "filters")
-  }
-
+  check_filters(db, request.filters)
   Night { astronomer_id: user.id, program: request.program, filters: request.filters }
 }
 
-fn too_many_filters(db: State) -> calls.CallError {
-  capacity = db.observatory.slots.with_noun("filter", "filters")
-  calls.invalid("The wheel only holds {capacity}.", field: "filters")
+fn check_filters(db: State, filters: [FilterId]) {
+  if filters.size > db.observatory.slots {
+    capacity = db.observatory.slots.with_noun("filter", "filters")
+    fail calls.invalid("The wheel only holds {capacity}.", field: "filters")
+  }
+
+  if not filters.all(id => db.filters.has(id)) {
+    fail calls.invalid("One of those filters has been removed from the cabinet.", field: "filters")
+  }
 }

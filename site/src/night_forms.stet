@@ -69,6 +69,7 @@ view RequestFields(
   var search = ""
   live chosen = @request.filters.map(id => copy id.text())
   live faulty = filters.filter(it => @chosen.has(it.glass.id) and it.glass.fault is not none)
+  live usable = filters.filter(it => @chosen.has(it.glass.id) and it.glass.fault is none)
   live matches = filters.filter(it => text_search.contains(it.glass.details.name, @search))
 
   <Field label="What will you observe?" value={edit @request.program} required autocomplete="off"/>
@@ -100,8 +101,9 @@ view RequestFields(
     </p>
   }
 
-  // The plan skips a filter that's out of service, which would make it look free.
-  if FilterList.of(@chosen) is some(ids) and ids.size <= slots and @faulty.is_empty() {
+  // The plan skips a filter that's out of service, which would make it look free. The server
+  // refuses one that's been deleted.
+  if FilterList.of(@chosen) is some(ids) and ids.size <= slots and @usable.size == ids.size {
     <Cost date={date} ids={ids}/>
   }
 }
