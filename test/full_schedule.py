@@ -23,7 +23,7 @@ def expected_wheels(nights):
 
 
 def check(server):
-    nights = book_every_night(server)
+    nights = book_every_night(server, filter_count=40)
     for export in ["schedule/board", "schedule/calendar", "cabinet/list", "schedule/plan"]:
         start = time.monotonic()
         reply = server.call(export)

@@ -11,7 +11,7 @@ import tempfile
 import time
 import urllib.request
 
-SLOTS, FILTERS, NIGHTS = 12, 40, 731
+SLOTS, NIGHTS = 12, 731
 
 
 class Server:
@@ -58,7 +58,7 @@ def running_server():
             program.wait()
 
 
-def book_every_night(server):
+def book_every_night(server, filter_count):
     # The night mustn't end while this runs.
     night_ends = 12 if time.gmtime().tm_hour < 9 else 5
     saved = server.call("observatory/site")["settings"]
@@ -67,11 +67,11 @@ def book_every_night(server):
     site = server.call("observatory/site")
     ids = [
         server.call("cabinet/add", details={"name": f"F{n}", "center": 400 + n, "width": 10})
-        for n in range(FILTERS)
+        for n in range(filter_count)
     ]
 
     draw = random.Random(1)
-    nights = [draw.sample(ids, draw.randint(1, SLOTS)) for _ in range(NIGHTS)]
+    nights = [draw.sample(ids, draw.randint(1, min(SLOTS, filter_count))) for _ in range(NIGHTS)]
     for offset, filters in enumerate(nights):
         date = datetime.date.fromisoformat(site["tonight"]) + datetime.timedelta(offset)
         request = {"program": "A survey", "filters": filters}
