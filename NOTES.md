@@ -51,5 +51,6 @@ Someone who isn't signed in sees nothing.
 - A filter is only taken out of service while it's out of the wheel. A night may still list it, in case it's back by then.
 - A filter can only be deleted if no night or swap names it.
 - Capitals count in a filter's name, since r and R are different filters. Extra spaces and invisible characters are dropped, and a new name is refused if it's then another's, even with a letter coded differently, as µ can be. Letters of different alphabets count as different, even if they look alike.
+- A request of over 64 KiB is refused. The log can still be narrowed to 1,500 filters at once.
 - The wheel has 1 to 12 slots, and can't lose one that has a filter in it.
 - The calendar calls a night dark, gray or bright by the Moon's average month, so that can be a day out.

@@ -25,13 +25,13 @@ pub Entry is fields.Fields
 // Gives the newest first. `query` can search the technician and the reason, and can pick out the
 // swaps of some filters.
 export query list(_: User, db: State, query: Query) -> ServerPage<Entry> {
-  (words, filter_ids) = (query.search_words(), query.filter_values("filter"))
+  (words, filter_ids) = (query.search_words(), Set.of(query.filter_values("filter")))
   var found = List<(Int, Swap)>()
   for row in db.swaps.all().reversed() {
     swap = row.value()
-    is_picked =
-      filter_ids.is_empty() or filter_ids.any(id => swap.removed == id or swap.loaded == id)
-    if is_picked and words.all(word => mentions(db, swap, word)) { found.push((row.key(), swap)) }
+    is_picked = filter_ids.is_empty()
+      or [swap.removed, swap.loaded].any(filter => filter is some(id) and filter_ids.has(id))
+    if is_picked and mentions_all(db, swap, words) { found.push((row.key(), swap)) }
   }
 
   page = query.page_of(found)
@@ -44,9 +44,11 @@ export query of_night(_: User, db: State, date: time.Date) -> List<Entry> {
   db.swaps.all_with_key(it => it.night, date).map(row => entry(db, row.key(), row.value()))
 }
 
-fn mentions(db: State, swap: Swap, word: Str) -> Bool {
-  text_search.contains(account.name_of(db, swap.technician_id), word)
-    or text_search.contains(swap.reason else "", word)
+// `words` are already folded, and have no spaces.
+fn mentions_all(db: State, swap: Swap, words: [Text]) -> Bool {
+  if words.is_empty() { return true }
+  text = text_search.fold("{account.name_of(db, swap.technician_id)} {swap.reason else ""}")
+  words.all(word => text.contains(word))
 }
 
 fn entry(db: State, number: Int, swap: Swap) -> Entry {

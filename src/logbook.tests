@@ -40,6 +40,22 @@ test "the log has each swap, newest first, and can be narrowed" with scenarios, 
   })
 }
 
+test "a search ignores capitals and accents, and a large cabinet's filters can all be picked"
+    with scenarios {
+  play(() => {
+    crew = team()
+    crew.load("B")
+    crew.tom.send(Server.swaps.record_other(2, none, crew.id("V"), "Für STRÖMGREN's run"))
+    for (search, total) in [("stromgren FÜR", 1), ("TOM", 2), ("tomfur", 0)] {
+      expect crew.bo.send(Server.logbook.list(Query { search })).total == total
+    }
+
+    ids = List.filled_by(1499, n => n.hex(32)) + [crew.id("V")]
+    filter = ids.map(id => "filter:{id}").join(",")
+    expect crew.bo.send(Server.logbook.list(Query { filter })).total == 1
+  })
+}
+
 test "a swap after midnight belongs to the night that's under way" with scenarios, test_tabs {
   play(() => {
     crew = three_swaps()

@@ -16,6 +16,9 @@ import ./swaps
 // To keep one user from filling the server, add `calls_per_tenant` (`stet doc OVERLOAD`).
 pub fn config() -> http.Config {
   http.Config {
+    // Reading a search takes time that grows with its square. The page's largest request is the
+    // log's with every filter picked, and this has room for 1,500 of them.
+    max_body: 64 << 10,
     logged_params: ["id"],  // The log shows each mutation's id, so it mustn't be a secret.
   }
 }
