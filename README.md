@@ -28,23 +28,26 @@ NOTES.md says who may do what. Any manager can demote or disable any other.
 - It's logged as it was described, and changes only its own slot.
 
 **Every change that the server can make** (src/rules.stet), including any that's added later:
-- A night is only booked or edited in its astronomer's own name, and only canceled by them or a manager. So nobody's booking replaces another's.
-- A night before tonight never changes, and no change leaves a coming night with more filters than the wheel has slots. Setting the clock back can, by bringing back a night that was over. The filters that don't fit are then shown as having no room.
-- The wheel only changes by a swap that's logged, in the name of the technician or manager who recorded it. The log's entries never change.
+- A night is only booked or edited by its astronomer's own account, and only canceled by them or a manager. So nobody's booking replaces another's.
+- A night doesn't change while it's before tonight, though a manager's change of time zone or hour can make it tonight again. No change leaves a coming night with more filters than the wheel has slots. Setting the clock back can, by bringing back a night that was over. The filters that don't fit are then shown as having no room.
+- The wheel only changes by a swap that's logged, under the account of the technician or manager who recorded it. The saved entries never change, but they're shown with the names that people and filters have now, and two people can have the same name.
 - The filter that a swap logs as removed is the one that its slot held. A swap with no reason was on that day's list, so tonight's filter only comes out with one.
 - No filter is in two slots, the wheel holds only filters that are in service, a night lists only the cabinet's filters, and a filter that's been used is never deleted.
 - Only a manager changes the settings, only the day crew or a manager changes the cabinet, and a technician can't book a night.
 
-Booking, editing or canceling a night is also proved to change no other night, and a booking to be saved as it was asked for.
+Booking, editing or canceling a night is also proved to change no other night, and a booking to be saved as it was asked for. The swaps that a choice of filters adds are counted if, and only if, they're all the cabinet's and fit the wheel.
 
 ## What's only tested
 - The observatory's local time. That tonight moves on at the set hour of that time is proved.
 - That a fair booking, edit, change to the cabinet or change of settings is accepted. src/model.tests compares the server with a plain model on generated steps.
+- That an edit to a night is saved as it was typed, and that an edit or a cancellation is refused if the night has changed since it was shown.
+- That a filter can't be given a name that looks like another's.
 - Which slot is used in a tie, when a filter is next needed, and how many swaps a choice adds.
-- Which nights the calendar and the board's "Coming up" list, and the name and details that are sent with each filter's id.
+- Which nights the calendar and the board's "Coming up" list, whose night each is said to be, and the name and details that are sent with each filter's id.
 - That no other plan takes fewer loads. It's compared with every other choice, on wheels of up to four slots and six filters.
 - Accounts and invitations, that visitors see nothing, and that only managers see email addresses. Everyone who's signed in sees all the rest, so no table is private.
 - Everything on the page, including that it sends what the technician saw and turns each filter's status into "Filters in place".
+- That no large request keeps the server busy. test/large_requests.py tries every export but those for accounts.
 - What happens when people act at once, a reply is lost or the server restarts.
 
 One rule is checked on every change, and not proved: only a manager sets someone else's name. The proofs are about this release's changes, so it checks the wheel and the nights' filters that another release saved before it starts on them.
