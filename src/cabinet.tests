@@ -132,8 +132,8 @@ fn Typing.of(self, first: Str, second: Str) -> Details {
   broadband(name else panic("that's short enough"), 500.0)
 }
 
-fn names_in_cabinet(tom: TestClient) -> List<Text> {
-  tom.send(Server.cabinet.list()).map(listed => Text(listed.glass.details.name)).sorted()
+fn names_in_cabinet(manager: TestClient) -> List<Text> {
+  manager.send(Server.cabinet.list()).map(listed => Text(listed.glass.details.name)).sorted()
 }
 
 test "however a name is typed, and however a filter gets it, only one filter has it" (
@@ -141,26 +141,26 @@ test "however a name is typed, and however a filter gets it, only one filter has
   second: Typing,
 ) with scenarios {
   play(() => {
-    tom = signed_in("admin")
-    _ = tom.send(Server.cabinet.add(first.of("O", "III")))
+    manager = signed_in("admin")
+    _ = manager.send(Server.cabinet.add(first.of("O", "III")))
     refusal = "There's already a filter named O III."
-    expect tom.send(Server.cabinet.add(second.of("O", "III"))) fails e and e.message == refusal
+    expect manager.send(Server.cabinet.add(second.of("O", "III"))) fails e and e.message == refusal
 
     other = broadband("O II", 372.7)
-    id = tom.send(Server.cabinet.add(other))
-    expect tom.send(Server.cabinet.update(id, Edit.of(other, second.of("O", "III")))) fails e
+    id = manager.send(Server.cabinet.add(other))
+    expect manager.send(Server.cabinet.update(id, Edit.of(other, second.of("O", "III")))) fails e
       and e.message == refusal
 
     // A name that a reader can tell apart is still accepted.
-    _ = tom.send(Server.cabinet.update(id, Edit.of(other, second.of("o", "III"))))
-    _ = tom.send(Server.cabinet.add_set(:narrowband))
-    expect names_in_cabinet(tom) == ["Hα", "Hβ", "O III", "S II", "o III"]
+    _ = manager.send(Server.cabinet.update(id, Edit.of(other, second.of("o", "III"))))
+    _ = manager.send(Server.cabinet.add_set(:narrowband))
+    expect names_in_cabinet(manager) == ["Hα", "Hβ", "O III", "S II", "o III"]
   })
 }
 
 test "a letter that has two codes is one letter, and an invisible name is none" with scenarios {
   play(() => {
-    tom = signed_in("admin")
+    manager = signed_in("admin")
     twins: List<(FilterName, FilterName)> = [
       ("3.6 \u{b5}m", "3.6 \u{3bc}m"),
       ("5007 \u{212b}", "5007 \u{c5}"),
@@ -168,11 +168,11 @@ test "a letter that has two codes is one letter, and an invisible name is none" 
     ]
 
     for (name, twin) in twins {
-      _ = tom.send(Server.cabinet.add(broadband(name, 500.0)))
-      expect tom.send(Server.cabinet.add(broadband(twin, 500.0))) fails e and e.kind is :invalid
+      _ = manager.send(Server.cabinet.add(broadband(name, 500.0)))
+      expect manager.send(Server.cabinet.add(broadband(twin, 500.0))) fails e and e.kind is :invalid
     }
 
-    expect tom.send(Server.cabinet.add(broadband("\u{ad} \u{200e}", 500.0))) fails e
+    expect manager.send(Server.cabinet.add(broadband("\u{ad} \u{200e}", 500.0))) fails e
       and e.message == "Enter a name."
   })
 }
