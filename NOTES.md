@@ -1,14 +1,10 @@
 # Notes
 
 ## Open questions
-The first three let someone do harm that no rule stops, so please decide them before a release.
+These let someone do harm that no rule stops, so please decide them before a release.
 - **May the settings reopen a night that's over?** They may. At 09:00 a manager can move the night's end to 12:00, and last night can then be edited, canceled, or booked by someone else, and its list is the crew's again. The alternative is to refuse a change that moves tonight back onto a booked night. A manager who had ended tonight early by mistake then couldn't undo it.
-- **Should the log keep names as they were?** It shows each person's and filter's name as it is today, and anyone may take any name. So a technician who renames himself Ann makes his old swaps read as Ann's, and renaming B to V makes the log, and every night that asked for B, say V. The alternative is to save the names with each swap, refuse a name that someone else has, and let only a manager rename a filter that's been used.
+- **Should the log keep names as they were?** It shows each person's and filter's name as it is today, and anyone may take any name. So a technician who renames himself Ann makes his old swaps read as Ann's, and renaming B to V makes the log, and every night that asked for B, say V. The alternative is to save the names with each swap, and refuse a name that someone else has.
 - **Should disabling a manager end the invitations that they sent?** It doesn't, so one who's leaving can invite a second address of their own as a manager, and accept it within the week. It shows as Invited on the People screen, where it can be withdrawn. The alternative is to save who sent each invitation, and withdraw theirs.
-- **Is there a limit to how many nights one astronomer holds?** There's none, so one can book all 731, and a manager can only cancel them one at a time. The alternative is a quota, or canceling a whole run.
-- **Can two astronomers share a night?** The brief says "their own nights", so a night has one astronomer.
-- **May a technician depart from the plan?** The brief limits the plan, and not the crew. A scratched filter has to come out even if tonight needs it, so they may, and they have to say why.
-- **Who frees the nights of an astronomer who has left?** A manager may cancel anyone's coming night, but can't edit it.
 
 ## Rules that must always hold
 Everyone is invited by a manager, and has one role.
@@ -34,12 +30,14 @@ Someone who isn't signed in sees nothing.
 - A swap is refused if the slot no longer holds the filter that the technician saw.
 - The wheel only changes by a swap that's in the log, under the account of whoever recorded it.
 - Nothing in the log is ever changed or removed.
-- A swap with no reason was on that day's list, so a filter that's needed tonight only comes out with a reason.
+- A technician may depart from the plan with a reason. A swap with no reason was on that day's list, so a filter that's needed tonight only comes out with a reason.
 - No filter is in two slots, and none that's out of service is in the wheel.
 
 **Nights**
 - Astronomers edit only their own nights, and nobody books one for another account.
-- No night is booked twice.
+- A manager may cancel another's night, but not edit it.
+- A night has one astronomer, so none is booked twice.
+- There's no limit on how many nights one astronomer holds.
 - A night that's over can't be booked, edited or canceled, unless the settings or the server's clock reopen it.
 - No change leaves a coming night needing more filters than the wheel has slots.
 - Every filter that a night lists is one of the cabinet's.
@@ -54,6 +52,7 @@ Someone who isn't signed in sees nothing.
 - The plan only lists swaps on the afternoon of a booked night. If two filters are next needed on the same night, or never, the one in the lower slot comes out.
 - A swap from the list is refused if it's no longer on the list. It can still be recorded as off the plan.
 - A filter is only taken out of service while it's out of the wheel. A night may still list it, in case it's back by then.
+- The day crew may rename any filter, even one that's been used.
 - A filter can only be deleted if no night or swap names it.
 - Capitals count in a filter's name, since r and R are different filters. Extra spaces and invisible characters are dropped, and a new name is refused if it's then another's, even with a letter coded differently, as µ can be. Letters of different alphabets count as different, even if they look alike.
 - A request of over 64 KiB is refused. The log can still be narrowed to 1,500 filters at once.
