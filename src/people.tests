@@ -158,3 +158,53 @@ test "an invitation that's accepted as it's withdrawn is one or the other" with 
     }
   }))
 }
+
+// ## When the manager who sent an invitation leaves
+
+type Removal = disabled | demoted
+
+fn remove(manager: TestClient, id: Str, how: Removal) {
+  match how {
+    :disabled => manager.send(Server.people.set_disabled(id, true))
+    :demoted => manager.send(Server.people.set_role(id, :technician))
+  }
+}
+
+fn restore(manager: TestClient, id: Str, how: Removal) {
+  match how {
+    :disabled => manager.send(Server.people.set_disabled(id, false))
+    :demoted => manager.send(Server.people.set_role(id, :manager))
+  }
+}
+
+test "a manager's open invitations go when they do, and don't come back" with scenarios, test_tabs {
+  how = each(Removal.disabled, Removal.demoted)
+  play(() => {
+    (meg, (max, max_id)) = (signed_in("admin"), invited("max", :manager))
+    accept(invitation_code(max, "bo"))
+    (cys, dis) = (invitation_code(max, "cy", :manager), invitation_code(meg, "di"))
+
+    remove(meg, max_id, how)
+    expect accept(cys) fails e and e.kind is :invalid
+    expect rows(meg.open_tab("/people")).map(row => Text(row.cut(' ').0))
+      == ["bo", "di", "Manager", "max"]
+    expect signed_in("bo").send(Server.account.me()).name == "bo"
+    accept(dis)
+
+    restore(meg, max_id, how)
+    expect accept(cys) fails e and e.kind is :invalid
+    accept(invitation_code(meg, "cy"))
+    expect signed_in("cy").send(Server.account.me()).role is :astronomer
+  })
+}
+
+test "an invitation belongs to whoever sent it last" with scenarios {
+  play(() => {
+    (meg, (max, max_id)) = (signed_in("admin"), invited("max", :manager))
+    (_, _) = (invitation_code(max, "cy"), invitation_code(meg, "di"))
+    (cys, dis) = (invitation_code(meg, "cy"), invitation_code(max, "di"))
+    remove(meg, max_id, :disabled)
+    accept(cys)
+    expect accept(dis) fails e and e.kind is :invalid
+  })
+}
