@@ -15,17 +15,17 @@ pub fn invited(name: Str, role: Role = :astronomer) -> (TestClient, Text) {
   (signed_in(name), id_of(admin, name))
 }
 
-fn invitation_code(staff: TestClient, name: Str, role: Role = :astronomer) -> Text {
+pub fn invitation_code(staff: TestClient, name: Str, role: Role = :astronomer) -> Text {
   since = checkpoint()
   staff.send(Server.people.invite(name, "{name}@example.com", role))
   mailed_code(name, since)
 }
 
-fn accept(code: Str) {
+pub fn accept(code: Str) {
   anonymous().send(Server.reset.set_password(code, "a-password"))
 }
 
-fn id_of(staff: TestClient, name: Str) -> Text {
+pub fn id_of(staff: TestClient, name: Str) -> Text {
   everyone = staff.send(Server.people.list())
   copy (everyone.first_where(it => it.email == "{name}@example.com") else panic("not listed")).id
 }
@@ -207,4 +207,28 @@ test "an invitation belongs to whoever sent it last" with scenarios {
     accept(cys)
     expect accept(dis) fails e and e.kind is :invalid
   })
+}
+
+test "an invitation that's sent or accepted as its sender is removed isn't left open"
+    with scenarios {
+  set_time_limit(2m)
+  (how, delay) = (each(Removal.disabled, Removal.demoted), each(0ms, 5ms, 200ms))
+  simulate(only: [], () => play(() => {
+    (meg, (max, max_id)) = (signed_in("admin"), invited("max", :manager))
+    accepting = Server.reset.set_password(invitation_code(max, "bo"), "a-password")
+    inviting = Server.people.invite("cy", "cy@example.com", :manager)
+    (bos, maxs, _) = tasks.all(
+      () => anonymous().post_call(accepting).status(),
+      () => max.post_call(inviting).status(),
+      () => {
+        scenarios.wait(delay)
+        remove(meg, max_id, how)
+      },
+    )
+    expect bos is 200 | 400
+    expect maxs == 200 or maxs == if how is :disabled { 401 } else { 403 }
+    everyone = meg.send(Server.people.list())
+    expect everyone.all(person => not person.is_invited)
+    expect everyone.any(person => person.name == "bo") == (bos == 200)
+  }))
 }
