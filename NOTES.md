@@ -4,7 +4,6 @@
 These let someone do harm that no rule stops, so please decide them before a release.
 - **May the settings reopen a night that's over?** They may. At 09:00 a manager can move the night's end to 12:00, and last night can then be edited, canceled, or booked by someone else, and its list is the crew's again. The alternative is to refuse a change that moves tonight back onto a booked night. A manager who had ended tonight early by mistake then couldn't undo it.
 - **Should the log keep names as they were?** It shows each person's and filter's name as it is today, and anyone may take any name. So a technician who renames himself Ann makes his old swaps read as Ann's, and renaming B to V makes the log, and every night that asked for B, say V. The alternative is to save the names with each swap, and refuse a name that someone else has.
-- **Should disabling a manager end the invitations that they sent?** It doesn't, so one who's leaving can invite a second address of their own as a manager, and accept it within the week. It shows as Invited on the People screen, where it can be withdrawn. The alternative is to save who sent each invitation, and withdraw theirs.
 
 ## Rules that must always hold
 Everyone is invited by a manager, and has one role.
@@ -19,6 +18,10 @@ Everyone is invited by a manager, and has one role.
 | Change the settings, invite people, give roles and see email addresses | | | yes |
 
 Someone who isn't signed in sees nothing.
+
+**Invitations**
+- No invitation can be accepted once whoever sent it last has stopped being a manager who can sign in. It's withdrawn at that moment, and enabling or promoting them again doesn't bring it back. People who have accepted stay.
+- The exception is one that was sent before senders were saved, as README.md says.
 
 **The plan**
 - It never removes a filter that's needed that night.

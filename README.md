@@ -6,7 +6,7 @@ A telescope's camera holds only a few filters, and every swap risks scratching o
 
 Open http://127.0.0.1:8081 and sign in as that manager. Set the wheel's size and the time zone, stock the cabinet, and invite everyone else. `stet run` prints the mail that it would send them. It needs Node 22.15 or later.
 
-NOTES.md says who may do what. Any manager can demote or disable any other.
+NOTES.md says who may do what. Any manager can demote or disable any other, which withdraws the invitations that they sent and nobody has accepted. Invitations from before the app saved senders have no known sender, so they stay until they're withdrawn by hand on the People screen, or sent again.
 
 ## What's proved
 `stet prove` shows all of these. It takes Stet's store and sign-in on trust, and says nothing about a call that panics.
@@ -45,12 +45,13 @@ Booking, editing or canceling a night is also proved to change no other night, a
 - Which slot is used in a tie, when a filter is next needed, and how many swaps a choice adds.
 - Which nights the calendar and the board's "Coming up" list, whose night each is said to be, and the name and details that are sent with each filter's id.
 - That no other plan takes fewer loads. It's compared with every other choice, on wheels of up to four slots and six filters.
-- Accounts and invitations, that visitors see nothing, and that only managers see email addresses. Everyone who's signed in sees all the rest, so no table is private.
+- That each invitation is saved with its sender, and that just theirs are withdrawn. src/invitations.tests compares that with a plain model.
+- The rest of accounts and invitations, that visitors see nothing, and that only managers see email addresses. Everyone who's signed in sees all the rest, so no table is private.
 - Everything on the page, including that it sends what the technician saw and turns each filter's status into "Filters in place".
 - That no large request keeps the server busy. test/large_requests.py tries every export but those for accounts.
 - What happens when people act at once, a reply is lost or the server restarts.
 
-One rule is checked on every change, and not proved: only a manager sets someone else's name. The proofs are about this release's changes, so it checks the wheel and the nights' filters that another release saved before it starts on them.
+Two rules are checked on every change, and not proved: only a manager sets someone else's name, and an open invitation's saved sender is a manager who can sign in. The proofs are about this release's changes, so it checks the wheel and the nights' filters that another release saved before it starts on them.
 
     stet prove
     stet test --scripts    # The scripts also need Python 3, and some tests need Chromium.

@@ -10,12 +10,16 @@ pub State is saved_state.Stored {
 
   fn rules(before: State, after: State, edit tx: saved_state.Tx) {
     // A new table won't compile until it's listed here.
-    State { observatory, names, filters, nights, wheel: _, swaps } = after
+    State { observatory, names, inviters, filters, nights, wheel: _, swaps } = after
     is_manager = tx.role >= Role.manager.rank()
     is_crew = tx.role >= Role.technician.rank()
 
     only_own_name = names.all_changes(before.names, (member_id, _, _) => member_id == tx.user_id)
     tx.guard_rule("only a manager can set someone else's name", only_own_name or is_manager)
+
+    // This reads every row, since a sender's account can change while the State doesn't.
+    senders_manage = inviters.all().values().all(id => can_manage(tx.members, id))
+    tx.guard_rule("an open invitation's sender is a manager who can sign in", senders_manage)
 
     manager_keeps_settings = is_manager or observatory == before.observatory
     kept_settings = tx.keeps_rule("only a manager can change the settings", manager_keeps_settings)
@@ -165,6 +169,10 @@ pub spec fn State.nights_fit_from(self, tonight: time.Date) -> Bool {
 
 pub spec fn State.is_in_service(self, id: FilterId) -> Bool {
   @filters.row(id) is some(filter) and filter.fault is none
+}
+
+fn can_manage(accounts: members.Members, id: Str) -> Bool {
+  accounts.get(id) is some(member) and member.role >= Role.manager.rank() and not member.disabled
 }
 
 // A manager may also cancel someone else's night.

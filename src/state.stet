@@ -124,6 +124,10 @@ pub type State {
 
   // By user id. Show these to others, and not email addresses.
   pub names: store.Table<Text, UserName> = store.Table(),
+
+  // The id of whoever last sent each open invitation, by the invited person's id. One that was sent
+  // before this was saved has no row.
+  pub inviters: store.Table<Text, Text> = store.Table(),
   pub filters: store.Table<FilterId, Filter, store.InMemory, FilterIndexes> = store.Table(),
   pub nights: store.Table<time.Date, Night> = store.Table(),  // by the date of the evening
 

@@ -43,6 +43,29 @@ test "only a manager can set someone else's name" {
     == "only a manager can set someone else's name"
 }
 
+// Returns the rule that's broken if an invitation is left open while its sender's account is like
+// this.
+fn broken_by_sender(role: Role, is_disabled: Bool) -> Text? {
+  var db = sample(), tx = saved_state.fake_tx("meg", march(2).start_of_day(), Role.manager.rank())
+  max = members.add_account(edit tx, "max", members.no_password(), database)
+  members.set_role(edit tx, max.id, role.rank(), members.allowed_by_app(), database)
+  if is_disabled {
+    members.disable(edit tx, max.id, members.allowed_by_app(), database)
+  }
+
+  db.inviters.put("cy", max.id)
+  saved_state.run_rules(db, db, edit tx)
+  tx.broken_rule.map(rule => Text(rule.text()))
+}
+
+test "an open invitation's sender is a manager who can sign in" {
+  rule = "an open invitation's sender is a manager who can sign in"
+  expect broken_by_sender(:manager, false) is none
+  expect broken_by_sender(:manager, true) == rule
+  expect broken_by_sender(each(Role.astronomer, Role.technician), false) == rule
+  expect broken_by("meg", :manager, db => db.inviters.put("cy", "nobody")) == rule
+}
+
 test "only the day crew can change the cabinet" {
   expect broken_by("tom", :technician, db => db.filters.put("x", filter_named("X"))) is none
   expect broken_by("ann", :astronomer, db => db.filters.put(each("b", "x"), filter_named("X")))
