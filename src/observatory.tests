@@ -1,8 +1,9 @@
 import test_tabs { css }
-import server/scenarios
+import server/scenarios { wait }
 import ./account { signed_in }
 import ./main { play }
 import ./people { invited }
+import ./team { Team, march, team }
 
 fn tonight_in(time_zone: state.ZoneName, now: Str) -> Text {
   "{Observatory { time_zone }.tonight(time.parse(now) else panic("that's a time"))}"
@@ -46,5 +47,76 @@ test "the settings are refused from anyone else, or with a made-up zone" with sc
     on_mars = Settings { ..saved, time_zone: "Mars/Olympus" }
     expect manager.send(Server.observatory.update(Edit.of(saved, on_mars))) fails e
       and e.message == "Choose a time zone from the list."
+  })
+}
+
+// ## Moving tonight
+
+// Returns the date that tonight then has.
+fn set_clock(crew: Team, time_zone: Text, night_ends: MorningHour) -> time.Date {
+  saved = crew.manager.send(Server.observatory.site()).settings
+  _ = crew.manager.send(Server.observatory.update(Edit.of(saved, Settings {
+    ..saved,
+    time_zone,
+    night_ends,
+  })))
+
+  crew.manager.send(Server.observatory.site()).tonight
+}
+
+fn refusal(verb: Str, night: Str) -> Text {
+  "That would {verb} the night of {night}, which is booked. Try at another time of day."
+}
+
+test "the settings can't bring back a booked night, and none of the form is saved"
+    with scenarios, test_tabs {
+  play(() => {
+    crew = team()
+    crew.book(crew.ann, 1, "B")
+    wait(24h)
+    (saved, tab) =
+      (crew.manager.send(Server.observatory.site()), crew.manager.open_tab("/settings"))
+    tab.type("Telescope's name", "The Clark")
+    tab.type("The night ends at", "12")
+    tab.click("Save")
+    expect tab.is_visible(refusal("bring back", "Mar 1"))
+    expect set_clock(crew, "America/Santiago", 8) fails e
+      and e.message == refusal("bring back", "Mar 1")
+    expect crew.manager.send(Server.observatory.site()) == saved
+
+    tab.close()
+    wait(3h + 30m)
+    expect set_clock(crew, "UTC", 12) == march(2)
+  })
+}
+
+test "the settings can't end a booked night" with scenarios {
+  play(() => {
+    crew = team()
+    crew.book(crew.ann, 1, "B")
+    wait(21h)
+    expect set_clock(crew, "UTC", 5) fails e and e.message == refusal("end", "Mar 1")
+  })
+}
+
+test "the settings can move tonight either way across a night that isn't booked" with scenarios {
+  play(() => {
+    crew = team()
+    crew.book(crew.ann, 2, "B")
+    wait(21h)
+    expect set_clock(crew, "UTC", 5) == march(2)
+    expect set_clock(crew, "UTC", 8) == march(1)
+  })
+}
+
+test "a move of two days is refused for the booked night in between" with scenarios {
+  play(() => {
+    crew = team()
+    _ = set_clock(crew, "Pacific/Kiritimati", 5)
+    crew.book(crew.ann, 2, "B")
+    wait(31h)
+    expect crew.manager.send(Server.observatory.site()).tonight == march(3)
+    expect set_clock(crew, "Pacific/Pago_Pago", 8) fails e
+      and e.message == refusal("bring back", "Mar 2")
   })
 }
