@@ -120,3 +120,43 @@ test "a move of two days is refused for the booked night in between" with scenar
       and e.message == refusal("bring back", "Mar 2")
   })
 }
+
+// None of these changes its clocks in the first week of March.
+table Place  | zone: Str            | hours_ahead: Int {
+  pago_pago  | "Pacific/Pago_Pago"  | -11
+  santiago   | "America/Santiago"   | -3
+  utc        | "UTC"                | 0
+  kiritimati | "Pacific/Kiritimati" | 14
+}
+
+type Hour = Int where 0 <= it < 24
+
+// Tonight's day of March, at `hour` on March 4 in UTC.
+fn day_at(hour: Hour, place: Place, night_ends: MorningHour) -> Int {
+  4 + (hour + place.hours_ahead - night_ends).floor_div(24)
+}
+
+test "a change is refused just if it crosses a booked night, and names the earliest" (
+  hour: Hour,
+  from: (Place, MorningHour),
+  to: (Place, MorningHour),
+  is_booked: [Bool; 4],
+) with scenarios {
+  set_time_limit(2m)
+  play(() => {
+    crew = team()
+    _ = set_clock(crew, from.0.zone, from.1)
+    booked = [2, 3, 4, 5].filter(day => is_booked[day - 2])
+    for day in booked { crew.book(crew.ann, day, "B") }
+    wait(63h + 1h * hour)
+
+    (was, wanted) = (day_at(hour, from.0, from.1), day_at(hour, to.0, to.1))
+    if booked.first_where(day => (day < was) != (day < wanted)) is some(day) {
+      expect set_clock(crew, to.0.zone, to.1) fails e
+        and e.message == refusal(if day < was { "bring back" } else { "end" }, "Mar {day}")
+      expect crew.manager.send(Server.observatory.site()).tonight == march(was)
+    } else {
+      expect set_clock(crew, to.0.zone, to.1) == march(wanted)
+    }
+  })
+}

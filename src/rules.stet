@@ -46,6 +46,11 @@ pub State is saved_state.Stored {
     kept_fit = tx.keeps_rule("every coming night fits the wheel", nights_fit(before, after, tx.now))
     proved require kept_fit
 
+    is_steady = same_nights_are_over(before, after, tx.now)
+    kept_steady =
+      tx.keeps_rule("no change of settings ends a booked night or reopens one", is_steady)
+    proved require kept_steady
+
     log_is_fixed = swaps.all_old_rows(before.swaps, _ => false)
     kept_log = tx.keeps_rule("nothing in the log is changed or removed", log_is_fixed)
     proved require kept_log
@@ -181,6 +186,12 @@ fn only_own_nights_change(before: State, after: State, user_id: Str, is_manager:
     if night is none { return is_manager or was?.astronomer_id == user_id }
     night?.astronomer_id == user_id and (was is none or was?.astronomer_id == user_id)
   })
+}
+
+fn same_nights_are_over(before: State, after: State, now: Moment) -> Bool {
+  if after.observatory == before.observatory { return true }
+  (was_tonight, tonight) = (before.tonight(now), after.tonight(now))
+  before.nights.all().keys().all(date => (date < was_tonight) == (date < tonight))
 }
 
 // This can be broken by saving a night, or by saving the settings.

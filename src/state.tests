@@ -105,6 +105,19 @@ test "a night that's over never changes" {
   expect broken_by("meg", :manager, db => db.nights.remove(march(1))) == rule
 }
 
+test "no change of settings ends a booked night or reopens one" {
+  // At noon in UTC, it's 02:00 on March 2 in Honolulu, and on March 3 in Kiritimati.
+  rule = "no change of settings ends a booked night or reopens one"
+  expect broken_by("meg", :manager, db => db.observatory.time_zone = "Pacific/Kiritimati") is none
+  expect broken_by("meg", :manager, db => db.observatory.time_zone = "Pacific/Honolulu") == rule
+
+  var after = sample()
+  var tx = saved_state.fake_tx("meg", march(3).start_of_day() + 6h, Role.manager.rank())
+  after.observatory.night_ends = 5
+  saved_state.run_rules(sample(), after, edit tx)
+  expect tx.broken_rule?.text() == rule
+}
+
 test "every coming night fits the wheel" {
   rule = "every coming night fits the wheel"
   too_many = night_of("ann", ["b", "v", "r"])
