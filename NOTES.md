@@ -1,8 +1,7 @@
 # Notes
 
 ## Open questions
-These let someone do harm that no rule stops, so please decide them before a release.
-- **May the settings reopen a night that's over?** They may. At 09:00 a manager can move the night's end to 12:00, and last night can then be edited, canceled, or booked by someone else, and its list is the crew's again. The alternative is to refuse a change that moves tonight back onto a booked night. A manager who had ended tonight early by mistake then couldn't undo it.
+This lets someone do harm that no rule stops, so please decide it before a release.
 - **Should the log keep names as they were?** It shows each person's and filter's name as it is today, and anyone may take any name. So a technician who renames himself Ann makes his old swaps read as Ann's, and renaming B to V makes the log, and every night that asked for B, say V. The alternative is to save the names with each swap, and refuse a name that someone else has.
 
 ## Rules that must always hold
@@ -41,13 +40,14 @@ Someone who isn't signed in sees nothing.
 - A manager may cancel another's night, but not edit it.
 - A night has one astronomer, so none is booked twice.
 - There's no limit on how many nights one astronomer holds.
-- A night that's over can't be booked, edited or canceled, unless the settings or the server's clock reopen it.
+- A night that's over can't be booked, edited or canceled, unless the server's clock is set back. One that nobody booked can also be made tonight again by the settings.
+- No change of settings ends a booked night or reopens one.
 - No change leaves a coming night needing more filters than the wheel has slots.
 - Every filter that a night lists is one of the cabinet's.
 
 ## Other rules
 - A night is named by the date of its evening. "Tonight" moves on to the next date each morning, at an hour and in a time zone that a manager sets. Until they do, that's 8:00 UTC, and the wheel has five slots.
-- Changing the time zone or the hour takes effect at once, so it can end tonight early or reopen last night.
+- Changing the time zone or the hour takes effect at once, so it can move tonight across nights that aren't booked. If it would cross a booked one, the refusal names the earliest, and nothing in the form is saved.
 - If the server's clock is set back, a night that was over can come back with more filters than the wheel now has slots. The plan loads those that fit, and the rest are shown as having no room.
 - A night that isn't in tonight's year is always written with its year.
 - A filter counts as in place for a night if it's in the wheel now, and the plan leaves it there until then.

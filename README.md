@@ -29,7 +29,8 @@ NOTES.md says who may do what. Any manager can demote or disable any other, whic
 
 **Every change that the server can make** (src/rules.stet), including any that's added later:
 - A night is only booked or edited by its astronomer's own account, and only canceled by them or a manager. So nobody's booking replaces another's.
-- A night doesn't change while it's before tonight, though a manager's change of time zone or hour can make it tonight again. No change leaves a coming night with more filters than the wheel has slots. Setting the clock back can, by bringing back a night that was over. The filters that don't fit are then shown as having no room.
+- A night doesn't change while it's before tonight, and no change of settings ends a booked night or reopens one. Setting the server's clock back can still reopen one.
+- No change leaves a coming night with more filters than the wheel has slots. A night that's reopened by the clock may have more. The filters that don't fit are then shown as having no room.
 - The wheel only changes by a swap that's logged, under the account of the technician or manager who recorded it. The saved entries never change, but they're shown with the names that people and filters have now, and two people can have the same name.
 - The filter that a swap logs as removed is the one that its slot held. A swap with no reason was on that day's list, so tonight's filter only comes out with one.
 - No filter is in two slots, the wheel holds only filters that are in service, a night lists only the cabinet's filters, and a filter that's been used is never deleted.
@@ -39,7 +40,7 @@ Booking, editing or canceling a night is also proved to change no other night, a
 
 ## What's only tested
 - The observatory's local time. That tonight moves on at the set hour of that time is proved.
-- That a fair booking, edit, change to the cabinet or change of settings is accepted. src/model.tests compares the server with a plain model on generated steps.
+- That a fair booking, edit, change to the cabinet or change of settings is accepted, and which night a refused change of settings names. src/model.tests compares the server with a plain model on generated steps.
 - That an edit to a night is saved as it was typed, and that an edit or a cancellation is refused if the night has changed since it was shown.
 - That a filter can't be given a name that looks like another's.
 - Which slot is used in a tie, when a filter is next needed, and how many swaps a choice adds.

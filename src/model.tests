@@ -8,6 +8,7 @@ import ./main { play }
 import ./nights
 import ./observatory { Settings }
 import ./schedule { Report, Standing }
+import ./state { MorningHour }
 import ./swaps
 import ./planner { letters }
 import ./team { Team, march, team }
@@ -18,6 +19,7 @@ data Booked { owner: Text, filters: List<Text> }
 
 data Model {
   today: Int = 1,
+  night_ends: Int = 8,
   wheel: List<Text?>,
   nights: Map<Int, Booked> = Map(),
   faulty: Set<Text> = Set(),
@@ -132,6 +134,7 @@ type Step =
   | swap_having_seen(Slot, Band?)
   | toggle_service(Band)
   | resize(Slot)
+  | end_nights_at(MorningHour)
   | next_day
   | restart
 
@@ -229,6 +232,21 @@ fn resize(crew: Team, edit model: Model, slots: Slot) {
   }
 }
 
+// Every step is taken just after 09:00, so with a later hour than that it's still last night.
+fn end_nights_at(crew: Team, edit model: Model, night_ends: MorningHour) {
+  date = if model.night_ends > 9 { model.today + 1 } else { model.today }
+  today = if night_ends > 9 { date - 1 } else { date }
+  is_fair = today == model.today or not model.nights.has(date - 1)
+  saved = crew.manager.send(Server.observatory.site()).settings
+  if is_accepted(
+    crew.manager,
+    Server.observatory.update(Edit.of(saved, Settings { ..saved, night_ends })),
+    is_fair,
+  ) {
+    (model.today, model.night_ends) = (today, night_ends)
+  }
+}
+
 fn take_step(crew: Team, edit model: Model, step: Step) {
   match step {
     :book(who, ahead, bands) => book(crew, edit model, who, model.today + ahead, word_of(bands))
@@ -243,6 +261,7 @@ fn take_step(crew: Team, edit model: Model, step: Step) {
     :swap_having_seen(slot, seen) => swap(crew, edit model, slot, seen.map(letter_of), none)
     :toggle_service(band) => toggle_service(crew, edit model, letter_of(band))
     :resize(slots) => resize(crew, edit model, slots)
+    :end_nights_at(hour) => end_nights_at(crew, edit model, hour)
     :next_day => {
       wait(24h)
       model.today += 1

@@ -26,7 +26,9 @@ export mutation update(_: Staff, edit db: State, edit tx: Tx, change: Edit<Setti
     fail calls.invalid("Slot {last_full} has to be emptied first.", field: "slots")
   }
 
+  was_tonight = db.tonight(tx.now)
   db.observatory = Observatory { name, slots, time_zone: zone, night_ends }
+  check_crosses_no_booking(db, was_tonight, db.tonight(tx.now))
   if db.overfull_night(tx.now) is some(date) {
     fail calls.invalid(
       "The night of {night_name(date, db.tonight(tx.now))} needs more slots than that.",
@@ -35,6 +37,21 @@ export mutation update(_: Staff, edit db: State, edit tx: Tx, change: Edit<Setti
   }
 
   settings_of(db.observatory)
+}
+
+// A new time zone or hour can move tonight by up to two days, either way.
+fn check_crosses_no_booking(db: State, from: time.Date, to: time.Date) {
+  claim succeeds == every date: time.Date {
+    if db.nights.row(date) is not none { (date < from) == (date < to) }
+  }
+
+  (first, last) = (min(from, to), max(from, to))
+  earliest =
+    first.through(last).first_where(date => date < last and db.nights.has(date)) else return
+  (verb, night) = (if from < to { "end" } else { "bring back" }, night_name(earliest, from))
+  fail calls.invalid(
+    "That would {verb} the night of {night}, which is booked. Try at another time of day."
+  )
 }
 
 fn settings_of(observatory: Observatory) -> Settings {
