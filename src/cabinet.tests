@@ -39,6 +39,11 @@ pub fn seen_filter(crew: Team, name: Str) -> Seen<Glass> {
   Seen.of(listed?.glass else panic("there's no {name}"))
 }
 
+pub fn rename_filter(crew: Team, from: Str, to: FilterName) {
+  Glass { id, details, fault: _ } = seen_filter(crew, from).value
+  _ = crew.tom.send(Server.cabinet.update(id, Edit.of(details, Details { ..details, name: to })))
+}
+
 test "a standard set skips the names that are taken" with scenarios {
   play(() => {
     crew = team()

@@ -1,6 +1,8 @@
 import calls { Edit }
 import test_tabs { css }
 import server/scenarios { wait }
+import ./account { rename_to }
+import ./cabinet { rename_filter }
 import ./main { play }
 import ./observatory { Settings }
 import ./swaps
@@ -75,5 +77,47 @@ test "the log's second page starts where the first one ends" with scenarios {
 
     second = crew.bo.send(Server.logbook.list(Query { page: 2, page_size: 25 }))
     expect second.total == 28 and second.rows.map(entry => entry.number) == [3, 2, 1]
+  })
+}
+
+// ## Names that have changed since
+
+test "a swap keeps the names that it was recorded with, and adds today's"
+    with scenarios, test_tabs {
+  set_time_limit(2m)
+  play(() => {
+    crew = team()
+    crew.book(crew.ann, 1, "B")
+    crew.follow_plan()
+    rename_to(crew.tom, "Thomas")
+    rename_filter(crew, "V", "Old V")
+    rename_filter(crew, "B", "V")
+
+    loading = "Mar 1, 2027, 09:00 | 1 | B (now V) in | tom (now Thomas) | As planned"
+    tab = crew.bo.open_tab("/")
+    for query in ["", "search=tom", "search=Thomas", "filter=filter:{crew.id("B")}"] {
+      tab.visit("/log?{query}")
+      expect rows(tab) == [loading]
+    }
+
+    for address in ["/nights/2027-03-01", "/"] {
+      tab.visit(address)
+      expect tab.texts(css(".recorded div > span")) == ["Slot 1: B (now V) in"]
+      expect tab.texts(css(".recorded li > span")) == ["tom (now Thomas), 09:00"]
+      expect tab.texts(css(".needs .glass")) == ["V"]
+    }
+
+    expect tab.name_of(css(".wheel")) == "The wheel, with slot 1: V, slot 2: empty, slot 3: empty"
+
+    crew.tom.send(Server.swaps.record_other(1, crew.id("B"), none, "Dusty"))
+    tab.visit("/log")
+    expect rows(tab) == ["Mar 1, 2027, 09:00 | 1 | V out | Thomas | Dusty", loading]
+
+    rename_to(crew.tom, "tom")
+    tab.reload()
+    expect rows(tab) == [
+      "Mar 1, 2027, 09:00 | 1 | V out | Thomas (now tom) | Dusty",
+      "Mar 1, 2027, 09:00 | 1 | B (now V) in | tom | As planned",
+    ]
   })
 }
