@@ -1,10 +1,11 @@
 import calls { Edit }
 import test_tabs { css }
-import server/scenarios { wait }
+import server/scenarios { kill, start, wait }
 import ./account { rename_to }
 import ./cabinet { rename_filter }
 import ./main { play }
 import ./observatory { Settings }
+import ./state { FilterName }
 import ./swaps
 import ./team { Team, march, rows, team }
 
@@ -119,5 +120,93 @@ test "a swap keeps the names that it was recorded with, and adds today's"
       "Mar 1, 2027, 09:00 | 1 | V out | Thomas (now tom) | Dusty",
       "Mar 1, 2027, 09:00 | 1 | B (now V) in | tom | As planned",
     ]
+  })
+}
+
+// Two people and two filters each have three names to go by, and begin with the first.
+table Named | names: [Str] {
+  tom       | ["tom", "Thomas", "Tig"]
+  manager   | ["Manager", "Meg", "Urry"]
+  b         | ["B", "Blue", "B2"]
+  v         | ["V", "Green", "V2"]
+}
+
+type Choice = Int where 0 <= it < 3
+type Step = swap(by_manager: Bool) | rename(Named, Choice) | restart
+type Steps = List<Step> where it.size <= 12
+
+// `names` is what everything was called at the time.
+data Witnessed { by: Named, removed: Named?, loaded: Named, names: Map<Named, Text> }
+
+data History { names: Map<Named, Text> = Map(), swaps: List<Witnessed> = [] }
+
+fn name_in(names: Map<Named, Text>, named: Named) -> Text { names.get(named) else named.names[0] }
+
+fn History.shown(self, swap: Witnessed, named: Named) -> Text {
+  (then, today) = (name_in(swap.names, named), name_in(@names, named))
+  if then == today { then } else { "{then} (now {today})" }
+}
+
+// Each swap exchanges B and V in slot 1.
+fn take_step(crew: Team, edit history: History, step: Step) {
+  match step {
+    :swap(by_manager) => {
+      removed = history.swaps.last()?.loaded
+      loaded: Named = if removed == Named.b { :v } else { :b }
+      (user, by) = if by_manager { (crew.manager, Named.manager) } else { (crew.tom, Named.tom) }
+      seen = removed.map(filter => crew.id(filter.names[0]))
+      user.send(Server.swaps.record_other(1, seen, crew.id(loaded.names[0]), "A run"))
+      history.swaps.push(Witnessed { by, removed, loaded, names: history.names })
+    }
+    :rename(named, choice) => {
+      name = FilterName.of(named.names[choice]) else panic("that's short enough")
+      match named {
+        :tom => rename_to(crew.tom, name)
+        :manager => rename_to(crew.manager, name)
+        :b | :v => rename_filter(crew, name_in(history.names, named), name)
+      }
+
+      history.names[named] = name
+    }
+    :restart => {
+      kill()
+      start([])
+    }
+  }
+}
+
+test "whatever is renamed, each swap is shown and found as it was witnessed" (steps: Steps)
+    with scenarios, test_tabs {
+  set_time_limit(2m)
+  play(() => {
+    crew = team()
+    var history = History {}
+    opening: List<Step> = [
+      :swap(by_manager: false),
+      :rename(:b, 1),
+      :swap(by_manager: true),
+      :rename(:tom, 1),
+    ]
+    for step in opening + steps { take_step(crew, edit history, step) }
+
+    tab = crew.bo.open_tab("/")
+    expect tab.texts(css(".recorded li > span")).map(text => Text(text.cut(',').0))
+      == history.swaps.map(swap => history.shown(swap, swap.by))
+    expect tab.texts(css(".recorded .glass")) == history.swaps.flat_map(swap => {
+      [swap.removed, some(swap.loaded)].filter_map(
+        it => it.map(named => history.shown(swap, named))
+      )
+    })
+
+    // "now" is only there for the reader.
+    for search in ["tom", "Thomas", "Tig", "Manager", "Meg", "Urry", "now"] {
+      expect crew.bo.send(Server.logbook.list(Query { search })).total
+        == history.swaps.count(swap => {
+          name_in(swap.names, swap.by) == search or name_in(history.names, swap.by) == search
+        })
+    }
+
+    of_b = Query {}.with_filter("filter", crew.id("B"), true)
+    expect crew.bo.send(Server.logbook.list(of_b)).total == history.swaps.size
   })
 }
