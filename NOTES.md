@@ -1,8 +1,7 @@
 # Notes
 
 ## Open questions
-This lets someone do harm that no rule stops, so please decide it before a release.
-- **Should the log keep names as they were?** It shows each person's and filter's name as it is today, and anyone may take any name. So a technician who renames himself Ann makes his old swaps read as Ann's, and renaming B to V makes the log, and every night that asked for B, say V. The alternative is to save the names with each swap, and refuse a name that someone else has.
+None.
 
 ## Rules that must always hold
 Everyone is invited by a manager, and has one role.
@@ -32,6 +31,7 @@ Someone who isn't signed in sees nothing.
 - A swap is refused if the slot no longer holds the filter that the technician saw.
 - The wheel only changes by a swap that's in the log, under the account of whoever recorded it.
 - Nothing in the log is ever changed or removed.
+- A recorded swap always shows the names that it was recorded with, whatever is renamed later. One from before names were saved keeps those that it showed at the upgrade.
 - A technician may depart from the plan with a reason. A swap with no reason was on that day's list, so a filter that's needed tonight only comes out with a reason.
 - No filter is in two slots, and none that's out of service is in the wheel.
 
@@ -54,6 +54,7 @@ Someone who isn't signed in sees nothing.
 - A run of up to 31 nights is booked at once, or not at all. Afterward each of its nights is edited by itself. Nights can be booked 730 days ahead.
 - The plan only lists swaps on the afternoon of a booked night. If two filters are next needed on the same night, or never, the one in the lower slot comes out.
 - A swap from the list is refused if it's no longer on the list. It can still be recorded as off the plan.
+- If a recorded swap's technician or filter has another name today, that's added, as in "tom (now Thomas)". A search finds the technician by either name, and narrowing the log to a filter finds all its swaps. Everything else shows today's names.
 - A filter is only taken out of service while it's out of the wheel. A night may still list it, in case it's back by then.
 - The day crew may rename any filter, even one that's been used.
 - A filter can only be deleted if no night or swap names it.

@@ -31,7 +31,7 @@ NOTES.md says who may do what. Any manager can demote or disable any other, whic
 - A night is only booked or edited by its astronomer's own account, and only canceled by them or a manager. So nobody's booking replaces another's.
 - A night doesn't change while it's before tonight, and no change of settings ends a booked night or reopens one. Setting the server's clock back can still reopen one.
 - No change leaves a coming night with more filters than the wheel has slots. A night that's reopened by the clock may have more. The filters that don't fit are then shown as having no room.
-- The wheel only changes by a swap that's logged, under the account of the technician or manager who recorded it. The saved entries never change, but they're shown with the names that people and filters have now, and two people can have the same name.
+- The wheel only changes by a swap that's logged, under the account of the technician or manager who recorded it. The saved entries never change. Each new one is saved with names for its technician and filters, and those never change either.
 - The filter that a swap logs as removed is the one that its slot held. A swap with no reason was on that day's list, so tonight's filter only comes out with one.
 - No filter is in two slots, the wheel holds only filters that are in service, a night lists only the cabinet's filters, and a filter that's been used is never deleted.
 - Only a manager changes the settings, only the day crew or a manager changes the cabinet, and a technician can't book a night.
@@ -42,6 +42,8 @@ Booking, editing or canceling a night is also proved to change no other night, a
 - The observatory's local time. That tonight moves on at the set hour of that time is proved.
 - That a fair booking, edit, change to the cabinet or change of settings is accepted, and which night a refused change of settings names. src/model.tests compares the server with a plain model on generated steps.
 - That an edit to a night is saved as it was typed, and that an edit or a cancellation is refused if the night has changed since it was shown.
+- That the names saved with a swap are the ones in use at the time, and that the log shows them and searches by them.
+- That an earlier release's data opens, and its swaps keep their names. test/old_data.py starts on some.
 - That a filter can't be given a name that looks like another's.
 - Which slot is used in a tie, when a filter is next needed, and how many swaps a choice adds.
 - Which nights the calendar and the board's "Coming up" list, whose night each is said to be, and the name and details that are sent with each filter's id.
@@ -69,5 +71,6 @@ For a hosting service, run `stet release --verify --target x86_64-linux-gnu` and
 - HOST=0.0.0.0 serves other machines, and PORT is 8080 by default. HOSTS lists the names that people call it by, separated by commas, such as notes.example.com or a router's nas.lan or nas.fritz.box. The server refuses any other, apart from an address or a local name such as localhost.
 - STET_BEHIND_PROXY=https says that a proxy in front of it handles TLS. With no proxy, as on a local network, set it to `none`. Passwords and cookies then travel unencrypted.
 - DATA is the folder that it saves in, which has to be on a disk that lasts. After the first start, set DATA_THERE=1, so that it won't start empty if that disk is missing. Back it up with `out/backup --from FOLDER --to NEW_FOLDER`, and never with cp.
+- The first start on data from before swaps had their names saves today's names with each swap. An earlier release then refuses that data, so back it up first.
 - ADMIN_EMAIL and ADMIN_PASSWORD add a manager. Use an address that's yours, since its mail can reset the password. If no manager can sign in, a new address adds another.
 - SMTP is the mail relay's HOST:PORT, and SMTP_LOGIN is user:password@HOST if it needs a login. MAIL_FROM is the sender's address, and SITE_URL is where a mail's links lead.

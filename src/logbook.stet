@@ -4,26 +4,38 @@ import text_search
 import time
 import extra/data_table { Query, ServerPage }
 import server/backend { User }
+import server/rules
 import ./account
 import ./cabinet { Glass, glass }
-import ./state { State, Swap }
+import ./state { database, FilterId, State, Swap, SwapNames }
 
-// `date` and `clock` are the observatory's, wherever the reader is.
+// This runs before any request can rename anything. A long log takes several changes, since the
+// store limits the size of each.
+pub fn name_old_swaps() {
+  while database.state().swap_names.size() < database.state().swaps.size() {
+    database.change(rules.no_caller(), (db, _) => db.name_old_swaps(10_000))
+  }
+}
+
+pub data LoggedFilter { glass: Glass, name: Text }
+
+// `date` and `clock` are the observatory's, wherever the reader is. Each name is the one that was
+// recorded, and then today's if that differs, as in "tom (now Thomas)".
 pub data Entry {
   key number: Int,
   date: time.Date,
   clock: time.TimeOfDay,
   slot: Int,
-  removed: Glass?,
-  loaded: Glass?,
+  removed: LoggedFilter?,
+  loaded: LoggedFilter?,
   technician: Text,
   reason: Text?,
 }
 
 pub Entry is fields.Fields
 
-// Gives the newest first. `query` can search the technician and the reason, and can pick out the
-// swaps of some filters.
+// Gives the newest first. `query` can search the reason and both of the technician's names, and can
+// pick out the swaps of some filters.
 export query list(_: User, db: State, query: Query) -> ServerPage<Entry> {
   (words, filter_ids) = (query.search_words(), Set.of(query.filter_values("filter")))
   var found = List<(Int, Swap)>()
@@ -31,7 +43,7 @@ export query list(_: User, db: State, query: Query) -> ServerPage<Entry> {
     swap = row.value()
     is_picked = filter_ids.is_empty()
       or [swap.removed, swap.loaded].any(filter => filter is some(id) and filter_ids.has(id))
-    if is_picked and mentions_all(db, swap, words) { found.push((row.key(), swap)) }
+    if is_picked and mentions_all(db, row.key(), swap, words) { found.push((row.key(), swap)) }
   }
 
   page = query.page_of(found)
@@ -45,22 +57,38 @@ export query of_night(_: User, db: State, date: time.Date) -> List<Entry> {
 }
 
 // `words` are already folded, and have no spaces.
-fn mentions_all(db: State, swap: Swap, words: [Text]) -> Bool {
+fn mentions_all(db: State, number: Int, swap: Swap, words: [Text]) -> Bool {
   if words.is_empty() { return true }
-  text = text_search.fold("{account.name_of(db, swap.technician_id)} {swap.reason else ""}")
+  (then, today) = (recorded_names(db, number).technician, account.name_of(db, swap.technician_id))
+  text = text_search.fold("{then} {today} {swap.reason else ""}")
   words.all(word => text.contains(word))
 }
 
 fn entry(db: State, number: Int, swap: Swap) -> Entry {
   local = db.observatory.local_time(swap.at)
+  recorded = recorded_names(db, number)
   Entry {
     number,
     date: local.date,
     clock: local.time,
     slot: swap.slot,
-    removed: swap.removed.map(id => glass(db, id)),
-    loaded: swap.loaded.map(id => glass(db, id)),
-    technician: account.name_of(db, swap.technician_id),
+    removed: logged_filter(db, swap.removed, recorded.removed),
+    loaded: logged_filter(db, swap.loaded, recorded.loaded),
+    technician: then_and_now(recorded.technician, account.name_of(db, swap.technician_id)),
     reason: swap.reason,
   }
+}
+
+fn recorded_names(db: State, number: Int) -> SwapNames {
+  db.swap_names.get(number) else panic("every swap has its names before the server starts")
+}
+
+fn logged_filter(db: State, id: FilterId?, recorded_name: Text?) -> LoggedFilter? {
+  today = glass(db, try id)
+  then = recorded_name else panic("a swap's filters are the cabinet's, so they had names")
+  LoggedFilter { glass: today, name: then_and_now(then, today.details.name) }
+}
+
+fn then_and_now(then: Str, today: Str) -> Text {
+  if then == today { then } else { "{then} (now {today})" }
 }

@@ -10,7 +10,7 @@ pub State is saved_state.Stored {
 
   fn rules(before: State, after: State, edit tx: saved_state.Tx) {
     // A new table won't compile until it's listed here.
-    State { observatory, names, inviters, filters, nights, wheel: _, swaps } = after
+    State { observatory, names, inviters, filters, nights, wheel: _, swaps, swap_names } = after
     is_manager = tx.role >= Role.manager.rank()
     is_crew = tx.role >= Role.technician.rank()
 
@@ -79,6 +79,14 @@ pub State is saved_state.Stored {
     )
     kept_planned = tx.keeps_rule("a swap with no reason was on the list", is_planned)
     proved require kept_planned
+
+    is_named = swaps.all_changes(before.swaps, (number, _, _) => swap_names.has(number))
+      and swap_names.all_changes(before.swap_names, (number, was, saved) => {
+        was is none and swaps.get(number) is some(swap) and saved == before.names_today(swap)
+      })
+
+    kept_names = tx.keeps_rule("a swap keeps the names that it was recorded with", is_named)
+    proved require kept_names
 
     if not tx.skips_proof {
       // `invariants` would refuse a change that left the rows invalid. This shows that none tries.

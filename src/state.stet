@@ -107,6 +107,9 @@ pub data Swap {
   night: time.Date,
 }
 
+// What a swap's technician and filters are called.
+pub data SwapNames { technician: Text, removed: Text?, loaded: Text? }
+
 pub data SwapIndexes { filter: store.Index<FilterId>, night: store.Index<time.Date> }
 
 pub SwapIndexes is store.Indexes<Int, Swap> {
@@ -136,6 +139,10 @@ pub type State {
 
   // The log, numbered from 1.
   pub readonly swaps: store.Table<Int, Swap, store.InMemory, SwapIndexes> = store.Table(),
+
+  // The names that each swap was recorded with, by its number. They aren't part of a Swap, so that
+  // an older one can be given them without any change to the log.
+  pub readonly swap_names: store.Table<Int, SwapNames> = store.Table(),
 }
 
 pub State is store.Tables
@@ -240,7 +247,26 @@ pub fn State.record(edit self, take swap: Swap) {
     none => @wheel.remove(swap.slot)
   }
 
-  @swaps.insert(@swaps.size() + 1, swap)
+  number = @swaps.size() + 1
+  @swap_names.insert(number, @names_today(swap))
+  @swaps.insert(number, swap)
+}
+
+pub fn State.names_today(self, swap: Swap) -> SwapNames {
+  SwapNames {
+    technician: @names.get(swap.technician_id) else "",
+    removed: @filter_name(swap.removed),
+    loaded: @filter_name(swap.loaded),
+  }
+}
+
+fn State.filter_name(self, id: FilterId?) -> Text? { @filters.get(try id)?.label.name }
+
+// An earlier release saved swaps without names. This gives today's to the first `limit` of those.
+pub fn State.name_old_swaps(edit self, limit: Int) {
+  for (number, swap) in @swaps.all().after(@swap_names.size()).limit(limit).to_list() {
+    @swap_names.insert(number, @names_today(swap))
+  }
 }
 
 pub const database = saved_state.Database<State>.new()

@@ -146,6 +146,36 @@ test "nothing in the log is changed or removed" {
   expect broken_by("tom", :manager, db => db.swaps.put(1, swap_of(1, "b", "b"))) == rule
 }
 
+test "a swap keeps the names that it was recorded with" {
+  rule = "a swap keeps the names that it was recorded with"
+  as_ann = SwapNames { technician: "ann", removed: none, loaded: "V" }
+  expect broken_by("tom", :technician, db => db.swap_names.put(each(1, 2), as_ann)) == rule
+  expect broken_by("tom", :technician, db => db.swap_names.remove(1)) == rule
+  expect broken_by("tom", :technician, db => {
+    db.record(swap_of(2, none, "v"))
+    if each(true, false) { db.swap_names.put(2, as_ann) } else { db.swap_names.remove(2) }
+  }) == rule
+}
+
+test "older swaps are given today's names a few at a time, and then keep them" {
+  var db = sample()
+  db.record(swap_of(1, "b", "v"))
+  db.record(swap_of(1, "v", none))
+  db.swap_names = store.Table()
+  db.names.put("tom", "Tom")
+  db.name_old_swaps(2)
+  expect db.swap_names.size() == 2
+  db.name_old_swaps(2)
+
+  db.names.put("tom", "Thomas")
+  db.name_old_swaps(2)
+  expect db.swap_names.all().values() == [
+    SwapNames { technician: "Tom", removed: none, loaded: "B" },
+    SwapNames { technician: "Tom", removed: "B", loaded: "V" },
+    SwapNames { technician: "Tom", removed: "V", loaded: none },
+  ]
+}
+
 test "only the day crew records swaps, each in their own name" {
   rule = "only the day crew records swaps, each in their own name"
   swap = swap_of(2, none, "v")

@@ -1,9 +1,10 @@
 // How a filter looks on every screen.
 import ../../src/cabinet { Details, Glass }
 
-pub view Chip(glass: Glass) {
+// It has the filter's name, unless it's given another `label`.
+pub view Chip(glass: Glass, label: Text? = none) {
   <span class="glass" class.faulty={glass.fault is not none} style.--hue="{hue(glass.details)}">
-    {glass.details.name}
+    {label else glass.details.name}
   </span>
 }
 

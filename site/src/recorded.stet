@@ -1,7 +1,6 @@
 // Swaps that have been made.
 import time
-import ../../src/cabinet { Glass }
-import ../../src/logbook
+import ../../src/logbook { LoggedFilter }
 import ./dates
 import ./glass { Chip }
 
@@ -28,8 +27,8 @@ pub view RecordedSwaps(date: time.Date) {
   }
 }
 
-pub view Exchange(removed: Glass?, loaded: Glass?) {
-  if removed is some(glass) { <Chip glass={glass}/>" out" }
+pub view Exchange(removed: LoggedFilter?, loaded: LoggedFilter?) {
+  if removed is some(filter) { <Chip glass={filter.glass} label={filter.name}/>" out" }
   if removed is not none and loaded is not none { ", " }
-  if loaded is some(glass) { <Chip glass={glass}/>" in" }
+  if loaded is some(filter) { <Chip glass={filter.glass} label={filter.name}/>" in" }
 }

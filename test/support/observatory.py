@@ -38,21 +38,25 @@ class Server:
             return json.loads(reply.read() or "null")
 
 
+def signed_in(name):
+    server = Server(os.environ["URL"])
+    server.wait_until_up()
+    server.call("account/sign_in", email=f"{name}@example.com", password="a-long-password")
+    return server
+
+
 @contextlib.contextmanager
-def running_server():
-    """Starts the program with no data, and signs in as its manager."""
+def running_server(data=None):
+    """Starts the program on that folder, or else with no data, and signs in as its manager."""
     with tempfile.TemporaryDirectory() as folder:
         settings = os.environ | {
-            "DATA": f"{folder}/data",
+            "DATA": data or f"{folder}/data",
             "ADMIN_EMAIL": "meg@example.com",
             "ADMIN_PASSWORD": "a-long-password",
         }
         program = subprocess.Popen([os.environ["PROGRAM"]], env=settings, stderr=subprocess.DEVNULL)
         try:
-            server = Server(os.environ["URL"])
-            server.wait_until_up()
-            server.call("account/sign_in", email="meg@example.com", password="a-long-password")
-            yield server
+            yield signed_in("meg")
         finally:
             program.terminate()
             program.wait()
