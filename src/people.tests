@@ -1,7 +1,7 @@
 import tasks
 import test_tabs { open_tab }
 import server/scenarios { TestClient, anonymous, checkpoint }
-import ./account { mailed_code, signed_in }
+import ./account { mailed_code, rename_to, signed_in }
 import ./main { play }
 import ./people
 import ./reset
@@ -231,4 +231,48 @@ test "an invitation that's sent or accepted as its sender is removed isn't left 
     expect everyone.all(person => not person.is_invited)
     expect everyone.any(person => person.name == "bo") == (bos == 200)
   }))
+}
+
+// ## Names
+
+test "nobody is renamed or invited to a name that another account has" with scenarios, test_tabs {
+  is_disabled = each(false, true)
+  play(() => {
+    (meg, (ann, ann_id), (tom, _)) =
+      (signed_in("admin"), invited("ann"), invited("tom", :technician))
+    if is_disabled { meg.send(Server.people.set_disabled(ann_id, true)) }
+    expect rename_to(tom, " ann ") fails e and e.message == "Someone is already named ann."
+
+    toms = tom.open_tab("/account")
+    toms.type("Your name", "Ann")
+    toms.click("Change name")
+    expect toms.is_visible("Someone is already named Ann.")
+
+    (office, since) = (meg.open_tab("/people"), checkpoint())
+    office.click("Invite someone")
+    office.type("Their name", "ANN")
+    office.type("Their email", "new@example.com")
+    office.click("Invite")
+    expect office.is_visible("Someone is already named ANN.")
+    scenarios.wait(20s)
+    expect since.outgoing_calls("MAIL").is_empty()
+    expect meg.send(Server.people.list()).map(person => copy person.name).sorted()
+      == ["Manager", "ann", "tom"]
+
+    if not is_disabled {
+      rename_to(ann, "Ann")
+      expect ann.send(Server.account.me()).name == "Ann"
+    }
+  })
+}
+
+test "an invitation holds its name until it's withdrawn" with scenarios {
+  play(() => {
+    (meg, (tom, _)) = (signed_in("admin"), invited("tom", :technician))
+    (_, _) = (invitation_code(meg, "cy"), invitation_code(meg, "cy"))
+    expect rename_to(tom, "cy") fails e and e.message == "Someone is already named cy."
+    meg.send(Server.people.withdraw(id_of(meg, "cy")))
+    rename_to(tom, "cy")
+    expect tom.send(Server.account.me()).name == "cy"
+  })
 }
