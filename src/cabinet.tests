@@ -106,7 +106,7 @@ test "only a filter that no night or swap names can be deleted" with scenarios {
 
 // ## Names that look the same
 
-type Unseen = zero_width_space | soft_hyphen | joiner | left_to_right | filler | null | space
+pub type Unseen = zero_width_space | soft_hyphen | joiner | left_to_right | filler | null | space
 
 table Unseen.text(self) -> Str {
   :zero_width_space => "\u{200b}"
@@ -118,7 +118,7 @@ table Unseen.text(self) -> Str {
   :space            => " "
 }
 
-type Gap = one | two | no_break | tab | new_line
+pub type Gap = one | two | no_break | tab | new_line
 
 table Gap.text(self) -> Str {
   :one      => " "
@@ -129,12 +129,15 @@ table Gap.text(self) -> Str {
 }
 
 // One of the ways to type two words, all of which a reader sees as the same.
-data Typing { before: Unseen?, after_first: Unseen?, gap: Gap, after: Unseen? }
+pub data Typing { before: Unseen?, after_first: Unseen?, gap: Gap, after: Unseen? }
+
+pub fn Typing.text(self, first: Str, second: Str) -> Text {
+  parts = [@before?.text(), @after_first?.text(), @after?.text()].map(part => Text(part else ""))
+  "{parts[0]}{first}{parts[1]}{@gap.text()}{second}{parts[2]}"
+}
 
 fn Typing.of(self, first: Str, second: Str) -> Details {
-  parts = [@before?.text(), @after_first?.text(), @after?.text()].map(part => Text(part else ""))
-  name = FilterName.of("{parts[0]}{first}{parts[1]}{@gap.text()}{second}{parts[2]}")
-  broadband(name else panic("that's short enough"), 500.0)
+  broadband(FilterName.of(@text(first, second)) else panic("that's short enough"), 500.0)
 }
 
 fn names_in_cabinet(manager: TestClient) -> List<Text> {

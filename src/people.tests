@@ -1,7 +1,9 @@
+import calls { Edit }
 import tasks
 import test_tabs { open_tab }
 import server/scenarios { TestClient, anonymous, checkpoint }
 import ./account { mailed_code, rename_to, signed_in }
+import ./cabinet { Typing }
 import ./main { play }
 import ./people
 import ./reset
@@ -274,5 +276,75 @@ test "an invitation holds its name until it's withdrawn" with scenarios {
     meg.send(Server.people.withdraw(id_of(meg, "cy")))
     rename_to(tom, "cy")
     expect tom.send(Server.account.me()).name == "cy"
+  })
+}
+
+type Way = renamed | invited | invited_again
+
+// Tom renames himself, someone new is invited, or cy is invited under a new name.
+fn give_name(way: Way, name: UserName) {
+  match way {
+    :renamed => rename_to(signed_in("tom"), name)
+    :invited => signed_in("admin").send(Server.people.invite(name, "new@example.com", :astronomer))
+    :invited_again =>
+      signed_in("admin").send(Server.people.invite(name, "cy@example.com", :astronomer))
+  }
+}
+
+// Each of these reads as Zoë, once capitals don't count.
+table Spelling | text: Str {
+  plain        | "Zo\u{eb}"
+  capitals     | "ZO\u{cb}"
+  two_codes    | "zoe\u{308}"
+  wide         | "\u{ff3a}o\u{eb}"
+}
+
+fn typed(typing: Typing, first: Str) -> UserName {
+  UserName.of(typing.text(first, "Lee")) else panic("that's short enough")
+}
+
+test "however a name is typed, and however someone gets it, only one account has it" (
+  first: (Way, Typing, Spelling),
+  second: (Way, Typing, Spelling),
+) with scenarios {
+  play(() => {
+    (meg, _) = (signed_in("admin"), invited("tom", :technician))
+    _ = invitation_code(meg, "cy")
+    give_name(first.0, typed(first.1, first.2.text))
+    expect meg.send(Server.people.list()).any(person => person.name == "{first.2.text} Lee")
+
+    // The same way gives it to the same account again.
+    if first.0 == second.0 { return give_name(second.0, typed(second.1, second.2.text)) }
+    expect give_name(second.0, typed(second.1, second.2.text)) fails e
+      and e.message == "Someone is already named {second.2.text} Lee."
+
+    // A name that a reader can tell apart is still accepted, and one that can't be seen isn't.
+    give_name(second.0, typed(second.1, "Zoe"))
+    expect give_name(second.0, "\u{ad} \u{200e}") fails e and e.message == "Enter a name."
+  })
+}
+
+test "of two people who are given one name at once, one is refused" with scenarios {
+  simulate(only: [], () => play(() => {
+    (meg, (tom, _)) = (signed_in("admin"), invited("tom", :technician))
+    statuses = tasks.all(
+      () => tom.post_call(Server.account.rename(Edit.of("tom", "Sam"))).status(),
+      () => meg.post_call(Server.people.invite("sam", "sam@example.com", :astronomer)).status(),
+    )
+    expect statuses == (200, 400) or statuses == (400, 200)
+  }))
+}
+
+test "a manager who's added at start-up is named Manager even if someone else is" with scenarios {
+  play(() => {
+    scenarios.kill()
+    scenarios.start(["ADMIN_EMAIL=second@example.com"])
+    second = signed_in("second")
+    expect second.send(Server.people.list()).map(person => copy person.name)
+      == ["Manager", "Manager"]
+
+    // Saving the form as it is keeps the name.
+    rename_to(second, "Manager")
+    rename_to(second, "Max")
   })
 }
