@@ -17,9 +17,10 @@ Everyone is invited by a manager, and has one role.
 
 Someone who isn't signed in sees nothing.
 
-**Invitations**
+**Accounts**
+- Nobody is renamed or invited to a name that another account has, even a disabled or invited one. People who already share a name keep it, and a manager who's added at start-up is never refused for theirs.
 - No invitation can be accepted once whoever sent it last has stopped being a manager who can sign in. It's withdrawn at that moment, and enabling or promoting them again doesn't bring it back. People who have accepted stay.
-- The exception is one that was sent before senders were saved, as README.md says.
+- An invitation that was sent before senders were saved has none, and stays.
 
 **The plan**
 - It never removes a filter that's needed that night.
@@ -59,6 +60,7 @@ Someone who isn't signed in sees nothing.
 - The day crew may rename any filter, even one that's been used.
 - A filter can only be deleted if no night or swap names it.
 - Capitals count in a filter's name, since r and R are different filters. Extra spaces and invisible characters are dropped, and a new name is refused if it's then another's, even with a letter coded differently, as µ can be. Letters of different alphabets count as different, even if they look alike.
+- A person's new name is tidied and compared as a filter's is, except that capitals don't count. Someone who shares a name can save it unchanged, but can't respell it, as from Sam to SAM.
 - A request of over 64 KiB is refused. The log can still be narrowed to 1,500 filters at once.
 - The wheel has 1 to 12 slots, and can't lose one that has a filter in it.
 - The calendar calls a night dark, gray or bright by the Moon's average month, so that can be a day out.

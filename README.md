@@ -44,7 +44,7 @@ Booking, editing or canceling a night is also proved to change no other night, a
 - That an edit to a night is saved as it was typed, and that an edit or a cancellation is refused if the night has changed since it was shown.
 - That the names saved with a swap are the ones in use at the time, and that the log shows them and searches by them.
 - That an earlier release's data opens, and its swaps keep their names. test/old_data.py starts on some.
-- That a filter can't be given a name that looks like another's.
+- That a filter can't be given a name that looks like another's, and which people's names count as the same.
 - Which slot is used in a tie, when a filter is next needed, and how many swaps a choice adds.
 - Which nights the calendar and the board's "Coming up" list, whose night each is said to be, and the name and details that are sent with each filter's id.
 - That no other plan takes fewer loads. It's compared with every other choice, on wheels of up to four slots and six filters.
@@ -54,7 +54,12 @@ Booking, editing or canceling a night is also proved to change no other night, a
 - That no large request keeps the server busy. test/large_requests.py tries every export but those for accounts.
 - What happens when people act at once, a reply is lost or the server restarts.
 
-Two rules are checked on every change, and not proved: only a manager sets someone else's name, and an open invitation's saved sender is a manager who can sign in. The proofs are about this release's changes, so it checks the wheel and the nights' filters that another release saved before it starts on them.
+Three rules are checked on every change, and not proved:
+- Only a manager sets someone else's name.
+- Nobody is given a name that another account has, apart from a manager who's added at start-up.
+- An open invitation's saved sender is a manager who can sign in.
+
+The proofs are about this release's changes, so it checks the wheel and the nights' filters that another release saved before it starts on them.
 
     stet prove
     stet test --scripts    # The scripts also need Python 3, and some tests need Chromium.

@@ -1,10 +1,12 @@
 // Joining, signing in, and a user's own account.
 import calls { Edit }
+import error
 import server/backend { Password, Session, User }
 import ../share/joining { anyone_may_join }
 import ./access
 import ./access { Duty }
 import ./account_mail
+import ./looks
 import ./roles
 import ./roles { Role }
 import ./state { database, State }
@@ -24,8 +26,19 @@ export query me(user: User, db: State) -> Me {
 }
 
 export mutation rename(user: User, edit db: State, change: Edit<UserName>) -> UserName {
-  name = change.over(own_name(db, user))
+  name = checked_name(db, user.id, change.over(own_name(db, user)))
   db.names.put(user.id, name)
+  name
+}
+
+// Returns the name to save for that user, unless it's someone else's.
+pub fn checked_name(db: State, user_id: Str, typed: UserName) -> UserName {
+  // People who already share a name may keep it.
+  if db.names.get(user_id) == typed { return typed }
+
+  name = UserName.of(looks.as_shown(typed)) else fail calls.invalid("Enter a name.")
+  if db.is_name_taken(name, user_id) { fail calls.invalid("Someone is already named {name}.") }
+
   name
 }
 
@@ -49,7 +62,11 @@ export mutation join(
   if not anyone_may_join { fail calls.forbidden("You need an invitation to join.") }
   account_mail.check_can_send()
   backend.sign_up_with_code(edit session, email, password, code, database, (draft, user) => {
-    draft.state.names.insert(user.id, name)
+    checked = checked_name(draft.state, user.id, name) catch _ {
+      fail error.conflict("Choose another name.")
+    }
+
+    draft.state.names.insert(user.id, checked)
   })
 }
 

@@ -1,10 +1,10 @@
 // The observatory's filters, wherever each one is at the moment.
 import calls { Edit, Seen }
 import time
-import unicode
 import server/backend { Now, Tx, User }
 import ./access
 import ./forecast
+import ./looks
 import ./standard_sets
 import ./standard_sets { StandardSet }
 import ./state { Filter, FilterId, FilterName, Nanometers, Reason, Shelf, State }
@@ -108,7 +108,8 @@ fn checked_label(db: State, id: Str, details: Details) -> state.Label {
 }
 
 fn checked_name(db: State, id: Str, typed: Str) -> FilterName {
-  name = FilterName.of(as_shown(typed)) else fail calls.invalid("Enter a name.", field: "name")
+  name =
+    FilterName.of(looks.as_shown(typed)) else fail calls.invalid("Enter a name.", field: "name")
   if filters_named(db, name).any(other_id => other_id != id) {
     fail calls.invalid("There's already a filter named {name}.", field: "name")
   }
@@ -116,20 +117,7 @@ fn checked_name(db: State, id: Str, typed: Str) -> FilterName {
   name
 }
 
-// The crew picks a filter by how its name looks, so this goes by that. It doesn't use
-// `unicode.name_key`, since capitals count.
 fn filters_named(db: State, name: Str) -> List<FilterId> {
-  wanted = unicode.nfkc(as_shown(name))
-  db.filters.all().keys().filter(id => unicode.nfkc(as_shown(db.filter(id).label.name)) == wanted)
-}
-
-// Drops the characters that can't be seen, and leaves one space between words.
-fn as_shown(typed: Str) -> Text {
-  var visible = ""
-  for c in typed.chars {
-    is_invisible = unicode.is_default_ignorable(c) or c.is_unsafe_to_print()
-    if c.is_space() or not is_invisible { visible.push_char(c) }
-  }
-
-  unicode.words(visible).join(" ")
+  wanted = looks.key(name)
+  db.filters.all().keys().filter(id => looks.key(db.filter(id).label.name) == wanted)
 }

@@ -17,6 +17,14 @@ pub State is saved_state.Stored {
     only_own_name = names.all_changes(before.names, (member_id, _, _) => member_id == tx.user_id)
     tx.guard_rule("only a manager can set someone else's name", only_own_name or is_manager)
 
+    // A manager who's added at start-up gives themselves their first name, and is never refused.
+    names_are_free = names.all_changes(before.names, (id, was, name) => {
+      given = name else return true
+      (was is none and id == tx.user_id and is_manager) or not after.is_name_taken(given, id)
+    })
+
+    tx.guard_rule("nobody is given a name that another account has", names_are_free)
+
     // This reads every row, since a sender's account can change while the State doesn't.
     senders_manage = inviters.all().values().all(id => can_manage(tx.members, id))
     tx.guard_rule("an open invitation's sender is a manager who can sign in", senders_manage)

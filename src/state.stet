@@ -9,6 +9,7 @@ import server/members
 import server/saved_state
 import server/store
 import ./forecast
+import ./looks
 import ./roles { Role }
 
 // A form shows the message that follows each `where`.
@@ -146,6 +147,14 @@ pub type State {
 }
 
 pub State is store.Tables
+
+// Whether anyone but that user has a name that looks like this one.
+pub fn State.is_name_taken(self, name: Str, user_id: Str) -> Bool {
+  wanted = looks.key_without_capitals(name)
+  @names.all()
+    .to_list()
+    .any(((id, other)) => id != user_id and looks.key_without_capitals(other) == wanted)
+}
 
 pub fn State.tonight(self, now: Moment) -> time.Date { @observatory.tonight(now) }
 

@@ -18,6 +18,8 @@ fn swap_of(slot: Int, removed: FilterId?, loaded: FilterId?, reason: Reason? = "
 // the first of its two slots.
 pub fn sample() -> State {
   var sample = State { observatory: Observatory { slots: 2 } }
+  sample.names.insert("bo", "Bo")
+  sample.names.insert("tom", "Tom")
   sample.filters.insert("b", filter_named("B"))
   sample.filters.insert("v", filter_named("V"))
   sample.filters.insert("r", filter_named("R"))
@@ -41,6 +43,17 @@ test "only a manager can set someone else's name" {
   expect broken_by("meg", :manager, db => db.names.put("ann", "Ann")) is none
   expect broken_by("tom", :technician, db => db.names.put("ann", "Ann"))
     == "only a manager can set someone else's name"
+}
+
+test "nobody is given a name that another account has" {
+  rule = "nobody is given a name that another account has"
+  expect broken_by("tom", :technician, db => db.names.put("tom", "BO")) == rule
+  expect broken_by("meg", :manager, db => db.names.put(each("tom", "cy"), "BO")) == rule
+  expect broken_by("tom", :manager, db => db.names.put("tom", "BO")) == rule
+  expect broken_by("bo", :astronomer, db => db.names.put("bo", "BO")) is none
+
+  // Meg has just been added at start-up.
+  expect broken_by("meg", :manager, db => db.names.put("meg", "Bo")) is none
 }
 
 // Returns the rule that's broken if an invitation is left open while its sender's account is like
@@ -162,7 +175,6 @@ test "older swaps are given today's names a few at a time, and then keep them" {
   db.record(swap_of(1, "b", "v"))
   db.record(swap_of(1, "v", none))
   db.swap_names = store.Table()
-  db.names.put("tom", "Tom")
   db.name_old_swaps(2)
   expect db.swap_names.size() == 2
   db.name_old_swaps(2)

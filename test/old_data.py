@@ -32,13 +32,15 @@ def old_swap_keeps_its_names(meg):
     assert log(meg) == [("tom (now Thomas)", "B (now V)")]
 
 
-def both_sams_work(meg):
+def sams_keep_their_name(meg):
     filter_id = meg.call("cabinet/list")[0]["glass"]["id"]
     date = datetime.date.fromisoformat(meg.call("observatory/site")["tonight"]) + datetime.timedelta(2)
     request = {"program": "Cepheids", "filters": [filter_id]}
     signed_in("sam1").call("nights/book", first=str(date), length=1, request=request)
     signed_in("sam2").call("swaps/record_other", slot=1, seen=filter_id, reason="Dusty")
     assert meg.call("schedule/night", date=str(date))["astronomer"] == "Sam"
+    assert signed_in("sam1").call("account/rename", change={"was": "Sam", "now": "Sam"}) == "Sam"
+    meg.call("people/invite", name="Sam", email="sam3@example.com", role="astronomer")
 
 
 def old_invitation_stays(meg):
@@ -52,7 +54,7 @@ with tempfile.TemporaryDirectory() as data:
     zipfile.ZipFile(pathlib.Path(__file__).parent / "support/old_data.zip").extractall(data)
     with running_server(data) as meg:
         old_swap_keeps_its_names(meg)
-        both_sams_work(meg)
+        sams_keep_their_name(meg)
         old_invitation_stays(meg)
 
     # A second start doesn't name the old swap again.

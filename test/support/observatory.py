@@ -51,6 +51,7 @@ def running_server(data=None):
     with tempfile.TemporaryDirectory() as folder:
         settings = os.environ | {
             "DATA": data or f"{folder}/data",
+            "SMTP": "log",
             "ADMIN_EMAIL": "meg@example.com",
             "ADMIN_PASSWORD": "a-long-password",
         }
