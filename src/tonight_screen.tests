@@ -24,7 +24,7 @@ test "the crew's list says what to remove and why, and the wheel is drawn to mat
     tab = busy_week().tom.open_tab("/")
     expect tab.is_visible("Monday, March 1, 2027 · The observatory")
     expect tab.texts(css(".slot-tag")) == ["Slot 3", "Slot 2"]
-    expect tab.texts(css(".chores p")) == ["Empty", "Load R", "Remove V", "Load I"]
+    expect tab.texts(css(".chores p")) == ["The slot is empty", "Load R", "Remove V", "Load I"]
     expect tab.is_visible("Not needed until Fri, Mar 5")
     expect tab.texts(css(".slots small")) == ["Needed Tue, Mar 2", "Needed Fri, Mar 5", "Empty"]
     expect tab.name_of(css(".wheel")) == "The wheel, with slot 1: B, slot 2: V, slot 3: empty"
@@ -153,7 +153,7 @@ test "a screen that's left open moves on to the next night" with scenarios, test
     tab = crew.tom.open_tab("/")
     expect tab.is_visible("Nobody has booked tonight, so there's nothing to swap.")
     wait(12m)
-    expect tab.texts(css(".chores p")) == ["Empty", "Load B"]
+    expect tab.texts(css(".chores p")) == ["The slot is empty", "Load B"]
   })
 }
 
@@ -198,7 +198,7 @@ test "a technician takes out tonight's filter, after a warning, and the plan ask
     tab.type("Why?", "There's dust on it")
     tab.click("Record the swap")
     expect crew.wheel() == "BI-"
-    expect tab.texts(css(".chores p")) == ["Empty", "Load R"]
+    expect tab.texts(css(".chores p")) == ["The slot is empty", "Load R"]
   })
 }
 

@@ -20,7 +20,7 @@ pub view ChoreList(chores: [Chore], tonight: time.Date, may_record: Bool) {
             <small>{why_removed(chore, tonight)}</small>
           </div>
         } else {
-          <div><p>"Empty"</p><small>"Nothing comes out"</small></div>
+          <div><p>"The slot is empty"</p><small>"Nothing comes out"</small></div>
         }
         <Icon name={icons.arrow_right}/>
         <div><p>"Load " <Chip glass={chore.load}/></p><small>{where_from(chore.load)}</small></div>
