@@ -74,6 +74,11 @@ label[for] { margin-bottom: 0.35rem }
   .chores button { grid-column: 1 / -1 }
 }
 
+/* A name that has changed is long, so it goes below the swap where both don't fit. */
+.recorded > li { flex-wrap: wrap; row-gap: 0 }
+.recorded > li > div { flex-basis: 16rem }
+.recorded > li > span { overflow-wrap: anywhere }
+
 @media print { .shell > header, main button { display: none } }
 
 /* The bar is the night sky, in light and dark. */
