@@ -1,7 +1,7 @@
 # Notes
 
 ## Open questions
-None.
+- **May someone take a name that only reads like another's in the log?** They may, since no account has it. Once tom is Thomas, someone else can be "tom", or even "tom (now Thomas)", and "аnn" with a Cyrillic а isn't ann. Their swaps read that way until they rename themselves, though each is saved under their own account. The alternative is to refuse former names, "(now" and mixed alphabets, or to let a manager see each swap's address.
 
 ## Rules that must always hold
 Everyone is invited by a manager, and has one role.

@@ -62,7 +62,9 @@ Three rules are checked on every change, and not proved:
 The proofs are about this release's changes, so it checks the wheel and the nights' filters that another release saved before it starts on them.
 
     stet prove
-    stet test --scripts    # The scripts also need Python 3, and some tests need Chromium.
+    stet test --thorough --scripts
+
+The scripts also need Python 3, and some tests need Chromium. Without `--thorough` the scripts get a slower build, which can miss the time limit in test/large_requests.py.
 
 ## The code
 Start with src/state.stet for the data, src/rules.stet and src/access.stet for what may change it, and src/planner.stet. src/forecast.stet runs the planner over the coming nights, and src/schedule.stet reports on them. What those two have to answer is in src/plan_rules.stet and src/report_rules.stet, and their lemmas are in src/proofs/. The screens are in site/src/, and the scenes that test them are in src/. After changing a saved type, run `stet accept`.
