@@ -1,19 +1,20 @@
 # Notes
 
 ## Open questions
-- **May someone take a name that only reads like another's in the log?** They may, since no account has it. Once tom is Thomas, someone else can be "tom", or even "tom (now Thomas)", and "аnn" with a Cyrillic а isn't ann. Their swaps read that way until they rename themselves, though each is saved under their own account. The alternative is to refuse former names, "(now" and mixed alphabets, or to let a manager see each swap's address.
+- **May a booking take a filter from someone else's night?** In a stretch that already doesn't fit, it may. A booking or an edit that brings no new filter is accepted, and earlier nights are served first, so a later night can be left out instead. Its astronomer then sees "No room in the wheel", but whoever booked isn't told. The alternative is to warn them, or to refuse.
+- **Should a new time zone or hour be confirmed if it skips a crew day's list?** It isn't. If Friday's night is free, the settings can move tonight on to Saturday before Friday's list is done, and the weekend then shows "No crew to load it". Changing them back undoes that.
 
 ## Rules that must always hold
 Everyone is invited by a manager, and has one role.
 
 | | Astronomer | Technician | Manager |
 |-|-|-|-|
-| See the wheel, the plan, the nights, the cabinet and the log | yes | yes | yes |
+| See the wheel, the plan, the nights, the crew days, the cabinet and the log | yes | yes | yes |
 | Book a night | yes | | yes |
 | Edit a night | their own | any that they booked in another role | their own |
 | Cancel a night | their own | the same | any |
 | Record a swap, and look after the cabinet | | yes | yes |
-| Change the settings, invite people, give roles and see email addresses | | | yes |
+| Change the settings and the crew days, invite people, give roles and see email addresses | | | yes |
 
 Someone who isn't signed in sees nothing.
 
@@ -22,11 +23,21 @@ Someone who isn't signed in sees nothing.
 - No invitation can be accepted once whoever sent it last has stopped being a manager who can sign in. It's withdrawn at that moment, and enabling or promoting them again doesn't bring it back. People who have accepted stay.
 - An invitation that was sent before senders were saved has none, and stays.
 
+**Crew days**
+- At least one weekday has a crew. A date's mark overrides its weekday.
+- Only dates from tonight's to 730 days ahead are marked or cleared.
+- A change of crew days is never refused for lack of room. If it would cost any night a filter, it's only saved once the manager has confirmed those nights and filters.
+
 **The plan**
-- It never removes a filter that's needed that night.
+
+A *stretch* is a crew day's night and the following nights until the next crew day, leaving out any that are over. It *fits* if it lists no more filters than the wheel has slots, counting those that are out of service.
+- No swap is planned, or recorded as planned, on a day with no crew.
+- A crew day's list loads for its whole stretch, even if its own night is free.
+- It never removes a filter that's needed that night, and never takes one out for a filter that's needed no sooner.
 - It never takes a filter out when an empty slot would do.
 - When a filter has to come out, it's the one that won't be needed for longest.
-- It loads every filter that the night needs and lacks, unless that's out of service, and loads no other. It loads each only once.
+- It only loads filters that the stretch lacks and that are in service, and each only once. If the stretch fits, the list leaves all of its filters that are in service in the wheel.
+- Recording one swap leaves the rest of the list as it was.
 
 **Swaps**
 - A swap is refused if the slot no longer holds the filter that the technician saw.
@@ -44,6 +55,7 @@ Someone who isn't signed in sees nothing.
 - A night that's over can't be booked, edited or canceled, unless the server's clock is set back. One that nobody booked can also be made tonight again by the settings.
 - No change of settings ends a booked night or reopens one.
 - No change leaves a coming night needing more filters than the wheel has slots.
+- No booking, edit or change of the wheel's size makes a stretch that fit stop fitting.
 - Every filter that a night lists is one of the cabinet's.
 
 ## Other rules
@@ -53,7 +65,14 @@ Someone who isn't signed in sees nothing.
 - A night that isn't in tonight's year is always written with its year.
 - A filter counts as in place for a night if it's in the wheel now, and the plan leaves it there until then.
 - A run of up to 31 nights is booked at once, or not at all. Afterward each of its nights is edited by itself. Nights can be booked 730 days ahead.
-- The plan only lists swaps on the afternoon of a booked night. If two filters are next needed on the same night, or never, the one in the lower slot comes out.
+- Every weekday has a crew until a manager says otherwise. Up to 31 dates in a row are marked at once, and any number are cleared.
+- A list loads the earliest night's filters first, in the order that the night lists them. One that could only replace a filter that's needed as soon is left out, and shows "No room in the wheel". If the stretch's crew day has passed, a missing filter shows "No crew to load it".
+- If two filters are next needed on the same night, or never, the one in the lower slot comes out.
+- A booking or an edit is refused if it brings a new filter to a stretch that then wouldn't fit. A smaller wheel is refused if any stretch wouldn't fit it. Each refusal gives the earliest such stretch's dates, from tonight at the soonest.
+- The booking form counts the added swaps for the whole run, or up to its first night that's taken, and warns of each filter that it wouldn't get. In a stretch that doesn't fit, a booking can also save swaps.
+- A change of crew days costs a night a filter if the plan has it in the wheel that night before the change, and not after. If those losses change while the manager is being asked, nothing is saved, unless there are none left.
+- Days that are over aren't shown as having no crew, since the weekdays may have been different then.
+- Taking out a filter off the plan brings a warning if any night of the current stretch needs it.
 - A swap from the list is refused if it's no longer on the list. It can still be recorded as off the plan.
 - If a recorded swap's technician or filter has another name today, that's added, as in "tom (now Thomas)". A search finds the technician by either name, and narrowing the log to a filter finds all its swaps. Everything else shows today's names.
 - A filter is only taken out of service while it's out of the wheel. A night may still list it, in case it's back by then.

@@ -8,6 +8,8 @@ Open http://127.0.0.1:8081 and sign in as that manager. Set the wheel's size and
 
 NOTES.md says who may do what. Any manager can demote or disable any other, which withdraws the invitations that they sent and nobody has accepted. Invitations from before the app saved senders have no known sender, so they stay until they're withdrawn by hand on the People screen, or sent again.
 
+Nobody can take a name that another account has, but they can take one that only reads like it in the log. Once tom is Thomas, someone else can be "tom", or even "tom (now Thomas)", and "аnn" with a Cyrillic а isn't ann. Each swap is still saved under the account that recorded it.
+
 ## What's proved
 `stet prove` shows all of these. It takes Stet's store and sign-in on trust, and says nothing about a call that panics.
 
