@@ -74,7 +74,7 @@ fn moves_for(
     is_right_list(_db, night.date, wheel, result)
   }
 
-  steps = planner.plan(wheel, night.filters, later, faulty)
+  steps = planner.plan(wheel, [copy night.filters] + later, 1, faulty)
   moves = steps.map(step => Move { slot: step.index + 1, remove: step.remove, load: step.load })
   prove every index in 0..wheel.size { opens(moves, index + 1) == planner.opens(steps, index) }
   moves

@@ -7,9 +7,10 @@ fn wheel_of(word: Str) -> List<Text?> {
   letters(word).map(letter => if letter == "-" { none } else { some(copy letter) })
 }
 
-// Gives each step as "B>R", for B out and R in.
-fn steps_for(wheel: Str, needed: Str, later: [Str] = [], out_of_service: Str = "") -> Text {
-  steps = plan(wheel_of(wheel), letters(needed), later.map(letters), letters(out_of_service))
+// Gives each step as "B>R", for B out and R in. A space separates the nights of the stretch.
+fn steps_for(wheel: Str, stretch: Str, later: [Str] = [], out_of_service: Str = "") -> Text {
+  nights = stretch.split(' ').list().map(letters)
+  steps = plan(wheel_of(wheel), nights + later.map(letters), nights.size, letters(out_of_service))
   steps.map(step => "{step.remove else "-"}>{step.load}").join(" ")
 }
 
@@ -40,6 +41,18 @@ test "a tie goes to the lowest slot" { expect steps_for("BVR", "I", later: ["B",
 
 test "nothing comes out for a filter that's out of service" {
   expect steps_for("BVR", "IU", out_of_service: "I") == "B>U"
+}
+
+test "a stretch is loaded earliest night first, and then as each night lists its filters" {
+  expect steps_for("UBV", "B R RI", later: ["U"]) == "V>R U>I"
+  expect steps_for("---", " RI BR") == "->R ->I ->B"
+}
+
+test "a filter is left out unless it's needed sooner than the one that it would replace" {
+  expect steps_for("UBV", "B R IV") == "U>R"
+  expect steps_for("UBV", "B R I V") == "U>R V>I"
+  expect steps_for("UBV", "B R I V", out_of_service: "R") == "U>I"
+  expect steps_for("--", "B V R") == "->B ->V"
 }
 
 // ## Against every other way of choosing
@@ -75,20 +88,24 @@ fn fewest_loads(slots: Int, nights: [Needs]) -> Int {
   loads_to_reach.values().min() else panic("every night fits")
 }
 
-test "following the plan readies each night, with the fewest loads there can be" (
+// A stretch's first night and the rest of it, which may be free.
+type Stretch = (Needs, Needs)
+
+test "following the plan readies each stretch, with the fewest loads there can be" (
   slots: Slots,
-  drawn: List<Needs>,
+  drawn: List<Stretch>,
 ) {
-  bits = drawn.filter(needs => needs.count_ones() <= slots)
-  nights = bits.map(needs => filters_in(needs))
+  stretches = drawn.filter(((first, rest)) => (first | rest).count_ones() <= slots)
+  bits = stretches.map(((first, rest)) => Needs.of(first | rest) else panic("that's six bits"))
+  nights = stretches.flat_map(((first, rest)) => [filters_in(first), filters_in(rest)])
   var wheel = List<Text?>.filled(slots, none), loads = 0
-  for night, needed in nights {
-    for step in plan(wheel, needed, nights[night + 1..], []) {
+  for n, needs in bits {
+    for step in plan(wheel, nights[2 * n..], 2, []) {
       wheel[step.index] = step.load
       loads += 1
     }
 
-    expect needed.all(filter => wheel.count(slot => slot == filter) == 1)
+    expect filters_in(needs).all(filter => wheel.count(slot => slot == filter) == 1)
   }
 
   expect loads == fewest_loads(slots, bits)
@@ -100,11 +117,13 @@ test "doing any one step leaves the rest of the list as it was" (
   drawn: List<Needs>,
 ) {
   wheel = filters_in(held).map(filter => some(copy filter)) + wheel_of(each("", "-", "--"))
-  later = drawn.map(bits => filters_in(bits))
-  steps = plan(wheel, filters_in(needs), later, [])
-  for done in steps {
-    var after = copy wheel
-    after[done.index] = done.load
-    expect plan(after, filters_in(needs), later, []) == steps.filter(step => step != done)
+  nights = [filters_in(needs)] + drawn.map(bits => filters_in(bits))
+  for stretch_size in 1..=nights.size {
+    steps = plan(wheel, nights, stretch_size, [])
+    for done in steps {
+      var after = copy wheel
+      after[done.index] = done.load
+      expect plan(after, nights, stretch_size, []) == steps.filter(step => step != done)
+    }
   }
 }
