@@ -21,6 +21,7 @@ test "each route is kept to its role" with scenarios {
     :shared("/_calls/account/join"),
     :shared("/_calls/reset/*"),
     :shared("/_calls/cabinet/*"),
+    :shared("/_calls/crew_days/list"),
     :shared("/_calls/logbook/*"),
     :shared("/_calls/nights/added_swaps"),
     :shared("/_calls/observatory/site"),
@@ -65,7 +66,11 @@ fn set_up_users(name: Str) -> Customer {
   Customer {
     people: [copy astronomer, copy technician],
     staff: [copy manager],
-    staff_only: ["/_calls/people/*", "/_calls/observatory/* except /_calls/observatory/site"],
+    staff_only: [
+      "/_calls/people/*",
+      "/_calls/crew_days/* except /_calls/crew_days/list",
+      "/_calls/observatory/* except /_calls/observatory/site",
+    ],
     refused: [
       (signed_out, "/_calls/account/me"),
       (astronomer, not_for_astronomers),

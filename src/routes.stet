@@ -4,6 +4,7 @@ import server/http
 import ./account
 import ./account_mail
 import ./cabinet
+import ./crew_days
 import ./logbook
 import ./nights
 import ./observatory
@@ -27,6 +28,7 @@ pub fn config() -> http.Config {
 pub fn add(edit router: backend.Router) {
   account.add_routes(edit router)
   cabinet.add_routes(edit router)
+  crew_days.add_routes(edit router)
   logbook.add_routes(edit router)
   nights.add_routes(edit router)
   observatory.add_routes(edit router)

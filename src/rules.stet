@@ -10,7 +10,19 @@ pub State is saved_state.Stored {
 
   fn rules(before: State, after: State, edit tx: saved_state.Tx) {
     // A new table won't compile until it's listed here.
-    State { observatory, names, inviters, filters, nights, wheel: _, swaps, swap_names } = after
+    State {
+      observatory,
+      crew_weekdays,
+      crew_marks,
+      names,
+      inviters,
+      filters,
+      nights,
+      wheel: _,
+      swaps,
+      swap_names,
+    } = after
+
     is_manager = tx.role >= Role.manager.rank()
     is_crew = tx.role >= Role.technician.rank()
 
@@ -32,6 +44,20 @@ pub State is saved_state.Stored {
     manager_keeps_settings = is_manager or observatory == before.observatory
     kept_settings = tx.keeps_rule("only a manager can change the settings", manager_keeps_settings)
     proved require kept_settings
+
+    same_crew_days = crew_weekdays == before.crew_weekdays
+      and crew_marks.all_changes(before.crew_marks, (_, _, _) => false)
+    kept_crew_days =
+      tx.keeps_rule("only a manager can change the crew days", is_manager or same_crew_days)
+    proved require kept_crew_days
+
+    marks_are_ahead = crew_marks.all_changes(before.crew_marks, (date, _, _) => {
+      is_bookable(date, before.tonight(tx.now))
+    })
+
+    kept_marks =
+      tx.keeps_rule("only a date that can be booked is marked or cleared", marks_are_ahead)
+    proved require kept_marks
 
     crew_keeps_cabinet = filters.all_changes(before.filters, (_, _, _) => is_crew)
     kept_cabinet = tx.keeps_rule("only the day crew can change the cabinet", crew_keeps_cabinet)

@@ -8,6 +8,7 @@ import zone
 import server/members
 import server/saved_state
 import server/store
+import ../share/booking { is_bookable }
 import ./forecast
 import ./looks
 import ./roles { Role }
@@ -47,6 +48,14 @@ pub fn Observatory.tonight(self, now: Moment) -> time.Date {
   if local.time.hour >= @night_ends { return local.date }
   local.date.plus_days(-1) else panic("the clock is past the year 0")
 }
+
+// ## Crew days
+
+pub type Weekday = monday | tuesday | wednesday | thursday | friday | saturday | sunday
+
+pub type Weekdays = List<Weekday>
+  where not it.is_empty(), "Choose at least one day.",
+    Set.of(it).size == it.size, "Choose each day only once."
 
 // ## Filters
 
@@ -125,6 +134,12 @@ pub SwapIndexes is store.Indexes<Int, Swap> {
 
 pub type State {
   pub observatory: Observatory = Observatory {},
+  pub crew_weekdays: Weekdays = [
+    :monday, :tuesday, :wednesday, :thursday, :friday, :saturday, :sunday,
+  ],
+
+  // Whether a date has a crew, whatever its weekday. One that isn't marked has no row.
+  pub crew_marks: store.Table<time.Date, Bool> = store.Table(),
 
   // By user id. Show these to others, and not email addresses.
   pub names: store.Table<Text, UserName> = store.Table(),

@@ -91,6 +91,21 @@ test "only a manager can change the settings" {
     == "only a manager can change the settings"
 }
 
+test "only a manager can change the crew days" {
+  rule = "only a manager can change the crew days"
+  role = each(Role.astronomer, Role.technician)
+  expect broken_by("tom", role, db => db.crew_weekdays = [:monday]) == rule
+  expect broken_by("tom", role, db => db.crew_marks.put(march(3), false)) == rule
+  expect broken_by("meg", :manager, db => db.crew_weekdays = [:monday]) is none
+}
+
+test "only a date that can be booked is marked or cleared" {
+  rule = "only a date that can be booked is marked or cleared"
+  too_far = march(2).plus_days(731) else panic("that's a date")
+  expect broken_by("meg", :manager, db => db.crew_marks.put(march(2), false)) is none
+  expect broken_by("meg", :manager, db => db.crew_marks.put(each(march(1), too_far), false)) == rule
+}
+
 test "the time zone is a known one" { expect ZoneName.of("Mars/Olympus") is none }
 
 test "astronomers edit only their own nights" {

@@ -6,12 +6,13 @@ import time
 import server/scenarios { TestClient }
 import ./account { signed_in }
 import ./cabinet { broadband }
+import ./crew_days { Marking }
 import ./forecast { Move }
 import ./nights { Request }
 import ./observatory { Settings }
 import ./people { invited }
 import ./schedule
-import ./state { FilterId, FilterList, SlotCount }
+import ./state { FilterId, FilterList, SlotCount, Weekdays }
 import ./swaps
 
 // Ann and Bo are astronomers, and Tom is a technician. Each filter's name is one letter, so a list
@@ -72,6 +73,20 @@ pub fn Team.resize_wheel(self, slots: SlotCount) {
   saved = @manager.send(Server.observatory.site()).settings
   _ = @manager.send(Server.observatory.update(Edit.of(saved, Settings { ..saved, slots })))
 }
+
+pub const monday_to_friday: Weekdays = [:monday, :tuesday, :wednesday, :thursday, :friday]
+
+pub fn Team.work_on(self, weekdays: Weekdays) {
+  saved = @manager.send(Server.crew_days.list()).weekdays
+  _ = @manager.send(Server.crew_days.set_weekdays(Edit.of(saved, weekdays)))
+}
+
+// With no `has_crew`, this clears those days' marks.
+pub fn Team.mark(self, first: Int, last: Int, has_crew: Bool?) {
+  @send_marking(Marking { first: march(first), last: march(last), has_crew })
+}
+
+pub fn Team.send_marking(self, marking: Marking) { @manager.send(Server.crew_days.mark(marking)) }
 
 pub fn Team.letter(self, id: FilterId?) -> Text {
   @ids.keys().first_where(name => @ids.get(name) == id) else "-"

@@ -37,7 +37,7 @@ def samples(server, ids):
     def report():
         return server.call("schedule/night", date=tonight)
 
-    for export in ["cabinet/list", "observatory/site", "observatory/time_zones"]:
+    for export in ["cabinet/list", "observatory/site", "observatory/time_zones", "crew_days/list"]:
         yield export, {}
     for export in ["schedule/board", "schedule/plan"]:
         yield export, {}
@@ -59,6 +59,9 @@ def samples(server, ids):
     yield "nights/book", {"first": tonight, "length": 1, "request": request}
     yield "swaps/record_planned", {"move": report()["chores"][0]["move"]}
     yield "swaps/record_other", {"slot": 1, "seen": ids[0], "load": ids[1], "reason": "A test"}
+    week = server.call("crew_days/list")["weekdays"]
+    yield "crew_days/set_weekdays", {"change": {"was": week, "now": week[:1]}}
+    yield "crew_days/mark", {"marking": {"first": tonight, "last": tonight, "has_crew": False}}
 
 
 @functools.cache

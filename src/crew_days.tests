@@ -1,0 +1,87 @@
+import server/scenarios { kill, start, wait }
+import ./main { play }
+import ./state { Weekday }
+import ./team { Team, march, monday_to_friday, team }
+
+fn marks(crew: Team) -> Text {
+  marked = crew.ann.send(Server.crew_days.list()).marked
+  marked.map(run => "{run.first.day}-{run.last.day} {run.has_crew}").join(", ")
+}
+
+test "every weekday has a crew until a manager chooses, and the choice is kept" with scenarios {
+  play(() => {
+    crew = team()
+    expect crew.ann.send(Server.crew_days.list()).weekdays == Weekday.all
+    crew.work_on(monday_to_friday)
+    crew.mark(8, 12, false)
+    kill()
+    start([])
+    expect crew.tom.send(Server.crew_days.list()).weekdays == monday_to_friday
+    expect marks(crew) == "8-12 false"
+  })
+}
+
+test "marks replace each other, are cleared, and aren't listed once they're over" with scenarios {
+  play(() => {
+    crew = team()
+    crew.mark(1, 9, false)
+    crew.mark(4, 4, true)
+    crew.mark(7, 7, none)
+    expect marks(crew) == "1-3 false, 4-4 true, 5-6 false, 8-9 false"
+    wait(24h)
+    expect marks(crew) == "2-3 false, 4-4 true, 5-6 false, 8-9 false"
+  })
+}
+
+// Counts the days from tonight's.
+fn marking(first: Int, last: Int, has_crew: Bool?) -> Marking {
+  Marking {
+    first: march(1).plus_days(first) else panic("that's a date"),
+    last: march(1).plus_days(last),
+    has_crew,
+  }
+}
+
+test "up to 31 dates are marked at once, from tonight's to 730 days ahead" with scenarios {
+  play(() => {
+    crew = team()
+    for has_crew in [some(true), some(false), none] {
+      for (first, last) in [(-1, -1), (-1, 0), (730, 731), (731, 731)] {
+        expect crew.send_marking(marking(first, last, has_crew)) fails e
+          and e.message == "Choose a date from tonight's to 730 days ahead."
+      }
+
+      expect crew.send_marking(marking(3, 2, has_crew)) fails e
+        and e.message == "That's before the first date."
+    }
+
+    expect crew.send_marking(marking(0, 31, false)) fails e
+      and e.message == "Mark up to 31 dates at once."
+    expect marks(crew) == ""
+
+    crew.send_marking(marking(0, 30, false))
+    crew.send_marking(Marking { ..marking(730, 730, true), last: none })
+    expect marks(crew) == "1-31 false, 28-28 true"
+    crew.send_marking(marking(0, 730, none))
+    expect marks(crew) == ""
+  })
+}
+
+test "a week with no crew day is refused" with scenarios {
+  play(() => {
+    manager = team().manager
+    reply = manager.post("/_calls/crew_days/set_weekdays", `{"change":{"was":["monday"],"now":[]}}`)
+    expect reply.status() == 400 and reply.contains("Choose at least one day.")
+  })
+}
+
+test "only a manager changes the crew days" with scenarios {
+  play(() => {
+    crew = team()
+    change = Edit.of(crew.ann.send(Server.crew_days.list()).weekdays, monday_to_friday)
+    for user in [copy crew.ann, copy crew.tom] {
+      expect user.send(Server.crew_days.set_weekdays(change)) fails e and e.kind is :forbidden
+      expect user.send(Server.crew_days.mark(marking(1, 1, false))) fails e and e.kind is :forbidden
+    }
+  })
+}

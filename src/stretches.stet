@@ -1,0 +1,47 @@
+// Which days have a crew. A stretch is a crew day's night and the nights up to the next crew day.
+// It's named by its first date, which is tonight's if its crew day has passed.
+import time
+import ./state { State, Weekday }
+
+pub fn has_crew(db: State, date: time.Date) -> Bool {
+  // The plan and all of its claims call this, so only this and the tests would notice a mistake.
+  claim if db.crew_marks.row(date) is some(mark) {
+    result == mark
+  } else {
+    result == any weekday in db.crew_weekdays { Int(weekday) + 1 == date.weekday() }
+  }
+
+  db.crew_marks.get(date) else db.crew_weekdays.has(Weekday.all[date.weekday() - 1])
+}
+
+// The first date of the stretch that `date` is in.
+pub fn start_of(db: State, date: time.Date, tonight: time.Date) -> time.Date {
+  require tonight <= date
+  claim begins_on(db, tonight, result) and includes(db, result, date)
+
+  var first = date
+  while first > tonight and not has_crew(db, first) {
+    first = first.plus_days(-1) else panic("tonight is earlier still")
+  }
+
+  first
+}
+
+// The last date of the stretch that begins on `first`.
+pub fn end_of(db: State, first: time.Date) -> time.Date {
+  claim every date: time.Date { includes(db, first, date) == (first <= date <= result) }
+
+  var last = first
+  while last.plus_days(1) is some(next) and not has_crew(db, next) { last = next }
+  last
+}
+
+pub spec fn begins_on(db: State, tonight: time.Date, date: time.Date) -> Bool {
+  date == tonight or (date > tonight and has_crew(db, date))
+}
+
+pub spec fn includes(db: State, first: time.Date, date: time.Date) -> Bool {
+  first <= date and every between: time.Date {
+    if first < between <= date { not has_crew(db, between) }
+  }
+}
