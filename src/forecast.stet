@@ -4,7 +4,8 @@ part proofs/forecast
 
 import time
 import ./planner
-import ./state { FilterId, FilterList, State }
+import ./state { FilterId, State }
+import ./stretches
 
 // `slot` counts from 1, as the numbers on the wheel do.
 pub data Move { slot: Int, remove: FilterId?, load: FilterId }
@@ -12,12 +13,36 @@ pub data Move { slot: Int, remove: FilterId?, load: FilterId }
 // `wheel` is as it will be once the moves have been made.
 pub data Afternoon { date: time.Date, moves: List<Move>, wheel: List<FilterId?> }
 
-pub data Demand { date: time.Date, filters: FilterList }
+// A free night has no filters.
+pub data Demand { date: time.Date, filters: List<FilterId> }
 
 pub fn demands(db: State, now: Moment) -> List<Demand> {
   claim are_the_booked_nights(db, db.tonight(now), result)
 
   db.coming_nights(now).map(((date, night)) => Demand { date, filters: night.filters })
+}
+
+// The coming days that the plan has an afternoon for.
+pub fn days(db: State, now: Moment) -> List<Demand> {
+  claim are_the_days(db, db.tonight(now), result)
+
+  with_first_days(db, db.tonight(now), demands(db, now))
+}
+
+// Adds the first day of each stretch that `nights` are in, if its own night is free.
+fn with_first_days(db: State, tonight: time.Date, nights: [Demand]) -> List<Demand> {
+  claim if are_the_booked_nights(db, tonight, nights) { are_the_days(db, tonight, result) }
+
+  var all = List<Demand>()
+  for night in nights {
+    // Looking back no further than the night before keeps a long stretch quick.
+    previous = all.last()?.date
+    first = stretches.start_of(db, night.date, previous else tonight)
+    if first != night.date and first != previous { all.push(Demand { date: first, filters: [] }) }
+    all.push(night)
+  }
+
+  all
 }
 
 pub fn next_need(nights: [Demand], id: FilterId) -> time.Date? {
@@ -27,7 +52,7 @@ pub fn next_need(nights: [Demand], id: FilterId) -> time.Date? {
 // Gives an afternoon for each of `nights`, supposing that the crew follows the plan.
 pub fn afternoons(db: State, nights: [Demand]) -> List<Afternoon> {
   claim every tonight: time.Date {
-    if are_the_booked_nights(db, tonight, nights) { is_the_plan(db, tonight, result) }
+    if are_the_days(db, tonight, nights) { is_the_plan(db, tonight, result) }
   }
 
   claim if nights.size > 0 { result.first()?.moves == first_moves(db, nights) }
@@ -45,8 +70,7 @@ pub fn afternoons(db: State, nights: [Demand]) -> List<Afternoon> {
       }
     }
 
-    moves = moves_for(db, wheel, night, wanted[i + 1..], faulty)
-    proof later_nights_keep_their_order(db, nights, i, wanted[i + 1..])
+    moves = moves_for(db, wheel, nights[i..], wanted[i..], faulty)
     make_moves(edit wheel, moves)
     planned.push(Afternoon { date: night.date, moves, wheel })
   }
@@ -60,21 +84,24 @@ fn out_of_service(db: State) -> List<FilterId> {
   db.filters.all().keys().filter(id => db.filters.get(id)?.fault is not none)
 }
 
-// Only the claims read `_db`.
+// The list for the afternoon before the first of `nights`. `wanted` has just their filters.
 fn moves_for(
-  _db: State,
+  db: State,
   wheel: [FilterId?],
-  night: Demand,
-  later: [List<FilterId>],
+  nights: [Demand],
+  wanted: [List<FilterId>],
   faulty: [FilterId],
 ) -> List<Move> {
-  proved require every id: FilterId { faulty.has(id) == is_out_of_service(_db, id) }
+  require nights.size > 0
+  proved require are_the_filters_of(wanted, nights)
+  proved require every id: FilterId { faulty.has(id) == is_out_of_service(db, id) }
   claim result.all_distinct(move => move.slot)
-  claim if is_booked(_db, night) and stands_for_the_nights_after(_db, night.date, later) {
-    is_right_list(_db, night.date, wheel, result)
-  }
+  claim if are_booked_in_a_row(db, nights) { is_right_list(db, nights[0].date, wheel, result) }
 
-  steps = planner.plan(wheel, [copy night.filters] + later, 1, faulty)
+  if not stretches.has_crew(db, nights[0].date) { return [] }
+  last = stretches.end_of(db, nights[0].date)
+  stretch_size = nights.find_where(night => night.date > last) else nights.size
+  steps = planner.plan(wheel, wanted, stretch_size, faulty)
   moves = steps.map(step => Move { slot: step.index + 1, remove: step.remove, load: step.load })
   prove every index in 0..wheel.size { opens(moves, index + 1) == planner.opens(steps, index) }
   moves
@@ -94,27 +121,29 @@ pub fn added_swaps(db: State, now: Moment, wanted: Demand) -> Int {
 
   others = demands(db, now).filter(night => night.date != wanted.date)
   with_wanted = (others + [wanted]).sorted_by(night => night.date)
-  count_swaps(db, with_wanted) - count_swaps(db, others)
+  from = min(db.tonight(now), wanted.date)
+  count_swaps(db, from, with_wanted) - count_swaps(db, from, others)
 }
 
 pub spec fn could_be_saved(db: State, filters: [FilterId]) -> Bool {
   filters.size <= db.observatory.slots and every id in filters { db.filters.row(id) is not none }
 }
 
-fn count_swaps(db: State, nights: [Demand]) -> Int {
-  afternoons(db, nights).sum(afternoon => afternoon.moves.size)
+fn count_swaps(db: State, tonight: time.Date, nights: [Demand]) -> Int {
+  afternoons(db, with_first_days(db, tonight, nights)).sum(afternoon => afternoon.moves.size)
 }
 
-// The day crew's list. It's empty if nobody has booked tonight.
+// The day crew's list. It's empty if there's no crew today, or nobody has booked in its stretch.
 pub fn todays_moves(db: State, now: Moment) -> List<Move> {
   claim is_right_list(db, db.tonight(now), saved_wheel(db), result)
-  claim if db.nights.row(db.tonight(now)) is not none {
-    demands(db, now).size > 0 and result == first_moves(db, demands(db, now))
+  claim if days(db, now).first()?.date == db.tonight(now) {
+    result == first_moves(db, days(db, now))
+  } else {
+    result.is_empty()
   }
 
-  (tonight, nights) = (db.tonight(now), demands(db, now))
-  prove if db.nights.row(tonight) is not none { nights.size > 0 and nights[0].date == tonight }
-  if nights.first()?.date != tonight { return [] }
+  nights = days(db, now)
+  if nights.first()?.date != db.tonight(now) { return [] }
   first_moves(db, nights)
 }
 
@@ -125,6 +154,5 @@ fn first_moves(db: State, nights: [Demand]) -> List<Move> {
   }
 
   wanted = nights.map(night => copy night.filters)
-  proof later_nights_keep_their_order(db, nights, 0, wanted[1..])
-  moves_for(db, db.slots(), nights[0], wanted[1..], out_of_service(db))
+  moves_for(db, db.slots(), nights, wanted, out_of_service(db))
 }

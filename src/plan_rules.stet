@@ -2,14 +2,12 @@
 // with the planner. forecast.stet is proved against it, and schedule.stet's replies are too.
 part of forecast
 
-// There's an afternoon for each booked night from `tonight` on, in order. The first starts from the
+// There's an afternoon for each date that has to have one, in order. The first starts from the
 // saved wheel, and each of the others from the wheel that the one before it left.
 pub spec fn is_the_plan(db: State, tonight: time.Date, planned: [Afternoon]) -> Bool {
-  (every afternoon in planned {
-    afternoon.date >= tonight and db.nights.row(afternoon.date) is not none
-  })
+  (every afternoon in planned { has_afternoon(db, tonight, afternoon.date) })
     and (every date: time.Date {
-      if date >= tonight and db.nights.row(date) is not none {
+      if has_afternoon(db, tonight, date) {
         any afternoon in planned { afternoon.date == date }
       }
     })
@@ -21,9 +19,33 @@ pub spec fn is_the_plan(db: State, tonight: time.Date, planned: [Afternoon]) -> 
     }
 }
 
+// It's a coming night that's booked, or the first of a stretch that has one.
+pub spec fn has_afternoon(db: State, tonight: time.Date, date: time.Date) -> Bool {
+  if db.nights.row(date) is not none { return date >= tonight }
+  stretches.begins_on(db, tonight, date) and any night: time.Date {
+    stretches.includes(db, date, night) and db.nights.row(night) is not none
+  }
+}
+
 // `nights` has every night that's booked from `tonight` on, and no other, in order.
 pub spec fn are_the_booked_nights(db: State, tonight: time.Date, nights: [Demand]) -> Bool {
-  (every night in nights { night.date >= tonight and is_booked(db, night) })
+  have_every_booking(db, tonight, nights)
+    and every night in nights { db.nights.row(night.date) is not none }
+}
+
+pub spec fn are_the_days(db: State, tonight: time.Date, nights: [Demand]) -> Bool {
+  have_every_booking(db, tonight, nights)
+    and (every night in nights { has_afternoon(db, tonight, night.date) })
+    and every date: time.Date {
+      if has_afternoon(db, tonight, date) {
+        any night in nights { night.date == date }
+      }
+    }
+}
+
+// `nights` has every night that's booked from `tonight` on, and perhaps some free ones, in order.
+pub spec fn have_every_booking(db: State, tonight: time.Date, nights: [Demand]) -> Bool {
+  (every night in nights { night.date >= tonight and is_as_saved(db, night) })
     and (every date: time.Date {
       if date >= tonight and db.nights.row(date) is not none {
         any night in nights { night.date == date }
@@ -34,8 +56,9 @@ pub spec fn are_the_booked_nights(db: State, tonight: time.Date, nights: [Demand
     }
 }
 
-spec fn is_booked(db: State, night: Demand) -> Bool {
-  db.nights.row(night.date) is some(saved) and identical(saved.filters, night.filters)
+spec fn is_as_saved(db: State, night: Demand) -> Bool {
+  saved = db.nights.row(night.date) else return night.filters.is_empty()
+  identical(saved.filters, night.filters)
 }
 
 pub spec fn is_right_afternoon(db: State, wheel: [FilterId?], afternoon: Afternoon) -> Bool {
@@ -55,10 +78,12 @@ pub spec fn saved_wheel(db: State) -> [FilterId?] {
 }
 
 pub spec fn is_right_list(db: State, date: time.Date, wheel: [FilterId?], moves: [Move]) -> Bool {
-  names_what_each_slot_holds(wheel, moves)
+  (stretches.has_crew(db, date) or moves.is_empty())
+    and names_what_each_slot_holds(wheel, moves)
     and moves.all_distinct(move => move.slot)
     and moves.all_distinct(move => move.load)
     and keeps_what_the_night_needs(db, date, moves)
+    and only_makes_way_for_sooner(db, date, moves)
     and fills_empty_slots_first(wheel, moves)
     and removes_the_longest_idle(db, date, wheel, moves)
     and loads_only_what_is_lacking(db, date, wheel, moves)
@@ -74,6 +99,15 @@ spec fn names_what_each_slot_holds(wheel: [FilterId?], moves: [Move]) -> Bool {
 spec fn keeps_what_the_night_needs(db: State, date: time.Date, moves: [Move]) -> Bool {
   every move in moves {
     if move.remove is some(removed) { not needs(db, date, removed) }
+  }
+}
+
+// Everything that goes in is needed sooner than anything that comes out.
+spec fn only_makes_way_for_sooner(db: State, date: time.Date, moves: [Move]) -> Bool {
+  every move in moves {
+    every other in moves {
+      if other.remove is some(removed) { not is_needed_as_soon(db, date, removed, move.load) }
+    }
   }
 }
 
@@ -107,7 +141,9 @@ spec fn loads_only_what_is_lacking(
   moves: [Move],
 ) -> Bool {
   every move in moves {
-    needs(db, date, move.load) and not wheel.has(move.load) and not is_out_of_service(db, move.load)
+    stretches.lists(db, date, move.load)
+      and not wheel.has(move.load)
+      and not is_out_of_service(db, move.load)
   }
 }
 
@@ -117,13 +153,28 @@ spec fn loads_all_that_is_lacking(
   wheel: [FilterId?],
   moves: [Move],
 ) -> Bool {
-  if db.nights.row(date) is some(night)
-      and night.filters.size <= wheel.size
-      and planner.has_no_filter_twice(wheel) {
-    every id in night.filters {
-      wheel.has(id) or is_out_of_service(db, id) or any move in moves { move.load == id }
+  every id: FilterId {
+    if stretches.has_crew(db, date) and stretches.lists(db, date, id) {
+      wheel.has(id)
+        or is_out_of_service(db, id)
+        or (any move in moves { move.load == id })
+        or leaves_no_room_for(db, date, wheel, moves, id)
     }
   }
+}
+
+// Each slot ends up with a filter that's needed no later than this one.
+spec fn leaves_no_room_for(
+  db: State,
+  date: time.Date,
+  wheel: [FilterId?],
+  moves: [Move],
+  id: FilterId,
+) -> Bool {
+  (every move in moves { is_needed_as_soon(db, date, move.load, id) })
+    and every index, held in wheel {
+      opens(moves, index + 1) or (held is some(kept) and is_needed_as_soon(db, date, kept, id))
+    }
 }
 
 // Whether making `moves` turns the wheel `before` into the wheel `after`.
@@ -135,7 +186,7 @@ pub spec fn is_left_by(before: [FilterId?], moves: [Move], after: [FilterId?]) -
     and every index, held in before { opens(moves, index + 1) or after[index] == held }
 }
 
-spec fn is_needed_as_soon(db: State, from: time.Date, id: FilterId, other: FilterId) -> Bool {
+pub spec fn is_needed_as_soon(db: State, from: time.Date, id: FilterId, other: FilterId) -> Bool {
   every date: time.Date {
     if date >= from and needs(db, date, other) {
       any sooner: time.Date { from <= sooner <= date and needs(db, sooner, id) }

@@ -106,6 +106,13 @@ pub State is saved_state.Stored {
     kept_explained = tx.keeps_rule("tonight's filter only comes out with a reason", is_explained)
     proved require kept_explained
 
+    has_crew = every_new_swap(before, after, swap => {
+      swap.reason is not none or stretches.has_crew(before, before.tonight(tx.now))
+    })
+
+    kept_has_crew = tx.keeps_rule("a swap on a day with no crew has a reason", has_crew)
+    proved require kept_has_crew
+
     is_planned = every_new_swap(
       before,
       after,

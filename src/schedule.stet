@@ -12,6 +12,7 @@ import ./forecast { Afternoon, Demand, Move }
 import ./nights { Booking, booking_of }
 import ./planner
 import ./state { FilterId, Night, State }
+import ./stretches
 
 // Where a filter stands for one night. The dates are of the afternoon that it's to be loaded.
 pub type Standing =
@@ -19,19 +20,28 @@ pub type Standing =
   | due(time.Date)
   | out_and_back(time.Date)  // It's in the wheel, but has to make way for an earlier night.
   | out_of_service
-  | no_room  // The night needs more slots than there are, which takes a clock that's been set back.
+  | no_room  // Every slot is taken by a filter that's needed as soon.
+  | no_crew  // It's not in the wheel, and there's no crew day before that night.
   | night_is_over
 
 pub data Need { glass: Glass, standing: Standing }
 
-// A move, with what the crew needs to know to make it.
-pub data Chore { move: Move, remove: Glass?, load: Glass, removed_until: time.Date? }
+// A move, with what the crew needs to know to make it. It has a `later_night` if the filter
+// isn't for that afternoon's own.
+pub data Chore {
+  move: Move,
+  remove: Glass?,
+  load: Glass,
+  removed_until: time.Date?,
+  later_night: time.Date?,
+}
 
 // `wheel` is as the plan will leave it. A night that's over has no wheel and no chores.
 pub data Report {
   booking: Booking,
   astronomer: Text,
   needs: List<Need>,
+  has_crew: Bool,
   chores: List<Chore> = [],
   wheel: List<Glass?> = [],
   is_mine: Bool,
@@ -45,7 +55,10 @@ pub data Board {
   site_name: Text,
   date: time.Date,
   has_filters: Bool,
+  has_crew: Bool,
+  next_crew_day: time.Date,
   slots: List<Slot>,
+  chores: List<Chore>,
   tonight: Report?,
   upcoming: List<Report>,
 }
@@ -65,12 +78,11 @@ export query board(user: User, db: State, now: Now) -> Board {
   claim succeeds and every report in result.upcoming { is_true_now(db, now, report) }
 
   // Their list keeps the plan's rules, and is the one that swaps.record_planned accepts.
-  claim if succeeds and result.tonight is some(report) {
-    forecast.is_right_list(db, result.date, forecast.saved_wheel(db), moves_in(report))
-  }
-
+  claim succeeds
+    and forecast.is_right_list(db, result.date, forecast.saved_wheel(db), moves_of(result.chores))
+  claim succeeds and names_its_moves(result.chores)
   claim if forecast.todays_moves(db, now) returns moves {
-    if succeeds and result.tonight is some(report) { moves_in(report) == moves }
+    succeeds and moves_of(result.chores) == moves
   }
 
   outlook = outlook_for(user, db, now)
@@ -81,11 +93,15 @@ export query board(user: User, db: State, now: Now) -> Board {
     if i < upcoming_count or i == my_next { upcoming.push(outlook.report(date, night)) }
   }
 
+  tomorrow = outlook.tonight.plus_days(1) else panic("it's not yet the year 9999")
   Board {
     site_name: db.observatory.name,
     date: outlook.tonight,
     has_filters: db.filters.size() > 0,
+    has_crew: stretches.has_crew(db, outlook.tonight),
+    next_crew_day: stretches.first_crew_day(db, tomorrow),
     slots: outlook.slots(),
+    chores: outlook.todays_chores(),
     tonight: outlook.report_if_booked(outlook.tonight),
     upcoming,
   }
@@ -143,15 +159,18 @@ type Outlook {
   user: read User,
   db: read State,
   tonight: time.Date,
+  first_crew_day: time.Date,
   demands: List<Demand>,
   afternoons: List<Afternoon>,
 }
   claim forecast.is_the_plan(@db, @tonight, @afternoons)
+  claim stretches.is_first_crew_day(@db, @tonight, @first_crew_day)
 
 fn outlook_for(user: User, db: State, now: Moment) -> Outlook {
-  demands = forecast.demands(db, now)
+  (tonight, demands) = (db.tonight(now), forecast.days(db, now))
   afternoons = forecast.afternoons(db, demands)
-  Outlook { user, db, tonight: db.tonight(now), demands, afternoons }
+  first_crew_day = stretches.first_crew_day(db, tonight)
+  Outlook { user, db, tonight, first_crew_day, demands, afternoons }
 }
 
 fn Outlook.slots(self) -> List<Slot> {
@@ -163,6 +182,10 @@ fn Outlook.slots(self) -> List<Slot> {
   })
 }
 
+fn Outlook.todays_chores(self) -> List<Chore> {
+  if @afternoons.first()?.date == @tonight { @chores(0) } else { [] }
+}
+
 fn Outlook.report_if_booked(self, date: time.Date) -> Report? {
   @report(date, try @db.nights.get(date))
 }
@@ -170,9 +193,6 @@ fn Outlook.report_if_booked(self, date: time.Date) -> Report? {
 fn Outlook.report(self, date: time.Date, night: Night) -> Report {
   proved require identical(@db.nights.row(date), some(night))
   claim result.booking.date == date and is_true_report(@db, @tonight, @afternoons, result)
-  claim if date == @tonight {
-    @afternoons.size > 0 and moves_in(result) == @afternoons[0].moves
-  }
 
   is_over = date < @tonight
   place = @afternoons.find_where(afternoon => afternoon.date == date)
@@ -183,13 +203,14 @@ fn Outlook.report(self, date: time.Date, night: Night) -> Report {
       glass: glass(@db, id),
       standing: if place is some(i) { @standing(id, i) } else { :night_is_over },
     }),
+    has_crew: stretches.has_crew(@db, date),
     is_mine: night.astronomer_id == @user.id,
     may_edit: access.night_refusal(@user, night, is_over, :change) is none,
     may_cancel: access.night_refusal(@user, night, is_over, :cancel) is none,
   }
 
   if place is some(i) {
-    report.chores = @afternoons[i].moves.map(move => @chore(move, @demands[i + 1..]))
+    report.chores = @chores(i)
     report.wheel = @afternoons[i].wheel.map(id => @glass_in(id))
   }
 
@@ -199,23 +220,35 @@ fn Outlook.report(self, date: time.Date, night: Night) -> Report {
 // Where a filter stands for the night that follows `afternoons[i]`.
 fn Outlook.standing(self, id: FilterId, i: Int) -> Standing {
   require 0 <= i < @afternoons.size
-  claim is_true_standing(@db, @afternoons, i, id, result)
+  claim is_true_standing(@db, @tonight, @afternoons, i, id, result)
 
   if @db.filter(id).fault is not none { return :out_of_service }
-  index = @afternoons[i].wheel.find(some(id)) else return :no_room
+  index = @afternoons[i].wheel.find(some(id)) else {
+    return if @afternoons[i].date < @first_crew_day { :no_crew } else { :no_room }
+  }
+
   last_load = @afternoons[..i + 1].find_last_where(it => it.moves.any(move => move.load == id))
   proof stays_unless_loaded(@db, @tonight, @afternoons, id, index, (last_load else -1) + 1, i + 1)
   loaded = @afternoons[last_load else return :in_slot(index + 1)].date
   if @db.slot_of(id) is none { :due(loaded) } else { :out_and_back(loaded) }
 }
 
-fn Outlook.chore(self, move: Move, later: [Demand]) -> Chore {
-  Chore {
+fn Outlook.chores(self, i: Int) -> List<Chore> {
+  require 0 <= i < @afternoons.size
+  claim moves_of(result) == @afternoons[i].moves and names_its_moves(result)
+
+  later = @demands[i + 1..]
+  @afternoons[i].moves.map(move => Chore {
     move,
     remove: @glass_in(move.remove),
     load: glass(@db, move.load),
     removed_until: if move.remove is some(id) { forecast.next_need(later, id) } else { none },
-  }
+    later_night: if @demands[i].filters.has(move.load) {
+      none
+    } else {
+      forecast.next_need(later, move.load)
+    },
+  })
 }
 
 fn Outlook.glass_in(self, slot: FilterId?) -> Glass? { slot.map(id => glass(@db, id)) }

@@ -2,9 +2,11 @@ import test_tabs { css }
 import server/scenarios { wait }
 import ./cabinet { seen_filter }
 import ./main { play }
-import ./team { Team, march, rows, team }
+import ./state { Weekday }
+import ./swaps
+import ./team { Team, busy_weekend, march, rows, team, weekday_team }
 
-fn standings(crew: Team, day: Int) -> List<Standing> {
+pub fn standings(crew: Team, day: Int) -> List<Standing> {
   report = crew.bo.send(Server.schedule.night(march(day))) else panic("that night is free")
   report.needs.map(need => need.standing)
 }
@@ -59,5 +61,103 @@ test "a night that the clock brings back after the wheel has shrunk is shown as 
     expect tab.is_visible("Tonight needs more filters than the wheel has slots.")
     tab.visit("/plan")
     expect rows(tab) == ["Mon, Mar 1 | B | V | You Lacks R | 0"]
+  })
+}
+
+// ## Days with no crew
+
+test "Friday's list loads for the weekend" with scenarios {
+  play(() => {
+    crew = busy_weekend()
+    expect crew.plan() == "3:V>R 1:U>I"
+    chores = crew.tom.send(Server.schedule.board()).chores
+    expect chores.map(chore => chore.later_night?.day) == [some(6), some(7)]
+    expect standings(crew, 7) == [:due(march(5)), :due(march(5))]
+    expect standings(crew, 8) == [:out_and_back(march(8))]
+    crew.follow_plan()
+    expect standings(crew, 6) == [:in_slot(3)] and standings(crew, 7) == [:in_slot(3), :in_slot(1)]
+  })
+}
+
+test "with a crew on every day, each filter goes in on its own" with scenarios {
+  play(() => {
+    crew = busy_weekend()
+    crew.work_on(Weekday.all)
+    reports = crew.ann.send(Server.schedule.plan()).reports
+    expect reports.map(report => crew.words(report.chores)) == ["", "2:B>R", "3:V>I", ""]
+  })
+}
+
+test "a crew day whose night is free loads for the nights after it" with scenarios {
+  play(() => {
+    crew = weekday_team(3, "U")
+    crew.tom.send(Server.swaps.record_other(3, none, crew.id("V"), "Setting up"))
+    crew.book(crew.ann, 7, "R")
+    expect standings(crew, 7) == [:due(march(5))] and crew.plan() == ""
+    crew.mark(5, 5, false)
+    expect standings(crew, 7) == [:due(march(4))]
+    crew.mark(5, 5, none)
+
+    wait(48h)
+    expect crew.plan() == "2:->R"
+    crew.follow_plan()
+    expect standings(crew, 7) == [:in_slot(2)]
+  })
+}
+
+// It's Thursday the 4th, and four nights that need a filter each have just become one stretch.
+fn long_weekend() -> Team {
+  crew = weekday_team(4)
+  for (day, filters) in [(4, "B"), (5, "R"), (6, "I"), (7, "V")] {
+    crew.book(crew.ann, day, filters)
+  }
+
+  crew.mark(5, 5, false)
+  crew
+}
+
+test "a stretch that doesn't fit serves its earlier nights, in whatever order it's recorded"
+    with scenarios {
+  play(() => {
+    crew = long_weekend()
+    expect crew.plan() == "1:U>R 3:V>I" and standings(crew, 7) == [:no_room]
+    crew.tom.send(Server.swaps.record_planned(crew.moves()[1]))
+    expect crew.plan() == "1:U>R"
+    crew.follow_plan()
+    expect crew.plan() == "" and standings(crew, 7) == [:no_room]
+  })
+}
+
+test "a filter that's out of service leaves room for a later night's" with scenarios {
+  play(() => {
+    crew = long_weekend()
+    crew.tom.send(Server.cabinet.take_out_of_service(seen_filter(crew, "R"), "Scratched"))
+    expect crew.plan() == "1:U>I" and standings(crew, 7) == [:in_slot(3)]
+  })
+}
+
+test "a swap that Friday left undone can only be recorded off the plan on Saturday" with scenarios {
+  play(() => {
+    crew = busy_weekend()
+    fridays = crew.moves()
+    crew.tom.send(Server.swaps.record_planned(fridays[0]))
+    wait(24h)
+    expect crew.plan() == "" and standings(crew, 7) == [:in_slot(3), :no_crew]
+    expect crew.tom.send(Server.swaps.record_planned(fridays[1])) fails e
+      and e.message.starts_with("There's no crew today")
+    crew.tom.send(Server.swaps.record_other(1, crew.id("U"), crew.id("I"), "Came in anyway"))
+    expect standings(crew, 7) == [:in_slot(3), :in_slot(1)]
+  })
+}
+
+test "a crew that's added on Sunday loads what Friday left undone" with scenarios {
+  play(() => {
+    crew = busy_weekend()
+    crew.tom.send(Server.swaps.record_planned(crew.moves()[0]))
+    wait(24h)
+    crew.mark(7, 7, true)
+    expect standings(crew, 7) == [:in_slot(3), :due(march(7))]
+    wait(24h)
+    expect crew.plan() == "2:B>I"
   })
 }

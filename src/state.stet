@@ -12,6 +12,7 @@ import ../share/booking { is_bookable }
 import ./forecast
 import ./looks
 import ./roles { Role }
+import ./stretches
 
 // A form shows the message that follows each `where`.
 pub type UserName = Text

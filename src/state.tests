@@ -231,6 +231,17 @@ test "tonight's filter only comes out with a reason" {
     == "tonight's filter only comes out with a reason"
 }
 
+test "a swap on a day with no crew has a reason" {
+  reason: Reason? = each(none, some("A test"))
+  var before = sample(), tx = saved_state.fake_tx("tom", march(2).start_of_day() + 12h, 1)
+  before.crew_marks.put(march(2), false)
+  var after = copy before
+  after.record(swap_of(2, none, "v", reason: reason))
+  saved_state.run_rules(before, after, edit tx)
+  expect tx.broken_rule?.text()
+    == if reason is none { some("a swap on a day with no crew has a reason") } else { none }
+}
+
 test "a swap with no reason was on the list" {
   rule = "a swap with no reason was on the list"
   expect broken_by_swap(swap_of(2, none, "v", reason: none)) is none

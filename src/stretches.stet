@@ -1,7 +1,8 @@
 // Which days have a crew. A stretch is a crew day's night and the nights up to the next crew day.
 // It's named by its first date, which is tonight's if its crew day has passed.
 import time
-import ./state { State, Weekday }
+import ./forecast
+import ./state { FilterId, State, Weekday }
 
 pub fn has_crew(db: State, date: time.Date) -> Bool {
   // The plan and all of its claims call this, so only this and the tests would notice a mistake.
@@ -12,6 +13,18 @@ pub fn has_crew(db: State, date: time.Date) -> Bool {
   }
 
   db.crew_marks.get(date) else db.crew_weekdays.has(Weekday.all[date.weekday() - 1])
+}
+
+// The first day from `from` on that has a crew.
+pub fn first_crew_day(db: State, from: time.Date) -> time.Date {
+  claim is_first_crew_day(db, from, result)
+
+  var day = from
+  while not has_crew(db, day) {
+    day = day.plus_days(1) else panic("it's not yet the year 9999")
+  }
+
+  day
 }
 
 // The first date of the stretch that `date` is in.
@@ -36,6 +49,12 @@ pub fn end_of(db: State, first: time.Date) -> time.Date {
   last
 }
 
+pub spec fn is_first_crew_day(db: State, from: time.Date, day: time.Date) -> Bool {
+  day >= from and has_crew(db, day) and every date: time.Date {
+    if from <= date < day { not has_crew(db, date) }
+  }
+}
+
 pub spec fn begins_on(db: State, tonight: time.Date, date: time.Date) -> Bool {
   date == tonight or (date > tonight and has_crew(db, date))
 }
@@ -43,5 +62,18 @@ pub spec fn begins_on(db: State, tonight: time.Date, date: time.Date) -> Bool {
 pub spec fn includes(db: State, first: time.Date, date: time.Date) -> Bool {
   first <= date and every between: time.Date {
     if first < between <= date { not has_crew(db, between) }
+  }
+}
+
+pub spec fn lists(db: State, first: time.Date, id: FilterId) -> Bool {
+  any date: time.Date { includes(db, first, date) and forecast.needs(db, date, id) }
+}
+
+// It lists no more different filters than the wheel has slots.
+pub spec fn fits(db: State, first: time.Date) -> Bool {
+  every ids: List<FilterId> {
+    if ids.all_distinct(id => id) and every id in ids { lists(db, first, id) } {
+      ids.size <= db.observatory.slots
+    }
   }
 }

@@ -5,6 +5,7 @@ import ./access
 import ./forecast
 import ./forecast { Move }
 import ./state { FilterId, Reason, State, Swap }
+import ./stretches
 
 // Records a move from today's list. Its `remove` is what the technician saw in the slot.
 export mutation record_planned(user: User, edit db: State, edit tx: Tx, move: Move) {
@@ -20,6 +21,10 @@ export mutation record_planned(user: User, edit db: State, edit tx: Tx, move: Mo
 
   access.permit(user, :handle_filters)
   check_holds(db, move.slot, move.remove)
+  if not stretches.has_crew(db, db.tonight(tx.now)) {
+    fail calls.invalid("There's no crew today, so there's no list. {if_done}")
+  }
+
   if move.remove is some(id) and db.is_needed_tonight(id, tx.now) {
     fail calls.invalid("Tonight needs {name_of(db, id)} now, so it should stay in. {if_done}")
   }

@@ -3,7 +3,7 @@
 import calls { Edit, Seen }
 import test_tabs { BrowserTab, css }
 import time
-import server/scenarios { TestClient }
+import server/scenarios { TestClient, wait }
 import ./account { signed_in }
 import ./cabinet { broadband }
 import ./crew_days { Marking }
@@ -11,7 +11,7 @@ import ./forecast { Move }
 import ./nights { Request }
 import ./observatory { Settings }
 import ./people { invited }
-import ./schedule
+import ./schedule { Chore }
 import ./state { FilterId, FilterList, SlotCount, Weekdays }
 import ./swaps
 
@@ -48,6 +48,25 @@ pub fn team() -> Team {
   }
 
   team
+}
+
+// It's noon on that day of March. The crew works Monday to Friday, and the wheel holds `filters`.
+pub fn weekday_team(today: Int, filters: Str = "UBV") -> Team {
+  crew = team()
+  crew.work_on(monday_to_friday)
+  crew.load(filters)
+  wait(24h * (today - 1) + 3h)
+  crew
+}
+
+// It's Friday the 5th. Friday needs B, Saturday R, Sunday R and I, and Monday U.
+pub fn busy_weekend() -> Team {
+  crew = weekday_team(5)
+  for (day, filters) in [(5, "B"), (6, "R"), (7, "RI"), (8, "U")] {
+    crew.book(crew.ann, day, filters)
+  }
+
+  crew
 }
 
 pub fn march(day: Int) -> time.Date { time.Date.of(2027, 3, day) else panic("March has 31 days") }
@@ -98,13 +117,15 @@ pub fn Team.wheel(self) -> Text {
 }
 
 pub fn Team.moves(self) -> List<Move> {
-  tonight = @tom.send(Server.schedule.board()).tonight else return []
-  tonight.chores.map(chore => copy chore.move)
+  @tom.send(Server.schedule.board()).chores.map(chore => copy chore.move)
 }
 
+pub fn Team.plan(self) -> Text { @words(@tom.send(Server.schedule.board()).chores) }
+
 // As in "2:V>R", for V out of slot 2 and R in.
-pub fn Team.plan(self) -> Text {
-  @moves().map(move => "{move.slot}:{@letter(move.remove)}>{@letter(move.load)}").join(" ")
+pub fn Team.words(self, chores: [Chore]) -> Text {
+  moves = chores.map(chore => copy chore.move)
+  moves.map(move => "{move.slot}:{@letter(move.remove)}>{@letter(move.load)}").join(" ")
 }
 
 pub fn Team.follow_plan(self) {

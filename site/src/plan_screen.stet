@@ -72,7 +72,7 @@ fn columns(slots: Int) -> List<data_table.Column> {
 }
 
 fn lacking(report: Report) -> List<Text> {
-  needs = report.needs.filter(need => need.standing is :out_of_service | :no_room)
+  needs = report.needs.filter(need => need.standing is :out_of_service | :no_room | :no_crew)
   needs.map(need => Text(need.glass.details.name))
 }
 

@@ -28,6 +28,8 @@ pub view ReadinessBadge(needs: [Need]) {
     <span class="badge danger">"Filter out of service"</span>
   } else if needs.any(need => need.standing is :no_room) {
     <span class="badge danger">"Too many filters"</span>
+  } else if needs.any(need => need.standing is :no_crew) {
+    <span class="badge danger">"Short of a filter"</span>
   } else if in_place == needs.size {
     <span class="badge success">"Filters in place"</span>
   } else {
@@ -46,10 +48,10 @@ view NeedList(needs: [Need], tonight: time.Date) {
 }
 
 table tone(standing: Standing) -> Literal {
-  :in_slot(_)                 => "status success"
-  :due(_) or :out_and_back(_) => "status warning"
-  :out_of_service or :no_room => "status danger"
-  :night_is_over              => "muted"
+  :in_slot(_)                             => "status success"
+  :due(_) or :out_and_back(_)             => "status warning"
+  :out_of_service or :no_room or :no_crew => "status danger"
+  :night_is_over                          => "muted"
 }
 
 fn words(need: Need, tonight: time.Date) -> Text {
@@ -63,6 +65,7 @@ fn words(need: Need, tonight: time.Date) -> Text {
     :out_and_back(date) => "Out, then back {dates.short(date, tonight)}"
     :out_of_service => "Out of service: {need.glass.fault else ""}"
     :no_room => "No room in the wheel"
+    :no_crew => "No crew to load it"
     :night_is_over => glass.wavelength(need.glass.details)
   }
 }

@@ -70,11 +70,3 @@ proof fn adds_no_second_copy(db: State, wheel: [FilterId?], afternoon: Afternoon
   require forecast.is_right_afternoon(db, wheel, afternoon), planner.has_no_filter_twice(wheel)
   claim afternoon.wheel.size == wheel.size and planner.has_no_filter_twice(afternoon.wheel)
 }
-
-proof fn readies_the_night(db: State, wheel: [FilterId?], afternoon: Afternoon) {
-  require forecast.is_right_afternoon(db, wheel, afternoon), planner.has_no_filter_twice(wheel)
-  require db.nights.row(afternoon.date) is some(night) and night.filters.size <= wheel.size
-  claim every id: FilterId {
-    if forecast.needs(db, afternoon.date, id) and db.is_in_service(id) { afternoon.wheel.has(id) }
-  }
-}
