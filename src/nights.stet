@@ -8,6 +8,7 @@ import ./access
 import ./account
 import ./forecast
 import ./state { FilterId, FilterList, Night, Program, State }
+import ./stretches
 
 // What an astronomer asks of a night.
 pub data Request { program: Program, filters: FilterList }
@@ -61,7 +62,9 @@ export mutation book(
   last = first.plus_days(length - 1) else fail too_far_ahead()
   dates = first.through(last)
   check_free(db, dates, db.tonight(tx.now))
+  before = copy db
   put_each(edit db.nights, dates, night)
+  check_stretches(before, db, tx.now)
 }
 
 fn put_each(edit nights: store.Table<time.Date, Night>, dates: [time.Date], night: Night) {
@@ -85,7 +88,9 @@ export mutation update(
 
   saved = access.night(db, user, tx.now, date, :change)
   request = change.over(booking_of(date, saved).request)
+  before = copy db
   db.nights.put(date, checked_night(db, user, request))
+  check_stretches(before, db, tx.now)
   request
 }
 
@@ -123,6 +128,27 @@ fn check_free(db: State, dates: [time.Date], tonight: time.Date) {
       name = account.name_of(db, taken.astronomer_id)
       fail calls.invalid("{name} already has the night of {night_name(date, tonight)}.")
     }
+  }
+}
+
+// A stretch that a change of crew days has left too full can still be given the filters it lists.
+fn check_stretches(before: State, after: State, now: Moment) {
+  claim succeeds == every first: time.Date {
+    if stretches.begins_on(after, after.tonight(now), first) and not stretches.fits(after, first) {
+      every id: FilterId {
+        if stretches.lists(after, first, id) { stretches.lists(before, first, id) }
+      }
+    }
+  }
+
+  for first in stretches.overfull(after, now) {
+    (listed, wanted) = (stretches.filters_of(before, first), stretches.filters_of(after, first))
+    if wanted.all(id => listed.has(id)) { continue }
+    nights = stretches.name_of(after, first, after.tonight(now))
+    fail calls.invalid(
+      "The nights of {nights} would need {wanted.size} filters with no crew in between, and the wheel only holds {after.observatory.slots}. A manager can add a crew day.",
+      field: "filters",
+    )
   }
 }
 

@@ -1,7 +1,10 @@
-import server/scenarios { anonymous, wait }
+import server/scenarios { anonymous, kill, start, wait }
+import ./cabinet { seen_filter }
 import ./main { play }
-import ./schedule
-import ./team { Team, march, team }
+import ./observatory { Settings }
+import ./schedule { standings }
+import ./state { Weekday }
+import ./team { Team, full_weekend, march, team, weekday_team }
 
 fn booked(crew: Team, day: Int) -> Booking? {
   crew.tom.send(Server.schedule.night(march(day)))?.booking
@@ -117,5 +120,80 @@ test "the swaps aren't counted for a filter that isn't the cabinet's" with scena
     crew = team()
     expect crew.ann.send(Server.nights.added_swaps(march(2), [crew.id("B"), "made-up"])) fails e
       and e.message == "One of those filters has been removed from the cabinet."
+  })
+}
+
+// ## Stretches
+
+fn too_many(first: Int, last: Int) -> Text {
+  "The nights of Mar {first} to Mar {last} would need 4 filters with no crew in between, and the wheel only holds 3. A manager can add a crew day."
+}
+
+test "no booking, edit or smaller wheel overfills a weekend, until it's given a crew day"
+    with scenarios {
+  play(() => {
+    crew = weekday_team(1, "UB")
+    crew.book(crew.ann, 6, "BR")
+    crew.book(crew.ann, 7, "I")
+    expect crew.book(crew.bo, 5, "V") fails e and e.message == too_many(5, 7)
+    expect crew.bo.send(Server.nights.book(march(4), 2, crew.request("V"))) fails e
+      and e.message == too_many(5, 7)
+    expect booked(crew, 4) is none
+
+    expect crew.change(crew.ann, 7, crew.request("IU")) fails e and e.message == too_many(5, 7)
+    crew.change(crew.ann, 7, crew.request("U"))
+    expect crew.resize_wheel(2) fails e
+      and e.message
+        == "The nights of Mar 5 to Mar 7 need more slots than that, with no crew in between."
+
+    crew.mark(7, 7, true)
+    crew.book(crew.bo, 5, "V")
+  })
+}
+
+test "a stretch that doesn't fit is only refused a new filter" with scenarios {
+  play(() => {
+    crew = full_weekend()
+    crew.mark(5, 5, false)
+    expect crew.book(crew.bo, 7, "U") fails e and e.message.contains("Mar 4 to Mar 7 would need 5")
+    expect crew.change(crew.ann, 6, crew.request("UV")) fails e and e.message == too_many(4, 7)
+    crew.book(crew.bo, 7, "B")
+    crew.book(crew.bo, 8, "U")
+    crew.change(crew.ann, 6, Request { ..crew.request("IV"), program: "Quasars" })
+    saved = crew.manager.send(Server.observatory.site()).settings
+    _ = crew.manager.send(Server.observatory.update(Edit.of(saved, Settings {
+      ..saved,
+      name: "The Clark",
+    })))
+
+    expect standings(crew, 6) == [:no_room, :in_slot(3)]
+  })
+}
+
+test "a stretch counts filters that are out of service, but not nights that are over"
+    with scenarios {
+  play(() => {
+    crew = weekday_team(5)
+    crew.book(crew.ann, 5, "U")
+    crew.book(crew.ann, 6, "BR")
+    crew.tom.send(Server.cabinet.take_out_of_service(seen_filter(crew, "R"), "Scratched"))
+    expect crew.book(crew.bo, 7, "V") fails e and e.message == too_many(5, 7)
+    wait(24h)
+    expect crew.book(crew.bo, 7, "UV") fails e and e.message == too_many(6, 7)
+    crew.book(crew.bo, 7, "V")
+  })
+}
+
+test "a week off joins the stretch before it, however the weekdays are set" with scenarios {
+  play(() => {
+    crew = weekday_team(1)
+    crew.mark(8, 12, false)
+    crew.book(crew.ann, 9, "UBV")
+    expect crew.book(crew.bo, 14, "R") fails e and e.message == too_many(5, 14)
+    crew.work_on(Weekday.all)
+    kill()
+    start([])
+    expect crew.book(crew.bo, 12, "R") fails e and e.message == too_many(7, 12)
+    for day in [6, 13] { crew.book(crew.bo, day, "R") }
   })
 }

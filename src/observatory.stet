@@ -5,6 +5,7 @@ import tzdata
 import server/backend { Now, Staff, Tx, User }
 import ../share/booking { night_name }
 import ./state { MorningHour, Observatory, SiteName, SlotCount, State, ZoneName }
+import ./stretches
 
 // `time_zone` is only optional because the page's picker can be left blank.
 pub data Settings { name: SiteName, slots: SlotCount, time_zone: Text?, night_ends: MorningHour }
@@ -26,12 +27,20 @@ export mutation update(_: Staff, edit db: State, edit tx: Tx, change: Edit<Setti
     fail calls.invalid("Slot {last_full} has to be emptied first.", field: "slots")
   }
 
-  was_tonight = db.tonight(tx.now)
+  (was_tonight, is_smaller) = (db.tonight(tx.now), slots < db.observatory.slots)
   db.observatory = Observatory { name, slots, time_zone: zone, night_ends }
   check_crosses_no_booking(db, was_tonight, db.tonight(tx.now))
   if db.overfull_night(tx.now) is some(date) {
     fail calls.invalid(
       "The night of {night_name(date, db.tonight(tx.now))} needs more slots than that.",
+      field: "slots",
+    )
+  }
+
+  if is_smaller and stretches.overfull(db, tx.now).first() is some(first) {
+    nights = stretches.name_of(db, first, db.tonight(tx.now))
+    fail calls.invalid(
+      "The nights of {nights} need more slots than that, with no crew in between.",
       field: "slots",
     )
   }

@@ -80,6 +80,10 @@ pub State is saved_state.Stored {
     kept_fit = tx.keeps_rule("every coming night fits the wheel", nights_fit(before, after, tx.now))
     proved require kept_fit
 
+    still_fit = stretches_still_fit(before, after, tx.now)
+    kept_still_fit = tx.keeps_rule("only the crew days make a stretch stop fitting", still_fit)
+    proved require kept_still_fit
+
     is_steady = same_nights_are_over(before, after, tx.now)
     kept_steady =
       tx.keeps_rule("no change of settings ends a booked night or reopens one", is_steady)
@@ -136,6 +140,15 @@ pub State is saved_state.Stored {
       // The rule that nights fit only reads what has changed. This shows that it's enough.
       (was_tonight, tonight) = (before.tonight(tx.now), after.tonight(tx.now))
       proved require if before.nights_fit_from(was_tonight) { after.nights_fit_from(tonight) }
+
+      // The same goes for the rule that stretches still fit.
+      proved require if same_crew_days {
+        every first: time.Date {
+          if stretches.begins_on(after, tonight, first) and stretches.fits(before, first) {
+            stretches.fits(after, first)
+          }
+        }
+      }
     }
   }
 
@@ -248,6 +261,12 @@ fn nights_fit(before: State, after: State, now: Moment) -> Bool {
   slots = after.observatory.slots
   after.nights.all_new_values(before.nights, night => night.filters.size, size => size <= slots)
     and (after.observatory == before.observatory or after.overfull_night(now) is none)
+}
+
+fn stretches_still_fit(before: State, after: State, now: Moment) -> Bool {
+  asks_no_more = after.observatory.slots >= before.observatory.slots
+    and after.nights.all_changes(before.nights, (_, _, night) => night is none)
+  asks_no_more or stretches.overfull(after, now).all(first => stretches.is_overfull(before, first))
 }
 
 fn every_new_swap(before: State, after: State, rule: fn(Swap) -> Bool) -> Bool {

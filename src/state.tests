@@ -31,7 +31,11 @@ pub fn sample() -> State {
 
 // Returns the rule that this edit of the sample breaks, if any.
 fn broken_by(user_id: Str, role: Role, make_edit: fn(edit State)) -> Text? {
-  (before, noon) = (sample(), march(2).start_of_day() + 12h)
+  broken_from(sample(), user_id, role, make_edit)
+}
+
+fn broken_from(before: State, user_id: Str, role: Role, make_edit: fn(edit State)) -> Text? {
+  noon = march(2).start_of_day() + 12h
   var after = copy before, tx = saved_state.fake_tx(user_id, noon, role.rank())
   make_edit(edit after)
   saved_state.run_rules(before, after, edit tx)
@@ -153,6 +157,23 @@ test "every coming night fits the wheel" {
   expect broken_by("meg", :manager, db => db.observatory.slots = 1) == rule
 }
 
+test "only the crew days make a stretch stop fitting" {
+  rule = "only the crew days make a stretch stop fitting"
+  red = night_of("ann", ["r"])
+  var before = sample()
+  before.crew_marks.put(march(3), false)
+  expect broken_from(before, "ann", :astronomer, db => db.nights.put(march(3), red)) == rule
+  expect broken_from(before, "ann", :astronomer, db => db.nights.put(march(4), red)) is none
+
+  before.nights.put(march(3), red)
+  before.observatory.slots = 3
+  expect broken_from(before, "meg", :manager, db => db.observatory.slots = 2) == rule
+
+  before.observatory.slots = 2
+  before.crew_marks.remove(march(3))
+  expect broken_from(before, "meg", :manager, db => db.crew_marks.put(march(3), false)) is none
+}
+
 test "a night's filters are the cabinet's" {
   expect broken_by("ann", :astronomer, db => db.nights.put(march(3), night_of("ann", ["x"])))
     == "a night's filters are the cabinet's"
@@ -232,14 +253,15 @@ test "tonight's filter only comes out with a reason" {
 }
 
 test "a swap on a day with no crew has a reason" {
-  reason: Reason? = each(none, some("A test"))
-  var before = sample(), tx = saved_state.fake_tx("tom", march(2).start_of_day() + 12h, 1)
+  var before = sample()
   before.crew_marks.put(march(2), false)
-  var after = copy before
-  after.record(swap_of(2, none, "v", reason: reason))
-  saved_state.run_rules(before, after, edit tx)
-  expect tx.broken_rule?.text()
-    == if reason is none { some("a swap on a day with no crew has a reason") } else { none }
+  expect broken_from(before, "tom", :technician, db => db.record(swap_of(2, none, "v"))) is none
+  expect broken_from(
+    before,
+    "tom",
+    :technician,
+    db => db.record(swap_of(2, none, "v", reason: none)),
+  ) == "a swap on a day with no crew has a reason"
 }
 
 test "a swap with no reason was on the list" {

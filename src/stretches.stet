@@ -1,6 +1,7 @@
 // Which days have a crew. A stretch is a crew day's night and the nights up to the next crew day.
 // It's named by its first date, which is tonight's if its crew day has passed.
 import time
+import ../share/booking { night_name }
 import ./forecast
 import ./state { FilterId, State, Weekday }
 
@@ -48,6 +49,40 @@ pub fn end_of(db: State, first: time.Date) -> time.Date {
   while last.plus_days(1) is some(next) and not has_crew(db, next) { last = next }
   last
 }
+
+// As in "Mar 5 to Mar 7".
+pub fn name_of(db: State, first: time.Date, tonight: time.Date) -> Text {
+  "{night_name(first, tonight)} to {night_name(end_of(db, first), tonight)}"
+}
+
+// ## Fitting the wheel
+
+// This includes those that are out of service.
+pub fn filters_of(db: State, first: time.Date) -> Set<FilterId> {
+  claim every id: FilterId { result.has(id) == lists(db, first, id) }
+
+  nights = first.through(end_of(db, first)).filter_map(date => db.nights.get(date))
+  Set.of(nights.flat_map(night => copy night.filters))
+}
+
+pub fn is_overfull(db: State, first: time.Date) -> Bool {
+  claim result == not fits(db, first)
+
+  filters_of(db, first).size > db.observatory.slots
+}
+
+// The first date of each coming stretch that doesn't fit, in order.
+pub fn overfull(db: State, now: Moment) -> List<time.Date> {
+  claim every first: time.Date {
+    result.has(first) == (begins_on(db, db.tonight(now), first) and not fits(db, first))
+  }
+
+  tonight = db.tonight(now)
+  dates = forecast.days(db, now).map(day => day.date)
+  dates.filter(date => (date == tonight or has_crew(db, date)) and is_overfull(db, date))
+}
+
+// ## For claims
 
 pub spec fn is_first_crew_day(db: State, from: time.Date, day: time.Date) -> Bool {
   day >= from and has_crew(db, day) and every date: time.Date {

@@ -69,6 +69,13 @@ pub fn busy_weekend() -> Team {
   crew
 }
 
+// It's Monday the 1st. Thursday the 4th needs B, Friday R, and Saturday I and V.
+pub fn full_weekend() -> Team {
+  crew = weekday_team(1)
+  for (day, filters) in [(4, "B"), (5, "R"), (6, "IV")] { crew.book(crew.ann, day, filters) }
+  crew
+}
+
 pub fn march(day: Int) -> time.Date { time.Date.of(2027, 3, day) else panic("March has 31 days") }
 
 pub fn Team.id(self, name: Str) -> FilterId { @ids.get(name) else panic("there's no {name}") }
@@ -80,6 +87,11 @@ pub fn Team.request(self, filters: Str) -> Request {
 
 pub fn Team.book(self, astronomer: TestClient, day: Int, filters: Str) {
   astronomer.send(Server.nights.book(march(day), 1, @request(filters)))
+}
+
+pub fn Team.change(self, astronomer: TestClient, day: Int, request: Request) {
+  report = astronomer.send(Server.schedule.night(march(day))) else panic("that night is free")
+  _ = astronomer.send(Server.nights.update(march(day), Edit.of(report.booking.request, request)))
 }
 
 // As the manager, who may cancel anyone's.

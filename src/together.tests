@@ -7,7 +7,7 @@ import ./main { play }
 import ./nights
 import ./schedule
 import ./swaps
-import ./team { march, team }
+import ./team { march, team, weekday_team }
 
 fn is_accepted<T: Owned>(user: TestClient, call: calls.ExportCall<T>) -> Bool {
   status = user.post_call(call).status()
@@ -78,5 +78,16 @@ test "a filter isn't both loaded and taken out of service" with scenarios {
     (was_loaded, was_retired) =
       tasks.all(() => is_accepted(crew.tom, load), () => is_accepted(crew.manager, retire))
     expect was_loaded != was_retired
+  }))
+}
+
+test "of two bookings that would overfill a weekend together, one is refused" with scenarios {
+  simulate(only: [], () => play(() => {
+    crew = weekday_team(1)
+    (anns, bos) = tasks.all(
+      () => is_accepted(crew.ann, Server.nights.book(march(6), 1, crew.request("UB"))),
+      () => is_accepted(crew.bo, Server.nights.book(march(7), 1, crew.request("RI"))),
+    )
+    expect anns != bos
   }))
 }
