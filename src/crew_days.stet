@@ -1,8 +1,12 @@
 // Reading and changing which days have a crew.
 import calls { Edit }
+import codec
+import sha256
 import time
 import server/backend { Now, Staff, Tx, User }
 import ../share/booking { days_bookable, is_bookable }
+import ./forecast
+import ./forecast { Shortage }
 import ./state { State, Weekdays }
 
 // Dates in a row that have the same mark.
@@ -25,16 +29,49 @@ export query list(_: User, db: State, now: Now) -> CrewDays {
   CrewDays { tonight, weekdays: db.crew_weekdays, marked }
 }
 
-export mutation set_weekdays(_: Staff, edit db: State, change: Edit<Weekdays>) -> Weekdays {
+// ## Changing them
+
+// The names of the filters that a night would no longer get.
+pub data Loss { date: time.Date, filters: List<Text> }
+
+// A manager confirms the losses by sending back their `digest`, since two years of them wouldn't
+// fit in a request.
+pub data Warning { losses: List<Loss>, digest: Text }
+
+export query warning_for_weekdays(_: Staff, db: State, now: Now, weekdays: Weekdays) -> Warning {
+  var after = copy db
+  after.crew_weekdays = weekdays
+  warning(db, after, now)
+}
+
+export mutation set_weekdays(
+  _: Staff,
+  edit db: State,
+  edit tx: Tx,
+  confirmed: Text?,
+  change: Edit<Weekdays>,
+) -> Weekdays {
+  before = copy db
   db.crew_weekdays = change.over(db.crew_weekdays)
+  check_confirmed(before, db, tx.now, confirmed)
   db.crew_weekdays
 }
 
 // With no `last`, it's just the one date. With no `has_crew`, the marks are cleared.
 pub data Marking { first: time.Date, last: time.Date?, has_crew: Bool? }
 
-export mutation mark(_: Staff, edit db: State, edit tx: Tx, marking: Marking) {
+export query warning_for_marking(_: Staff, db: State, now: Now, marking: Marking) -> Warning {
+  var after = copy db
+
+  // allow(lost-edit): it's a dry run.
+  apply(edit after, now, marking)
+  warning(db, after, now)
+}
+
+export mutation mark(_: Staff, edit db: State, edit tx: Tx, confirmed: Text?, marking: Marking) {
+  before = copy db
   apply(edit db, tx.now, marking)
+  check_confirmed(before, db, tx.now, confirmed)
 }
 
 const most_marked_at_once = 31
@@ -62,5 +99,33 @@ fn apply(edit db: State, now: Moment, marking: Marking) {
 fn check_can_be_marked(date: time.Date, tonight: time.Date, field: Str) {
   if not is_bookable(date, tonight) {
     fail calls.invalid("Choose a date from tonight's to {days_bookable} days ahead.", field: field)
+  }
+}
+
+fn check_confirmed(before: State, after: State, now: Moment, confirmed: Text?) {
+  due = warning(before, after, now)
+  if not due.losses.is_empty() and confirmed != due.digest {
+    fail calls.invalid(
+      "That would cost filters that you haven't been shown, so it wasn't saved. Try again to see them."
+    )
+  }
+}
+
+fn warning(before: State, after: State, now: Moment) -> Warning {
+  (tonight, nights) = (before.tonight(now), forecast.demands(before, now))
+  short_already = Set.of(forecast.shortages(before, tonight, nights))
+  lost = forecast.shortages(after, tonight, nights).filter(it => not short_already.has(it))
+  var losses = List<Loss>()
+  for shortage in lost {
+    if losses.last()?.date != shortage.date {
+      losses.push(Loss { date: shortage.date, filters: [] })
+    }
+
+    losses[losses.size - 1].filters.push(before.filter(shortage.id).label.name)
+  }
+
+  Warning {
+    losses,
+    digest: codec.hex(sha256.sha256(lost.map(it => "{it.date} {it.id}").join(" "))),
   }
 }

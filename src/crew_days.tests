@@ -1,7 +1,8 @@
 import server/scenarios { kill, start, wait }
 import ./main { play }
+import ./schedule { standings }
 import ./state { Weekday }
-import ./team { Team, march, monday_to_friday, team }
+import ./team { Team, full_weekend, march, monday_to_friday, team, weekday_team }
 
 fn marks(crew: Team) -> Text {
   marked = crew.ann.send(Server.crew_days.list()).marked
@@ -55,7 +56,7 @@ test "up to 31 dates are marked at once, from tonight's to 730 days ahead" with 
         and e.message == "That's before the first date."
     }
 
-    expect crew.send_marking(marking(0, 31, false)) fails e
+    expect crew.manager.send(Server.crew_days.mark(none, marking(0, 31, false))) fails e
       and e.message == "Mark up to 31 dates at once."
     expect marks(crew) == ""
 
@@ -80,8 +81,80 @@ test "only a manager changes the crew days" with scenarios {
     crew = team()
     change = Edit.of(crew.ann.send(Server.crew_days.list()).weekdays, monday_to_friday)
     for user in [copy crew.ann, copy crew.tom] {
-      expect user.send(Server.crew_days.set_weekdays(change)) fails e and e.kind is :forbidden
-      expect user.send(Server.crew_days.mark(marking(1, 1, false))) fails e and e.kind is :forbidden
+      expect user.send(Server.crew_days.set_weekdays(none, change)) fails e and e.kind is :forbidden
+      expect user.send(Server.crew_days.mark(none, marking(1, 1, false))) fails e
+        and e.kind is :forbidden
     }
+  })
+}
+
+// ## What a change costs
+
+fn friday(has_crew: Bool?) -> Marking { Marking { first: march(5), last: none, has_crew } }
+
+fn warning_for(crew: Team, marking: Marking) -> Warning {
+  crew.manager.send(Server.crew_days.warning_for_marking(marking))
+}
+
+fn is_unconfirmed(error: calls.CallError) -> Bool {
+  error.message.contains("you haven't been shown")
+}
+
+test "a change that costs no night a filter needs no confirming" with scenarios {
+  play(() => {
+    crew = weekday_team(3, "UB")
+    crew.book(crew.ann, 7, "R")
+    expect warning_for(crew, friday(false)).losses == []
+    crew.manager.send(Server.crew_days.mark(none, friday(false)))
+    expect standings(crew, 7) == [:due(march(4))]
+  })
+}
+
+test "taking Friday's crew away is confirmed first, and so is giving it back" with scenarios {
+  play(() => {
+    crew = full_weekend()
+    expect warning_for(crew, friday(false)).losses == [Loss { date: march(6), filters: ["I"] }]
+    expect crew.manager.send(Server.crew_days.mark(none, friday(false))) fails e
+      and is_unconfirmed(e)
+    expect marks(crew) == "" and standings(crew, 6) == [:due(march(5)), :in_slot(3)]
+
+    crew.send_marking(friday(false))
+    expect crew.words(crew.ann.send(Server.schedule.night(march(4)))?.chores else []) == "1:U>R"
+    expect standings(crew, 6) == [:no_room, :in_slot(3)]
+
+    // Saturday is short already, so it isn't named again.
+    crew.book(crew.bo, 7, "B")
+    expect warning_for(crew, marking(20, 20, false)).losses == []
+    expect warning_for(crew, friday(none)).losses == [Loss { date: march(7), filters: ["B"] }]
+    crew.send_marking(friday(none))
+    expect standings(crew, 6) == [:due(march(5)), :in_slot(3)]
+  })
+}
+
+test "a confirmation doesn't cover a loss that has come up since" with scenarios {
+  play(() => {
+    crew = full_weekend()
+    thursdays: Weekdays = [:thursday]
+    change = Edit.of(monday_to_friday, thursdays)
+    shown = crew.manager.send(Server.crew_days.warning_for_weekdays(thursdays))
+    expect shown.losses == [Loss { date: march(6), filters: ["I"] }]
+    crew.book(crew.bo, 8, "UI")
+    expect crew.manager.send(Server.crew_days.set_weekdays(shown.digest, change)) fails e
+      and is_unconfirmed(e)
+    expect crew.manager.send(Server.crew_days.warning_for_weekdays(thursdays)).losses[1]
+      == Loss { date: march(8), filters: ["U", "I"] }
+
+    crew.cancel(8)
+    expect crew.manager.send(Server.crew_days.set_weekdays(shown.digest, change)) == thursdays
+  })
+}
+
+test "taking today's crew away costs the filters that it hasn't loaded yet" with scenarios {
+  play(() => {
+    crew = weekday_team(5)
+    crew.book(crew.ann, 5, "BR")
+    expect warning_for(crew, friday(false)).losses == [Loss { date: march(5), filters: ["R"] }]
+    crew.follow_plan()
+    expect warning_for(crew, friday(false)).losses == []
   })
 }

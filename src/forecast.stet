@@ -133,6 +133,22 @@ fn count_swaps(db: State, tonight: time.Date, nights: [Demand]) -> Int {
   afternoons(db, with_first_days(db, tonight, nights)).sum(afternoon => afternoon.moves.size)
 }
 
+// A filter that a night lists, and that won't be in the wheel then.
+pub data Shortage { date: time.Date, id: FilterId }
+
+// Gives the earliest night's first.
+pub fn shortages(db: State, tonight: time.Date, nights: [Demand]) -> List<Shortage> {
+  all = with_first_days(db, tonight, nights)
+  var found = List<Shortage>()
+  for i, afternoon in afternoons(db, all) {
+    for id in all[i].filters {
+      if not afternoon.wheel.has(id) { found.push(Shortage { date: afternoon.date, id }) }
+    }
+  }
+
+  found
+}
+
 // The day crew's list. It's empty if there's no crew today, or nobody has booked in its stretch.
 pub fn todays_moves(db: State, now: Moment) -> List<Move> {
   claim is_right_list(db, db.tonight(now), saved_wheel(db), result)

@@ -107,9 +107,11 @@ pub fn Team.resize_wheel(self, slots: SlotCount) {
 
 pub const monday_to_friday: Weekdays = [:monday, :tuesday, :wednesday, :thursday, :friday]
 
+// This and `mark` confirm whatever the manager is warned of.
 pub fn Team.work_on(self, weekdays: Weekdays) {
   saved = @manager.send(Server.crew_days.list()).weekdays
-  _ = @manager.send(Server.crew_days.set_weekdays(Edit.of(saved, weekdays)))
+  warning = @manager.send(Server.crew_days.warning_for_weekdays(weekdays))
+  _ = @manager.send(Server.crew_days.set_weekdays(warning.digest, Edit.of(saved, weekdays)))
 }
 
 // With no `has_crew`, this clears those days' marks.
@@ -117,7 +119,10 @@ pub fn Team.mark(self, first: Int, last: Int, has_crew: Bool?) {
   @send_marking(Marking { first: march(first), last: march(last), has_crew })
 }
 
-pub fn Team.send_marking(self, marking: Marking) { @manager.send(Server.crew_days.mark(marking)) }
+pub fn Team.send_marking(self, marking: Marking) {
+  warning = @manager.send(Server.crew_days.warning_for_marking(marking))
+  @manager.send(Server.crew_days.mark(warning.digest, marking))
+}
 
 pub fn Team.letter(self, id: FilterId?) -> Text {
   @ids.keys().first_where(name => @ids.get(name) == id) else "-"

@@ -3,6 +3,7 @@ import calls { Edit }
 import tasks
 import server/scenarios { TestClient }
 import ./cabinet { seen_filter }
+import ./crew_days { Marking }
 import ./main { play }
 import ./nights
 import ./schedule
@@ -89,5 +90,18 @@ test "of two bookings that would overfill a weekend together, one is refused" wi
       () => is_accepted(crew.bo, Server.nights.book(march(7), 1, crew.request("RI"))),
     )
     expect anns != bos
+  }))
+}
+
+test "a booking and a day off that clash aren't both saved without a warning" with scenarios {
+  simulate(only: [], () => play(() => {
+    crew = weekday_team(1)
+    crew.book(crew.ann, 4, "UB")
+    day_off = Server.crew_days.mark(none, Marking { first: march(5), last: none, has_crew: false })
+    (was_booked, was_marked) = tasks.all(
+      () => is_accepted(crew.bo, Server.nights.book(march(6), 1, crew.request("RI"))),
+      () => is_accepted(crew.manager, day_off),
+    )
+    expect was_booked != was_marked
   }))
 }

@@ -60,8 +60,14 @@ def samples(server, ids):
     yield "swaps/record_planned", {"move": report()["chores"][0]["move"]}
     yield "swaps/record_other", {"slot": 1, "seen": ids[0], "load": ids[1], "reason": "A test"}
     week = server.call("crew_days/list")["weekdays"]
-    yield "crew_days/set_weekdays", {"change": {"was": week, "now": week[:1]}}
-    yield "crew_days/mark", {"marking": {"first": tonight, "last": tonight, "has_crew": False}}
+    day_off = {"first": tonight, "last": tonight, "has_crew": False}
+    for kind, export, change, arguments in [
+        ("weekdays", "set_weekdays", week[:1], {"change": {"was": week, "now": week[:1]}}),
+        ("marking", "mark", day_off, {"marking": day_off}),
+    ]:
+        yield f"crew_days/warning_for_{kind}", {kind: change}
+        digest = server.call(f"crew_days/warning_for_{kind}", **{kind: change})["digest"]
+        yield f"crew_days/{export}", {"confirmed": digest, **arguments}
 
 
 @functools.cache
