@@ -24,6 +24,7 @@ test "each route is kept to its role" with scenarios {
     :shared("/_calls/crew_days/list"),
     :shared("/_calls/logbook/*"),
     :shared("/_calls/nights/added_swaps"),
+    :shared("/_calls/nights/missed_filters"),
     :shared("/_calls/observatory/site"),
     :shared("/_calls/schedule/*"),
     :shared("/_calls/swaps/*"),

@@ -114,22 +114,20 @@ fn make_moves(edit wheel: List<FilterId?>, moves: [Move]) {
   for move in moves { wheel[move.slot - 1] = move.load }
 }
 
-// How many more swaps the coming nights take with `wanted` among them than with its date left free.
-pub fn added_swaps(db: State, now: Moment, wanted: Demand) -> Int {
-  // This is the only night that the planner is given without its having passed the saved rules.
-  proved require could_be_saved(db, wanted.filters)
+// The coming nights as they'd be with `filters` on each of `dates`.
+pub fn supposing(db: State, now: Moment, dates: [time.Date], filters: [FilterId]) -> List<Demand> {
+  // These are the only nights that the planner is given without their having passed the saved rules.
+  proved require could_be_saved(db, filters)
 
-  others = demands(db, now).filter(night => night.date != wanted.date)
-  with_wanted = (others + [wanted]).sorted_by(night => night.date)
-  from = min(db.tonight(now), wanted.date)
-  count_swaps(db, from, with_wanted) - count_swaps(db, from, others)
+  others = demands(db, now).filter(night => not dates.has(night.date))
+  (others + dates.map(date => Demand { date, filters })).sorted_by(night => night.date)
 }
 
 pub spec fn could_be_saved(db: State, filters: [FilterId]) -> Bool {
   filters.size <= db.observatory.slots and every id in filters { db.filters.row(id) is not none }
 }
 
-fn count_swaps(db: State, tonight: time.Date, nights: [Demand]) -> Int {
+pub fn count_swaps(db: State, tonight: time.Date, nights: [Demand]) -> Int {
   afternoons(db, with_first_days(db, tonight, nights)).sum(afternoon => afternoon.moves.size)
 }
 

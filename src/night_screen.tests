@@ -5,7 +5,8 @@ import ./cabinet { seen_filter }
 import ./main { play }
 import ./nights
 import ./schedule
-import ./team { march, team }
+import ./state { Weekday }
+import ./team { Team, full_weekend, march, team, weekday_team }
 
 fn choose(tab: BrowserTab, filter: Str) {
   tab.type("Filters", filter)
@@ -207,5 +208,88 @@ test "a night's heading says how far off it is, and how bright" with scenarios, 
       tab.visit("/nights/2027-{date}")
       expect tab.attribute(css(".moon path"), "transform") == side
     }
+  })
+}
+
+// ## Days with no crew
+
+// It's Friday the 5th. Friday needs B, Saturday R and Monday U.
+fn free_sunday() -> Team {
+  crew = weekday_team(5)
+  for (day, filters) in [(5, "B"), (6, "R"), (8, "U")] { crew.book(crew.bo, day, filters) }
+  crew
+}
+
+test "the form counts the swaps that loading on Friday takes" with scenarios, test_tabs {
+  play(() => {
+    crew = free_sunday()
+    tab = crew.ann.open_tab("/nights/2027-03-07")
+    choose(tab, "I")
+    expect tab.texts(css(".alert")) == ["These filters add 2 swaps to the plan."]
+    crew.work_on(Weekday.all)
+    wait(3s)
+    expect tab.texts(css(".alert")) == ["These filters add 1 swap to the plan."]
+  })
+}
+
+test "the form warns of a filter that there's no crew to load, and still books"
+    with scenarios, test_tabs {
+  play(() => {
+    crew = free_sunday()
+    crew.follow_plan()
+    wait(24h)
+    tab = crew.ann.open_tab("/nights/2027-03-07")
+    tab.type("What will you observe?", "Quasars")
+    choose(tab, "I")
+    warning = "There's no crew to load I for Sun, Mar 7."
+    expect tab.texts(css(".alert")) == [warning, "These filters add no swaps to the plan."]
+    tab.click("Book")
+    expect tab.texts(css(".needs .status")) == ["No crew to load it"]
+    expect tab.texts(css(".night .badge")) == ["Short of a filter"]
+    tab.click("Edit")
+    expect tab.is_visible(warning)
+  })
+}
+
+test "the form's count and warnings are for the whole run" with scenarios, test_tabs {
+  play(() => {
+    crew = weekday_team(6)
+    tab = crew.ann.open_tab("/nights/2027-03-06")
+    choose(tab, "I")
+    expect tab.is_visible("These filters add no swaps to the plan.")
+    tab.type("Nights in a row", "3")
+    warning = "There's no crew to load I for Sat, Mar 6 and 1 later night."
+    expect tab.texts(css(".alert")) == [warning, "These filters add 1 swap to the plan."]
+
+    crew.tom.send(Server.cabinet.take_out_of_service(seen_filter(crew, "R"), "Cracked"))
+    choose(tab, "R")
+    wait(3s)
+    expect tab.texts(css(".alert")) == ["R is out of service: Cracked", warning]
+  })
+}
+
+test "the form warns of a filter that there's no room for" with scenarios, test_tabs {
+  play(() => {
+    crew = full_weekend()
+    crew.mark(5, 5, false)
+    tab = crew.ann.open_tab("/nights/2027-03-07")
+    choose(tab, "I")
+    expect tab.is_visible("There's no room in the wheel for I on Sun, Mar 7.")
+  })
+}
+
+test "in a stretch that doesn't fit, a booking can take a swap off the plan"
+    with scenarios, test_tabs {
+  play(() => {
+    crew = weekday_team(1)
+    for (day, filters) in [(5, "R"), (6, "UB"), (7, "V")] {
+      crew.mark(day, day, true)
+      crew.book(crew.bo, day, filters)
+    }
+
+    crew.mark(5, 7, false)
+    tab = crew.ann.open_tab("/nights/2027-03-04")
+    for filter in ["U", "B", "V"] { choose(tab, filter) }
+    expect tab.texts(css(".alert")) == ["These filters take 1 swap off the plan."]
   })
 }

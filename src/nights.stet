@@ -22,19 +22,66 @@ pub fn booking_of(date: time.Date, night: Night) -> Booking {
   Booking { date, astronomer_id: night.astronomer_id, request }
 }
 
-// What it would cost the day crew to have these filters on that night. The other nights of a run
-// cost nothing more, since they find the same filters in place.
+// How many more swaps the coming nights take with these filters on that run than with it left free.
+// That's negative if they take the place of loads in a stretch that doesn't fit.
 export query added_swaps(
   _: User,
   db: State,
   now: Now,
   date: time.Date,
   filters: FilterList,
+  length: RunLength = 1,
 ) -> Int {
   claim succeeds == forecast.could_be_saved(db, filters)
 
   check_filters(db, filters)
-  forecast.added_swaps(db, now, forecast.Demand { date, filters })
+  (run, from) = (run_from(db, date, length), min(db.tonight(now), date))
+  with_run = forecast.supposing(db, now, run, filters)
+  others = with_run.filter(night => not run.has(night.date))
+  forecast.count_swaps(db, from, with_run) - forecast.count_swaps(db, from, others)
+}
+
+// A filter that some nights of a run wouldn't get, for want of a crew or else of room.
+pub data Miss { id: FilterId, lacks_crew: Bool, dates: List<time.Date> }
+
+// This leaves out the filters that are out of service, since the cabinet's list shows those.
+export query missed_filters(
+  _: User,
+  db: State,
+  now: Now,
+  date: time.Date,
+  filters: FilterList,
+  length: RunLength,
+) -> List<Miss> {
+  check_filters(db, filters)
+  (run, from) = (run_from(db, date, length), min(db.tonight(now), date))
+  shortages = forecast.shortages(db, from, forecast.supposing(db, now, run, filters))
+  first_crew_day = stretches.first_crew_day(db, from)
+  var misses = List<Miss>()
+  for id in filters {
+    if db.filter(id).fault is not none { continue }
+    for lacks_crew in [true, false] {
+      dates = run.filter(night => {
+        (night < first_crew_day) == lacks_crew
+          and shortages.has(forecast.Shortage { date: night, id })
+      })
+
+      if not dates.is_empty() { misses.push(Miss { id, lacks_crew, dates }) }
+    }
+  }
+
+  misses
+}
+
+// The first night may be the one that's being edited. The run stops short of any other that's
+// taken.
+fn run_from(db: State, first: time.Date, length: RunLength) -> List<time.Date> {
+  var run: List<time.Date> = [first]
+  while run.size < length and first.plus_days(run.size) is some(next) and not db.nights.has(next) {
+    run.push(next)
+  }
+
+  run
 }
 
 // Books `length` nights in a row, or none of them if any is refused.

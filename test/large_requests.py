@@ -53,6 +53,7 @@ def samples(server, ids):
     yield "cabinet/delete", {"seen": spare()}
     yield "cabinet/add_set", {"set": "sloan"}
     yield "nights/added_swaps", {"date": tonight, "filters": ids[:1]}
+    yield "nights/missed_filters", {"date": tonight, "filters": ids[:1], "length": 31}
     change = {"was": report()["booking"]["request"], "now": request}
     yield "nights/update", {"date": tonight, "change": change}
     yield "nights/cancel", {"seen": report()["booking"]}

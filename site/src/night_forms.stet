@@ -6,13 +6,15 @@ import widgets/combobox
 import widgets/dialog
 import widgets/toasts
 import ../../src/cabinet { ListedFilter }
-import ../../src/nights { Booking, Request }
+import ../../src/nights { Booking, Miss, Request, RunLength }
 import ../../src/state { FilterList }
+import ./dates
 import ./glass { Chip }
 import ./layout { Buttons, Field }
 
-pub view BookingForm(date: time.Date, filters: List<ListedFilter>, slots: Int) {
+pub view BookingForm(date: time.Date, tonight: time.Date, filters: List<ListedFilter>, slots: Int) {
   var draft = Draft<Request>.blank()
+  var length: RunLength? = 1
 
   <form
     class="card booking"
@@ -23,7 +25,7 @@ pub view BookingForm(date: time.Date, filters: List<ListedFilter>, slots: Int) {
       toasts.show("You're booked.", kind: :success)
     }
   >
-    <RequestFields request={edit @draft} date={date} filters={filters} slots={slots}/>
+    <RequestFields request={edit @draft} date={date} length={@length} tonight={tonight} filters={filters} slots={slots}/>
     <label>
       "Nights in a row"
       <input
@@ -32,7 +34,7 @@ pub view BookingForm(date: time.Date, filters: List<ListedFilter>, slots: Int) {
         type="number"
         min="1"
         max="31"
-        value="1"
+        value={edit @length}
         required
       />
       <small>"Each gets these filters, and can be edited by itself afterward."</small>
@@ -41,7 +43,7 @@ pub view BookingForm(date: time.Date, filters: List<ListedFilter>, slots: Int) {
   </form>
 }
 
-pub view EditNightDialog(booking: Booking, filters: List<ListedFilter>, slots: Int, on.close) {
+pub view EditNightDialog(booking: Booking, tonight: time.Date, filters: List<ListedFilter>, slots: Int, on.close) {
   var draft = Draft.of(booking.request)
 
   <dialog.Dialog aria-label="Edit your night" on.close={on.close()}>
@@ -54,7 +56,7 @@ pub view EditNightDialog(booking: Booking, filters: List<ListedFilter>, slots: I
         on.close()
       }
     >
-      <RequestFields request={edit @draft} date={booking.date} filters={filters} slots={slots}/>
+      <RequestFields request={edit @draft} date={booking.date} length={1} tonight={tonight} filters={filters} slots={slots}/>
       <Buttons label="Save" on.cancel={on.close()}/>
     </form>
   </dialog.Dialog>
@@ -63,6 +65,8 @@ pub view EditNightDialog(booking: Booking, filters: List<ListedFilter>, slots: I
 view RequestFields(
   edit request: Draft<Request>,
   date: time.Date,
+  length: RunLength?,
+  tonight: time.Date,
   filters: List<ListedFilter>,
   slots: Int,
 ) {
@@ -101,20 +105,41 @@ view RequestFields(
     </p>
   }
 
-  // The plan skips a filter that's out of service, which would make it look free. The server
-  // refuses one that's been deleted.
-  if FilterList.of(@chosen) is some(ids) and ids.size <= slots and @usable.size == ids.size {
-    <Cost date={date} ids={ids}/>
+  // The server refuses a filter that's been deleted. The plan skips one that's out of service, which
+  // would make it look free.
+  if FilterList.of(@chosen) is some(ids) and ids.size <= slots and @usable.size + @faulty.size == ids.size and length is some(nights) {
+    <Misses date={date} length={nights} tonight={tonight} ids={ids} filters={filters}/>
+    if @faulty.is_empty() { <Cost date={date} length={nights} ids={ids}/> }
   }
 }
 
-view Cost(date: time.Date, ids: FilterList) {
-  live added = Server.nights.added_swaps(date, ids)
+view Misses(date: time.Date, length: RunLength, tonight: time.Date, ids: FilterList, filters: [ListedFilter]) {
+  live misses = Server.nights.missed_filters(date, ids, length)
+
+  for i, miss in @misses else [] key i {
+    <p class="alert warning" role="status">{words(miss, option_for(filters, miss.id).label, tonight)}</p>
+  }
+}
+
+fn words(miss: Miss, name: Str, tonight: time.Date) -> Text {
+  first = dates.short(miss.dates[0], tonight)
+  more = (miss.dates.size - 1).with_noun("later night", "later nights")
+  nights = if miss.dates.size == 1 { first } else { "{first} and {more}" }
+  if miss.lacks_crew {
+    "There's no crew to load {name} for {nights}."
+  } else {
+    "There's no room in the wheel for {name} on {nights}."
+  }
+}
+
+view Cost(date: time.Date, length: RunLength, ids: FilterList) {
+  live added = Server.nights.added_swaps(date, ids, length: length)
 
   <p class="alert" role="status" class.success={@added == 0}>
     match @added {
       none => "Working out the swaps…"
       some(0) => "These filters add no swaps to the plan."
+      some(count) if count < 0 => "These filters take {(-count).with_noun("swap", "swaps")} off the plan."
       some(count) => "These filters add {count.with_noun("swap", "swaps")} to the plan."
     }
   </p>

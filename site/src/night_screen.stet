@@ -39,7 +39,7 @@ view NightScreen(date: time.Date) at "/nights/{date}" in Shell {
     if @night is some(report) {
       if report.may_cancel { <CancelButton report={report} tonight={@site.tonight}/> }
       if report.may_edit {
-        <EditButton booking={report.booking} filters={@filters} slots={@slots}/>
+        <EditButton booking={report.booking} tonight={@site.tonight} filters={@filters} slots={@slots}/>
       }
     }
   </header>
@@ -52,7 +52,7 @@ view NightScreen(date: time.Date) at "/nights/{date}" in Shell {
   } else if @filters.is_empty() {
     <p class="empty">"This night is free, but the day crew has to stock the cabinet first."</p>
   } else {
-    <BookingForm date={date} filters={@filters} slots={@slots}/>
+    <BookingForm date={date} tonight={@site.tonight} filters={@filters} slots={@slots}/>
   }
 }
 
@@ -78,13 +78,14 @@ view CancelButton(report: Report, tonight: time.Date) {
 }
 
 // This has the dialog too, so that an edit is forgotten once the night can't be edited.
-view EditButton(booking: Booking, filters: List<ListedFilter>, slots: Int) {
+view EditButton(booking: Booking, tonight: time.Date, filters: List<ListedFilter>, slots: Int) {
   var is_editing = false
 
   <button class="primary" on.click={@is_editing = true}><Icon name={icons.pencil}/>"Edit"</button>
   if @is_editing {
     <EditNightDialog
       booking={booking}
+      tonight={tonight}
       filters={filters}
       slots={slots}
       on.close={@is_editing = false}
