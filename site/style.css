@@ -64,6 +64,7 @@ label[for] { margin-bottom: 0.35rem }
 .chores > li { display: grid; grid-template-columns: auto 1fr auto 1fr auto; align-items: center; gap: 1rem; padding: 0.8rem 1rem }
 .chores p { margin: 0 0 0.15rem; line-height: 1.9; font-size: 1.1em; font-weight: 500 }
 .chores small, .chores svg { color: var(--muted-foreground) }
+.chores .for-night { display: block; color: inherit; font-weight: 500 }
 .slot-tag { display: grid; width: 3rem; padding-block: 0.3rem; border-radius: var(--radius); background: var(--secondary); font-size: 1.3em; font-weight: 700; line-height: 1.15; text-align: center }
 .slot-tag small { font-size: 0.6em; font-weight: 500 }
 @container (width < 32rem) {

@@ -6,7 +6,7 @@ import ./cabinet { seen_filter }
 import ./main { play }
 import ./nights
 import ./swaps
-import ./team { Team, team }
+import ./team { Team, busy_weekend, team, weekday_team }
 
 // The wheel has B and V, and one empty slot. Tonight needs R and I, and B is needed before V.
 fn busy_week() -> Team {
@@ -183,7 +183,99 @@ test "a new observatory's manager is shown where to begin" with scenarios, test_
   })
 }
 
+// ## Days with no crew
+
+test "Friday's list says which night each swap is for, and readies the weekend"
+    with scenarios, test_tabs {
+  play(() => {
+    crew = busy_weekend()
+    (toms, anns) = (crew.tom.open_tab("/"), crew.ann.open_tab("/nights/2027-03-08"))
+    expect toms.texts(css(".slot-tag")) == ["Slot 3", "Slot 1"]
+    expect toms.texts(css(".chores p")) == ["Remove V", "Load R", "Remove U", "Load I"]
+    expect toms.texts(css(".for-night")) == ["For Sat, Mar 6", "For Sun, Mar 7"]
+    expect anns.texts(css(".needs .status")) == ["Out, then back Mon, Mar 8"]
+    expect anns.count(css(".chores li")) == 1 and anns.count(css(".for-night")) == 0
+    anns.visit("/nights/2027-03-07")
+    expect anns.texts(css(".needs .status")) == ["Goes in today", "Goes in today"]
+    expect anns.is_visible("There are none, since that day has no crew.")
+
+    for slot in [3, 1] {
+      toms.click("Record slot {slot}")
+      toms.click("Yes, record it")
+    }
+
+    expect toms.texts(css(".nights .badge"))
+      == ["Filters in place", "Filters in place", "0 of 1 in place"]
+  })
+}
+
+test "a crew day has its list even if its own night is free" with scenarios, test_tabs {
+  play(() => {
+    crew = weekday_team(5, "U")
+    crew.book(crew.ann, 7, "R")
+    tab = crew.tom.open_tab("/")
+    expect tab.is_visible("Nobody has booked tonight.") and tab.is_visible("For Sun, Mar 7")
+    expect tab.count(css(".aperture:has(.changing)")) == 1
+    tab.click("Record slot 2")
+    tab.click("Yes, record it")
+    expect crew.wheel() == "UR-"
+  })
+}
+
+test "a day with no crew has no list, even on a page that was left open" with scenarios, test_tabs {
+  play(() => {
+    crew = busy_weekend()
+    crew.tom.send(Server.swaps.record_planned(crew.moves()[0]))
+    wait(19h + 55m)
+    tab = crew.tom.open_tab("/")
+    tab.set_network(:offline)
+    wait(10m)
+    tab.click("Record slot 1")
+    tab.click("Yes, record it")
+    tab.set_network(:ok)
+    wait(1m)
+    expect tab.has_text(css("body"), "There's no crew today") and crew.wheel() == "UBR"
+    expect tab.is_visible("There's no crew until Monday, March 8, 2027.")
+    expect tab.count(css(".chores")) == 0
+    tab.visit("/nights/2027-03-07")
+    expect tab.texts(css(".needs .status")) == ["In slot 3", "No crew to load it"]
+  })
+}
+
+test "a free night with no crew gives the next crew day too" with scenarios, test_tabs {
+  play(() => {
+    crew = weekday_team(6)
+    crew.mark(8, 9, false)
+    expect crew.ann.open_tab("/").is_visible("There's no crew until Wednesday, March 10, 2027.")
+  })
+}
+
 // ## Off the plan
+
+test "taking out a filter brings a warning if any night of the stretch needs it"
+    with scenarios, test_tabs {
+  play(() => {
+    crew = weekday_team(5)
+    for (day, filters) in [(5, "B"), (6, "R"), (8, "U")] { crew.book(crew.ann, day, filters) }
+    crew.follow_plan()
+    tab = crew.tom.open_tab("/")
+    tab.click("Swap slot 1 off the plan")
+    expect tab.has_text(css("dialog[open]"), "comes out") and tab.count(css("dialog .alert")) == 0
+    tab.click("Cancel")
+    tab.click("Swap slot 3 off the plan")
+    expect tab.has_text(css("dialog .alert"), "Sat, Mar 6 needs R. If it's damaged")
+    tab.close()
+
+    wait(24h)
+    saturdays = crew.tom.open_tab("/")
+    saturdays.click("Swap slot 3 off the plan")
+    expect saturdays.texts(css("dialog .alert"))
+      == ["Tonight needs R. There's no crew to load it again in time."]
+    saturdays.type("Why?", "It's cracked")
+    saturdays.click("Record the swap")
+    expect crew.wheel() == "UB-"
+  })
+}
 
 test "a technician takes out tonight's filter, after a warning, and the plan asks for it back"
     with scenarios, test_tabs {

@@ -23,7 +23,11 @@ pub view ChoreList(chores: [Chore], tonight: time.Date, may_record: Bool) {
           <div><p>"The slot is empty"</p><small>"Nothing comes out"</small></div>
         }
         <Icon name={icons.arrow_right}/>
-        <div><p>"Load " <Chip glass={chore.load}/></p><small>{where_from(chore.load)}</small></div>
+        <div>
+          <p>"Load " <Chip glass={chore.load}/></p>
+          if chore.later_night is some(date) { <small class="for-night">"For {dates.short(date, tonight)}"</small> }
+          <small>{where_from(chore.load)}</small>
+        </div>
         if may_record {
           <button
             class="primary"

@@ -102,7 +102,11 @@ view BookedNight(report: Report, tonight: time.Date) {
       if @is_coming {
         <section>
           <h2>"Swaps planned for that afternoon"</h2>
-          if report.chores.is_empty() { <p class="muted">"There are none."</p> }
+          if not report.has_crew {
+            <p class="muted">"There are none, since that day has no crew."</p>
+          } else if report.chores.is_empty() {
+            <p class="muted">"There are none."</p>
+          }
           <ChoreList chores={report.chores} tonight={tonight} may_record={false}/>
         </section>
       }

@@ -3,8 +3,9 @@ import widgets/dialog
 import widgets/toasts
 import ../../src/cabinet
 import ../../src/cabinet { Glass }
-import ../../src/schedule { Slot }
+import ../../src/schedule { Board, Slot }
 import ../../src/swaps
+import ./dates
 import ./glass { Chip }
 import ./layout { Buttons, Field }
 
@@ -19,7 +20,7 @@ pub fn sighting_of(take slot: Slot) -> Sighting {
   Sighting { slot, spares: spares.map(it => copy it.glass) }
 }
 
-pub view OffPlanDialog(seen: Sighting, needed_tonight: [Text], on.close) {
+pub view OffPlanDialog(seen: Sighting, board: Board, on.close) {
   slot = seen.slot
 
   <dialog.Dialog aria-label="Swap off the plan" on.close={on.close()}>
@@ -33,7 +34,7 @@ pub view OffPlanDialog(seen: Sighting, needed_tonight: [Text], on.close) {
         on.close()
       }
     >
-      <WhatComesOut held={slot.glass} needed_tonight={needed_tonight}/>
+      <WhatComesOut held={slot.glass} board={board}/>
       <label>
         "What went in?"
         <select name="load" autofocus>
@@ -49,12 +50,21 @@ pub view OffPlanDialog(seen: Sighting, needed_tonight: [Text], on.close) {
   </dialog.Dialog>
 }
 
-view WhatComesOut(held: Glass?, needed_tonight: [Text]) {
+view WhatComesOut(held: Glass?, board: Board) {
   if held is some(removed) {
+    next_needed = board.slots.first_where(slot => slot.glass?.id == removed.id)?.next_needed
+
     <p><Chip glass={removed}/>" comes out."</p>
-    if needed_tonight.has(removed.id) {
+    if next_needed is some(date) and date < board.next_crew_day {
+      night = if date == board.date { "Tonight" } else { dates.short(date, board.date) }
+
       <p class="alert warning">
-        "Tonight needs {removed.details.name}. If it's damaged, take it out of service in the cabinet next, or the plan will load it again."
+        "{night} needs {removed.details.name}. "
+        if board.has_crew {
+          "If it's damaged, take it out of service in the cabinet next, or the plan will load it again."
+        } else {
+          "There's no crew to load it again in time."
+        }
       </p>
     }
   } else {

@@ -1,10 +1,9 @@
 // The first screen: tonight's filters, the day crew's list, and the wheel as it is now.
 import icons { Icon }
 import locale
-import time
 import ../../src/access { Duty }
 import ../../src/account
-import ../../src/schedule { Report }
+import ../../src/schedule { Board }
 import ./chores { ChoreList }
 import ./layout { Shell }
 import ./readiness { NightCard, NightList }
@@ -29,11 +28,13 @@ view TonightScreen() at "/" in Shell {
     <div class="stack">
       if @board.tonight is some(report) {
         <NightCard report={report} tonight={@board.date}/>
-        <Afternoon report={report} is_crew={@is_crew}/>
       } else if not @board.has_filters {
         <FirstSteps duties={@me.duties}/>
       } else {
-        <FreeNight date={@board.date} may_book={@me.duties.has(:book_nights)}/>
+        <FreeNight board={@board} may_book={@me.duties.has(:book_nights)}/>
+      }
+      if @board.tonight is not none or not @board.chores.is_empty() or not @board.has_crew {
+        <Afternoon board={@board} is_crew={@is_crew}/>
       }
       <RecordedSwaps date={@board.date}/>
       <section>
@@ -48,14 +49,18 @@ view TonightScreen() at "/" in Shell {
   </div>
 }
 
-view Afternoon(report: Report, is_crew: Bool) {
+view Afternoon(board: Board, is_crew: Bool) {
+  needs = board.tonight?.needs else []
+
   <section>
     <h2>"This afternoon's swaps"</h2>
-    if not report.chores.is_empty() {
-      <ChoreList chores={report.chores} tonight={report.booking.date} may_record={is_crew}/>
-    } else if report.needs.all(need => need.standing is :in_slot(_)) {
+    if not board.has_crew {
+      <p class="alert">"There's no crew until {locale.date(board.next_crew_day, :full)}."</p>
+    } else if not board.chores.is_empty() {
+      <ChoreList chores={board.chores} tonight={board.date} may_record={is_crew}/>
+    } else if needs.all(need => need.standing is :in_slot(_)) {
       <p class="alert success">"There's nothing to swap. The wheel is ready for tonight."</p>
-    } else if report.needs.any(need => need.standing is :no_room) {
+    } else if needs.any(need => need.standing is :no_room) {
       <p class="alert danger">"Tonight needs more filters than the wheel has slots."</p>
     } else {
       <p class="alert danger">
@@ -78,10 +83,14 @@ view FirstSteps(duties: [Duty]) {
   </div>
 }
 
-view FreeNight(date: time.Date, may_book: Bool) {
+view FreeNight(board: Board, may_book: Bool) {
   <div class="empty">
     <Icon name={icons.moon_star}/>
-    <p>"Nobody has booked tonight, so there's nothing to swap."</p>
-    if may_book { <a class="button" href="/nights/{date}">"Book tonight"</a> }
+    if board.has_crew and board.chores.is_empty() {
+      <p>"Nobody has booked tonight, so there's nothing to swap."</p>
+    } else {
+      <p>"Nobody has booked tonight."</p>
+    }
+    if may_book { <a class="button" href="/nights/{board.date}">"Book tonight"</a> }
   </div>
 }

@@ -15,7 +15,7 @@ pub view WheelNow(board: Board, is_crew: Bool) {
     <Wheel
       slots={board.slots.map(slot => copy slot.glass)}
       needed={@needed}
-      changing={(board.tonight?.chores else []).map(chore => chore.move.slot)}
+      changing={board.chores.map(chore => chore.move.slot)}
     />
     <p class="legend">"Lit filters are tonight's. A dashed ring marks a swap to make."</p>
     <ul class="slots">
@@ -36,7 +36,7 @@ pub view WheelNow(board: Board, is_crew: Bool) {
     </ul>
   </aside>
   if @swapping is some(seen) {
-    <OffPlanDialog seen={seen} needed_tonight={@needed} on.close={@swapping = none}/>
+    <OffPlanDialog seen={seen} board={board} on.close={@swapping = none}/>
   }
 }
 
