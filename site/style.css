@@ -91,7 +91,11 @@ label[for] { margin-bottom: 0.35rem }
 .moon circle { fill: #2b3049; stroke: #7b82a3; stroke-width: 1 }
 .moon path { fill: #fdf0c4 }
 
+.crew-summary { display: flex; flex-wrap: wrap; gap: 0.25rem 1.5rem; padding: 0; list-style: none }
+.crew-summary b { font-weight: 600 }
+
 .plan .loaded > .glass { margin-block: 4px; outline: 2px solid var(--warning-mark); outline-offset: 2px }
+.plan .loaded > small { display: block; color: var(--muted-foreground); white-space: nowrap }
 .plan .idle > .glass { background: oklch(0.6 0.12 var(--hue) / 0.14); box-shadow: none; color: var(--muted-foreground); font-weight: 400 }
 
 .welcome { display: grid; grid-template-columns: repeat(auto-fit, minmax(min(100%, 26rem), 1fr)); min-height: 100dvh; margin: 0; padding: 0 }

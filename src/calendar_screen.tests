@@ -2,7 +2,7 @@ import test_tabs { css }
 import server/scenarios { wait }
 import ./main { play }
 import ./nights
-import ./team { march, team }
+import ./team { march, team, weekday_team }
 
 test "a month shows who has each night, and offers the free ones" with scenarios, test_tabs {
   play(() => {
@@ -47,5 +47,18 @@ test "the calendar stops at the ends of time" with scenarios, test_tabs {
     expect tab.count(css(".month > li")) == 31 and not tab.is_visible("Next month")
     tab.visit("/nights?month=0000-01-01")
     expect tab.count(css(".month > li")) == 31 and not tab.is_visible("Previous month")
+  })
+}
+
+test "everyone sees the coming days that have no crew" with scenarios, test_tabs {
+  play(() => {
+    crew = weekday_team(7)
+    crew.mark(8, 9, false)
+    crew.mark(14, 27, true)
+    crew.book(crew.ann, 8, "B")
+    for user in [copy crew.ann, copy crew.tom] {
+      expect user.open_tab("/nights").texts(css(".month > li:has(.no-crew) b"))
+        == ["7", "8", "9", "13", "28"]
+    }
   })
 }

@@ -1,8 +1,9 @@
 import test_tabs { css }
-import server/scenarios
+import server/scenarios { wait }
 import ./cabinet { seen_filter }
 import ./main { play }
-import ./team { rows, team }
+import ./swaps
+import ./team { busy_weekend, full_weekend, rows, team, weekday_team }
 
 test "the plan shows what each slot will hold on each night" with scenarios, test_tabs {
   play(() => {
@@ -26,5 +27,54 @@ test "the plan shows what each slot will hold on each night" with scenarios, tes
       "Sat, Mar 6 | V | I unused | R unused | You | 0",
     ]
     expect tab.texts(css(".stats dd")) == ["5", "4", "2", "1"]
+    expect tab.count(css(".crew-summary")) == 0
+  })
+}
+
+test "a swap is shown on its own afternoon, even if that night is free" with scenarios, test_tabs {
+  play(() => {
+    crew = weekday_team(3, "UB")
+    crew.book(crew.ann, 7, "R")
+    crew.book(crew.ann, 4, "U")
+    crew.book(crew.bo, 13, "B")
+    tab = crew.ann.open_tab("/plan")
+    expect rows(tab) == [
+      "Thu, Mar 4 | U | B unused | Empty | You | 0",
+      "Fri, Mar 5 | U unused | B unused | R goes in for Sun, Mar 7 | Not booked | 1",
+      "Sun, Mar 7 | U unused | B unused | R | You | No crew",
+      "Sat, Mar 13 | U unused | B | R unused | bo | No crew",
+    ]
+    expect tab.texts(css(".stats dd")) == ["3", "1", "3", "0"]
+  })
+}
+
+test "a night that there's no room or no crew for counts as short" with scenarios, test_tabs {
+  lacks_room = each(true, false)
+  play(() => {
+    crew = if lacks_room { full_weekend() } else { busy_weekend() }
+    if lacks_room {
+      crew.mark(5, 5, false)
+    } else {
+      crew.tom.send(Server.swaps.record_planned(crew.moves()[0]))
+      wait(24h)
+    }
+
+    tab = crew.ann.open_tab("/plan")
+    expect tab.texts(css(".plan .danger")) == ["Lacks I"] and tab.texts(css(".stats dd"))[3] == "1"
+  })
+}
+
+test "everyone sees which days have no crew, though none is booked" with scenarios, test_tabs {
+  play(() => {
+    crew = weekday_team(1)
+    crew.mark(8, 12, false)
+    crew.mark(14, 14, true)
+    for user in [copy crew.ann, copy crew.tom] {
+      expect user.open_tab("/plan").texts(css(".crew-summary li")) == [
+        "No crew: Saturdays, Sundays",
+        "No crew: Mon, Mar 8 to Fri, Mar 12",
+        "Has a crew: Sun, Mar 14",
+      ]
+    }
   })
 }

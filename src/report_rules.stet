@@ -38,6 +38,20 @@ spec fn is_true_report(
   }
 }
 
+// No swap is missing for want of a night to report it on, and none is made up.
+spec fn are_the_free_afternoons(db: State, planned: [Afternoon], free: [FreeAfternoon]) -> Bool {
+  (every afternoon in planned {
+    afternoon.moves.is_empty()
+      or db.nights.row(afternoon.date) is not none
+      or any shown in free { shown.date == afternoon.date }
+  })
+    and every shown in free {
+      db.nights.row(shown.date) is none and any afternoon in planned {
+        afternoon.date == shown.date and shows(shown.chores, shown.wheel, afternoon)
+      }
+    }
+}
+
 spec fn moves_of(chores: [Chore]) -> [Move] { chores.map(chore => chore.move) }
 
 spec fn names_its_moves(chores: [Chore]) -> Bool {

@@ -119,10 +119,12 @@ pub data Calendar {
   first: time.Date,
   reports: List<Report>,
   mine: List<Report>,
+  without_crew: List<time.Date>,
 }
 
 // `reports` has the booked nights of the month that `day` is in, which is this one by default.
-// `mine` has the user's coming nights, in any month.
+// `mine` has the user's coming nights, in any month. `without_crew` leaves out the days that are
+// over, since the weekdays may have been different then.
 export query calendar(user: User, db: State, now: Now, day: time.Date?) -> Calendar {
   claim succeeds and every report in result.reports { is_true_now(db, now, report) }
   claim succeeds and every report in result.mine { is_true_now(db, now, report) }
@@ -131,26 +133,38 @@ export query calendar(user: User, db: State, now: Now, day: time.Date?) -> Calen
   month = (day else outlook.tonight).year_month()
   booked = db.nights.all().from(month.first_day()).through(month.last_day()).to_list()
   mine = db.coming_nights(now).filter(((_, night)) => night.astronomer_id == user.id)
+  coming = max(month.first_day(), outlook.tonight).through(month.last_day())
   Calendar {
     tonight: outlook.tonight,
     first: month.first_day(),
     reports: booked.map(((date, night)) => outlook.report(date, night)),
     mine: mine.map(((date, night)) => outlook.report(date, night)),
+    without_crew: coming.filter(date => not stretches.has_crew(db, date)),
   }
 }
 
-pub data Plan { tonight: time.Date, slots: Int, reports: List<Report> }
+// An afternoon whose own night is free, but that has swaps for later ones.
+pub data FreeAfternoon { date: time.Date, chores: List<Chore>, wheel: List<Glass?> }
 
-// Every coming night that's booked.
+pub data Plan { tonight: time.Date, slots: Int, reports: List<Report>, free: List<FreeAfternoon> }
+
+// Every coming night that's booked, and every other afternoon that has a swap.
 export query plan(user: User, db: State, now: Now) -> Plan {
   claim succeeds
     and result.reports.map(report => report.booking.date)
       == forecast.demands(db, now).map(night => night.date)
   claim succeeds and every report in result.reports { is_true_now(db, now, report) }
+  claim succeeds
+    and are_the_free_afternoons(db, forecast.afternoons(db, forecast.days(db, now)), result.free)
 
   outlook = outlook_for(user, db, now)
   reports = db.coming_nights(now).map(((date, night)) => outlook.report(date, night))
-  Plan { tonight: outlook.tonight, slots: db.observatory.slots, reports }
+  Plan {
+    tonight: outlook.tonight,
+    slots: db.observatory.slots,
+    reports,
+    free: outlook.free_afternoons(),
+  }
 }
 
 // The plan for every coming night, worked out once for a query. `demands` and `afternoons` have the
@@ -184,6 +198,19 @@ fn Outlook.slots(self) -> List<Slot> {
 
 fn Outlook.todays_chores(self) -> List<Chore> {
   if @afternoons.first()?.date == @tonight { @chores(0) } else { [] }
+}
+
+fn Outlook.free_afternoons(self) -> List<FreeAfternoon> {
+  claim are_the_free_afternoons(@db, @afternoons, result)
+
+  var free = List<FreeAfternoon>()
+  for i, afternoon in @afternoons {
+    if afternoon.moves.is_empty() or @db.nights.has(afternoon.date) { continue }
+    wheel = afternoon.wheel.map(id => @glass_in(id))
+    free.push(FreeAfternoon { date: afternoon.date, chores: @chores(i), wheel })
+  }
+
+  free
 }
 
 fn Outlook.report_if_booked(self, date: time.Date) -> Report? {

@@ -14,6 +14,7 @@
 .date { display: flex; align-items: center; justify-content: space-between; color: var(--muted-foreground); font-size: 0.9em }
 .date b { color: var(--foreground) }
 .who { overflow: hidden; font-size: 0.9em; font-weight: 500; text-overflow: ellipsis; white-space: nowrap }
+.no-crew { grid-column: 1; justify-self: start }
 .offer { color: var(--primary-text); font-size: 0.9em }
 .month :global(.chips) { gap: 0.15rem; font-size: 0.78em }
 .mine { container-type: inline-size }

@@ -62,13 +62,14 @@ view Month(calendar: Calendar, may_book: Bool) {
         date={date}
         tonight={calendar.tonight}
         report={calendar.reports.first_where(report => report.booking.date == date)}
+        lacks_crew={calendar.without_crew.has(date)}
         may_book={may_book}
       />
     }
   </ol>
 }
 
-view Day(date: time.Date, tonight: time.Date, report: read Report?, may_book: Bool) {
+view Day(date: time.Date, tonight: time.Date, report: read Report?, lacks_crew: Bool, may_book: Bool) {
   <li
     class.past={date < tonight}
     class.booked={report is not none}
@@ -85,6 +86,7 @@ view Day(date: time.Date, tonight: time.Date, report: read Report?, may_book: Bo
       } else if may_book and is_bookable(date, tonight) {
         <span class="offer">"Book"</span>
       }
+      if lacks_crew { <span class="badge no-crew">"No crew"</span> }
     </a>
   </li>
 }

@@ -2,19 +2,24 @@
 import fields
 import time
 import extra/data_table { column }
-import ../../src/schedule { Plan, Report }
+import ../../src/cabinet { Glass }
+import ../../src/crew_days
+import ../../src/schedule { Chore, FreeAfternoon, Need, Plan, Report }
+import ./crew_summary { CrewSummary }
 import ./dates
 import ./glass { Chip }
 import ./layout { Shell }
 import ./readiness
 
-data Row { date: time.Date, astronomer: Text, swaps: Int, report: Report }
+// A free night has no `needs`.
+data Row { date: time.Date, astronomer: Text, swaps: Int, has_crew: Bool, needs: List<Need>, chores: List<Chore>, wheel: List<Glass?> }
 
 Row is fields.Fields
 
 view PlanScreen() at "/plan" in Shell {
   live plan = await Server.schedule.plan()
-  live rows = @plan.reports.map(row_for)
+  live days = await Server.crew_days.list()
+  live rows = (@plan.reports.map(row_for) + @plan.free.map(free_row)).sorted_by(row => row.date)
   live table = data_table.table(@rows, row => "{row.date}", columns(@plan.slots))
 
   <title>"Plan"</title>
@@ -25,6 +30,7 @@ view PlanScreen() at "/plan" in Shell {
     </hgroup>
   </header>
   <Totals plan={@plan}/>
+  <CrewSummary days={@days}/>
   <data_table.Table
     table={@table}
     label="What each slot will hold"
@@ -37,9 +43,11 @@ view PlanScreen() at "/plan" in Shell {
         <a href="/nights/{row.date}">{dates.short(row.date, @plan.tonight)}</a>
       } else if field == "astronomer" {
         "{row.astronomer}"
-        for name in lacking(row.report) { " " <span class="badge danger">"Lacks {name}"</span> }
+        for name in lacking(row.needs) { " " <span class="badge danger">"Lacks {name}"</span> }
       } else if field.to_int() is some(slot) {
-        <SlotCell report={row.report} slot={slot}/>
+        <SlotCell row={row} slot={slot} tonight={@plan.tonight}/>
+      } else if not row.has_crew {
+        <span class="badge">"No crew"</span>
       } else {
         "{@table.cell_text(row, field)}"
       }
@@ -58,8 +66,16 @@ fn row_for(report: Report) -> Row {
     date: report.booking.date,
     astronomer: readiness.astronomer(report),
     swaps: report.chores.size,
-    report,
+    has_crew: report.has_crew,
+    needs: report.needs,
+    chores: report.chores,
+    wheel: report.wheel,
   }
+}
+
+fn free_row(free: FreeAfternoon) -> Row {
+  FreeAfternoon { date, chores, wheel } = free
+  Row { date, astronomer: "Not booked", swaps: chores.size, has_crew: true, needs: [], chores, wheel }
 }
 
 // A slot's column has its number for a name. The rows only make sense in order, so nothing sorts.
@@ -71,15 +87,15 @@ fn columns(slots: Int) -> List<data_table.Column> {
   all
 }
 
-fn lacking(report: Report) -> List<Text> {
-  needs = report.needs.filter(need => need.standing is :out_of_service | :no_room | :no_crew)
-  needs.map(need => Text(need.glass.details.name))
+fn lacking(needs: [Need]) -> List<Text> {
+  unmet = needs.filter(need => need.standing is :out_of_service | :no_room | :no_crew)
+  unmet.map(need => Text(need.glass.details.name))
 }
 
 view Totals(plan: Plan) {
-  live swaps = plan.reports.sum(report => report.chores.size)
+  live swaps = plan.reports.sum(report => report.chores.size) + plan.free.sum(free => free.chores.size)
   live quiet = plan.reports.count(report => report.chores.is_empty())
-  live blocked = plan.reports.count(report => not lacking(report).is_empty())
+  live blocked = plan.reports.count(report => not lacking(report.needs).is_empty())
 
   <dl class="stats">
     <div><dt>"Nights booked"</dt><dd>"{plan.reports.size}"</dd></div>
@@ -89,14 +105,16 @@ view Totals(plan: Plan) {
   </dl>
 }
 
-view SlotCell(report: Report, slot: Int) {
-  if report.wheel.get(slot - 1) is some(some(held)) {
-    is_loaded = report.chores.any(chore => chore.move.slot == slot)
-    is_idle = not report.booking.request.filters.has(held.id)
+view SlotCell(row: Row, slot: Int, tonight: time.Date) {
+  if row.wheel.get(slot - 1) is some(some(held)) {
+    chore = row.chores.first_where(it => it.move.slot == slot)
+    is_loaded = chore is not none
+    is_idle = not is_loaded and not row.needs.any(need => need.glass.id == held.id)
 
     <span class.loaded={is_loaded} class.idle={is_idle}>
       <Chip glass={held}/>
       if is_loaded { <span class="sr-only">" goes in"</span> }
+      if chore?.later_night is some(date) { <small>" for {dates.short(date, tonight)}"</small> }
       if is_idle { <span class="sr-only">" unused"</span> }
     </span>
   } else {
