@@ -94,6 +94,9 @@ label[for] { margin-bottom: 0.35rem }
 .crew-summary { display: flex; flex-wrap: wrap; gap: 0.25rem 1.5rem; padding: 0; list-style: none }
 .crew-summary b { font-weight: 600 }
 
+/* A question about crew days gives each night a line. */
+dialog p { white-space: pre-line }
+
 .plan .loaded > .glass { margin-block: 4px; outline: 2px solid var(--warning-mark); outline-offset: 2px }
 .plan .loaded > small { display: block; color: var(--muted-foreground); white-space: nowrap }
 .plan .idle > .glass { background: oklch(0.6 0.12 var(--hue) / 0.14); box-shadow: none; color: var(--muted-foreground); font-weight: 400 }

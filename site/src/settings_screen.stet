@@ -4,13 +4,16 @@ import editing { Draft }
 import text_search
 import widgets/combobox
 import widgets/toasts
+import ../../src/crew_days
 import ../../src/observatory
+import ./crew_forms { MarkForm, MarkList, WeekdaysForm }
 import ./dates
 import ./layout { Field, Shell }
 
 view SettingsScreen() at "/settings" in Shell {
   live site = await Server.observatory.site()
   live zones = await Server.observatory.time_zones()
+  live days = await Server.crew_days.list()
   var draft = Draft.of(@site.settings)
 
   <title>"Settings"</title>
@@ -41,6 +44,12 @@ view SettingsScreen() at "/settings" in Shell {
     </label>
     <footer><button class="primary">"Save"</button></footer>
   </form>
+  <section class="stack">
+    <h2>"Crew days"</h2>
+    <WeekdaysForm days={@days}/>
+    <MarkForm days={@days}/>
+    <MarkList days={@days}/>
+  </section>
 }
 
 view ZonePicker(edit zone: Draft<Text?>, saved: Text?, zones: [Text]) {

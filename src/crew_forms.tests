@@ -1,0 +1,92 @@
+import test_tabs { BrowserTab, css }
+import server/scenarios { wait }
+import ./crew_days
+import ./main { play }
+import ./schedule { standings }
+import ./state { Weekday }
+import ./team { full_weekend, march, monday_to_friday, team, weekday_team }
+
+fn mark(tab: BrowserTab, first: Str, last: Str, choice: Str) {
+  tab.type("First date", first)
+  tab.type("Last date, if several", last)
+  tab.type("Mark as", choice)
+  tab.click("Save the mark")
+}
+
+fn marks(tab: BrowserTab) -> List<Text> { tab.texts(css(".marks li > div")) }
+
+test "a manager gives the crew its weekends, but not the whole week" with scenarios, test_tabs {
+  play(() => {
+    crew = team()
+    tab = crew.manager.open_tab("/settings")
+    for day in ["Saturday", "Sunday"] { tab.click(day) }
+    tab.click("Save the weekdays")
+    expect crew.ann.send(Server.crew_days.list()).weekdays == monday_to_friday
+
+    for day in ["Monday", "Tuesday", "Wednesday", "Thursday", "Friday"] { tab.click(day) }
+    tab.click("Save the weekdays")
+    expect tab.is_visible("Choose at least one day.")
+    expect crew.ann.send(Server.crew_days.list()).weekdays == monday_to_friday
+  })
+}
+
+test "a manager marks dates and clears them, and is told what's wrong" with scenarios, test_tabs {
+  play(() => {
+    tab = weekday_team(1).manager.open_tab("/settings")
+    mark(tab, "2027-03-08", "2027-03-12", "No crew")
+    mark(tab, "2027-03-14", "", "Has a crew")
+    mark(tab, "2027-03-12", "", "Unmarked, so the weekday decides")
+    expect marks(tab) == ["Mon, Mar 8 to Thu, Mar 11 No crew", "Sun, Mar 14 Has a crew"]
+    tab.click("Clear Mon, Mar 8 to Thu, Mar 11")
+
+    mark(tab, "2027-03-01", "2027-04-01", "No crew")
+    expect tab.is_visible("Mark up to 31 dates at once.")
+    mark(tab, "2027-02-28", "", "No crew")
+    expect tab.count(css(".field-error")) == 1
+    expect marks(tab) == ["Sun, Mar 14 Has a crew"]
+  })
+}
+
+test "a manager is shown what a mark would cost, and can back out" with scenarios, test_tabs {
+  play(() => {
+    crew = full_weekend()
+    tab = crew.manager.open_tab("/settings")
+    mark(tab, "2027-03-05", "", "No crew")
+    expect tab.is_visible("Sat, Mar 6 would lose I.")
+    tab.click("Keep them")
+    expect marks(tab) == [] and standings(crew, 6) == [:due(march(5)), :in_slot(3)]
+
+    tab.click("Save the mark")
+    tab.click("Change the crew days")
+    expect crew.ann.open_tab("/nights/2027-03-06").texts(css(".needs .status"))
+      == ["No room in the wheel", "In slot 3"]
+
+    crew.book(crew.bo, 7, "B")
+    tab.click("Clear Fri, Mar 5")
+    expect tab.is_visible("Sun, Mar 7 would lose B.")
+    tab.click("Change the crew days")
+    expect marks(tab) == [] and standings(crew, 6) == [:due(march(5)), :in_slot(3)]
+  })
+}
+
+test "a manager is asked again if a booking comes in while they're deciding"
+    with scenarios, test_tabs {
+  play(() => {
+    crew = full_weekend()
+    tab = crew.manager.open_tab("/settings")
+    for day in ["Friday", "Monday"] { tab.click(day) }
+    tab.click("Save the weekdays")
+    expect tab.is_visible("Leave 1 night short of a filter?")
+    crew.book(crew.bo, 8, "UI")
+    wait(3s)
+    tab.click("Change the crew days")
+    expect tab.has_text(css("main"), "you haven't been shown")
+    expect crew.ann.send(Server.crew_days.list()).weekdays == monday_to_friday
+
+    tab.click("Save the weekdays")
+    expect tab.has_text(css("dialog[open]"), "Mon, Mar 8 would lose U, I.")
+    tab.click("Change the crew days")
+    expect crew.ann.send(Server.crew_days.list()).weekdays
+      == [Weekday.tuesday, :wednesday, :thursday]
+  })
+}
