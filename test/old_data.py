@@ -1,6 +1,6 @@
 #!/usr/bin/env python3
-"""Starts the built server on data from the release that saved neither an invitation's sender nor a
-swap's names.
+"""Starts the built server on data from the release that saved no crew days, and neither an
+invitation's sender nor a swap's names.
 
 That release wrote support/old_data.zip. Meg and Max are managers, and the technician tom has loaded B
 into slot 1. The astronomer sam1 and the technician sam2 are both named Sam. Max has invited cy, and
@@ -50,12 +50,18 @@ def old_invitation_stays(meg):
     assert "cy" not in people(meg)
 
 
+def every_day_has_a_crew(meg):
+    days = meg.call("crew_days/list")
+    assert len(days["weekdays"]) == 7 and days["marked"] == []
+
+
 with tempfile.TemporaryDirectory() as data:
     zipfile.ZipFile(pathlib.Path(__file__).parent / "support/old_data.zip").extractall(data)
     with running_server(data) as meg:
         old_swap_keeps_its_names(meg)
         sams_keep_their_name(meg)
         old_invitation_stays(meg)
+        every_day_has_a_crew(meg)
 
     # A second start doesn't name the old swap again.
     with running_server(data) as meg:
