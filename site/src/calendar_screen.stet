@@ -69,7 +69,13 @@ view Month(calendar: Calendar, may_book: Bool) {
   </ol>
 }
 
-view Day(date: time.Date, tonight: time.Date, report: read Report?, lacks_crew: Bool, may_book: Bool) {
+view Day(
+  date: time.Date,
+  tonight: time.Date,
+  report: read Report?,
+  lacks_crew: Bool,
+  may_book: Bool,
+) {
   <li
     class.past={date < tonight}
     class.booked={report is not none}

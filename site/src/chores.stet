@@ -25,7 +25,9 @@ pub view ChoreList(chores: [Chore], tonight: time.Date, may_record: Bool) {
         <Icon name={icons.arrow_right}/>
         <div>
           <p>"Load " <Chip glass={chore.load}/></p>
-          if chore.later_night is some(date) { <small class="for-night">"For {dates.short(date, tonight)}"</small> }
+          if chore.later_night is some(date) {
+            <small class="for-night">"For {dates.short(date, tonight)}"</small>
+          }
           <small>{where_from(chore.load)}</small>
         </div>
         if may_record {

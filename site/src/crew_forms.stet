@@ -18,6 +18,7 @@ pub view WeekdaysForm(days: CrewDays) {
     edits={edit @draft}
     key={1}
     on.submit={
+      // allow(unchecked-edit): this query saves nothing.
       warning = await Server.crew_days.warning_for_weekdays(form)
       if await confirm(warning, days.tonight) {
         await Server.crew_days.set_weekdays(warning.digest, form)
@@ -47,8 +48,21 @@ pub view MarkForm(days: CrewDays) {
   >
     <p>"Mark a date, or up to 31 in a row. A mark overrides the weekday."</p>
     <div class="pairs">
-      <Field label="First date" name="first" type="date" min={days.tonight} max={@furthest} required/>
-      <Field label="Last date, if several" name="last" type="date" min={days.tonight} max={@furthest}/>
+      <Field
+        label="First date"
+        name="first"
+        type="date"
+        min={days.tonight}
+        max={@furthest}
+        required
+      />
+      <Field
+        label="Last date, if several"
+        name="last"
+        type="date"
+        min={days.tonight}
+        max={@furthest}
+      />
     </div>
     <label>
       "Mark as"
@@ -72,7 +86,11 @@ pub view MarkList(days: CrewDays) {
         <button
           class="ghost small"
           aria-label="Clear {span}"
-          on.click={_ = await save_marking(days.tonight, Marking { first: run.first, last: run.last, has_crew: none })}
+          on.click={_ = await save_marking(days.tonight, Marking {
+            first: run.first,
+            last: run.last,
+            has_crew: none,
+          })}
         >
           "Clear"
         </button>

@@ -22,7 +22,9 @@ pub view CrewSummary(days: CrewDays) {
 
 pub fn label(weekday: Weekday) -> Text { weekday.name[..1].upper_ascii() + weekday.name[1..] }
 
-pub fn mark(run: Marked) -> Str { if run.has_crew { "Has a crew" } else { "No crew" } }
+pub fn mark(run: Marked) -> Str {
+  if run.has_crew { "Has a crew" } else { "No crew" }
+}
 
 pub fn span(run: Marked, tonight: time.Date) -> Text {
   first = dates.short(run.first, tonight)

@@ -25,7 +25,14 @@ pub view BookingForm(date: time.Date, tonight: time.Date, filters: List<ListedFi
       toasts.show("You're booked.", kind: :success)
     }
   >
-    <RequestFields request={edit @draft} date={date} length={@length} tonight={tonight} filters={filters} slots={slots}/>
+    <RequestFields
+      request={edit @draft}
+      date={date}
+      length={@length}
+      tonight={tonight}
+      filters={filters}
+      slots={slots}
+    />
     <label>
       "Nights in a row"
       <input
@@ -43,7 +50,13 @@ pub view BookingForm(date: time.Date, tonight: time.Date, filters: List<ListedFi
   </form>
 }
 
-pub view EditNightDialog(booking: Booking, tonight: time.Date, filters: List<ListedFilter>, slots: Int, on.close) {
+pub view EditNightDialog(
+  booking: Booking,
+  tonight: time.Date,
+  filters: List<ListedFilter>,
+  slots: Int,
+  on.close,
+) {
   var draft = Draft.of(booking.request)
 
   <dialog.Dialog aria-label="Edit your night" on.close={on.close()}>
@@ -56,7 +69,14 @@ pub view EditNightDialog(booking: Booking, tonight: time.Date, filters: List<Lis
         on.close()
       }
     >
-      <RequestFields request={edit @draft} date={booking.date} length={1} tonight={tonight} filters={filters} slots={slots}/>
+      <RequestFields
+        request={edit @draft}
+        date={booking.date}
+        length={1}
+        tonight={tonight}
+        filters={filters}
+        slots={slots}
+      />
       <Buttons label="Save" on.cancel={on.close()}/>
     </form>
   </dialog.Dialog>
@@ -105,19 +125,30 @@ view RequestFields(
     </p>
   }
 
-  // The server refuses a filter that's been deleted. The plan skips one that's out of service, which
-  // would make it look free.
-  if FilterList.of(@chosen) is some(ids) and ids.size <= slots and @usable.size + @faulty.size == ids.size and length is some(nights) {
+  // The server refuses a filter that's been deleted. The plan skips one that's out of service,
+  // which would make it look free.
+  if FilterList.of(@chosen) is some(ids)
+      and ids.size <= slots
+      and @usable.size + @faulty.size == ids.size
+      and length is some(nights) {
     <Misses date={date} length={nights} tonight={tonight} ids={ids} filters={filters}/>
     if @faulty.is_empty() { <Cost date={date} length={nights} ids={ids}/> }
   }
 }
 
-view Misses(date: time.Date, length: RunLength, tonight: time.Date, ids: FilterList, filters: [ListedFilter]) {
+view Misses(
+  date: time.Date,
+  length: RunLength,
+  tonight: time.Date,
+  ids: FilterList,
+  filters: [ListedFilter],
+) {
   live misses = Server.nights.missed_filters(date, ids, length)
 
   for i, miss in @misses else [] key i {
-    <p class="alert warning" role="status">{words(miss, option_for(filters, miss.id).label, tonight)}</p>
+    <p class="alert warning" role="status">
+      {words(miss, option_for(filters, miss.id).label, tonight)}
+    </p>
   }
 }
 
@@ -139,7 +170,8 @@ view Cost(date: time.Date, length: RunLength, ids: FilterList) {
     match @added {
       none => "Working out the swaps…"
       some(0) => "These filters add no swaps to the plan."
-      some(count) if count < 0 => "These filters take {(-count).with_noun("swap", "swaps")} off the plan."
+      some(count)
+        if count < 0 => "These filters take {(-count).with_noun("swap", "swaps")} off the plan."
       some(count) => "These filters add {count.with_noun("swap", "swaps")} to the plan."
     }
   </p>

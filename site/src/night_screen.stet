@@ -39,7 +39,12 @@ view NightScreen(date: time.Date) at "/nights/{date}" in Shell {
     if @night is some(report) {
       if report.may_cancel { <CancelButton report={report} tonight={@site.tonight}/> }
       if report.may_edit {
-        <EditButton booking={report.booking} tonight={@site.tonight} filters={@filters} slots={@slots}/>
+        <EditButton
+          booking={report.booking}
+          tonight={@site.tonight}
+          filters={@filters}
+          slots={@slots}
+        />
       }
     }
   </header>

@@ -12,7 +12,15 @@ import ./layout { Shell }
 import ./readiness
 
 // A free night has no `needs`.
-data Row { date: time.Date, astronomer: Text, swaps: Int, has_crew: Bool, needs: List<Need>, chores: List<Chore>, wheel: List<Glass?> }
+data Row {
+  date: time.Date,
+  astronomer: Text,
+  swaps: Int,
+  has_crew: Bool,
+  needs: List<Need>,
+  chores: List<Chore>,
+  wheel: List<Glass?>,
+}
 
 Row is fields.Fields
 
@@ -75,7 +83,15 @@ fn row_for(report: Report) -> Row {
 
 fn free_row(free: FreeAfternoon) -> Row {
   FreeAfternoon { date, chores, wheel } = free
-  Row { date, astronomer: "Not booked", swaps: chores.size, has_crew: true, needs: [], chores, wheel }
+  Row {
+    date,
+    astronomer: "Not booked",
+    swaps: chores.size,
+    has_crew: true,
+    needs: [],
+    chores,
+    wheel,
+  }
 }
 
 // A slot's column has its number for a name. The rows only make sense in order, so nothing sorts.
@@ -93,7 +109,8 @@ fn lacking(needs: [Need]) -> List<Text> {
 }
 
 view Totals(plan: Plan) {
-  live swaps = plan.reports.sum(report => report.chores.size) + plan.free.sum(free => free.chores.size)
+  live swaps =
+    plan.reports.sum(report => report.chores.size) + plan.free.sum(free => free.chores.size)
   live quiet = plan.reports.count(report => report.chores.is_empty())
   live blocked = plan.reports.count(report => not lacking(report.needs).is_empty())
 

@@ -91,6 +91,8 @@ view FreeNight(board: Board, may_book: Bool) {
     } else {
       <p>"Nobody has booked tonight."</p>
     }
-    if may_book { <a class="button" href="/nights/{board.date}">"Book tonight"</a> }
+    if may_book {
+      <a class="button" href="/nights/{board.date}">"Book tonight"</a>
+    }
   </div>
 }
