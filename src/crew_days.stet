@@ -4,6 +4,7 @@ import codec
 import sha256
 import time
 import server/backend { Now, Staff, Tx, User }
+import server/store
 import ../share/booking { days_bookable, is_bookable }
 import ./forecast
 import ./forecast { Shortage }
@@ -77,6 +78,17 @@ export mutation mark(_: Staff, edit db: State, edit tx: Tx, confirmed: Text?, ma
 const most_marked_at_once = 31
 
 fn apply(edit db: State, now: Moment, marking: Marking) {
+  // Just the dates that were asked for change, and each could be booked.
+  claim if succeeds {
+    every date: time.Date {
+      if marking.first <= date <= (marking.last else marking.first) {
+        db.crew_marks.row(date) == marking.has_crew and is_bookable(date, (old db).tonight(now))
+      } else {
+        db.crew_marks.row(date) == (old db).crew_marks.row(date)
+      }
+    }
+  }
+
   (first, last) = (marking.first, marking.last else marking.first)
   check_can_be_marked(first, db.tonight(now), "first")
   check_can_be_marked(last, db.tonight(now), "last")
@@ -85,14 +97,21 @@ fn apply(edit db: State, now: Moment, marking: Marking) {
   }
 
   dates = first.through(last)
-  if marking.has_crew is some(has_crew) {
-    if dates.size > most_marked_at_once {
-      fail calls.invalid("Mark up to {most_marked_at_once} dates at once.", field: "last")
-    }
+  if marking.has_crew is not none and dates.size > most_marked_at_once {
+    fail calls.invalid("Mark up to {most_marked_at_once} dates at once.", field: "last")
+  }
 
-    for date in dates { db.crew_marks.put(date, has_crew) }
-  } else {
-    for date in dates { db.crew_marks.remove(date) }
+  prove every date in dates { is_bookable(date, db.tonight(now)) }
+  set_each(edit db.crew_marks, dates, marking.has_crew)
+}
+
+fn set_each(edit marks: store.Table<time.Date, Bool>, dates: [time.Date], wanted: Bool?) {
+  claim every date: time.Date {
+    marks.row(date) == if dates.has(date) { wanted } else { (old marks).row(date) }
+  }
+
+  for date in dates {
+    if wanted is some(has_crew) { marks.put(date, has_crew) } else { marks.remove(date) }
   }
 }
 

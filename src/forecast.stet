@@ -34,7 +34,11 @@ fn with_first_days(db: State, tonight: time.Date, nights: [Demand]) -> List<Dema
   claim if are_the_booked_nights(db, tonight, nights) { are_the_days(db, tonight, result) }
 
   var all = List<Demand>()
-  for night in nights {
+  for done, night in nights {
+    invariant if are_the_booked_nights(db, tonight, nights) {
+      are_the_days_so_far(db, tonight, nights[..done], all)
+    }
+
     // Looking back no further than the night before keeps a long stretch quick.
     previous = all.last()?.date
     first = stretches.start_of(db, night.date, previous else tonight)
@@ -102,6 +106,13 @@ fn moves_for(
   last = stretches.end_of(db, nights[0].date)
   stretch_size = nights.find_where(night => night.date > last) else nights.size
   steps = planner.plan(wheel, wanted, stretch_size, faulty)
+  proof nights_keep_their_order(db, nights, wanted)
+  prove if are_booked_in_a_row(db, nights) {
+    every id: FilterId {
+      planner.is_listed(id, wanted, stretch_size) == stretches.lists(db, nights[0].date, id)
+    }
+  }
+
   moves = steps.map(step => Move { slot: step.index + 1, remove: step.remove, load: step.load })
   prove every index in 0..wheel.size { opens(moves, index + 1) == planner.opens(steps, index) }
   moves
@@ -116,7 +127,8 @@ fn make_moves(edit wheel: List<FilterId?>, moves: [Move]) {
 
 // The coming nights as they'd be with `filters` on each of `dates`.
 pub fn supposing(db: State, now: Moment, dates: [time.Date], filters: [FilterId]) -> List<Demand> {
-  // These are the only nights that the planner is given without their having passed the saved rules.
+  // These are the only nights that the planner is given without their having passed the saved
+  // rules.
   proved require could_be_saved(db, filters)
 
   others = demands(db, now).filter(night => not dates.has(night.date))

@@ -104,6 +104,8 @@ export mutation book(
     }
   }
 
+  claim if succeeds { stretches.still_fit(old db, db, db.tonight(tx.now)) }
+
   access.permit(user, :book_nights)
   night = checked_night(db, user, request)
   last = first.plus_days(length - 1) else fail too_far_ahead()
@@ -132,6 +134,8 @@ export mutation update(
   claim if succeeds {
     is_saved_as(db, date, user, result) and db.nights.differs_only_at((old db).nights, date)
   }
+
+  claim if succeeds { stretches.still_fit(old db, db, db.tonight(tx.now)) }
 
   saved = access.night(db, user, tx.now, date, :change)
   request = change.over(booking_of(date, saved).request)
@@ -182,15 +186,22 @@ fn check_free(db: State, dates: [time.Date], tonight: time.Date) {
 fn check_stretches(before: State, after: State, now: Moment) {
   claim succeeds == every first: time.Date {
     if stretches.begins_on(after, after.tonight(now), first) and not stretches.fits(after, first) {
-      every id: FilterId {
-        if stretches.lists(after, first, id) { stretches.lists(before, first, id) }
-      }
+      stretches.has_nothing_new(before, after, first)
     }
   }
 
-  for first in stretches.overfull(after, now) {
+  claim if succeeds and after.observatory.slots == before.observatory.slots {
+    stretches.still_fit(before, after, after.tonight(now))
+  }
+
+  overfull = stretches.overfull(after, now)
+  for done, first in overfull {
+    invariant every earlier in overfull[..done] {
+      stretches.has_nothing_new(before, after, earlier)
+    }
+
     (listed, wanted) = (stretches.filters_of(before, first), stretches.filters_of(after, first))
-    if wanted.all(id => listed.has(id)) { continue }
+    if listed.has_all(wanted) { continue }
     nights = stretches.name_of(after, first, after.tonight(now))
     fail calls.invalid(
       "The nights of {nights} would need {wanted.size} filters with no crew in between, and the wheel only holds {after.observatory.slots}. A manager can add a crew day.",

@@ -3,6 +3,7 @@
 // Taking out the filter that won't be needed for longest is Bélády's rule for caches. No other
 // choice gets through the same nights with fewer loads, and planner.tests compares it with them
 // all.
+part proofs/planner
 
 // `index` counts the slots from 0, and `remove` is none if that slot is empty.
 pub data Step { index: Size, remove: Text?, load: Text }
@@ -73,9 +74,79 @@ pub fn plan(
   }
 
   slots = idlest_first(wheel, nights)
+  steps = pair_up(wheel, slots, nights, stretch_size, out_of_service)
+  proof idle_means_later(nights)
+  prove every n in 0..slots.size { opens(steps, slots[n]) == (n < steps.size) }
+  prove every index in 0..wheel.size {
+    opens(steps, index)
+      or (steps.size < slots.size
+        and idle_nights(wheel[index], nights) <= idle_nights(wheel[slots[steps.size]], nights))
+  }
+
+  prove every filter: Text {
+    is_listed(filter, nights, stretch_size) == (idle_nights(filter, nights) < stretch_size)
+  }
+
+  prove every step in steps {
+    every index in 0..wheel.size {
+      opens(steps, index) or idle_nights(wheel[index], nights) <= idle_nights(step.remove, nights)
+    }
+  }
+
+  prove every lacking: List<Text> {
+    if lacking.size <= wheel.count(slot => slot is none)
+        and every step in steps { lacking.has(step.load) } {
+      every step in steps { step.remove is none }
+    }
+  } by {
+    empty_slots_are_enough(wheel, steps, lacking)
+  }
+
+  steps
+}
+
+// Gives `slots` in turn to the filters that the stretch lacks, soonest first.
+fn pair_up(
+  wheel: [Text?],
+  slots: [Size],
+  nights: [List<Text>],
+  stretch_size: Size,
+  out_of_service: [Text],
+) -> List<Step> {
+  require stretch_size <= nights.size
+  proved require is_idlest_first(slots, wheel, nights)
+  claim are_paired(wheel, nights, slots, result, stretch_size - 1)
+  claim result.all_distinct(step => step.load)
+  claim every step in result {
+    not wheel.has(step.load) and not out_of_service.has(step.load)
+  }
+
+  claim every filter: Text {
+    if idle_nights(filter, nights) < stretch_size
+        and not is_seen_to(filter, wheel, out_of_service, result) {
+      (every step in result {
+        idle_nights(step.load, nights) <= idle_nights(filter, nights)
+      })
+        and (result.size == slots.size
+          or idle_nights(wheel[slots[result.size]], nights) <= idle_nights(filter, nights))
+    }
+  }
+
   var steps = List<Step>()
   for night in 0..stretch_size {
-    for filter in nights[night] {
+    invariant are_paired(wheel, nights, slots, steps, night - 1)
+    invariant every filter: Text {
+      if idle_nights(filter, nights) < night { is_seen_to(filter, wheel, out_of_service, steps) }
+    }
+
+    for at, filter in nights[night] {
+      invariant are_paired(wheel, nights, slots, steps, night)
+      invariant every earlier: Text {
+        if idle_nights(earlier, nights) < night or nights[night][..at].has(earlier) {
+          is_seen_to(earlier, wheel, out_of_service, steps)
+        }
+      }
+
       if wheel.has(filter) or out_of_service.has(filter) or steps.any(it => it.load == filter) {
         continue
       }
@@ -130,21 +201,25 @@ pub spec fn has_no_filter_twice(wheel: [Text?]) -> Bool {
 // All the slots, with the best to use first. Ties go to the lowest slot, so the rest of a list
 // stays as it was whichever of its steps the crew does first.
 fn idlest_first(wheel: [Text?], nights: [List<Text>]) -> List<Size> {
-  claim result.size == wheel.size
-  claim every index in result { index < wheel.size }
-  claim every index in 0..wheel.size { result.has(index) }
-  claim every i in 0..result.size {
-    every j in 0..i {
-      result[j] != result[i]
-        and idle_nights(wheel[result[j]], nights) >= idle_nights(wheel[result[i]], nights)
-    }
-  }
+  claim is_idlest_first(result, wheel, nights)
 
   var slots = List<Size>.filled_by(wheel.size, index => index)
   spec unsorted = slots
   slots.sort_by(index => -idle_nights(wheel[index], nights))
   proof permutation_distinct(unsorted, slots, it => it)
   slots
+}
+
+spec fn is_idlest_first(slots: [Size], wheel: [Text?], nights: [List<Text>]) -> Bool {
+  slots.size == wheel.size
+    and (every index in slots { index < wheel.size })
+    and (every index in 0..wheel.size { slots.has(index) })
+    and every i in 0..slots.size {
+      every j in 0..i {
+        slots[j] != slots[i]
+          and idle_nights(wheel[slots[j]], nights) >= idle_nights(wheel[slots[i]], nights)
+      }
+    }
 }
 
 // How many of the nights go by before what's in this slot is needed. An empty slot counts as idler

@@ -125,11 +125,31 @@ pub proof fn in_place_means_ready(
     not forecast.needs(db, report.booking.date, chore.move.load)
       and stretches.lists(db, report.booking.date, chore.move.load)
   }
+
+  prove every i in 0..planned.size {
+    if planned[i].date == report.booking.date and every need in report.needs {
+      is_true_standing(db, tonight, planned, i, need.glass.id, need.standing)
+    } {
+      every move in planned[i].moves {
+        not forecast.needs(db, planned[i].date, move.load)
+          and stretches.lists(db, planned[i].date, move.load)
+      }
+    }
+  } by {
+    prove forecast.is_right_afternoon(db, forecast.wheel_before(db, planned, i), planned[i])
+    prove every need in report.needs {
+      forecast.wheel_before(db, planned, i).has(need.glass.id)
+    } by {
+      if need.standing is :in_slot(slot) { stays_unless_opened(db, tonight, planned, slot, i) }
+    }
+
+    prove every move in planned[i].moves { not forecast.needs(db, planned[i].date, move.load) }
+  }
 }
 
 // If the crew follows the plan, each night of a stretch that fits has all of its filters that are
 // in service. So does a crew day's own night, whether or not its stretch fits. No filter is ever in
-// two slots.
+// two slots. rules.stet proves that every change keeps the first two conditions.
 pub proof fn no_night_is_left_short(db: State, tonight: time.Date, planned: [Afternoon]) {
   require db.is_valid(), db.nights_fit_from(tonight), forecast.is_the_plan(db, tonight, planned)
   claim every afternoon in planned {
@@ -147,6 +167,25 @@ pub proof fn no_night_is_left_short(db: State, tonight: time.Date, planned: [Aft
 
   prove every i in 0..planned.size { planner.has_no_filter_twice(planned[i].wheel) } by {
     no_filter_twice_after(db, tonight, planned, i + 1)
+  }
+
+  prove every i in 0..planned.size {
+    every first in 0..=i {
+      if stretches.has_crew(db, planned[first].date)
+          and stretches.includes(db, planned[first].date, planned[i].date)
+          and (first == i or stretches.fits(db, planned[first].date)) {
+        is_ready_for(db, planned[i].date, planned[i].wheel)
+      }
+    }
+  } by {
+    no_filter_twice_after(db, tonight, planned, first)
+    readies_the_night(
+      db,
+      forecast.wheel_before(db, planned, first),
+      planned[first],
+      planned[i].date,
+    )
+    stays_without_crew(db, tonight, planned, first, i)
   }
 }
 

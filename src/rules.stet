@@ -80,7 +80,9 @@ pub State is saved_state.Stored {
     kept_fit = tx.keeps_rule("every coming night fits the wheel", nights_fit(before, after, tx.now))
     proved require kept_fit
 
-    still_fit = stretches_still_fit(before, after, tx.now)
+    asks_no_more = observatory.slots >= before.observatory.slots
+      and nights.all_changes(before.nights, (_, _, night) => night is none)
+    still_fit = asks_no_more or no_stretch_stops_fitting(before, after, tx.now)
     kept_still_fit = tx.keeps_rule("only the crew days make a stretch stop fitting", still_fit)
     proved require kept_still_fit
 
@@ -141,13 +143,10 @@ pub State is saved_state.Stored {
       (was_tonight, tonight) = (before.tonight(tx.now), after.tonight(tx.now))
       proved require if before.nights_fit_from(was_tonight) { after.nights_fit_from(tonight) }
 
-      // The same goes for the rule that stretches still fit.
-      proved require if same_crew_days {
-        every first: time.Date {
-          if stretches.begins_on(after, tonight, first) and stretches.fits(before, first) {
-            stretches.fits(after, first)
-          }
-        }
+      // The rule that stretches still fit skips most changes. This shows that it can.
+      proof stretches.asking_no_more_keeps_the_fit(before, after, tonight)
+      proved require if stretches.same_crew_days(before, after) {
+        stretches.still_fit(before, after, tonight)
       }
     }
   }
@@ -263,10 +262,10 @@ fn nights_fit(before: State, after: State, now: Moment) -> Bool {
     and (after.observatory == before.observatory or after.overfull_night(now) is none)
 }
 
-fn stretches_still_fit(before: State, after: State, now: Moment) -> Bool {
-  asks_no_more = after.observatory.slots >= before.observatory.slots
-    and after.nights.all_changes(before.nights, (_, _, night) => night is none)
-  asks_no_more or stretches.overfull(after, now).all(first => stretches.is_overfull(before, first))
+fn no_stretch_stops_fitting(before: State, after: State, now: Moment) -> Bool {
+  claim result == stretches.still_fit(before, after, after.tonight(now))
+
+  stretches.overfull(after, now).all(first => stretches.is_overfull(before, first))
 }
 
 fn every_new_swap(before: State, after: State, rule: fn(Swap) -> Bool) -> Bool {

@@ -1,5 +1,8 @@
 // Which days have a crew. A stretch is a crew day's night and the nights up to the next crew day.
 // It's named by its first date, which is tonight's if its crew day has passed.
+part stretch_rules
+part proofs/stretches
+
 import time
 import ../share/booking { night_name }
 import ./forecast
@@ -22,6 +25,10 @@ pub fn first_crew_day(db: State, from: time.Date) -> time.Date {
 
   var day = from
   while not has_crew(db, day) {
+    invariant from <= day and every date: time.Date {
+      if from <= date < day { not has_crew(db, date) }
+    }
+
     day = day.plus_days(1) else panic("it's not yet the year 9999")
   }
 
@@ -35,6 +42,8 @@ pub fn start_of(db: State, date: time.Date, tonight: time.Date) -> time.Date {
 
   var first = date
   while first > tonight and not has_crew(db, first) {
+    invariant tonight <= first and includes(db, first, date)
+
     first = first.plus_days(-1) else panic("tonight is earlier still")
   }
 
@@ -46,7 +55,12 @@ pub fn end_of(db: State, first: time.Date) -> time.Date {
   claim every date: time.Date { includes(db, first, date) == (first <= date <= result) }
 
   var last = first
-  while last.plus_days(1) is some(next) and not has_crew(db, next) { last = next }
+  while last.plus_days(1) is some(next) and not has_crew(db, next) {
+    invariant includes(db, first, last)
+
+    last = next
+  }
+
   last
 }
 
@@ -61,14 +75,35 @@ pub fn name_of(db: State, first: time.Date, tonight: time.Date) -> Text {
 pub fn filters_of(db: State, first: time.Date) -> Set<FilterId> {
   claim every id: FilterId { result.has(id) == lists(db, first, id) }
 
-  nights = first.through(end_of(db, first)).filter_map(date => db.nights.get(date))
-  Set.of(nights.flat_map(night => copy night.filters))
+  dates = first.through(end_of(db, first))
+  var ids = Set<FilterId>()
+  for done, date in dates {
+    invariant every id: FilterId {
+      ids.has(id) == any n in 0..done { forecast.needs(db, dates[n], id) }
+    }
+
+    night = db.nights.get(date) else continue
+    for id in night.filters { _ = ids.add(id) }
+  }
+
+  prove every date: time.Date { dates.has(date) == includes(db, first, date) }
+  ids
 }
 
 pub fn is_overfull(db: State, first: time.Date) -> Bool {
   claim result == not fits(db, first)
 
-  filters_of(db, first).size > db.observatory.slots
+  listed = filters_of(db, first).into_list()
+  prove listed.all_distinct(id => id) and every id in listed { lists(db, first, id) }
+  prove every ids: List<FilterId> {
+    if ids.all_distinct(id => id) and every id in ids { lists(db, first, id) } {
+      ids.size <= listed.size
+    }
+  } by {
+    pigeonhole(ids, id => id, listed)
+  }
+
+  listed.size > db.observatory.slots
 }
 
 // The first date of each coming stretch that doesn't fit, in order.
@@ -79,36 +114,12 @@ pub fn overfull(db: State, now: Moment) -> List<time.Date> {
 
   tonight = db.tonight(now)
   dates = forecast.days(db, now).map(day => day.date)
+  prove every first: time.Date {
+    if begins_on(db, tonight, first) and not fits(db, first) { dates.has(first) }
+  } by {
+    prove any id: FilterId { lists(db, first, id) }
+    prove forecast.has_afternoon(db, tonight, first)
+  }
+
   dates.filter(date => (date == tonight or has_crew(db, date)) and is_overfull(db, date))
-}
-
-// ## For claims
-
-pub spec fn is_first_crew_day(db: State, from: time.Date, day: time.Date) -> Bool {
-  day >= from and has_crew(db, day) and every date: time.Date {
-    if from <= date < day { not has_crew(db, date) }
-  }
-}
-
-pub spec fn begins_on(db: State, tonight: time.Date, date: time.Date) -> Bool {
-  date == tonight or (date > tonight and has_crew(db, date))
-}
-
-pub spec fn includes(db: State, first: time.Date, date: time.Date) -> Bool {
-  first <= date and every between: time.Date {
-    if first < between <= date { not has_crew(db, between) }
-  }
-}
-
-pub spec fn lists(db: State, first: time.Date, id: FilterId) -> Bool {
-  any date: time.Date { includes(db, first, date) and forecast.needs(db, date, id) }
-}
-
-// It lists no more different filters than the wheel has slots.
-pub spec fn fits(db: State, first: time.Date) -> Bool {
-  every ids: List<FilterId> {
-    if ids.all_distinct(id => id) and every id in ids { lists(db, first, id) } {
-      ids.size <= db.observatory.slots
-    }
-  }
 }

@@ -19,6 +19,8 @@ export mutation record_planned(user: User, edit db: State, edit tx: Tx, move: Mo
     is_saved(old db, db, tx, move.slot, move.remove, move.load, none)
   }
 
+  claim if succeeds and (old db).is_valid() { db.is_valid() }
+
   access.permit(user, :handle_filters)
   check_holds(db, move.slot, move.remove)
   if not stretches.has_crew(db, db.tonight(tx.now)) {
@@ -34,6 +36,8 @@ export mutation record_planned(user: User, edit db: State, edit tx: Tx, move: Mo
   }
 
   prove every slot in 1..=db.observatory.slots { db.wheel.row(slot) != move.load }
+  prove if db.is_valid() { db.is_in_service(move.load) }
+  prove if db.is_valid() { could_happen(db, move.slot, move.remove, move.load) }
   save(edit db, tx, move.slot, move.remove, move.load, none)
 }
 
