@@ -5,13 +5,14 @@ import server/scenarios { TestClient, anonymous }
 import server/two_worlds
 import ./account { joined, signed_in }
 import ./cabinet { Glass, broadband }
+import ./crew_days { Marking }
 import ./main { play }
 import ./nights { Request }
 import ./people { invited }
 import ./schedule
 import ./state { FilterName, Program }
 import ./swaps
-import ./team { march }
+import ./team { march, monday_to_friday }
 
 // This fails if someone can use what their role shouldn't. It finds each export by itself. What's
 // listed as shared is the one observatory that everybody works at.
@@ -64,6 +65,7 @@ fn set_up_users(name: Str) -> Customer {
   manager.send(Server.people.set_role(technician_id, :technician))
   work_a_night(name, astronomer, technician)
   look_after_a_spare(name, technician)
+  take_days_off(name, manager)
   Customer {
     people: [copy astronomer, copy technician],
     staff: [copy manager],
@@ -109,4 +111,20 @@ fn look_after_a_spare(name: Str, technician: TestClient) {
   technician.send(Server.cabinet.take_out_of_service(Seen.of(spare), "Dusty"))
   technician.send(Server.cabinet.return_to_service(Seen.of(Glass { ..spare, fault: "Dusty" })))
   technician.send(Server.cabinet.delete(Seen.of(spare)))
+}
+
+fn take_days_off(name: Str, manager: TestClient) {
+  day = if name == access_test.names[0] { 4 } else { 22 }
+  manager.send(Server.crew_days.mark(none, Marking {
+    first: march(day),
+    last: none,
+    has_crew: false,
+  }))
+
+  // The week is put back, so that the other user's set-up sends the same requests.
+  week = manager.send(Server.crew_days.list()).weekdays
+  for (from, to) in [(copy week, copy monday_to_friday), (copy monday_to_friday, copy week)] {
+    warning = manager.send(Server.crew_days.warning_for_weekdays(to))
+    _ = manager.send(Server.crew_days.set_weekdays(warning.digest, Edit.of(from, to)))
+  }
 }
