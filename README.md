@@ -1,10 +1,10 @@
 # Tonight's Filter Wheel
 
-A telescope's camera holds only a few filters, and every swap risks scratching one. Astronomers book nights and list the filters that they need. Each afternoon the day crew gets a list of what to remove and what to load, which always takes out the filter that won't be needed for longest. Technicians record each swap, and astronomers watch their filters go in.
+A telescope's camera holds only a few filters, and every swap risks scratching one. Astronomers book nights and list the filters that they need. Each afternoon the day crew gets a list of what to remove and what to load, which always takes out the filter that won't be needed for longest. Before days with no crew, that list loads for all the nights until the crew is back, which are called a *stretch*. Technicians record each swap, and astronomers watch their filters go in.
 
     ADMIN_EMAIL=you@example.com ADMIN_PASSWORD=… stet run --watch
 
-Open http://127.0.0.1:8081 and sign in as that manager. Set the wheel's size and the time zone, stock the cabinet, and invite everyone else. `stet run` prints the mail that it would send them. It needs Node 22.15 or later.
+Open http://127.0.0.1:8081 and sign in as that manager. Set the wheel's size, the time zone and the crew days, stock the cabinet, and invite everyone else. `stet run` prints the mail that it would send them. It needs Node 22.15 or later.
 
 NOTES.md says who may do what. Any manager can demote or disable any other, which withdraws the invitations that they sent and nobody has accepted. Invitations from before the app saved senders have no known sender, so they stay until they're withdrawn by hand on the People screen, or sent again.
 
@@ -14,15 +14,18 @@ Nobody can take a name that another account has, but they can take one that only
 `stet prove` shows all of these. It takes Stet's store and sign-in on trust, and says nothing about a call that panics.
 
 **The plan** (src/plan_rules.stet), from the saved nights and wheel to the list in the server's reply:
-- There's a list for each booked night from tonight on. The first starts from the saved wheel, and each of the others from the wheel that the one before it leaves.
+- There's an afternoon for each booked night from tonight on, and for each crew day whose stretch has a booking. The first starts from the saved wheel, and each of the others from the wheel that the one before it leaves.
+- A day with no crew has no swaps.
 - Each move names what its slot holds. No list opens a slot twice, or loads a filter twice.
 - It never removes a filter that's needed that night, and only takes one out if it also fills every empty slot.
-- Whatever it leaves in the wheel is needed no later than what it takes out.
-- It loads only what the night lacks and isn't out of service. It loads all of that, so long as the coming nights fit the wheel and no filter is in two slots.
+- Whatever it leaves in the wheel is needed no later than what it takes out, and whatever it loads is needed sooner.
+- It loads only what the stretch lacks and isn't out of service. It only leaves one of those out if the wheel ends up full of filters that are needed no later.
+- So if a stretch fits the wheel and its crew day is still to come, each of its nights gets all of its filters that are in service. A crew day's own night does even if its stretch doesn't fit. Both suppose that each coming night fits by itself, and that no filter is in two slots.
 
 **What an astronomer is told** (src/report_rules.stet):
-- A filter is in place only if it's in that slot now, and no list up to that night opens the slot. If all of a night's filters are, the crew has nothing to swap that afternoon.
+- A filter is in place only if it's in that slot now, and no list up to that night opens the slot. If all of a night's filters are, any swap that afternoon is for a later night of its stretch.
 - One that's due, or out and back, is loaded on the date that's given, and stays in until that night.
+- One that has no room or no crew won't be in the wheel that night. It has no crew just if there's no crew day from tonight to then.
 
 **Recording a swap** (src/swaps.stet):
 - It's refused if the slot doesn't hold the filter that the request says the technician saw. Other modules can only change the wheel through `State.record`, and only the two mutations that prove this call it.
@@ -33,23 +36,29 @@ Nobody can take a name that another account has, but they can take one that only
 - A night is only booked or edited by its astronomer's own account, and only canceled by them or a manager. So nobody's booking replaces another's.
 - A night doesn't change while it's before tonight, and no change of settings ends a booked night or reopens one. Setting the server's clock back can still reopen one.
 - No change leaves a coming night with more filters than the wheel has slots. A night that's reopened by the clock may have more. The filters that don't fit are then shown as having no room.
+- No change that leaves the crew days as they were makes a coming stretch that fit the wheel stop fitting.
 - The wheel only changes by a swap that's logged, under the account of the technician or manager who recorded it. The saved entries never change. Each new one is saved with names for its technician and filters, and those never change either.
-- The filter that a swap logs as removed is the one that its slot held. A swap with no reason was on that day's list, so tonight's filter only comes out with one.
+- The filter that a swap logs as removed is the one that its slot held. A swap with no reason was on that day's list, so tonight's filter only comes out with one, and every swap on a day with no crew has one.
 - No filter is in two slots, the wheel holds only filters that are in service, a night lists only the cabinet's filters, and a filter that's been used is never deleted.
-- Only a manager changes the settings, only the day crew or a manager changes the cabinet, and a technician can't book a night.
+- A date is only marked or cleared from tonight's to 730 days ahead.
+- Only a manager changes the settings or the crew days, only the day crew or a manager changes the cabinet, and a technician can't book a night.
 
 Booking, editing or canceling a night is also proved to change no other night, and a booking to be saved as it was asked for. The swaps that a choice of filters adds are counted if, and only if, they're all the cabinet's and fit the wheel.
 
 ## What's only tested
 - The observatory's local time. That tonight moves on at the set hour of that time is proved.
+- Which nights and filters a change of crew days would cost, that it isn't saved until those are confirmed, and that it's never refused for lack of room.
+- That a stretch which already doesn't fit is refused a new filter or a smaller wheel, and the dates that a refusal gives.
+- That recording one swap leaves the rest of the list as it was, and which of one night's filters goes in first.
 - That a fair booking, edit, change to the cabinet or change of settings is accepted, and which night a refused change of settings names. src/model.tests compares the server with a plain model on generated steps.
 - That an edit to a night is saved as it was typed, and that an edit or a cancellation is refused if the night has changed since it was shown.
 - That the names saved with a swap are the ones in use at the time, and that the log shows them and searches by them.
-- That an earlier release's data opens, and its swaps keep their names. test/old_data.py starts on some.
+- That an earlier release's data opens, with a crew on every day, and that its swaps keep their names. test/old_data.py starts on some.
 - That a filter can't be given a name that looks like another's, and which people's names count as the same.
-- Which slot is used in a tie, when a filter is next needed, and how many swaps a choice adds.
+- Which slot is used in a tie, when a filter is next needed, which night a swap is for, how many swaps a choice adds, and which filters it wouldn't get.
+- The next crew day, and the days with no crew that the calendar and the Plan screen list.
 - Which nights the calendar and the board's "Coming up" list, whose night each is said to be, and the name and details that are sent with each filter's id.
-- That no other plan takes fewer loads. It's compared with every other choice, on wheels of up to four slots and six filters.
+- That no other plan takes fewer loads, so long as every stretch fits. It's compared with every other choice, on wheels of up to four slots and six filters.
 - That each invitation is saved with its sender, and that just theirs are withdrawn. src/invitations.tests compares that with a plain model.
 - The rest of accounts and invitations, that visitors see nothing, and that only managers see email addresses. Everyone who's signed in sees all the rest, so no table is private.
 - Everything on the page, including that it sends what the technician saw and turns each filter's status into "Filters in place".
@@ -69,9 +78,9 @@ The proofs are about this release's changes, so it checks the wheel and the nigh
 The scripts also need Python 3, and some tests need Chromium. Without `--thorough` the scripts get a slower build, which can miss the time limit in test/large_requests.py.
 
 ## The code
-Start with src/state.stet for the data, src/rules.stet and src/access.stet for what may change it, and src/planner.stet. src/forecast.stet runs the planner over the coming nights, and src/schedule.stet reports on them. What those two have to answer is in src/plan_rules.stet and src/report_rules.stet, and their lemmas are in src/proofs/. The screens are in site/src/, and the scenes that test them are in src/. After changing a saved type, run `stet accept`.
+Start with src/state.stet for the data, src/rules.stet and src/access.stet for what may change it, and src/planner.stet. src/forecast.stet runs the planner over the coming nights, and src/schedule.stet reports on them. What those two have to answer is in src/plan_rules.stet and src/report_rules.stet. src/stretches.stet finds the stretches, which src/stretch_rules.stet defines, and src/crew_days.stet changes them. The lemmas are in src/proofs/. The screens are in site/src/, and the scenes that test them are in src/. After changing a saved type, run `stet accept`.
 
-The tables, dialogs, menus, toasts and pickers are Stet's own parts. The calendar and the afternoon's swaps are lists and not extra/data_table, since they have no columns to sort or search. The choice of a filter to load off the plan is a plain select and not a combobox, since it's short and needs no typing on a phone.
+The tables, dialogs, menus, toasts and pickers are Stet's own parts. The calendar, the marked dates and the afternoon's swaps are lists and not extra/data_table, since they have no columns to sort or search. The choice of a filter to load off the plan is a plain select and not a combobox, since it's short and needs no typing on a phone.
 
 ## Putting it online
 Stet's pages are experimental.
@@ -81,5 +90,6 @@ For a hosting service, run `stet release --verify --target x86_64-linux-gnu` and
 - STET_BEHIND_PROXY=https says that a proxy in front of it handles TLS. With no proxy, as on a local network, set it to `none`. Passwords and cookies then travel unencrypted.
 - DATA is the folder that it saves in, which has to be on a disk that lasts. After the first start, set DATA_THERE=1, so that it won't start empty if that disk is missing. Back it up with `out/backup --from FOLDER --to NEW_FOLDER`, and never with cp.
 - The first start on data from before swaps had their names saves today's names with each swap. An earlier release then refuses that data, so back it up first.
+- A release from before crew days refuses data that this one has saved, so back that up first too.
 - ADMIN_EMAIL and ADMIN_PASSWORD add a manager. Use an address that's yours, since its mail can reset the password. If no manager can sign in, a new address adds another.
 - SMTP is the mail relay's HOST:PORT, and SMTP_LOGIN is user:password@HOST if it needs a login. MAIL_FROM is the sender's address, and SITE_URL is where a mail's links lead.
