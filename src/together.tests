@@ -8,7 +8,7 @@ import ./main { play }
 import ./nights
 import ./schedule
 import ./swaps
-import ./team { march, team, weekday_team }
+import ./team { march, monday_to_friday, team }
 
 fn is_accepted<T: Owned>(user: TestClient, call: calls.ExportCall<T>) -> Bool {
   status = user.post_call(call).status()
@@ -84,7 +84,8 @@ test "a filter isn't both loaded and taken out of service" with scenarios {
 
 test "of two bookings that would overfill a weekend together, one is refused" with scenarios {
   simulate(only: [], () => play(() => {
-    crew = weekday_team(1)
+    crew = team()
+    crew.work_on(monday_to_friday)
     (anns, bos) = tasks.all(
       () => is_accepted(crew.ann, Server.nights.book(march(6), 1, crew.request("UB"))),
       () => is_accepted(crew.bo, Server.nights.book(march(7), 1, crew.request("RI"))),
@@ -95,7 +96,8 @@ test "of two bookings that would overfill a weekend together, one is refused" wi
 
 test "a booking and a day off that clash aren't both saved without a warning" with scenarios {
   simulate(only: [], () => play(() => {
-    crew = weekday_team(1)
+    crew = team()
+    crew.work_on(monday_to_friday)
     crew.book(crew.ann, 4, "UB")
     day_off = Server.crew_days.mark(none, Marking { first: march(5), last: none, has_crew: false })
     (was_booked, was_marked) = tasks.all(
