@@ -68,7 +68,7 @@ A *stretch* is a crew day's night and the following nights until the next crew d
 - Every weekday has a crew until a manager says otherwise. Up to 31 dates in a row are marked at once, and any number are cleared.
 - A list loads the earliest night's filters first, in the order that the night lists them. One that could only replace a filter that's needed as soon is left out, and shows "No room in the wheel". If the stretch's crew day has passed, a missing filter shows "No crew to load it".
 - If two filters are next needed on the same night, or never, the one in the lower slot comes out.
-- A booking or an edit is refused if it brings a new filter to a stretch that then wouldn't fit. A smaller wheel is refused if any stretch wouldn't fit it. Each refusal gives the earliest such stretch's dates, from tonight at the soonest.
+- A booking or an edit is refused if it brings a new filter to a stretch that then wouldn't fit. A smaller wheel is refused if any stretch wouldn't fit it. Each refusal gives the earliest such stretch's dates, from tonight at the soonest, unless one night is too much for the wheel by itself.
 - The booking form counts the added swaps for the whole run, or up to its first night that's taken, and warns of each filter that it wouldn't get. In a stretch that doesn't fit, a booking can also save swaps.
 - A change of crew days costs a night a filter if the plan has it in the wheel that night before the change, and not after. If those losses change while the manager is being asked, nothing is saved, unless there are none left.
 - Days that are over aren't shown as having no crew, since the weekdays may have been different then.
