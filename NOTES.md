@@ -1,8 +1,7 @@
 # Notes
 
 ## Open questions
-- **May a booking take a filter from someone else's night?** In a stretch that already doesn't fit, it may. A booking or an edit that brings no new filter is accepted, and earlier nights are served first, so a later night can be left out instead. Its astronomer then sees "No room in the wheel", but whoever booked isn't told. The alternative is to warn them, or to refuse.
-- **Should a new time zone or hour be confirmed if it skips a crew day's list?** It isn't. If Friday's night is free, the settings can move tonight on to Saturday before Friday's list is done, and the weekend then shows "No crew to load it". Changing them back undoes that.
+There are none.
 
 ## Rules that must always hold
 Everyone is invited by a manager, and has one role.
@@ -13,7 +12,7 @@ Everyone is invited by a manager, and has one role.
 | Book a night | yes | | yes |
 | Edit a night | their own | any that they booked in another role | their own |
 | Cancel a night | their own | the same | any |
-| Record a swap, and look after the cabinet | | yes | yes |
+| Record or undo a swap, and look after the cabinet | | yes | yes |
 | Change the settings and the crew days, invite people, give roles and see email addresses | | | yes |
 
 Someone who isn't signed in sees nothing.
@@ -41,11 +40,17 @@ A *stretch* is a crew day's night and the following nights until the next crew d
 
 **Swaps**
 - A swap is refused if the slot no longer holds the filter that the technician saw.
-- The wheel only changes by a swap that's in the log, under the account of whoever recorded it.
-- Nothing in the log is ever changed or removed.
+- The wheel only changes by a swap or an undo that's in the log, under the account of whoever made it.
+- Nothing in the log is ever changed or removed. An undo is added to it, and its swap stays.
 - A recorded swap always shows the names that it was recorded with, whatever is renamed later. One from before names were saved keeps those that it showed at the upgrade.
-- A technician may depart from the plan with a reason. A swap with no reason was on that day's list, so a filter that's needed tonight only comes out with a reason.
+- A technician may depart from the plan with a reason. A swap with no reason was on that day's list, so a filter that's needed tonight only comes out with a reason, or by an undo of the swap that loaded it.
 - No filter is in two slots, and none that's out of service is in the wheel.
+
+**Undoing a swap**
+- An undo changes only its own slot, and puts back just what that swap took out.
+- A swap is undone once at most, and only by a technician or a manager. An undo can't be undone.
+- Only a swap that was recorded for tonight's date is undone, and only once every later swap in its slot has been, whichever night that was for.
+- The rules for the wheel outrank an undo. It's refused while the filter that it would put back is in another slot or out of service, or the wheel no longer has that slot.
 
 **Nights**
 - Astronomers edit only their own nights, and nobody books one for another account.
@@ -68,16 +73,20 @@ A *stretch* is a crew day's night and the following nights until the next crew d
 - Every weekday has a crew until a manager says otherwise. Up to 31 dates in a row are marked at once, and any number are cleared.
 - A list loads the earliest night's filters first, in the order that the night lists them. One that could only replace a filter that's needed as soon is left out, and shows "No room in the wheel". If the stretch's crew day has passed, a missing filter shows "No crew to load it".
 - If two filters are next needed on the same night, or never, the one in the lower slot comes out.
+- A night that's left without room for a filter is labeled "Short of a filter", even if another of its filters is out of service.
 - A booking or an edit is refused if it brings a new filter to a stretch that then wouldn't fit. A smaller wheel is refused if any stretch wouldn't fit it. Each refusal gives the earliest such stretch's dates, from tonight at the soonest, unless one night is too much for the wheel by itself.
 - The booking form counts the added swaps for the whole run, or up to its first night that's taken, and warns of each filter that it wouldn't get. In a stretch that doesn't fit, a booking can also save swaps.
 - A change of crew days costs a night a filter if the plan has it in the wheel that night before the change, and not after. If those losses change while the manager is being asked, nothing is saved, unless there are none left.
 - Days that are over aren't shown as having no crew, since the weekdays may have been different then.
 - Taking out a filter off the plan brings a warning if any night of the current stretch needs it.
 - A swap from the list is refused if it's no longer on the list. It can still be recorded as off the plan.
+- The Tonight screen has an Undo beside each slot's latest swap that isn't undone, whoever recorded it. It asks first, takes no reason, and works on a day with no crew. If the wheel's rules refuse it, the Undo is still there, and the refusal says what's in the way.
+- An undone swap says who undid it and when, with the date if that isn't the day on which it was recorded. That person's name is kept, shown and searched as the technician's is.
+- "Times handled" counts neither an undone swap nor its undo.
 - If a recorded swap's technician or filter has another name today, that's added, as in "tom (now Thomas)". A search finds the technician by either name, and narrowing the log to a filter finds all its swaps. Everything else shows today's names.
 - A filter is only taken out of service while it's out of the wheel. A night may still list it, in case it's back by then.
 - The day crew may rename any filter, even one that's been used.
-- A filter can only be deleted if no night or swap names it.
+- A filter can only be deleted if no night or swap names it, even a swap that's been undone.
 - Capitals count in a filter's name, since r and R are different filters. Extra spaces and invisible characters are dropped, and a new name is refused if it's then another's, even with a letter coded differently, as µ can be. Letters of different alphabets count as different, even if they look alike.
 - A person's new name is tidied and compared as a filter's is, except that capitals don't count. Someone who shares a name can save it unchanged, but can't respell it, as from Sam to SAM.
 - A request of over 64 KiB is refused. The log can still be narrowed to 1,500 filters at once.

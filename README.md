@@ -10,6 +10,10 @@ NOTES.md says who may do what. Any manager can demote or disable any other, whic
 
 Nobody can take a name that another account has, but they can take one that only reads like it in the log. Once tom is Thomas, someone else can be "tom", or even "tom (now Thomas)", and "аnn" with a Cyrillic а isn't ann. Each swap is still saved under the account that recorded it.
 
+Earlier nights are served first, even by a later booking. So in a stretch that already has more filters than the wheel has slots, a booking or an edit that brings no new filter can take a slot from someone's later night. That night then shows "No room in the wheel", and whoever booked isn't told.
+
+A new time zone or hour needs no confirming, even if it skips a crew day's list. If Friday's night is free, it can move tonight on to Saturday before Friday's list is done, and the weekend then shows "No crew to load it". Changing it back at once brings the list back.
+
 ## What's proved
 `stet prove` shows all of these. It takes Stet's store and sign-in on trust, and says nothing about a call that panics.
 
