@@ -278,6 +278,32 @@ test "the form warns of a filter that there's no room for" with scenarios, test_
   })
 }
 
+test "a night that its stretch leaves without room is short of a filter" with scenarios, test_tabs {
+  play(() => {
+    crew = full_weekend()
+    crew.mark(5, 5, false)
+    tab = crew.ann.open_tab("/")
+    expect tab.texts(css(".nights .badge"))
+      == ["Filters in place", "0 of 1 in place", "Short of a filter"]
+    tab.visit("/nights/2027-03-06")
+    expect tab.texts(css(".night .badge")) == ["Short of a filter"]
+    expect tab.texts(css(".needs .status")) == ["No room in the wheel", "In slot 3"]
+  })
+}
+
+test "a night without room is short of a filter, even if another is out of service"
+    with scenarios, test_tabs {
+  play(() => {
+    crew = weekday_team(1, "BV")
+    for (day, filters) in [(4, "BVR"), (5, "UI")] { crew.book(crew.ann, day, filters) }
+    crew.tom.send(Server.cabinet.take_out_of_service(seen_filter(crew, "U"), "Cracked"))
+    crew.mark(5, 5, false)
+    tab = crew.ann.open_tab("/nights/2027-03-05")
+    expect tab.texts(css(".night .badge")) == ["Short of a filter"]
+    expect tab.texts(css(".needs .status")) == ["Out of service: Cracked", "No room in the wheel"]
+  })
+}
+
 test "in a stretch that doesn't fit, a booking can take a swap off the plan"
     with scenarios, test_tabs {
   play(() => {

@@ -57,7 +57,7 @@ test "a night that the clock brings back after the wheel has shrunk is shown as 
 
     tab = crew.ann.open_tab("/")
     expect tab.texts(css(".needs .status")) == ["In slot 1", "In slot 2", "No room in the wheel"]
-    expect tab.is_visible("Too many filters")
+    expect tab.texts(css(".night .badge")) == ["Short of a filter"]
     expect tab.is_visible("Tonight needs more filters than the wheel has slots.")
     tab.visit("/plan")
     expect rows(tab) == ["Mon, Mar 1 | B | V | You Lacks R | 0"]

@@ -24,10 +24,10 @@ pub view ReadinessBadge(needs: [Need]) {
 
   if needs.any(need => need.standing is :night_is_over) {
     <span class="badge">"Over"</span>
+  } else if needs.any(need => need.standing is :no_room) {
+    <span class="badge danger">"Short of a filter"</span>
   } else if needs.any(need => need.standing is :out_of_service) {
     <span class="badge danger">"Filter out of service"</span>
-  } else if needs.any(need => need.standing is :no_room) {
-    <span class="badge danger">"Too many filters"</span>
   } else if needs.any(need => need.standing is :no_crew) {
     <span class="badge danger">"Short of a filter"</span>
   } else if in_place == needs.size {
