@@ -64,6 +64,22 @@ test "a night that there's no room or no crew for counts as short" with scenario
   })
 }
 
+test "there's a clear space between an astronomer's name and what the night lacks"
+    with scenarios, test_tabs {
+  set_time_limit(2m)
+  play(() => {
+    crew = full_weekend()
+    crew.mark(5, 5, false)
+    tab = crew.bo.open_tab("/plan")
+    for width in [1280, 390] {
+      tab.resize(width, 800)
+      name = tab.bounding_box(css("tr:has(.danger) .astronomer"))
+      label = tab.bounding_box(css(".plan .badge", text: "Lacks I"))
+      expect label.x - (name.x + name.width) >= 8.0
+    }
+  })
+}
+
 test "everyone sees which days have no crew, though none is booked" with scenarios, test_tabs {
   play(() => {
     crew = weekday_team(1)

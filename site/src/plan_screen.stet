@@ -50,7 +50,7 @@ view PlanScreen() at "/plan" in Shell {
       if field == "date" {
         <a href="/nights/{row.date}">{dates.short(row.date, @plan.tonight)}</a>
       } else if field == "astronomer" {
-        "{row.astronomer}"
+        <span class="astronomer">"{row.astronomer}"</span>
         for name in lacking(row.needs) { " " <span class="badge danger">"Lacks {name}"</span> }
       } else if field.to_int() is some(slot) {
         <SlotCell row={row} slot={slot} tonight={@plan.tonight}/>
