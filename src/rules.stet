@@ -18,9 +18,10 @@ pub State is saved_state.Stored {
       inviters,
       filters,
       nights,
-      wheel: _,
+      wheel,
       swaps,
       swap_names,
+      undos,
     } = after
 
     is_manager = tx.role >= Role.manager.rank()
@@ -105,7 +106,7 @@ pub State is saved_state.Stored {
     proved require kept_saw
 
     is_logged = wheel_changes_are_logged(before, after)
-    kept_logged = tx.keeps_rule("the wheel only changes by a swap that's in the log", is_logged)
+    kept_logged = tx.keeps_rule("the wheel only changes by a logged swap or undo", is_logged)
     proved require kept_logged
 
     is_explained = every_new_swap(before, after, swap => swap.is_explained(before, tx.now))
@@ -134,6 +135,44 @@ pub State is saved_state.Stored {
 
     kept_names = tx.keeps_rule("a swap keeps the names that it was recorded with", is_named)
     proved require kept_names
+
+    undos_are_fixed = undos.all_old_rows(before.undos, _ => false)
+    kept_undos = tx.keeps_rule("a swap is undone once at most, and for good", undos_are_fixed)
+    proved require kept_undos
+
+    undo_is_signed = every_new_undo(before, after, (_, _, undo) => {
+      is_crew
+        and undo.user_id == tx.user_id
+        and undo.user_name == (before.names.get(tx.user_id) else "")
+        and undo.at == tx.now
+    })
+
+    kept_undo_signed =
+      tx.keeps_rule("only the day crew undoes swaps, each in their own name", undo_is_signed)
+    proved require kept_undo_signed
+
+    is_latest = every_new_undo(before, after, (number, swap, _) => {
+      swap.night == before.tonight(tx.now) and not before.has_later_swap(number, swap.slot)
+    })
+
+    kept_latest = tx.keeps_rule("only a slot's latest swap is undone, on its own night", is_latest)
+    proved require kept_latest
+
+    is_put_back = every_new_undo(before, after, (_, swap, undo) => {
+      swap.is_true_of(after, before)
+        and undo.taken_out == swap.loaded
+        and undo.put_back == swap.removed
+    })
+
+    kept_put_back = tx.keeps_rule("an undo puts back just what its swap took out", is_put_back)
+    proved require kept_put_back
+
+    is_one_slot = every_new_undo(before, after, (_, swap, _) => {
+      wheel.all_changes(before.wheel, (slot, _, _) => slot == swap.slot)
+    })
+
+    kept_one_slot = tx.keeps_rule("an undo changes only its own slot", is_one_slot)
+    proved require kept_one_slot
 
     if not tx.skips_proof {
       // `invariants` would refuse a change that left the rows invalid. This shows that none tries.
@@ -272,6 +311,14 @@ fn every_new_swap(before: State, after: State, rule: fn(Swap) -> Bool) -> Bool {
   after.swaps.all_new_values(before.swaps, swap => swap, swap => rule(swap))
 }
 
+// `rule` is given the swap's number, the swap and its undo. An undo that has no swap breaks it.
+fn every_new_undo(before: State, after: State, rule: fn(Int, Swap, Undo) -> Bool) -> Bool {
+  after.undos.all_changes(before.undos, (number, _, saved) => {
+    undo = saved else return true
+    before.swaps.get(number) is some(swap) and rule(number, swap, undo)
+  })
+}
+
 fn Swap.is_true_of(self, before: State, after: State) -> Bool {
   before.wheel.get(@slot) == @removed and after.wheel.get(@slot) == @loaded
 }
@@ -289,7 +336,8 @@ fn Swap.was_listed(self, before: State, now: Moment) -> Bool {
 fn wheel_changes_are_logged(before: State, after: State) -> Bool {
   number = before.swaps.size() + 1
   after.wheel.all_changes(before.wheel, (slot, _, _) => {
-    not before.swaps.has(number) and after.swaps.get(number)?.slot == slot
+    is_swapped = not before.swaps.has(number) and after.swaps.get(number)?.slot == slot
+    is_swapped or not every_new_undo(before, after, (_, swap, _) => swap.slot != slot)
   })
 }
 

@@ -131,6 +131,25 @@ pub SwapIndexes is store.Indexes<Int, Swap> {
   }
 }
 
+// `user_name` is what that person was called at the time. The filters are the swap's, and are saved
+// here too so that the index can count them.
+pub data Undo {
+  taken_out: FilterId?,
+  put_back: FilterId?,
+  user_id: Text,
+  user_name: Text,
+  at: Moment,
+}
+
+pub data UndoIndexes { filter: store.Index<FilterId> }
+
+pub UndoIndexes is store.Indexes<Int, Undo> {
+  fn add_keys(edit self, _number: Int, undo: Undo) {
+    if undo.taken_out is some(id) { @filter.add(id) }
+    if undo.put_back is some(id) { @filter.add(id) }
+  }
+}
+
 // ## The whole State
 
 pub type State {
@@ -160,6 +179,9 @@ pub type State {
   // The names that each swap was recorded with, by its number. They aren't part of a Swap, so that
   // an older one can be given them without any change to the log.
   pub readonly swap_names: store.Table<Int, SwapNames> = store.Table(),
+
+  // By the number of the swap that was undone, which stays in the log as it was.
+  pub readonly undos: store.Table<Int, Undo, store.InMemory, UndoIndexes> = store.Table(),
 }
 
 pub State is store.Tables
@@ -240,8 +262,10 @@ pub fn State.filter(self, id: FilterId) -> Filter {
   @filters.get(id) else panic("a filter that's been used is never removed")
 }
 
-// How many times a filter has gone into the wheel or come out.
-pub fn State.times_handled(self, id: FilterId) -> Int { @swaps.count_by(it => it.filter, id) }
+// How many times a filter has gone into the wheel or come out, by swaps that haven't been undone.
+pub fn State.times_handled(self, id: FilterId) -> Int {
+  @swaps.count_by(it => it.filter, id) - @undos.count_by(it => it.filter, id)
+}
 
 pub fn State.has_been_used(self, id: FilterId) -> Bool {
   // Deleting a filter and the rule about that both call this. `is_valid` covers the wheel and
@@ -251,7 +275,7 @@ pub fn State.has_been_used(self, id: FilterId) -> Bool {
   }
 
   @slot_of(id) is not none
-    or @times_handled(id) > 0
+    or @swaps.count_by(it => it.filter, id) > 0
     or @nights.all().values().any(night => night.filters.has(id))
 }
 
@@ -265,16 +289,42 @@ pub fn State.slots(self) -> List<FilterId?> {
   List.filled_by(@observatory.slots, index => @wheel.get(index + 1))
 }
 
-// Other modules have no other way to change the wheel or the log. main.stet lists who may call it.
+// Other modules can only change the wheel or the log by this and `undo`. main.stet lists who may
+// call them.
 pub fn State.record(edit self, take swap: Swap) {
-  match swap.loaded {
-    some(id) => @wheel.put(swap.slot, id)
-    none => @wheel.remove(swap.slot)
-  }
-
+  @set_slot(swap.slot, swap.loaded)
   number = @swaps.size() + 1
   @swap_names.insert(number, @names_today(swap))
   @swaps.insert(number, swap)
+}
+
+pub fn State.undo(edit self, number: Int, user_id: Str, at: Moment) {
+  swap = @swaps.get(number) else panic("only a swap that's in the log is undone")
+  @set_slot(swap.slot, swap.removed)
+  @undos.insert(number, Undo {
+    taken_out: swap.loaded,
+    put_back: swap.removed,
+    user_id,
+    user_name: @names.get(user_id) else "",
+    at,
+  })
+}
+
+fn State.set_slot(edit self, slot: Int, filter: FilterId?) {
+  match filter {
+    some(id) => @wheel.put(slot, id)
+    none => @wheel.remove(slot)
+  }
+}
+
+// Whether a swap after that one, and not undone, is in that slot. The settings or the clock can
+// move tonight back, so it may have been for another night.
+pub fn State.has_later_swap(self, number: Int, slot: Int) -> Bool {
+  for row in @swaps.all().after(number) {
+    if row.value().slot == slot and not @undos.has(row.key()) { return true }
+  }
+
+  false
 }
 
 pub fn State.names_today(self, swap: Swap) -> SwapNames {

@@ -34,9 +34,10 @@ fn broken_by(user_id: Str, role: Role, make_edit: fn(edit State)) -> Text? {
   broken_from(sample(), user_id, role, make_edit)
 }
 
+fn noon() -> Moment { march(2).start_of_day() + 12h }
+
 fn broken_from(before: State, user_id: Str, role: Role, make_edit: fn(edit State)) -> Text? {
-  noon = march(2).start_of_day() + 12h
-  var after = copy before, tx = saved_state.fake_tx(user_id, noon, role.rank())
+  var after = copy before, tx = saved_state.fake_tx(user_id, noon(), role.rank())
   make_edit(edit after)
   saved_state.run_rules(before, after, edit tx)
   tx.broken_rule.map(rule => Text(rule.text()))
@@ -240,8 +241,8 @@ test "a swap takes out the filter that the technician saw" {
   expect broken_by("tom", :technician, db => db.swaps.put(2, swap_of(1, "b", "r"))) == rule
 }
 
-test "the wheel only changes by a swap that's in the log" {
-  rule = "the wheel only changes by a swap that's in the log"
+test "the wheel only changes by a logged swap or undo" {
+  rule = "the wheel only changes by a logged swap or undo"
   expect broken_by("tom", :technician, db => db.wheel.put(each(1, 2), "r")) == rule
   expect broken_by("tom", :technician, db => db.wheel.remove(1)) == rule
 }
@@ -288,5 +289,86 @@ test "no filter is in two slots" {
 test "a filter that's been used is never removed" {
   expect broken_by("tom", :technician, db => db.filters.remove("r")) is none
   expect broken_by("tom", :technician, db => db.filters.remove(each("b", "v")))
+    == "a filter that's been used is never removed"
+}
+
+// ## Undoing a swap
+
+fn broken_by_undo(before: State, number: Int) -> Text? {
+  broken_from(before, "tom", :technician, db => db.undo(number, "tom", noon()))
+}
+
+// Tom undoes the sample's swap, and does something else in the same change.
+fn broken_by_undo_and(make_edit: fn(edit State)) -> Text? {
+  broken_by("tom", :technician, db => {
+    db.undo(1, "tom", noon())
+    make_edit(edit db)
+  })
+}
+
+fn toms_undo() -> Undo {
+  Undo { taken_out: "b", put_back: none, user_id: "tom", user_name: "Tom", at: noon() }
+}
+
+test "a swap is undone once at most, and for good" {
+  rule = "a swap is undone once at most, and for good"
+  var before = sample()
+  before.undo(1, "bo", noon())
+  expect broken_from(before, "tom", :manager, db => db.undos.put(1, toms_undo())) == rule
+  expect broken_from(before, "tom", :manager, db => db.undos.remove(1)) == rule
+}
+
+test "only the day crew undoes swaps, each in their own name" {
+  rule = "only the day crew undoes swaps, each in their own name"
+  expect broken_by("tom", each(Role.technician, Role.manager), db => db.undo(1, "tom", noon()))
+    is none
+  expect broken_by("tom", :astronomer, db => db.undo(1, "tom", noon())) == rule
+  for forged in [
+    Undo { ..toms_undo(), user_id: "bo" },
+    Undo { ..toms_undo(), user_name: "Bo" },
+    Undo { ..toms_undo(), at: noon() - 1h },
+  ] {
+    expect broken_by_undo_and(db => db.undos.put(1, forged)) == rule
+  }
+}
+
+test "a swap can't be undone before it's recorded" {
+  expect broken_by("tom", :technician, db => db.undos.put(2, toms_undo())) is not none
+}
+
+test "only a slot's latest swap is undone, on its own night" {
+  rule = "only a slot's latest swap is undone, on its own night"
+  var before = sample()
+  before.record(Swap { ..swap_of(2, none, "v"), night: march(each(1, 3)) })
+  expect broken_by_undo(before, 2) == rule and broken_by_undo(before, 1) is none
+
+  // Slot 1 ends up holding what the first swap loaded.
+  before.record(swap_of(1, "b", "r"))
+  before.record(swap_of(1, "r", "b"))
+  expect broken_by_undo(before, 1) == rule
+  for number in [4, 3] { before.undo(number, "tom", noon()) }
+  expect broken_by_undo(before, 1) is none
+}
+
+test "an undo puts back just what its swap took out" {
+  rule = "an undo puts back just what its swap took out"
+  expect broken_by_undo_and(db => db.wheel.put(1, each("b", "r"))) == rule
+  expect broken_by_undo_and(db => db.undos.put(1, Undo { ..toms_undo(), taken_out: "r" })) == rule
+  expect broken_by_undo_and(db => db.undos.put(1, Undo { ..toms_undo(), put_back: "r" })) == rule
+}
+
+test "an undo changes only its own slot" {
+  expect broken_by_undo_and(db => db.record(swap_of(2, none, "v")))
+    == "an undo changes only its own slot"
+  expect broken_by_undo_and(db => db.wheel.put(2, "v"))
+    == "the wheel only changes by a logged swap or undo"
+}
+
+test "an undone swap isn't counted as handling its filters, but they're never removed" {
+  var before = sample()
+  before.record(swap_of(1, "b", "r"))
+  before.undo(2, "tom", noon())
+  expect before.times_handled("b") == 1 and before.times_handled("r") == 0
+  expect broken_from(before, "tom", :technician, db => db.filters.remove("r"))
     == "a filter that's been used is never removed"
 }
