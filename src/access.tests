@@ -6,6 +6,7 @@ import server/two_worlds
 import ./account { joined, signed_in }
 import ./cabinet { Glass, broadband }
 import ./crew_days { Marking }
+import ./logbook
 import ./main { play }
 import ./nights { Request }
 import ./people { invited }
@@ -103,6 +104,8 @@ fn work_a_night(name: Str, astronomer: TestClient, technician: TestClient) {
   tonight = technician.send(Server.schedule.board()).tonight else panic("it's just been booked")
   technician.send(Server.swaps.record_planned(tonight.chores[0].move))
   astronomer.send(Server.nights.cancel(Seen.of(tonight.booking)))
+  recorded = technician.send(Server.logbook.of_night(march(1)))
+  technician.send(Server.swaps.undo(recorded[recorded.size - 1].number))
 }
 
 fn look_after_a_spare(name: Str, technician: TestClient) {

@@ -1,4 +1,5 @@
-// Recording what the day crew has done to the wheel.
+// Recording what the day crew has done to the wheel, and undoing a swap that was recorded by
+// mistake.
 import calls
 import server/backend { Tx, User }
 import ./access
@@ -135,3 +136,39 @@ fn save(edit db: State, tx: Tx, slot: Int, removed: FilterId?, loaded: FilterId?
 }
 
 fn name_of(db: State, id: FilterId) -> Text { db.filter(id).label.name }
+
+// ## Undoing
+
+// `number` is the swap's in the log. A swap never changes, so that's all that the person saw.
+export mutation undo(user: User, edit db: State, edit tx: Tx, number: Int) {
+  access.permit(user, :handle_filters)
+  swap = db.swaps.get(number) else fail calls.not_found("There's no such swap.")
+  if undo_refusal(db, tx.now, number, swap) is some(reason) { fail calls.invalid(reason) }
+  check_can_put_back(db, swap)
+  db.undo(number, tx.user_id, tx.now)
+}
+
+// Returns none for each slot's latest swap, if that was for tonight.
+pub fn undo_refusal(db: State, now: Moment, number: Int, swap: Swap) -> Text? {
+  if db.undos.has(number) { return "That swap is already undone." }
+  if swap.night != db.tonight(now) {
+    return "That swap wasn't recorded for tonight, so it can't be undone."
+  }
+
+  if db.has_later_swap(number, swap.slot) or db.wheel.get(swap.slot) != swap.loaded {
+    return "Slot {swap.slot} has had a later swap, which has to be undone first."
+  }
+
+  none
+}
+
+fn check_can_put_back(db: State, swap: Swap) {
+  id = swap.removed else return
+  refusal = "{name_of(db, id)} can't go back in slot {swap.slot}"
+  if not (1 <= swap.slot <= db.observatory.slots) {
+    fail calls.invalid("{refusal}, since the wheel no longer has that slot.")
+  }
+
+  if db.filter(id).fault is not none { fail calls.invalid("{refusal} while it's out of service.") }
+  if db.slot_of(id) is some(slot) { fail calls.invalid("{refusal} while it's in slot {slot}.") }
+}

@@ -3,11 +3,13 @@
 import calls { Edit, Seen }
 import test_tabs { BrowserTab, css }
 import time
+import extra/data_table { Query }
 import server/scenarios { TestClient, wait }
 import ./account { signed_in }
 import ./cabinet { broadband }
 import ./crew_days { Marking }
 import ./forecast { Move }
+import ./logbook
 import ./nights { Request }
 import ./observatory { Settings }
 import ./people { invited }
@@ -154,6 +156,22 @@ pub fn Team.load(self, filters: Str) {
   for i, id in @request(filters).filters {
     @tom.send(Server.swaps.record_other(i + 1, none, id, "Setting up"))
   }
+}
+
+// Has Tom record a swap off the plan, and returns its number. A dash is an empty slot.
+pub fn Team.swap(self, slot: Int, removed: Str, loaded: Str) -> Int {
+  @tom.send(Server.swaps.record_other(slot, @ids.get(removed), @ids.get(loaded), "A test"))
+  @last_swap()
+}
+
+pub fn Team.last_swap(self) -> Int { @tom.send(Server.logbook.list(Query {})).total }
+
+pub fn Team.undo(self, number: Int) { @tom.send(Server.swaps.undo(number)) }
+
+// As in "U1 B1 V2 R1 I0".
+pub fn Team.times_handled(self) -> Text {
+  filters = @tom.send(Server.cabinet.list())
+  filters.map(filter => "{filter.glass.details.name}{filter.times_handled}").join(" ")
 }
 
 // Gives each row of the table that's on the screen, as in "B | 445 nm".

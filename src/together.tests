@@ -42,6 +42,43 @@ test "two people who each make a different swap from the list are both recorded"
   }))
 }
 
+test "of two people who undo a swap at once, one is told that it's already undone" with scenarios {
+  simulate(only: [], () => play(() => {
+    crew = team()
+    crew.load("U")
+    (call, people) = (Server.swaps.undo(crew.swap(1, "U", "R")), [copy crew.tom, copy crew.manager])
+    answers = tasks.map_index(2, i => {
+      people[i].send(call) catch e { return Text(e.message) }
+      Text("Undone")
+    })
+
+    expect answers.sorted() == ["That swap is already undone.", "Undone"]
+    expect crew.wheel() == "U--" and crew.times_handled() == "U1 B0 V0 R0 I0"
+  }))
+}
+
+type Rival = swaps_the_slot | loads_it_elsewhere | takes_it_out_of_service
+
+test "of an undo and a change that's in its way, one is refused" with scenarios {
+  rival = each(Rival.swaps_the_slot, Rival.loads_it_elsewhere, Rival.takes_it_out_of_service)
+  simulate(only: [], () => play(() => {
+    crew = team()
+    crew.load("U")
+    undo = Server.swaps.undo(crew.swap(1, "U", "R"))
+    (call, wheel) = match rival {
+      :swaps_the_slot => (Server.swaps.record_other(1, crew.id("R"), crew.id("I"), "A run"), "I--")
+      :loads_it_elsewhere => (Server.swaps.record_other(2, none, crew.id("U"), "A run"), "RU-")
+      :takes_it_out_of_service =>
+        (Server.cabinet.take_out_of_service(seen_filter(crew, "U"), "Cracked"), "R--")
+    }
+
+    (was_undone, was_changed) =
+      tasks.all(() => is_accepted(crew.tom, undo), () => is_accepted(crew.manager, call))
+    expect was_undone != was_changed
+    expect crew.wheel() == if was_undone { "U--" } else { wheel }
+  }))
+}
+
 test "of two runs that overlap, one is booked whole and the other not at all" with scenarios {
   simulate(only: [], () => play(() => {
     crew = team()

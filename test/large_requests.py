@@ -60,6 +60,7 @@ def samples(server, ids):
     yield "nights/book", {"first": tonight, "length": 1, "request": request}
     yield "swaps/record_planned", {"move": report()["chores"][0]["move"]}
     yield "swaps/record_other", {"slot": 1, "seen": ids[0], "load": ids[1], "reason": "A test"}
+    yield "swaps/undo", {"number": server.call("logbook/list", query={})["total"]}
     week = server.call("crew_days/list")["weekdays"]
     day_off = {"first": tonight, "last": tonight, "has_crew": False}
     for kind, export, change, arguments in [
