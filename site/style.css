@@ -80,6 +80,9 @@ label[for] { margin-bottom: 0.35rem }
 .recorded > li > div { flex-basis: 16rem }
 .recorded > li > span { overflow-wrap: anywhere }
 
+.undone { color: var(--muted-foreground); text-decoration: line-through }
+.undo-note { display: block; color: var(--foreground); font-weight: 500; overflow-wrap: anywhere; white-space: normal }
+
 @media print { .shell > header, main button { display: none } }
 
 /* The bar is the night sky, in light and dark. */
@@ -100,7 +103,7 @@ dialog p { white-space: pre-line }
 .plan .loaded > .glass { margin-block: 4px; outline: 2px solid var(--warning-mark); outline-offset: 2px }
 .plan .loaded > small { display: block; color: var(--muted-foreground); white-space: nowrap }
 .plan .astronomer ~ .badge { margin-inline: 0.4rem 0 }
-.plan .idle > .glass { background: oklch(0.6 0.12 var(--hue) / 0.14); box-shadow: none; color: var(--muted-foreground); font-weight: 400 }
+.plan .idle > .glass, .undone > .glass { background: oklch(0.6 0.12 var(--hue) / 0.14); box-shadow: none; color: var(--muted-foreground); font-weight: 400 }
 
 .welcome { display: grid; grid-template-columns: repeat(auto-fit, minmax(min(100%, 26rem), 1fr)); min-height: 100dvh; margin: 0; padding: 0 }
 .welcome > div { display: grid; align-content: center; padding: 2rem 1.25rem }

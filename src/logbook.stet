@@ -19,6 +19,8 @@ pub fn name_old_swaps() {
 
 pub data LoggedFilter { glass: Glass, name: Text }
 
+pub data Undone { name: Text, date: time.Date, clock: time.TimeOfDay }
+
 // `date` and `clock` are the observatory's, wherever the reader is. Each name is the one that was
 // recorded, and then today's if that differs, as in "tom (now Thomas)".
 pub data Entry {
@@ -30,12 +32,13 @@ pub data Entry {
   loaded: LoggedFilter?,
   technician: Text,
   reason: Text?,
+  undone: Undone?,
 }
 
 pub Entry is fields.Fields
 
-// Gives the newest first. `query` can search the reason and both of the technician's names, and can
-// pick out the swaps of some filters.
+// Gives the newest first. `query` can search the reason and both names of whoever recorded or undid
+// a swap, and can pick out the swaps of some filters.
 export query list(_: User, db: State, query: Query) -> ServerPage<Entry> {
   (words, filter_ids) = (query.search_words(), Set.of(query.filter_values("filter")))
   var found = List<(Int, Swap)>()
@@ -60,7 +63,8 @@ export query of_night(_: User, db: State, date: time.Date) -> List<Entry> {
 fn mentions_all(db: State, number: Int, swap: Swap, words: [Text]) -> Bool {
   if words.is_empty() { return true }
   (then, today) = (recorded_names(db, number).technician, account.name_of(db, swap.technician_id))
-  text = text_search.fold("{then} {today} {swap.reason else ""}")
+  undoer = db.undos.get(number).map(undo => "{undo.user_name} {account.name_of(db, undo.user_id)}")
+  text = text_search.fold("{then} {today} {swap.reason else ""} {undoer else ""}")
   words.all(word => text.contains(word))
 }
 
@@ -76,7 +80,15 @@ fn entry(db: State, number: Int, swap: Swap) -> Entry {
     loaded: logged_filter(db, swap.loaded, recorded.loaded),
     technician: then_and_now(recorded.technician, account.name_of(db, swap.technician_id)),
     reason: swap.reason,
+    undone: undone(db, number),
   }
+}
+
+fn undone(db: State, number: Int) -> Undone? {
+  undo = try db.undos.get(number)
+  local = db.observatory.local_time(undo.at)
+  name = then_and_now(undo.user_name, account.name_of(db, undo.user_id))
+  Undone { name, date: local.date, clock: local.time }
 }
 
 fn recorded_names(db: State, number: Int) -> SwapNames {

@@ -7,7 +7,7 @@ import ./main { play }
 import ./observatory { Settings }
 import ./state { FilterName }
 import ./swaps
-import ./team { Team, march, rows, team }
+import ./team { Team, busy_weekend, march, rows, team }
 
 // The observatory is in Tokyo, nine hours ahead of UTC, and the last swap is after its midnight.
 fn three_swaps() -> Team {
@@ -78,6 +78,65 @@ test "the log's second page starts where the first one ends" with scenarios {
 
     second = crew.bo.send(Server.logbook.list(Query { page: 2, page_size: 25 }))
     expect second.total == 28 and second.rows.map(entry => entry.number) == [3, 2, 1]
+  })
+}
+
+// ## Undone swaps
+
+test "an undone swap says who recorded it and who undid it, wherever it's shown"
+    with scenarios, test_tabs {
+  set_time_limit(2m)
+  is_restarted = each(false, true)
+  play(() => {
+    crew = busy_weekend()
+    crew.follow_plan()
+    wait(30m)
+    crew.manager.send(Server.swaps.undo(crew.last_swap() - 1))
+    if is_restarted {
+      kill()
+      start([])
+    }
+
+    expect crew.wheel() == "IBV" and crew.plan() == "3:V>R"
+    tab = crew.bo.open_tab("/log")
+    expect rows(tab)[..2] == [
+      "Mar 5, 2027, 12:00 | 1 | U out, I in | tom | As planned",
+      "Mar 5, 2027, 12:00 | 3 | V out, R in | tom Undone by Manager at 12:30 | As planned",
+    ]
+
+    for address in ["/", "/nights/2027-03-05"] {
+      tab.visit(address)
+      expect tab.texts(css(".recorded li")) == [
+        "Slot 3: V out, R in Undone by Manager at 12:30 tom, 12:00",
+        "Slot 1: U out, I in tom, 12:00",
+      ]
+      expect tab.texts(css(".undone")) == ["Slot 3: V out, R in"]
+    }
+  })
+}
+
+test "an undo is shown by the observatory's clock, with its date if that's another"
+    with scenarios, test_tabs {
+  play(() => {
+    crew = three_swaps()
+    for number in [3, 2] { crew.undo(number) }
+    expect crew.bo.open_tab(each("/", "/nights/2027-03-01")).texts(css(".undo-note"))
+      == ["Undone by tom on Mar 2, 2027 at 01:00", "Undone by tom at 01:00"]
+  })
+}
+
+test "an undo keeps the name that it was made with, and is found by that or today's"
+    with scenarios {
+  play(() => {
+    crew = team()
+    crew.load("BV")
+    crew.manager.send(Server.swaps.undo(1))
+    rename_to(crew.manager, "Meg")
+    for search in ["Manager", "Meg", "tom meg"] {
+      found = crew.bo.send(Server.logbook.list(Query { search })).rows
+      expect found.map(entry => "{entry.number} {entry.undone?.name else ""}")
+        == ["1 Manager (now Meg)"]
+    }
   })
 }
 

@@ -17,8 +17,8 @@ import ./routes
 import ./state { database }
 import ./swaps
 
-// A saved rule can't see a request, so it can't tell what a technician saw. These three each claim to
-// be refused if the slot no longer holds that, and nothing else can change the wheel.
+// A saved rule can't see a request, so it can't tell what a technician saw. These three each claim
+// to be refused if the slot no longer holds that, and nothing else can change the wheel.
 claim never uses state.State.record except [swaps.record_planned, swaps.record_other]
 claim never uses state.State.undo except [swaps.undo]
 

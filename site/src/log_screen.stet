@@ -5,7 +5,7 @@ import ../../src/cabinet { ListedFilter }
 import ../../src/logbook
 import ./dates
 import ./layout { Shell }
-import ./recorded { Exchange }
+import ./recorded { Exchange, UndoNote }
 
 view LogScreen(
   edit search: Text = "",
@@ -50,8 +50,10 @@ view LogScreen(
       match field {
         "date" => "{locale.date(entry.date)}, {dates.clock(entry.clock)}"
         "slot" => "{entry.slot}"
-        "filter" => <Exchange removed={entry.removed} loaded={entry.loaded}/>
-        "technician" => "{entry.technician}"
+        "filter" => <span class.undone={entry.undone is not none}>
+          <Exchange removed={entry.removed} loaded={entry.loaded}/>
+        </span>
+        "technician" => <div>"{entry.technician} "<UndoNote entry={entry}/></div>
         else => if entry.reason is some(reason) {
           {reason}
         } else {
