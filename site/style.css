@@ -78,6 +78,8 @@ label[for] { margin-bottom: 0.35rem }
 /* A name that has changed is long, so it goes below the swap where both don't fit. */
 .recorded > li { flex-wrap: wrap; row-gap: 0 }
 .recorded > li > div { flex-basis: 16rem }
+.recorded > li:has(> button) > div { flex-basis: 11rem }
+.recorded > li > button { margin-inline-start: auto }
 .recorded > li > span { overflow-wrap: anywhere }
 
 .undone { color: var(--muted-foreground); text-decoration: line-through }

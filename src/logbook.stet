@@ -3,11 +3,13 @@ import fields
 import text_search
 import time
 import extra/data_table { Query, ServerPage }
-import server/backend { User }
+import server/backend { Now, User }
 import server/rules
+import ./access
 import ./account
 import ./cabinet { Glass, glass }
 import ./state { database, FilterId, State, Swap, SwapNames }
+import ./swaps
 
 // This runs before any request can rename anything. A long log takes several changes, since the
 // store limits the size of each.
@@ -33,6 +35,7 @@ pub data Entry {
   technician: Text,
   reason: Text?,
   undone: Undone?,
+  may_undo: Bool = false,  // Only `of_night` sets this.
 }
 
 pub Entry is fields.Fields
@@ -55,8 +58,12 @@ export query list(_: User, db: State, query: Query) -> ServerPage<Entry> {
 }
 
 // The swaps that were recorded for one night, in order.
-export query of_night(_: User, db: State, date: time.Date) -> List<Entry> {
-  db.swaps.all_with_key(it => it.night, date).map(row => entry(db, row.key(), row.value()))
+export query of_night(user: User, db: State, now: Now, date: time.Date) -> List<Entry> {
+  (is_crew, tonight) = (access.may(user, :handle_filters), db.tonight(now))
+  db.swaps.all_with_key(it => it.night, date).map(row => Entry {
+    ..entry(db, row.key(), row.value()),
+    may_undo: is_crew and swaps.undo_refusal(db, tonight, row.key(), row.value()) is none,
+  })
 }
 
 // `words` are already folded, and have no spaces.

@@ -1,6 +1,7 @@
 // Recording what the day crew has done to the wheel, and undoing a swap that was recorded by
 // mistake.
 import calls
+import time
 import server/backend { Tx, User }
 import ./access
 import ./forecast
@@ -143,15 +144,19 @@ fn name_of(db: State, id: FilterId) -> Text { db.filter(id).label.name }
 export mutation undo(user: User, edit db: State, edit tx: Tx, number: Int) {
   access.permit(user, :handle_filters)
   swap = db.swaps.get(number) else fail calls.not_found("There's no such swap.")
-  if undo_refusal(db, tx.now, number, swap) is some(reason) { fail calls.invalid(reason) }
+  if undo_refusal(db, db.tonight(tx.now), number, swap) is some(reason) {
+    fail calls.invalid(reason)
+  }
+
   check_can_put_back(db, swap)
   db.undo(number, tx.user_id, tx.now)
 }
 
-// Returns none for each slot's latest swap, if that was for tonight.
-pub fn undo_refusal(db: State, now: Moment, number: Int, swap: Swap) -> Text? {
+// Returns none for each slot's latest swap, if that was for tonight. The page offers to undo those
+// even if the filter can't go back, so that the refusal can say what's in the way.
+pub fn undo_refusal(db: State, tonight: time.Date, number: Int, swap: Swap) -> Text? {
   if db.undos.has(number) { return "That swap is already undone." }
-  if swap.night != db.tonight(now) {
+  if swap.night != tonight {
     return "That swap wasn't recorded for tonight, so it can't be undone."
   }
 

@@ -57,8 +57,8 @@ fn where_from(glass: Glass) -> Text {
   }
 }
 
-// The list can change under the pointer, and the log can't be corrected, so this asks first. It
-// sends the move that the question named, even if the list has changed meanwhile.
+// The list can change under the pointer, and even an undone swap stays in the log, so this asks
+// first. It sends the move that the question named, even if the list has changed meanwhile.
 action record(slot: Int, take chore: Chore) {
   skip if running for slot
 

@@ -36,7 +36,7 @@ view TonightScreen() at "/" in Shell {
       if @board.tonight is not none or not @board.chores.is_empty() or not @board.has_crew {
         <Afternoon board={@board} is_crew={@is_crew}/>
       }
-      <RecordedSwaps date={@board.date}/>
+      <RecordedSwaps date={@board.date} offers_undo/>
       <section>
         <h2>"Coming up"</h2>
         if @board.upcoming.is_empty() {
