@@ -6,6 +6,7 @@ import server/scenarios { TestClient, kill, start, wait }
 import ./cabinet { Glass, seen_filter }
 import ./crew_days { Loss, Marking }
 import ./forecast { Move }
+import ./logbook
 import ./main { play }
 import ./nights { Miss }
 import ./observatory { Settings }
@@ -19,6 +20,8 @@ import ./team { Team, march, team }
 
 data Booked { owner: Text, filters: List<Text> }
 
+data Recorded { day: Int, slot: Int, removed: Text?, loaded: Text?, is_undone: Bool = false }
+
 data Model {
   today: Int = 1,
   night_ends: Int = 8,
@@ -27,6 +30,7 @@ data Model {
   faulty: Set<Text> = Set(),
   weekdays: List<Weekday> = Weekday.all,
   marks: Map<Int, Bool> = Map(),
+  log: List<Recorded> = [],
 }
 
 // March 1 is a Monday.
@@ -150,6 +154,27 @@ fn Model.losses(self, after: Model) -> List<Loss> {
   all.filter(loss => not loss.filters.is_empty())
 }
 
+fn Model.record(edit self, slot: Int, loaded: Text?) {
+  @log.push(Recorded { day: @today, slot, removed: @wheel[slot - 1], loaded })
+  @wheel[slot - 1] = loaded
+}
+
+fn Model.has_undo(self, index: Int) -> Bool {
+  @log[index].day == @today
+    and @log.find_last_where(it => it.slot == @log[index].slot and not it.is_undone) == index
+}
+
+// The wheel as it would be if the undone swaps had never been recorded.
+fn Model.replayed(self) -> List<Text?> {
+  List.filled_by(@wheel.size, index => {
+    @log.last_where(it => it.slot == index + 1 and not it.is_undone)?.loaded
+  })
+}
+
+fn Model.times_handled(self, filter: Text) -> Int {
+  @log.count(it => not it.is_undone and (it.removed == filter or it.loaded == filter))
+}
+
 // ## Reading the server
 
 fn listed(crew: Team, chores: [Chore]) -> List<Listed> {
@@ -201,12 +226,25 @@ fn expect_to_agree(crew: Team, model: Model) {
     == (model.plan().first_where(it => it.day == model.today)?.chores else [])
   expect board.has_crew == model.has_crew(model.today)
   expect time.days_between(board.date, board.next_crew_day) == model.stretch(model.today).size
+
+  expect crew.times_handled()
+    == letters("UBVRI").map(filter => "{filter}{model.times_handled(filter)}").join(" ")
+  var tonights = List<(Int, Bool, Bool)>()
+  for index, it in model.log {
+    if it.day == model.today {
+      tonights.push((index + 1, it.is_undone, model.has_undo(index)))
+    }
+  }
+
+  entries = crew.tom.send(Server.logbook.of_night(board.date))
+  expect entries.map(it => (it.number, it.undone is not none, it.may_undo)) == tonights
 }
 
 // ## The steps
 
 type Who = ann | bo
 type Ahead = Int where -1 <= it <= 5
+type Back = Int where 0 <= it <= 3  // how many swaps before the latest
 type Band = Int where 0 <= it < 5
 type Bands = (Band, Band?, Band?, Band?)
 type Length = Int where 1 <= it <= 3
@@ -219,6 +257,7 @@ type Step =
   | do_listed(Slot)
   | swap(Slot, Band?)
   | swap_having_seen(Slot, Band?)
+  | undo(Back)
   | toggle_service(Band)
   | resize(Slot)
   | end_nights_at(MorningHour)
@@ -316,7 +355,23 @@ fn swap(crew: Team, edit model: Model, slot: Slot, seen: Text?, load: Text?) {
     load.map(it => crew.id(it)),
     "A test",
   )
-  if is_accepted(crew.tom, call, is_fair) { model.wheel[slot - 1] = load }
+  if is_accepted(crew.tom, call, is_fair) { model.record(slot, load) }
+}
+
+fn undo(crew: Team, edit model: Model, index: Int) {
+  Recorded { slot, removed, .. } = copy model.log[index]
+  can_go_back = removed is none
+    or (slot <= model.wheel.size
+      and not model.wheel.has(removed)
+      and not model.faulty.any(it => it == removed))
+  if is_accepted(
+    crew.manager,
+    Server.swaps.undo(index + 1),
+    model.has_undo(index) and can_go_back,
+  ) {
+    model.log[index].is_undone = true
+    model.wheel = model.replayed()
+  }
 }
 
 fn toggle_service(crew: Team, edit model: Model, filter: Text) {
@@ -418,11 +473,12 @@ fn take_step(crew: Team, edit model: Model, step: Step) {
     :cancel(who, ahead) => change(crew, edit model, who, model.today + ahead, none)
     :do_listed(slot) => if crew.moves().first_where(move => move.slot == slot) is some(move) {
       crew.tom.send(Server.swaps.record_planned(move))
-      model.wheel[slot - 1] = crew.letter(move.load)
+      model.record(slot, crew.letter(move.load))
     }
     :swap(slot, load) =>
       swap(crew, edit model, slot, copy (model.wheel.get(slot - 1) else none), load.map(letter_of))
     :swap_having_seen(slot, seen) => swap(crew, edit model, slot, seen.map(letter_of), none)
+    :undo(back) => undo(crew, edit model, max(0, model.log.size - 1 - back))
     :toggle_service(band) => toggle_service(crew, edit model, letter_of(band))
     :resize(slots) => resize(crew, edit model, slots)
     :end_nights_at(hour) => end_nights_at(crew, edit model, hour)
@@ -452,7 +508,9 @@ fn compare(steps: [Step]) {
   play(() => {
     crew = team()
     crew.load("BV")
-    var model = Model { wheel: ["B", "V", none] }
+    var model = Model { wheel: [none, none, none] }
+    model.record(1, "B")
+    model.record(2, "V")
     for step in opening + steps {
       take_step(crew, edit model, step)
       expect_to_agree(crew, model)
@@ -474,4 +532,20 @@ test "the server agrees with it when the busy week has days off" (is_off: [Bool;
   }
 
   compare(days_off + steps)
+}
+
+type Round = (Slot, Band?, Step?, Back)
+type Rounds = List<Round> where it.size <= 8
+
+test "the server agrees with it when most steps are swaps and undos" (rounds: Rounds)
+    with scenarios {
+  set_time_limit(2m)
+  var steps: List<Step> = [:do_listed(2), :do_listed(3)]
+  for (slot, load, between, back) in rounds {
+    steps.push(:swap(slot, load))
+    if between is some(step) { steps.push(step) }
+    steps.push(:undo(back))
+  }
+
+  compare(steps)
 }
