@@ -205,6 +205,8 @@ fn Outlook.free_afternoons(self) -> List<FreeAfternoon> {
 
   var free = List<FreeAfternoon>()
   for i, afternoon in @afternoons {
+    invariant are_the_free_afternoons(@db, @afternoons[..i], free)
+
     if afternoon.moves.is_empty() or @db.nights.has(afternoon.date) { continue }
     wheel = afternoon.wheel.map(id => @glass_in(id))
     free.push(FreeAfternoon { date: afternoon.date, chores: @chores(i), wheel })

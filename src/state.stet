@@ -320,6 +320,10 @@ fn State.set_slot(edit self, slot: Int, filter: FilterId?) {
 // Whether a swap after that one, and not undone, is in that slot. The settings or the clock can
 // move tonight back, so it may have been for another night.
 pub fn State.has_later_swap(self, number: Int, slot: Int) -> Bool {
+  claim result == any later: Int {
+    later > number and @swaps.row(later)?.slot == slot and @undos.row(later) is none
+  }
+
   for row in @swaps.all().after(number) {
     if row.value().slot == slot and not @undos.has(row.key()) { return true }
   }

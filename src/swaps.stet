@@ -142,6 +142,16 @@ fn name_of(db: State, id: FilterId) -> Text { db.filter(id).label.name }
 
 // `number` is the swap's in the log. A swap never changes, so that's all that the person saw.
 export mutation undo(user: User, edit db: State, edit tx: Tx, number: Int) {
+  // It's refused if the slot no longer holds what that swap left in it.
+  claim if (old db).swaps.row(number) is some(swap)
+      and (old db).wheel.row(swap.slot) != swap.loaded {
+    fails
+  }
+
+  // The crew can undo each slot's latest swap of tonight, if its filter can go back, and no other.
+  claim succeeds == (access.may(user, :handle_filters) and can_be_undone(old db, tx.now, number))
+  claim if succeeds { is_undone(old db, db, number) }
+
   access.permit(user, :handle_filters)
   swap = db.swaps.get(number) else fail calls.not_found("There's no such swap.")
   if undo_refusal(db, db.tonight(tx.now), number, swap) is some(reason) {
@@ -150,6 +160,29 @@ export mutation undo(user: User, edit db: State, edit tx: Tx, number: Int) {
 
   check_can_put_back(db, swap)
   db.undo(number, tx.user_id, tx.now)
+}
+
+spec fn can_be_undone(db: State, now: Moment, number: Int) -> Bool {
+  swap = db.swaps.row(number) else return false
+  db.undos.row(number) is none
+    and swap.night == db.tonight(now)
+    and db.wheel.row(swap.slot) == swap.loaded
+    and (swap.removed is none or could_happen(db, swap.slot, swap.loaded, swap.removed))
+    and every later: Int {
+      if later > number and db.swaps.row(later)?.slot == swap.slot {
+        db.undos.row(later) is not none
+      }
+    }
+}
+
+// That swap's slot holds what it took out, and no other slot or swap has been touched.
+spec fn is_undone(before: State, after: State, number: Int) -> Bool {
+  swap = before.swaps.row(number) else return false
+  after.wheel.row(swap.slot) == swap.removed
+    and after.wheel.differs_only_at(before.wheel, swap.slot)
+    and after.undos.row(number) is not none
+    and after.undos.differs_only_at(before.undos, number)
+    and identical(after.swaps, before.swaps)
 }
 
 // Returns none for each slot's latest swap, if that was for tonight. The page offers to undo those
