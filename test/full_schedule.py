@@ -82,6 +82,11 @@ def check(server):
     if [slot.get("glass", {}).get("id") for slot in slots] != wheels[0]:
         sys.exit("following today's list didn't leave the wheel as planned")
 
+    for entry in timed(server, "logbook/of_night", date=str(dates[0])):
+        server.call("swaps/undo", number=entry["number"])
+    if server.call("schedule/board")["chores"] != chores:
+        sys.exit("undoing today's swaps didn't bring back the list")
+
 
 with running_server() as server:
     check(server)

@@ -43,6 +43,12 @@ def sams_keep_their_name(meg):
     meg.call("people/invite", name="Sam", email="sam3@example.com", role="astronomer")
 
 
+def undo_puts_back_an_old_load(meg):
+    assert all("undone" not in row for row in meg.call("logbook/list", query={})["rows"])
+    meg.call("swaps/undo", number=2)
+    assert [(it["slot"], it["times_handled"]) for it in meg.call("cabinet/list")[:1]] == [(1, 1)]
+
+
 def old_invitation_stays(meg):
     meg.call("people/set_disabled", id=people(meg)["max"]["id"], is_disabled=True)
     assert people(meg)["cy"]["is_invited"]
@@ -60,6 +66,7 @@ with tempfile.TemporaryDirectory() as data:
     with running_server(data) as meg:
         old_swap_keeps_its_names(meg)
         sams_keep_their_name(meg)
+        undo_puts_back_an_old_load(meg)
         old_invitation_stays(meg)
         every_day_has_a_crew(meg)
 
