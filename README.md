@@ -1,6 +1,6 @@
 # Tonight's Filter Wheel
 
-A telescope's camera holds only a few filters, and every swap risks scratching one. Astronomers book nights and list the filters that they need. Each afternoon the day crew gets a list of what to remove and what to load, which always takes out the filter that won't be needed for longest. Before days with no crew, that list loads for all the nights until the crew is back, which are called a *stretch*. Technicians record each swap, and astronomers watch their filters go in.
+A telescope's camera holds only a few filters, and every swap risks scratching one. Astronomers book nights and list the filters that they need. Each afternoon the day crew gets a list of what to remove and what to load, which always takes out the filter that won't be needed for longest. Before days with no crew, that list loads for all the nights until the crew is back, which are called a *stretch*. Technicians record each swap, and astronomers watch their filters go in. A swap that was recorded by mistake can be undone on the Tonight screen, until that night ends.
 
     ADMIN_EMAIL=you@example.com ADMIN_PASSWORD=… stet run --watch
 
@@ -32,17 +32,23 @@ A new time zone or hour needs no confirming, even if it skips a crew day's list.
 - One that has no room or no crew won't be in the wheel that night. It has no crew just if there's no crew day from tonight to then.
 
 **Recording a swap** (src/swaps.stet):
-- It's refused if the slot doesn't hold the filter that the request says the technician saw. Other modules can only change the wheel through `State.record`, and only the two mutations that prove this call it.
+- It's refused if the slot doesn't hold the filter that the request says the technician saw. Other modules can only change the wheel through `State.record` and `State.undo`, and only the three mutations that prove this call those.
 - The day crew or a manager can record any move on today's list, which is the list that the board is sent. With a reason, they can record any other swap that could have happened.
 - It's logged as it was described, and changes only its own slot.
+
+**Undoing a swap** (src/swaps.stet):
+- The day crew or a manager can undo a swap just if it was recorded for tonight, it isn't undone, every later swap in its slot is, and the slot holds what it loaded. If it took out a filter, that has to be in service and in no other slot, and the wheel has to still have the slot.
+- That swap is then marked as undone, and no other is.
 
 **Every change that the server can make** (src/rules.stet), including any that's added later:
 - A night is only booked or edited by its astronomer's own account, and only canceled by them or a manager. So nobody's booking replaces another's.
 - A night doesn't change while it's before tonight, and no change of settings ends a booked night or reopens one. Setting the server's clock back can still reopen one.
 - No change leaves a coming night with more filters than the wheel has slots. A night that's reopened by the clock may have more. The filters that don't fit are then shown as having no room.
 - No change that leaves the crew days as they were makes a coming stretch that fit the wheel stop fitting.
-- The wheel only changes by a swap that's logged, under the account of the technician or manager who recorded it. The saved entries never change. Each new one is saved with names for its technician and filters, and those never change either.
-- The filter that a swap logs as removed is the one that its slot held. A swap with no reason was on that day's list, so tonight's filter only comes out with one, and every swap on a day with no crew has one.
+- The wheel only changes by a swap or an undo that's logged, under the account of the technician or manager who made it. The saved entries never change. Each new swap is saved with names for its technician and filters, and those never change either.
+- The filter that a swap logs as removed is the one that its slot held. A swap with no reason was on that day's list, so a swap only takes out tonight's filter with one, and every swap on a day with no crew has one.
+- An undo changes only its own slot, and puts back just what that swap took out.
+- A swap is undone once at most, and for good. Only a technician or a manager undoes one, and only if it's for tonight and its slot has no later swap that still stands.
 - No filter is in two slots, the wheel holds only filters that are in service, a night lists only the cabinet's filters, and a filter that's been used is never deleted.
 - A date is only marked or cleared from tonight's to 730 days ahead.
 - Only a manager changes the settings or the crew days, only the day crew or a manager changes the cabinet, and a technician can't book a night.
@@ -54,9 +60,11 @@ Booking, editing or canceling a night is also proved to change no other night, a
 - Which nights and filters a change of crew days would cost, that it isn't saved until those are confirmed, and that it's never refused for lack of room.
 - That a stretch which already doesn't fit is refused a new filter or a smaller wheel, and the dates that a refusal gives.
 - That recording one swap leaves the rest of the list as it was, and which of one night's filters goes in first.
+- That a slot always holds what its latest standing swap loaded, so that this never stops an undo. Which swaps have an Undo beside them, and what a refused undo is told.
+- "Times handled", and that the screens say who undid a swap and when.
 - That a fair booking, edit, change to the cabinet or change of settings is accepted, and which night a refused change of settings names. src/model.tests compares the server with a plain model on generated steps.
 - That an edit to a night is saved as it was typed, and that an edit or a cancellation is refused if the night has changed since it was shown.
-- That the names saved with a swap are the ones in use at the time, and that the log shows them and searches by them.
+- That the names saved with a swap or an undo are the ones in use at the time, and that the log shows them and searches by them.
 - That an earlier release's data opens, with a crew on every day, and that its swaps keep their names. test/old_data.py starts on some.
 - That a filter can't be given a name that looks like another's, and which people's names count as the same.
 - Which slot is used in a tie, when a filter is next needed, which night a swap is for, how many swaps a choice adds, and which filters it wouldn't get.
@@ -84,7 +92,7 @@ The scripts also need Python 3, and some tests need Chromium. Without `--thoroug
 ## The code
 Start with src/state.stet for the data, src/rules.stet and src/access.stet for what may change it, and src/planner.stet. src/forecast.stet runs the planner over the coming nights, and src/schedule.stet reports on them. What those two have to answer is in src/plan_rules.stet and src/report_rules.stet. src/stretches.stet finds the stretches, which src/stretch_rules.stet defines, and src/crew_days.stet changes them. The lemmas are in src/proofs/. The screens are in site/src/, and the scenes that test them are in src/. After changing a saved type, run `stet accept`.
 
-The tables, dialogs, menus, toasts and pickers are Stet's own parts. The calendar, the marked dates and the afternoon's swaps are lists and not extra/data_table, since they have no columns to sort or search. The choice of a filter to load off the plan is a plain select and not a combobox, since it's short and needs no typing on a phone.
+The tables, dialogs, menus, toasts and pickers are Stet's own parts. Undo asks in a dialog of its own, since `dialog.confirm` withdraws its question if someone else gets there first, and doesn't say why. The calendar, the marked dates and the afternoon's swaps are lists and not extra/data_table, since they have no columns to sort or search. The choice of a filter to load off the plan is a plain select and not a combobox, since it's short and needs no typing on a phone.
 
 ## Putting it online
 Stet's pages are experimental.
@@ -94,6 +102,6 @@ For a hosting service, run `stet release --verify --target x86_64-linux-gnu` and
 - STET_BEHIND_PROXY=https says that a proxy in front of it handles TLS. With no proxy, as on a local network, set it to `none`. Passwords and cookies then travel unencrypted.
 - DATA is the folder that it saves in, which has to be on a disk that lasts. After the first start, set DATA_THERE=1, so that it won't start empty if that disk is missing. Back it up with `out/backup --from FOLDER --to NEW_FOLDER`, and never with cp.
 - The first start on data from before swaps had their names saves today's names with each swap. An earlier release then refuses that data, so back it up first.
-- A release from before crew days refuses data that this one has saved, so back that up first too.
+- A release from before crew days, or before undos, refuses data that this one has saved, so back that up first too.
 - ADMIN_EMAIL and ADMIN_PASSWORD add a manager. Use an address that's yours, since its mail can reset the password. If no manager can sign in, a new address adds another.
 - SMTP is the mail relay's HOST:PORT, and SMTP_LOGIN is user:password@HOST if it needs a login. MAIL_FROM is the sender's address, and SITE_URL is where a mail's links lead.
