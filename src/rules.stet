@@ -158,6 +158,7 @@ pub State is saved_state.Stored {
     kept_latest = tx.keeps_rule("only a slot's latest swap is undone, on its own night", is_latest)
     proved require kept_latest
 
+    // An undo is its swap run backward, so the two States change places.
     is_put_back = every_new_undo(before, after, (_, swap, undo) => {
       swap.is_true_of(after, before)
         and undo.taken_out == swap.loaded
