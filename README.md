@@ -15,45 +15,60 @@ Earlier nights are served first, even by a later booking. So in a stretch that a
 A new time zone or hour needs no confirming, even if it skips a crew day's list. If Friday's night is free, it can move tonight on to Saturday before Friday's list is done, and the weekend then shows "No crew to load it". Changing it back at once brings the list back.
 
 ## What's proved
-`stet prove` shows all of these. It takes Stet's store and sign-in on trust, and says nothing about a call that panics.
+`stet prove` shows all of these. They're about what the server saves and sends, so what the screens make of that is only tested. So are the observatory's local time, which decides which night is tonight, and that each person has the role that they were given. The proofs take Stet's store and sign-in on trust, and say nothing about a call that panics.
 
-**The plan** (src/plan_rules.stet), from the saved nights and wheel to the list in the server's reply:
-- There's an afternoon for each booked night from tonight on, and for each crew day whose stretch has a booking. The first starts from the saved wheel, and each of the others from the wheel that the one before it leaves.
+A stretch *fits* if its nights list no more different filters than the wheel has slots.
+
+**The plan** (src/plan_rules.stet):
+- It covers each booked night from tonight on, and each crew day whose stretch has a booking. It starts from the saved wheel, and supposes that the crew makes each day's swaps.
 - A day with no crew has no swaps.
-- Each move names what its slot holds. No list opens a slot twice, or loads a filter twice.
-- It never removes a filter that's needed that night, and only takes one out if it also fills every empty slot.
-- Whatever it leaves in the wheel is needed no later than what it takes out, and whatever it loads is needed sooner.
-- It loads only what the stretch lacks and isn't out of service. It only leaves one of those out if the wheel ends up full of filters that are needed no later.
-- So if a stretch fits the wheel and its crew day is still to come, each of its nights gets all of its filters that are in service. A crew day's own night does even if its stretch doesn't fit. Both suppose that each coming night fits by itself, and that no filter is in two slots.
+- Each swap takes out just what its slot holds. No day's list changes a slot twice, or loads a filter twice.
+- A list never removes a filter that's needed that night, and only takes one out if it also fills every empty slot.
+- What comes out is what won't be needed for longest, and everything that goes in is needed sooner.
+- A crew day's list only loads filters that its stretch lacks and that are in service. It loads all of those, unless the wheel ends up full of filters that are needed at least as soon.
+- So if the crew follows the plan, each night of a stretch that fits gets all of its filters that are in service, unless the stretch's crew day has already passed. A crew day's own night gets them even if its stretch doesn't fit. Both suppose that no single night has more filters than the wheel has slots.
 
-**What an astronomer is told** (src/report_rules.stet):
-- A filter is in place only if it's in that slot now, and no list up to that night opens the slot. If all of a night's filters are, any swap that afternoon is for a later night of its stretch.
-- One that's due, or out and back, is loaded on the date that's given, and stays in until that night.
-- One that has no room or no crew won't be in the wheel that night. It has no crew just if there's no crew day from tonight to then.
+**What an astronomer is told about each filter** (src/report_rules.stet):
+- "In slot 3": it's there now, and the plan leaves it there until that night. If all of a night's filters say this, any swap that afternoon is for a later night of its stretch.
+- "Goes in" or "Out, then back": the plan loads it on the date that's given, and keeps it in until that night.
+- "No crew to load it": the plan won't have it in the wheel that night, and there's no crew day from tonight to then.
+- "No room in the wheel": the plan won't have it in the wheel that night, though there is a crew day by then.
+- "Out of service": it is, and a coming night never says anything else of such a filter.
 
 **Recording a swap** (src/swaps.stet):
-- It's refused if the slot doesn't hold the filter that the request says the technician saw. Other modules can only change the wheel through `State.record` and `State.undo`, and only the three mutations that prove this call those.
-- The day crew or a manager can record any move on today's list, which is the list that the board is sent. With a reason, they can record any other swap that could have happened.
+- It's refused if the slot doesn't hold the filter that the request says the technician saw.
+- A technician or a manager can record any swap on today's list, which is the list that the Tonight screen is sent.
+- With a reason, they can empty any slot, or load any filter that's in service and isn't already in the wheel.
 - It's logged as it was described, and changes only its own slot.
+- Nothing but recording a swap or undoing one can change the wheel.
 
 **Undoing a swap** (src/swaps.stet):
-- The day crew or a manager can undo a swap just if it was recorded for tonight, it isn't undone, every later swap in its slot is, and the slot holds what it loaded. If it took out a filter, that has to be in service and in no other slot, and the wheel has to still have the slot.
-- That swap is then marked as undone, and no other is.
+- A technician or a manager can undo a swap when all of these hold, and at no other time:
+  - It was recorded for tonight, and hasn't been undone.
+  - Every later swap in its slot has been undone, and the slot is as this swap left it.
+  - Any filter that it took out can go back: that filter is in service and in no other slot, and the wheel still has the slot.
+- An undo changes only its own slot, and puts back just what that swap took out. It marks that one swap as undone.
 
 **Every change that the server can make** (src/rules.stet), including any that's added later:
 - A night is only booked or edited by its astronomer's own account, and only canceled by them or a manager. So nobody's booking replaces another's.
-- A night doesn't change while it's before tonight, and no change of settings ends a booked night or reopens one. Setting the server's clock back can still reopen one.
-- No change leaves a coming night with more filters than the wheel has slots. A night that's reopened by the clock may have more. The filters that don't fit are then shown as having no room.
-- No change that leaves the crew days as they were makes a coming stretch that fit the wheel stop fitting.
-- The wheel only changes by a swap or an undo that's logged, under the account of the technician or manager who made it. The saved entries never change. Each new swap is saved with names for its technician and filters, and those never change either.
-- The filter that a swap logs as removed is the one that its slot held. A swap with no reason was on that day's list, so a swap only takes out tonight's filter with one, and every swap on a day with no crew has one.
-- An undo changes only its own slot, and puts back just what that swap took out.
-- A swap is undone once at most, and for good. Only a technician or a manager undoes one, and only if it's for tonight and its slot has no later swap that still stands.
-- No filter is in two slots, the wheel holds only filters that are in service, a night lists only the cabinet's filters, and a filter that's been used is never deleted.
-- A date is only marked or cleared from tonight's to 730 days ahead.
-- Only a manager changes the settings or the crew days, only the day crew or a manager changes the cabinet, and a technician can't book a night.
+- A night that's over doesn't change, and no change of settings ends a booked night or reopens one.
+- No change leaves a coming night with more filters than the wheel has slots.
+- Only a change of crew days can make a coming stretch stop fitting.
+- The wheel only changes by a swap or an undo that's logged, under the account of the technician or manager who made it.
+- A logged swap never changes, and neither do the names of the technician and filters that are saved with it.
+- The filter that a swap logs as removed is the one that its slot held.
+- A swap needs a reason unless it's on that day's list. So it needs one to take out tonight's filter, or on a day with no crew. An undo never needs one, even if it takes out tonight's filter.
+- A swap is undone once at most, and for good. That's only for tonight's swaps, latest first in each slot, and it changes nothing in the wheel but to put that slot back as it was.
+- No filter is in two slots, and the wheel holds only filters that are in service.
+- A night lists only the cabinet's filters, and a filter isn't deleted while a night or a swap names it.
+- Only a date that could be booked is marked with or without a crew, or cleared. That this means from tonight's to 730 days ahead is only tested.
+- Only a manager changes the settings or the crew days, only a technician or a manager changes the cabinet, and a technician can't book a night.
 
-Booking, editing or canceling a night is also proved to change no other night, and a booking to be saved as it was asked for. The swaps that a choice of filters adds are counted if, and only if, they're all the cabinet's and fit the wheel.
+Setting the server's clock back isn't one of those changes. It can reopen a night, even one with more filters than the wheel now has slots, and those that don't fit are then shown as having no room.
+
+**Booking** (src/nights.stet):
+- A booking is saved as it was asked for. Booking, editing or canceling a night changes no other night's booking, though it can change the plan for that night.
+- The booking form is given a count of added swaps just when the chosen filters are the cabinet's and fit the wheel. That the count is right is only tested.
 
 ## What's only tested
 - The observatory's local time. That tonight moves on at the set hour of that time is proved.
