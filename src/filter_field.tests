@@ -1,0 +1,85 @@
+// Typing in the Filters field, of the booking form and of "Edit your night".
+import test_tabs { BrowserTab, css }
+import server/scenarios
+import ./cabinet
+import ./main { play }
+import ./schedule
+import ./team { Team, march, team }
+
+const unpicked = "Choose a filter or clear the text."
+
+// The wheel has five slots, and the cabinet has all three standard sets.
+fn stocked_team(wheel: Str) -> Team {
+  crew = team()
+  crew.resize_wheel(5)
+  _ = crew.tom.send(Server.cabinet.add_set(:sloan))
+  _ = crew.tom.send(Server.cabinet.add_set(:narrowband))
+  crew.load(wheel)
+  crew
+}
+
+fn booking_form(crew: Team, day: Int) -> BrowserTab {
+  tab = crew.ann.open_tab("/nights/{march(day)}")
+  tab.type("What will you observe?", "Cepheids")
+  tab
+}
+
+// Her Tuesday lists only V.
+fn edit_dialog(crew: Team) -> BrowserTab {
+  crew.book(crew.ann, 2, "V")
+  tab = crew.ann.open_tab("/nights/2027-03-02")
+  tab.click("Edit")
+  tab
+}
+
+fn enter(tab: BrowserTab, text: Str) {
+  tab.type("Filters", text)
+  tab.press("enter")
+}
+
+fn chosen(tab: BrowserTab) -> List<Text> {
+  tab.texts(css(".chip")).map(text => Text(text.strip_suffix(" ×") else panic("a chip has its ×")))
+}
+
+// A free night lists none.
+fn saved(crew: Team, day: Int) -> List<Text> {
+  needs = crew.bo.send(Server.schedule.night(march(day)))?.needs else []
+  needs.map(need => Text(need.glass.details.name))
+}
+
+// ## A filter that's typed and not picked
+
+test "a night isn't booked while a filter is typed and not picked" with scenarios, test_tabs {
+  play(() => {
+    crew = stocked_team("V")
+    tab = booking_form(crew, 2)
+    enter(tab, "V")
+    enter(tab, "Ha")
+    expect saved(crew, 2) == [] and tab.is_visible(unpicked)
+    tab.click("Book")
+    expect saved(crew, 2) == [] and tab.is_visible(unpicked)
+    expect tab.value("What will you observe?") == "Cepheids"
+    expect chosen(tab) == ["V"] and tab.value("Filters") == "Ha"
+
+    tab.type("Filters", "")
+    tab.click(css("[role=option] .glass", text: "Hα"))
+    tab.click("Book")
+    expect tab.texts(css(".needs li")) == ["V In slot 1", "Hα Goes in Tue, Mar 2"]
+  })
+}
+
+test "an edit isn't saved while a filter is typed and not picked" with scenarios, test_tabs {
+  play(() => {
+    crew = stocked_team("V")
+    tab = edit_dialog(crew)
+    tab.type("Filters", "R")
+    tab.press("tab")
+    tab.click("Save")
+    expect tab.is_visible("Edit your night") and tab.is_visible(unpicked)
+    expect saved(crew, 2) == ["V"]
+
+    enter(tab, "OIII")
+    expect tab.is_visible("Edit your night") and tab.is_visible(unpicked)
+    expect saved(crew, 2) == ["V"]
+  })
+}
