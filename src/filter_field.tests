@@ -83,3 +83,59 @@ test "an edit isn't saved while a filter is typed and not picked" with scenarios
     expect saved(crew, 2) == ["V"]
   })
 }
+
+table Typed   | text: Str {
+  whole_name  | "R"
+  part        | "H"
+  no_match    | "Ha"
+  with_spaces | " OIII "
+  spaces      | "  "
+  nothing     | ""
+}
+
+type Key = enter | tab | escape | down | backspace
+type Action = fill(Typed) | paste(Typed) | press(Key) | click_option | remove_chip | click_button
+type Actions = List<Action> where it.size <= 4
+
+fn act(tab: BrowserTab, action: Action, button: Str) {
+  match action {
+    :fill(typed) => tab.type("Filters", typed.text)
+    :paste(typed) => tab.paste("Filters", typed.text)
+    :press(key) => tab.press_in("Filters", key.name)
+    :click_option => if tab.texts(css("[role=option] .glass")).last() is some(name) {
+      tab.click(css("[role=option] .glass", text: name))
+    }
+    :remove_chip => if chosen(tab).last() is some(name) { tab.click("Remove: {name}") }
+    :click_button => tab.click(button)
+  }
+}
+
+test "whatever is done in the field, the form saves all that it shows or nothing" (
+  is_edit: Bool,
+  first: Typed,
+  actions: Actions,
+) with scenarios, test_tabs {
+  set_time_limit(2m)
+  play(() => {
+    crew = stocked_team("V")
+    tab = if is_edit { edit_dialog(crew) } else { booking_form(crew, 2) }
+    if not is_edit { enter(tab, "V") }
+    enter(tab, "B")
+    at_first = saved(crew, 2)
+    for action in [Action.fill(first)] + actions + [Action.click_button] {
+      (text, chips) = (tab.value("Filters"), chosen(tab))
+      act(tab, action, if is_edit { "Save" } else { "Book" })
+      if tab.count(css("main form")) == 0 {
+        expect text.is_blank() and saved(crew, 2) == chips
+        return
+      }
+
+      expect saved(crew, 2) == at_first
+      if action is :click_button {
+        expect if text.is_blank() { not 1 <= chips.size <= 5 } else { tab.is_visible(unpicked) }
+        expect tab.value("Filters") == text and chosen(tab) == chips
+        expect tab.value("What will you observe?") == "Cepheids"
+      }
+    }
+  })
+}
