@@ -17,6 +17,7 @@ fieldset[name=code] { display: contents }
 .settings, .booking { max-width: 34rem }
 .choice { display: flex; flex: 1; align-items: center; gap: 0.6rem }
 .choice > .badge { margin-inline-start: auto }
+.multi-select .field-error { flex-basis: 100%; margin: 0 0.3rem 0.15rem }
 .status { white-space: normal }
 .status::before { flex: none }
 form > p { margin-block: 0 }

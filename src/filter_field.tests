@@ -125,12 +125,14 @@ test "whatever is done in the field, the form saves all that it shows or nothing
     for action in [Action.fill(first)] + actions + [Action.click_button] {
       (text, chips) = (tab.value("Filters"), chosen(tab))
       act(tab, action, if is_edit { "Save" } else { "Book" })
-      if tab.count(css("main form")) == 0 {
+      is_closed = tab.count(css("main form")) == 0
+      if is_closed and action is not :press(:escape) {
         expect text.is_blank() and saved(crew, 2) == chips
         return
       }
 
       expect saved(crew, 2) == at_first
+      if is_closed { return }
       if action is :click_button {
         expect if text.is_blank() { not 1 <= chips.size <= 5 } else { tab.is_visible(unpicked) }
         expect tab.value("Filters") == text and chosen(tab) == chips

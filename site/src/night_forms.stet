@@ -103,6 +103,7 @@ view RequestFields(
       id="filters"
       placeholder="Type or choose"
       form-part={edit @request.filters}
+      form-problem={if not @search.is_blank() { "Choose a filter or clear the text." }}
       chosen={@chosen.map(id => option_for(filters, id))}
       options={@matches.map(it => option_for(filters, it.glass.id))}
       on.search={@search = value}
