@@ -1,7 +1,7 @@
 // Typing in the Filters field, of the booking form and of "Edit your night".
 import test_tabs { BrowserTab, css }
 import server/scenarios
-import ./cabinet
+import ./cabinet { broadband }
 import ./main { play }
 import ./schedule
 import ./team { Team, march, team }
@@ -139,5 +139,60 @@ test "whatever is done in the field, the form saves all that it shows or nothing
         expect tab.value("What will you observe?") == "Cepheids"
       }
     }
+  })
+}
+
+// ## A filter's whole name
+
+test "typing each filter's name books just those filters" with scenarios, test_tabs {
+  play(() => {
+    crew = stocked_team("UBVRI")
+    tab = booking_form(crew, 1)
+    for name in ["B", "V", "R", "I"] { enter(tab, name) }
+    tab.click("Book")
+    expect saved(crew, 1) == ["B", "V", "R", "I"] and tab.is_visible("Filters in place")
+    tab.visit("/")
+    expect tab.is_visible("There's nothing to swap. The wheel is ready for tonight.")
+  })
+}
+
+test "typing a filter's name adds that filter to a night that's edited" with scenarios, test_tabs {
+  play(() => {
+    crew = stocked_team("V")
+    tab = edit_dialog(crew)
+    enter(tab, "R")
+    tab.click("Save")
+    expect saved(crew, 2) == ["V", "R"]
+  })
+}
+
+test "capitals count in a whole name, and typing one again picks no other"
+    with scenarios, test_tabs {
+  play(() => {
+    crew = stocked_team("V")
+    _ = crew.tom.send(Server.cabinet.add(broadband("r", 620.0)))
+    tab = booking_form(crew, 2)
+    for _ in 0..2 {
+      enter(tab, "R")
+      expect chosen(tab) == ["R"] and saved(crew, 2) == []
+    }
+
+    for text in ["r", "U", "III"] { enter(tab, text) }
+    expect chosen(tab) == ["R", "r", "U", "O III"]
+  })
+}
+
+test "the arrow keys and the pointer still reach the other matches" with scenarios, test_tabs {
+  play(() => {
+    tab = booking_form(stocked_team("V"), 2)
+    tab.type("Filters", "I")
+    expect tab.texts(css("[role=option] .glass")) == ["I", "O III", "S II", "i′"]
+    for key in ["down", "down", "enter"] { tab.press(key) }
+    enter(tab, "I")
+    tab.type("Filters", "I")
+    for key in ["down", "enter"] { tab.press(key) }
+    tab.type("Filters", "I")
+    tab.click(css("[role=option] .glass", text: "i′"))
+    expect chosen(tab) == ["S II", "I", "O III", "i′"]
   })
 }
