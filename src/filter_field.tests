@@ -4,6 +4,7 @@ import server/scenarios
 import ./cabinet { broadband }
 import ./main { play }
 import ./schedule
+import ./state { FilterName, Nanometers }
 import ./team { Team, march, team }
 
 const unpicked = "Choose a filter or clear the text."
@@ -194,5 +195,57 @@ test "the arrow keys and the pointer still reach the other matches" with scenari
     tab.type("Filters", "I")
     tab.click(css("[role=option] .glass", text: "i′"))
     expect chosen(tab) == ["S II", "I", "O III", "i′"]
+  })
+}
+
+// With so few letters, one name is often part of another. A keyboard has either of two codes for µ.
+table Letter | saved: Str | typed: Str {
+  small      | "r"        | "r"
+  capital    | "R"        | "R"
+  accented   | "ŕ"        | "ŕ"
+  micro      | "\u{b5}"   | "\u{3bc}"
+}
+
+type Word = List<Letter> where 1 <= it.size <= 2
+type Name = (Word, Word?)
+type Names = List<Name> where 1 <= it.size <= 6
+
+const wavelengths: List<Nanometers> = [700.0, 600.0, 500.0, 400.0, 300.0, 200.0]
+
+fn spelled(name: Name, letter: fn(Letter) -> Text, gap: Str) -> Text {
+  words = [some(copy name.0), copy name.1].filter_map(word => copy word)
+  words.map(word => word.map(letter).join("")).join(gap)
+}
+
+test "whatever the cabinet has, a whole name and Enter leave that filter chosen, and add no other" (
+  names: Names,
+  is_untidy: Bool,
+) with scenarios, test_tabs {
+  set_time_limit(2m)
+  play(() => {
+    crew = team()
+    var typings = Map<Text, Text>()
+    for name in names {
+      saved_name = spelled(name, letter => letter.saved, " ")
+      untidy = " {spelled(name, letter => letter.typed, "  ")} "
+      typings[saved_name] = if is_untidy { untidy } else { saved_name }
+    }
+
+    // The later a name is typed, the sooner the cabinet lists it.
+    for i, name in typings.keys() {
+      if name == "R" { continue }
+      details = broadband(FilterName.of(name) else panic("that's short"), wavelengths[i])
+      _ = crew.tom.send(Server.cabinet.add(details))
+    }
+
+    tab = booking_form(crew, 2)
+    for i, typed in typings.values() {
+      for _ in 0..2 {
+        enter(tab, typed)
+        expect chosen(tab) == typings.keys()[..i + 1]
+      }
+    }
+
+    expect saved(crew, 2) == []
   })
 }
