@@ -62,7 +62,7 @@ A *stretch* is a crew day's night and the following nights until the next crew d
 - No change leaves a coming night needing more filters than the wheel has slots.
 - No booking, edit or change of the wheel's size makes a stretch that fit stop fitting.
 - Every filter that a night lists is one of the cabinet's.
-- A night is never saved while a filter is typed and not picked.
+- A night is never saved while a filter is typed and not picked, and typing one filter's whole name and Enter never picks another.
 
 ## Other rules
 - A night is named by the date of its evening. "Tonight" moves on to the next date each morning, at an hour and in a time zone that a manager sets. Until they do, that's 8:00 UTC, and the wheel has five slots.
@@ -77,6 +77,7 @@ A *stretch* is a crew day's night and the following nights until the next crew d
 - A night that's left without room for a filter is labeled "Short of a filter", even if another of its filters is out of service.
 - A booking or an edit is refused if it brings a new filter to a stretch that then wouldn't fit. A smaller wheel is refused if any stretch wouldn't fit it. Each refusal gives the earliest such stretch's dates, from tonight at the soonest, unless one night is too much for the wheel by itself.
 - While the Filters field holds any text but spaces, Enter and the button save nothing. The form says to choose a filter or clear the text, and keeps all that was entered.
+- The filter whose whole name was typed is offered first, and Enter picks it. Names are compared as the cabinet compares them, so capitals count and extra spaces don't. If it's already chosen, the list says so, and Enter just clears the text.
 - The booking form counts the added swaps for the whole run, or up to its first night that's taken, and warns of each filter that it wouldn't get. In a stretch that doesn't fit, a booking can also save swaps.
 - A change of crew days costs a night a filter if the plan has it in the wheel that night before the change, and not after. If those losses change while the manager is being asked, nothing is saved, unless there are none left.
 - Days that are over aren't shown as having no crew, since the weekdays may have been different then.

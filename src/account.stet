@@ -3,10 +3,10 @@ import calls { Edit }
 import error
 import server/backend { Password, Session, User }
 import ../share/joining { anyone_may_join }
+import ../share/looks
 import ./access
 import ./access { Duty }
 import ./account_mail
-import ./looks
 import ./roles
 import ./roles { Role }
 import ./state { database, State }

@@ -2,9 +2,9 @@
 import calls { Edit, Seen }
 import time
 import server/backend { Now, Tx, User }
+import ../share/looks
 import ./access
 import ./forecast
-import ./looks
 import ./standard_sets
 import ./standard_sets { StandardSet }
 import ./state { Filter, FilterId, FilterName, Nanometers, Reason, Shelf, State }

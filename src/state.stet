@@ -9,8 +9,8 @@ import server/members
 import server/saved_state
 import server/store
 import ../share/booking { is_bookable }
+import ../share/looks
 import ./forecast
-import ./looks
 import ./roles { Role }
 import ./stretches
 

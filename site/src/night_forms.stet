@@ -5,6 +5,7 @@ import time
 import widgets/combobox
 import widgets/dialog
 import widgets/toasts
+import ../../share/looks
 import ../../src/cabinet { ListedFilter }
 import ../../src/nights { Booking, Miss, Request, RunLength }
 import ../../src/state { FilterList }
@@ -90,32 +91,14 @@ view RequestFields(
   filters: List<ListedFilter>,
   slots: Int,
 ) {
-  var search = ""
   live chosen = @request.filters.map(id => copy id.text())
   live faulty = filters.filter(it => @chosen.has(it.glass.id) and it.glass.fault is not none)
   live usable = filters.filter(it => @chosen.has(it.glass.id) and it.glass.fault is none)
-  live matches = filters.filter(it => text_search.contains(it.glass.details.name, @search))
 
   <Field label="What will you observe?" value={edit @request.program} required autocomplete="off"/>
   <div>
     <label for="filters">"Filters"</label>
-    <combobox.MultiSelect
-      id="filters"
-      placeholder="Type or choose"
-      form-part={edit @request.filters}
-      form-problem={if not @search.is_blank() { "Choose a filter or clear the text." }}
-      chosen={@chosen.map(id => option_for(filters, id))}
-      options={@matches.map(it => option_for(filters, it.glass.id))}
-      on.search={@search = value}
-      on.change={
-        @request.filters.clear()
-        for option in value { @request.filters.push(Draft.of(option.value)) }
-      }
-    >
-      view row(option) {
-        if find(filters, option.value) is some(listed) { <FilterChoice listed={listed}/> }
-      }
-    </combobox.MultiSelect>
+    <FilterPicker ids={edit @request.filters} filters={filters}/>
     <small class={if @chosen.size > slots { "danger" } else { "muted" }}>
       "You've chosen {@chosen.size}, and the wheel holds {slots}."
     </small>
@@ -135,6 +118,54 @@ view RequestFields(
     <Misses date={date} length={nights} tonight={tonight} ids={ids} filters={filters}/>
     if @faulty.is_empty() { <Cost date={date} length={nights} ids={ids}/> }
   }
+}
+
+// Enter picks the first option, and MultiSelect leaves out those that are chosen. So a chosen filter
+// whose name is typed again is offered with this value, which adds nothing.
+const chosen_already = "chosen already"
+
+view FilterPicker(edit ids: Draft<FilterList>, filters: List<ListedFilter>) {
+  var search = ""
+  live chosen = @ids.map(id => copy id.text())
+
+  <combobox.MultiSelect
+    id="filters"
+    placeholder="Type or choose"
+    form-part={edit @ids}
+    form-problem={if not @search.is_blank() { "Choose a filter or clear the text." }}
+    chosen={@chosen.map(id => option_for(filters, id))}
+    options={offered(filters, @chosen, @search)}
+    on.search={@search = value}
+    on.change={
+      @ids.clear()
+      for option in value {
+        if option.value != chosen_already { @ids.push(Draft.of(option.value)) }
+      }
+    }
+  >
+    view row(option) {
+      if option.value == chosen_already {
+        <span class="muted">"{option.label} is already chosen"</span>
+      } else if find(filters, option.value) is some(listed) {
+        <FilterChoice listed={listed}/>
+      }
+    }
+  </combobox.MultiSelect>
+}
+
+// The filter whose whole name was typed comes first, and then those that have it as a part.
+fn offered(filters: [ListedFilter], chosen: [Text], typed: Str) -> List<combobox.Option> {
+  all = filters.map(it => combobox.Option { value: it.glass.id, label: it.glass.details.name })
+  matches = all.filter(it => text_search.contains(it.label, typed))
+
+  // An earlier release may have saved two names that look the same.
+  key = looks.key(typed)
+  named = all.first_where(it => it.label == typed)
+    else all.first_where(it => looks.key(it.label) == key)
+    else return matches
+
+  value = if chosen.has(named.value) { chosen_already } else { named.value }
+  [combobox.Option { ..named, value }] + matches.filter(it => it != named)
 }
 
 view Misses(
