@@ -1,10 +1,11 @@
 import test_tabs { BrowserTab, css }
 import server/scenarios { wait }
+import ./cabinet { seen_filter }
 import ./crew_days
 import ./main { play }
 import ./schedule { standings }
 import ./state { Weekday }
-import ./team { full_weekend, march, monday_to_friday, team, weekday_team }
+import ./team { Team, full_weekend, march, monday_to_friday, team, weekday_team }
 
 fn mark(tab: BrowserTab, first: Str, last: Str, choice: Str) {
   tab.type("First date", first)
@@ -88,5 +89,91 @@ test "a manager is asked again if a booking comes in while they're deciding"
     tab.click("Change the crew days")
     expect crew.ann.send(Server.crew_days.list()).weekdays
       == [Weekday.tuesday, :wednesday, :thursday]
+  })
+}
+
+// ## Filters that are out of service
+
+fn take_out_r(crew: Team) {
+  crew.tom.send(Server.cabinet.take_out_of_service(seen_filter(crew, "R"), "Dusty"))
+}
+
+fn bring_back_r(crew: Team) {
+  crew.tom.send(Server.cabinet.return_to_service(seen_filter(crew, "R")))
+}
+
+fn question(tab: BrowserTab) -> List<Text> { tab.texts(css("dialog[open] :is(h2, p)")) }
+
+test "a manager is asked about a loss that only comes once a filter is back in service"
+    with scenarios, test_tabs {
+  play(() => {
+    crew = full_weekend()
+    take_out_r(crew)
+    tab = crew.manager.open_tab("/settings")
+    mark(tab, "2027-03-05", "", "No crew")
+    expect question(tab) == [
+      "Leave 1 night short of a filter?",
+      "Sat, Mar 6 would lose I once filters are back in service.",
+    ]
+    tab.click("Keep them")
+    expect marks(tab) == [] and standings(crew, 6) == [:due(march(5)), :in_slot(3)]
+
+    tab.click("Save the mark")
+    tab.click("Change the crew days")
+    saturday = crew.ann.open_tab("/nights/2027-03-06")
+    expect saturday.texts(css(".needs .status")) == ["Goes in Thu, Mar 4", "In slot 3"]
+    bring_back_r(crew)
+    saturday.reload()
+    expect saturday.texts(css(".needs .status")) == ["No room in the wheel", "In slot 3"]
+  })
+}
+
+test "each loss is given once, and only one that waits for a filter mentions service"
+    with scenarios, test_tabs {
+  play(() => {
+    crew = full_weekend()
+    tab = crew.manager.open_tab("/settings")
+    mark(tab, "2027-03-05", "", "No crew")
+    expect question(tab) == ["Leave 1 night short of a filter?", "Sat, Mar 6 would lose I."]
+    tab.click("Keep them")
+
+    crew.mark(6, 6, true)
+    crew.change(crew.ann, 6, crew.request("IVU"))
+    take_out_r(crew)
+    mark(tab, "2027-03-05", "2027-03-06", "No crew")
+    expect question(tab) == [
+      "Leave 1 night short of a filter?",
+      "Sat, Mar 6 would lose I. Sat, Mar 6 would lose U once filters are back in service.",
+    ]
+  })
+}
+
+test "a filter that's out of service brings no question if nothing would be lost"
+    with scenarios, test_tabs {
+  play(() => {
+    crew = full_weekend()
+    crew.change(crew.ann, 6, crew.request("V"))
+    take_out_r(crew)
+    tab = crew.manager.open_tab("/settings")
+    mark(tab, "2027-03-05", "", "No crew")
+    expect question(tab) == [] and marks(tab) == ["Fri, Mar 5 No crew"]
+  })
+}
+
+test "a manager is asked again if the filter comes back while they're deciding"
+    with scenarios, test_tabs {
+  play(() => {
+    crew = full_weekend()
+    take_out_r(crew)
+    tab = crew.manager.open_tab("/settings")
+    tab.click("Friday")
+    tab.click("Save the weekdays")
+    expect tab.is_visible("Sat, Mar 6 would lose I once filters are back in service.")
+    bring_back_r(crew)
+    tab.click("Change the crew days")
+    expect tab.has_text(css("main"), "you haven't been shown")
+    expect crew.ann.send(Server.crew_days.list()).weekdays == monday_to_friday
+    tab.click("Save the weekdays")
+    expect tab.is_visible("Sat, Mar 6 would lose I.")
   })
 }
