@@ -32,8 +32,9 @@ export query list(_: User, db: State, now: Now) -> CrewDays {
 
 // ## Changing them
 
-// The names of the filters that a night would no longer get.
-pub data Loss { date: time.Date, filters: List<Text> }
+// The names of the filters that a night would no longer get as things stand, and of any others that
+// it would no longer get if every filter were in service.
+pub data Loss { date: time.Date, filters: List<Text> = [], once_in_service: List<Text> = [] }
 
 // A manager confirms the losses by sending back their `digest`, since two years of them wouldn't
 // fit in a request.

@@ -145,13 +145,20 @@ fn Model.has_room(self, after: Model, days: [Int]) -> Bool {
   })
 }
 
+fn Model.lost(self, after: Model, day: Int) -> List<Text> {
+  @needs(day).filter(filter => @gets(day, filter) and not after.gets(day, filter))
+}
+
+fn Model.mended(self) -> Model { Model { ..self, faulty: Set() } }
+
 fn Model.losses(self, after: Model) -> List<Loss> {
-  all = @coming_days().map(day => Loss {
-    date: march(day),
-    filters: @needs(day).filter(filter => @gets(day, filter) and not after.gets(day, filter)),
+  all = @coming_days().map(day => {
+    filters = @lost(after, day)
+    once_in_service = @mended().lost(after.mended(), day).filter(it => not filters.has(it))
+    Loss { date: march(day), filters, once_in_service }
   })
 
-  all.filter(loss => not loss.filters.is_empty())
+  all.filter(loss => loss != Loss { date: loss.date })
 }
 
 fn Model.record(edit self, slot: Int, loaded: Text?) {
@@ -532,6 +539,28 @@ test "the server agrees with it when the busy week has days off" (is_off: [Bool;
   }
 
   compare(days_off + steps)
+}
+
+type CrewChange = toggle_weekday(Weekday) | mark(Ahead, Length, Bool?)
+type CrewChanges = List<CrewChange> where 1 <= it.size <= 5
+
+test "the server agrees with it when crew days change while filters are out of service" (
+  free_nights: [Bands; 3],
+  faulty: (Band, Band?),
+  changes: CrewChanges,
+) with scenarios {
+  set_time_limit(2m)
+  var steps: List<Step> = [:toggle_service(faulty.0)]
+  if faulty.1 is some(band) { steps.push(:toggle_service(band)) }
+  for i, ahead in [Ahead(2), 4, 5] { steps.push(:book(:bo, ahead, 1, free_nights[i])) }
+  for it in changes {
+    steps.push(match it {
+      :toggle_weekday(weekday) => :toggle_weekday(weekday)
+      :mark(ahead, length, has_crew) => :mark(ahead, length, has_crew)
+    })
+  }
+
+  compare(steps)
 }
 
 type Round = (Slot, Band?, Step?, Back)
