@@ -25,7 +25,7 @@ Someone who isn't signed in sees nothing.
 **Crew days**
 - At least one weekday has a crew. A date's mark overrides its weekday.
 - Only dates from tonight's to 730 days ahead are marked or cleared.
-- A change of crew days is never refused for lack of room. If it would cost any night a filter, it's only saved once the manager has confirmed those nights and filters.
+- A change of crew days is never refused for lack of room. It isn't saved until the manager has confirmed what it would cost, both as things stand and with every filter in service.
 
 **The plan**
 
@@ -79,7 +79,8 @@ A *stretch* is a crew day's night and the following nights until the next crew d
 - While the Filters field holds any text but spaces, Enter and the button save nothing. The form says to choose a filter or clear the text, and keeps all that was entered.
 - The filter whose whole name was typed is offered first, and Enter picks it. Names are compared as the cabinet compares them, so capitals count and extra spaces don't. If it's already chosen, the list says so, and Enter just clears the text.
 - The booking form counts the added swaps for the whole run, or up to its first night that's taken, and warns of each filter that it wouldn't get. In a stretch that doesn't fit, a booking can also save swaps.
-- A change of crew days costs a night a filter if the plan has it in the wheel that night before the change, and not after. If those losses change while the manager is being asked, nothing is saved, unless there are none left.
+- A change of crew days costs a night a filter if the plan has it in the wheel that night before the change, and not after. The question gives each loss once, and says which only come once filters are back in service. If the losses change while the manager is being asked, even from one kind to the other, nothing is saved, unless there are none left.
+- Nobody is asked when a filter is returned to service.
 - Days that are over aren't shown as having no crew, since the weekdays may have been different then.
 - Taking out a filter off the plan brings a warning if any night of the current stretch needs it.
 - A swap from the list is refused if it's no longer on the list. It can still be recorded as off the plan.

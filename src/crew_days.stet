@@ -8,7 +8,7 @@ import server/store
 import ../share/booking { days_bookable, is_bookable }
 import ./forecast
 import ./forecast { Shortage }
-import ./state { State, Weekdays }
+import ./state { Filter, State, Weekdays }
 
 // Dates in a row that have the same mark.
 pub data Marked { key first: time.Date, last: time.Date, has_crew: Bool }
@@ -132,20 +132,46 @@ fn check_confirmed(before: State, after: State, now: Moment, confirmed: Text?) {
 }
 
 fn warning(before: State, after: State, now: Moment) -> Warning {
-  (tonight, nights) = (before.tonight(now), forecast.demands(before, now))
-  short_already = Set.of(forecast.shortages(before, tonight, nights))
-  lost = forecast.shortages(after, tonight, nights).filter(it => not short_already.has(it))
-  var losses = List<Loss>()
-  for shortage in lost {
-    if losses.last()?.date != shortage.date {
-      losses.push(Loss { date: shortage.date, filters: [] })
+  lost = new_shortages(before, after, now)
+
+  // Nobody is asked when a filter is returned to service, so they're asked about that now.
+  lost_in_service = if forecast.out_of_service(before).is_empty() {
+    Set<Shortage>()
+  } else {
+    new_shortages(all_in_service(before), all_in_service(after), now)
+  }
+
+  var losses = List<Loss>(), described = ""
+  for night in forecast.demands(before, now) {
+    var loss = Loss { date: night.date }
+    for id in night.filters {
+      shortage = Shortage { date: night.date, id }
+      if lost.has(shortage) {
+        loss.filters.push(before.filter(id).label.name)
+        described.add("{night.date} {id} now ")
+      } else if lost_in_service.has(shortage) {
+        loss.once_in_service.push(before.filter(id).label.name)
+        described.add("{night.date} {id} later ")
+      }
     }
 
-    losses[losses.size - 1].filters.push(before.filter(shortage.id).label.name)
+    if not loss.filters.is_empty() or not loss.once_in_service.is_empty() { losses.push(loss) }
   }
 
-  Warning {
-    losses,
-    digest: codec.hex(sha256.sha256(lost.map(it => "{it.date} {it.id}").join(" "))),
+  Warning { losses, digest: codec.hex(sha256.sha256(described)) }
+}
+
+fn new_shortages(before: State, after: State, now: Moment) -> Set<Shortage> {
+  (tonight, nights) = (before.tonight(now), forecast.demands(before, now))
+  short_already = Set.of(forecast.shortages(before, tonight, nights))
+  Set.of(forecast.shortages(after, tonight, nights).filter(it => not short_already.has(it)))
+}
+
+fn all_in_service(db: State) -> State {
+  var mended = copy db
+  for id in forecast.out_of_service(db) {
+    mended.filters.put(id, Filter { ..db.filter(id), fault: none })
   }
+
+  mended
 }

@@ -82,7 +82,7 @@ pub fn afternoons(db: State, nights: [Demand]) -> List<Afternoon> {
   planned
 }
 
-fn out_of_service(db: State) -> List<FilterId> {
+pub fn out_of_service(db: State) -> List<FilterId> {
   claim every id: FilterId { result.has(id) == is_out_of_service(db, id) }
 
   db.filters.all().keys().filter(id => db.filters.get(id)?.fault is not none)

@@ -110,12 +110,18 @@ fn save_marking(tonight: time.Date, marking: Marking) -> Bool {
 
 fn confirm(warning: Warning, tonight: time.Date) -> Bool {
   if warning.losses.is_empty() { return true }
-  lines = warning.losses.map(loss => {
-    "{dates.short(loss.date, tonight)} would lose {loss.filters.join(", ")}."
-  })
+  var lines = List<Text>()
+  for loss in warning.losses {
+    night = dates.short(loss.date, tonight)
+    if not loss.filters.is_empty() { lines.push("{night} would lose {loss.filters.join(", ")}.") }
+    if not loss.once_in_service.is_empty() {
+      names = loss.once_in_service.join(", ")
+      lines.push("{night} would lose {names} once filters are back in service.")
+    }
+  }
 
   await dialog.confirm(
-    "Leave {lines.size.with_noun("night", "nights")} short of a filter?",
+    "Leave {warning.losses.size.with_noun("night", "nights")} short of a filter?",
     detail: lines.join("\n"),
     accept: "Change the crew days",
     decline: "Keep them",
