@@ -1,13 +1,13 @@
 import calls { Edit }
-import test_tabs { css }
+import test_tabs { BrowserTab, css }
 import server/scenarios { kill, start, wait }
 import ./account { rename_to }
-import ./cabinet { rename_filter }
+import ./cabinet { broadband, rename_filter }
 import ./main { play }
 import ./observatory { Settings }
 import ./state { FilterName }
 import ./swaps
-import ./team { Team, busy_weekend, march, rows, team }
+import ./team { Team, busy_weekend, march, rows, team, weekday_team }
 
 // The observatory is in Tokyo, nine hours ahead of UTC, and the last swap is after its midnight.
 fn three_swaps() -> Team {
@@ -57,6 +57,33 @@ test "a search ignores capitals and accents, and a large cabinet's filters can a
     filter = ids.map(id => "filter:{id}").join(",")
     expect crew.bo.send(Server.logbook.list(Query { filter })).total == 1
   })
+}
+
+test "a search finds a filter's swaps, by its name then or today" with scenarios, test_tabs {
+  play(() => {
+    crew = weekday_team(1)
+    h_alpha = crew.tom.send(Server.cabinet.add(broadband("Hα", 656.3)))
+    crew.tom.send(Server.swaps.record_other(1, crew.id("U"), h_alpha, "Trial"))
+    crew.tom.send(Server.swaps.record_other(2, crew.id("B"), crew.id("R"), "Trial"))
+    crew.tom.send(Server.swaps.record_other(1, h_alpha, crew.id("I"), "Trial"))
+    tab = crew.bo.open_tab("/log")
+    for search in ["Hα", "hα", "Hα tom"] {
+      expect exchanges_found(tab, search) == ["Hα out, I in", "U out, Hα in"]
+    }
+
+    expect exchanges_found(tab, "Hα Setting") == []
+    rename_filter(crew, "Hα", "Halpha")
+    for search in ["Hα", "Halpha"] {
+      expect exchanges_found(tab, search)
+        == ["Hα (now Halpha) out, I in", "U out, Hα (now Halpha) in"]
+    }
+  })
+}
+
+fn exchanges_found(tab: BrowserTab, search: Str) -> List<Text> {
+  tab.type(css("[type=search]"), search)
+  wait(1s)
+  tab.texts(css("tbody span:has(> .glass)"))
 }
 
 test "a swap after midnight belongs to the night that's under way" with scenarios, test_tabs {
