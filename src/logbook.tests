@@ -233,6 +233,16 @@ fn History.shown(self, swap: Witnessed, named: Named) -> Text {
   if then == today { then } else { "{then} (now {today})" }
 }
 
+// Whether that's in the name, then or today, of anyone or anything that took part.
+fn History.mentions(self, swap: Witnessed, word: Str) -> Bool {
+  involved = [some(swap.by), swap.removed, some(swap.loaded)].filter_map(it => it)
+  involved.any(named => {
+    [name_in(swap.names, named), name_in(@names, named)].any(
+      name => name.lower_ascii().contains(word.lower_ascii())
+    )
+  })
+}
+
 // Each swap exchanges B and V in slot 1.
 fn take_step(crew: Team, edit history: History, step: Step) {
   match step {
@@ -285,11 +295,13 @@ test "whatever is renamed, each swap is shown and found as it was witnessed" (st
     })
 
     // "now" is only there for the reader.
-    for search in ["tom", "Thomas", "Tig", "Manager", "Meg", "Urry", "now"] {
-      expect crew.bo.send(Server.logbook.list(Query { search })).total
-        == history.swaps.count(swap => {
-          name_in(swap.names, swap.by) == search or name_in(history.names, swap.by) == search
-        })
+    for word in Named.all.flat_map(named => named.names.map(name => Text(name))) + ["now"] {
+      expect crew.bo.send(Server.logbook.list(Query { search: word })).total
+        == history.swaps.count(swap => history.mentions(swap, word))
+      expect crew.bo.send(Server.logbook.list(Query { search: "TOM {word}" })).total
+        == history.swaps.count(
+          swap => history.mentions(swap, word) and history.mentions(swap, "tom")
+        )
     }
 
     of_b = Query {}.with_filter("filter", crew.id("B"), true)
