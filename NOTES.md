@@ -87,7 +87,8 @@ A *stretch* is a crew day's night and the following nights until the next crew d
 - The Tonight screen has an Undo beside each slot's latest swap that isn't undone, whoever recorded it. It asks first, takes no reason, and works on a day with no crew. If the wheel's rules refuse it, the Undo is still there, and the refusal says what's in the way.
 - An undone swap says who undid it and when, with the date if that isn't the day on which it was recorded. That person's name is kept, shown and searched as the technician's is.
 - "Times handled" counts neither an undone swap nor its undo.
-- If a recorded swap's technician or filter has another name today, that's added, as in "tom (now Thomas)". A search finds the technician by either name, and narrowing the log to a filter finds all its swaps. Everything else shows today's names.
+- If a recorded swap's technician or filter has another name today, that's added, as in "tom (now Thomas)". A search finds the technician or a filter by either name, and narrowing the log to a filter finds all its swaps. Everything else shows today's names.
+- A search of the log looks in each swap's reason and names. Every word has to be found, and capitals and accents don't count, so a search for R also finds r′ and any reason with an r in it.
 - A filter is only taken out of service while it's out of the wheel. A night may still list it, in case it's back by then.
 - The day crew may rename any filter, even one that's been used.
 - A filter can only be deleted if no night or swap names it, even a swap that's been undone.

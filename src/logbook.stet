@@ -40,8 +40,8 @@ pub data Entry {
 
 pub Entry is fields.Fields
 
-// Gives the newest first. `query` can search the reason and both names of whoever recorded or undid
-// a swap, and can pick out the swaps of some filters.
+// Gives the newest first. `query` can search a swap's reason, and both names of its filters and of
+// whoever recorded or undid it. It can also pick out the swaps of some filters.
 export query list(_: User, db: State, query: Query) -> ServerPage<Entry> {
   (words, filter_ids) = (query.search_words(), Set.of(query.filter_values("filter")))
   var found = List<(Int, Swap)>()
@@ -69,10 +69,15 @@ export query of_night(user: User, db: State, now: Now, date: time.Date) -> List<
 // `words` are already folded, and have no spaces.
 fn mentions_all(db: State, number: Int, swap: Swap, words: [Text]) -> Bool {
   if words.is_empty() { return true }
-  (then, today) = (recorded_names(db, number).technician, account.name_of(db, swap.technician_id))
+  (then, today) = (spaced(recorded_names(db, number)), spaced(db.names_today(swap)))
   undoer = db.undos.get(number).map(undo => "{undo.user_name} {account.name_of(db, undo.user_id)}")
   text = text_search.fold("{then} {today} {swap.reason else ""} {undoer else ""}")
   words.all(word => text.contains(word))
+}
+
+fn spaced(names: SwapNames) -> Text {
+  SwapNames { technician, removed, loaded } = names
+  "{technician} {removed else ""} {loaded else ""}"
 }
 
 fn entry(db: State, number: Int, swap: Swap) -> Entry {
