@@ -64,6 +64,9 @@ A *stretch* is a crew day's night and the following nights until the next crew d
 - Every filter that a night lists is one of the cabinet's.
 - A night is never saved while a filter is typed and not picked, and typing one filter's whole name and Enter never picks another.
 
+**Screens**
+- No text that the app accepts covers or crushes anything beside it, or puts a button out of reach, on any screen from 320 to 1920 wide.
+
 ## Other rules
 - A night is named by the date of its evening. "Tonight" moves on to the next date each morning, at an hour and in a time zone that a manager sets. Until they do, that's 8:00 UTC, and the wheel has five slots.
 - Changing the time zone or the hour takes effect at once, so it can move tonight across nights that aren't booked. If it would cross a booked one, the refusal names the earliest, and nothing in the form is saved.
@@ -85,6 +88,7 @@ A *stretch* is a crew day's night and the following nights until the next crew d
 - Taking out a filter off the plan brings a warning if any night of the current stretch needs it.
 - A swap from the list is refused if it's no longer on the list. It can still be recorded as off the plan.
 - The Tonight screen has an Undo beside each slot's latest swap that isn't undone, whoever recorded it. It asks first, takes no reason, and works on a day with no crew. If the wheel's rules refuse it, the Undo is still there, and the refusal says what's in the way.
+- Each recorded swap's whole reason, who recorded it, its time and its Undo stay in view. Other long text wraps too, apart from a name in the calendar, which ends in an ellipsis. A table whose columns need more room scrolls sideways by itself.
 - An undone swap says who undid it and when, with the date if that isn't the day on which it was recorded. That person's name is kept, shown and searched as the technician's is.
 - "Times handled" counts neither an undone swap nor its undo.
 - If a recorded swap's technician or filter has another name today, that's added, as in "tom (now Thomas)". A search finds the technician or a filter by either name, and narrowing the log to a filter finds all its swaps. Everything else shows today's names.

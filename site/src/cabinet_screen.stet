@@ -99,7 +99,7 @@ view FilterTable(
 
 fn columns(is_crew: Bool) -> List<data_table.Column> {
   shown = [
-    column("name", "Filter", width: 120),
+    column("name", "Filter", width: 120, cell_class: "wrap"),
     column("band", "Passband", width: 300, searchable: false),
     column("place", "Where it is", width: 260, cell_class: "wrap"),
     column("listed.next_needed", "Next needed", searchable: false),

@@ -1,6 +1,6 @@
 .month { display: grid; gap: 0.35rem; padding: 0; list-style: none }
 .month a {
-  display: grid; grid-template-columns: 4.75rem 1fr auto; align-items: center; gap: 0.35rem 0.75rem;
+  display: grid; grid-template-columns: 4.75rem minmax(4.5rem, 1fr) auto; align-items: center; gap: 0.35rem 0.75rem;
   height: 100%; padding: 0.5rem 0.6rem; border: 1px solid var(--border); border-radius: var(--radius);
   color: inherit; text-decoration: none;
 }

@@ -69,8 +69,8 @@ fn columns(filters: [ListedFilter]) -> List<data_table.Column> {
   [
     column("date", "When", sortable: false),
     column("slot", "Slot", sortable: false),
-    column("filter", "Filters", sortable: false, options: options),
-    column("technician", "Recorded by", sortable: false),
+    column("filter", "Filters", sortable: false, options: options, cell_class: "wrap"),
+    column("technician", "Recorded by", sortable: false, cell_class: "wrap"),
     column("reason", "Why", sortable: false, width: 340, cell_class: "wrap"),
   ]
 }

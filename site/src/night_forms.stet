@@ -120,8 +120,8 @@ view RequestFields(
   }
 }
 
-// Enter picks the first option, and MultiSelect leaves out those that are chosen. So a chosen filter
-// whose name is typed again is offered with this value, which adds nothing.
+// Enter picks the first option, and MultiSelect leaves out those that are chosen. So a chosen
+// filter whose name is typed again is offered with this value, which adds nothing.
 const chosen_already = "chosen already"
 
 view FilterPicker(edit ids: Draft<FilterList>, filters: List<ListedFilter>) {

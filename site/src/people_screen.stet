@@ -12,9 +12,9 @@ import ./layout { Buttons, Field, Shell }
 view PeopleScreen() at "/people" in Shell {
   live everyone = await Server.people.list()
   live columns = [
-    column("name", "Name"),
-    column("email", "Email"),
-    column("role", "Role", filter: true),
+    column("name", "Name", cell_class: "wrap"),
+    column("email", "Email", cell_class: "wrap"),
+    column("role", "Role", filter: true, cell_class: "role"),
     column("account", "Account", has_data: false),
     data_table.actions_column("Actions"),
   ]

@@ -36,7 +36,9 @@ view Aperture(number: Int, count: Int, held: Glass?, is_needed: Bool, is_changin
     if held is some(glass) {
       <circle class="pane" r={radius} style.--hue="{hue(glass.details)}"/>
       <path class="glint" d="M-.78 -.2A.8 .8 0 0 1 -.2 -.78" transform="scale({radius})"/>
-      <text font-size={font_size(glass.details.name, radius)}>{glass.details.name}</text>
+      <text font-size={font_size(glass.details.name, radius)} style.clip-path="circle({radius}px)">
+        {glass.details.name}
+      </text>
     } else {
       <circle class="vacant" r={radius}/>
     }
@@ -54,7 +56,20 @@ fn radius_for(count: Int) -> F64 {
 }
 
 fn font_size(name: Str, radius: F64) -> F64 {
-  min(radius * 0.7, radius * 2.9 / F64(name.char_count())).round_to(1)
+  var ems = 0.0
+  for letter in name.chars { ems += width_of(letter) }
+  min(radius * 0.7, radius * 1.8 / ems).round_to(1)
+}
+
+// In ems, roughly, since the font is the device's. A name that's wider still is cut off at its
+// pane.
+fn width_of(letter: Char) -> F64 {
+  match letter {
+    'M' | 'W' | 'm' | 'w' => 1.1
+    'A'..='Z' => 0.8
+    'a'..='z' | '0'..='9' | ' ' | '-' | '.' => 0.62
+    else => 1.1
+  }
 }
 
 fn description(slots: [Glass?]) -> Text {

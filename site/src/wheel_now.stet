@@ -42,12 +42,14 @@ pub view WheelNow(board: Board, is_crew: Bool) {
 
 view SlotContents(slot: Slot, tonight: time.Date) {
   <b>"{slot.number}"</b>
-  if slot.glass is some(held) {
-    <Chip glass={held}/>
-    <small>{when_needed(slot.next_needed, tonight)}</small>
-  } else {
-    <small>"Empty"</small>
-  }
+  <div>
+    if slot.glass is some(held) {
+      <Chip glass={held}/>
+      <small>{when_needed(slot.next_needed, tonight)}</small>
+    } else {
+      <small>"Empty"</small>
+    }
+  </div>
 }
 
 fn when_needed(next_needed: time.Date?, tonight: time.Date) -> Text {
