@@ -49,6 +49,20 @@ def mark(server, first, last, has_crew):
     server.call("crew_days/mark", confirmed=warning["digest"], marking=marking)
 
 
+def named_losses(warning, kind):
+    return {(loss["date"], name) for loss in warning["losses"] for name in loss[kind]}
+
+
+def warning_with_faults(server, weekdays):
+    """Gives the warning while every third filter is out of service, and then returns those."""
+    for listed in server.call("cabinet/list")[::3]:
+        server.call("cabinet/take_out_of_service", seen=listed["glass"], fault="Dusty")
+    warning = timed(server, "crew_days/warning_for_weekdays", weekdays=weekdays)
+    for listed in server.call("cabinet/list")[::3]:
+        server.call("cabinet/return_to_service", seen=listed["glass"])
+    return warning
+
+
 def check(server):
     nights = book_every_night(server, filter_count=40)
     days = server.call("crew_days/list")
@@ -57,6 +71,11 @@ def check(server):
 
     # There are thousands of losses, and a request of 64 KiB has to confirm them all.
     warning = timed(server, "crew_days/warning_for_weekdays", weekdays=["monday"])
+    with_faults = warning_with_faults(server, ["monday"])
+    to_come = named_losses(warning, "filters") - named_losses(with_faults, "filters")
+    if not to_come or named_losses(with_faults, "once_in_service") != to_come:
+        sys.exit("the manager wasn't warned of what the filters' return would cost")
+
     change = {"was": days["weekdays"], "now": ["monday"]}
     timed(server, "crew_days/set_weekdays", confirmed=warning["digest"], change=change)
     wheels = checked_wheels(server, nights, [date.weekday() == 0 for date in dates])
