@@ -12,6 +12,8 @@ Nobody can take a name that another account has, but they can take one that only
 
 Earlier nights are served first, even by a later booking. So in a stretch that already has more filters than the wheel has slots, a booking or an edit that brings no new filter can take a slot from someone's later night. That night then shows "No room in the wheel", and whoever booked isn't told.
 
+A change of crew days asks about what it would cost as things stand, and with every filter in service. It doesn't try each mix in between, so bringing back only some of them could cost a filter that nobody was asked about.
+
 A new time zone or hour needs no confirming, even if it skips a crew day's list. If Friday's night is free, it can move tonight on to Saturday before Friday's list is done, and the weekend then shows "No crew to load it". Changing it back at once brings the list back.
 
 ## What's proved
@@ -72,7 +74,7 @@ Setting the server's clock back isn't one of those changes. It can reopen a nigh
 
 ## What's only tested
 - The observatory's local time. That tonight moves on at the set hour of that time is proved.
-- Which nights and filters a change of crew days would cost, that it isn't saved until those are confirmed, and that it's never refused for lack of room.
+- Which nights and filters a change of crew days would cost, as things stand and with every filter in service, that it isn't saved until those are confirmed, and that it's never refused for lack of room.
 - That a stretch which already doesn't fit is refused a new filter or a smaller wheel, and the dates that a refusal gives.
 - That recording one swap leaves the rest of the list as it was, and which of one night's filters goes in first.
 - That a slot always holds what its latest standing swap loaded, so that this never stops an undo. Which swaps have an Undo beside them, and what a refused undo is told.
@@ -89,6 +91,8 @@ Setting the server's clock back isn't one of those changes. It can reopen a nigh
 - That each invitation is saved with its sender, and that just theirs are withdrawn. src/invitations.tests compares that with a plain model.
 - The rest of accounts and invitations, that visitors see nothing, and that only managers see email addresses. Everyone who's signed in sees all the rest, so no table is private.
 - Everything on the page, including that it sends what the technician saw and turns each filter's status into "Filters in place".
+- That no night is saved while a filter is typed and not picked, and that a whole name and Enter pick no other filter. src/filter_field.tests tries generated keys and cabinets.
+- That no text covers or crushes anything. src/long_text.tests puts each text at its limit, and measures the screens that show them at eight widths from 320 to 1920.
 - That no large request keeps the server busy. test/large_requests.py tries every export but those for accounts.
 - What happens when people act at once, a reply is lost or the server restarts.
 
