@@ -106,7 +106,7 @@ The proofs are about this release's changes, so it checks the wheel and the nigh
     stet prove
     stet test --thorough --scripts
 
-The scripts also need Python 3, and some tests need Chromium. Without `--thorough` the scripts get a slower build, which can miss the time limit in test/large_requests.py.
+The scripts also need Python 3, and some tests need Chromium. test/play.sh starts it through scripts/chromium.sh, which says why. Without `--thorough` the scripts get a slower build, which can miss the time limit in test/large_requests.py.
 
 ## The code
 Start with src/state.stet for the data, src/rules.stet and src/access.stet for what may change it, and src/planner.stet. src/forecast.stet runs the planner over the coming nights, and src/schedule.stet reports on them. What those two have to answer is in src/plan_rules.stet and src/report_rules.stet. src/stretches.stet finds the stretches, which src/stretch_rules.stet defines, and src/crew_days.stet changes them. The lemmas are in src/proofs/. The screens are in site/src/, and the scenes that test them are in src/. After changing a saved type, run `stet accept`.
