@@ -3,17 +3,19 @@ import server/access_test { Customer }
 import server/request_search
 import server/scenarios { TestClient, anonymous }
 import server/two_worlds
-import ./account { joined, signed_in }
-import ./cabinet { Glass, broadband }
+import ./account { joined }
+import ./cabinet { Glass }
 import ./crew_days { Marking }
+import ./helpers/accounts { invited, signed_in }
+import ./helpers/shorthand { march, monday_to_friday }
+import ./helpers/team { broadband }
 import ./logbook
 import ./main { play }
 import ./nights { Request }
-import ./people { invited }
 import ./schedule
 import ./state { FilterName, Program }
 import ./swaps
-import ./team { march, monday_to_friday }
+import ./people
 
 // This fails if someone can use what their role shouldn't. It finds each export by itself. What's
 // listed as shared is the one observatory that everybody works at.

@@ -1,13 +1,9 @@
 import server/scenarios { TestClient }
-import ./account { signed_in }
+import ./helpers/accounts { invited, signed_in }
+import ./helpers/team { broadband, team }
+import ./helpers/typing { Typing }
 import ./main { play }
-import ./people { invited }
 import ./swaps
-import ./team { Team, team }
-
-pub fn broadband(name: FilterName, center: Nanometers) -> Details {
-  Details { name, center, width: 100.0 }
-}
 
 test "two filters can't have the same name" with scenarios {
   play(() => {
@@ -34,16 +30,6 @@ test "an astronomer can't add a filter" with scenarios {
   })
 }
 
-pub fn seen_filter(crew: Team, name: Str) -> Seen<Glass> {
-  listed = crew.tom.send(Server.cabinet.list()).first_where(it => it.glass.details.name == name)
-  Seen.of(listed?.glass else panic("there's no {name}"))
-}
-
-pub fn rename_filter(crew: Team, from: Str, to: FilterName) {
-  Glass { id, details, fault: _ } = seen_filter(crew, from).value
-  _ = crew.tom.send(Server.cabinet.update(id, Edit.of(details, Details { ..details, name: to })))
-}
-
 test "a standard set skips the names that are taken" with scenarios {
   play(() => {
     crew = team()
@@ -57,10 +43,10 @@ test "a filter that's out of service is left off the plan until it's back" with 
   play(() => {
     crew = team()
     crew.book(crew.ann, 1, "BV")
-    crew.tom.send(Server.cabinet.take_out_of_service(seen_filter(crew, "B"), "Scratched"))
+    crew.tom.send(Server.cabinet.take_out_of_service(crew.seen_filter("B"), "Scratched"))
     expect crew.plan() == "1:->V"
     expect crew.load("B") fails e and e.message == "B is out of service."
-    crew.tom.send(Server.cabinet.return_to_service(seen_filter(crew, "B")))
+    crew.tom.send(Server.cabinet.return_to_service(crew.seen_filter("B")))
     expect crew.plan() == "1:->B 2:->V"
   })
 }
@@ -69,9 +55,8 @@ test "a filter has to leave the wheel before it's taken out of service" with sce
   play(() => {
     crew = team()
     crew.load("BV")
-    expect crew.tom.send(
-      Server.cabinet.take_out_of_service(seen_filter(crew, "V"), "Dusty")
-    ) fails e and e.message == "V is in slot 2. Record taking it out first."
+    expect crew.tom.send(Server.cabinet.take_out_of_service(crew.seen_filter("V"), "Dusty")) fails e
+      and e.message == "V is in slot 2. Record taking it out first."
   })
 }
 
@@ -79,8 +64,8 @@ test "a filter isn't returned to service over a fault that the technician hasn't
     with scenarios {
   play(() => {
     crew = team()
-    crew.tom.send(Server.cabinet.take_out_of_service(seen_filter(crew, "B"), "Dusty"))
-    dusty = seen_filter(crew, "B")
+    crew.tom.send(Server.cabinet.take_out_of_service(crew.seen_filter("B"), "Dusty"))
+    dusty = crew.seen_filter("B")
     crew.manager.send(Server.cabinet.take_out_of_service(dusty, "Cracked"))
     expect crew.tom.send(Server.cabinet.return_to_service(dusty)) fails e
       and e.message.contains("changed since you saw it")
@@ -95,49 +80,19 @@ test "only a filter that no night or swap names can be deleted" with scenarios {
     crew.book(crew.ann, 1, "V")
     scenarios.wait(48h)
     for name in ["B", "V"] {
-      expect crew.tom.send(Server.cabinet.delete(seen_filter(crew, name))) fails e
+      expect crew.tom.send(Server.cabinet.delete(crew.seen_filter(name))) fails e
         and e.message == "A night or a swap names {name}. Take it out of service instead."
     }
 
-    crew.tom.send(Server.cabinet.delete(seen_filter(crew, "U")))
+    crew.tom.send(Server.cabinet.delete(crew.seen_filter("U")))
     expect crew.tom.send(Server.cabinet.list()).size == 4
   })
 }
 
 // ## Names that look the same
 
-pub type Unseen = zero_width_space | soft_hyphen | joiner | left_to_right | filler | null | space
-
-table Unseen.text(self) -> Str {
-  :zero_width_space => "\u{200b}"
-  :soft_hyphen      => "\u{ad}"
-  :joiner           => "\u{2060}"
-  :left_to_right    => "\u{200e}"
-  :filler           => "\u{3164}"
-  :null             => "\u{0}"
-  :space            => " "
-}
-
-pub type Gap = one | two | no_break | tab | new_line
-
-table Gap.text(self) -> Str {
-  :one      => " "
-  :two      => "  "
-  :no_break => "\u{a0}"
-  :tab      => "\t"
-  :new_line => "\n"
-}
-
-// One of the ways to type two words, all of which a reader sees as the same.
-pub data Typing { before: Unseen?, after_first: Unseen?, gap: Gap, after: Unseen? }
-
-pub fn Typing.text(self, first: Str, second: Str) -> Text {
-  parts = [@before?.text(), @after_first?.text(), @after?.text()].map(part => Text(part else ""))
-  "{parts[0]}{first}{parts[1]}{@gap.text()}{second}{parts[2]}"
-}
-
-fn Typing.of(self, first: Str, second: Str) -> Details {
-  broadband(FilterName.of(@text(first, second)) else panic("that's short enough"), 500.0)
+fn typed(typing: Typing, first: Str, second: Str) -> Details {
+  broadband(FilterName.of(typing.text(first, second)) else panic("that's short enough"), 500.0)
 }
 
 fn names_in_cabinet(manager: TestClient) -> List<Text> {
@@ -150,17 +105,19 @@ test "however a name is typed, and however a filter gets it, only one filter has
 ) with scenarios {
   play(() => {
     manager = signed_in("admin")
-    _ = manager.send(Server.cabinet.add(first.of("O", "III")))
+    _ = manager.send(Server.cabinet.add(typed(first, "O", "III")))
     refusal = "There's already a filter named O III."
-    expect manager.send(Server.cabinet.add(second.of("O", "III"))) fails e and e.message == refusal
+    expect manager.send(Server.cabinet.add(typed(second, "O", "III"))) fails e
+      and e.message == refusal
 
     other = broadband("O II", 372.7)
     id = manager.send(Server.cabinet.add(other))
-    expect manager.send(Server.cabinet.update(id, Edit.of(other, second.of("O", "III")))) fails e
-      and e.message == refusal
+    expect manager.send(
+      Server.cabinet.update(id, Edit.of(other, typed(second, "O", "III")))
+    ) fails e and e.message == refusal
 
     // A name that a reader can tell apart is still accepted.
-    _ = manager.send(Server.cabinet.update(id, Edit.of(other, second.of("o", "III"))))
+    _ = manager.send(Server.cabinet.update(id, Edit.of(other, typed(second, "o", "III"))))
     _ = manager.send(Server.cabinet.add_set(:narrowband))
     expect names_in_cabinet(manager) == ["Hα", "Hβ", "O III", "S II", "o III"]
   })

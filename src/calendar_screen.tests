@@ -1,8 +1,9 @@
 import test_tabs { css }
 import server/scenarios { wait }
+import ./helpers/shorthand { march }
+import ./helpers/team { team, weekday_team }
 import ./main { play }
 import ./nights
-import ./team { march, team, weekday_team }
 
 test "a month shows who has each night, and offers the free ones" with scenarios, test_tabs {
   play(() => {

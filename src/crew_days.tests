@@ -1,8 +1,9 @@
 import server/scenarios { kill, start, wait }
+import ./helpers/shorthand { march, monday_to_friday }
+import ./helpers/team { Team, full_weekend, team, weekday_team }
 import ./main { play }
-import ./schedule { standings }
 import ./state { Weekday }
-import ./team { Team, full_weekend, march, monday_to_friday, team, weekday_team }
+import ./schedule
 
 fn marks(crew: Team) -> Text {
   marked = crew.ann.send(Server.crew_days.list()).marked
@@ -106,7 +107,7 @@ test "a change that costs no night a filter needs no confirming" with scenarios 
     crew.book(crew.ann, 7, "R")
     expect warning_for(crew, friday(false)).losses == []
     crew.manager.send(Server.crew_days.mark(none, friday(false)))
-    expect standings(crew, 7) == [:due(march(4))]
+    expect crew.standings(7) == [:due(march(4))]
   })
 }
 
@@ -116,18 +117,18 @@ test "taking Friday's crew away is confirmed first, and so is giving it back" wi
     expect warning_for(crew, friday(false)).losses == [Loss { date: march(6), filters: ["I"] }]
     expect crew.manager.send(Server.crew_days.mark(none, friday(false))) fails e
       and is_unconfirmed(e)
-    expect marks(crew) == "" and standings(crew, 6) == [:due(march(5)), :in_slot(3)]
+    expect marks(crew) == "" and crew.standings(6) == [:due(march(5)), :in_slot(3)]
 
     crew.send_marking(friday(false))
     expect crew.words(crew.ann.send(Server.schedule.night(march(4)))?.chores else []) == "1:U>R"
-    expect standings(crew, 6) == [:no_room, :in_slot(3)]
+    expect crew.standings(6) == [:no_room, :in_slot(3)]
 
     // Saturday is short already, so it isn't named again.
     crew.book(crew.bo, 7, "B")
     expect warning_for(crew, marking(20, 20, false)).losses == []
     expect warning_for(crew, friday(none)).losses == [Loss { date: march(7), filters: ["B"] }]
     crew.send_marking(friday(none))
-    expect standings(crew, 6) == [:due(march(5)), :in_slot(3)]
+    expect crew.standings(6) == [:due(march(5)), :in_slot(3)]
   })
 }
 

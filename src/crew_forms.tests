@@ -1,11 +1,11 @@
 import test_tabs { BrowserTab, css }
 import server/scenarios { wait }
-import ./cabinet { seen_filter }
 import ./crew_days
+import ./helpers/shorthand { march, monday_to_friday }
+import ./helpers/team { Team, full_weekend, team, weekday_team }
 import ./main { play }
-import ./schedule { standings }
 import ./state { Weekday }
-import ./team { Team, full_weekend, march, monday_to_friday, team, weekday_team }
+import ./cabinet
 
 fn mark(tab: BrowserTab, first: Str, last: Str, choice: Str) {
   tab.type("First date", first)
@@ -55,7 +55,7 @@ test "a manager is shown what a mark would cost, and can back out" with scenario
     mark(tab, "2027-03-05", "", "No crew")
     expect tab.is_visible("Sat, Mar 6 would lose I.")
     tab.click("Keep them")
-    expect marks(tab) == [] and standings(crew, 6) == [:due(march(5)), :in_slot(3)]
+    expect marks(tab) == [] and crew.standings(6) == [:due(march(5)), :in_slot(3)]
 
     tab.click("Save the mark")
     tab.click("Change the crew days")
@@ -66,7 +66,7 @@ test "a manager is shown what a mark would cost, and can back out" with scenario
     tab.click("Clear Fri, Mar 5")
     expect tab.is_visible("Sun, Mar 7 would lose B.")
     tab.click("Change the crew days")
-    expect marks(tab) == [] and standings(crew, 6) == [:due(march(5)), :in_slot(3)]
+    expect marks(tab) == [] and crew.standings(6) == [:due(march(5)), :in_slot(3)]
   })
 }
 
@@ -95,11 +95,11 @@ test "a manager is asked again if a booking comes in while they're deciding"
 // ## Filters that are out of service
 
 fn take_out_r(crew: Team) {
-  crew.tom.send(Server.cabinet.take_out_of_service(seen_filter(crew, "R"), "Dusty"))
+  crew.tom.send(Server.cabinet.take_out_of_service(crew.seen_filter("R"), "Dusty"))
 }
 
 fn bring_back_r(crew: Team) {
-  crew.tom.send(Server.cabinet.return_to_service(seen_filter(crew, "R")))
+  crew.tom.send(Server.cabinet.return_to_service(crew.seen_filter("R")))
 }
 
 fn question(tab: BrowserTab) -> List<Text> { tab.texts(css("dialog[open] :is(h2, p)")) }
@@ -116,7 +116,7 @@ test "a manager is asked about a loss that only comes once a filter is back in s
       "Sat, Mar 6 would lose I once filters are back in service.",
     ]
     tab.click("Keep them")
-    expect marks(tab) == [] and standings(crew, 6) == [:due(march(5)), :in_slot(3)]
+    expect marks(tab) == [] and crew.standings(6) == [:due(march(5)), :in_slot(3)]
 
     tab.click("Save the mark")
     tab.click("Change the crew days")

@@ -2,9 +2,9 @@
 import test_tabs { BrowserTab }
 import time
 import server/scenarios
+import ./helpers/team { team }
 import ./main { play }
 import ./nights
-import ./team { team }
 
 // Whether `text` names the night, and the year follows each time unless it's tonight's.
 fn names_clearly(text: Str, night: time.Date) -> Bool {

@@ -1,9 +1,9 @@
 // A form's dialog closes when what it edits goes, and only a press opens it again.
 import test_tabs { BrowserTab, css }
 import server/scenarios { wait }
-import ./cabinet { broadband, seen_filter }
+import ./helpers/team { broadband, team }
 import ./main { play }
-import ./team { team }
+import ./cabinet
 
 fn has_dialog(tab: BrowserTab) -> Bool {
   wait(3s)  // The screen follows other people's changes every two seconds.
@@ -42,7 +42,7 @@ test "a filter's dialogs stay closed when it's added again" with scenarios, test
     tab.click("Actions for U")
     tab.click(item)
     expect has_dialog(tab)
-    crew.manager.send(Server.cabinet.delete(seen_filter(crew, "U")))
+    crew.manager.send(Server.cabinet.delete(crew.seen_filter("U")))
     expect not has_dialog(tab)
     _ = crew.manager.send(Server.cabinet.add(broadband("U", 365.0)))
     expect not has_dialog(tab)

@@ -1,10 +1,10 @@
 // Managers invite, remove and restore people in a generated order, on the server and in a plain
 // model. A link works just if it's the newest, and its sender has been a manager ever since.
 import server/scenarios { kill, start }
-import ./account { signed_in }
+import ./helpers/accounts { accept, id_of, invitation_code, invited, signed_in }
 import ./main { play }
-import ./people { accept, id_of, invitation_code, invited }
 import ./roles { Role }
+import ./people
 
 type Who = admin | max | cy | di
 

@@ -1,7 +1,7 @@
 import test_tabs { css }
 import server/scenarios
+import ./helpers/team { team }
 import ./main { play }
-import ./team { team }
 
 test "each link in the bar opens its screen" with scenarios, test_tabs {
   play(() => {

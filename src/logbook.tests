@@ -1,13 +1,14 @@
 import calls { Edit }
 import test_tabs { BrowserTab, css }
 import server/scenarios { kill, start, wait }
-import ./account { rename_to }
-import ./cabinet { broadband, rename_filter }
+import ./helpers/accounts { rename_to }
+import ./helpers/screens { rows }
+import ./helpers/shorthand { march }
+import ./helpers/team { Team, broadband, busy_weekend, team, weekday_team }
 import ./main { play }
 import ./observatory { Settings }
 import ./state { FilterName }
 import ./swaps
-import ./team { Team, busy_weekend, march, rows, team, weekday_team }
 
 // The observatory is in Tokyo, nine hours ahead of UTC, and the last swap is after its midnight.
 fn three_swaps() -> Team {
@@ -72,7 +73,7 @@ test "a search finds a filter's swaps, by its name then or today" with scenarios
     }
 
     expect exchanges_found(tab, "Hα Setting") == []
-    rename_filter(crew, "Hα", "Halpha")
+    crew.rename_filter("Hα", "Halpha")
     for search in ["Hα", "Halpha"] {
       expect exchanges_found(tab, search)
         == ["Hα (now Halpha) out, I in", "U out, Hα (now Halpha) in"]
@@ -177,8 +178,8 @@ test "a swap keeps the names that it was recorded with, and adds today's"
     crew.book(crew.ann, 1, "B")
     crew.follow_plan()
     rename_to(crew.tom, "Thomas")
-    rename_filter(crew, "V", "Old V")
-    rename_filter(crew, "B", "V")
+    crew.rename_filter("V", "Old V")
+    crew.rename_filter("B", "V")
 
     loading = "Mar 1, 2027, 09:00 | 1 | B (now V) in | tom (now Thomas) | As planned"
     tab = crew.bo.open_tab("/")
@@ -259,7 +260,7 @@ fn take_step(crew: Team, edit history: History, step: Step) {
       match named {
         :tom => rename_to(crew.tom, name)
         :manager => rename_to(crew.manager, name)
-        :b | :v => rename_filter(crew, name_in(history.names, named), name)
+        :b | :v => crew.rename_filter(name_in(history.names, named), name)
       }
 
       history.names[named] = name

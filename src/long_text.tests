@@ -2,15 +2,16 @@
 import calls { Edit }
 import test_tabs { BoundingBox, BrowserTab, css }
 import server/scenarios
-import ./account { rename_to }
-import ./cabinet { Details, rename_filter, seen_filter }
+import ./cabinet { Details }
+import ./helpers/accounts { rename_to }
+import ./helpers/shorthand { march }
+import ./helpers/team { Team, weekday_team }
 import ./main { play }
 import ./nights { Request }
 import ./observatory { Settings }
 import ./people
 import ./state { FilterName, Program, Reason, Shelf, SiteName, UserName }
 import ./swaps
-import ./team { Team, march, weekday_team }
 
 const scratch = "Found a hairline scratch near the edge of B while cleaning it, so I took it out and loaded R for now. Going to the optics shop."
 
@@ -77,9 +78,9 @@ fn wordy_team(filler: Filler) -> Team {
   rename_to(crew.manager, UserName(filler.fill("Meg", 100)))
 
   reason = Reason(filler.fill("", 200))
-  crew.tom.send(Server.cabinet.take_out_of_service(seen_filter(crew, "I"), reason))
+  crew.tom.send(Server.cabinet.take_out_of_service(crew.seen_filter("I"), reason))
   for letter, id in crew.ids {
-    details = seen_filter(crew, letter).value.details
+    details = crew.seen_filter(letter).value.details
     (name, shelf) = (FilterName(filler.fill(letter, 12)), Shelf(filler.fill("", 20)))
     _ = crew.tom.send(Server.cabinet.update(id, Edit.of(details, Details {
       ..details,
@@ -92,7 +93,7 @@ fn wordy_team(filler: Filler) -> Team {
   crew.manager.send(Server.swaps.undo(crew.last_swap()))
   crew.manager.send(Server.swaps.record_other(2, crew.id("B"), crew.id("R"), reason))
   rename_to(crew.manager, UserName(filler.fill("Megan", 100)))
-  rename_filter(crew, filler.fill("B", 12), FilterName(filler.fill("BB", 12)))
+  crew.rename_filter(filler.fill("B", 12), FilterName(filler.fill("BB", 12)))
 
   for (user, day) in [(copy crew.ann, 3), (copy crew.ann, 4), (copy crew.manager, 10)] {
     request = Request { ..crew.request("UBVRI"), program: Program(filler.fill("", 80)) }
@@ -186,7 +187,7 @@ test "a filter's name stays on its own pane in the drawing of the wheel" with sc
     var name: FilterName = "U"
     for letter in ["W", "m", "O", "0", "@", "Щ", "—"] {
       for count in [3, 12] {
-        rename_filter(crew, name, FilterName(letter.repeat(count)))
+        crew.rename_filter(name, FilterName(letter.repeat(count)))
         name = FilterName(letter.repeat(count))
         tab.reload()
         expect tab.bounding_box(css(".aperture text")).width <= tab.bounding_box(css(".pane")).width

@@ -3,9 +3,11 @@
 import calls { Edit, Seen }
 import time
 import server/scenarios { TestClient, kill, start, wait }
-import ./cabinet { Glass, seen_filter }
+import ./cabinet { Glass }
 import ./crew_days { Loss, Marking }
 import ./forecast { Move }
+import ./helpers/shorthand { letters, march }
+import ./helpers/team { Team, team }
 import ./logbook
 import ./main { play }
 import ./nights { Miss }
@@ -13,8 +15,6 @@ import ./observatory { Settings }
 import ./schedule { Chore, Report, Standing }
 import ./state { MorningHour, Weekday, Weekdays }
 import ./swaps
-import ./planner { letters }
-import ./team { Team, march, team }
 
 // ## The model, in which a filter is a letter and a date is a day of March
 
@@ -382,7 +382,7 @@ fn undo(crew: Team, edit model: Model, index: Int) {
 }
 
 fn toggle_service(crew: Team, edit model: Model, filter: Text) {
-  seen = seen_filter(crew, filter)
+  seen = crew.seen_filter(filter)
   if model.faulty.has(filter) {
     crew.tom.send(Server.cabinet.return_to_service(seen))
     _ = model.faulty.swap_remove(filter)

@@ -1,12 +1,13 @@
 import calls { Edit }
 import test_tabs { BrowserTab, css }
 import server/scenarios { wait }
-import ./cabinet { seen_filter }
+import ./helpers/shorthand { march }
+import ./helpers/team { Team, full_weekend, team, weekday_team }
 import ./main { play }
 import ./nights
 import ./schedule
 import ./state { Weekday }
-import ./team { Team, full_weekend, march, team, weekday_team }
+import ./cabinet
 
 fn choose(tab: BrowserTab, filter: Str) {
   tab.type("Filters", filter)
@@ -42,7 +43,7 @@ test "the booking form says what's wrong, and keeps what was typed" with scenari
   play(() => {
     crew = team()
     crew.book(crew.bo, 5, "B")
-    crew.tom.send(Server.cabinet.take_out_of_service(seen_filter(crew, "U"), "Cracked"))
+    crew.tom.send(Server.cabinet.take_out_of_service(crew.seen_filter("U"), "Cracked"))
     tab = crew.ann.open_tab("/nights/2027-03-04")
     tab.type("What will you observe?", "Quasars")
     tab.click("Book")
@@ -162,7 +163,7 @@ test "the form stops counting swaps if a chosen filter is deleted" with scenario
     crew = team()
     tab = crew.ann.open_tab("/nights/2027-03-03")
     for filter in ["B", "U"] { choose(tab, filter) }
-    crew.tom.send(Server.cabinet.delete(seen_filter(crew, "U")))
+    crew.tom.send(Server.cabinet.delete(crew.seen_filter("U")))
     wait(3s)
     expect tab.count(css(".alert")) == 0 and not tab.is_visible("Dismiss")
     tab.click("Remove: Deleted")
@@ -176,7 +177,7 @@ test "a night's screen lights its own filters, and says which shelf to go to"
     crew = team()
     crew.load("BV")
     crew.book(crew.ann, 2, "VR")
-    red = seen_filter(crew, "R").value
+    red = crew.seen_filter("R").value
     shelved = Edit.of(red.details, cabinet.Details { ..red.details, shelf: "C4" })
     _ = crew.tom.send(Server.cabinet.update(red.id, shelved))
     tab = crew.bo.open_tab("/nights/2027-03-02")
@@ -261,7 +262,7 @@ test "the form's count and warnings are for the whole run" with scenarios, test_
     warning = "There's no crew to load I for Sat, Mar 6 and 1 later night."
     expect tab.texts(css(".alert")) == [warning, "These filters add 1 swap to the plan."]
 
-    crew.tom.send(Server.cabinet.take_out_of_service(seen_filter(crew, "R"), "Cracked"))
+    crew.tom.send(Server.cabinet.take_out_of_service(crew.seen_filter("R"), "Cracked"))
     choose(tab, "R")
     wait(3s)
     expect tab.texts(css(".alert")) == ["R is out of service: Cracked", warning]
@@ -296,7 +297,7 @@ test "a night without room is short of a filter, even if another is out of servi
   play(() => {
     crew = weekday_team(1, "BV")
     for (day, filters) in [(4, "BVR"), (5, "UI")] { crew.book(crew.ann, day, filters) }
-    crew.tom.send(Server.cabinet.take_out_of_service(seen_filter(crew, "U"), "Cracked"))
+    crew.tom.send(Server.cabinet.take_out_of_service(crew.seen_filter("U"), "Cracked"))
     crew.mark(5, 5, false)
     tab = crew.ann.open_tab("/nights/2027-03-05")
     expect tab.texts(css(".night .badge")) == ["Short of a filter"]

@@ -1,10 +1,11 @@
 import server/scenarios { anonymous, kill, start, wait }
-import ./cabinet { seen_filter }
+import ./helpers/shorthand { march }
+import ./helpers/team { Team, full_weekend, team, weekday_team }
 import ./main { play }
 import ./observatory { Settings }
-import ./schedule { standings }
 import ./state { Weekday }
-import ./team { Team, full_weekend, march, team, weekday_team }
+import ./schedule
+import ./cabinet
 
 fn booked(crew: Team, day: Int) -> Booking? {
   crew.tom.send(Server.schedule.night(march(day)))?.booking
@@ -166,7 +167,7 @@ test "a stretch that doesn't fit is only refused a new filter" with scenarios {
       name: "The Clark",
     })))
 
-    expect standings(crew, 6) == [:no_room, :in_slot(3)]
+    expect crew.standings(6) == [:no_room, :in_slot(3)]
   })
 }
 
@@ -176,7 +177,7 @@ test "a stretch counts filters that are out of service, but not nights that are 
     crew = weekday_team(5)
     crew.book(crew.ann, 5, "U")
     crew.book(crew.ann, 6, "BR")
-    crew.tom.send(Server.cabinet.take_out_of_service(seen_filter(crew, "R"), "Scratched"))
+    crew.tom.send(Server.cabinet.take_out_of_service(crew.seen_filter("R"), "Scratched"))
     expect crew.book(crew.bo, 7, "V") fails e and e.message == too_many(5, 7)
     wait(24h)
     expect crew.book(crew.bo, 7, "UV") fails e and e.message == too_many(6, 7)

@@ -1,9 +1,9 @@
 import test_tabs { css }
 import server/scenarios { wait }
-import ./account { signed_in }
+import ./helpers/accounts { invited, signed_in }
+import ./helpers/shorthand { march }
+import ./helpers/team { Team, team }
 import ./main { play }
-import ./people { invited }
-import ./team { Team, march, team }
 
 fn tonight_in(time_zone: state.ZoneName, now: Str) -> Text {
   "{Observatory { time_zone }.tonight(time.parse(now) else panic("that's a time"))}"

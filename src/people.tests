@@ -2,35 +2,14 @@ import calls { Edit }
 import tasks
 import test_tabs { open_tab }
 import server/scenarios { TestClient, anonymous, checkpoint }
-import ./account { mailed_code, rename_to, signed_in }
-import ./cabinet { Typing }
+import ./helpers/accounts {
+  accept, id_of, invitation_code, invited, mailed_code, rename_to, signed_in,
+}
+import ./helpers/screens { rows }
+import ./helpers/typing { Typing }
 import ./main { play }
 import ./people
 import ./reset
-import ./roles { Role }
-import ./team { rows }
-
-// Returns someone whom the first manager has invited, and their account's id.
-pub fn invited(name: Str, role: Role = :astronomer) -> (TestClient, Text) {
-  admin = signed_in("admin")
-  accept(invitation_code(admin, name, role))
-  (signed_in(name), id_of(admin, name))
-}
-
-pub fn invitation_code(staff: TestClient, name: Str, role: Role = :astronomer) -> Text {
-  since = checkpoint()
-  staff.send(Server.people.invite(name, "{name}@example.com", role))
-  mailed_code(name, since)
-}
-
-pub fn accept(code: Str) {
-  anonymous().send(Server.reset.set_password(code, "a-password"))
-}
-
-pub fn id_of(staff: TestClient, name: Str) -> Text {
-  everyone = staff.send(Server.people.list())
-  copy (everyone.first_where(it => it.email == "{name}@example.com") else panic("not listed")).id
-}
 
 test "a manager invites another, demotes them, and disables them" with scenarios, test_tabs {
   play(() => {

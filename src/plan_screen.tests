@@ -1,9 +1,10 @@
 import test_tabs { css }
 import server/scenarios { wait }
-import ./cabinet { seen_filter }
+import ./helpers/screens { rows }
+import ./helpers/team { busy_weekend, full_weekend, team, weekday_team }
 import ./main { play }
 import ./swaps
-import ./team { busy_weekend, full_weekend, rows, team, weekday_team }
+import ./cabinet
 
 test "the plan shows what each slot will hold on each night" with scenarios, test_tabs {
   play(() => {
@@ -12,7 +13,7 @@ test "the plan shows what each slot will hold on each night" with scenarios, tes
     expect tab.is_visible("No coming night has been booked.")
 
     crew.load("B")
-    crew.tom.send(Server.cabinet.take_out_of_service(seen_filter(crew, "U"), "Cracked"))
+    crew.tom.send(Server.cabinet.take_out_of_service(crew.seen_filter("U"), "Cracked"))
     crew.book(crew.ann, 1, "BV")
     crew.book(crew.bo, 2, "RI")
     crew.book(crew.bo, 4, "BU")

@@ -1,7 +1,6 @@
 // Here a filter is a letter, a wheel is written as "BV-" with a dash for an empty slot, and a night
 // as the letters that it needs.
-
-pub fn letters(word: Str) -> List<Text> { List.filled_by(word.size, i => Text(word[i..i + 1])) }
+import ./helpers/shorthand { letters }
 
 fn wheel_of(word: Str) -> List<Text?> {
   letters(word).map(letter => if letter == "-" { none } else { some(copy letter) })

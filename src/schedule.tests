@@ -1,15 +1,11 @@
 import test_tabs { css }
 import server/scenarios { wait }
-import ./cabinet { seen_filter }
+import ./helpers/screens { rows }
+import ./helpers/shorthand { march }
+import ./helpers/team { Team, busy_weekend, team, weekday_team }
 import ./main { play }
 import ./state { Weekday }
 import ./swaps
-import ./team { Team, busy_weekend, march, rows, team, weekday_team }
-
-pub fn standings(crew: Team, day: Int) -> List<Standing> {
-  report = crew.bo.send(Server.schedule.night(march(day))) else panic("that night is free")
-  report.needs.map(need => need.standing)
-}
 
 test "a filter only counts as in place if it stays until that night" with scenarios {
   play(() => {
@@ -20,15 +16,15 @@ test "a filter only counts as in place if it stays until that night" with scenar
     crew.book(crew.bo, 6, "RVU")
 
     // I takes R's slot on the 2nd, U takes B's on the 4th, and R takes I's on the 6th.
-    expect standings(crew, 2) == [:in_slot(1), :due(march(2))]
-    expect standings(crew, 6) == [:out_and_back(march(6)), :in_slot(2), :due(march(4))]
+    expect crew.standings(2) == [:in_slot(1), :due(march(2))]
+    expect crew.standings(6) == [:out_and_back(march(6)), :in_slot(2), :due(march(4))]
 
-    crew.tom.send(Server.cabinet.take_out_of_service(seen_filter(crew, "I"), "Scratched"))
-    expect standings(crew, 2) == [:in_slot(1), :out_of_service]
-    expect standings(crew, 6) == [:in_slot(3), :in_slot(2), :due(march(4))]
+    crew.tom.send(Server.cabinet.take_out_of_service(crew.seen_filter("I"), "Scratched"))
+    expect crew.standings(2) == [:in_slot(1), :out_of_service]
+    expect crew.standings(6) == [:in_slot(3), :in_slot(2), :due(march(4))]
 
     wait(48h)
-    expect standings(crew, 2) == [:night_is_over, :night_is_over]
+    expect crew.standings(2) == [:night_is_over, :night_is_over]
   })
 }
 
@@ -52,7 +48,7 @@ test "a night that the clock brings back after the wheel has shrunk is shown as 
     wait(23h)
     crew.resize_wheel(2)
     scenarios.move_clock(-10m)
-    expect standings(crew, 1) == [:due(march(1)), :due(march(1)), :no_room]
+    expect crew.standings(1) == [:due(march(1)), :due(march(1)), :no_room]
     crew.follow_plan()
 
     tab = crew.ann.open_tab("/")
@@ -72,10 +68,10 @@ test "Friday's list loads for the weekend" with scenarios {
     expect crew.plan() == "3:V>R 1:U>I"
     chores = crew.tom.send(Server.schedule.board()).chores
     expect chores.map(chore => chore.later_night?.day) == [some(6), some(7)]
-    expect standings(crew, 7) == [:due(march(5)), :due(march(5))]
-    expect standings(crew, 8) == [:out_and_back(march(8))]
+    expect crew.standings(7) == [:due(march(5)), :due(march(5))]
+    expect crew.standings(8) == [:out_and_back(march(8))]
     crew.follow_plan()
-    expect standings(crew, 6) == [:in_slot(3)] and standings(crew, 7) == [:in_slot(3), :in_slot(1)]
+    expect crew.standings(6) == [:in_slot(3)] and crew.standings(7) == [:in_slot(3), :in_slot(1)]
   })
 }
 
@@ -93,15 +89,15 @@ test "a crew day whose night is free loads for the nights after it" with scenari
     crew = weekday_team(3, "U")
     crew.tom.send(Server.swaps.record_other(3, none, crew.id("V"), "Setting up"))
     crew.book(crew.ann, 7, "R")
-    expect standings(crew, 7) == [:due(march(5))] and crew.plan() == ""
+    expect crew.standings(7) == [:due(march(5))] and crew.plan() == ""
     crew.mark(5, 5, false)
-    expect standings(crew, 7) == [:due(march(4))]
+    expect crew.standings(7) == [:due(march(4))]
     crew.mark(5, 5, none)
 
     wait(48h)
     expect crew.plan() == "2:->R"
     crew.follow_plan()
-    expect standings(crew, 7) == [:in_slot(2)]
+    expect crew.standings(7) == [:in_slot(2)]
   })
 }
 
@@ -120,19 +116,19 @@ test "a stretch that doesn't fit serves its earlier nights, in whatever order it
     with scenarios {
   play(() => {
     crew = long_weekend()
-    expect crew.plan() == "1:U>R 3:V>I" and standings(crew, 7) == [:no_room]
+    expect crew.plan() == "1:U>R 3:V>I" and crew.standings(7) == [:no_room]
     crew.tom.send(Server.swaps.record_planned(crew.moves()[1]))
     expect crew.plan() == "1:U>R"
     crew.follow_plan()
-    expect crew.plan() == "" and standings(crew, 7) == [:no_room]
+    expect crew.plan() == "" and crew.standings(7) == [:no_room]
   })
 }
 
 test "a filter that's out of service leaves room for a later night's" with scenarios {
   play(() => {
     crew = long_weekend()
-    crew.tom.send(Server.cabinet.take_out_of_service(seen_filter(crew, "R"), "Scratched"))
-    expect crew.plan() == "1:U>I" and standings(crew, 7) == [:in_slot(3)]
+    crew.tom.send(Server.cabinet.take_out_of_service(crew.seen_filter("R"), "Scratched"))
+    expect crew.plan() == "1:U>I" and crew.standings(7) == [:in_slot(3)]
   })
 }
 
@@ -142,11 +138,11 @@ test "a swap that Friday left undone can only be recorded off the plan on Saturd
     fridays = crew.moves()
     crew.tom.send(Server.swaps.record_planned(fridays[0]))
     wait(24h)
-    expect crew.plan() == "" and standings(crew, 7) == [:in_slot(3), :no_crew]
+    expect crew.plan() == "" and crew.standings(7) == [:in_slot(3), :no_crew]
     expect crew.tom.send(Server.swaps.record_planned(fridays[1])) fails e
       and e.message.starts_with("There's no crew today")
     crew.tom.send(Server.swaps.record_other(1, crew.id("U"), crew.id("I"), "Came in anyway"))
-    expect standings(crew, 7) == [:in_slot(3), :in_slot(1)]
+    expect crew.standings(7) == [:in_slot(3), :in_slot(1)]
   })
 }
 
@@ -156,7 +152,7 @@ test "a crew that's added on Sunday loads what Friday left undone" with scenario
     crew.tom.send(Server.swaps.record_planned(crew.moves()[0]))
     wait(24h)
     crew.mark(7, 7, true)
-    expect standings(crew, 7) == [:in_slot(3), :due(march(7))]
+    expect crew.standings(7) == [:in_slot(3), :due(march(7))]
     wait(24h)
     expect crew.plan() == "2:B>I"
   })

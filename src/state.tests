@@ -1,6 +1,6 @@
 // These tests break each rule in rules.stet on purpose. The mutations never do, so nothing else
 // would notice if a rule were weakened or removed.
-import ./team { march }
+import ./helpers/shorthand { march }
 
 pub fn filter_named(name: FilterName) -> Filter {
   Filter { label: Label { name, center: 500.0, width: 100.0 } }

@@ -1,5 +1,5 @@
+import ./helpers/shorthand { march, monday_to_friday }
 import ./state { sample }
-import ./team { march, monday_to_friday }
 
 // Gives the days of March on which that day's stretch begins and ends, as seen on `today`.
 fn stretch_of(db: State, day: Int, today: Int = 1) -> (Int, Int) {

@@ -2,13 +2,14 @@
 import calls { Edit }
 import tasks
 import server/scenarios { TestClient }
-import ./cabinet { seen_filter }
 import ./crew_days { Marking }
+import ./helpers/shorthand { march, monday_to_friday }
+import ./helpers/team { team }
 import ./main { play }
 import ./nights
 import ./schedule
 import ./swaps
-import ./team { march, monday_to_friday, team }
+import ./cabinet
 
 fn is_accepted<T: Owned>(user: TestClient, call: calls.ExportCall<T>) -> Bool {
   status = user.post_call(call).status()
@@ -69,7 +70,7 @@ test "of an undo and a change that's in its way, one is refused" with scenarios 
       :swaps_the_slot => (Server.swaps.record_other(1, crew.id("R"), crew.id("I"), "A run"), "I--")
       :loads_it_elsewhere => (Server.swaps.record_other(2, none, crew.id("U"), "A run"), "RU-")
       :takes_it_out_of_service =>
-        (Server.cabinet.take_out_of_service(seen_filter(crew, "U"), "Cracked"), "R--")
+        (Server.cabinet.take_out_of_service(crew.seen_filter("U"), "Cracked"), "R--")
     }
 
     (was_undone, was_changed) =
@@ -112,7 +113,7 @@ test "a filter isn't both loaded and taken out of service" with scenarios {
   simulate(only: [], () => play(() => {
     crew = team()
     load = Server.swaps.record_other(1, none, crew.id("B"), "Flat fields")
-    retire = Server.cabinet.take_out_of_service(seen_filter(crew, "B"), "Cracked")
+    retire = Server.cabinet.take_out_of_service(crew.seen_filter("B"), "Cracked")
     (was_loaded, was_retired) =
       tasks.all(() => is_accepted(crew.tom, load), () => is_accepted(crew.manager, retire))
     expect was_loaded != was_retired

@@ -1,9 +1,8 @@
 // Undoing a swap from the Tonight screen.
 import test_tabs { BrowserTab, css }
 import server/scenarios { wait }
-import ./cabinet { rename_filter }
+import ./helpers/team { busy_weekend, weekday_team }
 import ./main { play }
-import ./team { busy_weekend, weekday_team }
 
 // The swaps that have an Undo beside them.
 fn undoable(tab: BrowserTab) -> List<Text> { tab.texts(css(".recorded li:has(button) div > span")) }
@@ -147,7 +146,7 @@ test "the question has the filter's name today, and a refusal says what's in the
   play(() => {
     crew = weekday_team(3)
     _ = (crew.swap(1, "U", "R"), crew.swap(2, "B", "U"))
-    rename_filter(crew, "U", "UV")
+    crew.rename_filter("U", "UV")
     tab = crew.tom.open_tab("/")
     tab.click("Undo the swap in slot 1")
     expect tab.is_visible("Slot 1 will hold UV again.")

@@ -1,24 +1,21 @@
 // The people and filters that most scenes begin with. A scene starts on Monday 2027-03-01, just
 // after 09:00 UTC.
 import calls { Edit, Seen }
-import test_tabs { BrowserTab, css }
-import time
 import extra/data_table { Query }
 import server/scenarios { TestClient, wait }
-import ./account { signed_in }
-import ./cabinet { broadband }
-import ./crew_days { Marking }
-import ./forecast { Move }
-import ./logbook
-import ./nights { Request }
-import ./observatory { Settings }
-import ./people { invited }
-import ./schedule { Chore }
-import ./state { FilterId, FilterList, SlotCount, Weekdays }
-import ./swaps
+import ../cabinet { Details, Glass }
+import ../crew_days { Marking }
+import ../forecast { Move }
+import ../logbook
+import ../nights { Request }
+import ../observatory { Settings }
+import ../schedule { Chore, Standing }
+import ../state { FilterId, FilterList, FilterName, Nanometers, SlotCount, Weekdays }
+import ../swaps
+import ./accounts { invited, signed_in }
+import ./shorthand { letters, march, monday_to_friday }
 
-// Ann and Bo are astronomers, and Tom is a technician. Each filter's name is one letter, so a list
-// of them is written as a word such as "BVR".
+// Ann and Bo are astronomers, and Tom is a technician. `ids` has each filter's id, by its letter.
 pub data Team {
   manager: TestClient,
   ann: TestClient,
@@ -78,12 +75,39 @@ pub fn full_weekend() -> Team {
   crew
 }
 
-pub fn march(day: Int) -> time.Date { time.Date.of(2027, 3, day) else panic("March has 31 days") }
+// ## The cabinet
+
+pub fn broadband(name: FilterName, center: Nanometers) -> Details {
+  Details { name, center, width: 100.0 }
+}
 
 pub fn Team.id(self, name: Str) -> FilterId { @ids.get(name) else panic("there's no {name}") }
 
+pub fn Team.letter(self, id: FilterId?) -> Text {
+  @ids.keys().first_where(name => @ids.get(name) == id) else "-"
+}
+
+// The filter that has that name today.
+pub fn Team.seen_filter(self, name: Str) -> Seen<Glass> {
+  listed = @tom.send(Server.cabinet.list()).first_where(it => it.glass.details.name == name)
+  Seen.of(listed?.glass else panic("there's no {name}"))
+}
+
+pub fn Team.rename_filter(self, from: Str, to: FilterName) {
+  Glass { id, details, fault: _ } = @seen_filter(from).value
+  _ = @tom.send(Server.cabinet.update(id, Edit.of(details, Details { ..details, name: to })))
+}
+
+// As in "U1 B1 V2 R1 I0".
+pub fn Team.times_handled(self) -> Text {
+  filters = @tom.send(Server.cabinet.list())
+  filters.map(filter => "{filter.glass.details.name}{filter.times_handled}").join(" ")
+}
+
+// ## Nights
+
 pub fn Team.request(self, filters: Str) -> Request {
-  ids = List.filled_by(filters.size, i => @id(filters[i..i + 1]))
+  ids = letters(filters).map(letter => @id(letter))
   Request { program: "Cepheids", filters: FilterList.of(ids) else panic("that's no list") }
 }
 
@@ -102,12 +126,18 @@ pub fn Team.cancel(self, day: Int) {
   @manager.send(Server.nights.cancel(Seen.of(report.booking)))
 }
 
+// Where each of that night's filters stands.
+pub fn Team.standings(self, day: Int) -> List<Standing> {
+  report = @bo.send(Server.schedule.night(march(day))) else panic("that night is free")
+  report.needs.map(need => need.standing)
+}
+
+// ## The settings and the crew days
+
 pub fn Team.resize_wheel(self, slots: SlotCount) {
   saved = @manager.send(Server.observatory.site()).settings
   _ = @manager.send(Server.observatory.update(Edit.of(saved, Settings { ..saved, slots })))
 }
-
-pub const monday_to_friday: Weekdays = [:monday, :tuesday, :wednesday, :thursday, :friday]
 
 // This and `mark` confirm whatever the manager is warned of.
 pub fn Team.work_on(self, weekdays: Weekdays) {
@@ -126,9 +156,7 @@ pub fn Team.send_marking(self, marking: Marking) {
   @manager.send(Server.crew_days.mark(warning.digest, marking))
 }
 
-pub fn Team.letter(self, id: FilterId?) -> Text {
-  @ids.keys().first_where(name => @ids.get(name) == id) else "-"
-}
+// ## The wheel
 
 // As in "BV-", where a dash is an empty slot.
 pub fn Team.wheel(self) -> Text {
@@ -167,15 +195,3 @@ pub fn Team.swap(self, slot: Int, removed: Str, loaded: Str) -> Int {
 pub fn Team.last_swap(self) -> Int { @tom.send(Server.logbook.list(Query {})).total }
 
 pub fn Team.undo(self, number: Int) { @tom.send(Server.swaps.undo(number)) }
-
-// As in "U1 B1 V2 R1 I0".
-pub fn Team.times_handled(self) -> Text {
-  filters = @tom.send(Server.cabinet.list())
-  filters.map(filter => "{filter.glass.details.name}{filter.times_handled}").join(" ")
-}
-
-// Gives each row of the table that's on the screen, as in "B | 445 nm".
-pub fn rows(tab: BrowserTab) -> List<Text> {
-  cells = tab.texts(css("tbody tr:has(td + td) > :is(td, th)"))
-  cells.chunks(tab.count(css("thead th"))).map(row => row.join(" | "))
-}
