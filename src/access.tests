@@ -12,10 +12,10 @@ import ./helpers/team { broadband }
 import ./logbook
 import ./main { play }
 import ./nights { Request }
+import ./people
 import ./schedule
 import ./state { FilterName, Program }
 import ./swaps
-import ./people
 
 // This fails if someone can use what their role shouldn't. It finds each export by itself. What's
 // listed as shared is the one observatory that everybody works at.

@@ -43,10 +43,10 @@ test "a filter that's out of service is left off the plan until it's back" with 
   play(() => {
     crew = team()
     crew.book(crew.ann, 1, "BV")
-    crew.tom.send(Server.cabinet.take_out_of_service(crew.seen_filter("B"), "Scratched"))
+    crew.take_out_of_service("B", "Scratched")
     expect crew.plan() == "1:->V"
     expect crew.load("B") fails e and e.message == "B is out of service."
-    crew.tom.send(Server.cabinet.return_to_service(crew.seen_filter("B")))
+    crew.return_to_service("B")
     expect crew.plan() == "1:->B 2:->V"
   })
 }
@@ -55,7 +55,7 @@ test "a filter has to leave the wheel before it's taken out of service" with sce
   play(() => {
     crew = team()
     crew.load("BV")
-    expect crew.tom.send(Server.cabinet.take_out_of_service(crew.seen_filter("V"), "Dusty")) fails e
+    expect crew.take_out_of_service("V", "Dusty") fails e
       and e.message == "V is in slot 2. Record taking it out first."
   })
 }
@@ -64,7 +64,7 @@ test "a filter isn't returned to service over a fault that the technician hasn't
     with scenarios {
   play(() => {
     crew = team()
-    crew.tom.send(Server.cabinet.take_out_of_service(crew.seen_filter("B"), "Dusty"))
+    crew.take_out_of_service("B", "Dusty")
     dusty = crew.seen_filter("B")
     crew.manager.send(Server.cabinet.take_out_of_service(dusty, "Cracked"))
     expect crew.tom.send(Server.cabinet.return_to_service(dusty)) fails e
@@ -80,11 +80,11 @@ test "only a filter that no night or swap names can be deleted" with scenarios {
     crew.book(crew.ann, 1, "V")
     scenarios.wait(48h)
     for name in ["B", "V"] {
-      expect crew.tom.send(Server.cabinet.delete(crew.seen_filter(name))) fails e
+      expect crew.delete_filter(name) fails e
         and e.message == "A night or a swap names {name}. Take it out of service instead."
     }
 
-    crew.tom.send(Server.cabinet.delete(crew.seen_filter("U")))
+    crew.delete_filter("U")
     expect crew.tom.send(Server.cabinet.list()).size == 4
   })
 }

@@ -1,11 +1,11 @@
 import test_tabs { css }
 import server/scenarios
+import ./cabinet
 import ./helpers/accounts { invited }
 import ./helpers/screens { rows }
 import ./helpers/team { team }
 import ./main { play }
 import ./swaps
-import ./cabinet
 
 test "the cabinet says where each filter is, from the bluest to the reddest"
     with scenarios, test_tabs {
@@ -20,7 +20,7 @@ test "the cabinet says where each filter is, from the bluest to the reddest"
 
     crew.load("VB")
     crew.tom.send(Server.swaps.record_other(1, crew.id("V"), crew.id("R"), "A test"))
-    crew.tom.send(Server.cabinet.take_out_of_service(crew.seen_filter("U"), "Scratched"))
+    crew.take_out_of_service("U", "Scratched")
     crew.book(crew.ann, 5, "BI")
     crew.book(crew.bo, 3, "I")
 

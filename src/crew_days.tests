@@ -2,8 +2,8 @@ import server/scenarios { kill, start, wait }
 import ./helpers/shorthand { march, monday_to_friday }
 import ./helpers/team { Team, full_weekend, team, weekday_team }
 import ./main { play }
-import ./state { Weekday }
 import ./schedule
+import ./state { Weekday }
 
 fn marks(crew: Team) -> Text {
   marked = crew.ann.send(Server.crew_days.list()).marked

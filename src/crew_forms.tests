@@ -2,10 +2,9 @@ import test_tabs { BrowserTab, css }
 import server/scenarios { wait }
 import ./crew_days
 import ./helpers/shorthand { march, monday_to_friday }
-import ./helpers/team { Team, full_weekend, team, weekday_team }
+import ./helpers/team { full_weekend, team, weekday_team }
 import ./main { play }
 import ./state { Weekday }
-import ./cabinet
 
 fn mark(tab: BrowserTab, first: Str, last: Str, choice: Str) {
   tab.type("First date", first)
@@ -94,21 +93,13 @@ test "a manager is asked again if a booking comes in while they're deciding"
 
 // ## Filters that are out of service
 
-fn take_out_r(crew: Team) {
-  crew.tom.send(Server.cabinet.take_out_of_service(crew.seen_filter("R"), "Dusty"))
-}
-
-fn bring_back_r(crew: Team) {
-  crew.tom.send(Server.cabinet.return_to_service(crew.seen_filter("R")))
-}
-
 fn question(tab: BrowserTab) -> List<Text> { tab.texts(css("dialog[open] :is(h2, p)")) }
 
 test "a manager is asked about a loss that only comes once a filter is back in service"
     with scenarios, test_tabs {
   play(() => {
     crew = full_weekend()
-    take_out_r(crew)
+    crew.take_out_of_service("R", "Dusty")
     tab = crew.manager.open_tab("/settings")
     mark(tab, "2027-03-05", "", "No crew")
     expect question(tab) == [
@@ -122,7 +113,7 @@ test "a manager is asked about a loss that only comes once a filter is back in s
     tab.click("Change the crew days")
     saturday = crew.ann.open_tab("/nights/2027-03-06")
     expect saturday.texts(css(".needs .status")) == ["Goes in Thu, Mar 4", "In slot 3"]
-    bring_back_r(crew)
+    crew.return_to_service("R")
     saturday.reload()
     expect saturday.texts(css(".needs .status")) == ["No room in the wheel", "In slot 3"]
   })
@@ -139,7 +130,7 @@ test "each loss is given once, and only one that waits for a filter mentions ser
 
     crew.mark(6, 6, true)
     crew.change(crew.ann, 6, crew.request("IVU"))
-    take_out_r(crew)
+    crew.take_out_of_service("R", "Dusty")
     mark(tab, "2027-03-05", "2027-03-06", "No crew")
     expect question(tab) == [
       "Leave 1 night short of a filter?",
@@ -153,7 +144,7 @@ test "a filter that's out of service brings no question if nothing would be lost
   play(() => {
     crew = full_weekend()
     crew.change(crew.ann, 6, crew.request("V"))
-    take_out_r(crew)
+    crew.take_out_of_service("R", "Dusty")
     tab = crew.manager.open_tab("/settings")
     mark(tab, "2027-03-05", "", "No crew")
     expect question(tab) == [] and marks(tab) == ["Fri, Mar 5 No crew"]
@@ -164,12 +155,12 @@ test "a manager is asked again if the filter comes back while they're deciding"
     with scenarios, test_tabs {
   play(() => {
     crew = full_weekend()
-    take_out_r(crew)
+    crew.take_out_of_service("R", "Dusty")
     tab = crew.manager.open_tab("/settings")
     tab.click("Friday")
     tab.click("Save the weekdays")
     expect tab.is_visible("Sat, Mar 6 would lose I once filters are back in service.")
-    bring_back_r(crew)
+    crew.return_to_service("R")
     tab.click("Change the crew days")
     expect tab.has_text(css("main"), "you haven't been shown")
     expect crew.ann.send(Server.crew_days.list()).weekdays == monday_to_friday

@@ -1,9 +1,9 @@
 // A form's dialog closes when what it edits goes, and only a press opens it again.
 import test_tabs { BrowserTab, css }
 import server/scenarios { wait }
+import ./cabinet
 import ./helpers/team { broadband, team }
 import ./main { play }
-import ./cabinet
 
 fn has_dialog(tab: BrowserTab) -> Bool {
   wait(3s)  // The screen follows other people's changes every two seconds.

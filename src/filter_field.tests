@@ -1,12 +1,12 @@
 // Typing in the Filters field, of the booking form and of "Edit your night".
 import test_tabs { BrowserTab, css }
 import server/scenarios
+import ./cabinet
 import ./helpers/shorthand { march }
 import ./helpers/team { Team, broadband, team }
 import ./main { play }
 import ./schedule
 import ./state { FilterName, Nanometers }
-import ./cabinet
 
 const unpicked = "Choose a filter or clear the text."
 

@@ -3,8 +3,8 @@
 import server/scenarios { kill, start }
 import ./helpers/accounts { accept, id_of, invitation_code, invited, signed_in }
 import ./main { play }
-import ./roles { Role }
 import ./people
+import ./roles { Role }
 
 type Who = admin | max | cy | di
 

@@ -6,16 +6,13 @@ import ./helpers/screens { rows }
 import ./helpers/shorthand { march }
 import ./helpers/team { Team, broadband, busy_weekend, team, weekday_team }
 import ./main { play }
-import ./observatory { Settings }
 import ./state { FilterName }
 import ./swaps
 
 // The observatory is in Tokyo, nine hours ahead of UTC, and the last swap is after its midnight.
 fn three_swaps() -> Team {
   crew = team()
-  saved = crew.manager.send(Server.observatory.site()).settings
-  in_tokyo = Settings { ..saved, time_zone: "Asia/Tokyo" }
-  _ = crew.manager.send(Server.observatory.update(Edit.of(saved, in_tokyo)))
+  crew.edit_settings(it => it.time_zone = "Asia/Tokyo")
   crew.book(crew.ann, 1, "B")
   crew.follow_plan()
   crew.manager.send(Server.swaps.record_other(1, crew.id("B"), crew.id("V"), "Focus run"))

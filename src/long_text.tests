@@ -2,13 +2,11 @@
 import calls { Edit }
 import test_tabs { BoundingBox, BrowserTab, css }
 import server/scenarios
-import ./cabinet { Details }
 import ./helpers/accounts { rename_to }
 import ./helpers/shorthand { march }
 import ./helpers/team { Team, weekday_team }
 import ./main { play }
 import ./nights { Request }
-import ./observatory { Settings }
 import ./people
 import ./state { FilterName, Program, Reason, Shelf, SiteName, UserName }
 import ./swaps
@@ -69,24 +67,20 @@ fn Filler.fill(self, start: Str, limit: Int) -> Text {
 // show, and the names in the log have all changed since.
 fn wordy_team(filler: Filler) -> Team {
   crew = weekday_team(3)
-  saved = crew.manager.send(Server.observatory.site()).settings
-  settings = Settings { ..saved, name: SiteName(filler.fill("", 60)), slots: 5 }
-  _ = crew.manager.send(Server.observatory.update(Edit.of(saved, settings)))
+  crew.edit_settings(it => it.name = SiteName(filler.fill("", 60)))
+  crew.resize_wheel(5)
   address = "{"w".repeat(64)}@{"w".repeat(60)}.example.com"
   crew.manager.send(Server.people.invite(UserName(filler.fill("Cy", 100)), address, :astronomer))
   rename_to(crew.ann, UserName(filler.fill("Ann", 100)))
   rename_to(crew.manager, UserName(filler.fill("Meg", 100)))
 
   reason = Reason(filler.fill("", 200))
-  crew.tom.send(Server.cabinet.take_out_of_service(crew.seen_filter("I"), reason))
-  for letter, id in crew.ids {
-    details = crew.seen_filter(letter).value.details
-    (name, shelf) = (FilterName(filler.fill(letter, 12)), Shelf(filler.fill("", 20)))
-    _ = crew.tom.send(Server.cabinet.update(id, Edit.of(details, Details {
-      ..details,
-      name,
-      shelf,
-    })))
+  crew.take_out_of_service("I", reason)
+  for letter in crew.ids.keys() {
+    crew.edit_filter(letter, it => {
+      it.name = FilterName(filler.fill(letter, 12))
+      it.shelf = Shelf(filler.fill("", 20))
+    })
   }
 
   crew.manager.send(Server.swaps.record_other(1, crew.id("U"), crew.id("R"), reason))

@@ -11,7 +11,6 @@ import ./helpers/team { Team, team }
 import ./logbook
 import ./main { play }
 import ./nights { Miss }
-import ./observatory { Settings }
 import ./schedule { Chore, Report, Standing }
 import ./state { MorningHour, Weekday, Weekdays }
 import ./swaps
@@ -382,17 +381,14 @@ fn undo(crew: Team, edit model: Model, index: Int) {
 }
 
 fn toggle_service(crew: Team, edit model: Model, filter: Text) {
-  seen = crew.seen_filter(filter)
   if model.faulty.has(filter) {
-    crew.tom.send(Server.cabinet.return_to_service(seen))
+    crew.return_to_service(filter)
     _ = model.faulty.swap_remove(filter)
-  } else if is_accepted(
-    crew.tom,
-    Server.cabinet.take_out_of_service(seen, "Dusty"),
-    not model.wheel.has(filter),
-  ) {
-    _ = model.faulty.add(filter)
+    return
   }
+
+  call = Server.cabinet.take_out_of_service(crew.seen_filter(filter), "Dusty")
+  if is_accepted(crew.tom, call, not model.wheel.has(filter)) { _ = model.faulty.add(filter) }
 }
 
 fn resize(crew: Team, edit model: Model, slots: Slot) {
@@ -400,12 +396,7 @@ fn resize(crew: Team, edit model: Model, slots: Slot) {
   fits =
     slots >= model.wheel.size or model.coming_days().all(day => model.listed(day).size <= slots)
   is_fair = loses_nothing and fits
-  saved = crew.manager.send(Server.observatory.site()).settings
-  if is_accepted(
-    crew.manager,
-    Server.observatory.update(Edit.of(saved, Settings { ..saved, slots })),
-    is_fair,
-  ) {
+  if is_accepted(crew.manager, crew.settings_call(it => it.slots = slots), is_fair) {
     model.wheel = List.filled_by(slots, index => model.wheel.get(index) else none)
   }
 }
@@ -415,12 +406,7 @@ fn end_nights_at(crew: Team, edit model: Model, night_ends: MorningHour) {
   date = if model.night_ends > 9 { model.today + 1 } else { model.today }
   today = if night_ends > 9 { date - 1 } else { date }
   is_fair = today == model.today or not model.nights.has(date - 1)
-  saved = crew.manager.send(Server.observatory.site()).settings
-  if is_accepted(
-    crew.manager,
-    Server.observatory.update(Edit.of(saved, Settings { ..saved, night_ends })),
-    is_fair,
-  ) {
+  if is_accepted(crew.manager, crew.settings_call(it => it.night_ends = night_ends), is_fair) {
     (model.today, model.night_ends) = (today, night_ends)
   }
 }

@@ -7,7 +7,6 @@ import ./main { play }
 import ./nights
 import ./schedule
 import ./state { Weekday }
-import ./cabinet
 
 fn choose(tab: BrowserTab, filter: Str) {
   tab.type("Filters", filter)
@@ -43,7 +42,7 @@ test "the booking form says what's wrong, and keeps what was typed" with scenari
   play(() => {
     crew = team()
     crew.book(crew.bo, 5, "B")
-    crew.tom.send(Server.cabinet.take_out_of_service(crew.seen_filter("U"), "Cracked"))
+    crew.take_out_of_service("U", "Cracked")
     tab = crew.ann.open_tab("/nights/2027-03-04")
     tab.type("What will you observe?", "Quasars")
     tab.click("Book")
@@ -163,7 +162,7 @@ test "the form stops counting swaps if a chosen filter is deleted" with scenario
     crew = team()
     tab = crew.ann.open_tab("/nights/2027-03-03")
     for filter in ["B", "U"] { choose(tab, filter) }
-    crew.tom.send(Server.cabinet.delete(crew.seen_filter("U")))
+    crew.delete_filter("U")
     wait(3s)
     expect tab.count(css(".alert")) == 0 and not tab.is_visible("Dismiss")
     tab.click("Remove: Deleted")
@@ -177,9 +176,7 @@ test "a night's screen lights its own filters, and says which shelf to go to"
     crew = team()
     crew.load("BV")
     crew.book(crew.ann, 2, "VR")
-    red = crew.seen_filter("R").value
-    shelved = Edit.of(red.details, cabinet.Details { ..red.details, shelf: "C4" })
-    _ = crew.tom.send(Server.cabinet.update(red.id, shelved))
+    crew.edit_filter("R", it => it.shelf = "C4")
     tab = crew.bo.open_tab("/nights/2027-03-02")
     expect tab.texts(css(".aperture.needed")) == ["V", "R"] and tab.is_visible("From shelf C4")
   })
@@ -262,7 +259,7 @@ test "the form's count and warnings are for the whole run" with scenarios, test_
     warning = "There's no crew to load I for Sat, Mar 6 and 1 later night."
     expect tab.texts(css(".alert")) == [warning, "These filters add 1 swap to the plan."]
 
-    crew.tom.send(Server.cabinet.take_out_of_service(crew.seen_filter("R"), "Cracked"))
+    crew.take_out_of_service("R", "Cracked")
     choose(tab, "R")
     wait(3s)
     expect tab.texts(css(".alert")) == ["R is out of service: Cracked", warning]
@@ -297,7 +294,7 @@ test "a night without room is short of a filter, even if another is out of servi
   play(() => {
     crew = weekday_team(1, "BV")
     for (day, filters) in [(4, "BVR"), (5, "UI")] { crew.book(crew.ann, day, filters) }
-    crew.tom.send(Server.cabinet.take_out_of_service(crew.seen_filter("U"), "Cracked"))
+    crew.take_out_of_service("U", "Cracked")
     crew.mark(5, 5, false)
     tab = crew.ann.open_tab("/nights/2027-03-05")
     expect tab.texts(css(".night .badge")) == ["Short of a filter"]

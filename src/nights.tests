@@ -2,10 +2,8 @@ import server/scenarios { anonymous, kill, start, wait }
 import ./helpers/shorthand { march }
 import ./helpers/team { Team, full_weekend, team, weekday_team }
 import ./main { play }
-import ./observatory { Settings }
-import ./state { Weekday }
 import ./schedule
-import ./cabinet
+import ./state { Weekday }
 
 fn booked(crew: Team, day: Int) -> Booking? {
   crew.tom.send(Server.schedule.night(march(day)))?.booking
@@ -161,12 +159,7 @@ test "a stretch that doesn't fit is only refused a new filter" with scenarios {
     crew.book(crew.bo, 7, "B")
     crew.book(crew.bo, 8, "U")
     crew.change(crew.ann, 6, Request { ..crew.request("IV"), program: "Quasars" })
-    saved = crew.manager.send(Server.observatory.site()).settings
-    _ = crew.manager.send(Server.observatory.update(Edit.of(saved, Settings {
-      ..saved,
-      name: "The Clark",
-    })))
-
+    crew.edit_settings(it => it.name = "The Clark")
     expect crew.standings(6) == [:no_room, :in_slot(3)]
   })
 }
@@ -177,7 +170,7 @@ test "a stretch counts filters that are out of service, but not nights that are 
     crew = weekday_team(5)
     crew.book(crew.ann, 5, "U")
     crew.book(crew.ann, 6, "BR")
-    crew.tom.send(Server.cabinet.take_out_of_service(crew.seen_filter("R"), "Scratched"))
+    crew.take_out_of_service("R", "Scratched")
     expect crew.book(crew.bo, 7, "V") fails e and e.message == too_many(5, 7)
     wait(24h)
     expect crew.book(crew.bo, 7, "UV") fails e and e.message == too_many(6, 7)

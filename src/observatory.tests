@@ -1,6 +1,6 @@
 import test_tabs { css }
 import server/scenarios { wait }
-import ./helpers/accounts { invited, signed_in }
+import ./helpers/accounts { signed_in }
 import ./helpers/shorthand { march }
 import ./helpers/team { Team, team }
 import ./main { play }
@@ -37,15 +37,9 @@ test "a manager moves the observatory to Hawaii, where it's still yesterday"
 
 test "the settings are refused from anyone else, or with a made-up zone" with scenarios {
   play(() => {
-    (manager, (tom, _)) = (signed_in("admin"), invited("tom", :technician))
-    saved = manager.send(Server.observatory.site()).settings
-    expect tom.send(Server.observatory.update(Edit.of(saved, Settings {
-      ..saved,
-      slots: 6,
-    }))) fails e and e.kind is :forbidden
-
-    on_mars = Settings { ..saved, time_zone: "Mars/Olympus" }
-    expect manager.send(Server.observatory.update(Edit.of(saved, on_mars))) fails e
+    crew = team()
+    expect crew.tom.send(crew.settings_call(it => it.slots = 6)) fails e and e.kind is :forbidden
+    expect crew.edit_settings(it => it.time_zone = "Mars/Olympus") fails e
       and e.message == "Choose a time zone from the list."
   })
 }
@@ -54,12 +48,10 @@ test "the settings are refused from anyone else, or with a made-up zone" with sc
 
 // Returns the date that tonight then has.
 fn set_clock(crew: Team, time_zone: Text, night_ends: MorningHour) -> time.Date {
-  saved = crew.manager.send(Server.observatory.site()).settings
-  _ = crew.manager.send(Server.observatory.update(Edit.of(saved, Settings {
-    ..saved,
-    time_zone,
-    night_ends,
-  })))
+  crew.edit_settings(it => {
+    it.time_zone = time_zone
+    it.night_ends = night_ends
+  })
 
   crew.manager.send(Server.observatory.site()).tonight
 }

@@ -4,7 +4,6 @@ import ./helpers/screens { rows }
 import ./helpers/team { busy_weekend, full_weekend, team, weekday_team }
 import ./main { play }
 import ./swaps
-import ./cabinet
 
 test "the plan shows what each slot will hold on each night" with scenarios, test_tabs {
   play(() => {
@@ -13,7 +12,7 @@ test "the plan shows what each slot will hold on each night" with scenarios, tes
     expect tab.is_visible("No coming night has been booked.")
 
     crew.load("B")
-    crew.tom.send(Server.cabinet.take_out_of_service(crew.seen_filter("U"), "Cracked"))
+    crew.take_out_of_service("U", "Cracked")
     crew.book(crew.ann, 1, "BV")
     crew.book(crew.bo, 2, "RI")
     crew.book(crew.bo, 4, "BU")

@@ -19,7 +19,7 @@ test "a filter only counts as in place if it stays until that night" with scenar
     expect crew.standings(2) == [:in_slot(1), :due(march(2))]
     expect crew.standings(6) == [:out_and_back(march(6)), :in_slot(2), :due(march(4))]
 
-    crew.tom.send(Server.cabinet.take_out_of_service(crew.seen_filter("I"), "Scratched"))
+    crew.take_out_of_service("I", "Scratched")
     expect crew.standings(2) == [:in_slot(1), :out_of_service]
     expect crew.standings(6) == [:in_slot(3), :in_slot(2), :due(march(4))]
 
@@ -127,7 +127,7 @@ test "a stretch that doesn't fit serves its earlier nights, in whatever order it
 test "a filter that's out of service leaves room for a later night's" with scenarios {
   play(() => {
     crew = long_weekend()
-    crew.tom.send(Server.cabinet.take_out_of_service(crew.seen_filter("R"), "Scratched"))
+    crew.take_out_of_service("R", "Scratched")
     expect crew.plan() == "1:U>I" and crew.standings(7) == [:in_slot(3)]
   })
 }

@@ -4,7 +4,6 @@ import ./helpers/shorthand { march }
 import ./helpers/team { team, weekday_team }
 import ./main { play }
 import ./nights
-import ./cabinet
 
 test "each afternoon's list looks ahead, and following it readies the wheel" with scenarios {
   play(() => {
@@ -202,10 +201,10 @@ test "an undo is refused while its filter is out of service" with scenarios {
   play(() => {
     crew = weekday_team(3)
     number = crew.swap(1, "U", "R")
-    crew.tom.send(Server.cabinet.take_out_of_service(crew.seen_filter("U"), "Cracked"))
+    crew.take_out_of_service("U", "Cracked")
     expect crew.undo(number) fails e
       and e.message == "U can't go back in slot 1 while it's out of service."
-    crew.tom.send(Server.cabinet.return_to_service(crew.seen_filter("U")))
+    crew.return_to_service("U")
     crew.undo(number)
     expect crew.wheel() == "UBV"
   })
@@ -228,7 +227,7 @@ test "a filter that only an undone swap names can't be deleted" with scenarios {
   play(() => {
     crew = weekday_team(3)
     crew.undo(crew.swap(1, "U", "R"))
-    expect crew.tom.send(Server.cabinet.delete(crew.seen_filter("R"))) fails e
+    expect crew.delete_filter("R") fails e
       and e.message == "A night or a swap names R. Take it out of service instead."
   })
 }

@@ -2,6 +2,7 @@
 import calls { Edit }
 import tasks
 import server/scenarios { TestClient }
+import ./cabinet
 import ./crew_days { Marking }
 import ./helpers/shorthand { march, monday_to_friday }
 import ./helpers/team { team }
@@ -9,7 +10,6 @@ import ./main { play }
 import ./nights
 import ./schedule
 import ./swaps
-import ./cabinet
 
 fn is_accepted<T: Owned>(user: TestClient, call: calls.ExportCall<T>) -> Bool {
   status = user.post_call(call).status()

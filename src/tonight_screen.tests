@@ -6,7 +6,6 @@ import ./helpers/team { Team, busy_weekend, team, weekday_team }
 import ./main { play }
 import ./nights
 import ./swaps
-import ./cabinet
 
 // The wheel has B and V, and one empty slot. Tonight needs R and I, and B is needed before V.
 fn busy_week() -> Team {
@@ -137,7 +136,7 @@ test "an empty list isn't called ready if a filter is out of service" with scena
   play(() => {
     crew = team()
     crew.book(crew.ann, 1, "U")
-    crew.tom.send(Server.cabinet.take_out_of_service(crew.seen_filter("U"), "Cracked"))
+    crew.take_out_of_service("U", "Cracked")
     tab = crew.ann.open_tab("/")
     expect tab.texts(css(".badge")) == ["Filter out of service"]
     expect tab.texts(css(".needs .status")) == ["Out of service: Cracked"]

@@ -10,7 +10,7 @@ import ../logbook
 import ../nights { Request }
 import ../observatory { Settings }
 import ../schedule { Chore, Standing }
-import ../state { FilterId, FilterList, FilterName, Nanometers, SlotCount, Weekdays }
+import ../state { FilterId, FilterList, FilterName, Nanometers, Reason, SlotCount, Weekdays }
 import ../swaps
 import ./accounts { invited, signed_in }
 import ./shorthand { letters, march, monday_to_friday }
@@ -93,10 +93,26 @@ pub fn Team.seen_filter(self, name: Str) -> Seen<Glass> {
   Seen.of(listed?.glass else panic("there's no {name}"))
 }
 
-pub fn Team.rename_filter(self, from: Str, to: FilterName) {
-  Glass { id, details, fault: _ } = @seen_filter(from).value
-  _ = @tom.send(Server.cabinet.update(id, Edit.of(details, Details { ..details, name: to })))
+pub fn Team.edit_filter(self, name: Str, make_edit: fn(edit Details)) {
+  Glass { id, details, fault: _ } = @seen_filter(name).value
+  var wanted = copy details
+  make_edit(edit wanted)
+  _ = @tom.send(Server.cabinet.update(id, Edit.of(details, wanted)))
 }
+
+pub fn Team.rename_filter(self, from: Str, to: FilterName) {
+  @edit_filter(from, it => it.name = to)
+}
+
+pub fn Team.take_out_of_service(self, name: Str, fault: Reason) {
+  @tom.send(Server.cabinet.take_out_of_service(@seen_filter(name), fault))
+}
+
+pub fn Team.return_to_service(self, name: Str) {
+  @tom.send(Server.cabinet.return_to_service(@seen_filter(name)))
+}
+
+pub fn Team.delete_filter(self, name: Str) { @tom.send(Server.cabinet.delete(@seen_filter(name))) }
 
 // As in "U1 B1 V2 R1 I0".
 pub fn Team.times_handled(self) -> Text {
@@ -134,10 +150,19 @@ pub fn Team.standings(self, day: Int) -> List<Standing> {
 
 // ## The settings and the crew days
 
-pub fn Team.resize_wheel(self, slots: SlotCount) {
+// The call that makes that edit to the settings as they are now.
+pub fn Team.settings_call(self, make_edit: fn(edit Settings)) -> calls.ExportCall<Settings> {
   saved = @manager.send(Server.observatory.site()).settings
-  _ = @manager.send(Server.observatory.update(Edit.of(saved, Settings { ..saved, slots })))
+  var wanted = copy saved
+  make_edit(edit wanted)
+  Server.observatory.update(Edit.of(saved, wanted))
 }
+
+pub fn Team.edit_settings(self, make_edit: fn(edit Settings)) {
+  _ = @manager.send(@settings_call(make_edit))
+}
+
+pub fn Team.resize_wheel(self, slots: SlotCount) { @edit_settings(it => it.slots = slots) }
 
 // This and `mark` confirm whatever the manager is warned of.
 pub fn Team.work_on(self, weekdays: Weekdays) {
