@@ -1,4 +1,5 @@
-import server/scenarios { kill, start, wait }
+import server/scenarios { wait }
+import ./helpers/server { restart }
 import ./helpers/shorthand { march, monday_to_friday }
 import ./helpers/team { Team, full_weekend, team, weekday_team }
 import ./main { play }
@@ -16,8 +17,7 @@ test "every weekday has a crew until a manager chooses, and the choice is kept" 
     expect crew.ann.send(Server.crew_days.list()).weekdays == Weekday.all
     crew.work_on(monday_to_friday)
     crew.mark(8, 12, false)
-    kill()
-    start([])
+    restart()
     expect crew.tom.send(Server.crew_days.list()).weekdays == monday_to_friday
     expect marks(crew) == "8-12 false"
   })

@@ -1,6 +1,7 @@
 import test_tabs { BrowserTab, css }
 import server/scenarios { wait }
 import ./crew_days
+import ./helpers/screens { wait_for_refresh }
 import ./helpers/shorthand { march, monday_to_friday }
 import ./helpers/team { full_weekend, team, weekday_team }
 import ./main { play }
@@ -78,7 +79,7 @@ test "a manager is asked again if a booking comes in while they're deciding"
     tab.click("Save the weekdays")
     expect tab.is_visible("Leave 1 night short of a filter?")
     crew.book(crew.bo, 8, "UI")
-    wait(3s)
+    wait_for_refresh()
     tab.click("Change the crew days")
     expect tab.has_text(css("main"), "you haven't been shown")
     expect crew.ann.send(Server.crew_days.list()).weekdays == monday_to_friday

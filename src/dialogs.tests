@@ -2,11 +2,12 @@
 import test_tabs { BrowserTab, css }
 import server/scenarios { wait }
 import ./cabinet
+import ./helpers/screens { wait_for_refresh }
 import ./helpers/team { broadband, team }
 import ./main { play }
 
 fn has_dialog(tab: BrowserTab) -> Bool {
-  wait(3s)  // The screen follows other people's changes every two seconds.
+  wait_for_refresh()
   tab.count(css("dialog[open]")) > 0
 }
 

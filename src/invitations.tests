@@ -1,7 +1,8 @@
 // Managers invite, remove and restore people in a generated order, on the server and in a plain
 // model. A link works just if it's the newest, and its sender has been a manager ever since.
-import server/scenarios { kill, start }
+import server/scenarios
 import ./helpers/accounts { accept, id_of, invitation_code, invited, signed_in }
+import ./helpers/server { restart }
 import ./main { play }
 import ./people
 import ./roles { Role }
@@ -87,10 +88,7 @@ fn take_step(edit model: Model, step: Step) {
   match step {
     :act(by, action, on) => act(edit model, by, action, on)
     :accept(who) => use_link(edit model, who)
-    :restart => {
-      kill()
-      start([])
-    }
+    :restart => restart()
   }
 
   model.end_links_of_former_managers()

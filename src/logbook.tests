@@ -1,8 +1,9 @@
 import calls { Edit }
 import test_tabs { BrowserTab, css }
-import server/scenarios { kill, start, wait }
+import server/scenarios { wait }
 import ./helpers/accounts { rename_to }
 import ./helpers/screens { rows }
+import ./helpers/server { restart }
 import ./helpers/shorthand { march }
 import ./helpers/team { Team, broadband, busy_weekend, team, weekday_team }
 import ./main { play }
@@ -117,11 +118,7 @@ test "an undone swap says who recorded it and who undid it, wherever it's shown"
     crew.follow_plan()
     wait(30m)
     crew.manager.send(Server.swaps.undo(crew.last_swap() - 1))
-    if is_restarted {
-      kill()
-      start([])
-    }
-
+    if is_restarted { restart() }
     expect crew.wheel() == "IBV" and crew.plan() == "3:V>R"
     tab = crew.bo.open_tab("/log")
     expect rows(tab)[..2] == [
@@ -262,10 +259,7 @@ fn take_step(crew: Team, edit history: History, step: Step) {
 
       history.names[named] = name
     }
-    :restart => {
-      kill()
-      start([])
-    }
+    :restart => restart()
   }
 }
 

@@ -2,10 +2,11 @@
 // what's proved, this covers ties, the dates that are shown, and that a fair booking is accepted.
 import calls { Edit, Seen }
 import time
-import server/scenarios { TestClient, kill, start, wait }
+import server/scenarios { TestClient, wait }
 import ./cabinet { Glass }
 import ./crew_days { Loss, Marking }
 import ./forecast { Move }
+import ./helpers/server { is_accepted, restart }
 import ./helpers/shorthand { letters, march }
 import ./helpers/team { Team, team }
 import ./logbook
@@ -286,9 +287,8 @@ fn client(crew: Team, who: Who) -> TestClient {
 }
 
 // Sends the call, and returns `is_fair` once it has seen that the server agrees.
-fn is_accepted<T: Owned>(user: TestClient, call: calls.ExportCall<T>, is_fair: Bool) -> Bool {
-  status = user.post_call(call).status()
-  expect if is_fair { status == 200 } else { status == 400 or status == 403 }
+fn accepts_if<T: Owned>(user: TestClient, call: calls.ExportCall<T>, is_fair: Bool) -> Bool {
+  expect is_accepted(user, call, refusals: [400, 403]) == is_fair
   is_fair
 }
 
@@ -303,7 +303,7 @@ fn book(crew: Team, edit model: Model, who: Who, first: Int, length: Length, wor
     and days.all(day => day >= model.today and not model.nights.has(day))
   if is_free { expect_form_to_agree(crew, model, after, days, word) }
   call = Server.nights.book(march(first), length, crew.request(word))
-  if is_accepted(client(crew, who), call, is_free and model.has_room(after, days)) { model = after }
+  if accepts_if(client(crew, who), call, is_free and model.has_room(after, days)) { model = after }
 }
 
 fn expect_form_to_agree(crew: Team, model: Model, after: Model, days: [Int], word: Str) {
@@ -341,8 +341,8 @@ fn change(crew: Team, edit model: Model, who: Who, day: Int, word: Text?) {
     var after = copy model
     after.nights[day] = Booked { owner: who.name, filters: letters(filters) }
     is_fair = may_change and filters.size <= model.wheel.size and model.has_room(after, [day])
-    if is_accepted(client(crew, who), call, is_fair) { model = after }
-  } else if is_accepted(client(crew, who), Server.nights.cancel(Seen.of(seen)), may_change) {
+    if accepts_if(client(crew, who), call, is_fair) { model = after }
+  } else if accepts_if(client(crew, who), Server.nights.cancel(Seen.of(seen)), may_change) {
     _ = model.nights.swap_remove(day)
   }
 }
@@ -361,7 +361,7 @@ fn swap(crew: Team, edit model: Model, slot: Slot, seen: Text?, load: Text?) {
     load.map(it => crew.id(it)),
     "A test",
   )
-  if is_accepted(crew.tom, call, is_fair) { model.record(slot, load) }
+  if accepts_if(crew.tom, call, is_fair) { model.record(slot, load) }
 }
 
 fn undo(crew: Team, edit model: Model, index: Int) {
@@ -370,11 +370,7 @@ fn undo(crew: Team, edit model: Model, index: Int) {
     or (slot <= model.wheel.size
       and not model.wheel.has(removed)
       and not model.faulty.any(it => it == removed))
-  if is_accepted(
-    crew.manager,
-    Server.swaps.undo(index + 1),
-    model.has_undo(index) and can_go_back,
-  ) {
+  if accepts_if(crew.manager, Server.swaps.undo(index + 1), model.has_undo(index) and can_go_back) {
     model.log[index].is_undone = true
     model.wheel = model.replayed()
   }
@@ -388,7 +384,7 @@ fn toggle_service(crew: Team, edit model: Model, filter: Text) {
   }
 
   call = Server.cabinet.take_out_of_service(crew.seen_filter(filter), "Dusty")
-  if is_accepted(crew.tom, call, not model.wheel.has(filter)) { _ = model.faulty.add(filter) }
+  if accepts_if(crew.tom, call, not model.wheel.has(filter)) { _ = model.faulty.add(filter) }
 }
 
 fn resize(crew: Team, edit model: Model, slots: Slot) {
@@ -396,7 +392,7 @@ fn resize(crew: Team, edit model: Model, slots: Slot) {
   fits =
     slots >= model.wheel.size or model.coming_days().all(day => model.listed(day).size <= slots)
   is_fair = loses_nothing and fits
-  if is_accepted(crew.manager, crew.settings_call(it => it.slots = slots), is_fair) {
+  if accepts_if(crew.manager, crew.settings_call(it => it.slots = slots), is_fair) {
     model.wheel = List.filled_by(slots, index => model.wheel.get(index) else none)
   }
 }
@@ -406,7 +402,7 @@ fn end_nights_at(crew: Team, edit model: Model, night_ends: MorningHour) {
   date = if model.night_ends > 9 { model.today + 1 } else { model.today }
   today = if night_ends > 9 { date - 1 } else { date }
   is_fair = today == model.today or not model.nights.has(date - 1)
-  if is_accepted(crew.manager, crew.settings_call(it => it.night_ends = night_ends), is_fair) {
+  if accepts_if(crew.manager, crew.settings_call(it => it.night_ends = night_ends), is_fair) {
     (model.today, model.night_ends) = (today, night_ends)
   }
 }
@@ -419,7 +415,7 @@ fn toggle_weekday(crew: Team, edit model: Model, weekday: Weekday) {
   expect warning.losses == model.losses(after)
 
   change = Edit.of(crew.ann.send(Server.crew_days.list()).weekdays, weekdays)
-  if not is_accepted(
+  if not accepts_if(
     crew.manager,
     Server.crew_days.set_weekdays(none, change),
     warning.losses.is_empty(),
@@ -432,7 +428,7 @@ fn toggle_weekday(crew: Team, edit model: Model, weekday: Weekday) {
 
 fn mark(crew: Team, edit model: Model, first: Int, length: Length, has_crew: Bool?) {
   marking = Marking { first: march(first), last: march(first + length - 1), has_crew }
-  if not is_accepted(
+  if not accepts_if(
     crew.manager,
     Server.crew_days.warning_for_marking(marking),
     first >= model.today,
@@ -447,11 +443,7 @@ fn mark(crew: Team, edit model: Model, first: Int, length: Length, has_crew: Boo
 
   warning = crew.manager.send(Server.crew_days.warning_for_marking(marking))
   expect warning.losses == model.losses(after)
-  if not is_accepted(
-    crew.manager,
-    Server.crew_days.mark(none, marking),
-    warning.losses.is_empty(),
-  ) {
+  if not accepts_if(crew.manager, Server.crew_days.mark(none, marking), warning.losses.is_empty()) {
     crew.manager.send(Server.crew_days.mark(warning.digest, marking))
   }
 
@@ -481,10 +473,7 @@ fn take_step(crew: Team, edit model: Model, step: Step) {
       wait(24h)
       model.today += 1
     }
-    :restart => {
-      kill()
-      start([])
-    }
+    :restart => restart()
   }
 }
 

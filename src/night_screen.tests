@@ -1,6 +1,7 @@
 import calls { Edit }
 import test_tabs { BrowserTab, css }
 import server/scenarios { wait }
+import ./helpers/screens { wait_for_refresh }
 import ./helpers/shorthand { march }
 import ./helpers/team { Team, full_weekend, team, weekday_team }
 import ./main { play }
@@ -101,7 +102,7 @@ test "booking a night again doesn't bring back the dialog that was editing it"
     tab = crew.ann.open_tab("/nights/2027-03-02")
     tab.click("Edit")
     crew.cancel(2)
-    wait(3s)
+    wait_for_refresh()
     tab.type("What will you observe?", "Quasars")
     choose(tab, "R")
     tab.click("Book")
@@ -163,7 +164,7 @@ test "the form stops counting swaps if a chosen filter is deleted" with scenario
     tab = crew.ann.open_tab("/nights/2027-03-03")
     for filter in ["B", "U"] { choose(tab, filter) }
     crew.delete_filter("U")
-    wait(3s)
+    wait_for_refresh()
     expect tab.count(css(".alert")) == 0 and not tab.is_visible("Dismiss")
     tab.click("Remove: Deleted")
     expect tab.is_visible("These filters add 1 swap to the plan.")
@@ -225,7 +226,7 @@ test "the form counts the swaps that loading on Friday takes" with scenarios, te
     choose(tab, "I")
     expect tab.texts(css(".alert")) == ["These filters add 2 swaps to the plan."]
     crew.work_on(Weekday.all)
-    wait(3s)
+    wait_for_refresh()
     expect tab.texts(css(".alert")) == ["These filters add 1 swap to the plan."]
   })
 }
@@ -261,7 +262,7 @@ test "the form's count and warnings are for the whole run" with scenarios, test_
 
     crew.take_out_of_service("R", "Cracked")
     choose(tab, "R")
-    wait(3s)
+    wait_for_refresh()
     expect tab.texts(css(".alert")) == ["R is out of service: Cracked", warning]
   })
 }

@@ -1,4 +1,5 @@
-import server/scenarios { anonymous, kill, start, wait }
+import server/scenarios { anonymous, wait }
+import ./helpers/server { restart }
 import ./helpers/shorthand { march }
 import ./helpers/team { Team, full_weekend, team, weekday_team }
 import ./main { play }
@@ -185,8 +186,7 @@ test "a week off joins the stretch before it, however the weekdays are set" with
     crew.book(crew.ann, 9, "UBV")
     expect crew.book(crew.bo, 14, "R") fails e and e.message == too_many(5, 14)
     crew.work_on(Weekday.all)
-    kill()
-    start([])
+    restart()
     expect crew.book(crew.bo, 12, "R") fails e and e.message == too_many(7, 12)
     for day in [6, 13] { crew.book(crew.bo, day, "R") }
   })

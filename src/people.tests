@@ -5,7 +5,8 @@ import server/scenarios { TestClient, anonymous, checkpoint }
 import ./helpers/accounts {
   accept, id_of, invitation_code, invited, mailed_code, rename_to, signed_in,
 }
-import ./helpers/screens { rows }
+import ./helpers/screens { rows, wait_for_refresh }
+import ./helpers/server { restart }
 import ./helpers/typing { Typing }
 import ./main { play }
 import ./people
@@ -76,7 +77,7 @@ test "withdrawing an invitation ends its link, and leaves the other invitations"
     expect accept(anns) fails e and e.kind is :invalid
 
     accept(bos)
-    scenarios.wait(3s)  // The list is fetched again every two seconds.
+    wait_for_refresh()
     office.click("Actions for bo@example.com")
     expect office.is_visible("Disable") and not office.is_visible("Withdraw the invitation")
   })
@@ -316,8 +317,7 @@ test "of two people who are given one name at once, one is refused" with scenari
 
 test "a manager who's added at start-up is named Manager even if someone else is" with scenarios {
   play(() => {
-    scenarios.kill()
-    scenarios.start(["ADMIN_EMAIL=second@example.com"])
+    restart(settings: ["ADMIN_EMAIL=second@example.com"])
     second = signed_in("second")
     expect second.send(Server.people.list()).map(person => copy person.name)
       == ["Manager", "Manager"]

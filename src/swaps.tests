@@ -1,5 +1,6 @@
 import calls { Edit }
-import server/scenarios { anonymous, kill, start, wait }
+import server/scenarios { anonymous, wait }
+import ./helpers/server { restart }
 import ./helpers/shorthand { march }
 import ./helpers/team { team, weekday_team }
 import ./main { play }
@@ -114,8 +115,7 @@ test "a swap that's sent again after the server is killed counts once" with scen
     crew.book(crew.ann, 1, "BV")
     (same_call, move) = (crew.tom.with_header("idempotency-key", "k1"), copy crew.moves()[0])
     same_call.send(Server.swaps.record_planned(move))
-    kill()
-    start([])
+    restart()
     same_call.send(Server.swaps.record_planned(move))
     expect crew.wheel() == "B--" and scenarios.stored_rows("swaps").size == 1
   })
@@ -239,8 +239,7 @@ test "an undo that's sent again after the server is killed counts once" with sce
     call = Server.swaps.undo(crew.swap(1, "R", "I"))
     same_call = crew.tom.with_header("idempotency-key", "k1")
     same_call.send(call)
-    kill()
-    start([])
+    restart()
     same_call.send(call)
     expect crew.wheel() == "RBV" and scenarios.stored_rows("undos").size == 1
   })

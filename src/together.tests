@@ -4,18 +4,13 @@ import tasks
 import server/scenarios { TestClient }
 import ./cabinet
 import ./crew_days { Marking }
+import ./helpers/server { is_accepted }
 import ./helpers/shorthand { march, monday_to_friday }
 import ./helpers/team { team }
 import ./main { play }
 import ./nights
 import ./schedule
 import ./swaps
-
-fn is_accepted<T: Owned>(user: TestClient, call: calls.ExportCall<T>) -> Bool {
-  status = user.post_call(call).status()
-  expect status == 200 or status == 400
-  status == 200
-}
 
 test "of two people who swap the same slot at once, one is refused" with scenarios {
   simulate(only: [], () => play(() => {

@@ -2,6 +2,7 @@ import test_tabs { css }
 import time
 import server/scenarios { wait }
 import ./helpers/accounts { sign_in_by_form }
+import ./helpers/screens { wait_for_refresh }
 import ./helpers/team { Team, busy_weekend, team, weekday_team }
 import ./main { play }
 import ./nights
@@ -49,12 +50,12 @@ test "an astronomer sees her filters go in as a technician records them" with sc
     expect crew.wheel() == "BV-"
     toms.click("Record slot 2")
     toms.click("Yes, record it")
-    wait(3s)
+    wait_for_refresh()
     expect anns.texts(css(".needs .status")) == ["Goes in today", "In slot 2"]
 
     toms.click("Record slot 3")
     toms.click("Yes, record it")
-    wait(3s)
+    wait_for_refresh()
     expect anns.texts(css(".night .badge")) == ["Filters in place"]
     expect anns.texts(css(".aperture.needed")) == ["I", "R"]
     expect anns.is_visible("There's nothing to swap. The wheel is ready for tonight.")
@@ -68,7 +69,7 @@ test "a technician is told if another changed the slot while he was being asked"
     tab = crew.tom.open_tab("/")
     tab.click("Record slot 2")
     crew.manager.send(Server.swaps.record_other(2, crew.id("V"), crew.id("U"), "A test"))
-    wait(3s)
+    wait_for_refresh()
     tab.click("Yes, record it")
     expect tab.has_text(css("body"), "Slot 2 has changed since you saw it, and now holds U.")
     expect crew.wheel() == "BU-"
@@ -300,7 +301,7 @@ test "an open dialog doesn't swap out a filter that went in after it opened"
     tab = crew.tom.open_tab("/")
     tab.click("Swap slot 3 off the plan")
     crew.follow_plan()
-    wait(3s)
+    wait_for_refresh()
     tab.type("What went in?", "U")
     tab.type("Why?", "Flat fields")
     tab.click("Record the swap")
@@ -317,7 +318,7 @@ test "a chosen filter stays chosen if someone else loads it meanwhile" with scen
     tab.type("What went in?", "R")
     tab.type("Why?", "Flat fields")
     crew.follow_plan()
-    wait(3s)
+    wait_for_refresh()
     tab.click("Record the swap")
     expect tab.is_visible("R is already in slot 3.") and crew.wheel() == "BIR"
   })

@@ -1,6 +1,7 @@
 // Undoing a swap from the Tonight screen.
 import test_tabs { BrowserTab, css }
 import server/scenarios { wait }
+import ./helpers/screens { wait_for_refresh }
 import ./helpers/team { busy_weekend, weekday_team }
 import ./main { play }
 
@@ -22,14 +23,14 @@ test "an undo asks first, and then the swap is back on the list" with scenarios,
     expect toms.is_visible("Undo the swap in slot 3?")
       and toms.is_visible("Slot 3 will hold V again.")
     toms.click("Cancel")
-    wait(3s)
+    wait_for_refresh()
     expect crew.wheel() == "UBR" and anns.texts(css(".night .badge")) == ["Filters in place"]
 
     undo_in(toms, 3)
     expect crew.wheel() == "UBV" and undoable(toms).is_empty()
     expect toms.texts(css(".slot-tag")) == ["Slot 3", "Slot 1"]
     expect toms.texts(css(".chores p")) == ["Remove V", "Load R", "Remove U", "Load I"]
-    wait(3s)
+    wait_for_refresh()
     expect anns.texts(css(".needs .status")) == ["Goes in today"]
     expect crew.times_handled() == "U1 B1 V1 R0 I0"
 
@@ -130,7 +131,7 @@ test "an answer is about the swap that was asked about, whatever has happened si
     tab = crew.manager.open_tab("/")
     tab.click("Undo the swap in slot 1")
     if meanwhile is :undone { crew.undo(number) } else { _ = crew.swap(1, "I", "U") }
-    wait(3s)
+    wait_for_refresh()
     tab.click("Undo the swap")
     (refusal, wheel) = match meanwhile {
       :undone => ("That swap is already undone.", "RBV")
