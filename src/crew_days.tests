@@ -1,7 +1,8 @@
 import server/scenarios { wait }
+import ./helpers/bookings { fits_only_with_fridays_crew }
 import ./helpers/server { restart }
 import ./helpers/shorthand { march, monday_to_friday }
-import ./helpers/team { Team, full_weekend, team, weekday_team }
+import ./helpers/team { Team, team, weekday_team }
 import ./main { play }
 import ./schedule
 import ./state { Weekday }
@@ -113,7 +114,7 @@ test "a change that costs no night a filter needs no confirming" with scenarios 
 
 test "taking Friday's crew away is confirmed first, and so is giving it back" with scenarios {
   play(() => {
-    crew = full_weekend()
+    crew = fits_only_with_fridays_crew()
     expect warning_for(crew, friday(false)).losses == [Loss { date: march(6), filters: ["I"] }]
     expect crew.manager.send(Server.crew_days.mark(none, friday(false))) fails e
       and is_unconfirmed(e)
@@ -134,7 +135,7 @@ test "taking Friday's crew away is confirmed first, and so is giving it back" wi
 
 test "a confirmation doesn't cover a loss that has come up since" with scenarios {
   play(() => {
-    crew = full_weekend()
+    crew = fits_only_with_fridays_crew()
     thursdays: Weekdays = [:thursday]
     change = Edit.of(monday_to_friday, thursdays)
     shown = crew.manager.send(Server.crew_days.warning_for_weekdays(thursdays))

@@ -1,9 +1,10 @@
 import test_tabs { BrowserTab, css }
 import server/scenarios { wait }
 import ./crew_days
+import ./helpers/bookings { fits_only_with_fridays_crew }
 import ./helpers/screens { wait_for_refresh }
 import ./helpers/shorthand { march, monday_to_friday }
-import ./helpers/team { full_weekend, team, weekday_team }
+import ./helpers/team { team, weekday_team }
 import ./main { play }
 import ./state { Weekday }
 
@@ -50,7 +51,7 @@ test "a manager marks dates and clears them, and is told what's wrong" with scen
 
 test "a manager is shown what a mark would cost, and can back out" with scenarios, test_tabs {
   play(() => {
-    crew = full_weekend()
+    crew = fits_only_with_fridays_crew()
     tab = crew.manager.open_tab("/settings")
     mark(tab, "2027-03-05", "", "No crew")
     expect tab.is_visible("Sat, Mar 6 would lose I.")
@@ -73,7 +74,7 @@ test "a manager is shown what a mark would cost, and can back out" with scenario
 test "a manager is asked again if a booking comes in while they're deciding"
     with scenarios, test_tabs {
   play(() => {
-    crew = full_weekend()
+    crew = fits_only_with_fridays_crew()
     tab = crew.manager.open_tab("/settings")
     for day in ["Friday", "Monday"] { tab.click(day) }
     tab.click("Save the weekdays")
@@ -99,7 +100,7 @@ fn question(tab: BrowserTab) -> List<Text> { tab.texts(css("dialog[open] :is(h2,
 test "a manager is asked about a loss that only comes once a filter is back in service"
     with scenarios, test_tabs {
   play(() => {
-    crew = full_weekend()
+    crew = fits_only_with_fridays_crew()
     crew.take_out_of_service("R", "Dusty")
     tab = crew.manager.open_tab("/settings")
     mark(tab, "2027-03-05", "", "No crew")
@@ -123,7 +124,7 @@ test "a manager is asked about a loss that only comes once a filter is back in s
 test "each loss is given once, and only one that waits for a filter mentions service"
     with scenarios, test_tabs {
   play(() => {
-    crew = full_weekend()
+    crew = fits_only_with_fridays_crew()
     tab = crew.manager.open_tab("/settings")
     mark(tab, "2027-03-05", "", "No crew")
     expect question(tab) == ["Leave 1 night short of a filter?", "Sat, Mar 6 would lose I."]
@@ -143,7 +144,7 @@ test "each loss is given once, and only one that waits for a filter mentions ser
 test "a filter that's out of service brings no question if nothing would be lost"
     with scenarios, test_tabs {
   play(() => {
-    crew = full_weekend()
+    crew = fits_only_with_fridays_crew()
     crew.change(crew.ann, 6, crew.request("V"))
     crew.take_out_of_service("R", "Dusty")
     tab = crew.manager.open_tab("/settings")
@@ -155,7 +156,7 @@ test "a filter that's out of service brings no question if nothing would be lost
 test "a manager is asked again if the filter comes back while they're deciding"
     with scenarios, test_tabs {
   play(() => {
-    crew = full_weekend()
+    crew = fits_only_with_fridays_crew()
     crew.take_out_of_service("R", "Dusty")
     tab = crew.manager.open_tab("/settings")
     tab.click("Friday")

@@ -2,10 +2,11 @@ import calls { Edit }
 import test_tabs { BrowserTab, css }
 import server/scenarios { wait }
 import ./helpers/accounts { rename_to }
+import ./helpers/bookings { friday_loads_for_the_weekend }
 import ./helpers/screens { rows }
 import ./helpers/server { restart }
 import ./helpers/shorthand { march }
-import ./helpers/team { Team, broadband, busy_weekend, team, weekday_team }
+import ./helpers/team { Team, broadband, team, weekday_team }
 import ./main { play }
 import ./state { FilterName }
 import ./swaps
@@ -114,7 +115,7 @@ test "an undone swap says who recorded it and who undid it, wherever it's shown"
   set_time_limit(2m)
   is_restarted = each(false, true)
   play(() => {
-    crew = busy_weekend()
+    crew = friday_loads_for_the_weekend()
     crew.follow_plan()
     wait(30m)
     crew.manager.send(Server.swaps.undo(crew.last_swap() - 1))

@@ -1,9 +1,10 @@
 import calls { Edit }
 import test_tabs { BrowserTab, css }
 import server/scenarios { wait }
+import ./helpers/bookings { fits_only_with_fridays_crew }
 import ./helpers/screens { wait_for_refresh }
 import ./helpers/shorthand { march }
-import ./helpers/team { Team, full_weekend, team, weekday_team }
+import ./helpers/team { Team, team, weekday_team }
 import ./main { play }
 import ./nights
 import ./schedule
@@ -269,7 +270,7 @@ test "the form's count and warnings are for the whole run" with scenarios, test_
 
 test "the form warns of a filter that there's no room for" with scenarios, test_tabs {
   play(() => {
-    crew = full_weekend()
+    crew = fits_only_with_fridays_crew()
     crew.mark(5, 5, false)
     tab = crew.ann.open_tab("/nights/2027-03-07")
     choose(tab, "I")
@@ -279,7 +280,7 @@ test "the form warns of a filter that there's no room for" with scenarios, test_
 
 test "a night that its stretch leaves without room is short of a filter" with scenarios, test_tabs {
   play(() => {
-    crew = full_weekend()
+    crew = fits_only_with_fridays_crew()
     crew.mark(5, 5, false)
     tab = crew.ann.open_tab("/")
     expect tab.texts(css(".nights .badge"))

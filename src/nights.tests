@@ -1,7 +1,8 @@
 import server/scenarios { anonymous, wait }
+import ./helpers/bookings { fits_only_with_fridays_crew }
 import ./helpers/server { restart }
 import ./helpers/shorthand { march }
-import ./helpers/team { Team, full_weekend, team, weekday_team }
+import ./helpers/team { Team, team, weekday_team }
 import ./main { play }
 import ./schedule
 import ./state { Weekday }
@@ -153,7 +154,7 @@ test "no booking, edit or smaller wheel overfills a weekend, until it's given a 
 
 test "a stretch that doesn't fit is only refused a new filter" with scenarios {
   play(() => {
-    crew = full_weekend()
+    crew = fits_only_with_fridays_crew()
     crew.mark(5, 5, false)
     expect crew.book(crew.bo, 7, "U") fails e and e.message.contains("Mar 4 to Mar 7 would need 5")
     expect crew.change(crew.ann, 6, crew.request("UV")) fails e and e.message == too_many(4, 7)

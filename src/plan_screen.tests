@@ -1,7 +1,8 @@
 import test_tabs { css }
 import server/scenarios { wait }
+import ./helpers/bookings { fits_only_with_fridays_crew, friday_loads_for_the_weekend }
 import ./helpers/screens { rows }
-import ./helpers/team { busy_weekend, full_weekend, team, weekday_team }
+import ./helpers/team { team, weekday_team }
 import ./main { play }
 import ./swaps
 
@@ -51,7 +52,7 @@ test "a swap is shown on its own afternoon, even if that night is free" with sce
 test "a night that there's no room or no crew for counts as short" with scenarios, test_tabs {
   lacks_room = each(true, false)
   play(() => {
-    crew = if lacks_room { full_weekend() } else { busy_weekend() }
+    crew = if lacks_room { fits_only_with_fridays_crew() } else { friday_loads_for_the_weekend() }
     if lacks_room {
       crew.mark(5, 5, false)
     } else {
@@ -68,7 +69,7 @@ test "there's a clear space between an astronomer's name and what the night lack
     with scenarios, test_tabs {
   set_time_limit(2m)
   play(() => {
-    crew = full_weekend()
+    crew = fits_only_with_fridays_crew()
     crew.mark(5, 5, false)
     tab = crew.bo.open_tab("/plan")
     for width in [1280, 390] {

@@ -1,8 +1,9 @@
 import test_tabs { css }
 import server/scenarios { wait }
+import ./helpers/bookings { friday_loads_for_the_weekend, overfull_stretch }
 import ./helpers/screens { rows }
 import ./helpers/shorthand { march }
-import ./helpers/team { Team, busy_weekend, team, weekday_team }
+import ./helpers/team { team, weekday_team }
 import ./main { play }
 import ./state { Weekday }
 import ./swaps
@@ -64,7 +65,7 @@ test "a night that the clock brings back after the wheel has shrunk is shown as 
 
 test "Friday's list loads for the weekend" with scenarios {
   play(() => {
-    crew = busy_weekend()
+    crew = friday_loads_for_the_weekend()
     expect crew.plan() == "3:V>R 1:U>I"
     chores = crew.tom.send(Server.schedule.board()).chores
     expect chores.map(chore => chore.later_night?.day) == [some(6), some(7)]
@@ -77,7 +78,7 @@ test "Friday's list loads for the weekend" with scenarios {
 
 test "with a crew on every day, each filter goes in on its own" with scenarios {
   play(() => {
-    crew = busy_weekend()
+    crew = friday_loads_for_the_weekend()
     crew.work_on(Weekday.all)
     reports = crew.ann.send(Server.schedule.plan()).reports
     expect reports.map(report => crew.words(report.chores)) == ["", "2:B>R", "3:V>I", ""]
@@ -101,21 +102,10 @@ test "a crew day whose night is free loads for the nights after it" with scenari
   })
 }
 
-// It's Thursday the 4th, and four nights that need a filter each have just become one stretch.
-fn long_weekend() -> Team {
-  crew = weekday_team(4)
-  for (day, filters) in [(4, "B"), (5, "R"), (6, "I"), (7, "V")] {
-    crew.book(crew.ann, day, filters)
-  }
-
-  crew.mark(5, 5, false)
-  crew
-}
-
 test "a stretch that doesn't fit serves its earlier nights, in whatever order it's recorded"
     with scenarios {
   play(() => {
-    crew = long_weekend()
+    crew = overfull_stretch()
     expect crew.plan() == "1:U>R 3:V>I" and crew.standings(7) == [:no_room]
     crew.tom.send(Server.swaps.record_planned(crew.moves()[1]))
     expect crew.plan() == "1:U>R"
@@ -126,7 +116,7 @@ test "a stretch that doesn't fit serves its earlier nights, in whatever order it
 
 test "a filter that's out of service leaves room for a later night's" with scenarios {
   play(() => {
-    crew = long_weekend()
+    crew = overfull_stretch()
     crew.take_out_of_service("R", "Scratched")
     expect crew.plan() == "1:U>I" and crew.standings(7) == [:in_slot(3)]
   })
@@ -134,7 +124,7 @@ test "a filter that's out of service leaves room for a later night's" with scena
 
 test "a swap that Friday left undone can only be recorded off the plan on Saturday" with scenarios {
   play(() => {
-    crew = busy_weekend()
+    crew = friday_loads_for_the_weekend()
     fridays = crew.moves()
     crew.tom.send(Server.swaps.record_planned(fridays[0]))
     wait(24h)
@@ -148,7 +138,7 @@ test "a swap that Friday left undone can only be recorded off the plan on Saturd
 
 test "a crew that's added on Sunday loads what Friday left undone" with scenarios {
   play(() => {
-    crew = busy_weekend()
+    crew = friday_loads_for_the_weekend()
     crew.tom.send(Server.swaps.record_planned(crew.moves()[0]))
     wait(24h)
     crew.mark(7, 7, true)

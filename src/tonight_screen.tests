@@ -2,26 +2,17 @@ import test_tabs { css }
 import time
 import server/scenarios { wait }
 import ./helpers/accounts { sign_in_by_form }
+import ./helpers/bookings { friday_loads_for_the_weekend, two_swaps_for_tonight }
 import ./helpers/screens { wait_for_refresh }
-import ./helpers/team { Team, busy_weekend, team, weekday_team }
+import ./helpers/team { team, weekday_team }
 import ./main { play }
 import ./nights
 import ./swaps
 
-// The wheel has B and V, and one empty slot. Tonight needs R and I, and B is needed before V.
-fn busy_week() -> Team {
-  crew = team()
-  crew.load("BV")
-  crew.book(crew.ann, 1, "RI")
-  crew.book(crew.bo, 2, "B")
-  crew.book(crew.ann, 5, "VB")
-  crew
-}
-
 test "the crew's list says what to remove and why, and the wheel is drawn to match"
     with scenarios, test_tabs {
   play(() => {
-    tab = busy_week().tom.open_tab("/")
+    tab = two_swaps_for_tonight().tom.open_tab("/")
     expect tab.is_visible("Monday, March 1, 2027 · The observatory")
     expect tab.texts(css(".slot-tag")) == ["Slot 3", "Slot 2"]
     expect tab.texts(css(".chores p")) == ["The slot is empty", "Load R", "Remove V", "Load I"]
@@ -39,7 +30,7 @@ test "the crew's list says what to remove and why, and the wheel is drawn to mat
 
 test "an astronomer sees her filters go in as a technician records them" with scenarios, test_tabs {
   play(() => {
-    crew = busy_week()
+    crew = two_swaps_for_tonight()
     (anns, toms) = (crew.ann.open_tab("/"), crew.tom.open_tab("/"))
     expect anns.texts(css(".night .badge")) == ["0 of 2 in place"]
     expect not anns.is_visible("Record slot 2")
@@ -65,7 +56,7 @@ test "an astronomer sees her filters go in as a technician records them" with sc
 test "a technician is told if another changed the slot while he was being asked"
     with scenarios, test_tabs {
   play(() => {
-    crew = busy_week()
+    crew = two_swaps_for_tonight()
     tab = crew.tom.open_tab("/")
     tab.click("Record slot 2")
     crew.manager.send(Server.swaps.record_other(2, crew.id("V"), crew.id("U"), "A test"))
@@ -78,7 +69,7 @@ test "a technician is told if another changed the slot while he was being asked"
 
 test "a swap whose reply is lost is recorded once" with scenarios, test_tabs {
   play(() => {
-    crew = busy_week()
+    crew = two_swaps_for_tonight()
     tab = crew.tom.open_tab("/")
     tab.click("Record slot 3")
     tab.set_network(:lost_reply(1), only: "/_calls/swaps")
@@ -90,7 +81,7 @@ test "a swap whose reply is lost is recorded once" with scenarios, test_tabs {
 
 test "a second swap can be recorded while the first is on its way" with scenarios, test_tabs {
   play(() => {
-    crew = busy_week()
+    crew = two_swaps_for_tonight()
     tab = crew.tom.open_tab("/")
     tab.set_network(:late_request(10s), only: "/_calls/swaps")
     tab.click("Record slot 3")
@@ -188,7 +179,7 @@ test "a new observatory's manager is shown where to begin" with scenarios, test_
 test "Friday's list says which night each swap is for, and readies the weekend"
     with scenarios, test_tabs {
   play(() => {
-    crew = busy_weekend()
+    crew = friday_loads_for_the_weekend()
     (toms, anns) = (crew.tom.open_tab("/"), crew.ann.open_tab("/nights/2027-03-08"))
     expect toms.texts(css(".slot-tag")) == ["Slot 3", "Slot 1"]
     expect toms.texts(css(".chores p")) == ["Remove V", "Load R", "Remove U", "Load I"]
@@ -224,7 +215,7 @@ test "a crew day has its list even if its own night is free" with scenarios, tes
 
 test "a day with no crew has no list, even on a page that was left open" with scenarios, test_tabs {
   play(() => {
-    crew = busy_weekend()
+    crew = friday_loads_for_the_weekend()
     crew.tom.send(Server.swaps.record_planned(crew.moves()[0]))
     wait(19h + 55m)
     tab = crew.tom.open_tab("/")
@@ -280,7 +271,7 @@ test "taking out a filter brings a warning if any night of the stretch needs it"
 test "a technician takes out tonight's filter, after a warning, and the plan asks for it back"
     with scenarios, test_tabs {
   play(() => {
-    crew = busy_week()
+    crew = two_swaps_for_tonight()
     crew.follow_plan()
     expect not crew.ann.open_tab("/").is_visible("Swap slot 3 off the plan")
     tab = crew.tom.open_tab("/")
@@ -297,7 +288,7 @@ test "a technician takes out tonight's filter, after a warning, and the plan ask
 test "an open dialog doesn't swap out a filter that went in after it opened"
     with scenarios, test_tabs {
   play(() => {
-    crew = busy_week()
+    crew = two_swaps_for_tonight()
     tab = crew.tom.open_tab("/")
     tab.click("Swap slot 3 off the plan")
     crew.follow_plan()
@@ -312,7 +303,7 @@ test "an open dialog doesn't swap out a filter that went in after it opened"
 
 test "a chosen filter stays chosen if someone else loads it meanwhile" with scenarios, test_tabs {
   play(() => {
-    crew = busy_week()
+    crew = two_swaps_for_tonight()
     tab = crew.tom.open_tab("/")
     tab.click("Swap slot 1 off the plan")
     tab.type("What went in?", "R")

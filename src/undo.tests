@@ -1,8 +1,9 @@
 // Undoing a swap from the Tonight screen.
 import test_tabs { BrowserTab, css }
 import server/scenarios { wait }
+import ./helpers/bookings { friday_loads_for_the_weekend }
 import ./helpers/screens { wait_for_refresh }
-import ./helpers/team { busy_weekend, weekday_team }
+import ./helpers/team { weekday_team }
 import ./main { play }
 
 // The swaps that have an Undo beside them.
@@ -15,7 +16,7 @@ fn undo_in(tab: BrowserTab, slot: Int) {
 
 test "an undo asks first, and then the swap is back on the list" with scenarios, test_tabs {
   play(() => {
-    crew = busy_weekend()
+    crew = friday_loads_for_the_weekend()
     (toms, anns) = (crew.tom.open_tab("/"), crew.ann.open_tab("/nights/2027-03-06"))
     toms.click("Record slot 3")
     toms.click("Yes, record it")
@@ -43,7 +44,7 @@ test "an undo asks first, and then the swap is back on the list" with scenarios,
 test "a manager undoes a technician's swap, though another slot has had one since"
     with scenarios, test_tabs {
   play(() => {
-    crew = busy_weekend()
+    crew = friday_loads_for_the_weekend()
     crew.follow_plan()
     wait(30m)
     tab = crew.manager.open_tab("/nights/2027-03-05")

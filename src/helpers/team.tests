@@ -58,23 +58,6 @@ pub fn weekday_team(today: Int, filters: Str = "UBV") -> Team {
   crew
 }
 
-// It's Friday the 5th. Friday needs B, Saturday R, Sunday R and I, and Monday U.
-pub fn busy_weekend() -> Team {
-  crew = weekday_team(5)
-  for (day, filters) in [(5, "B"), (6, "R"), (7, "RI"), (8, "U")] {
-    crew.book(crew.ann, day, filters)
-  }
-
-  crew
-}
-
-// It's Monday the 1st. Thursday the 4th needs B, Friday R, and Saturday I and V.
-pub fn full_weekend() -> Team {
-  crew = weekday_team(1)
-  for (day, filters) in [(4, "B"), (5, "R"), (6, "IV")] { crew.book(crew.ann, day, filters) }
-  crew
-}
-
 // ## The cabinet
 
 pub fn broadband(name: FilterName, center: Nanometers) -> Details {
