@@ -1,9 +1,10 @@
-import test_tabs { BrowserTab, open_tab }
+import test_tabs { BrowserTab, css, open_tab }
 import server/scenarios {
   Checkpoint, Reply, TestClient, anonymous, as_user, becomes_true, checkpoint, last_as_reply,
 }
 import ./helpers/accounts { invited, mailed_code, sign_in_by_form, signed_in }
 import ./main { play }
+import ./people
 
 // `Server.FILE.NAME(…)` makes the call that the page would. A client's `send` sends it and returns
 // the result, or fails as it would on the page. `post_call` returns the whole reply.
@@ -56,6 +57,18 @@ test "nobody joins without the code that was mailed to their address" with scena
     refusal = if anyone_may_join { "That code is wrong" } else { "You need an invitation" }
     expect post_join("bo", code).contains(refusal)
     expect anonymous().send(Server.account.sign_in("bo@example.com", "a-password")) fails _
+  })
+}
+
+test "a visitor can only sign in, and a request to join is refused" with scenarios, test_tabs {
+  play(() => {
+    since = checkpoint()
+    expect open_tab("/").texts(css("button, a")) == ["Sign in", "Forgot your password?"]
+    reply = post_join("ann", none)
+    expect reply.status() == 403 and reply.contains("You need an invitation to join.")
+    scenarios.wait(20s)  // Any mail would have gone by then.
+    expect since.outgoing_calls("MAIL").is_empty()
+    expect signed_in("admin").send(Server.people.list()).map(it => copy it.name) == ["Manager"]
   })
 }
 

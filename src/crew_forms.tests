@@ -141,6 +141,21 @@ test "each loss is given once, and only one that waits for a filter mentions ser
   })
 }
 
+test "the losses are given by date, whichever kind each is" with scenarios, test_tabs {
+  play(() => {
+    crew = fits_only_with_fridays_crew()
+    for (day, filters) in [(9, "UBI"), (10, "V")] { crew.book(crew.ann, day, filters) }
+    crew.take_out_of_service("R", "Dusty")
+    tab = crew.manager.open_tab("/settings")
+    for day in ["Wednesday", "Friday"] { tab.click(day) }
+    tab.click("Save the weekdays")
+    expect question(tab) == [
+      "Leave 2 nights short of a filter?",
+      "Sat, Mar 6 would lose I once filters are back in service. Wed, Mar 10 would lose V.",
+    ]
+  })
+}
+
 test "a filter that's out of service brings no question if nothing would be lost"
     with scenarios, test_tabs {
   play(() => {

@@ -3,7 +3,7 @@ import test_tabs { BrowserTab, css }
 import server/scenarios
 import ./cabinet
 import ./helpers/shorthand { march }
-import ./helpers/team { Team, broadband, team }
+import ./helpers/team { Team, broadband, team, weekday_team }
 import ./main { play }
 import ./schedule
 import ./state { FilterName, Nanometers }
@@ -181,6 +181,22 @@ test "capitals count in a whole name, and typing one again picks no other"
 
     for text in ["r", "U", "III"] { enter(tab, text) }
     expect chosen(tab) == ["R", "r", "U", "O III"]
+  })
+}
+
+test "a chosen filter's name is only offered as chosen, and spaces don't stop a booking"
+    with scenarios, test_tabs {
+  play(() => {
+    tab = booking_form(weekday_team(1), 2)
+    enter(tab, "V")
+    tab.type("Filters", " V ")
+    expect tab.texts(css("[role=option]")) == ["V is already chosen"]
+    tab.press("enter")
+    expect tab.value("Filters") == "" and chosen(tab) == ["V"]
+
+    tab.type("Filters", "  ")
+    tab.click("Book")
+    expect tab.texts(css(".needs li")) == ["V In slot 3"]
   })
 }
 

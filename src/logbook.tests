@@ -43,6 +43,25 @@ test "the log has each swap, newest first, and can be narrowed" with scenarios, 
   })
 }
 
+test "a log that's narrowed to a filter can be searched, and stays so after a reload"
+    with scenarios, test_tabs {
+  play(() => {
+    crew = weekday_team(3)
+    crew.tom.send(Server.swaps.record_other(1, crew.id("U"), crew.id("R"), "Dusty"))
+    crew.tom.send(Server.swaps.record_other(2, crew.id("B"), crew.id("I"), "Dusty"))
+    crew.tom.send(Server.swaps.record_other(1, crew.id("R"), crew.id("U"), "Cleaned"))
+    first = "Mar 3, 2027, 12:00 | 1 | U out, R in | tom | Dusty"
+    tab = crew.bo.open_tab("/log")
+    tab.click(css("button", text: "Filters"))
+    tab.click("R")
+    expect rows(tab) == ["Mar 3, 2027, 12:00 | 1 | R out, U in | tom | Cleaned", first]
+
+    expect exchanges_found(tab, "dusty") == ["U out, R in"]
+    tab.reload()
+    expect rows(tab) == [first]
+  })
+}
+
 test "a search ignores capitals and accents, and a large cabinet's filters can all be picked"
     with scenarios {
   play(() => {

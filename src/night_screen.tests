@@ -304,6 +304,40 @@ test "a night without room is short of a filter, even if another is out of servi
   })
 }
 
+test "a filter that's out of service labels a night ahead of one that has no crew"
+    with scenarios, test_tabs {
+  play(() => {
+    crew = weekday_team(6)
+    crew.book(crew.ann, 7, "RI")
+    crew.take_out_of_service("I", "Cracked")
+    (sunday, plan) = (crew.ann.open_tab("/nights/2027-03-07"), crew.bo.open_tab("/plan"))
+    expect sunday.texts(css(".night .badge")) == ["Filter out of service"]
+    expect sunday.texts(css(".needs li")) == ["R No crew to load it", "I Out of service: Cracked"]
+    expect plan.texts(css(".plan .danger")) == ["Lacks R", "Lacks I"]
+    expect plan.texts(css(".stats .danger")) == ["1"]
+
+    crew.return_to_service("I")
+    wait_for_refresh()
+    expect sunday.texts(css(".night .badge")) == ["Short of a filter"]
+  })
+}
+
+test "a filter goes in today until Friday's night ends, and then has no crew"
+    with scenarios, test_tabs {
+  play(() => {
+    crew = weekday_team(5)
+    wait(19h)  // It's 07:00 on Saturday.
+    crew.book(crew.ann, 7, "R")
+    tab = crew.ann.open_tab("/nights/2027-03-07")
+    expect tab.texts(css(".needs .status")) == ["Goes in today"]
+    tab.close()
+
+    wait(2h)
+    expect crew.ann.open_tab("/nights/2027-03-07").texts(css(".needs .status"))
+      == ["No crew to load it"]
+  })
+}
+
 test "in a stretch that doesn't fit, a booking can take a swap off the plan"
     with scenarios, test_tabs {
   play(() => {

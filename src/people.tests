@@ -7,6 +7,7 @@ import ./helpers/accounts {
 }
 import ./helpers/screens { rows, wait_for_refresh }
 import ./helpers/server { restart }
+import ./helpers/team { weekday_team }
 import ./helpers/typing { Typing }
 import ./main { play }
 import ./people
@@ -56,6 +57,25 @@ test "a manager can disable another, even the first, but not themselves" with sc
     ann.send(Server.people.set_disabled(id_of(ann, "admin"), true))
     expect first.send(Server.people.list()) fails e and e.kind is :signed_out
     expect ann.send(Server.people.set_disabled(ann_id, true)) fails e and e.kind is :forbidden
+  })
+}
+
+test "a disabled astronomer is signed out, and her night stays until it's canceled"
+    with scenarios, test_tabs {
+  play(() => {
+    crew = weekday_team(3)
+    crew.book(crew.ann, 3, "R")
+    anns = crew.ann.open_tab("/")
+    crew.manager.send(Server.people.set_disabled(id_of(crew.manager, "ann"), true))
+    expect test_tabs.becomes_true(5s, () => anns.is_visible("Your session has ended."))
+    expect anns.is_visible("Sign in") and anns.is_visible("Continue as a visitor")
+    expect crew.plan() == "1:U>R"
+
+    office = crew.manager.open_tab("/nights/2027-03-03")
+    office.click("Cancel night")
+    expect office.is_visible("Cancel ann's night of Wed, Mar 3?")
+    office.click("Cancel the night")
+    expect crew.plan() == ""
   })
 }
 

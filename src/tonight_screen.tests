@@ -136,6 +136,23 @@ test "an empty list isn't called ready if a filter is out of service" with scena
   })
 }
 
+test "an empty slot waits for tonight's filter to return to service" with scenarios, test_tabs {
+  play(() => {
+    crew = weekday_team(3, "UB")
+    crew.book(crew.ann, 3, "BR")
+    crew.take_out_of_service("R", "Dusty")
+    tab = crew.tom.open_tab("/")
+    expect tab.is_visible(
+      "There's nothing to swap, but tonight needs a filter that's out of service."
+    )
+
+    crew.return_to_service("R")
+    wait_for_refresh()
+    tab.click("Record slot 3")
+    expect tab.is_visible("Did you find slot 3 empty, and load R?")
+  })
+}
+
 test "a screen that's left open moves on to the next night" with scenarios, test_tabs {
   play(() => {
     crew = team()
