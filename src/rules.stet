@@ -1,6 +1,6 @@
 // The rules that run after every change, whichever mutation made it. If one is broken, nothing is
 // saved. Each `proved require` has `stet prove` show that no mutation can break that rule, and
-// state.tests shows that each one refuses a bad change.
+// state.tests shows that each one refuses a bad change. Each subject has a heading below.
 part of state
 
 pub State is saved_state.Stored {
@@ -9,171 +9,28 @@ pub State is saved_state.Stored {
   staff_role = Role.manager.rank()  // The lowest rank for an export that takes `Staff`.
 
   fn rules(before: State, after: State, edit tx: saved_state.Tx) {
-    // A new table won't compile until it's listed here.
+    // A new table won't compile until it's listed here, so that its rules aren't forgotten.
     State {
-      observatory,
-      crew_weekdays,
-      crew_marks,
-      names,
-      inviters,
-      filters,
-      nights,
-      wheel,
-      swaps,
-      swap_names,
-      undos,
+      observatory: _,
+      crew_weekdays: _,
+      crew_marks: _,
+      names: _,
+      inviters: _,
+      filters: _,
+      nights: _,
+      wheel: _,
+      swaps: _,
+      swap_names: _,
+      undos: _,
     } = after
 
-    is_manager = tx.role >= Role.manager.rank()
-    is_crew = tx.role >= Role.technician.rank()
-
-    only_own_name = names.all_changes(before.names, (member_id, _, _) => member_id == tx.user_id)
-    tx.guard_rule("only a manager can set someone else's name", only_own_name or is_manager)
-
-    // A manager who's added at start-up gives themselves their first name, and is never refused.
-    names_are_free = names.all_changes(before.names, (id, was, name) => {
-      given = name else return true
-      (was is none and id == tx.user_id and is_manager) or not after.is_name_taken(given, id)
-    })
-
-    tx.guard_rule("nobody is given a name that another account has", names_are_free)
-
-    // This reads every row, since a sender's account can change while the State doesn't.
-    senders_manage = inviters.all().values().all(id => can_manage(tx.members, id))
-    tx.guard_rule("an open invitation's sender is a manager who can sign in", senders_manage)
-
-    manager_keeps_settings = is_manager or observatory == before.observatory
-    kept_settings = tx.keeps_rule("only a manager can change the settings", manager_keeps_settings)
-    proved require kept_settings
-
-    same_crew_days = crew_weekdays == before.crew_weekdays
-      and crew_marks.all_changes(before.crew_marks, (_, _, _) => false)
-    kept_crew_days =
-      tx.keeps_rule("only a manager can change the crew days", is_manager or same_crew_days)
-    proved require kept_crew_days
-
-    marks_are_ahead = crew_marks.all_changes(before.crew_marks, (date, _, _) => {
-      is_bookable(date, before.tonight(tx.now))
-    })
-
-    kept_marks =
-      tx.keeps_rule("only a date that can be booked is marked or cleared", marks_are_ahead)
-    proved require kept_marks
-
-    crew_keeps_cabinet = filters.all_changes(before.filters, (_, _, _) => is_crew)
-    kept_cabinet = tx.keeps_rule("only the day crew can change the cabinet", crew_keeps_cabinet)
-    proved require kept_cabinet
-
-    is_own = only_own_nights_change(before, after, tx.user_id, is_manager)
-    kept_own_nights = tx.keeps_rule("astronomers edit only their own nights", is_own)
-    proved require kept_own_nights
-
-    adds_no_night = nights.all_changes(before.nights, (_, was, _) => was is not none)
-    kept_booking =
-      tx.keeps_rule("a technician can't book a night", adds_no_night or is_manager or not is_crew)
-    proved require kept_booking
-
-    past_is_fixed =
-      nights.all_changes(before.nights, (date, _, _) => date >= before.tonight(tx.now))
-    kept_past = tx.keeps_rule("a night that's over never changes", past_is_fixed)
-    proved require kept_past
-
-    kept_fit = tx.keeps_rule("every coming night fits the wheel", nights_fit(before, after, tx.now))
-    proved require kept_fit
-
-    asks_no_more = observatory.slots >= before.observatory.slots
-      and nights.all_changes(before.nights, (_, _, night) => night is none)
-    still_fit = asks_no_more or no_stretch_stops_fitting(before, after, tx.now)
-    kept_still_fit = tx.keeps_rule("only the crew days make a stretch stop fitting", still_fit)
-    proved require kept_still_fit
-
-    is_steady = same_nights_are_over(before, after, tx.now)
-    kept_steady =
-      tx.keeps_rule("no change of settings ends a booked night or reopens one", is_steady)
-    proved require kept_steady
-
-    log_is_fixed = swaps.all_old_rows(before.swaps, _ => false)
-    kept_log = tx.keeps_rule("nothing in the log is changed or removed", log_is_fixed)
-    proved require kept_log
-
-    is_signed = every_new_swap(before, after, swap => is_crew and swap.technician_id == tx.user_id)
-    kept_signed =
-      tx.keeps_rule("only the day crew records swaps, each in their own name", is_signed)
-    proved require kept_signed
-
-    saw_the_slot = every_new_swap(before, after, swap => swap.is_true_of(before, after))
-    kept_saw = tx.keeps_rule("a swap takes out the filter that the technician saw", saw_the_slot)
-    proved require kept_saw
-
-    is_logged = wheel_changes_are_logged(before, after)
-    kept_logged = tx.keeps_rule("the wheel only changes by a logged swap or undo", is_logged)
-    proved require kept_logged
-
-    is_explained = every_new_swap(before, after, swap => swap.is_explained(before, tx.now))
-    kept_explained = tx.keeps_rule("tonight's filter only comes out with a reason", is_explained)
-    proved require kept_explained
-
-    has_crew = every_new_swap(before, after, swap => {
-      swap.reason is not none or stretches.has_crew(before, before.tonight(tx.now))
-    })
-
-    kept_has_crew = tx.keeps_rule("a swap on a day with no crew has a reason", has_crew)
-    proved require kept_has_crew
-
-    is_planned = every_new_swap(
-      before,
-      after,
-      swap => swap.reason is not none or swap.was_listed(before, tx.now),
-    )
-    kept_planned = tx.keeps_rule("a swap with no reason was on the list", is_planned)
-    proved require kept_planned
-
-    is_named = swaps.all_changes(before.swaps, (number, _, _) => swap_names.has(number))
-      and swap_names.all_changes(before.swap_names, (number, was, saved) => {
-        was is none and swaps.get(number) is some(swap) and saved == before.names_today(swap)
-      })
-
-    kept_names = tx.keeps_rule("a swap keeps the names that it was recorded with", is_named)
-    proved require kept_names
-
-    undos_are_fixed = undos.all_old_rows(before.undos, _ => false)
-    kept_undos = tx.keeps_rule("a swap is undone once at most, and for good", undos_are_fixed)
-    proved require kept_undos
-
-    undo_is_signed = every_new_undo(before, after, (_, _, undo) => {
-      is_crew
-        and undo.user_id == tx.user_id
-        and undo.user_name == (before.names.get(tx.user_id) else "")
-        and undo.at == tx.now
-    })
-
-    kept_undo_signed =
-      tx.keeps_rule("only the day crew undoes swaps, each in their own name", undo_is_signed)
-    proved require kept_undo_signed
-
-    is_latest = every_new_undo(before, after, (number, swap, _) => {
-      swap.night == before.tonight(tx.now) and not before.has_later_swap(number, swap.slot)
-    })
-
-    kept_latest = tx.keeps_rule("only a slot's latest swap is undone, on its own night", is_latest)
-    proved require kept_latest
-
-    // An undo is its swap run backward, so the two States change places.
-    is_put_back = every_new_undo(before, after, (_, swap, undo) => {
-      swap.is_true_of(after, before)
-        and undo.taken_out == swap.loaded
-        and undo.put_back == swap.removed
-    })
-
-    kept_put_back = tx.keeps_rule("an undo puts back just what its swap took out", is_put_back)
-    proved require kept_put_back
-
-    is_one_slot = every_new_undo(before, after, (_, swap, _) => {
-      wheel.all_changes(before.wheel, (slot, _, _) => slot == swap.slot)
-    })
-
-    kept_one_slot = tx.keeps_rule("an undo changes only its own slot", is_one_slot)
-    proved require kept_one_slot
+    account_rules(before, after, edit tx)
+    settings_rules(before, after, edit tx)
+    cabinet_rules(before, after, edit tx)
+    night_rules(before, after, edit tx)
+    swap_rules(before, after, edit tx)
+    reason_rules(before, after, edit tx)
+    undo_rules(before, after, edit tx)
 
     if not tx.skips_proof {
       // `invariants` would refuse a change that left the rows invalid. This shows that none tries.
@@ -205,6 +62,292 @@ pub State is saved_state.Stored {
     proved require if before.is_valid() and checks.have_passed() { after.is_valid() }
   }
 }
+
+fn is_manager(tx: saved_state.Tx) -> Bool { tx.role >= Role.manager.rank() }
+
+// That's a technician or a manager.
+fn is_crew(tx: saved_state.Tx) -> Bool { tx.role >= Role.technician.rank() }
+
+// ## Accounts
+
+fn account_rules(before: State, after: State, edit tx: saved_state.Tx) {
+  only_own_name = after.names.all_changes(before.names, (id, _, _) => id == tx.user_id)
+  tx.guard_rule("only a manager can set someone else's name", only_own_name or is_manager(tx))
+
+  // A manager who's added at start-up gives themselves their first name, and is never refused.
+  names_are_free = after.names.all_changes(before.names, (id, was, name) => {
+    given = name else return true
+    (was is none and id == tx.user_id and is_manager(tx)) or not after.is_name_taken(given, id)
+  })
+
+  tx.guard_rule("nobody is given a name that another account has", names_are_free)
+
+  // This reads every row, since a sender's account can change while the State doesn't.
+  senders_manage = after.inviters.all().values().all(id => can_manage(tx.members, id))
+  tx.guard_rule("an open invitation's sender is a manager who can sign in", senders_manage)
+}
+
+fn can_manage(accounts: members.Members, id: Str) -> Bool {
+  accounts.get(id) is some(member) and member.role >= Role.manager.rank() and not member.disabled
+}
+
+// ## The settings and the crew days
+
+fn settings_rules(before: State, after: State, edit tx: saved_state.Tx) {
+  same_settings = after.observatory == before.observatory
+  manager_changes_settings =
+    tx.keeps_rule("only a manager can change the settings", is_manager(tx) or same_settings)
+  proved require manager_changes_settings
+
+  same_crew_days = after.crew_weekdays == before.crew_weekdays
+    and after.crew_marks.all_changes(before.crew_marks, (_, _, _) => false)
+  manager_changes_crew_days =
+    tx.keeps_rule("only a manager can change the crew days", is_manager(tx) or same_crew_days)
+  proved require manager_changes_crew_days
+
+  marks_are_bookable = tx.keeps_rule(
+    "only a date that can be booked is marked or cleared",
+    after.crew_marks.all_changes(before.crew_marks, (date, _, _) => {
+      is_bookable(date, before.tonight(tx.now))
+    }),
+  )
+  proved require marks_are_bookable
+}
+
+// ## The cabinet
+
+fn cabinet_rules(before: State, after: State, edit tx: saved_state.Tx) {
+  crew_changes_cabinet = tx.keeps_rule(
+    "only the day crew can change the cabinet",
+    after.filters.all_changes(before.filters, (_, _, _) => is_crew(tx)),
+  )
+  proved require crew_changes_cabinet
+}
+
+// ## Nights
+
+fn night_rules(before: State, after: State, edit tx: saved_state.Tx) {
+  owners_edit_nights = tx.keeps_rule(
+    "astronomers edit only their own nights",
+    only_own_nights_change(before, after, tx.user_id, is_manager(tx)),
+  )
+  proved require owners_edit_nights
+
+  is_technician = is_crew(tx) and not is_manager(tx)
+  adds_no_night = after.nights.all_changes(before.nights, (_, was, _) => was is not none)
+  technicians_book_nothing =
+    tx.keeps_rule("a technician can't book a night", adds_no_night or not is_technician)
+  proved require technicians_book_nothing
+
+  past_nights_are_fixed = tx.keeps_rule(
+    "a night that's over never changes",
+    after.nights.all_changes(before.nights, (date, _, _) => date >= before.tonight(tx.now)),
+  )
+  proved require past_nights_are_fixed
+
+  coming_nights_fit =
+    tx.keeps_rule("every coming night fits the wheel", nights_fit(before, after, tx.now))
+  proved require coming_nights_fit
+
+  asks_no_more = after.observatory.slots >= before.observatory.slots
+    and after.nights.all_changes(before.nights, (_, _, night) => night is none)
+  stretches_still_fit = tx.keeps_rule(
+    "only the crew days make a stretch stop fitting",
+    asks_no_more or no_stretch_stops_fitting(before, after, tx.now),
+  )
+  proved require stretches_still_fit
+
+  tonight_crosses_no_booking = tx.keeps_rule(
+    "no change of settings ends a booked night or reopens one",
+    same_nights_are_over(before, after, tx.now),
+  )
+  proved require tonight_crosses_no_booking
+}
+
+// A manager may also cancel someone else's night.
+fn only_own_nights_change(before: State, after: State, user_id: Str, is_manager: Bool) -> Bool {
+  after.nights.all_changes(before.nights, (_, was, night) => {
+    if night is none { return is_manager or was?.astronomer_id == user_id }
+    night?.astronomer_id == user_id and (was is none or was?.astronomer_id == user_id)
+  })
+}
+
+fn same_nights_are_over(before: State, after: State, now: Moment) -> Bool {
+  if after.observatory == before.observatory { return true }
+  (was_tonight, tonight) = (before.tonight(now), after.tonight(now))
+  before.nights.all().keys().all(date => (date < was_tonight) == (date < tonight))
+}
+
+// This can be broken by saving a night, or by saving the settings.
+fn nights_fit(before: State, after: State, now: Moment) -> Bool {
+  slots = after.observatory.slots
+  after.nights.all_new_values(before.nights, night => night.filters.size, size => size <= slots)
+    and (after.observatory == before.observatory or after.overfull_night(now) is none)
+}
+
+fn no_stretch_stops_fitting(before: State, after: State, now: Moment) -> Bool {
+  claim result == stretches.still_fit(before, after, after.tonight(now))
+
+  stretches.overfull(after, now).all(first => stretches.is_overfull(before, first))
+}
+
+// ## Swaps
+
+fn swap_rules(before: State, after: State, edit tx: saved_state.Tx) {
+  log_is_fixed = tx.keeps_rule(
+    "nothing in the log is changed or removed",
+    after.swaps.all_old_rows(before.swaps, _ => false),
+  )
+  proved require log_is_fixed
+
+  crew_signs_swaps = tx.keeps_rule(
+    "only the day crew records swaps, each in their own name",
+    every_new_swap(before, after, swap => is_crew(tx) and swap.technician_id == tx.user_id),
+  )
+  proved require crew_signs_swaps
+
+  swaps_match_the_wheel = tx.keeps_rule(
+    "a swap takes out the filter that the technician saw",
+    every_new_swap(before, after, swap => swap.is_true_of(before, after)),
+  )
+  proved require swaps_match_the_wheel
+
+  wheel_follows_the_log = tx.keeps_rule(
+    "the wheel only changes by a logged swap or undo",
+    wheel_changes_are_logged(before, after),
+  )
+  proved require wheel_follows_the_log
+
+  swaps_keep_their_names =
+    tx.keeps_rule("a swap keeps the names that it was recorded with", are_named_once(before, after))
+  proved require swaps_keep_their_names
+}
+
+fn every_new_swap(before: State, after: State, rule: fn(Swap) -> Bool) -> Bool {
+  after.swaps.all_new_values(before.swaps, swap => swap, swap => rule(swap))
+}
+
+fn Swap.is_true_of(self, before: State, after: State) -> Bool {
+  before.wheel.get(@slot) == @removed and after.wheel.get(@slot) == @loaded
+}
+
+fn wheel_changes_are_logged(before: State, after: State) -> Bool {
+  number = before.swaps.size() + 1
+  after.wheel.all_changes(before.wheel, (slot, _, _) => {
+    is_swapped = not before.swaps.has(number) and after.swaps.get(number)?.slot == slot
+    is_swapped or any_new_undo(before, after, swap => swap.slot == slot)
+  })
+}
+
+// Each new swap has names, and names are only ever added, as they are today.
+fn are_named_once(before: State, after: State) -> Bool {
+  after.swaps.all_changes(before.swaps, (number, _, _) => after.swap_names.has(number))
+    and after.swap_names.all_changes(before.swap_names, (number, was, saved) => {
+      was is none and after.swaps.get(number) is some(swap) and saved == before.names_today(swap)
+    })
+}
+
+// ## When a swap needs a reason
+
+// The last rule covers the other two only if the list is right, since it asks the planner, just as
+// the mutation does. The first two read the saved rows instead, so a mistake in the planner still
+// can't take out tonight's filter, or plan a swap for a day with no crew.
+fn reason_rules(before: State, after: State, edit tx: saved_state.Tx) {
+  tonights_filter_needs_reason = tx.keeps_rule(
+    "tonight's filter only comes out with a reason",
+    has_reason_unless(before, after, swap => not swap.removes_tonights_filter(before, tx.now)),
+  )
+  proved require tonights_filter_needs_reason
+
+  day_off_needs_reason = tx.keeps_rule(
+    "a swap on a day with no crew has a reason",
+    has_reason_unless(before, after, _ => stretches.has_crew(before, before.tonight(tx.now))),
+  )
+  proved require day_off_needs_reason
+
+  unlisted_swap_needs_reason = tx.keeps_rule(
+    "a swap with no reason was on the list",
+    has_reason_unless(before, after, swap => swap.was_listed(before, tx.now)),
+  )
+  proved require unlisted_swap_needs_reason
+}
+
+fn has_reason_unless(before: State, after: State, is_excused: fn(Swap) -> Bool) -> Bool {
+  every_new_swap(before, after, swap => swap.reason is not none or is_excused(swap))
+}
+
+fn Swap.removes_tonights_filter(self, before: State, now: Moment) -> Bool {
+  @removed is some(id) and before.is_needed_tonight(id, now)
+}
+
+fn Swap.was_listed(self, before: State, now: Moment) -> Bool {
+  load = @loaded else return false
+  forecast.todays_moves(before, now).has(forecast.Move { slot: @slot, remove: @removed, load })
+}
+
+// ## Undoing a swap
+
+fn undo_rules(before: State, after: State, edit tx: saved_state.Tx) {
+  undos_are_fixed = tx.keeps_rule(
+    "a swap is undone once at most, and for good",
+    after.undos.all_old_rows(before.undos, _ => false),
+  )
+  proved require undos_are_fixed
+
+  crew_signs_undos = tx.keeps_rule(
+    "only the day crew undoes swaps, each in their own name",
+    every_new_undo(before, after, (_, _, undo) => {
+      is_crew(tx)
+        and undo.user_id == tx.user_id
+        and undo.user_name == (before.names.get(tx.user_id) else "")
+        and undo.at == tx.now
+    }),
+  )
+  proved require crew_signs_undos
+
+  latest_is_undone_first = tx.keeps_rule(
+    "only a slot's latest swap is undone, on its own night",
+    every_new_undo(before, after, (number, swap, _) => {
+      swap.night == before.tonight(tx.now) and not before.has_later_swap(number, swap.slot)
+    }),
+  )
+  proved require latest_is_undone_first
+
+  // An undo is its swap run backward, so the two States change places.
+  undo_reverses_its_swap = tx.keeps_rule(
+    "an undo puts back just what its swap took out",
+    every_new_undo(before, after, (_, swap, undo) => {
+      swap.is_true_of(after, before)
+        and undo.taken_out == swap.loaded
+        and undo.put_back == swap.removed
+    }),
+  )
+  proved require undo_reverses_its_swap
+
+  undo_keeps_to_its_slot = tx.keeps_rule(
+    "an undo changes only its own slot",
+    every_new_undo(before, after, (_, swap, _) => {
+      after.wheel.all_changes(before.wheel, (slot, _, _) => slot == swap.slot)
+    }),
+  )
+  proved require undo_keeps_to_its_slot
+}
+
+// `rule` is given the swap's number, the swap and its undo. An undo that has no swap breaks it.
+fn every_new_undo(before: State, after: State, rule: fn(Int, Swap, Undo) -> Bool) -> Bool {
+  after.undos.all_changes(before.undos, (number, _, saved) => {
+    undo = saved else return true
+    before.swaps.get(number) is some(swap) and rule(number, swap, undo)
+  })
+}
+
+// Whether some swap that passes `is_wanted` has just been undone. A table can only test all of its
+// changes, so this asks whether they aren't all of other swaps.
+fn any_new_undo(before: State, after: State, is_wanted: fn(Swap) -> Bool) -> Bool {
+  not every_new_undo(before, after, (_, swap, _) => not is_wanted(swap))
+}
+
+// ## What's true of all the rows
 
 fn check_rows(before: State, after: State, edit checks: saved_state.Checks) {
   claim if checks.have_passed() { (old checks).have_passed() }
@@ -275,71 +418,6 @@ pub spec fn State.nights_fit_from(self, tonight: time.Date) -> Bool {
 
 pub spec fn State.is_in_service(self, id: FilterId) -> Bool {
   @filters.row(id) is some(filter) and filter.fault is none
-}
-
-fn can_manage(accounts: members.Members, id: Str) -> Bool {
-  accounts.get(id) is some(member) and member.role >= Role.manager.rank() and not member.disabled
-}
-
-// A manager may also cancel someone else's night.
-fn only_own_nights_change(before: State, after: State, user_id: Str, is_manager: Bool) -> Bool {
-  after.nights.all_changes(before.nights, (_, was, night) => {
-    if night is none { return is_manager or was?.astronomer_id == user_id }
-    night?.astronomer_id == user_id and (was is none or was?.astronomer_id == user_id)
-  })
-}
-
-fn same_nights_are_over(before: State, after: State, now: Moment) -> Bool {
-  if after.observatory == before.observatory { return true }
-  (was_tonight, tonight) = (before.tonight(now), after.tonight(now))
-  before.nights.all().keys().all(date => (date < was_tonight) == (date < tonight))
-}
-
-// This can be broken by saving a night, or by saving the settings.
-fn nights_fit(before: State, after: State, now: Moment) -> Bool {
-  slots = after.observatory.slots
-  after.nights.all_new_values(before.nights, night => night.filters.size, size => size <= slots)
-    and (after.observatory == before.observatory or after.overfull_night(now) is none)
-}
-
-fn no_stretch_stops_fitting(before: State, after: State, now: Moment) -> Bool {
-  claim result == stretches.still_fit(before, after, after.tonight(now))
-
-  stretches.overfull(after, now).all(first => stretches.is_overfull(before, first))
-}
-
-fn every_new_swap(before: State, after: State, rule: fn(Swap) -> Bool) -> Bool {
-  after.swaps.all_new_values(before.swaps, swap => swap, swap => rule(swap))
-}
-
-// `rule` is given the swap's number, the swap and its undo. An undo that has no swap breaks it.
-fn every_new_undo(before: State, after: State, rule: fn(Int, Swap, Undo) -> Bool) -> Bool {
-  after.undos.all_changes(before.undos, (number, _, saved) => {
-    undo = saved else return true
-    before.swaps.get(number) is some(swap) and rule(number, swap, undo)
-  })
-}
-
-fn Swap.is_true_of(self, before: State, after: State) -> Bool {
-  before.wheel.get(@slot) == @removed and after.wheel.get(@slot) == @loaded
-}
-
-fn Swap.is_explained(self, before: State, now: Moment) -> Bool {
-  removed = @removed else return true
-  @reason is not none or not before.is_needed_tonight(removed, now)
-}
-
-fn Swap.was_listed(self, before: State, now: Moment) -> Bool {
-  load = @loaded else return false
-  forecast.todays_moves(before, now).has(forecast.Move { slot: @slot, remove: @removed, load })
-}
-
-fn wheel_changes_are_logged(before: State, after: State) -> Bool {
-  number = before.swaps.size() + 1
-  after.wheel.all_changes(before.wheel, (slot, _, _) => {
-    is_swapped = not before.swaps.has(number) and after.swaps.get(number)?.slot == slot
-    is_swapped or not every_new_undo(before, after, (_, swap, _) => swap.slot != slot)
-  })
 }
 
 fn are_all_nights_sound(db: State) -> Bool {
