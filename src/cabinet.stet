@@ -30,11 +30,11 @@ pub fn glass(db: State, id: FilterId) -> Glass {
 
 // Gives the filters from the bluest to the reddest.
 export query list(_: User, db: State, now: Now) -> List<ListedFilter> {
-  demands = forecast.demands(db, now)
+  booked = forecast.booked_nights(db, now)
   listed = db.filters.all().keys().map(id => ListedFilter {
     glass: glass(db, id),
     slot: db.slot_of(id),
-    next_needed: forecast.next_need(demands, id),
+    next_needed: forecast.next_need(booked, id),
     times_handled: db.times_handled(id),
     has_been_used: db.has_been_used(id),
   })

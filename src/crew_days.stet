@@ -142,7 +142,7 @@ fn warning(before: State, after: State, now: Moment) -> Warning {
   }
 
   var losses = List<Loss>(), described = ""
-  for night in forecast.demands(before, now) {
+  for night in forecast.booked_nights(before, now) {
     var loss = Loss { date: night.date }
     for id in night.filters {
       shortage = Shortage { date: night.date, id }
@@ -162,9 +162,9 @@ fn warning(before: State, after: State, now: Moment) -> Warning {
 }
 
 fn new_shortages(before: State, after: State, now: Moment) -> Set<Shortage> {
-  (tonight, nights) = (before.tonight(now), forecast.demands(before, now))
-  short_already = Set.of(forecast.shortages(before, tonight, nights))
-  Set.of(forecast.shortages(after, tonight, nights).filter(it => not short_already.has(it)))
+  (tonight, booked) = (before.tonight(now), forecast.booked_nights(before, now))
+  short_already = Set.of(forecast.shortages(before, tonight, booked))
+  Set.of(forecast.shortages(after, tonight, booked).filter(it => not short_already.has(it)))
 }
 
 fn all_in_service(db: State) -> State {

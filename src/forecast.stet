@@ -1,4 +1,5 @@
-// Runs the planner on the saved nights, for this afternoon and for each one after it.
+// Runs the planner on the saved nights, for this afternoon and for each one after it. A list called
+// `booked` has only booked nights. One called `days` also has the free ones that begin a stretch.
 part plan_rules
 part proofs/forecast
 
@@ -13,70 +14,72 @@ pub data Move { slot: Int, remove: FilterId?, load: FilterId }
 // `wheel` is as it will be once the moves have been made.
 pub data Afternoon { date: time.Date, moves: List<Move>, wheel: List<FilterId?> }
 
-// A free night has no filters.
+// The filters that a date's night needs. A free night needs none.
 pub data Demand { date: time.Date, filters: List<FilterId> }
 
-pub fn demands(db: State, now: Moment) -> List<Demand> {
+pub fn booked_nights(db: State, now: Moment) -> List<Demand> {
   claim are_the_booked_nights(db, db.tonight(now), result)
 
   db.coming_nights(now).map(((date, night)) => Demand { date, filters: night.filters })
 }
 
 // The coming days that the plan has an afternoon for.
-pub fn days(db: State, now: Moment) -> List<Demand> {
+pub fn planned_days(db: State, now: Moment) -> List<Demand> {
   claim are_the_days(db, db.tonight(now), result)
 
-  with_first_days(db, db.tonight(now), demands(db, now))
+  with_first_days(db, db.tonight(now), booked_nights(db, now))
 }
 
-// Adds the first day of each stretch that `nights` are in, if its own night is free.
-fn with_first_days(db: State, tonight: time.Date, nights: [Demand]) -> List<Demand> {
-  claim if are_the_booked_nights(db, tonight, nights) { are_the_days(db, tonight, result) }
+// Adds the first day of each stretch that has one of `booked`, if its own night is free. A stretch
+// that's under way on `from` begins there.
+fn with_first_days(db: State, from: time.Date, booked: [Demand]) -> List<Demand> {
+  claim if are_the_booked_nights(db, from, booked) { are_the_days(db, from, result) }
 
-  var all = List<Demand>()
-  for done, night in nights {
-    invariant if are_the_booked_nights(db, tonight, nights) {
-      are_the_days_so_far(db, tonight, nights[..done], all)
+  var days = List<Demand>()
+  for done, night in booked {
+    invariant if are_the_booked_nights(db, from, booked) {
+      are_the_days_so_far(db, from, booked[..done], days)
     }
 
-    // Looking back no further than the night before keeps a long stretch quick.
-    previous = all.last()?.date
-    first = stretches.start_of(db, night.date, previous else tonight)
-    if first != night.date and first != previous { all.push(Demand { date: first, filters: [] }) }
-    all.push(night)
+    // Looking back no further than the last booked night keeps a long stretch quick.
+    previous = days.last()?.date
+    earliest = previous else from
+    first = stretches.start_of(db, night.date, earliest)
+    if first != night.date and first != previous { days.push(Demand { date: first, filters: [] }) }
+    days.push(night)
   }
 
-  all
+  days
 }
 
-pub fn next_need(nights: [Demand], id: FilterId) -> time.Date? {
-  nights.first_where(night => night.filters.has(id))?.date
+pub fn next_need(demands: [Demand], id: FilterId) -> time.Date? {
+  demands.first_where(demand => demand.filters.has(id))?.date
 }
 
-// Gives an afternoon for each of `nights`, supposing that the crew follows the plan.
-pub fn afternoons(db: State, nights: [Demand]) -> List<Afternoon> {
+// Gives an afternoon for each of `days`, supposing that the crew follows the plan.
+pub fn afternoons(db: State, days: [Demand]) -> List<Afternoon> {
   claim every tonight: time.Date {
-    if are_the_days(db, tonight, nights) { is_the_plan(db, tonight, result) }
+    if are_the_days(db, tonight, days) { is_the_plan(db, tonight, result) }
   }
 
-  claim if nights.size > 0 { result.first()?.moves == first_moves(db, nights) }
+  claim if days.size > 0 { result.first()?.moves == first_moves(db, days) }
 
   faulty = out_of_service(db)
-  wanted = nights.map(night => copy night.filters)
+  wanted = days.map(day => copy day.filters)
   var wheel = db.slots(), planned = List<Afternoon>()
-  for i, night in nights {
+  for i, day in days {
     invariant planned.size == i and identical(wheel[..], wheel_before(db, planned, i))
-    invariant every j, afternoon in planned { afternoon.date == nights[j].date }
-    invariant if i > 0 { planned[0].moves == first_moves(db, nights) }
-    invariant if are_booked_in_a_row(db, nights) {
+    invariant every j, afternoon in planned { afternoon.date == days[j].date }
+    invariant if i > 0 { planned[0].moves == first_moves(db, days) }
+    invariant if skip_no_booking(db, days) {
       every j, afternoon in planned {
         is_right_afternoon(db, wheel_before(db, planned, j), afternoon)
       }
     }
 
-    moves = moves_for(db, wheel, nights[i..], wanted[i..], faulty)
+    moves = moves_for(db, wheel, days[i..], wanted[i..], faulty)
     make_moves(edit wheel, moves)
-    planned.push(Afternoon { date: night.date, moves, wheel })
+    planned.push(Afternoon { date: day.date, moves, wheel })
   }
 
   planned
@@ -88,28 +91,28 @@ pub fn out_of_service(db: State) -> List<FilterId> {
   db.filters.all().keys().filter(id => db.filters.get(id)?.fault is not none)
 }
 
-// The list for the afternoon before the first of `nights`. `wanted` has just their filters.
+// The list for the first of `days`. `wanted` has just their filters.
 fn moves_for(
   db: State,
   wheel: [FilterId?],
-  nights: [Demand],
+  days: [Demand],
   wanted: [List<FilterId>],
   faulty: [FilterId],
 ) -> List<Move> {
-  require nights.size > 0
-  proved require are_the_filters_of(wanted, nights)
+  require days.size > 0
+  proved require are_the_filters_of(wanted, days)
   proved require every id: FilterId { faulty.has(id) == is_out_of_service(db, id) }
   claim result.all_distinct(move => move.slot)
-  claim if are_booked_in_a_row(db, nights) { is_right_list(db, nights[0].date, wheel, result) }
+  claim if skip_no_booking(db, days) { is_right_list(db, days[0].date, wheel, result) }
 
-  if not stretches.has_crew(db, nights[0].date) { return [] }
-  last = stretches.end_of(db, nights[0].date)
-  stretch_size = nights.find_where(night => night.date > last) else nights.size
+  if not stretches.has_crew(db, days[0].date) { return [] }
+  last = stretches.end_of(db, days[0].date)
+  stretch_size = days.find_where(day => day.date > last) else days.size
   steps = planner.plan(wheel, wanted, stretch_size, faulty)
-  proof nights_keep_their_order(db, nights, wanted)
-  prove if are_booked_in_a_row(db, nights) {
+  proof days_keep_their_order(db, days, wanted)
+  prove if skip_no_booking(db, days) {
     every id: FilterId {
-      planner.is_listed(id, wanted, stretch_size) == stretches.lists(db, nights[0].date, id)
+      planner.is_listed(id, wanted, stretch_size) == stretches.lists(db, days[0].date, id)
     }
   }
 
@@ -125,13 +128,13 @@ fn make_moves(edit wheel: List<FilterId?>, moves: [Move]) {
   for move in moves { wheel[move.slot - 1] = move.load }
 }
 
-// The coming nights as they'd be with `filters` on each of `dates`.
+// The booked nights as they'd be with `filters` on each of `dates`.
 pub fn supposing(db: State, now: Moment, dates: [time.Date], filters: [FilterId]) -> List<Demand> {
   // These are the only nights that the planner is given without their having passed the saved
   // rules.
   proved require could_be_saved(db, filters)
 
-  others = demands(db, now).filter(night => not dates.has(night.date))
+  others = booked_nights(db, now).filter(night => not dates.has(night.date))
   (others + dates.map(date => Demand { date, filters })).sorted_by(night => night.date)
 }
 
@@ -139,19 +142,19 @@ pub spec fn could_be_saved(db: State, filters: [FilterId]) -> Bool {
   filters.size <= db.observatory.slots and every id in filters { db.filters.row(id) is not none }
 }
 
-pub fn count_swaps(db: State, tonight: time.Date, nights: [Demand]) -> Int {
-  afternoons(db, with_first_days(db, tonight, nights)).sum(afternoon => afternoon.moves.size)
+pub fn count_swaps(db: State, from: time.Date, booked: [Demand]) -> Int {
+  afternoons(db, with_first_days(db, from, booked)).sum(afternoon => afternoon.moves.size)
 }
 
 // A filter that a night lists, and that won't be in the wheel then.
 pub data Shortage { date: time.Date, id: FilterId }
 
 // Gives the earliest night's first.
-pub fn shortages(db: State, tonight: time.Date, nights: [Demand]) -> List<Shortage> {
-  all = with_first_days(db, tonight, nights)
+pub fn shortages(db: State, from: time.Date, booked: [Demand]) -> List<Shortage> {
+  days = with_first_days(db, from, booked)
   var found = List<Shortage>()
-  for i, afternoon in afternoons(db, all) {
-    for id in all[i].filters {
+  for i, afternoon in afternoons(db, days) {
+    for id in days[i].filters {
       if not afternoon.wheel.has(id) { found.push(Shortage { date: afternoon.date, id }) }
     }
   }
@@ -162,23 +165,21 @@ pub fn shortages(db: State, tonight: time.Date, nights: [Demand]) -> List<Shorta
 // The day crew's list. It's empty if there's no crew today, or nobody has booked in its stretch.
 pub fn todays_moves(db: State, now: Moment) -> List<Move> {
   claim is_right_list(db, db.tonight(now), saved_wheel(db), result)
-  claim if days(db, now).first()?.date == db.tonight(now) {
-    result == first_moves(db, days(db, now))
+  claim if planned_days(db, now).first()?.date == db.tonight(now) {
+    result == first_moves(db, planned_days(db, now))
   } else {
     result.is_empty()
   }
 
-  nights = days(db, now)
-  if nights.first()?.date != db.tonight(now) { return [] }
-  first_moves(db, nights)
+  days = planned_days(db, now)
+  if days.first()?.date != db.tonight(now) { return [] }
+  first_moves(db, days)
 }
 
-fn first_moves(db: State, nights: [Demand]) -> List<Move> {
-  require nights.size > 0
-  claim if are_booked_in_a_row(db, nights) {
-    is_right_list(db, nights[0].date, saved_wheel(db), result)
-  }
+fn first_moves(db: State, days: [Demand]) -> List<Move> {
+  require days.size > 0
+  claim if skip_no_booking(db, days) { is_right_list(db, days[0].date, saved_wheel(db), result) }
 
-  wanted = nights.map(night => copy night.filters)
-  moves_for(db, db.slots(), nights, wanted, out_of_service(db))
+  wanted = days.map(day => copy day.filters)
+  moves_for(db, db.slots(), days, wanted, out_of_service(db))
 }

@@ -27,38 +27,38 @@ pub spec fn has_afternoon(db: State, tonight: time.Date, date: time.Date) -> Boo
   }
 }
 
-// `nights` has every night that's booked from `tonight` on, and no other, in order.
-pub spec fn are_the_booked_nights(db: State, tonight: time.Date, nights: [Demand]) -> Bool {
-  have_every_booking(db, tonight, nights)
-    and every night in nights { db.nights.row(night.date) is not none }
+// `booked` has every night that's booked from `tonight` on, and no other, in order.
+pub spec fn are_the_booked_nights(db: State, tonight: time.Date, booked: [Demand]) -> Bool {
+  have_every_booking(db, tonight, booked)
+    and every night in booked { db.nights.row(night.date) is not none }
 }
 
-pub spec fn are_the_days(db: State, tonight: time.Date, nights: [Demand]) -> Bool {
-  have_every_booking(db, tonight, nights)
-    and (every night in nights { has_afternoon(db, tonight, night.date) })
+pub spec fn are_the_days(db: State, tonight: time.Date, days: [Demand]) -> Bool {
+  have_every_booking(db, tonight, days)
+    and (every day in days { has_afternoon(db, tonight, day.date) })
     and every date: time.Date {
       if has_afternoon(db, tonight, date) {
-        any night in nights { night.date == date }
+        any day in days { day.date == date }
       }
     }
 }
 
-// `nights` has every night that's booked from `tonight` on, and perhaps some free ones, in order.
-pub spec fn have_every_booking(db: State, tonight: time.Date, nights: [Demand]) -> Bool {
-  (every night in nights { night.date >= tonight and is_as_saved(db, night) })
+// `days` has every night that's booked from `tonight` on, and perhaps some free ones, in order.
+pub spec fn have_every_booking(db: State, tonight: time.Date, days: [Demand]) -> Bool {
+  (every day in days { day.date >= tonight and is_as_saved(db, day) })
     and (every date: time.Date {
       if date >= tonight and db.nights.row(date) is not none {
-        any night in nights { night.date == date }
+        any day in days { day.date == date }
       }
     })
-    and every i in 0..nights.size {
-      every j in 0..i { nights[j].date < nights[i].date }
+    and every i in 0..days.size {
+      every j in 0..i { days[j].date < days[i].date }
     }
 }
 
-spec fn is_as_saved(db: State, night: Demand) -> Bool {
-  saved = db.nights.row(night.date) else return night.filters.is_empty()
-  identical(saved.filters, night.filters)
+spec fn is_as_saved(db: State, day: Demand) -> Bool {
+  saved = db.nights.row(day.date) else return day.filters.is_empty()
+  identical(saved.filters, day.filters)
 }
 
 pub spec fn is_right_afternoon(db: State, wheel: [FilterId?], afternoon: Afternoon) -> Bool {

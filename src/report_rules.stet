@@ -7,7 +7,7 @@ spec fn is_the_report_on(db: State, now: Moment, date: time.Date, found: Report?
 }
 
 spec fn is_true_now(db: State, now: Moment, report: Report) -> Bool {
-  planned = forecast.afternoons(db, forecast.days(db, now))
+  planned = forecast.afternoons(db, forecast.planned_days(db, now))
   forecast.is_the_plan(db, db.tonight(now), planned)
     and is_true_report(db, db.tonight(now), planned, report)
 }

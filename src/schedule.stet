@@ -152,10 +152,14 @@ pub data Plan { tonight: time.Date, slots: Int, reports: List<Report>, free: Lis
 export query plan(user: User, db: State, now: Now) -> Plan {
   claim succeeds
     and result.reports.map(report => report.booking.date)
-      == forecast.demands(db, now).map(night => night.date)
+      == forecast.booked_nights(db, now).map(night => night.date)
   claim succeeds and every report in result.reports { is_true_now(db, now, report) }
   claim succeeds
-    and are_the_free_afternoons(db, forecast.afternoons(db, forecast.days(db, now)), result.free)
+    and are_the_free_afternoons(
+      db,
+      forecast.afternoons(db, forecast.planned_days(db, now)),
+      result.free,
+    )
 
   outlook = outlook_for(user, db, now)
   reports = db.coming_nights(now).map(((date, night)) => outlook.report(date, night))
@@ -167,24 +171,24 @@ export query plan(user: User, db: State, now: Now) -> Plan {
   }
 }
 
-// The plan for every coming night, worked out once for a query. `demands` and `afternoons` have the
-// same nights in the same order.
+// The plan for every coming night, worked out once for a query. `days` and `afternoons` have the
+// same dates in the same order.
 type Outlook {
   user: read User,
   db: read State,
   tonight: time.Date,
   first_crew_day: time.Date,
-  demands: List<Demand>,
+  days: List<Demand>,
   afternoons: List<Afternoon>,
 }
   claim forecast.is_the_plan(@db, @tonight, @afternoons)
   claim stretches.is_first_crew_day(@db, @tonight, @first_crew_day)
 
 fn outlook_for(user: User, db: State, now: Moment) -> Outlook {
-  (tonight, demands) = (db.tonight(now), forecast.days(db, now))
-  afternoons = forecast.afternoons(db, demands)
+  (tonight, days) = (db.tonight(now), forecast.planned_days(db, now))
+  afternoons = forecast.afternoons(db, days)
   first_crew_day = stretches.first_crew_day(db, tonight)
-  Outlook { user, db, tonight, first_crew_day, demands, afternoons }
+  Outlook { user, db, tonight, first_crew_day, days, afternoons }
 }
 
 fn Outlook.slots(self) -> List<Slot> {
@@ -192,7 +196,7 @@ fn Outlook.slots(self) -> List<Slot> {
   List.filled_by(held.size, index => Slot {
     number: index + 1,
     glass: @glass_in(held[index]),
-    next_needed: if held[index] is some(id) { forecast.next_need(@demands, id) } else { none },
+    next_needed: if held[index] is some(id) { forecast.next_need(@days, id) } else { none },
   })
 }
 
@@ -266,13 +270,13 @@ fn Outlook.chores(self, i: Int) -> List<Chore> {
   require 0 <= i < @afternoons.size
   claim moves_of(result) == @afternoons[i].moves and names_its_moves(result)
 
-  later = @demands[i + 1..]
+  later = @days[i + 1..]
   @afternoons[i].moves.map(move => Chore {
     move,
     remove: @glass_in(move.remove),
     load: glass(@db, move.load),
     removed_until: if move.remove is some(id) { forecast.next_need(later, id) } else { none },
-    later_night: if @demands[i].filters.has(move.load) {
+    later_night: if @days[i].filters.has(move.load) {
       none
     } else {
       forecast.next_need(later, move.load)

@@ -35,16 +35,16 @@ pub fn first_crew_day(db: State, from: time.Date) -> time.Date {
   day
 }
 
-// The first date of the stretch that `date` is in.
-pub fn start_of(db: State, date: time.Date, tonight: time.Date) -> time.Date {
-  require tonight <= date
-  claim begins_on(db, tonight, result) and includes(db, result, date)
+// The first date of the stretch that `date` is in, looking back no further than `earliest`.
+pub fn start_of(db: State, date: time.Date, earliest: time.Date) -> time.Date {
+  require earliest <= date
+  claim begins_on(db, earliest, result) and includes(db, result, date)
 
   var first = date
-  while first > tonight and not has_crew(db, first) {
-    invariant tonight <= first and includes(db, first, date)
+  while first > earliest and not has_crew(db, first) {
+    invariant earliest <= first and includes(db, first, date)
 
-    first = first.plus_days(-1) else panic("tonight is earlier still")
+    first = first.plus_days(-1) else panic("`earliest` is earlier still")
   }
 
   first
@@ -113,7 +113,7 @@ pub fn overfull(db: State, now: Moment) -> List<time.Date> {
   }
 
   tonight = db.tonight(now)
-  dates = forecast.days(db, now).map(day => day.date)
+  dates = forecast.planned_days(db, now).map(day => day.date)
   prove every first: time.Date {
     if begins_on(db, tonight, first) and not fits(db, first) { dates.has(first) }
   } by {

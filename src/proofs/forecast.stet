@@ -1,23 +1,23 @@
 part of forecast
 
-// No night is missing from the first of these on.
-spec fn are_booked_in_a_row(db: State, nights: [Demand]) -> Bool {
-  nights.is_empty() or have_every_booking(db, nights[0].date, nights)
+// No booked night is missing from the first of these on. Any of the free ones may be.
+spec fn skip_no_booking(db: State, days: [Demand]) -> Bool {
+  days.is_empty() or have_every_booking(db, days[0].date, days)
 }
 
-spec fn are_the_filters_of(wanted: [List<FilterId>], nights: [Demand]) -> Bool {
-  wanted.size == nights.size and every i, night in nights { identical(wanted[i], night.filters) }
+spec fn are_the_filters_of(wanted: [List<FilterId>], days: [Demand]) -> Bool {
+  wanted.size == days.size and every i, day in days { identical(wanted[i], day.filters) }
 }
 
-// `days` ends with the last of `nights`, and has every afternoon up to that one.
+// `days` ends with the last of `booked`, and has every afternoon up to that one.
 spec fn are_the_days_so_far(
   db: State,
   tonight: time.Date,
-  nights: [Demand],
+  booked: [Demand],
   days: [Demand],
 ) -> Bool {
-  if nights.is_empty() { return days.is_empty() }
-  last = nights[nights.size - 1].date
+  if booked.is_empty() { return days.is_empty() }
+  last = booked[booked.size - 1].date
   days.size > 0
     and days[days.size - 1].date == last
     and (every day in days {
@@ -34,13 +34,13 @@ spec fn are_the_days_so_far(
 }
 
 // The planner only asks `wanted` which of two filters is needed first.
-proof fn nights_keep_their_order(db: State, nights: [Demand], wanted: [List<FilterId>]) {
-  require nights.size > 0, are_the_filters_of(wanted, nights)
-  claim if are_booked_in_a_row(db, nights) {
+proof fn days_keep_their_order(db: State, days: [Demand], wanted: [List<FilterId>]) {
+  require days.size > 0, are_the_filters_of(wanted, days)
+  claim if skip_no_booking(db, days) {
     every id: FilterId {
       every other: FilterId {
         planner.is_needed_as_soon(id, other, wanted)
-          == is_needed_as_soon(db, nights[0].date, id, other)
+          == is_needed_as_soon(db, days[0].date, id, other)
       }
     }
   }
