@@ -7,6 +7,9 @@ import ../share/booking { is_bookable, night_name }
 import ./access
 import ./account
 import ./forecast
+import ./forecast { Demand, Shortage }
+import ./schedule
+import ./schedule { Standing }
 import ./state { FilterId, FilterList, Night, Program, State }
 import ./stretches
 
@@ -22,6 +25,8 @@ pub fn booking_of(date: time.Date, night: Night) -> Booking {
   Booking { date, astronomer_id: night.astronomer_id, request }
 }
 
+// ## What the booking form is told
+
 // How many more swaps the coming nights take with these filters on that run than with it left free.
 // That's negative if they take the place of loads in a stretch that doesn't fit.
 export query added_swaps(
@@ -34,11 +39,9 @@ export query added_swaps(
 ) -> Int {
   claim succeeds == forecast.could_be_saved(db, filters)
 
-  check_filters(db, filters)
-  (run, from) = (run_from(db, date, length), min(db.tonight(now), date))
-  with_run = forecast.supposing(db, now, run, filters)
-  others = with_run.filter(night => not run.has(night.date))
-  forecast.count_swaps(db, from, with_run) - forecast.count_swaps(db, from, others)
+  Trial { run, booked, from } = trial_of(db, now, date, filters, length)
+  others = booked.filter(night => not run.has(night.date))
+  forecast.count_swaps(db, from, booked) - forecast.count_swaps(db, from, others)
 }
 
 // A filter that some nights of a run wouldn't get, for want of a crew or else of room.
@@ -53,24 +56,43 @@ export query missed_filters(
   filters: FilterList,
   length: RunLength,
 ) -> List<Miss> {
-  check_filters(db, filters)
-  (run, from) = (run_from(db, date, length), min(db.tonight(now), date))
-  shortages = forecast.shortages(db, from, forecast.supposing(db, now, run, filters))
+  Trial { run, booked, from } = trial_of(db, now, date, filters, length)
+  shortages = forecast.shortages(db, from, booked)
   first_crew_day = stretches.first_crew_day(db, from)
   var misses = List<Miss>()
   for id in filters {
     if db.filter(id).fault is not none { continue }
-    for lacks_crew in [true, false] {
-      dates = run.filter(night => {
-        (night < first_crew_day) == lacks_crew
-          and shortages.has(forecast.Shortage { date: night, id })
-      })
+    var dates_by_reason = Map<Standing, List<time.Date>>()
+    for night in run {
+      if not shortages.has(Shortage { date: night, id }) { continue }
+      dates_by_reason.get_or_insert(schedule.why_left_out(night, first_crew_day), []).push(night)
+    }
 
-      if not dates.is_empty() { misses.push(Miss { id, lacks_crew, dates }) }
+    for why, dates in dates_by_reason {
+      misses.push(Miss { id, lacks_crew: why is :no_crew, dates })
     }
   }
 
   misses
+}
+
+// A run that hasn't been saved. `booked` has the nights as they'd be with it, and a plan for those
+// starts on `from`.
+data Trial { run: List<time.Date>, booked: List<Demand>, from: time.Date }
+
+fn trial_of(
+  db: State,
+  now: Moment,
+  first: time.Date,
+  filters: [FilterId],
+  length: RunLength,
+) -> Trial {
+  check_filters(db, filters)
+  run = run_from(db, first, length)
+
+  // A form can be left open until its night is over, and a plan can't start after its first night.
+  from = min(db.tonight(now), first)
+  Trial { booked: forecast.supposing(db, now, run, filters), run, from }
 }
 
 // The first night may be the one that's being edited. The run stops short of any other that's
@@ -83,6 +105,8 @@ fn run_from(db: State, first: time.Date, length: RunLength) -> List<time.Date> {
 
   run
 }
+
+// ## Saving
 
 // Books `length` nights in a row, or none of them if any is refused.
 export mutation book(

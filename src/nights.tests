@@ -124,6 +124,15 @@ test "the swaps aren't counted for a filter that isn't the cabinet's" with scena
   })
 }
 
+test "a form that was left open is still answered once its night is over" with scenarios {
+  play(() => {
+    crew = weekday_team(6)
+    ids = crew.request("R").filters
+    expect crew.ann.send(Server.nights.added_swaps(march(5), ids)) == 1
+    expect crew.ann.send(Server.nights.missed_filters(march(5), ids, 1)) == []
+  })
+}
+
 // ## Stretches
 
 fn too_many(first: Int, last: Int) -> Text {

@@ -24,6 +24,12 @@ pub type Standing =
   | no_crew  // It's not in the wheel, and there's no crew day before that night.
   | night_is_over
 
+// Why the plan leaves a night without a filter that's in service. Once a crew has come, it has
+// loaded all that there's room for.
+pub fn why_left_out(night: time.Date, first_crew_day: time.Date) -> Standing {
+  if night < first_crew_day { :no_crew } else { :no_room }
+}
+
 pub data Need { glass: Glass, standing: Standing }
 
 // A move, with what the crew needs to know to make it. It has a `later_night` if the filter
@@ -256,9 +262,8 @@ fn Outlook.standing(self, id: FilterId, i: Int) -> Standing {
   claim is_true_standing(@db, @tonight, @afternoons, i, id, result)
 
   if @db.filter(id).fault is not none { return :out_of_service }
-  index = @afternoons[i].wheel.find(some(id)) else {
-    return if @afternoons[i].date < @first_crew_day { :no_crew } else { :no_room }
-  }
+  index = @afternoons[i].wheel.find(some(id))
+    else return why_left_out(@afternoons[i].date, @first_crew_day)
 
   last_load = @afternoons[..i + 1].find_last_where(it => it.moves.any(move => move.load == id))
   proof stays_unless_loaded(@db, @tonight, @afternoons, id, index, (last_load else -1) + 1, i + 1)

@@ -19,22 +19,31 @@ pub view NightCard(report: Report, tonight: time.Date) {
   </article>
 }
 
+// A night is labeled for its most pressing filter.
 pub view ReadinessBadge(needs: [Need]) {
   in_place = needs.count(need => need.standing is :in_slot(_))
 
-  if needs.any(need => need.standing is :night_is_over) {
-    <span class="badge">"Over"</span>
-  } else if needs.any(need => need.standing is :no_room) {
-    <span class="badge danger">"Short of a filter"</span>
-  } else if needs.any(need => need.standing is :out_of_service) {
-    <span class="badge danger">"Filter out of service"</span>
-  } else if needs.any(need => need.standing is :no_crew) {
-    <span class="badge danger">"Short of a filter"</span>
-  } else if in_place == needs.size {
-    <span class="badge success">"Filters in place"</span>
-  } else {
-    <span class="badge warning">"{in_place} of {needs.size} in place"</span>
+  match needs.max_by(need => urgency(need.standing))?.standing {
+    some(:night_is_over) => <span class="badge">"Over"</span>
+    some(:no_room | :no_crew) => <span class="badge danger">"Short of a filter"</span>
+    some(:out_of_service) => <span class="badge danger">"Filter out of service"</span>
+    some(:due(_) | :out_and_back(_)) => <span class="badge warning">
+      "{in_place} of {needs.size} in place"
+    </span>
+    some(:in_slot(_)) | none => <span class="badge success">"Filters in place"</span>
   }
+}
+
+// No room and no crew share a label, but not a rank. A night with no room is always called short,
+// since a repair wouldn't make room. A filter that only lacks a crew can still be loaded off the
+// plan, so one that's out of service comes ahead of it.
+table urgency(standing: Standing) -> Int {
+  :night_is_over              => 5
+  :no_room                    => 4
+  :out_of_service             => 3
+  :no_crew                    => 2
+  :due(_) or :out_and_back(_) => 1
+  :in_slot(_)                 => 0
 }
 
 view NeedList(needs: [Need], tonight: time.Date) {
