@@ -8,7 +8,7 @@ import server/store
 import ../share/booking { days_bookable, is_bookable }
 import ./forecast
 import ./forecast { Shortage }
-import ./state { Filter, State, Weekdays }
+import ./state { Filter, FilterId, State, Weekdays }
 
 // Dates in a row that have the same mark.
 pub data Marked { key first: time.Date, last: time.Date, has_crew: Bool }
@@ -131,34 +131,66 @@ fn check_confirmed(before: State, after: State, now: Moment, confirmed: Text?) {
   }
 }
 
+// ## What a change costs
+
+// A page that was opened before an upgrade can still send back its digest, so `code` never changes.
+table LossKind    | code: Str {
+  as_things_stand | "now"
+  once_in_service | "later"
+}
+
+data LostFilter { date: time.Date, id: FilterId, kind: LossKind }
+
 fn warning(before: State, after: State, now: Moment) -> Warning {
-  lost = new_shortages(before, after, now)
+  lost = lost_filters(before, after, now)
+  Warning { losses: by_night(before, lost), digest: digest_of(lost) }
+}
+
+// Gives each once, by date, and then in the order that its night lists them.
+fn lost_filters(before: State, after: State, now: Moment) -> List<LostFilter> {
+  as_things_stand = new_shortages(before, after, now)
 
   // Nobody is asked when a filter is returned to service, so they're asked about that now.
-  lost_in_service = if forecast.out_of_service(before).is_empty() {
+  once_in_service = if forecast.out_of_service(before).is_empty() {
     Set<Shortage>()
   } else {
     new_shortages(all_in_service(before), all_in_service(after), now)
   }
 
-  var losses = List<Loss>(), described = ""
+  var lost = List<LostFilter>()
   for night in forecast.booked_nights(before, now) {
-    var loss = Loss { date: night.date }
     for id in night.filters {
       shortage = Shortage { date: night.date, id }
-      if lost.has(shortage) {
-        loss.filters.push(before.filter(id).label.name)
-        described.add("{night.date} {id} now ")
-      } else if lost_in_service.has(shortage) {
-        loss.once_in_service.push(before.filter(id).label.name)
-        described.add("{night.date} {id} later ")
+      if as_things_stand.has(shortage) {
+        lost.push(LostFilter { date: night.date, id, kind: :as_things_stand })
+      } else if once_in_service.has(shortage) {
+        lost.push(LostFilter { date: night.date, id, kind: :once_in_service })
       }
     }
-
-    if not loss.filters.is_empty() or not loss.once_in_service.is_empty() { losses.push(loss) }
   }
 
-  Warning { losses, digest: codec.hex(sha256.sha256(described)) }
+  lost
+}
+
+fn by_night(db: State, lost: [LostFilter]) -> List<Loss> {
+  var losses = List<Loss>()
+  for it in lost {
+    if losses.last()?.date != it.date { losses.push(Loss { date: it.date }) }
+    edit loss = losses[losses.size - 1]
+    name = db.filter(it.id).label.name
+    match it.kind {
+      :as_things_stand => loss.filters.push(name)
+      :once_in_service => loss.once_in_service.push(name)
+    }
+  }
+
+  losses
+}
+
+fn digest_of(lost: [LostFilter]) -> Text {
+  var described = ""
+  for it in lost { described.add("{it.date} {it.id} {it.kind.code} ") }
+  codec.hex(sha256.sha256(described))
 }
 
 fn new_shortages(before: State, after: State, now: Moment) -> Set<Shortage> {
