@@ -18,7 +18,6 @@ td.wrap { min-width: 10rem; max-width: 20rem }
 .sign-in-again[open] { display: grid; gap: 1rem }
 .sign-in-again > .row { order: -1 }
 .sign-in-again::backdrop { background: var(--background) }
-fieldset[name=code] { display: contents }
 
 .me { flex-wrap: nowrap; justify-content: space-between }
 .me > a { display: flex; align-items: center; gap: 0.6rem; min-width: 0; color: inherit; line-height: 1.25; text-decoration: none }

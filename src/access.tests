@@ -3,7 +3,6 @@ import server/access_test { Customer }
 import server/request_search
 import server/scenarios { TestClient, anonymous }
 import server/two_worlds
-import ./account { joined }
 import ./cabinet { Glass }
 import ./crew_days { Marking }
 import ./helpers/accounts { invited, signed_in }
@@ -61,7 +60,7 @@ const not_for_astronomers = "/_calls/cabinet/* /_calls/swaps/* except /_calls/ca
 
 // This is called for each of two users, on one server.
 fn set_up_users(name: Str) -> Customer {
-  (astronomer, signed_out, manager) = (joined(name), joined("old-{name}"), signed_in("admin"))
+  (astronomer, signed_out, manager) = (invited(name).0, invited("old-{name}").0, signed_in("admin"))
   expect signed_out.post("/_calls/sign_out", "").status() == 204
   ((technician, technician_id), (leaver, leaver_id)) =
     (invited("crew-{name}"), invited("left-{name}", :technician))

@@ -1,12 +1,9 @@
-// Joining, signing in, and a user's own account.
+// Signing in, and a user's own account.
 import calls { Edit }
-import error
 import server/backend { Password, Session, User }
-import ../share/joining { anyone_may_join }
 import ../share/looks
 import ./access
 import ./access { Duty }
-import ./account_mail
 import ./roles
 import ./roles { Role }
 import ./state { database, State }
@@ -46,28 +43,17 @@ fn own_name(db: State, user: User) -> UserName {
   db.names.get(user.id) else panic("every account is saved with a name")
 }
 
-// The page calls this twice: the first call mails a code, and the second brings it. Without that, a
-// stranger could take someone's address, and be given their records by staff who go by it. The
-// function that's passed last runs in the transaction that adds the user. It can refuse them or
-// save rows.
+// Everyone is invited, so the page never calls this. It only tells anyone who does why they can't
+// join. Its parameters decide which requests get that answer, and which are called malformed.
 export mutation join(
-  edit session: Session,
+  edit _: Session,
   name: UserName,
   email: Text,
   password: Password,
   code: Text?,
 ) by anyone {
-  safe to repeat
-
-  if not anyone_may_join { fail calls.forbidden("You need an invitation to join.") }
-  account_mail.check_can_send()
-  backend.sign_up_with_code(edit session, email, password, code, database, (draft, user) => {
-    checked = checked_name(draft.state, user.id, name) catch _ {
-      fail error.conflict("Choose another name.")
-    }
-
-    draft.state.names.insert(user.id, checked)
-  })
+  _ = (name, email, password, code)
+  fail calls.forbidden("You need an invitation to join.")
 }
 
 export mutation sign_in(edit session: Session, email: Text, password: Password) by anyone {
