@@ -8,9 +8,10 @@ import widgets/dialog
 import widgets/menus
 import widgets/toasts
 import ../../src/account
-import ../../src/cabinet { Glass, ListedFilter }
+import ../../src/cabinet { ListedFilter }
 import ../../src/observatory
 import ../../src/standard_sets { StandardSet }
+import ./cabinet_list
 import ./dates
 import ./filter_dialogs { AddFilterDialog, EditFilterDialog, FaultDialog }
 import ./glass { Chip, Passband }
@@ -48,18 +49,14 @@ view CabinetScreen() at "/cabinet" in Shell {
   />
   match @open {
     some(:add) => <AddFilterDialog on.close={@open = none}/>
-    some(:change(id)) => if find(@filters, id) is some(found) {
-      <EditFilterDialog glass={found} on.close={@open = none}/>
+    some(:change(id)) => if cabinet_list.find(@filters, id) is some(found) {
+      <EditFilterDialog glass={found.glass} on.close={@open = none}/>
     }
-    some(:report_fault(id)) => if find(@filters, id) is some(found) {
-      <FaultDialog glass={found} on.close={@open = none}/>
+    some(:report_fault(id)) => if cabinet_list.find(@filters, id) is some(found) {
+      <FaultDialog glass={found.glass} on.close={@open = none}/>
     }
     none => {}
   }
-}
-
-fn find(filters: [ListedFilter], id: Str) -> Glass? {
-  filters.first_where(filter => filter.glass.id == id)?.glass
 }
 
 fn summary(filters: [ListedFilter]) -> Text {
