@@ -15,22 +15,10 @@ view LogScreen(
   edit page_size: Int = 25,
 ) at "/log" in Shell {
   live filters = await Server.cabinet.list()
-  live found = await Server.logbook.list(Query {
-    search: @search,
-    filter: @filter,
-    sort: @sort,
-    page: @page,
-    page_size: @page_size,
-  })
+  live query = query_of(@search, @filter, @sort, @page, @page_size)
 
-  live query = Query {
-    search: @search,
-    filter: @filter,
-    sort: @sort,
-    page: @page,
-    page_size: @page_size,
-  }
-
+  // This can't be given `query`, since an awaited call can only use the screen's parameters.
+  live found = await Server.logbook.list(query_of(@search, @filter, @sort, @page, @page_size))
   live table = data_table.table(
     @found.rows,
     entry => "{entry.number}",
@@ -62,6 +50,10 @@ view LogScreen(
       }
     }
   </DataTable>
+}
+
+fn query_of(search: Str, filter: Str, sort: Str, page: Int, page_size: Int) -> Query {
+  Query { search, filter, sort, page, page_size }
 }
 
 fn columns(filters: [ListedFilter]) -> List<data_table.Column> {
