@@ -9,7 +9,6 @@ import ./account
 import ./forecast
 import ./forecast { Demand, Shortage }
 import ./schedule
-import ./schedule { Standing }
 import ./state { FilterId, FilterList, Night, Program, State }
 import ./stretches
 
@@ -62,15 +61,12 @@ export query missed_filters(
   var misses = List<Miss>()
   for id in filters {
     if db.filter(id).fault is not none { continue }
-    var dates_by_reason = Map<Standing, List<time.Date>>()
-    for night in run {
-      if not shortages.has(Shortage { date: night, id }) { continue }
-      dates_by_reason.get_or_insert(schedule.why_left_out(night, first_crew_day), []).push(night)
-    }
+    dates = run.filter(night => shortages.has(Shortage { date: night, id }))
 
-    for why, dates in dates_by_reason {
-      misses.push(Miss { id, lacks_crew: why is :no_crew, dates })
-    }
+    // One reason covers them all, since a crew day's own night gets its filters. So a run that
+    // begins with no crew lacks nothing once the crew comes.
+    why = schedule.why_left_out(dates.first() else continue, first_crew_day)
+    misses.push(Miss { id, lacks_crew: why is :no_crew, dates })
   }
 
   misses
