@@ -7,7 +7,7 @@ import server/backend { Now, Staff, Tx, User }
 import server/store
 import ../share/booking { days_bookable, is_bookable }
 import ./forecast
-import ./forecast { Shortage }
+import ./forecast { Demand, Shortage }
 import ./state { Filter, FilterId, State, Weekdays }
 
 // Dates in a row that have the same mark.
@@ -148,17 +148,18 @@ fn warning(before: State, after: State, now: Moment) -> Warning {
 
 // Gives each once, by date, and then in the order that its night lists them.
 fn lost_filters(before: State, after: State, now: Moment) -> List<LostFilter> {
-  as_things_stand = new_shortages(before, after, now)
+  (tonight, booked) = (before.tonight(now), forecast.booked_nights(before, now))
+  as_things_stand = new_shortages(before, after, tonight, booked)
 
   // Nobody is asked when a filter is returned to service, so they're asked about that now.
   once_in_service = if forecast.out_of_service(before).is_empty() {
     Set<Shortage>()
   } else {
-    new_shortages(all_in_service(before), all_in_service(after), now)
+    new_shortages(all_in_service(before), all_in_service(after), tonight, booked)
   }
 
   var lost = List<LostFilter>()
-  for night in forecast.booked_nights(before, now) {
+  for night in booked {
     for id in night.filters {
       shortage = Shortage { date: night.date, id }
       if as_things_stand.has(shortage) {
@@ -193,8 +194,12 @@ fn digest_of(lost: [LostFilter]) -> Text {
   codec.hex(sha256.sha256(described))
 }
 
-fn new_shortages(before: State, after: State, now: Moment) -> Set<Shortage> {
-  (tonight, booked) = (before.tonight(now), forecast.booked_nights(before, now))
+fn new_shortages(
+  before: State,
+  after: State,
+  tonight: time.Date,
+  booked: [Demand],
+) -> Set<Shortage> {
   short_already = Set.of(forecast.shortages(before, tonight, booked))
   Set.of(forecast.shortages(after, tonight, booked).filter(it => not short_already.has(it)))
 }
