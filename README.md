@@ -1,23 +1,31 @@
 # Tonight's Filter Wheel
 
-A telescope's camera holds only a few filters, and every swap risks scratching one. Astronomers book nights and list the filters that they need. Each afternoon the day crew gets a list of what to remove and what to load, which always takes out the filter that won't be needed for longest. Before days with no crew, that list loads for all the nights until the crew is back, which are called a *stretch*. Technicians record each swap, and astronomers watch their filters go in. A swap that was recorded by mistake can be undone on the Tonight screen, until that night ends.
+This web app plans which filters go in a telescope's camera. The camera's wheel holds only a few, and every swap risks scratching one.
 
-    ADMIN_EMAIL=you@example.com ADMIN_PASSWORD=… stet run --watch
+Astronomers book nights and list the filters that they need. Each afternoon the day crew gets a list of what to remove and what to load, which always takes out the filter that won't be needed for longest. Technicians record each swap, and astronomers watch their filters go in. A swap that was recorded by mistake can be undone on the Tonight screen, until that night ends.
 
-Open http://127.0.0.1:8081 and sign in as that manager. Set the wheel's size, the time zone and the crew days, stock the cabinet, and invite everyone else. `stet run` prints the mail that it would send them. It needs Node 22.15 or later.
+Some days may have no crew. The last list before them then loads for all the nights until the crew is back, which are called a *stretch*.
 
-NOTES.md says who may do what. Any manager can demote or disable any other, which withdraws the invitations that they sent and nobody has accepted. Invitations from before the app saved senders have no known sender, so they stay until they're withdrawn by hand on the People screen, or sent again.
+## Try it
+You need Stet, and Node 22.15 or later. Start the app from this folder:
 
-Nobody can take a name that another account has, but they can take one that only reads like it in the log. Once tom is Thomas, someone else can be "tom", or even "tom (now Thomas)", and "аnn" with a Cyrillic а isn't ann. Each swap is still saved under the account that recorded it.
+    ADMIN_EMAIL=you@example.com ADMIN_PASSWORD=a-long-password stet run --watch
 
-Earlier nights are served first, even by a later booking. So in a stretch that already has more filters than the wheel has slots, a booking or an edit that brings no new filter can take a slot from someone's later night. That night then shows "No room in the wheel", and whoever booked isn't told.
+Open http://127.0.0.1:8081, and sign in with that address and password. You're a manager, so you can do the astronomer's and the technician's parts yourself.
 
-A change of crew days asks about what it would cost as things stand, and with every filter in service. It doesn't try each mix in between, so bringing back only some of them could cost a filter that nobody was asked about.
+1. In **Settings**, set "Slots in the wheel" to 2, and press Save.
+2. In **Cabinet**, press "Add a standard set", and choose "Johnson UBVRI".
+3. In **Tonight**, press "Swap…" beside slot 1. Say that B went in, give "Setting up" as the reason, and press "Record the swap". Put V in slot 2 in the same way.
+4. In **Nights**, open tonight, which the calendar highlights. Say that you'll observe Cepheids, type R in Filters, press Enter, and press Book.
+5. Look at **Tonight**. The crew's list says to **remove B** from slot 1 and load R. No night needs B or V yet, so it has picked the lower slot.
+6. Book tomorrow night with B, and the night after that with V.
+7. Look at **Tonight** again. The list now says to **remove V** from slot 2 and load R. It has looked ahead, and seen that B is needed first.
+8. Press Record, and then "Yes, record it". Your night says "Filters in place", and the **Log** begins with "V out, R in".
 
-A new time zone or hour needs no confirming, even if it skips a crew day's list. If Friday's night is free, it can move tonight on to Saturday before Friday's list is done, and the weekend then shows "No crew to load it". Changing it back at once brings the list back.
+For a real observatory, set the time zone and the crew days in Settings too, and invite everyone else from People. `stet run` prints the mail that it would send them, and saves everything in the folder data/. NOTES.md says who may do what, and has the rest of the rules.
 
 ## What's proved
-`stet prove` shows all of these. They're about what the server saves and sends, so what the screens make of that is only tested. So are the observatory's local time, which decides which night is tonight, and that each person has the role that they were given. The proofs take Stet's store and sign-in on trust, and say nothing about a call that panics.
+A proof covers every input, and `stet prove` proves all of the rules below. They're about what the server saves and sends, so what the screens make of that is only tested. So are the observatory's local time, which decides which night is tonight, and that each person has the role that they were given. The proofs take Stet's store and sign-in on trust, and say nothing about a call that panics.
 
 A stretch *fits* if its nights list no more different filters than the wheel has slots.
 
@@ -31,11 +39,11 @@ A stretch *fits* if its nights list no more different filters than the wheel has
 - So if the crew follows the plan, each night of a stretch that fits gets all of its filters that are in service, unless the stretch's crew day has already passed. A crew day's own night gets them even if its stretch doesn't fit. Both suppose that no single night has more filters than the wheel has slots.
 
 **What an astronomer is told about each filter** (src/report_rules.stet):
-- "In slot 3": it's there now, and the plan leaves it there until that night. If all of a night's filters say this, any swap that afternoon is for a later night of its stretch.
-- "Goes in" or "Out, then back": the plan loads it on the date that's given, and keeps it in until that night.
-- "No crew to load it": the plan won't have it in the wheel that night, and there's no crew day from tonight to then.
-- "No room in the wheel": the plan won't have it in the wheel that night, though there is a crew day by then.
-- "Out of service": it is, and a coming night never says anything else of such a filter.
+- "In slot 3" means that it's there now, and the plan leaves it there until that night. If all of a night's filters say this, any swap that afternoon is for a later night of its stretch.
+- "Goes in" and "Out, then back" mean that the plan loads it on the date that's given, and keeps it in until that night.
+- "No crew to load it" means that the plan won't have it in the wheel that night, and there's no crew day from tonight to then.
+- "No room in the wheel" means that the plan won't have it in the wheel that night, though there is a crew day by then.
+- "Out of service" means just that, and a coming night never says anything else of such a filter.
 
 **Recording a swap** (src/swaps.stet):
 - It's refused if the slot doesn't hold the filter that the request says the technician saw.
@@ -66,50 +74,82 @@ A stretch *fits* if its nights list no more different filters than the wheel has
 - Only a date that could be booked is marked with or without a crew, or cleared. That this means from tonight's to 730 days ahead is only tested.
 - Only a manager changes the settings or the crew days, only a technician or a manager changes the cabinet, and a technician can't book a night.
 
-Setting the server's clock back isn't one of those changes. It can reopen a night, even one with more filters than the wheel now has slots, and those that don't fit are then shown as having no room.
-
 **Booking** (src/nights.stet):
 - A booking is saved as it was asked for. Booking, editing or canceling a night changes no other night's booking, though it can change the plan for that night.
 - The booking form is given a count of added swaps just when the chosen filters are the cabinet's and fit the wheel. That the count is right is only tested.
 
 ## What's only tested
-- The observatory's local time. That tonight moves on at the set hour of that time is proved.
-- Which nights and filters a change of crew days would cost, as things stand and with every filter in service, that it isn't saved until those are confirmed, and that it's never refused for lack of room.
-- That a stretch which already doesn't fit is refused a new filter or a smaller wheel, and the dates that a refusal gives.
-- That recording one swap leaves the rest of the list as it was, and which of one night's filters goes in first.
-- That a slot always holds what its latest standing swap loaded, so that this never stops an undo. Which swaps have an Undo beside them, and what a refused undo is told.
-- "Times handled", and that the screens say who undid a swap and when.
-- That a fair booking, edit, change to the cabinet or change of settings is accepted, and which night a refused change of settings names. src/model.tests compares the server with a plain model on generated steps.
-- That an edit to a night is saved as it was typed, and that an edit or a cancellation is refused if the night has changed since it was shown.
-- That the names saved with a swap or an undo are the ones in use at the time, and that the log shows them and searches by them.
-- That an earlier release's data opens, with a crew on every day, and that its swaps keep their names. test/old_data.py starts on some.
-- That a filter can't be given a name that looks like another's, and which people's names count as the same.
-- Which slot is used in a tie, when a filter is next needed, which night a swap is for, how many swaps a choice adds, and which filters it wouldn't get.
-- The next crew day, and the days with no crew that the calendar and the Plan screen list.
-- Which nights the calendar and the board's "Coming up" list, whose night each is said to be, and the name and details that are sent with each filter's id.
-- That no other plan takes fewer loads, so long as every stretch fits. It's compared with every other choice, on wheels of up to four slots and six filters.
-- That each invitation is saved with its sender, and that just theirs are withdrawn. src/invitations.tests compares that with a plain model.
-- The rest of accounts and invitations, that visitors see nothing, and that only managers see email addresses. Everyone who's signed in sees all the rest, so no table is private.
-- Everything on the page, including that it sends what the technician saw and turns each filter's status into "Filters in place".
-- That no night is saved while a filter is typed and not picked, and that a whole name and Enter pick no other filter. src/filter_field.tests tries generated keys and cabinets.
-- That no text covers or crushes anything. src/long_text.tests puts each text at its limit, and measures the screens that show them at eight widths from 320 to 1920.
-- That no large request keeps the server busy. test/large_requests.py tries every export but those for accounts.
-- What happens when people act at once, a reply is lost or the server restarts.
+Tests try these on chosen and generated cases, and nothing proves them.
+
+**The plan:**
+- No other plan takes fewer loads, so long as every stretch fits. It's compared with every other choice, on wheels of up to four slots and six filters.
+- Recording one swap leaves the rest of the list as it was. A night's filters are loaded in the order that it lists them, and a tie goes to the lower slot.
+- The dates are right for when a filter is next needed, which night a swap is for, and the next crew day. So are the days with no crew that the calendar and the Plan screen list.
+- The calendar and "Coming up" list the right nights, and say whose each is. Each filter's id is sent with its own name and details.
+
+**Bookings, the settings and the crew days:**
+- A fair booking, edit, change to the cabinet or change of settings is accepted. src/model.tests compares the server with a plain model on generated steps.
+- An edit to a night is saved as it was typed. An edit or a cancellation is refused if the night has changed since it was shown.
+- The booking form is told how many swaps a choice adds, which filters it wouldn't get, and why.
+- A stretch that already doesn't fit is refused a new filter or a smaller wheel. A refused booking or change of settings gives the right dates.
+- A change of crew days names the nights and filters that it would cost, as things stand and with every filter in service. It isn't saved until those are confirmed, and it's never refused for lack of room.
+- The observatory's local time is right. That tonight moves on at the set hour of that time is proved.
+
+**The log and the cabinet:**
+- A slot always holds what its latest standing swap loaded, so that never stops an undo. The right swaps have an Undo beside them, and a refused undo is told why.
+- "Times handled" is right, and the screens say who undid a swap and when.
+- The names saved with a swap or an undo are the ones in use at the time, and the log shows them and searches by them.
+- A filter can't be given a name that looks like another's.
+
+**Accounts:**
+- Visitors see nothing and can't join, and only managers see email addresses. Everyone who's signed in sees all the rest, so no table is private.
+- Each invitation is saved with its sender, and when a manager is demoted or disabled, just theirs are withdrawn. src/invitations.tests compares that with a plain model.
+- Two people's names count as the same if they look the same, whatever their capitals. The rest of accounts and invitations is only tested too.
+
+**The page,** none of which is proved:
+- It sends what the technician saw, and turns each filter's status into a label such as "Filters in place".
+- No night is saved while a filter is typed and not picked, and a whole name and Enter pick no other filter. src/filter_field.tests tries generated keys and cabinets.
+- No text covers or crushes anything. src/long_text.tests puts each text at its limit, and measures the screens that show them at eight widths from 320 to 1920.
+- The example above works as it's shown. src/readme.tests follows it.
+
+**The running server:**
+- Nothing is lost or done twice when people act at once, a reply is lost or the server restarts.
+- No large request keeps it busy. test/large_requests.py tries every export but those for accounts.
+- An earlier release's data opens with a crew on every day, and its swaps keep their names. test/old_data.py starts on some.
 
 Three rules are checked on every change, and not proved:
 - Only a manager sets someone else's name.
 - Nobody is given a name that another account has, apart from a manager who's added at start-up.
 - An open invitation's saved sender is a manager who can sign in.
 
-The proofs are about this release's changes, so it checks the wheel and the nights' filters that another release saved before it starts on them.
+The proofs are about this release's changes. So before it starts on data that another release saved, it checks the wheel and the nights' filters.
+
+These commands run the proofs and the tests:
 
     stet prove
     stet test --thorough --scripts
 
 The scripts also need Python 3, and some tests need Chromium. test/play.sh starts it through scripts/chromium.sh, which says why. Without `--thorough` the scripts get a slower build, which can miss the time limit in test/large_requests.py.
 
+## Limits
+**The plan**
+- Earlier nights are served first, even by a later booking. So in a stretch that already has more filters than the wheel has slots, a booking or an edit that brings no new filter can take a slot from someone's later night. That night then shows "No room in the wheel", and whoever booked isn't told.
+- "Goes in today" lasts until the night ends, even once the crew has gone.
+- An undo gives no warning if it takes out tonight's filter.
+- A change of crew days asks about what it would cost as things stand, and with every filter in service. It doesn't try each mix in between, and nobody is asked when a filter is returned to service. So bringing back only some of them could cost a filter that nobody was asked about.
+
+**The clock**
+- A new time zone or hour needs no confirming, even if it skips a crew day's list. If Friday's night is free, it can move tonight on to Saturday before Friday's list is done, and the weekend then shows "No crew to load it". Changing it back at once brings the list back.
+- Setting the server's clock back isn't a change that the proofs cover. It can reopen a night, even one with more filters than the wheel now has slots. The plan loads those that fit, and the rest are shown as having no room.
+
+**People**
+- A disabled astronomer's nights stay booked until they're canceled.
+- An invitation that the mail relay refuses looks like any other.
+- Any manager can demote or disable any other, which withdraws the invitations that they sent and nobody has accepted. Invitations from before the app saved senders have no known sender, so they stay until they're withdrawn by hand on the People screen, or sent again.
+- Nobody can take a name that another account has, but they can take one that only reads like it in the log. Once tom is Thomas, someone else can be "tom", or even "tom (now Thomas)", and "аnn" with a Cyrillic а isn't ann. Each swap is still saved under the account that recorded it.
+
 ## The code
-Start with src/state.stet for the data, src/rules.stet and src/access.stet for what may change it, and src/planner.stet. src/forecast.stet runs the planner over the coming nights, and src/schedule.stet reports on them. What those two have to answer is in src/plan_rules.stet and src/report_rules.stet. src/stretches.stet finds the stretches, which src/stretch_rules.stet defines, and src/crew_days.stet changes them. The lemmas are in src/proofs/. The screens are in site/src/, and the scenes that test them are in src/. After changing a saved type, run `stet accept`.
+Start with src/state.stet for the data, src/rules.stet and src/access.stet for what may change it, and src/planner.stet. src/forecast.stet runs the planner over the coming nights, and src/schedule.stet reports on them. What those two have to answer is in src/plan_rules.stet and src/report_rules.stet. src/stretches.stet finds the stretches, which src/stretch_rules.stet defines, and src/crew_days.stet changes them. The lemmas are in src/proofs/. The screens are in site/src/, and the scenes that test them are in src/, with the steps that they share in src/helpers/. After changing a saved type, run `stet accept`.
 
 The tables, dialogs, menus, toasts and pickers are Stet's own parts. Undo asks in a dialog of its own, since `dialog.confirm` withdraws its question if someone else gets there first, and doesn't say why. The calendar, the marked dates and the afternoon's swaps are lists and not extra/data_table, since they have no columns to sort or search. The choice of a filter to load off the plan is a plain select and not a combobox, since it's short and needs no typing on a phone.
 
